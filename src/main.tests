@@ -1,0 +1,47 @@
+// These tests run the real main on a simulated machine, whose folder "office" holds the sample.
+import extra/tui
+import server/scenarios { HostProcess, becomes_true, run_command, start_command, write_file }
+
+const sample_items: [u8] = embed "../sample/items.csv"
+
+fn in_office(scene: fn()) {
+  scenarios.run(main, autostart: false, () => {
+    write_file("office/items.csv", sample_items)
+    scene()
+  })
+}
+
+fn screen(clerk: HostProcess) -> Text {
+  var pane = tui.Pane.new(80, 24, 0)
+  _ = pane.push(clerk.terminal_output().bytes)
+  pane.frame(0).text()
+}
+
+// Types the keys, and waits for the screen to show the text.
+fn press(clerk: HostProcess, keys: Str, expected: Str) {
+  clerk.type_text(keys)
+  _ = becomes_true(10s, () => screen(clerk).contains(expected))
+  expect screen(clerk).contains(expected)
+}
+
+fn start_clerk() -> HostProcess {
+  clerk = start_command("office", has_terminal: true)
+  press(clerk, "", "duck head")
+  clerk
+}
+
+test "q quits, and Ctrl-C isn't a success" with scenarios {
+  in_office(() => {
+    (key, exit_code) = each(("q", 0), ("\x03", 130))
+    clerk = start_clerk()
+    clerk.type_text(key)
+    expect clerk.wait_for_exit(1s) == exit_code
+  })
+}
+
+test "it says so if there's no terminal" with scenarios {
+  in_office(() => {
+    ended = run_command("office")
+    expect ended.exit_code == 1 and ended.stderr.contains("can't use the terminal")
+  })
+}
