@@ -1,0 +1,33 @@
+test "case, accents, punctuation and invisible characters don't matter" {
+  expect split("Café-au-LAIT, SN4471!") == ["cafe", "au", "lait", "sn", "4471"]
+  expect split("du\u{200b}ck ＤＵＣＫ Straße") == ["duck", "duck", "strasse"]
+  expect key("St. Ives") == key(" st ives")
+  expect split(" - ?").is_empty()
+}
+
+test "an ideograph or a symbol is a word by itself" {
+  expect split("山田さん♥x") == ["山", "田", "さ", "ん", "♥", "x"]
+}
+
+test "keywords leave out fillers, and treat plurals, synonyms and initials as one" {
+  expect keywords(["Ann's gray watches", "with J.M. on the strap"]).keys()
+    == keywords(["Ann", "grey watch", "JM straps"]).keys()
+  expect keywords(["yellow zips"]).values() == ["yellow", "zips"]
+}
+
+fn are_alike(first: Str, second: Str) -> Bool { kinds(first).any(kind => kinds(second).has(kind)) }
+
+test are_alike {
+  "Brolly", "umbrellas"     => true
+  "backpack", "carrier bag" => true
+  "violin case", "violin"   => true
+  "specs", "glasses"        => true
+  "bunch of keys", "key"    => true
+  "bag of keys", "tin of x" => false
+  "umbrella", "bag"         => false
+}
+
+test "any text can be split, and into no empty word" (text: Text) {
+  expect split(text).all(word => not word.is_empty())
+  expect not kinds(text).is_empty()
+}
