@@ -18,6 +18,14 @@ pub fn parse(text: Str) -> Moment? {
   (try parse_day(day)) + (try parse_clock(try rest))
 }
 
+// Returns when the clock next shows this reading, which may be after midnight. It's none for a
+// reading that's up to twelve hours before `previous`, since that's a slip and not the next day.
+pub fn following(previous: Moment, reading: Duration) -> Moment? {
+  same_day = time.date(previous).start_of_day() + reading
+  if same_day >= previous { return same_day }
+  if previous - same_day > 12h { same_day + 24h } else { none }
+}
+
 pub fn clock(moment: Moment) -> Text {
   reading = time.time_of_day(moment)
   "{reading.hour.zero_pad(2)}:{reading.minute.zero_pad(2)}"

@@ -1,0 +1,94 @@
+// The train workings: where each service called, and which services each set of cars ran in turn.
+import ./sheet { Row }
+import ./times
+import ./words
+
+// A name as it was written, with the key that it's compared by.
+pub data Name { text: Text, key: Text }
+
+pub fn Name.new(text: Str) -> Name { Name { text, key: words.key(text) } }
+
+pub data Call { station: Name, at: Moment }
+
+type Calls = List<Call> where it.size >= 2
+
+// One service on one day. It has several sets of cars if they ran coupled together.
+pub data Run { service: Name, sets: List<Name>, calls: Calls, line: Int }
+
+pub fn Run.departs(self) -> Moment { @calls[0].at }
+
+pub fn Run.arrives(self) -> Moment { @calls[@calls.size - 1].at }
+
+pub type Workings {
+  // In order of departure. Elsewhere a run is known by its position here.
+  pub readonly runs: List<Run>,
+  by_set: Map<Text, List<Size>>,
+  by_service: Map<Text, List<Size>>,
+}
+
+pub fn parse(text: Str) -> Workings {
+  var runs = List<Run>()
+  for row in sheet.rows(text, ["date", "service", "sets", "calls"]) { runs.push(run_in(row)) }
+  runs.sort_by(run => (run.departs(), run.arrives()))
+
+  var by_set = Map<Text, List<Size>>(), by_service = Map<Text, List<Size>>()
+  for position, run in runs {
+    by_service.get_or_insert(run.service.key, []).push(position)
+    for set in run.sets {
+      edit earlier = by_set.get_or_insert(set.key, [])
+      if earlier.last() is some(last) and runs[last].arrives() > run.departs() {
+        message = "set {set.text} is still on {runs[last].service.text} (line {runs[last].line})"
+        fail sheet.Problem { line: run.line, message }
+      }
+
+      earlier.push(position)
+    }
+  }
+
+  Workings { runs, by_set, by_service }
+}
+
+fn run_in(row: Row) -> Run {
+  var previous = times.parse_day(row.required("date"))
+    else fail row.problem("\"date\" should look like 2027-01-05")
+  var calls = List<Call>()
+  for call in row.parts("calls") {
+    (station, some(clock)) = call.cut_last(' ') else fail bad_call(row, call)
+    reading = times.parse_clock(clock) else fail bad_call(row, call)
+    previous = times.following(previous, reading)
+      else fail row.problem("\"{call}\" is earlier than the call before it")
+    calls.push(Call { station: Name(station), at: previous })
+  }
+
+  sets = row.parts("sets").map(set => Name(set))
+  if sets.is_empty() { fail row.problem("\"sets\" is empty") }
+  Run {
+    service: Name(row.required("service")),
+    sets,
+    calls: Calls.of(calls) else fail row.problem("a service needs two calls or more"),
+    line: row.line,
+  }
+}
+
+fn bad_call(row: Row, call: Str) -> sheet.Problem {
+  row.problem("the call \"{call}\" should look like Ashby 08:05")
+}
+
+pub fn Workings.has_set(self, set: Name) -> Bool { @by_set.has(set.key) }
+
+// The runs that this set of cars went on to after the run at `position`, in order.
+pub fn Workings.runs_after(self, set: Name, position: Size) -> [Size] {
+  diagram = @by_set.get(set.key) else panic("the set came from these workings")
+  diagram[diagram.partition_point(run => run <= position)..]
+}
+
+// A service's name comes round again each day, so this finds the run that was nearest to the time.
+// It may not have left yet, since cleaners go through a train while it waits at the platform.
+pub fn Workings.run_near(self, service: Name, moment: Moment) -> Size? {
+  nearest = try (try @by_service.get(service.key)).min_by(run => @runs[run].time_from(moment))
+  if @runs[nearest].time_from(moment) <= 12h { nearest } else { none }
+}
+
+fn Run.time_from(self, moment: Moment) -> Duration {
+  max(max(@departs() - moment, moment - @arrives()), 0s)
+}
