@@ -1,0 +1,158 @@
+// Works out which trains a passenger may have ridden, and whether an item could have got from
+// there to where it was found.
+import ./lists { Claim, Item }
+import ./words
+import ./workings { Name, Workings }
+
+// How far outside the time that a passenger gave their train may have left.
+const leeway = 20m
+const longest_change = 1h
+
+// What to allow for a part of the journey that isn't in the workings.
+const longest_unknown_leg = 3h
+
+// How long an item may lie at a station, or ride around, before it's handed in there.
+const time_to_hand_in = 24h
+
+// Part of a run, from one of its calls to a later one.
+pub data Ride { run: Size, on: Size, off: Size }
+
+// The set of cars at position `set` in the ride's run, once it has gone on to `later` more runs.
+pub data Cars { ride: Ride, set: Size, later: Size }
+
+pub type Route =
+  // It was found on cars that the passenger rode in.
+  | on_cars(Cars)
+  // It was handed in where the passenger got on, changed or got off.
+  | own_station
+  // It was handed in where those cars called after the passenger got off.
+  | down_the_line(Cars)
+  | unlinked
+
+// Where an item was found, as far as the workings can tell.
+pub type Place = on_run(Size) | on_set(Text) | at_station(Text)
+
+pub fn place_of(item: Item, day: Workings) -> Place {
+  train = Name(item.train)
+  if not train.key.is_empty() {
+    if day.run_near(train, item.found) is some(run) { return :on_run(run) }
+    if day.has_set(train) { return :on_set(train.key) }
+  }
+
+  :at_station(words.key(item.station))
+}
+
+// The first time that the passenger, or cars that they had left, could have been at a station.
+data Visit { at: Moment, route: Route }
+
+// Everywhere that one claim's item may have gone.
+pub type Trail {
+  pub readonly began: Moment,
+  pub readonly rides: List<Ride>,
+  visits: Map<Text, Visit>,
+}
+
+pub fn Trail.new(lost: Claim, day: Workings) -> Trail {
+  claim result.began >= lost.earliest
+
+  stations = lost.stations.map(station => words.key(station))
+  var began = lost.earliest, rides = List<Ride>(), visits = Map<Text, Visit>()
+  var from = lost.earliest - leeway, until = lost.latest + leeway
+  for leg in 1..stations.size {
+    _ = visits.get_or_insert(stations[leg - 1], Visit { at: from, route: :own_station })
+    fitting = rides_between(stations[leg - 1], stations[leg], from, until, day)
+    if leg == 1 and fitting.map(ride => ride.leaves(day)).min() is some(first_train) {
+      began = max(began, first_train)
+    }
+
+    arrivals = fitting.map(ride => ride.arrives(day))
+    from = arrivals.min() else from
+    until = (arrivals.max() else (until + longest_unknown_leg)) + longest_change
+    rides.append(fitting)
+  }
+
+  _ = visits.get_or_insert(stations[stations.size - 1], Visit { at: from, route: :own_station })
+  for ride in rides { follow_cars(ride, day, edit visits) }
+  Trail { began, rides, visits }
+}
+
+pub fn Ride.leaves(self, day: Workings) -> Moment { day.runs[@run].calls[@on].at }
+
+pub fn Ride.arrives(self, day: Workings) -> Moment { day.runs[@run].calls[@off].at }
+
+fn rides_between(start: Str, end: Str, from: Moment, until: Moment, day: Workings) -> List<Ride> {
+  var rides = List<Ride>()
+  for position, run in day.runs {
+    if run.departs() > until { break }
+    if run.arrives() < from { continue }
+    for on, call in run.calls {
+      if call.station.key != start or not (from <= call.at <= until) { continue }
+      stops = run.calls[on + 1..].find_where(later => later.station.key == end) else continue
+      rides.push(Ride { run: position, on, off: on + 1 + stops })
+    }
+  }
+
+  rides
+}
+
+// Notes the first call at each station that the ride's cars made once the passenger had got off.
+fn follow_cars(ride: Ride, day: Workings, edit visits: Map<Text, Visit>) {
+  for set, name in day.runs[ride.run].sets {
+    note_calls(day.runs[ride.run].calls[ride.off..], Cars { ride, set, later: 0 }, edit visits)
+    for earlier, run in day.runs_after(name, ride.run) {
+      if day.runs[run].departs() > ride.arrives(day) + time_to_hand_in { break }
+      note_calls(day.runs[run].calls, Cars { ride, set, later: earlier + 1 }, edit visits)
+    }
+  }
+}
+
+fn note_calls(calls: [workings.Call], cars: Cars, edit visits: Map<Text, Visit>) {
+  for call in calls {
+    visit = Visit { at: call.at, route: :down_the_line(cars) }
+    edit known = visits.get_or_insert(call.station.key, visit)
+    if known.route is :down_the_line(_) and call.at < known.at { known = visit }
+  }
+}
+
+// Returns how an item that was found at this time and place could be the passenger's, or none if
+// it can't be, because it was found before they set out.
+pub fn Trail.route_to(self, place: Place, found: Moment, day: Workings) -> Route? {
+  claim if found < @began { result is none }
+
+  if found < @began { return none }
+  if place is :at_station(station) {
+    visit = @visits.get(station) else return :unlinked
+    return if visit.at <= found <= visit.at + time_to_hand_in { visit.route } else { :unlinked }
+  }
+
+  if @shortest_link(place, found, day) is some(cars) { return :on_cars(cars) }
+
+  // An item may be logged long after it was taken off a train.
+  if place is :on_run(run) and day.runs[run].arrives() < @began { none } else { :unlinked }
+}
+
+fn Trail.shortest_link(self, place: Place, found: Moment, day: Workings) -> Cars? {
+  var best: Cars? = none
+  for ride in @rides {
+    if found < ride.leaves(day) { continue }
+    for set, name in day.runs[ride.run].sets {
+      later = runs_until(place, found, ride, name, day) else continue
+      if best is some(known) and known.later <= later { continue }
+      best = Cars { ride, set, later }
+    }
+  }
+
+  best
+}
+
+// Counts the runs that the set began between the ride and the find. It's none if the item wasn't
+// found on that set, or was found on one of its earlier runs.
+fn runs_until(place: Place, found: Moment, ride: Ride, set: Name, day: Workings) -> Size? {
+  match place {
+    :on_run(run) if run >= ride.run and day.runs[run].sets.any(each => each.key == set.key) =>
+      day.runs_after(set, ride.run).partition_point(next => next <= run)
+    :on_set(key) if key == set.key =>
+      day.runs_after(set, ride.run).partition_point(next => day.runs[next].departs() <= found)
+    else => none
+  }
+}

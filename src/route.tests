@@ -1,0 +1,69 @@
+import ./samples { a_claim, an_item, at, sample_workings }
+
+// Describes the route from a journey to a find, on the sample's workings.
+fn link(left: Str, journey: Str, found: Str, train: Str, station: Str) -> Text {
+  day = sample_workings()
+  item = an_item(found, train, station)
+  trail = Trail(a_claim(left, journey), day)
+  match trail.route_to(place_of(item, day), item.found, day) else return "never" {
+    :on_cars(cars) => "on {cars.describe(day)}"
+    :own_station => "own station"
+    :down_the_line(cars) => "passed by {cars.describe(day)}"
+    :unlinked => "unlinked"
+  }
+}
+
+fn Cars.describe(self, day: Workings) -> Text {
+  run = day.runs[@ride.run]
+  "{run.service.text}/{run.sets[@set].text}+{@later}"
+}
+
+test "an item is followed along the services that the cars ran next" {
+  expect link("08:00", "Ashby; Carne", "08:50", "1A10", "Carne") == "on 1A10/158701+0"
+  expect link("08:00", "Ashby; Carne", "09:42", "2F11", "Elver") == "on 1A10/158702+1"
+  expect link("08:00", "Ashby; Carne", "10:58", "1A15", "Ashby") == "on 1A10/158701+2"
+  expect link("08:00", "Ashby; Carne", "09:15", "1A09", "Ashby") == "unlinked"
+}
+
+test "cars that were never coupled to the passenger's aren't followed" {
+  expect link("09:00", "Carne; Elver", "10:58", "1A15", "Ashby") == "unlinked"
+}
+
+test "an item from a depot is followed by its set's number, across midnight" {
+  expect link("23:50", "Brook End; Carne", "2027-01-06 01:30", "170301", "X") == "on 1A40/170301+0"
+  expect link("23:50", "Brook End; Carne", "2027-01-06 08:00", "170301", "X") == "on 1A40/170301+1"
+}
+
+test "each train of a journey with a change counts, once the passenger is on it" {
+  expect link("08:00", "Ashby; Carne; Elver", "10:45", "2F14", "Carne") == "on 2F11/158702+1"
+  expect link("08:00", "Dunmere; Carne; Elver", "09:42", "2F11", "Carne") == "on 2F11/158702+0"
+  expect link("08:00", "Dunmere; Carne; Elver", "08:57", "2F11", "Carne") == "unlinked"
+  expect link("07:00", "Abroad; Carne; Elver", "09:42", "2F11", "Carne") == "on 2F11/158702+0"
+}
+
+test "a train fits if it left within twenty minutes of the time, and in the right direction" {
+  expect link(each("07:45", "08:25"), "Ashby; Carne", "08:50", "1A10", "X") == "on 1A10/158701+0"
+  expect link(each("07:44", "08:26"), "Ashby; Carne", "08:50", "1A10", "X") == "unlinked"
+  expect link("08:20", "Brook End; Ashby", "08:50", "1A10", "X") == "unlinked"
+}
+
+test "an item that's handed in at a station is linked once the passenger or the cars got there" {
+  expect link("08:00", "Ashby; Carne", "08:10", "", "ashby") == "own station"
+  expect link("08:00", "Ashby; Carne", "09:05", "9Z99", "Carne") == "own station"
+  expect link("08:00", "Ashby; Carne", "08:30", "", "Carne") == "unlinked"
+  expect link("08:00", "Ashby; Carne", "09:30", "", "Dunmere") == "passed by 1A10/158701+1"
+  expect link("08:00", "Ashby; Carne", "09:20", "", "Dunmere") == "unlinked"
+  expect link("08:00", "Ashby; Carne", "2027-01-09 09:00", "", "Carne") == "unlinked"
+}
+
+test "an item found before the journey began has no route" {
+  // The only train that fits leaves at 08:05.
+  expect link("08:00", "Ashby; Carne", each("07:59", "08:04"), "1A10", "Ashby") == "never"
+  expect link("08:00", "Ashby; Carne", "08:05", "1A10", "Ashby") == "on 1A10/158701+0"
+  expect link("08:15", "Ashby; Carne", "08:10", "1A10", "Ashby") == "never"
+  expect link("08:15", "Nowhere; Carne", "08:14", "", "Carne") == "never"
+}
+
+test "so does one that was logged later, but came off a train that had already finished" {
+  expect link("08:00", "Dunmere; Carne", "11:00", "1A06", "Dunmere") == "never"
+}
