@@ -1,0 +1,146 @@
+// Finds the pairs of an item and a claim that are worth a clerk's time, and ranks them.
+import ./lists { Claim, Description, Item }
+import ./route { Place, Route, Trail }
+import ./words
+import ./workings { Workings }
+
+// With no route, an item is offered only if no more than this many fit the description as well.
+const unlinked_per_claim = 3
+
+// `item` and `lost` are positions in a Matcher's items and claims.
+pub data Offer { item: Size, lost: Size, route: Route, detail_points: Int }
+
+pub fn Offer.score(self) -> Int { route_points(@route) + @detail_points }
+
+fn route_points(link: Route) -> Int {
+  match link {
+    :on_cars(cars) => if cars.later == 0 { 100 } else { max(90 - 5 * cars.later, 60) }
+    :own_station => 50
+    :down_the_line(_) => 25
+    :unlinked => 0
+  }
+}
+
+// A word of a claim that `count` of the items of its kind have too.
+pub data Clue { word: Text, count: Size, points: Int }
+
+// Ten points for each time that the word halves the items to choose from.
+fn rarity_points(count: Int, out_of: Int) -> Int {
+  (10.0 * (F64(out_of + 1) / F64(count)).log2()).ceil().to_int() else panic("the count isn't 0")
+}
+
+// What's worked out once for each item.
+data Find { place: Place, kinds: List<Text>, keywords: Set<Text> }
+
+// What's worked out once for each claim.
+pub data Search { trail: Trail, same_kind: List<Size>, clues: Map<Text, Clue> }
+
+pub type Matcher {
+  pub readonly items: List<Item>,
+  pub readonly claims: List<Claim>,
+  pub readonly day: Workings,
+  pub readonly searches: List<Search>,
+  finds: List<Find>,
+}
+  claim @searches.size == @claims.size
+  claim every at in 0..@claims.size { @searches[at].trail.began >= @claims[at].earliest }
+
+pub fn Matcher.new(
+  take items: List<Item>,
+  take claims: List<Claim>,
+  take day: Workings,
+) -> Matcher {
+  finds = items.map(item => Find {
+    place: route.place_of(item, day),
+    kinds: words.kinds(item.description.kind),
+    keywords: Set.of(keywords_of(item.description).keys()),
+  })
+
+  searches = claims.map(lost => search_for(lost, finds, day))
+  Matcher { items, claims, day, searches, finds }
+}
+
+fn keywords_of(description: Description) -> Map<Text, Text> {
+  words.keywords([description.kind] + description.details + description.proof)
+}
+
+fn search_for(lost: Claim, finds: [Find], day: Workings) -> Search {
+  claim result.trail.began >= lost.earliest
+
+  kinds = words.kinds(lost.description.kind)
+  var same_kind = List<Size>()
+  for item, find in finds {
+    if find.kinds.any(kind => kinds.has(kind)) { same_kind.push(item) }
+  }
+
+  kind_words = words.keywords([lost.description.kind])
+  var clues = Map<Text, Clue>()
+  for form, word in keywords_of(lost.description) {
+    count = same_kind.count(item => finds[item].keywords.has(form))
+
+    // Among umbrellas, "umbrella" isn't a detail. Among bags, "rucksack" is.
+    if count == 0 or (count == same_kind.size and kind_words.has(form)) { continue }
+    clues[form] = Clue { word, count, points: rarity_points(count, same_kind.size) }
+  }
+
+  Search { trail: Trail(lost, day), same_kind, clues }
+}
+
+// The pair is of an item and a claim on the lists, and the item wasn't found before the journey.
+pub spec fn Matcher.is_timely(self, offer: Offer) -> Bool {
+  offer.item < @items.size
+    and offer.lost < @claims.size
+    and @items[offer.item].found >= @claims[offer.lost].earliest
+}
+
+// Scores one pair, however poor it is. It's none if the item was found before the journey began.
+pub fn Matcher.assess(self, item: Size, lost: Size) -> Offer? {
+  claim if result is some(offer) {
+    offer.item == item and offer.lost == lost and @is_timely(offer)
+  }
+
+  search = @searches[lost]
+  find = @finds[item]
+  link = try search.trail.route_to(find.place, @items[item].found, @day)
+  var detail_points = 0
+  for form, clue in search.clues {
+    if find.keywords.has(form) { detail_points += clue.points }
+  }
+
+  Offer { item, lost, route: link, detail_points }
+}
+
+// The words that the two descriptions share, with the most unusual first.
+pub fn Matcher.shared_clues(self, offer: Offer) -> List<Clue> {
+  @searches[offer.lost].clues
+    .filter_map((form, clue) => if @finds[offer.item].keywords.has(form) { clue } else { none })
+    .sorted_by(clue => clue.count)
+}
+
+// Every plausible pair, with the best first. Ties keep the order of the claims, then of the items.
+pub fn Matcher.offers(self) -> List<Offer> {
+  claim every offer in result { @is_timely(offer) }
+
+  var ranked = List<Offer>()
+  for lost in 0..@claims.size { ranked.append(@offers_to(lost)) }
+  ranked.sort_by(offer => -offer.score())
+  ranked
+}
+
+fn Matcher.offers_to(self, lost: Size) -> List<Offer> {
+  claim every offer in result { @is_timely(offer) }
+
+  possible = @searches[lost].same_kind.filter_map(item => @assess(item, lost))
+  fits = possible.map(offer => offer.detail_points).sorted().reversed()
+  best_of_the_rest = fits.get(unlinked_per_claim) else 0
+  possible.filter(offer => is_plausible(offer, best_of_the_rest))
+}
+
+// The weaker the route, the more the details have to say.
+fn is_plausible(offer: Offer, best_of_the_rest: Int) -> Bool {
+  match offer.route {
+    :on_cars(_) | :own_station => true
+    :down_the_line(_) => offer.detail_points > 0
+    :unlinked => offer.detail_points > best_of_the_rest
+  }
+}
