@@ -1,4 +1,10 @@
-// The state of the interface. There are no ports here.
-import ./lists { Item }
+// The state of the interface, and what the clerk can do to it. There are no ports here.
+import ./matching { Matcher, Offer }
 
-pub data App { items: List<Item>, selected: Size = 0 }
+pub type Dialog = closed | details
+
+pub data App { matcher: Matcher, offers: List<Offer>, selected: Size = 0, dialog: Dialog = :closed }
+
+pub fn App.new(take matcher: Matcher) -> App { App { offers: matcher.offers(), matcher } }
+
+pub fn App.current(self) -> Offer? { @offers.get(@selected) }

@@ -4,10 +4,11 @@
 import cli
 import io
 import screen_io { ScreenIo }
+import system
 import terminal
 import extra/term_ui as ui
 import ./app { App }
-import ./lists
+import ./office
 import ./view
 
 // Matches passengers' claims to found items. FOLDER holds items.csv, claims.csv and workings.csv.
@@ -31,11 +32,11 @@ fn run_on_screen(edit state: App) -> ui.Ending {
 
 fn main() -> u8 {
   options = cli.read<Options>("left-on-the-train") catch e { return cli.report(e) }
-  items = lists.parse_items(io.read_text("{options.folder.path()}/items.csv")) catch e {
-    return io.report(1, "left-on-the-train: {e}")
+  matcher = office.open(options.folder.path()) catch trouble {
+    return io.report(1, "left-on-the-train: {system.unquoted_line(trouble.message)}")
   }
 
-  var state = App { items }
+  var state = App(matcher)
   ending = run_on_screen(edit state) catch e {
     return io.report(1, "left-on-the-train: can't use the terminal: {e}")
   }

@@ -1,12 +1,13 @@
 // These tests run the real main on a simulated machine, whose folder "office" holds the sample.
 import extra/tui
 import server/scenarios { HostProcess, becomes_true, run_command, start_command, write_file }
-
-const sample_items: [u8] = embed "../sample/items.csv"
+import ./samples { claims_csv, items_csv, workings_csv }
 
 fn in_office(scene: fn()) {
   scenarios.run(main, autostart: false, () => {
-    write_file("office/items.csv", sample_items)
+    write_file("office/items.csv", items_csv)
+    write_file("office/claims.csv", claims_csv)
+    write_file("office/workings.csv", workings_csv)
     scene()
   })
 }
@@ -43,5 +44,22 @@ test "it says so if there's no terminal" with scenarios {
   in_office(() => {
     ended = run_command("office")
     expect ended.exit_code == 1 and ended.stderr.contains("can't use the terminal")
+  })
+}
+
+test "a list that can't be used is refused, with its name and the line" with scenarios {
+  in_office(() => {
+    name = each("items.csv", "claims.csv", "workings.csv")
+    write_file("office/{name}", "shopping\n")
+    ended = run_command("office", has_terminal: true)
+    expect ended.exit_code == 1
+    expect (ended.stdout + ended.stderr).contains("{name}, line 1: there's no column named")
+  })
+}
+
+test "a missing folder is refused" with scenarios {
+  in_office(() => {
+    ended = run_command("elsewhere")
+    expect ended.exit_code == 1 and ended.stderr.contains("no such file or folder")
   })
 }

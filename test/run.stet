@@ -8,7 +8,7 @@ import settings
 import tasks
 import extra/tui
 
-const items: [u8] = embed "../sample/items.csv"
+const sample = embed "../sample/"
 
 // Plays the program's output on `screen`, which is a terminal emulator, until that shows `text`.
 fn wait_for(terminal: net.Conn, edit screen: tui.Pane, text: Str) {
@@ -29,7 +29,7 @@ fn main() {
   }
 
   io.make_folders("office")
-  io.save("office/items.csv", items)
+  for (name, contents) in sample { io.save("office/{name}", contents) }
   :started(child) = exec.start("{program} office", options) else panic("it didn't start")
   terminal = Exec.stream(child, :input) else panic("it has no terminal")
   var screen = tui.Pane.new(80, 24, 0)

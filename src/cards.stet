@@ -1,0 +1,50 @@
+// Draws the parts of one pair: the claim, the item, and why they're offered together.
+import extra/term_ui as ui
+import extra/tui { Run, Style }
+import ./explain
+import ./lists { Claim, Description, Item }
+import ./matching { Matcher, Offer }
+
+const proof_style = Style { color: :magenta }
+
+pub fn claim_card(lost: Claim) {
+  description_lines(lost.description)
+  ui.text(explain.journey(lost))
+  ui.text("{lost.passenger}, to collect at {lost.send_to}")
+}
+
+pub fn item_card(item: Item) {
+  description_lines(item.description)
+  ui.text(explain.finding(item))
+  ui.text("Kept at {item.station}")
+}
+
+fn description_lines(description: Description) {
+  ui.text(description.summary(), style: Style { bold: true })
+  if not description.proof.is_empty() {
+    ui.text("Proof: {description.proof.join("; ")}", style: proof_style)
+  }
+}
+
+pub fn reasons_card(matcher: Matcher, offer: Offer) {
+  for step in explain.route_steps(matcher, offer) { ui.text(step) }
+  ui.styled_text([
+    Run { text: "They share " },
+    Run { text: explain.shared_details(matcher, offer), style: Style { color: :green } },
+    Run { text: "." },
+  ])
+}
+
+// Shows everything in one column, for when the panels are too small for it.
+pub fn all_cards(matcher: Matcher, offer: Offer) {
+  lost = matcher.claims[offer.lost]
+  heading("Claim {lost.id}, from {lost.contact}")
+  claim_card(lost)
+  ui.separator()
+  heading("Item {matcher.items[offer.item].id}")
+  item_card(matcher.items[offer.item])
+  ui.separator()
+  reasons_card(matcher, offer)
+}
+
+pub fn heading(text: Str) { ui.text(text, style: Style { color: :cyan, bold: true }) }
