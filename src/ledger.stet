@@ -1,0 +1,106 @@
+// The clerks' decisions. Pairs are named by their ids, so decisions outlast edits to the lists.
+import json { Json }
+
+pub data Pair { item_id: Text, claim_id: Text }
+
+// It holds what's needed to call the promise off, even after the pair has left the lists.
+pub data Promise {
+  pair: Pair,
+  // The number of its slip and its message.
+  number: Int,
+  contact: Text,
+  kept_at: Text,
+  send_to: Text,
+}
+
+// A hold doesn't reserve the item, since it's only waiting for the claimant's answer.
+pub type Verdict = held(question: Text) | rejected
+
+pub type Refusal =
+  | item_is_promised(to_claim: Text)
+  | claim_is_settled(with_item: Text)
+  | was_rejected
+
+pub type Ledger {
+  // Each promise is under its item's id, so an item can't have two.
+  pub readonly promises: Map<Text, Promise> = Map(),
+  // The other way round: the id of the item that each claim has been promised.
+  pub readonly settled: Map<Text, Text> = Map(),
+  pub readonly set_aside: Map<Pair, Verdict> = Map(),
+}
+  claim every item_id, made in @promises {
+    made.pair.item_id == item_id and @settled.get(made.pair.claim_id) == item_id
+  }
+  claim every claim_id, item_id in @settled {
+    @promises.get(item_id) is some(made) and made.pair.claim_id == claim_id
+  }
+  // Only a withdrawal can end a promise, or make way for another.
+  claim every method except [withdraw] {
+    every item_id, made in (old self).promises { @promises.get(item_id) == made }
+  }
+
+pub Ledger is Json
+
+// Two promises that share an item or a claim are one and the same.
+pub proof fn nothing_is_promised_twice(ledger: Ledger) {
+  claim every _, first in ledger.promises {
+    every _, second in ledger.promises {
+      if first.pair.item_id == second.pair.item_id or first.pair.claim_id == second.pair.claim_id {
+        first == second
+      }
+    }
+  }
+}
+
+pub fn Ledger.new() -> Ledger { Ledger {} }
+
+// Nothing has been decided that rules this pair out.
+pub spec fn Ledger.is_open(self, pair: Pair) -> Bool {
+  @set_aside.get(pair) is not some(:rejected) and every _, made in @promises {
+    made.pair.item_id != pair.item_id and made.pair.claim_id != pair.claim_id
+  }
+}
+
+pub fn Ledger.refusal(self, pair: Pair) -> Refusal? {
+  claim (result is none) == @is_open(pair)
+
+  if @promises.get(pair.item_id) is some(made) { return :item_is_promised(made.pair.claim_id) }
+  if @settled.get(pair.claim_id) is some(item_id) { return :claim_is_settled(item_id) }
+  if @set_aside.get(pair) is some(:rejected) { :was_rejected } else { none }
+}
+
+pub fn Ledger.promise(edit self, promise: Promise) {
+  claim succeeds == (old self).is_open(promise.pair)
+  claim if succeeds { @promises.get(promise.pair.item_id) == promise }
+  claim if fails { identical(self, old self) }
+
+  if @refusal(promise.pair) is some(reason) { fail reason }
+  @forget_verdict(promise.pair)
+  @promises[promise.pair.item_id] = promise
+  @settled[promise.pair.claim_id] = promise.pair.item_id
+}
+
+// Holds the pair or rejects it. A held pair can be held again, for another question.
+pub fn Ledger.put_aside(edit self, pair: Pair, verdict: Verdict) {
+  claim succeeds == (old self).is_open(pair)
+  claim if succeeds { @set_aside.get(pair) == verdict }
+
+  if @refusal(pair) is some(reason) { fail reason }
+  @set_aside[pair] = verdict
+}
+
+// Puts a pair that was held or rejected back in the queue.
+pub fn Ledger.forget_verdict(edit self, pair: Pair) { @set_aside.retain((each, _) => each != pair) }
+
+// Takes back the pair's promise and returns it, or none if it has none.
+pub fn Ledger.withdraw(edit self, pair: Pair) -> Promise? {
+  claim every item_id, made in old @promises {
+    if made.pair == pair { not @promises.has(item_id) } else { @promises.get(item_id) == made }
+  }
+
+  withdrawn = try @promises.get(pair.item_id)
+  if withdrawn.pair != pair { return none }
+  @promises.retain((item_id, _) => item_id != pair.item_id)
+  @settled.retain((claim_id, _) => claim_id != pair.claim_id)
+  withdrawn
+}
