@@ -1,0 +1,100 @@
+// Keeps the details that are marked for proving ownership out of messages to claimants.
+import ./lists { Claim, Description, Item }
+import ./words
+
+// Some words in a row of the text spell the detail, whatever their case, accents, spaces and
+// punctuation. So "J.M." appears in "is it jm?", but "red" doesn't appear in "hundred".
+pub spec fn appears(detail: Str, text: Str) -> Bool {
+  not text.is_empty() and spells(words.split(text), words.key(detail))
+}
+
+spec fn spells(parts: [Text], key: Str) -> Bool {
+  any start in 0..parts.size { begins_by_spelling(parts[start..], key) }
+}
+
+spec fn begins_by_spelling(parts: [Text], key: Str) -> Bool {
+  any count in 1..=parts.size { parts[..count].join("") == key }
+}
+
+fn starts_with_key(parts: [Text], key: Str) -> Bool {
+  claim result == begins_by_spelling(parts, key)
+
+  var spelled = ""
+  for done, part in parts {
+    invariant spelled == parts[..done].join("")
+    invariant every count in 1..=done { parts[..count].join("") != key }
+
+    spelled.add(part)
+    if spelled == key { return true }
+    if spelled.size > key.size {
+      prove every count in done + 1..=parts.size { parts[..count].join("").size > key.size } by {
+        more_words_are_longer(parts, done + 1, count)
+      }
+
+      return false
+    }
+  }
+
+  false
+}
+
+proof fn more_words_are_longer(parts: [Text], fewer: Int, more: Int) {
+  require 0 <= fewer <= more <= parts.size
+  claim parts[..fewer].join("").size <= parts[..more].join("").size
+
+  if fewer < more { more_words_are_longer(parts, fewer, more - 1) }
+}
+
+pub fn marked_details(items: [Item], claims: [Claim]) -> List<Text> {
+  claim every item in items {
+    every detail in item.description.proof { result.has(detail) }
+  }
+
+  claim every lost in claims {
+    every detail in lost.description.proof { result.has(detail) }
+  }
+
+  items.flat_map(item => item.description.proof) + claims.flat_map(lost => lost.description.proof)
+}
+
+// Returns the first of the marked details that appears in the text.
+pub fn first_in(text: Str, marked: [Text]) -> Text? {
+  claim (result is none) == every detail in marked { not appears(detail, text) }
+
+  if text.is_empty() { return none }
+  parts = words.split(text)
+  for detail in marked {
+    key = words.key(detail)
+    for start in 0..parts.size {
+      if starts_with_key(parts[start..], key) { return detail }
+    }
+  }
+
+  none
+}
+
+// Joins the lines, leaving out each one that would give a marked detail away, alone or together
+// with the lines before it.
+pub fn screen(lines: [Text], marked: [Text]) -> Text {
+  claim every detail in marked { not appears(detail, result) }
+
+  var message = ""
+  for line in lines {
+    longer = "{message}{line}\n"
+    if first_in(longer, marked) is none { message = longer }
+  }
+
+  message
+}
+
+// Part of a detail can give it away too. This returns a word of the question that's in the pair's
+// marked details and not in their open ones.
+pub fn hint_in(question: Text, item: Description, lost: Description) -> Text? {
+  secret = words.keywords(item.proof + lost.proof)
+  open = words.keywords([item.summary(), lost.summary()])
+  for form, word in words.keywords([question]) {
+    if secret.has(form) and not open.has(form) { return word }
+  }
+
+  none
+}

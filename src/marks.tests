@@ -1,0 +1,36 @@
+import ./samples { umbrella }
+
+fn gives_away(text: Str, detail: Text) -> Bool { first_in(text, [detail]) is not none }
+
+test gives_away {
+  "Is it RED?", "red"                 => true
+  "one of a hundred", "red"           => false
+  "is it jm?", "J.M."                 => true
+  "a grey-hound", "greyhound"         => true
+  "Is it Zoe's?", "Zoë"               => true
+  "SN4471", "4471"                    => true
+  "call 07700900123", "07700 900123"  => true
+  "山田さんですか", "山田"            => true
+  "is there a ♥ on it", "♥"           => true
+  "a tin, and humbugs", "tin humbugs" => false
+  "anything - at all", "-"            => false
+}
+
+test "only the lines that would give a detail away are left out" {
+  lines: List<Text> = ["Claim C1", "Station: Carne", "a tin of", "humbugs", "Goodbye"]
+  expect screen(lines, []) == "Claim C1\nStation: Carne\na tin of\nhumbugs\nGoodbye\n"
+  expect screen(lines, ["carne", "tin of humbugs"]) == "Claim C1\na tin of\nGoodbye\n"
+}
+
+test "a detail that's copied into a line never survives" (before: Text, detail: Text, after: Text) {
+  if words.key(detail).is_empty() { return }  // Punctuation alone isn't a detail.
+  expect screen(["{before} {detail} {after}"], [detail]) == ""
+}
+
+test "a question can't borrow a word from the pair's marked details, unless it's open too" {
+  item = umbrella("duck handle", proof: "initials J.M. inside the handle")
+  lost = umbrella("green", proof: "two stickers")
+  expect hint_in("Does it say JM?", item, lost) == "jm"
+  expect hint_in("Which sticker?", item, lost) == "sticker"
+  expect hint_in("What is inside the handle?", item, lost) is none
+}
