@@ -1,4 +1,4 @@
-fn pair(item_id: Str, claim_id: Str) -> Pair { Pair { item_id, claim_id } }
+import ./samples { pair }
 
 fn promise_of(promised: Pair) -> Promise {
   Promise { pair: promised, number: 1, contact: "jo", kept_at: "Ashby", send_to: "Carne" }

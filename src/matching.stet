@@ -1,5 +1,7 @@
 // Finds the pairs of an item and a claim that are worth a clerk's time, and ranks them.
+import ./ledger { Pair }
 import ./lists { Claim, Description, Item }
+import ./marks
 import ./route { Place, Route, Trail }
 import ./words
 import ./workings { Workings }
@@ -109,6 +111,20 @@ pub fn Matcher.assess(self, item: Size, lost: Size) -> Offer? {
 
   Offer { item, lost, route: link, detail_points }
 }
+
+pub fn Matcher.pair_of(self, offer: Offer) -> Pair {
+  Pair { item_id: @items[offer.item].id, claim_id: @claims[offer.lost].id }
+}
+
+// Like `assess`, by ids. It's also none if either has left the lists.
+pub fn Matcher.offer_for(self, pair: Pair) -> Offer? {
+  claim if result is some(offer) { @is_timely(offer) and @pair_of(offer) == pair }
+
+  item = try @items.find_where(each => each.id == pair.item_id)
+  @assess(item, try @claims.find_where(each => each.id == pair.claim_id))
+}
+
+pub fn Matcher.marked_details(self) -> List<Text> { marks.marked_details(@items, @claims) }
 
 // The words that the two descriptions share, with the most unusual first.
 pub fn Matcher.shared_clues(self, offer: Offer) -> List<Clue> {

@@ -1,5 +1,7 @@
 // The sample office, and short ways to write items and claims, for other tests.
+import ./ledger { Pair }
 import ./lists { Claim, Description, Item }
+import ./matching { Matcher }
 import ./times
 import ./workings { Workings }
 
@@ -12,6 +14,10 @@ pub fn sample_items() -> List<Item> { lists.parse_items(items_csv.utf8_lossy()) 
 pub fn sample_claims() -> List<Claim> { lists.parse_claims(claims_csv.utf8_lossy()) }
 
 pub fn sample_workings() -> Workings { workings.parse(workings_csv.utf8_lossy()) }
+
+pub fn sample_matcher() -> Matcher { Matcher(sample_items(), sample_claims(), sample_workings()) }
+
+pub fn pair(item_id: Str, claim_id: Str) -> Pair { Pair { item_id, claim_id } }
 
 // A time on the sample's day, such as "08:15", or a whole date and time.
 pub fn at(text: Str) -> Moment {

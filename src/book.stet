@@ -1,0 +1,130 @@
+// Turns a clerk's decision into a change to the ledger and the papers that go with it.
+import json { Json }
+import ./ledger { Ledger, Pair, Promise }
+import ./lists { Claim, Item }
+import ./marks
+import ./matching { Matcher, Offer }
+import ./papers
+
+pub type Decision =
+  | confirm(Pair)
+  | reject(Pair)
+  | hold(Pair, question: Text)
+  // Returns a held or a rejected pair to the queue.
+  | put_back(Pair)
+  | withdraw(Pair)
+
+// Why a decision can't be made, in words for the clerk.
+pub data Refused { reason: Text }
+
+// What one decision adds to the outbox.
+pub data Papers {
+  number: Int,
+  slip: Text? = none,
+  message: List<Text>,
+  // The number of the papers that these call off.
+  cancels: Int? = none,
+}
+
+// All that's saved. Papers are saved with their decision, so that a crash can't part them.
+pub data Book { ledger: Ledger, last_number: Size = 0, unwritten: List<Papers> = [] }
+
+pub Book is Json { is_saved = true }
+
+pub fn Book.new() -> Book { Book { ledger: Ledger.new() } }
+
+pub fn Book.decide(edit self, decision: Decision, matcher: Matcher) {
+  claim every item_id, made in (old self).ledger.promises {
+    decision == :withdraw(made.pair) or @ledger.promises.get(item_id) == made
+  }
+
+  match decision {
+    :confirm(pair) => @confirm(offer_for(pair, matcher), matcher)
+    :reject(pair) => @ledger.put_aside(pair, :rejected) catch refusal { fail explained(refusal) }
+    :hold(pair, question) => @hold(offer_for(pair, matcher), question, matcher)
+    :put_back(pair) => @ledger.forget_verdict(pair)
+    :withdraw(pair) => @withdraw(pair, matcher)
+  }
+}
+
+fn offer_for(pair: Pair, matcher: Matcher) -> Offer {
+  matcher.offer_for(pair) else fail Refused { reason: "That pair is no longer on offer." }
+}
+
+fn Book.confirm(edit self, offer: Offer, matcher: Matcher) {
+  number = @last_number + 1
+  (promise, issued) = draft_promise(offer, matcher, number)
+  @ledger.promise(promise) catch refusal { fail explained(refusal) }
+  @issue(issued)
+}
+
+// What confirming the pair would promise and send, which the clerk sees first.
+pub fn draft_promise(offer: Offer, matcher: Matcher, number: Int) -> (Promise, Papers) {
+  item = matcher.items[offer.item]
+  lost = matcher.claims[offer.lost]
+  promise = Promise {
+    pair: matcher.pair_of(offer),
+    number,
+    contact: lost.contact,
+    kept_at: item.station,
+    send_to: lost.send_to,
+  }
+
+  slip = papers.forwarding_slip(promise, item, lost)
+  (promise, Papers { number, slip, message: screened(papers.good_news(promise), matcher) })
+}
+
+fn Book.hold(edit self, offer: Offer, question: Text, matcher: Matcher) {
+  message = inquiry(matcher.items[offer.item], matcher.claims[offer.lost], question, matcher)
+  @ledger.put_aside(matcher.pair_of(offer), :held(question)) catch refusal {
+    fail explained(refusal)
+  }
+
+  @issue(Papers { number: @last_number + 1, message })
+}
+
+// The clerk can reword a question, so one that gives something away is refused and not left out.
+fn inquiry(item: Item, lost: Claim, question: Text, matcher: Matcher) -> List<Text> {
+  if question.is_blank() { fail Refused { reason: "Type a question first." } }
+  giveaway = marks.hint_in(question, item.description, lost.description)
+    else marks.first_in(question, matcher.marked_details())
+  if giveaway is some(words) {
+    fail Refused { reason: "\"{words}\" is marked as proof of ownership. Ask without it." }
+  }
+
+  message = screened(papers.inquiry(lost, question), matcher)
+  if not message.has(question) {
+    fail Refused { reason: "The message would give a marked detail away. Ask another way." }
+  }
+
+  message
+}
+
+fn Book.withdraw(edit self, pair: Pair, matcher: Matcher) {
+  promise = @ledger.withdraw(pair) else fail Refused { reason: "That's already been withdrawn." }
+  @issue(Papers {
+    number: @last_number + 1,
+    slip: papers.cancellation_slip(promise),
+    message: screened(papers.apology(promise), matcher),
+    cancels: promise.number,
+  })
+}
+
+fn Book.issue(edit self, take issued: Papers) {
+  @last_number += 1
+  @unwritten.push(issued)
+}
+
+fn screened(lines: [Text], matcher: Matcher) -> List<Text> {
+  marks.screen(lines, matcher.marked_details()).lines().map(line => "{line}")
+}
+
+fn explained(refusal: ledger.Refusal) -> Refused {
+  reason = match refusal {
+    :item_is_promised(claim_id) => "That item is already promised to claim {claim_id}."
+    :claim_is_settled(item_id) => "That claim has already been promised item {item_id}."
+    :was_rejected => "That pair has been rejected."
+  }
+
+  Refused { reason }
+}

@@ -1,0 +1,76 @@
+import ./samples { pair, sample_claims, sample_items, sample_matcher, sample_workings }
+
+fn after(decisions: [Decision], matcher: Matcher) -> Book {
+  var book = Book.new()
+  for decision in decisions { book.decide(decision, matcher) }
+  book
+}
+
+test "confirming makes a slip for the chosen station, and a message that describes nothing" {
+  [issued] = after([:confirm(pair("I2", "C1"))], sample_matcher()).unwritten else panic("just one")
+  expect issued.slip == """
+    FORWARDING SLIP 1
+    From:  Farley Sands
+    To:    Brook End
+    Item:  I2, umbrella, green, duck head handle
+           Found 5 Jan 09:42 on 2F11
+    Claim: C1, Jo Marsh, jo@example.org
+
+    """
+  expect issued.message == [
+    "To: jo@example.org",
+    "Claim: C1",
+    "",
+    "We believe that we have found what you lost.",
+    "It is being forwarded to the station that you chose.",
+    "Collect it from: Brook End",
+    "Please quote your claim, and be ready to describe what you lost.",
+  ]
+}
+
+test "an item that's already at the chosen station is kept there" {
+  issued = after([:confirm(pair("I7", "C2"))], sample_matcher()).unwritten[0]
+  expect (issued.slip else "").contains("To:    Carne (already there")
+  expect issued.message.has("It is waiting at the station that you chose.")
+}
+
+test "an item that was found too early, or isn't listed, can't be confirmed or held" {
+  wrong = each(pair("I1", "C1"), pair("I99", "C1"))
+  decision: Decision = each(:confirm(wrong), :hold(wrong, "Which coach?"))
+  expect after([decision], sample_matcher()) fails Refused { .. }
+}
+
+test "a withdrawal cancels the slip and tells the claimant, even after the lists have moved on" {
+  var book = after([:confirm(pair("I2", "C1"))], sample_matcher())
+  book.decide(:withdraw(pair("I2", "C1")), Matcher([], [], sample_workings()))
+  issued = book.unwritten[1]
+  expect issued.number == 2 and issued.cancels == 1
+  expect (issued.slip else "").contains("If it has gone to Brook End, return it to Farley Sands.")
+  expect issued.message[0] == "To: jo@example.org"
+  expect book.decide(:withdraw(pair("I2", "C1")), sample_matcher()) fails Refused { .. }
+}
+
+test "a question goes to the claimant, unless it gives away any item's or claim's marked detail" {
+  book = after([:hold(pair("I2", "C1"), "Is there any writing on it?")], sample_matcher())
+  expect book.unwritten[0].message.has("Is there any writing on it?")
+
+  question = each("Does it say J.M.?", "Is it engraved?", "Was it near a GYM TOWEL?", " ")
+  expect after([:hold(pair("I2", "C1"), question)], sample_matcher()) fails Refused { .. }
+}
+
+fn with_mark(detail: Text) -> Matcher {
+  var items = sample_items()
+  items[0].description.proof.push(detail)
+  Matcher(items, sample_claims(), sample_workings())
+}
+
+test "a station that's also a marked detail is on the slip, but not in the message" {
+  issued = after([:confirm(pair("I2", "C1"))], with_mark("brook end")).unwritten[0]
+  expect (issued.slip else "").contains("To:    Brook End")
+  expect issued.message.size == 6 and not issued.message.join("\n").contains("Brook")
+}
+
+test "a question that would finish a marked detail is refused, and not left out" {
+  decision = Decision.hold(pair("I2", "C1"), "Boys or girls?")
+  expect after([decision], with_mark("Lost Boys")) fails Refused { .. }
+}

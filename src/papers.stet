@@ -1,0 +1,62 @@
+// The wording of slips, which are for staff, and of messages, which are for claimants.
+//
+// A message says nothing about the item. Each fact has a line of its own, so that the rest still
+// makes sense if marks.screen leaves that line out.
+import ./explain
+import ./ledger { Promise }
+import ./lists { Claim, Item }
+import ./words
+
+fn stays_put(promise: Promise) -> Bool { words.key(promise.kept_at) == words.key(promise.send_to) }
+
+pub fn forwarding_slip(promise: Promise, item: Item, lost: Claim) -> Text {
+  remark = if stays_put(promise) { " (already there, so keep it for collection)" } else { "" }
+  """
+    FORWARDING SLIP {promise.number}
+    From:  {promise.kept_at}
+    To:    {promise.send_to}{remark}
+    Item:  {item.id}, {item.description.summary()}
+           {explain.finding(item)}
+    Claim: {lost.id}, {lost.passenger}, {lost.contact}
+
+    """
+}
+
+pub fn cancellation_slip(promise: Promise) -> Text {
+  """
+    SLIP {promise.number} IS CANCELLED
+    Don't hand item {promise.pair.item_id} over for claim {promise.pair.claim_id}.
+    If it has gone to {promise.send_to}, return it to {promise.kept_at}.
+
+    """
+}
+
+fn message(contact: Str, claim_id: Str, body: [Text]) -> List<Text> {
+  heading: List<Text> = ["To: {contact}", "Claim: {claim_id}", ""]
+  heading + body
+}
+
+pub fn good_news(promise: Promise) -> List<Text> {
+  progress = if stays_put(promise) { "waiting at" } else { "being forwarded to" }
+  message(promise.contact, promise.pair.claim_id, [
+    "We believe that we have found what you lost.",
+    "It is {progress} the station that you chose.",
+    "Collect it from: {promise.send_to}",
+    "Please quote your claim, and be ready to describe what you lost.",
+  ])
+}
+
+pub fn apology(promise: Promise) -> List<Text> {
+  message(promise.contact, promise.pair.claim_id, [
+    "We are sorry: we matched something to your claim by mistake.",
+    "Please do not travel to collect it. We are still looking.",
+  ])
+}
+
+pub fn inquiry(lost: Claim, question: Text) -> List<Text> {
+  message(lost.contact, lost.id, [
+    "We have a question about what you lost.",
+    question,
+    "Please quote your claim when you reply.",
+  ])
+}
