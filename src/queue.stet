@@ -1,0 +1,71 @@
+// Sorts the offers by what has been decided about them.
+import ./ledger { Ledger, Verdict }
+import ./matching { Matcher, Offer }
+
+pub type Queue {
+  pub readonly matcher: Matcher,
+  pub readonly decided: Ledger,
+  // The best first.
+  pub readonly waiting: List<Offer>,
+  // These two are in the order that they were set aside.
+  pub readonly held: List<Offer>,
+  pub readonly rejected: List<Offer>,
+  plausible: List<Offer>,
+}
+  // No item is offered for a journey that began after it was found.
+  claim every offer in @plausible { @matcher.is_timely(offer) }
+  claim every offer in @waiting { @matcher.is_timely(offer) }
+  claim every offer in @held { @matcher.is_timely(offer) }
+
+pub fn Queue.new(take matcher: Matcher, take decided: Ledger) -> Queue {
+  plausible = matcher.offers()
+  var queue = Queue {
+    matcher,
+    decided: Ledger.new(),
+    waiting: [],
+    held: [],
+    rejected: [],
+    plausible,
+  }
+
+  queue.update(decided)
+  queue
+}
+
+pub fn Queue.update(edit self, take decided: Ledger) {
+  @waiting = @plausible.filter(offer => {
+    pair = @matcher.pair_of(offer)
+    decided.refusal(pair) is none and not decided.set_aside.has(pair)
+  })
+
+  @held = offers_set_aside(@matcher, decided, verdict => verdict is :held(_))
+    .filter(offer => decided.refusal(@matcher.pair_of(offer)) is none)
+  @rejected = offers_set_aside(@matcher, decided, verdict => verdict is :rejected)
+  @decided = decided
+}
+
+// These don't have to be plausible any more. New finds can make a detail less unusual, and a pair
+// shouldn't vanish while its claimant is answering a question.
+fn offers_set_aside(
+  matcher: Matcher,
+  decided: Ledger,
+  is_wanted: fn(Verdict) -> Bool,
+) -> List<Offer> {
+  claim every offer in result { matcher.is_timely(offer) }
+
+  var offers = List<Offer>()
+  for pair, verdict in decided.set_aside {
+    if is_wanted(verdict) and matcher.offer_for(pair) is some(offer) { offers.push(offer) }
+  }
+
+  offers
+}
+
+// The other open offers of the same item. The held ones come first.
+pub fn Queue.rivals(self, offer: Offer) -> List<Offer> {
+  @held.filter(other => is_rival(other, offer)) + @waiting.filter(other => is_rival(other, offer))
+}
+
+fn is_rival(other: Offer, offer: Offer) -> Bool {
+  other.item == offer.item and other.lost != offer.lost
+}

@@ -1,0 +1,89 @@
+import ./book { Book, Decision }
+import ./lists { Item }
+import ./samples { at, pair, sample_claims, sample_items, sample_matcher, sample_workings }
+
+fn names(offers: [Offer], matcher: Matcher) -> List<Text> {
+  offers.map(offer => "{matcher.items[offer.item].id}/{matcher.claims[offer.lost].id}")
+}
+
+test "a held pair stays when it's no longer plausible, but not if it was found too early" {
+  var decided = Ledger.new()
+  decided.put_aside(pair("I10", "C1"), :held("Which coach?"))
+  expect Queue(sample_matcher(), decided).held.size == 1
+
+  corrected = sample_items().map(item => Item { ..item, found: at("07:00") })
+  expect Queue(Matcher(corrected, sample_claims(), sample_workings()), decided).held.is_empty()
+}
+
+test "an item's rivals are the other claims that it's offered to" {
+  queue = Queue(sample_matcher(), Ledger.new())
+  offer = queue.matcher.offer_for(pair("I2", "C1")) else panic("it's in the sample")
+  expect names(queue.rivals(offer), queue.matcher) == ["I2/C2", "I2/C8"]
+}
+
+// Each of these umbrellas is offered to each of these claims.
+table Umbrella | id: Str {
+  duck         | "I2"
+  plain        | "I3"
+  mended       | "I4"
+}
+
+table Owner | id: Str {
+  jo        | "C1"
+  sam       | "C2"
+  lee       | "C8"
+}
+
+type Verb = confirm | reject | hold | put_back | withdraw
+data Step { verb: Verb, item: Umbrella, owner: Owner }
+type Steps = List<Step> where it.size <= 30
+
+test "the queue agrees with a plain grid of decisions" (steps: Steps) {
+  var queue = Queue(sample_matcher(), Ledger.new()), saved = Book.new()
+  var grid = Map<(Umbrella, Owner), Verb>()
+  for step in steps {
+    cell = (step.item, step.owner)
+    allowed = match step.verb {
+      :confirm | :reject | :hold => is_free(cell, grid) and grid.get(cell) != :reject
+      :put_back => true
+      :withdraw => grid.get(cell) == :confirm
+    }
+
+    if allowed and not (step.verb is :put_back and grid.get(cell) == :confirm) {
+      grid[cell] = step.verb
+    }
+
+    var succeeded = true
+    saved.decide(step.decision(), queue.matcher) catch _ { succeeded = false }
+    expect succeeded == allowed
+    queue.update(saved.ledger)
+    for item in Umbrella.all {
+      for owner in Owner.all { expect_shown(queue, (item, owner), grid) }
+    }
+  }
+}
+
+fn Step.decision(self) -> Decision {
+  chosen = pair(@item.id, @owner.id)
+  match @verb {
+    :confirm => :confirm(chosen)
+    :reject => :reject(chosen)
+    :hold => :hold(chosen, "Which coach?")
+    :put_back => :put_back(chosen)
+    :withdraw => :withdraw(chosen)
+  }
+}
+
+fn is_free(cell: (Umbrella, Owner), grid: Map<(Umbrella, Owner), Verb>) -> Bool {
+  not grid.any((other, verb) => verb is :confirm and (other.0 == cell.0 or other.1 == cell.1))
+}
+
+fn expect_shown(queue: Queue, cell: (Umbrella, Owner), grid: Map<(Umbrella, Owner), Verb>) {
+  name = "{cell.0.id}/{cell.1.id}"
+  last = grid.get(cell) else :put_back
+  expect names(queue.waiting, queue.matcher).has(name)
+    == (is_free(cell, grid) and last is :put_back | :withdraw)
+  expect names(queue.held, queue.matcher).has(name) == (is_free(cell, grid) and last is :hold)
+  expect names(queue.rejected, queue.matcher).has(name) == (last is :reject)
+  expect (queue.decided.settled.get(cell.1.id) == cell.0.id) == (last is :confirm)
+}
