@@ -8,7 +8,7 @@ import system
 import terminal
 import extra/term_ui as ui
 import ./app { App }
-import ./office
+import ./office { Office }
 import ./view
 
 // Matches passengers' claims to found items. FOLDER holds items.csv, claims.csv and workings.csv.
@@ -32,11 +32,11 @@ fn run_on_screen(edit state: App) -> ui.Ending {
 
 fn main() -> u8 {
   options = cli.read<Options>("left-on-the-train") catch e { return cli.report(e) }
-  matcher = office.open(options.folder.path()) catch trouble {
+  opened = Office.open(options.folder.path()) catch trouble {
     return io.report(1, "left-on-the-train: {system.unquoted_line(trouble.message)}")
   }
 
-  var state = App(matcher)
+  var state = App(opened.queue.matcher)
   ending = run_on_screen(edit state) catch e {
     return io.report(1, "left-on-the-train: can't use the terminal: {e}")
   }

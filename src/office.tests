@@ -1,0 +1,117 @@
+import sim
+import system { FakeDisk }
+import tasks
+import ./samples { claims_csv, items_csv, pair, workings_csv }
+
+fn sample_disk() -> FakeDisk {
+  var disk = FakeDisk.new()
+  disk.files["office/items.csv"] = copy items_csv
+  disk.files["office/claims.csv"] = copy claims_csv
+  disk.files["office/workings.csv"] = copy workings_csv
+  disk
+}
+
+with Fs, Disk, FileInfo, FileControl = sample_disk()
+
+fn outbox() -> List<Text> {
+  Fs.files.keys()
+    .filter_map(name => name.strip_prefix("office/outbox/").map(rest => "{rest}"))
+    .filter(name => not name.starts_with("."))
+    .sorted()
+}
+
+fn paper(name: Str) -> Text { io.read_text("office/outbox/{name}") }
+
+fn edit_items(from: Str, to: Str) {
+  io.save("office/items.csv", io.read_text("office/items.csv").replace(from, to))
+}
+
+test "a decision is there next time, and its papers are written just once" {
+  var office = Office.open("office")
+  office.decide(:confirm(pair("I2", "C1")))
+  expect outbox() == ["0001-message.txt", "0001-slip.txt"]
+  expect paper("0001-slip.txt").contains("To:    Brook End")
+
+  io.remove_tree("office/outbox")
+  expect Office.open("office").queue.decided.settled.get("C1") == "I2"
+  expect outbox().is_empty()
+}
+
+test "a withdrawal takes its promise's papers out of the outbox" {
+  var office = Office.open("office")
+  office.decide(:confirm(pair("I2", "C1")))
+  office.decide(:withdraw(pair("I2", "C1")))
+  expect outbox() == ["0002-message.txt", "0002-slip.txt"]
+  expect paper("0002-slip.txt").starts_with("SLIP 1 IS CANCELLED")
+}
+
+test "nothing is decided on lists that have changed since the clerk looked" {
+  var office = Office.open("office")
+  edit_items("2027-01-05 09:42", "2027-01-05 07:42")
+  expect office.decide(:confirm(pair("I2", "C1"))) fails Trouble { .. }
+  expect office.decide(:confirm(pair("I2", "C1"))) fails book.Refused { .. }
+  expect outbox().is_empty()
+}
+
+test "papers that couldn't be written follow later, screened for newly marked details" {
+  var office = Office.open("office")
+  Fs.files["office/outbox"] = []
+  expect office.decide(:confirm(pair("I2", "C1"))) fails Trouble { .. }
+  expect office.queue.decided.promises.has("I2")
+
+  io.remove("office/outbox")
+  edit_items("gym towel", "Brook End")
+  office.refresh()
+  expect paper("0001-message.txt").contains("C1")
+    and not paper("0001-message.txt").contains("Brook")
+}
+
+test "damaged decisions are refused and left alone" {
+  Fs.files["office/decisions.json"] = copy "shopping".bytes
+  expect Office.open("office") fails Trouble { .. }
+  expect Fs.files["office/decisions.json"] == "shopping"
+}
+
+test "of three clerks who confirm one item at once, just one succeeds" {
+  claim_ids = ["C1", "C2", "C8"]
+  successes = simulate(only: [], () => tasks.map_index(3, clerk => {
+    var office = Office.open("office")
+    office.decide(:confirm(pair("I2", claim_ids[clerk]))) catch book.Refused(_) { return false }
+    true
+  }))
+
+  expect successes.count(succeeded => succeeded) == 1
+
+  winner = claim_ids[successes.find(true) else panic("one succeeded")]
+  expect Office.open("office").queue.decided.settled.keys() == ["{winner}"]
+  expect outbox() == ["0001-message.txt", "0001-slip.txt"]
+  expect paper("0001-message.txt").contains("Claim: {winner}")
+}
+
+// Returns whether the clerk was told that it's done.
+fn try_to_confirm(edit office: Office) -> Bool {
+  office.decide(:confirm(pair("I2", "C1"))) catch _ { return false }
+  true
+}
+
+fn expect_papers_to_match_the_promise(was_reported: Bool) {
+  is_promised = Office.open("office").queue.decided.promises.has("I2")
+  expect is_promised or not was_reported
+  expected: List<Text> = if is_promised { ["0001-message.txt", "0001-slip.txt"] } else { [] }
+  expect outbox() == expected
+}
+
+test "whatever the disk does, a promise and its papers stand or fall together" {
+  var office = Office.open("office")
+  was_reported = simulate(() => try_to_confirm(edit office))
+  Disk.restart(Sim.below(9))
+  expect_papers_to_match_the_promise(was_reported)
+}
+
+test "so they do if the power fails at any point" {
+  var office = Office.open("office")
+  Disk.power_loss_after = each(0..26)
+  was_reported = try_to_confirm(edit office)
+  Disk.restart(each(0..4))
+  expect_papers_to_match_the_promise(was_reported)
+}
