@@ -1,10 +1,71 @@
-// The state of the interface, and what the clerk can do to it. There are no ports here.
-import ./matching { Matcher, Offer }
+// The state of the interface, and what the clerk can do to it.
+import ./book { Decision, Refused }
+import ./ledger { Pair }
+import ./matching { Offer }
+import ./office { Office, Trouble }
+
+pub table Tab | title: Str | when_empty: Str {
+  waiting     | "Queue"    | "No pairs are waiting."
+  held        | "Held"     | "No pairs are held for a question."
+  rejected    | "Rejected" | "No pairs have been rejected."
+}
 
 pub type Dialog = closed | details
 
-pub data App { matcher: Matcher, offers: List<Offer>, selected: Size = 0, dialog: Dialog = :closed }
+pub type Notice = nothing | done(Text) | failed(Text)
 
-pub fn App.new(take matcher: Matcher) -> App { App { offers: matcher.offers(), matcher } }
+pub data App {
+  office: Office,
+  tab: Tab = :waiting,
+  selected: Size = 0,
+  dialog: Dialog = :closed,
+  notice: Notice = :nothing,
+  // Rejecting takes just one key, so it can be undone without leaving the queue.
+  last_rejected: Pair? = none,
+}
 
-pub fn App.current(self) -> Offer? { @offers.get(@selected) }
+pub fn App.offers_in(self, tab: Tab) -> [Offer] {
+  match tab {
+    :waiting => @office.queue.waiting
+    :held => @office.queue.held
+    :rejected => @office.queue.rejected
+  }
+}
+
+pub fn App.current(self) -> Offer? { @offers_in(@tab).get(@selected) }
+
+pub fn App.switch_to(edit self, tab: Tab) { (@tab, @selected, @notice) = (tab, 0, :nothing) }
+
+pub fn App.reject(edit self, pair: Pair) {
+  if @decide(:reject(pair), "Rejected {name_of(pair)}.") { @last_rejected = pair }
+}
+
+pub fn App.put_back(edit self, pair: Pair) {
+  _ = @decide(:put_back(pair), "Put {name_of(pair)} back.")
+}
+
+pub fn App.reload(edit self) {
+  @notice = :done("Reloaded.")
+  @office.refresh() catch trouble { @notice = :failed(trouble.message) }
+  @keep_selection_in_range()
+}
+
+// Returns whether it was done.
+fn App.decide(edit self, decision: Decision, report: Text) -> Bool {
+  (@notice, @dialog, @last_rejected) = (:done(report), :closed, none)
+  @office.decide(decision) catch e {
+    @notice = match e {
+      Refused(refused) => :failed(refused.reason)
+      Trouble(trouble) => :failed(trouble.message)
+    }
+  }
+
+  @keep_selection_in_range()
+  @notice is :done(_)
+}
+
+fn App.keep_selection_in_range(edit self) {
+  @selected = min(@selected, max(@offers_in(@tab).size - 1, 0))
+}
+
+pub fn name_of(pair: Pair) -> Text { "item {pair.item_id} for claim {pair.claim_id}" }

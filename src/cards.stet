@@ -3,8 +3,10 @@ import extra/term_ui as ui
 import extra/tui { Run, Style }
 import ./explain
 import ./lists { Claim, Description, Item }
-import ./matching { Matcher, Offer }
+import ./matching { Offer }
+import ./queue { Queue }
 
+const rivals_to_name = 3
 const proof_style = Style { color: :magenta }
 
 pub fn claim_card(lost: Claim) {
@@ -26,17 +28,32 @@ fn description_lines(description: Description) {
   }
 }
 
-pub fn reasons_card(matcher: Matcher, offer: Offer) {
+pub fn reasons_card(queue: Queue, offer: Offer) {
+  matcher = queue.matcher
   for step in explain.route_steps(matcher, offer) { ui.text(step) }
   ui.styled_text([
     Run { text: "They share " },
     Run { text: explain.shared_details(matcher, offer), style: Style { color: :green } },
     Run { text: "." },
   ])
+  rivals_line(queue, offer)
+}
+
+pub fn rivals_line(queue: Queue, offer: Offer) {
+  rivals = queue.rivals(offer)
+  if rivals.is_empty() { return }
+  names = rivals.first_items(rivals_to_name).map(rival => {
+    standing = if queue.held.has(rival) { "held" } else { "{rival.score()}" }
+    "{queue.matcher.claims[rival.lost].id} ({standing})"
+  })
+
+  rest = if names.size < rivals.size { " and {rivals.size - names.size} more" } else { "" }
+  ui.text("The item is also offered to {names.join(", ")}{rest}.", style: Style { color: :yellow })
 }
 
 // Shows everything in one column, for when the panels are too small for it.
-pub fn all_cards(matcher: Matcher, offer: Offer) {
+pub fn all_cards(queue: Queue, offer: Offer) {
+  matcher = queue.matcher
   lost = matcher.claims[offer.lost]
   heading("Claim {lost.id}, from {lost.contact}")
   claim_card(lost)
@@ -44,7 +61,7 @@ pub fn all_cards(matcher: Matcher, offer: Offer) {
   heading("Item {matcher.items[offer.item].id}")
   item_card(matcher.items[offer.item])
   ui.separator()
-  reasons_card(matcher, offer)
+  reasons_card(queue, offer)
 }
 
 pub fn heading(text: Str) { ui.text(text, style: Style { color: :cyan, bold: true }) }

@@ -1,15 +1,6 @@
 import sim
-import system { FakeDisk }
 import tasks
-import ./samples { claims_csv, items_csv, pair, workings_csv }
-
-fn sample_disk() -> FakeDisk {
-  var disk = FakeDisk.new()
-  disk.files["office/items.csv"] = copy items_csv
-  disk.files["office/claims.csv"] = copy claims_csv
-  disk.files["office/workings.csv"] = copy workings_csv
-  disk
-}
+import ./samples { pair, sample_disk }
 
 with Fs, Disk, FileInfo, FileControl = sample_disk()
 

@@ -1,4 +1,5 @@
 // The sample office, and short ways to write items and claims, for other tests.
+import system { FakeDisk }
 import ./ledger { Pair }
 import ./lists { Claim, Description, Item }
 import ./matching { Matcher }
@@ -16,6 +17,15 @@ pub fn sample_claims() -> List<Claim> { lists.parse_claims(claims_csv.utf8_lossy
 pub fn sample_workings() -> Workings { workings.parse(workings_csv.utf8_lossy()) }
 
 pub fn sample_matcher() -> Matcher { Matcher(sample_items(), sample_claims(), sample_workings()) }
+
+// A disk whose folder "office" holds the sample.
+pub fn sample_disk() -> FakeDisk {
+  var disk = FakeDisk.new()
+  disk.files["office/items.csv"] = copy items_csv
+  disk.files["office/claims.csv"] = copy claims_csv
+  disk.files["office/workings.csv"] = copy workings_csv
+  disk
+}
 
 pub fn pair(item_id: Str, claim_id: Str) -> Pair { Pair { item_id, claim_id } }
 

@@ -1,9 +1,11 @@
 // What the screen shows, and what each key does.
 import extra/term_ui as ui
-import ./app { App }
+import extra/tui { Style }
+import ./app { App, Notice, Tab }
 import ./cards
 import ./explain
-import ./matching { Offer }
+import ./matching { Matcher, Offer }
+import ./queue { Queue }
 
 const pair_columns = [
   ui.TableColumn { title: "Score", width: :fixed(5), align: :right },
@@ -14,36 +16,76 @@ const pair_columns = [
 
 // This runs again after every key, so it changes the state only inside a handler.
 pub fn show(edit state: App) {
-  ui.label(" Left on the Train")
-  if state.current() is some(offer) {
-    pair_list(edit state)
-    pair_panels(state, offer)
-    if ui.is_pressed(:enter, help: "more") { state.dialog = :details }
-    if state.dialog is :details { details_dialog(edit state, offer) }
+  tab_bar(edit state)
+  if state.current() is none {
+    ui.column(height: :fill, padding: (2, 1), () => ui.text(state.tab.when_empty))
   } else {
-    ui.column(height: :fill, padding: (2, 1), () => ui.text("No pairs are waiting."))
+    pair_list(edit state)
   }
 
+  if state.current() is some(offer) { pair_panels(state.office.queue, offer) }
+  notice_line(state.notice)
+  pair_keys(edit state)
+  if state.tab is :waiting and state.last_rejected is some(pair) {
+    if ui.is_pressed(:char('u'), help: "undo") { state.put_back(pair) }
+  }
+
+  if ui.is_pressed(:char('l'), help: "reload") { state.reload() }
   if ui.is_pressed(:char('q'), help: "quit") { ui.quit() }
   ui.key_help()
+  if state.dialog is :details and state.current() is some(offer) {
+    details_dialog(edit state, offer)
+  }
+}
+
+fn tab_bar(edit state: App) {
+  titles = Tab.all.map(tab => "{Int(tab) + 1} {tab.title} ({state.offers_in(tab).size})")
+  var chosen: Size = Int(state.tab)
+  ui.tabs("tabs", titles.map(title => title[..]), edit chosen, takes_focus: false)
+  for position, digit in "123".char_list() {
+    if ui.is_pressed(:char(digit)) { chosen = position }
+  }
+
+  if chosen != Int(state.tab) { state.switch_to(Tab.all[chosen]) }
+}
+
+fn pair_keys(edit state: App) {
+  pair = state.office.queue.matcher.pair_of(state.current() else return)
+  if state.tab is :waiting | :held {
+    if ui.is_pressed(:char('r'), help: "reject") { state.reject(pair) }
+  }
+
+  if state.tab is :held | :rejected {
+    if ui.is_pressed(:char('u'), help: "put back") { state.put_back(pair) }
+  }
+
+  if ui.is_pressed(:enter, help: "more") { state.dialog = :details }
+}
+
+fn notice_line(notice: Notice) {
+  match notice {
+    :nothing => ui.label("")
+    :done(text) => ui.text(text, style: Style { color: :green })
+    :failed(text) => ui.text(text, style: Style { color: :red, bold: true })
+  }
 }
 
 fn pair_list(edit state: App) {
   state.selected = ui.table_list(
     "pairs",
     pair_columns,
-    state.offers.size,
+    state.offers_in(state.tab).size,
     state.selected,
     (row, column) => ui.label(
-      cell_text(state, state.offers[row], column),
+      cell_text(state.office.queue.matcher, state.offers_in(state.tab)[row], column),
       align: pair_columns[column].align,
     ),
   )
 }
 
-fn cell_text(state: App, offer: Offer, column: Size) -> Text {
-  lost = state.matcher.claims[offer.lost]
-  item = state.matcher.items[offer.item]
+fn cell_text(matcher: Matcher, offer: Offer, column: Size) -> Text {
+  lost = matcher.claims[offer.lost]
+  item = matcher.items[offer.item]
   match column {
     0 => "{offer.score()}"
     1 => "{lost.id} {lost.passenger}"
@@ -53,20 +95,20 @@ fn cell_text(state: App, offer: Offer, column: Size) -> Text {
 }
 
 // The panels have fixed heights, so that the list doesn't jump as the selection moves.
-fn pair_panels(state: App, offer: Offer) {
-  lost = state.matcher.claims[offer.lost]
-  item = state.matcher.items[offer.item]
+fn pair_panels(queue: Queue, offer: Offer) {
+  lost = queue.matcher.claims[offer.lost]
+  item = queue.matcher.items[offer.item]
   ui.row(height: :fixed(8), () => {
     ui.panel("Claim {lost.id}", width: :fill, () => cards.claim_card(lost))
     ui.panel("Item {item.id}", width: :fill, () => cards.item_card(item))
   })
 
-  ui.panel("Why", height: :fixed(7), () => cards.reasons_card(state.matcher, offer))
+  ui.panel("Why", height: :fixed(7), () => cards.reasons_card(queue, offer))
 }
 
 fn details_dialog(edit state: App, offer: Offer) {
   ui.dialog("details", "The pair in full", width: :percent(90), () => {
-    cards.all_cards(state.matcher, offer)
+    cards.all_cards(state.office.queue, offer)
     if ui.is_pressed(:escape, help: "close") or ui.is_pressed(:enter) { state.dialog = :closed }
   })
 }

@@ -1,12 +1,12 @@
 // A Session runs the view with no terminal.
-import ./matching { Matcher }
-import ./samples { sample_claims, sample_items, sample_workings }
+import ./office { Office }
+import ./samples { sample_disk }
+
+with Fs, Disk, FileInfo, FileControl = sample_disk()
 
 const down = "\x1b[B"
 
-fn sample_app() -> App {
-  App(Matcher(sample_items(), sample_claims(), sample_workings()))
-}
+fn sample_app() -> App { App { office: Office.open("office") } }
 
 // Returns the text on the screen after these keys are typed.
 fn screen_after(edit state: App, keys: Str) -> Text {
@@ -21,6 +21,7 @@ test "the selected pair is shown with its route and its shared details" {
   expect screen.contains("Claim C1") and screen.contains("Item I2")
   expect screen.contains("Set 158702 then ran 2F11 to Farley Sands.")
   expect screen.contains("duck (1 of 5)")
+  expect screen.contains("also offered to C2 (85), C8 (85).")
 }
 
 test "Enter shows the pair in full, and Esc closes it" {
@@ -30,6 +31,34 @@ test "Enter shows the pair in full, and Esc closes it" {
 }
 
 test "an empty queue says so" {
-  var state = App(Matcher([], [], sample_workings()))
-  expect screen_after(edit state, "\r{down}").contains("No pairs are waiting")
+  Fs.files["office/items.csv"] = copy "id,found,train,station,kind,details,proof".bytes
+  var state = sample_app()
+  expect screen_after(edit state, "\r{down}r").contains("No pairs are waiting")
+}
+
+test "r rejects the selected pair, and u undoes that" {
+  var state = sample_app()
+  screen = screen_after(edit state, "r")
+  expect screen.contains("Rejected item I6 for claim C3.") and screen.contains("Rejected (1)")
+  expect screen_after(edit state, "u").contains("Claim C3")
+  expect state.office.queue.rejected.is_empty()
+}
+
+test "a rejected pair can be put back from its own tab" {
+  var state = sample_app()
+  expect screen_after(edit state, "r3").contains("Claim C3")
+  expect screen_after(edit state, "u").contains("No pairs have been rejected")
+}
+
+test "rejecting the last pair selects the one above it, until there are none" {
+  var state = sample_app()
+  count = state.office.queue.waiting.size
+  expect screen_after(edit state, "\x1b[F" + "r".repeat(count)).contains("No pairs are waiting")
+}
+
+test "l reports a list that has been spoiled, and the queue stays as it was" {
+  var state = sample_app()
+  Fs.files["office/claims.csv"] = copy "shopping".bytes
+  screen = screen_after(edit state, "l")
+  expect screen.contains("claims.csv, line 1") and screen.contains("Claim C3")
 }
