@@ -1,8 +1,9 @@
 // The state of the interface, and what the clerk can do to it.
-import ./book { Decision, Refused }
+import ./book { Decision, Preview, Refused }
 import ./ledger { Pair }
 import ./matching { Offer }
 import ./office { Office, Trouble }
+import ./papers
 
 pub table Tab | title: Str | when_empty: Str {
   waiting     | "Queue"    | "No pairs are waiting."
@@ -10,7 +11,8 @@ pub table Tab | title: Str | when_empty: Str {
   rejected    | "Rejected" | "No pairs have been rejected."
 }
 
-pub type Dialog = closed | details
+// A dialog is about the selected pair. It holds its message, which is slow to screen.
+pub type Dialog = closed | details | confirming(Preview)
 
 pub type Notice = nothing | done(Text) | failed(Text)
 
@@ -35,6 +37,18 @@ pub fn App.offers_in(self, tab: Tab) -> [Offer] {
 pub fn App.current(self) -> Offer? { @offers_in(@tab).get(@selected) }
 
 pub fn App.switch_to(edit self, tab: Tab) { (@tab, @selected, @notice) = (tab, 0, :nothing) }
+
+pub fn App.begin_confirming(edit self, offer: Offer) {
+  matcher = @office.queue.matcher
+  lines = papers.good_news(matcher.items[offer.item], matcher.claims[offer.lost])
+  @dialog = :confirming(book.preview(lines, matcher))
+}
+
+pub fn App.confirm(edit self, pair: Pair) {
+  if not @decide(:confirm(pair), "Promised {name_of(pair)}.") { return }
+  promise = @office.queue.decided.promises.get(pair.item_id) else panic("it was just made")
+  @notice = :done("Promised {name_of(pair)}. See outbox/{office.slip_name(promise.number)}.")
+}
 
 pub fn App.reject(edit self, pair: Pair) {
   if @decide(:reject(pair), "Rejected {name_of(pair)}.") { @last_rejected = pair }

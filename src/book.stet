@@ -52,26 +52,22 @@ fn offer_for(pair: Pair, matcher: Matcher) -> Offer {
 }
 
 fn Book.confirm(edit self, offer: Offer, matcher: Matcher) {
-  number = @last_number + 1
-  (promise, issued) = draft_promise(offer, matcher, number)
-  @ledger.promise(promise) catch refusal { fail explained(refusal) }
-  @issue(issued)
-}
-
-// What confirming the pair would promise and send, which the clerk sees first.
-pub fn draft_promise(offer: Offer, matcher: Matcher, number: Int) -> (Promise, Papers) {
   item = matcher.items[offer.item]
   lost = matcher.claims[offer.lost]
   promise = Promise {
     pair: matcher.pair_of(offer),
-    number,
+    number: @last_number + 1,
     contact: lost.contact,
     kept_at: item.station,
     send_to: lost.send_to,
   }
 
-  slip = papers.forwarding_slip(promise, item, lost)
-  (promise, Papers { number, slip, message: screened(papers.good_news(promise), matcher) })
+  @ledger.promise(promise) catch refusal { fail explained(refusal) }
+  @issue(Papers {
+    number: promise.number,
+    slip: papers.forwarding_slip(promise, item, lost),
+    message: screened(papers.good_news(item, lost), matcher),
+  })
 }
 
 fn Book.hold(edit self, offer: Offer, question: Text, matcher: Matcher) {
@@ -113,6 +109,14 @@ fn Book.withdraw(edit self, pair: Pair, matcher: Matcher) {
 fn Book.issue(edit self, take issued: Papers) {
   @last_number += 1
   @unwritten.push(issued)
+}
+
+// A message as it would be sent, and the lines that it would have to go without.
+pub data Preview { message: List<Text>, left_out: List<Text> }
+
+pub fn preview(lines: [Text], matcher: Matcher) -> Preview {
+  message = screened(lines, matcher)
+  Preview { left_out: lines.filter(line => not message.has(line)), message }
 }
 
 fn screened(lines: [Text], matcher: Matcher) -> List<Text> {

@@ -1,6 +1,8 @@
 // These tests run the real main on a simulated machine, whose folder "office" holds the sample.
 import extra/tui
-import server/scenarios { HostProcess, becomes_true, run_command, start_command, write_file }
+import server/scenarios {
+  HostProcess, becomes_true, read_file, run_command, start_command, write_file,
+}
 import ./samples { claims_csv, items_csv, workings_csv }
 
 fn in_office(scene: fn()) {
@@ -37,6 +39,22 @@ test "q quits, and Ctrl-C isn't a success" with scenarios {
     clerk = start_clerk()
     clerk.type_text(key)
     expect clerk.wait_for_exit(1s) == exit_code
+  })
+}
+
+test "a promise outlives a kill, and a clerk with an old screen can't make it again"
+    with scenarios {
+  in_office(() => {
+    (first, second) = (start_clerk(), start_clerk())
+    press(first, "\x1b[B\x1b[Bc", "Promise item I2 for claim C1?")
+    press(second, "\x1b[B\x1b[Bc", "Promise item I2 for claim C1?")
+    press(first, "y", "See outbox/0001-slip.txt.")
+    first.signal(:kill)
+
+    press(second, "y", "That item is already promised to claim C1.")
+    expect not screen(second).contains("duck head")
+    expect (read_file("office/outbox/0001-slip.txt") else "").contains("To:    Brook End")
+    expect read_file("office/outbox/0002-slip.txt") is none
   })
 }
 

@@ -155,7 +155,9 @@ spec fn keeps_every_secret(text: Str, matcher: Matcher) -> Bool {
     }
 }
 
-fn slip_path(folder: Path, number: Int) -> Path { "{folder}/outbox/{number.zero_pad(4)}-slip.txt" }
+pub fn slip_name(number: Int) -> Text { "{number.zero_pad(4)}-slip.txt" }
+
+fn slip_path(folder: Path, number: Int) -> Path { "{folder}/outbox/{slip_name(number)}" }
 
 fn message_path(folder: Path, number: Int) -> Path {
   "{folder}/outbox/{number.zero_pad(4)}-message.txt"

@@ -7,10 +7,11 @@ import ./ledger { Promise }
 import ./lists { Claim, Item }
 import ./words
 
-fn stays_put(promise: Promise) -> Bool { words.key(promise.kept_at) == words.key(promise.send_to) }
+pub fn stays_put(kept_at: Str, send_to: Str) -> Bool { words.key(kept_at) == words.key(send_to) }
 
 pub fn forwarding_slip(promise: Promise, item: Item, lost: Claim) -> Text {
-  remark = if stays_put(promise) { " (already there, so keep it for collection)" } else { "" }
+  is_there = stays_put(promise.kept_at, promise.send_to)
+  remark = if is_there { " (already there, so keep it for collection)" } else { "" }
   """
     FORWARDING SLIP {promise.number}
     From:  {promise.kept_at}
@@ -36,12 +37,12 @@ fn message(contact: Str, claim_id: Str, body: [Text]) -> List<Text> {
   heading + body
 }
 
-pub fn good_news(promise: Promise) -> List<Text> {
-  progress = if stays_put(promise) { "waiting at" } else { "being forwarded to" }
-  message(promise.contact, promise.pair.claim_id, [
+pub fn good_news(item: Item, lost: Claim) -> List<Text> {
+  progress = if stays_put(item.station, lost.send_to) { "waiting at" } else { "being forwarded to" }
+  message(lost.contact, lost.id, [
     "We believe that we have found what you lost.",
     "It is {progress} the station that you chose.",
-    "Collect it from: {promise.send_to}",
+    "Collect it from: {lost.send_to}",
     "Please quote your claim, and be ready to describe what you lost.",
   ])
 }

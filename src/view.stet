@@ -3,6 +3,7 @@ import extra/term_ui as ui
 import extra/tui { Style }
 import ./app { App, Notice, Tab }
 import ./cards
+import ./dialogs
 import ./explain
 import ./matching { Matcher, Offer }
 import ./queue { Queue }
@@ -33,9 +34,7 @@ pub fn show(edit state: App) {
   if ui.is_pressed(:char('l'), help: "reload") { state.reload() }
   if ui.is_pressed(:char('q'), help: "quit") { ui.quit() }
   ui.key_help()
-  if state.dialog is :details and state.current() is some(offer) {
-    details_dialog(edit state, offer)
-  }
+  dialogs.show(edit state)
 }
 
 fn tab_bar(edit state: App) {
@@ -50,8 +49,10 @@ fn tab_bar(edit state: App) {
 }
 
 fn pair_keys(edit state: App) {
-  pair = state.office.queue.matcher.pair_of(state.current() else return)
+  offer = state.current() else return
+  pair = state.office.queue.matcher.pair_of(offer)
   if state.tab is :waiting | :held {
+    if ui.is_pressed(:char('c'), help: "confirm") { state.begin_confirming(offer) }
     if ui.is_pressed(:char('r'), help: "reject") { state.reject(pair) }
   }
 
@@ -104,11 +105,4 @@ fn pair_panels(queue: Queue, offer: Offer) {
   })
 
   ui.panel("Why", height: :fixed(7), () => cards.reasons_card(queue, offer))
-}
-
-fn details_dialog(edit state: App, offer: Offer) {
-  ui.dialog("details", "The pair in full", width: :percent(90), () => {
-    cards.all_cards(state.office.queue, offer)
-    if ui.is_pressed(:escape, help: "close") or ui.is_pressed(:enter) { state.dialog = :closed }
-  })
 }

@@ -1,4 +1,6 @@
 // A Session runs the view with no terminal.
+import io
+import ./ledger
 import ./office { Office }
 import ./samples { sample_disk }
 
@@ -61,4 +63,24 @@ test "l reports a list that has been spoiled, and the queue stays as it was" {
   Fs.files["office/claims.csv"] = copy "shopping".bytes
   screen = screen_after(edit state, "l")
   expect screen.contains("claims.csv, line 1") and screen.contains("Claim C3")
+}
+
+test "c shows what would be sent, and only y sends it" {
+  var state = sample_app()
+  screen = screen_after(edit state, "{down}{down}c")
+  expect screen.contains("Promise item I2 for claim C1?")
+  expect screen.contains("Forward it from Farley Sands to Brook End.")
+  expect screen.contains("To: jo@example.org")
+
+  expect not screen_after(edit state, "ccr\r" + each("n", "\x1b")).contains("Promise item")
+  expect state.office.queue.decided == ledger.Ledger.new()
+
+  expect screen_after(edit state, "cy").contains("See outbox/0001-slip.txt.")
+  expect state.office.queue.decided.settled.get("C1") == "I2"
+}
+
+test "the clerk is warned of a line that the message has to go without" {
+  io.save("office/items.csv", io.read_text("office/items.csv").replace("gym towel", "Ruth"))
+  var state = sample_app()
+  expect screen_after(edit state, "c").contains("marked detail: To: ruth@example.org")
 }

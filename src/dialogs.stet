@@ -1,0 +1,64 @@
+// The dialogs. A decision that sends a message is shown in one first.
+import extra/term_ui as ui
+import extra/tui { Style }
+import ./app { App }
+import ./book { Preview }
+import ./cards
+import ./matching { Offer }
+import ./papers
+
+const width = ui.Length.percent(90)
+
+pub fn show(edit state: App) {
+  offer = state.current() else return
+  match state.dialog {
+    :closed => {}
+    :details => details(edit state, offer)
+    :confirming(preview) => confirming(edit state, offer, preview)
+  }
+}
+
+fn details(edit state: App, offer: Offer) {
+  ui.dialog("details", "The pair in full", width, () => {
+    cards.all_cards(state.office.queue, offer)
+    if ui.is_pressed(:escape, help: "close") or ui.is_pressed(:enter) { state.dialog = :closed }
+  })
+}
+
+fn confirming(edit state: App, offer: Offer, preview: Preview) {
+  pair = state.office.queue.matcher.pair_of(offer)
+  ui.dialog("confirm", "Promise {app.name_of(pair)}?", width, () => {
+    kept_at = state.office.queue.matcher.items[offer.item].station
+    send_to = state.office.queue.matcher.claims[offer.lost].send_to
+    cards.heading(
+      if papers.stays_put(kept_at, send_to) {
+        "Keep it at {send_to} for collection."
+      } else {
+        "Forward it from {kept_at} to {send_to}."
+      }
+    )
+
+    cards.rivals_line(state.office.queue, offer)
+    message_preview(preview)
+    if is_agreed(edit state, "promise it") { state.confirm(pair) }
+  })
+}
+
+fn message_preview(preview: Preview) {
+  left_out_warning(preview)
+  ui.separator()
+  for line in preview.message { ui.text(line) }
+}
+
+fn left_out_warning(preview: Preview) {
+  for line in preview.left_out {
+    ui.text("Left out, as it has a marked detail: {line}", style: Style { color: :red })
+  }
+}
+
+// It takes a key that does nothing else, so that one that's held down can't send anything.
+fn is_agreed(edit state: App, action: Str) -> Bool {
+  if ui.is_pressed(:char('y'), help: action) { return true }
+  if ui.is_pressed(:char('n'), help: "go back") or ui.is_pressed(:escape) { state.dialog = :closed }
+  false
+}
