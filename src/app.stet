@@ -4,6 +4,7 @@ import ./ledger { Pair }
 import ./matching { Offer }
 import ./office { Office, Trouble }
 import ./papers
+import ./sheet
 
 pub table Tab | title: Str | when_empty: Str {
   waiting     | "Queue"    | "No pairs are waiting."
@@ -12,7 +13,7 @@ pub table Tab | title: Str | when_empty: Str {
 }
 
 // A dialog is about the selected pair. It holds its message, which is slow to screen.
-pub type Dialog = closed | details | confirming(Preview)
+pub type Dialog = closed | details | confirming(Preview) | asking(Preview)
 
 pub type Notice = nothing | done(Text) | failed(Text)
 
@@ -22,6 +23,8 @@ pub data App {
   selected: Size = 0,
   dialog: Dialog = :closed,
   notice: Notice = :nothing,
+  // What has been typed in the dialog that asks a question.
+  question: Text = "",
   // Rejecting takes just one key, so it can be undone without leaving the queue.
   last_rejected: Pair? = none,
 }
@@ -48,6 +51,23 @@ pub fn App.confirm(edit self, pair: Pair) {
   if not @decide(:confirm(pair), "Promised {name_of(pair)}.") { return }
   promise = @office.queue.decided.promises.get(pair.item_id) else panic("it was just made")
   @notice = :done("Promised {name_of(pair)}. See outbox/{office.slip_name(promise.number)}.")
+}
+
+pub fn App.begin_asking(edit self, offer: Offer) {
+  (@dialog, @question, @notice) = (@asking(offer), "", :nothing)
+}
+
+fn App.asking(self, offer: Offer) -> Dialog {
+  matcher = @office.queue.matcher
+  :asking(book.preview(papers.inquiry(matcher.claims[offer.lost], ""), matcher))
+}
+
+// A question that's refused stays on the screen to be reworded, as long as its pair does.
+pub fn App.hold(edit self, pair: Pair) {
+  if @decide(:hold(pair, sheet.one_line(@question)), "Asked about {name_of(pair)}.") { return }
+  if @current() is some(offer) and @office.queue.matcher.pair_of(offer) == pair {
+    @dialog = @asking(offer)
+  }
 }
 
 pub fn App.reject(edit self, pair: Pair) {

@@ -30,6 +30,7 @@ fn description_lines(description: Description) {
 
 pub fn reasons_card(queue: Queue, offer: Offer) {
   matcher = queue.matcher
+  if queue.question_about(offer) is some(question) { heading("Asked: {question}") }
   for step in explain.route_steps(matcher, offer) { ui.text(step) }
   ui.styled_text([
     Run { text: "They share " },

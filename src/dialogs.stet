@@ -8,6 +8,7 @@ import ./matching { Offer }
 import ./papers
 
 const width = ui.Length.percent(90)
+const warning_style = Style { color: :red }
 
 pub fn show(edit state: App) {
   offer = state.current() else return
@@ -15,6 +16,7 @@ pub fn show(edit state: App) {
     :closed => {}
     :details => details(edit state, offer)
     :confirming(preview) => confirming(edit state, offer, preview)
+    :asking(preview) => asking(edit state, offer, preview)
   }
 }
 
@@ -44,6 +46,22 @@ fn confirming(edit state: App, offer: Offer, preview: Preview) {
   })
 }
 
+fn asking(edit state: App, offer: Offer, preview: Preview) {
+  pair = state.office.queue.matcher.pair_of(offer)
+  ui.dialog("ask", "Hold {app.name_of(pair)}", width, () => {
+    cards.heading("Ask {state.office.queue.matcher.claims[offer.lost].passenger} a question:")
+    if ui.text_input("question", edit state.question, placeholder: "Type it, then press Enter.") {
+      state.hold(pair)
+    }
+
+    if state.notice is :failed(reason) { ui.text(reason, style: warning_style) }
+    left_out_warning(preview)
+    if ui.is_pressed(:escape, help: "go back") {
+      (state.dialog, state.notice) = (:closed, :nothing)
+    }
+  })
+}
+
 fn message_preview(preview: Preview) {
   left_out_warning(preview)
   ui.separator()
@@ -52,7 +70,7 @@ fn message_preview(preview: Preview) {
 
 fn left_out_warning(preview: Preview) {
   for line in preview.left_out {
-    ui.text("Left out, as it has a marked detail: {line}", style: Style { color: :red })
+    ui.text("Left out, as it has a marked detail: {line}", style: warning_style)
   }
 }
 

@@ -61,6 +61,14 @@ fn offers_set_aside(
   offers
 }
 
+// The question that the pair is held for, if it's held.
+pub fn Queue.question_about(self, offer: Offer) -> Text? {
+  match try @decided.set_aside.get(@matcher.pair_of(offer)) {
+    :held(question) => question
+    :rejected => none
+  }
+}
+
 // The other open offers of the same item. The held ones come first.
 pub fn Queue.rivals(self, offer: Offer) -> List<Offer> {
   @held.filter(other => is_rival(other, offer)) + @waiting.filter(other => is_rival(other, offer))

@@ -25,7 +25,7 @@ pub fn show(edit state: App) {
   }
 
   if state.current() is some(offer) { pair_panels(state.office.queue, offer) }
-  notice_line(state.notice)
+  notice_line(if state.dialog is :closed { state.notice } else { :nothing })
   pair_keys(edit state)
   if state.tab is :waiting and state.last_rejected is some(pair) {
     if ui.is_pressed(:char('u'), help: "undo") { state.put_back(pair) }
@@ -53,6 +53,7 @@ fn pair_keys(edit state: App) {
   pair = state.office.queue.matcher.pair_of(offer)
   if state.tab is :waiting | :held {
     if ui.is_pressed(:char('c'), help: "confirm") { state.begin_confirming(offer) }
+    if ui.is_pressed(:char('h'), help: "hold") { state.begin_asking(offer) }
     if ui.is_pressed(:char('r'), help: "reject") { state.reject(pair) }
   }
 
@@ -104,5 +105,6 @@ fn pair_panels(queue: Queue, offer: Offer) {
     ui.panel("Item {item.id}", width: :fill, () => cards.item_card(item))
   })
 
-  ui.panel("Why", height: :fixed(7), () => cards.reasons_card(queue, offer))
+  rows = if queue.question_about(offer) is none { 7 } else { 8 }
+  ui.panel("Why", height: :fixed(rows), () => cards.reasons_card(queue, offer))
 }

@@ -84,3 +84,29 @@ test "the clerk is warned of a line that the message has to go without" {
   var state = sample_app()
   expect screen_after(edit state, "c").contains("marked detail: To: ruth@example.org")
 }
+
+test "h holds a pair for a question, and it can be confirmed once that's answered" {
+  var state = sample_app()
+  screen = screen_after(edit state, "hWhich  coach, exactly? \r")
+  expect screen.contains("Asked about item I6 for claim C3.") and screen.contains("Held (1)")
+  expect io.read_text("office/outbox/0001-message.txt").contains("\nWhich coach, exactly?\n")
+  expect screen_after(edit state, "2").contains("Asked: Which coach, exactly?")
+  expect screen_after(edit state, "cy").contains("No pairs are held")
+  expect state.office.queue.decided.settled.get("C3") == "I6"
+}
+
+test "a question that gives a marked detail away isn't sent, and stays to be reworded" {
+  var state = sample_app()
+  screen = screen_after(edit state, "hAny humbugs\r")
+  expect screen.contains("\"humbugs\" is marked as proof") and screen.contains("Any humbugs")
+  expect not io.exists("office/outbox")
+  expect screen_after(edit state, "\x15What was in it?\r").contains("Held (1)")
+}
+
+test "a question isn't passed on to another pair when its own has gone" {
+  var state = sample_app(), other_clerk = Office.open("office")
+  _ = screen_after(edit state, "hWhich coach?")
+  other_clerk.decide(:confirm(samples.pair("I6", "C3")))
+  expect screen_after(edit state, "\r").contains("already promised")
+  expect state.dialog is :closed
+}
