@@ -1,6 +1,6 @@
 // The state of the interface, and what the clerk can do to it.
 import ./book { Decision, Preview, Refused }
-import ./ledger { Pair }
+import ./ledger { Pair, Promise }
 import ./matching { Offer }
 import ./office { Office, Trouble }
 import ./papers
@@ -10,10 +10,11 @@ pub table Tab | title: Str | when_empty: Str {
   waiting     | "Queue"    | "No pairs are waiting."
   held        | "Held"     | "No pairs are held for a question."
   rejected    | "Rejected" | "No pairs have been rejected."
+  promised    | "Promised" | "Nothing has been promised."
 }
 
 // A dialog is about the selected pair. It holds its message, which is slow to screen.
-pub type Dialog = closed | details | confirming(Preview) | asking(Preview)
+pub type Dialog = closed | details | confirming(Preview) | asking(Preview) | withdrawing(Preview)
 
 pub type Notice = nothing | done(Text) | failed(Text)
 
@@ -34,10 +35,20 @@ pub fn App.offers_in(self, tab: Tab) -> [Offer] {
     :waiting => @office.queue.waiting
     :held => @office.queue.held
     :rejected => @office.queue.rejected
+    // A promise isn't an offer, since it stands even if its item or claim leaves the lists.
+    :promised => []
   }
 }
 
+pub fn App.row_count(self, tab: Tab) -> Size {
+  if tab is :promised { @office.queue.promised.size } else { @offers_in(tab).size }
+}
+
 pub fn App.current(self) -> Offer? { @offers_in(@tab).get(@selected) }
+
+pub fn App.current_promise(self) -> Promise? {
+  if @tab is :promised { @office.queue.promised.get(@selected) } else { none }
+}
 
 pub fn App.switch_to(edit self, tab: Tab) { (@tab, @selected, @notice) = (tab, 0, :nothing) }
 
@@ -78,6 +89,14 @@ pub fn App.put_back(edit self, pair: Pair) {
   _ = @decide(:put_back(pair), "Put {name_of(pair)} back.")
 }
 
+pub fn App.begin_withdrawing(edit self, promise: Promise) {
+  @dialog = :withdrawing(book.preview(papers.apology(promise), @office.queue.matcher))
+}
+
+pub fn App.withdraw(edit self, pair: Pair) {
+  _ = @decide(:withdraw(pair), "Withdrew {name_of(pair)}. The cancellation is in the outbox.")
+}
+
 pub fn App.reload(edit self) {
   @notice = :done("Reloaded.")
   @office.refresh() catch trouble { @notice = :failed(trouble.message) }
@@ -99,7 +118,7 @@ fn App.decide(edit self, decision: Decision, report: Text) -> Bool {
 }
 
 fn App.keep_selection_in_range(edit self) {
-  @selected = min(@selected, max(@offers_in(@tab).size - 1, 0))
+  @selected = min(@selected, max(@row_count(@tab) - 1, 0))
 }
 
 pub fn name_of(pair: Pair) -> Text { "item {pair.item_id} for claim {pair.claim_id}" }

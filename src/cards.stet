@@ -2,11 +2,15 @@
 import extra/term_ui as ui
 import extra/tui { Run, Style }
 import ./explain
+import ./ledger { Promise }
 import ./lists { Claim, Description, Item }
-import ./matching { Offer }
+import ./matching { Matcher, Offer }
+import ./papers
 import ./queue { Queue }
+import ./words
 
 const rivals_to_name = 3
+pub const warning_style = Style { color: :red }
 const proof_style = Style { color: :magenta }
 
 pub fn claim_card(lost: Claim) {
@@ -63,6 +67,26 @@ pub fn all_cards(queue: Queue, offer: Offer) {
   item_card(matcher.items[offer.item])
   ui.separator()
   reasons_card(queue, offer)
+}
+
+// A promise's slip, and any reason to doubt it that has turned up in the lists since.
+pub fn promise_card(matcher: Matcher, promise: Promise) {
+  item = matcher.items.first_where(each => each.id == promise.pair.item_id)
+  lost = matcher.claims.first_where(each => each.id == promise.pair.claim_id)
+  (some(listed_item), some(listed_claim)) = (item, lost) else {
+    ui.text("The {if item is none { "item" } else { "claim" }} is no longer on the lists.")
+    return
+  }
+
+  if matcher.offer_for(promise.pair) is none {
+    ui.text("The lists now say that it was found before the journey began.", style: warning_style)
+  }
+
+  if words.key(listed_claim.send_to) != words.key(promise.send_to) {
+    ui.text("The passenger has since chosen {listed_claim.send_to}.", style: warning_style)
+  }
+
+  ui.text(papers.forwarding_slip(promise, listed_item, listed_claim).trim_end())
 }
 
 pub fn heading(text: Str) { ui.text(text, style: Style { color: :cyan, bold: true }) }

@@ -1,23 +1,25 @@
 // The dialogs. A decision that sends a message is shown in one first.
 import extra/term_ui as ui
-import extra/tui { Style }
 import ./app { App }
 import ./book { Preview }
-import ./cards
+import ./cards { warning_style }
 import ./matching { Offer }
 import ./papers
 
 const width = ui.Length.percent(90)
-const warning_style = Style { color: :red }
 
 pub fn show(edit state: App) {
-  offer = state.current() else return
   match state.dialog {
     :closed => {}
-    :details => details(edit state, offer)
-    :confirming(preview) => confirming(edit state, offer, preview)
-    :asking(preview) => asking(edit state, offer, preview)
+    :details => details(edit state, selected_offer(state))
+    :confirming(preview) => confirming(edit state, selected_offer(state), preview)
+    :asking(preview) => asking(edit state, selected_offer(state), preview)
+    :withdrawing(preview) => withdrawing(edit state, preview)
   }
+}
+
+fn selected_offer(state: App) -> Offer {
+  state.current() else panic("the selection can't change while a dialog is open")
 }
 
 fn details(edit state: App, offer: Offer) {
@@ -59,6 +61,15 @@ fn asking(edit state: App, offer: Offer, preview: Preview) {
     if ui.is_pressed(:escape, help: "go back") {
       (state.dialog, state.notice) = (:closed, :nothing)
     }
+  })
+}
+
+fn withdrawing(edit state: App, preview: Preview) {
+  promise = state.current_promise() else panic("the selection can't change while a dialog is open")
+  ui.dialog("withdraw", "Withdraw {app.name_of(promise.pair)}?", width, () => {
+    cards.heading("Cancel slip {promise.number}, and let the item be offered again.")
+    message_preview(preview)
+    if is_agreed(edit state, "withdraw it") { state.withdraw(promise.pair) }
   })
 }
 

@@ -1,5 +1,5 @@
 // Sorts the offers by what has been decided about them.
-import ./ledger { Ledger, Verdict }
+import ./ledger { Ledger, Promise, Verdict }
 import ./matching { Matcher, Offer }
 
 pub type Queue {
@@ -10,6 +10,8 @@ pub type Queue {
   // These two are in the order that they were set aside.
   pub readonly held: List<Offer>,
   pub readonly rejected: List<Offer>,
+  // The latest first.
+  pub readonly promised: List<Promise>,
   plausible: List<Offer>,
 }
   // No item is offered for a journey that began after it was found.
@@ -25,6 +27,7 @@ pub fn Queue.new(take matcher: Matcher, take decided: Ledger) -> Queue {
     waiting: [],
     held: [],
     rejected: [],
+    promised: [],
     plausible,
   }
 
@@ -41,6 +44,7 @@ pub fn Queue.update(edit self, take decided: Ledger) {
   @held = offers_set_aside(@matcher, decided, verdict => verdict is :held(_))
     .filter(offer => decided.refusal(@matcher.pair_of(offer)) is none)
   @rejected = offers_set_aside(@matcher, decided, verdict => verdict is :rejected)
+  @promised = decided.promises.values().sorted_by(made => made.number).reversed()
   @decided = decided
 }
 

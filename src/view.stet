@@ -5,6 +5,7 @@ import ./app { App, Notice, Tab }
 import ./cards
 import ./dialogs
 import ./explain
+import ./ledger { Promise }
 import ./matching { Matcher, Offer }
 import ./queue { Queue }
 
@@ -15,16 +16,34 @@ const pair_columns = [
   ui.TableColumn { title: "Route", width: :fixed(14) },
 ]
 
+const promise_columns = [
+  ui.TableColumn { title: "Slip", width: :fixed(5), align: :right },
+  ui.TableColumn { title: "Claim", width: :weighted(2) },
+  ui.TableColumn { title: "Item", width: :weighted(1) },
+  ui.TableColumn { title: "Forwarding", width: :weighted(2) },
+]
+
 // This runs again after every key, so it changes the state only inside a handler.
 pub fn show(edit state: App) {
   tab_bar(edit state)
-  if state.current() is none {
+  if state.row_count(state.tab) == 0 {
     ui.column(height: :fill, padding: (2, 1), () => ui.text(state.tab.when_empty))
+  } else if state.tab is :promised {
+    promise_list(edit state)
   } else {
     pair_list(edit state)
   }
 
   if state.current() is some(offer) { pair_panels(state.office.queue, offer) }
+  if state.current_promise() is some(promise) {
+    ui.panel(
+      "Slip",
+      height: :fixed(10),
+      () => cards.promise_card(state.office.queue.matcher, promise),
+    )
+    if ui.is_pressed(:char('w'), help: "withdraw") { state.begin_withdrawing(promise) }
+  }
+
   notice_line(if state.dialog is :closed { state.notice } else { :nothing })
   pair_keys(edit state)
   if state.tab is :waiting and state.last_rejected is some(pair) {
@@ -38,10 +57,10 @@ pub fn show(edit state: App) {
 }
 
 fn tab_bar(edit state: App) {
-  titles = Tab.all.map(tab => "{Int(tab) + 1} {tab.title} ({state.offers_in(tab).size})")
+  titles = Tab.all.map(tab => "{Int(tab) + 1} {tab.title} ({state.row_count(tab)})")
   var chosen: Size = Int(state.tab)
   ui.tabs("tabs", titles.map(title => title[..]), edit chosen, takes_focus: false)
-  for position, digit in "123".char_list() {
+  for position, digit in "1234".char_list() {
     if ui.is_pressed(:char(digit)) { chosen = position }
   }
 
@@ -107,4 +126,26 @@ fn pair_panels(queue: Queue, offer: Offer) {
 
   rows = if queue.question_about(offer) is none { 7 } else { 8 }
   ui.panel("Why", height: :fixed(rows), () => cards.reasons_card(queue, offer))
+}
+
+fn promise_list(edit state: App) {
+  state.selected = ui.table_list(
+    "promises",
+    promise_columns,
+    state.office.queue.promised.size,
+    state.selected,
+    (row, column) => ui.label(
+      promise_cell_text(state.office.queue.promised[row], column),
+      align: promise_columns[column].align,
+    ),
+  )
+}
+
+fn promise_cell_text(promise: Promise, column: Size) -> Text {
+  match column {
+    0 => "{promise.number}"
+    1 => "{promise.pair.claim_id} {promise.contact}"
+    2 => promise.pair.item_id
+    else => "{promise.kept_at} → {promise.send_to}"
+  }
 }

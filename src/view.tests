@@ -10,6 +10,10 @@ const down = "\x1b[B"
 
 fn sample_app() -> App { App { office: Office.open("office") } }
 
+fn edit_list(name: Str, from: Str, to: Str) {
+  io.save("office/{name}", io.read_text("office/{name}").replace(from, to))
+}
+
 // Returns the text on the screen after these keys are typed.
 fn screen_after(edit state: App, keys: Str) -> Text {
   var session = ui.Session.new((80, 24))
@@ -80,7 +84,7 @@ test "c shows what would be sent, and only y sends it" {
 }
 
 test "the clerk is warned of a line that the message has to go without" {
-  io.save("office/items.csv", io.read_text("office/items.csv").replace("gym towel", "Ruth"))
+  edit_list("items.csv", "gym towel", "Ruth")
   var state = sample_app()
   expect screen_after(edit state, "c").contains("marked detail: To: ruth@example.org")
 }
@@ -109,4 +113,30 @@ test "a question isn't passed on to another pair when its own has gone" {
   other_clerk.decide(:confirm(samples.pair("I6", "C3")))
   expect screen_after(edit state, "\r").contains("already promised")
   expect state.dialog is :closed
+}
+
+test "a promise is listed with its slip, and w withdraws it" {
+  var state = sample_app()
+  screen = screen_after(edit state, "cycy4")
+  expect screen.contains("Promised (2)") and screen.contains("FORWARDING SLIP 2")
+  expect screen.contains("Carne → Elver")
+
+  expect screen_after(edit state, "w").contains("Withdraw item I4 for claim C2?")
+  expect screen_after(edit state, "y").contains("FORWARDING SLIP 1")
+  expect screen_after(edit state, "1").contains("Item I4")
+  expect io.read_text("office/outbox/0003-slip.txt").starts_with("SLIP 2 IS CANCELLED")
+}
+
+test "a promise stands when the lists change under it, and the clerk is told how" {
+  var state = sample_app()
+  _ = screen_after(edit state, "cy")
+  (name, from, to, warning) = each(
+    ("items.csv", "10:45", "06:45", "found before the journey began"),
+    ("items.csv", "I6", "I60", "The item is no longer on the lists."),
+    ("claims.csv", "C3", "C30", "The claim is no longer on the lists."),
+    ("claims.csv", "moths,Elver", "moths,Ashby", "has since chosen Ashby."),
+  )
+  edit_list(name, from, to)
+  expect screen_after(edit state, "l4").contains(warning)
+  expect screen_after(edit state, "wy").contains("Nothing has been promised.")
 }
