@@ -1,7 +1,6 @@
 // Turns a clerk's decision into a change to the ledger and the papers that go with it.
 import json { Json }
 import ./ledger { Ledger, Pair, Promise }
-import ./lists { Claim, Item }
 import ./marks
 import ./matching { Matcher, Offer }
 import ./papers
@@ -71,7 +70,7 @@ fn Book.confirm(edit self, offer: Offer, matcher: Matcher) {
 }
 
 fn Book.hold(edit self, offer: Offer, question: Text, matcher: Matcher) {
-  message = inquiry(matcher.items[offer.item], matcher.claims[offer.lost], question, matcher)
+  message = inquiry(offer, question, matcher)
   @ledger.put_aside(matcher.pair_of(offer), :held(question)) catch refusal {
     fail explained(refusal)
   }
@@ -80,20 +79,29 @@ fn Book.hold(edit self, offer: Offer, question: Text, matcher: Matcher) {
 }
 
 // The clerk can reword a question, so one that gives something away is refused and not left out.
-fn inquiry(item: Item, lost: Claim, question: Text, matcher: Matcher) -> List<Text> {
+fn inquiry(offer: Offer, question: Text, matcher: Matcher) -> List<Text> {
   if question.is_blank() { fail Refused { reason: "Type a question first." } }
-  giveaway = marks.hint_in(question, item.description, lost.description)
-    else marks.first_in(question, matcher.marked_details())
+  giveaway =
+    hint_in(question, offer, matcher) else marks.first_in(question, matcher.marked_details())
   if giveaway is some(words) {
     fail Refused { reason: "\"{words}\" is marked as proof of ownership. Ask without it." }
   }
 
-  message = screened(papers.inquiry(lost, question), matcher)
+  message = screened(papers.inquiry(matcher.claims[offer.lost], question), matcher)
   if not message.has(question) {
     fail Refused { reason: "The message would give a marked detail away. Ask another way." }
   }
 
   message
+}
+
+// The claimant may be asked about their other offers next, so those items' marks count too.
+fn hint_in(question: Text, offer: Offer, matcher: Matcher) -> Text? {
+  item = matcher.items[offer.item].description
+  lost = matcher.claims[offer.lost].description
+  others =
+    matcher.offers_to(offer.lost).flat_map(other => matcher.items[other.item].description.proof)
+  marks.hint_in(question, item.proof + lost.proof + others, [item.summary(), lost.summary()])
 }
 
 fn Book.withdraw(edit self, pair: Pair, matcher: Matcher) {

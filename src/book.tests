@@ -58,6 +58,12 @@ test "a question goes to the claimant, unless it gives away any item's or claim'
   expect after([:hold(pair("I2", "C1"), question)], sample_matcher()) fails Refused { .. }
 }
 
+test "nor can it hint at what's marked on another item that the claimant is offered" {
+  question = "Is there any fuse wire on it?"  // That's on I4.
+  expect after([:hold(pair("I3", "C8"), question)], sample_matcher()) fails Refused { .. }
+  expect after([:hold(pair("I8", "C4"), question)], sample_matcher()) succeeds
+}
+
 fn with_mark(detail: Text) -> Matcher {
   var items = sample_items()
   items[0].description.proof.push(detail)

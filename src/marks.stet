@@ -1,5 +1,5 @@
 // Keeps the details that are marked for proving ownership out of messages to claimants.
-import ./lists { Claim, Description, Item }
+import ./lists { Claim, Item }
 import ./words
 
 // Some words in a row of the text spell the detail, whatever their case, accents, spaces and
@@ -87,13 +87,12 @@ pub fn screen(lines: [Text], marked: [Text]) -> Text {
   message
 }
 
-// Part of a detail can give it away too. This returns a word of the question that's in the pair's
-// marked details and not in their open ones.
-pub fn hint_in(question: Text, item: Description, lost: Description) -> Text? {
-  secret = words.keywords(item.proof + lost.proof)
-  open = words.keywords([item.summary(), lost.summary()])
+// Part of a detail can give it away too. This returns a word of the question that's in one of the
+// marked details and in none of the open ones.
+pub fn hint_in(question: Text, marked: [Text], open: [Text]) -> Text? {
+  (secret_words, open_words) = (words.keywords(marked), words.keywords(open))
   for form, word in words.keywords([question]) {
-    if secret.has(form) and not open.has(form) { return word }
+    if secret_words.has(form) and not open_words.has(form) { return word }
   }
 
   none

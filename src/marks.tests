@@ -1,5 +1,3 @@
-import ./samples { umbrella }
-
 fn gives_away(text: Str, detail: Text) -> Bool { first_in(text, [detail]) is not none }
 
 test gives_away {
@@ -27,10 +25,10 @@ test "a detail that's copied into a line never survives" (before: Text, detail: 
   expect screen(["{before} {detail} {after}"], [detail]) == ""
 }
 
-test "a question can't borrow a word from the pair's marked details, unless it's open too" {
-  item = umbrella("duck handle", proof: "initials J.M. inside the handle")
-  lost = umbrella("green", proof: "two stickers")
-  expect hint_in("Does it say JM?", item, lost) == "jm"
-  expect hint_in("Which sticker?", item, lost) == "sticker"
-  expect hint_in("What is inside the handle?", item, lost) is none
+test "a question can't borrow a word from a marked detail, unless it's open too" {
+  marked: List<Text> = ["initials J.M. inside the handle", "two stickers"]
+  open: List<Text> = ["umbrella, duck handle", "umbrella, green"]
+  expect hint_in("Does it say JM?", marked, open) == "jm"
+  expect hint_in("Which sticker?", marked, open) == "sticker"
+  expect hint_in("What is inside the handle?", marked, open) is none
 }

@@ -143,7 +143,7 @@ pub fn Matcher.offers(self) -> List<Offer> {
   ranked
 }
 
-fn Matcher.offers_to(self, lost: Size) -> List<Offer> {
+pub fn Matcher.offers_to(self, lost: Size) -> List<Offer> {
   claim every offer in result { @is_timely(offer) }
 
   possible = @searches[lost].same_kind.filter_map(item => @assess(item, lost))
