@@ -9,6 +9,13 @@ import ./ledger { Promise }
 import ./matching { Matcher, Offer }
 import ./queue { Queue }
 
+// The panels have fixed heights, so that the list doesn't jump as the selection moves. On a short
+// screen they're left out before the list is.
+const fewest_list_rows = 4
+const card_rows = 8
+const reason_rows = 7
+const slip_rows = 10
+
 const pair_columns = [
   ui.TableColumn { title: "Score", width: :fixed(5), align: :right },
   ui.TableColumn { title: "Claim", width: :weighted(2) },
@@ -26,26 +33,13 @@ const promise_columns = [
 // This runs again after every key, so it changes the state only inside a handler.
 pub fn show(edit state: App) {
   tab_bar(edit state)
-  if state.row_count(state.tab) == 0 {
-    ui.column(height: :fill, padding: (2, 1), () => ui.text(state.tab.when_empty))
-  } else if state.tab is :promised {
-    promise_list(edit state)
-  } else {
-    pair_list(edit state)
-  }
-
-  if state.current() is some(offer) { pair_panels(state.office.queue, offer) }
+  ui.with_size((_, rows) => list_and_panels(edit state, rows))
+  notice_line(if state.dialog is :closed { state.notice } else { :nothing })
+  pair_keys(edit state)
   if state.current_promise() is some(promise) {
-    ui.panel(
-      "Slip",
-      height: :fixed(10),
-      () => cards.promise_card(state.office.queue.matcher, promise),
-    )
     if ui.is_pressed(:char('w'), help: "withdraw") { state.begin_withdrawing(promise) }
   }
 
-  notice_line(if state.dialog is :closed { state.notice } else { :nothing })
-  pair_keys(edit state)
   if state.tab is :waiting and state.last_rejected is some(pair) {
     if ui.is_pressed(:char('u'), help: "undo") { state.put_back(pair) }
   }
@@ -65,6 +59,24 @@ fn tab_bar(edit state: App) {
   }
 
   if chosen != Int(state.tab) { state.switch_to(Tab.all[chosen]) }
+}
+
+fn list_and_panels(edit state: App, rows: Size) {
+  if state.row_count(state.tab) == 0 {
+    ui.column(height: :fill, padding: (2, 1), () => ui.text(state.tab.when_empty))
+  } else if state.tab is :promised {
+    promise_list(edit state)
+  } else {
+    pair_list(edit state)
+  }
+
+  room = rows - fewest_list_rows
+  if state.current() is some(offer) { pair_panels(state.office.queue, offer, room) }
+  if state.current_promise() is some(promise) and room >= slip_rows {
+    ui.panel("Slip", height: :fixed(slip_rows), () => {
+      cards.promise_card(state.office.queue.matcher, promise)
+    })
+  }
 }
 
 fn pair_keys(edit state: App) {
@@ -115,17 +127,20 @@ fn cell_text(matcher: Matcher, offer: Offer, column: Size) -> Text {
   }
 }
 
-// The panels have fixed heights, so that the list doesn't jump as the selection moves.
-fn pair_panels(queue: Queue, offer: Offer) {
+fn pair_panels(queue: Queue, offer: Offer, room: Int) {
   lost = queue.matcher.claims[offer.lost]
   item = queue.matcher.items[offer.item]
-  ui.row(height: :fixed(8), () => {
-    ui.panel("Claim {lost.id}", width: :fill, () => cards.claim_card(lost))
-    ui.panel("Item {item.id}", width: :fill, () => cards.item_card(item))
-  })
+  why_rows = if queue.question_about(offer) is none { reason_rows } else { reason_rows + 1 }
+  if room >= card_rows + why_rows {
+    ui.row(height: :fixed(card_rows), () => {
+      ui.panel("Claim {lost.id}", width: :fill, () => cards.claim_card(lost))
+      ui.panel("Item {item.id}", width: :fill, () => cards.item_card(item))
+    })
+  }
 
-  rows = if queue.question_about(offer) is none { 7 } else { 8 }
-  ui.panel("Why", height: :fixed(rows), () => cards.reasons_card(queue, offer))
+  if room >= why_rows {
+    ui.panel("Why", height: :fixed(why_rows), () => cards.reasons_card(queue, offer))
+  }
 }
 
 fn promise_list(edit state: App) {

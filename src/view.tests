@@ -15,8 +15,8 @@ fn edit_list(name: Str, from: Str, to: Str) {
 }
 
 // Returns the text on the screen after these keys are typed.
-fn screen_after(edit state: App, keys: Str) -> Text {
-  var session = ui.Session.new((80, 24))
+fn screen_after(edit state: App, keys: Str, size: (Int, Int) = (80, 24)) -> Text {
+  var session = ui.Session.new(size)
   session.send_keys(keys, uses_alt: false)
   session.render((edit provider) => with ui.View = edit provider { show(edit state) }).text()
 }
@@ -139,4 +139,10 @@ test "a promise stands when the lists change under it, and the clerk is told how
   edit_list(name, from, to)
   expect screen_after(edit state, "l4").contains(warning)
   expect screen_after(edit state, "wy").contains("Nothing has been promised.")
+}
+
+test "on a short screen the list stays, and so do the keys" {
+  var state = sample_app()
+  screen = screen_after(edit state, down, (60, each(7, 12, 16, 21, 22)))
+  expect screen.contains("C2 Sam Patel") and screen.contains("c confirm")
 }
