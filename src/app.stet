@@ -4,6 +4,7 @@ import ./ledger { Pair, Promise }
 import ./matching { Offer }
 import ./office { Office, Trouble }
 import ./papers
+import ./rows { Rows }
 import ./sheet
 
 pub table Tab | title: Str | when_empty: Str {
@@ -13,44 +14,62 @@ pub table Tab | title: Str | when_empty: Str {
   promised    | "Promised" | "Nothing has been promised."
 }
 
-// A dialog is about the selected pair. It holds its message, which is slow to screen.
-pub type Dialog = closed | details | confirming(Preview) | asking(Preview) | withdrawing(Preview)
+// All but `finding` are about the selected row. They hold their message, which is slow to screen.
+pub type Dialog =
+  | closed
+  | finding
+  | details
+  | confirming(Preview)
+  | asking(Preview)
+  | withdrawing(Preview)
 
 pub type Notice = nothing | done(Text) | failed(Text)
 
 pub data App {
   office: Office,
+  // What the clerk is looking for, and the rows that it finds.
+  query: Text = "",
+  rows: Rows,
   tab: Tab = :waiting,
   selected: Size = 0,
   dialog: Dialog = :closed,
   notice: Notice = :nothing,
-  // What has been typed in the dialog that asks a question.
-  question: Text = "",
+  // What has been typed in a dialog: a question, or something to find.
+  typed: Text = "",
   // Rejecting takes just one key, so it can be undone without leaving the queue.
   last_rejected: Pair? = none,
 }
 
+pub fn App.new(take opened: Office) -> App { App { rows: Rows(opened.queue, ""), office: opened } }
+
 pub fn App.offers_in(self, tab: Tab) -> [Offer] {
   match tab {
-    :waiting => @office.queue.waiting
-    :held => @office.queue.held
-    :rejected => @office.queue.rejected
+    :waiting => @rows.waiting
+    :held => @rows.held
+    :rejected => @rows.rejected
     // A promise isn't an offer, since it stands even if its item or claim leaves the lists.
     :promised => []
   }
 }
 
 pub fn App.row_count(self, tab: Tab) -> Size {
-  if tab is :promised { @office.queue.promised.size } else { @offers_in(tab).size }
+  if tab is :promised { @rows.promised.size } else { @offers_in(tab).size }
 }
 
 pub fn App.current(self) -> Offer? { @offers_in(@tab).get(@selected) }
 
 pub fn App.current_promise(self) -> Promise? {
-  if @tab is :promised { @office.queue.promised.get(@selected) } else { none }
+  if @tab is :promised { @rows.promised.get(@selected) } else { none }
 }
 
 pub fn App.switch_to(edit self, tab: Tab) { (@tab, @selected, @notice) = (tab, 0, :nothing) }
+
+pub fn App.begin_finding(edit self) { (@dialog, @typed) = (:finding, "") }
+
+pub fn App.find(edit self, query: Str) {
+  (@query, @selected, @dialog, @notice) = (sheet.one_line(query), 0, :closed, :nothing)
+  @update_rows()
+}
 
 pub fn App.begin_confirming(edit self, offer: Offer) {
   matcher = @office.queue.matcher
@@ -65,7 +84,7 @@ pub fn App.confirm(edit self, pair: Pair) {
 }
 
 pub fn App.begin_asking(edit self, offer: Offer) {
-  (@dialog, @question, @notice) = (@asking(offer), "", :nothing)
+  (@dialog, @typed, @notice) = (@asking(offer), "", :nothing)
 }
 
 fn App.asking(self, offer: Offer) -> Dialog {
@@ -75,7 +94,7 @@ fn App.asking(self, offer: Offer) -> Dialog {
 
 // A question that's refused stays on the screen to be reworded, as long as its pair does.
 pub fn App.hold(edit self, pair: Pair) {
-  if @decide(:hold(pair, sheet.one_line(@question)), "Asked about {name_of(pair)}.") { return }
+  if @decide(:hold(pair, sheet.one_line(@typed)), "Asked about {name_of(pair)}.") { return }
   if @current() is some(offer) and @office.queue.matcher.pair_of(offer) == pair {
     @dialog = @asking(offer)
   }
@@ -100,7 +119,7 @@ pub fn App.withdraw(edit self, pair: Pair) {
 pub fn App.reload(edit self) {
   @notice = :done("Reloaded.")
   @office.refresh() catch trouble { @notice = :failed(trouble.message) }
-  @keep_selection_in_range()
+  @update_rows()
 }
 
 // Returns whether it was done.
@@ -113,11 +132,12 @@ fn App.decide(edit self, decision: Decision, report: Text) -> Bool {
     }
   }
 
-  @keep_selection_in_range()
+  @update_rows()
   @notice is :done(_)
 }
 
-fn App.keep_selection_in_range(edit self) {
+fn App.update_rows(edit self) {
+  @rows = Rows(@office.queue, @query)
   @selected = min(@selected, max(@row_count(@tab) - 1, 0))
 }
 

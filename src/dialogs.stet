@@ -11,6 +11,7 @@ const width = ui.Length.percent(90)
 pub fn show(edit state: App) {
   match state.dialog {
     :closed => {}
+    :finding => finding(edit state)
     :details => details(edit state, selected_offer(state))
     :confirming(preview) => confirming(edit state, selected_offer(state), preview)
     :asking(preview) => asking(edit state, selected_offer(state), preview)
@@ -20,6 +21,16 @@ pub fn show(edit state: App) {
 
 fn selected_offer(state: App) -> Offer {
   state.current() else panic("the selection can't change while a dialog is open")
+}
+
+fn finding(edit state: App) {
+  ui.dialog("find", "Find", () => {
+    if ui.text_input("query", edit state.typed, placeholder: "An id or a passenger's name") {
+      state.find(state.typed)
+    }
+
+    if ui.is_pressed(:escape, help: "go back") { state.dialog = :closed }
+  })
 }
 
 fn details(edit state: App, offer: Offer) {
@@ -52,7 +63,7 @@ fn asking(edit state: App, offer: Offer, preview: Preview) {
   pair = state.office.queue.matcher.pair_of(offer)
   ui.dialog("ask", "Hold {app.name_of(pair)}", width, () => {
     cards.heading("Ask {state.office.queue.matcher.claims[offer.lost].passenger} a question:")
-    if ui.text_input("question", edit state.question, placeholder: "Type it, then press Enter.") {
+    if ui.text_input("question", edit state.typed, placeholder: "Type it, then press Enter.") {
       state.hold(pair)
     }
 

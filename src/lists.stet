@@ -88,8 +88,10 @@ fn parse_rough_time(day: Moment, text: Str) -> (Moment, Moment)? {
 }
 
 // Ids are kept in capitals, so that retyping "i7" as "I7" doesn't make it another item.
+pub fn as_id(text: Str) -> Text { unicode.upper(unicode.name_key(text)) }
+
 fn new_id(row: Row, edit taken: Set<Text>) -> Text {
-  id = unicode.upper(unicode.name_key(row.required("id")))
+  id = as_id(row.required("id"))
   if taken.has(id) { fail row.problem("the id {id} is used twice") }
   taken.add(id)
   id

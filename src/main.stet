@@ -36,7 +36,7 @@ fn main() -> u8 {
     return io.report(1, "left-on-the-train: {system.unquoted_line(trouble.message)}")
   }
 
-  var state = App { office: opened }
+  var state = App(opened)
   ending = run_on_screen(edit state) catch e {
     return io.report(1, "left-on-the-train: can't use the terminal: {e}")
   }

@@ -33,6 +33,11 @@ const promise_columns = [
 // This runs again after every key, so it changes the state only inside a handler.
 pub fn show(edit state: App) {
   tab_bar(edit state)
+  if not state.query.is_empty() {
+    ui.label(" Only for \"{state.query}\". Esc shows everything.", style: Style { color: :yellow })
+    if ui.is_pressed(:escape) { state.find("") }
+  }
+
   ui.with_size((_, rows) => list_and_panels(edit state, rows))
   notice_line(if state.dialog is :closed { state.notice } else { :nothing })
   pair_keys(edit state)
@@ -44,6 +49,7 @@ pub fn show(edit state: App) {
     if ui.is_pressed(:char('u'), help: "undo") { state.put_back(pair) }
   }
 
+  if ui.is_pressed(:char('/'), help: "find") { state.begin_finding() }
   if ui.is_pressed(:char('l'), help: "reload") { state.reload() }
   if ui.is_pressed(:char('q'), help: "quit") { ui.quit() }
   ui.key_help()
@@ -147,10 +153,10 @@ fn promise_list(edit state: App) {
   state.selected = ui.table_list(
     "promises",
     promise_columns,
-    state.office.queue.promised.size,
+    state.rows.promised.size,
     state.selected,
     (row, column) => ui.label(
-      promise_cell_text(state.office.queue.promised[row], column),
+      promise_cell_text(state.rows.promised[row], column),
       align: promise_columns[column].align,
     ),
   )

@@ -8,7 +8,7 @@ with Fs, Disk, FileInfo, FileControl = sample_disk()
 
 const down = "\x1b[B"
 
-fn sample_app() -> App { App { office: Office.open("office") } }
+fn sample_app() -> App { App(Office.open("office")) }
 
 fn edit_list(name: Str, from: Str, to: Str) {
   io.save("office/{name}", io.read_text("office/{name}").replace(from, to))
@@ -145,4 +145,15 @@ test "on a short screen the list stays, and so do the keys" {
   var state = sample_app()
   screen = screen_after(edit state, down, (60, each(7, 12, 16, 21, 22)))
   expect screen.contains("C2 Sam Patel") and screen.contains("c confirm")
+}
+
+test "/ narrows every tab to one passenger, through decisions, until Esc" {
+  var state = sample_app()
+  screen = screen_after(edit state, "cy/marsh\r")
+  expect screen.contains("Claim C1") and screen.contains("Promised (0)")
+  expect not screen.contains("Sam Patel")
+
+  screen_then = screen_after(edit state, "cy")
+  expect screen_then.contains("Queue (0)") and screen_then.contains("Promised (1)")
+  expect screen_after(edit state, "\x1b").contains("Promised (2)")
 }

@@ -1,0 +1,44 @@
+// The rows of each tab, narrowed to what the clerk is looking for.
+import ./ledger { Promise }
+import ./lists { Claim }
+import ./matching { Matcher, Offer }
+import ./queue { Queue }
+import ./words
+
+pub data Rows {
+  waiting: List<Offer>,
+  held: List<Offer>,
+  rejected: List<Offer>,
+  promised: List<Promise>,
+}
+
+// `query` is an item's id, a claim's id, or words from a passenger's name. If it's blank, every row
+// is kept.
+pub fn Rows.new(queue: Queue, query: Str) -> Rows {
+  wanted = Wanted(query, queue.matcher.claims)
+  Rows {
+    waiting: wanted.among(queue.waiting, queue.matcher),
+    held: wanted.among(queue.held, queue.matcher),
+    rejected: wanted.among(queue.rejected, queue.matcher),
+    promised: queue.promised.filter(made => wanted.has(made.pair.item_id, made.pair.claim_id)),
+  }
+}
+
+type Wanted { id: Text, claims_by_name: Set<Text> }
+
+fn Wanted.new(query: Str, claims: [Claim]) -> Wanted {
+  names = Set.of(words.split(query))
+  named = claims.filter(lost => {
+    not names.is_empty() and Set.of(words.split(lost.passenger)).has_all(names)
+  })
+
+  Wanted { id: lists.as_id(query), claims_by_name: Set.of(named.map(lost => lost.id)) }
+}
+
+fn Wanted.has(self, item_id: Str, claim_id: Str) -> Bool {
+  @id.is_empty() or item_id == @id or claim_id == @id or @claims_by_name.has(claim_id)
+}
+
+fn Wanted.among(self, offers: [Offer], matcher: Matcher) -> List<Offer> {
+  offers.filter(offer => @has(matcher.items[offer.item].id, matcher.claims[offer.lost].id))
+}
