@@ -62,13 +62,18 @@ pub fn App.current_promise(self) -> Promise? {
   if @tab is :promised { @rows.promised.get(@selected) } else { none }
 }
 
+fn App.pair_at(self, row: Size) -> Pair? {
+  if @tab is :promised { return @rows.promised.get(row)?.pair }
+  @office.queue.matcher.pair_of(try @offers_in(@tab).get(row))
+}
+
 pub fn App.switch_to(edit self, tab: Tab) { (@tab, @selected, @notice) = (tab, 0, :nothing) }
 
 pub fn App.begin_finding(edit self) { (@dialog, @typed) = (:finding, "") }
 
 pub fn App.find(edit self, query: Str) {
   (@query, @selected, @dialog, @notice) = (sheet.one_line(query), 0, :closed, :nothing)
-  @update_rows()
+  @update_rows(none)
 }
 
 pub fn App.begin_confirming(edit self, offer: Offer) {
@@ -117,9 +122,10 @@ pub fn App.withdraw(edit self, pair: Pair) {
 }
 
 pub fn App.reload(edit self) {
+  selected_pair = @pair_at(@selected)
   @notice = :done("Reloaded.")
   @office.refresh() catch trouble { @notice = :failed(trouble.message) }
-  @update_rows()
+  @update_rows(selected_pair)
 }
 
 // Returns whether it was done.
@@ -132,13 +138,18 @@ fn App.decide(edit self, decision: Decision, report: Text) -> Bool {
     }
   }
 
-  @update_rows()
+  @update_rows(decision.pair())
   @notice is :done(_)
 }
 
-fn App.update_rows(edit self) {
+// Other clerks and edits to the lists move rows about. The selection follows its pair, so that the
+// next key isn't applied to another.
+fn App.update_rows(edit self, followed: Pair?) {
   @rows = Rows(@office.queue, @query)
   @selected = min(@selected, max(@row_count(@tab) - 1, 0))
+  for row in 0..@row_count(@tab) {
+    if @pair_at(row) == followed { @selected = row }
+  }
 }
 
 pub fn name_of(pair: Pair) -> Text { "item {pair.item_id} for claim {pair.claim_id}" }

@@ -13,6 +13,12 @@ pub type Decision =
   | put_back(Pair)
   | withdraw(Pair)
 
+pub fn Decision.pair(self) -> Pair {
+  match self {
+    :confirm(pair) | :reject(pair) | :hold(pair, _) | :put_back(pair) | :withdraw(pair) => pair
+  }
+}
+
 // Why a decision can't be made, in words for the clerk.
 pub data Refused { reason: Text }
 

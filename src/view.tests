@@ -157,3 +157,15 @@ test "/ narrows every tab to one passenger, through decisions, until Esc" {
   expect screen_then.contains("Queue (0)") and screen_then.contains("Promised (1)")
   expect screen_after(edit state, "\x1b").contains("Promised (2)")
 }
+
+test "the selection follows its pair when the rows move" {
+  var state = sample_app(), other_clerk = Office.open("office")
+  expect screen_after(edit state, "{down}{down}").contains("Claim C1")
+  other_clerk.decide(:confirm(samples.pair("I6", "C3")))
+  expect screen_after(edit state, "l").contains("Claim C1")
+
+  edit_list("claims.csv", "brolly", "kite")
+  screen = screen_after(edit state, "r")
+  expect screen.contains("The lists have changed") and screen.contains("Claim C1")
+  expect screen_after(edit state, "r{down}{down}u").contains("Claim C1")
+}
