@@ -169,3 +169,64 @@ test "the selection follows its pair when the rows move" {
   expect screen.contains("The lists have changed") and screen.contains("Claim C1")
   expect screen_after(edit state, "r{down}{down}u").contains("Claim C1")
 }
+
+table Stroke    | keys: Str {
+  next          | "\x1b[B"
+  last          | "\x1b[F"
+  next_tab      | "\x1b[C"
+  queue         | "1"
+  promised      | "4"
+  open_confirm  | "c"
+  confirm       | "cy"
+  withdraw      | "4wy"
+  reject        | "r"
+  put_back      | "u"
+  open_question | "h"
+  ask           | "hWhich coach?\r"
+  give_away     | "hTwo JARS of marmalade?\r"
+  find          | "/i2\r"
+  reload        | "l"
+  enter         | "\r"
+  escape        | "\x1b"
+}
+
+type Shift = List<(Bool, Stroke)> where it.size <= 30
+
+// This judges by the outbox alone, as the stations and the passengers would.
+test "whatever two clerks type, nothing is sent twice, astray or with a marked detail" (
+  shift: Shift,
+) {
+  var first = sample_app(), second = sample_app()
+  for (is_first, stroke) in shift {
+    edit clerk = if is_first { first } else { second }
+    _ = screen_after(edit clerk, stroke.keys)
+  }
+
+  if not io.exists("office/outbox") { return }
+  var slips = List<Text>()
+  for name in io.list_names("office/outbox") {
+    paper = io.read_text("office/outbox/{name}")
+    if name.ends_with("message.txt") { expect_no_marked_detail(paper) }
+    if paper.starts_with("FORWARDING") { slips.push(paper) }
+  }
+
+  for item in samples.sample_items() {
+    expect slips.count(slip => slip.contains("Item:  {item.id},")) <= 1
+  }
+
+  for lost in samples.sample_claims() {
+    own = slips.filter(slip => slip.contains("Claim: {lost.id},"))
+    expect own.size <= 1 and own.all(slip => slip.contains("To:    {lost.send_to}"))
+    for item in samples.sample_items().filter(item => item.found < lost.earliest) {
+      expect not own.any(slip => slip.contains("Item:  {item.id},"))
+    }
+  }
+}
+
+fn expect_no_marked_detail(message: Str) {
+  marked = samples.sample_items().flat_map(item => item.description.proof)
+    + samples.sample_claims().flat_map(lost => lost.description.proof)
+  for detail in marked {
+    expect not message.lower_ascii().contains(detail.lower_ascii())
+  }
+}
