@@ -43,12 +43,32 @@ pub fn Book.decide(edit self, decision: Decision, matcher: Matcher) {
     decision == :withdraw(made.pair) or @ledger.promises.get(item_id) == made
   }
 
+  claim every item_id, made in @ledger.promises {
+    (old self).ledger.promises.get(item_id) == made
+      or (decision == :confirm(made.pair) and is_faithful(made, matcher))
+  }
+
+  claim if succeeds and decision is :confirm(pair) {
+    @ledger.promises.get(pair.item_id) is some(made) and made.pair == pair
+  }
+
   match decision {
     :confirm(pair) => @confirm(offer_for(pair, matcher), matcher)
     :reject(pair) => @ledger.put_aside(pair, :rejected) catch refusal { fail explained(refusal) }
     :hold(pair, question) => @hold(offer_for(pair, matcher), question, matcher)
     :put_back(pair) => @ledger.forget_verdict(pair)
     :withdraw(pair) => @withdraw(pair, matcher)
+  }
+}
+
+// The item wasn't found before the claim's journey, and it's bound for the passenger's station.
+spec fn is_faithful(promise: Promise, matcher: Matcher) -> Bool {
+  any item in matcher.items {
+    any lost in matcher.claims {
+      promise.pair == Pair { item_id: item.id, claim_id: lost.id }
+        and item.found >= lost.earliest
+        and promise.send_to == lost.send_to
+    }
   }
 }
 

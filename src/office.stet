@@ -32,6 +32,8 @@ pub fn Office.open(folder: Path) -> Office {
 
 // Reads whatever has changed, and writes any papers that a crash or a failure left unwritten.
 pub fn Office.refresh(edit self) {
+  claim before write_papers(_, _, _) { save returned _ }
+
   _lock = lock(@folder)
   _ = @reread_lists()
   var saved = load(@folder)
@@ -45,6 +47,9 @@ pub fn Office.refresh(edit self) {
 
 // When this returns, the decision is saved and its papers are in the outbox.
 pub fn Office.decide(edit self, decision: Decision) {
+  claim before write_papers(_, _, _) { save returned _ }
+  claim if succeeds { save returned _ }
+
   _lock = lock(@folder)
   were_edited = @reread_lists()
   var saved = load(@folder)
@@ -109,6 +114,8 @@ fn load(folder: Path) -> Book {
 }
 
 fn save(folder: Path, saved: Book) {
+  claim if succeeds { io.save returned _ }
+
   io.save("{folder}/decisions.json", json.pretty(json.encode(saved))) catch e {
     fail Trouble { message: "Can't save, so reload to see what stands: {e.unquoted()}" }
   }

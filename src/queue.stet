@@ -18,6 +18,7 @@ pub type Queue {
   claim every offer in @plausible { @matcher.is_timely(offer) }
   claim every offer in @waiting { @matcher.is_timely(offer) }
   claim every offer in @held { @matcher.is_timely(offer) }
+  claim every offer in @rejected { @matcher.is_timely(offer) }
 
 pub fn Queue.new(take matcher: Matcher, take decided: Ledger) -> Queue {
   plausible = matcher.offers()

@@ -15,6 +15,10 @@ pub data Rows {
 // `query` is an item's id, a claim's id, or words from a passenger's name. If it's blank, every row
 // is kept.
 pub fn Rows.new(queue: Queue, query: Str) -> Rows {
+  claim every offer in result.waiting + result.held + result.rejected {
+    queue.matcher.is_timely(offer)
+  }
+
   wanted = Wanted(query, queue.matcher.claims)
   Rows {
     waiting: wanted.among(queue.waiting, queue.matcher),
