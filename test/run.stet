@@ -1,42 +1,22 @@
-// Types into the built program, PROGRAM, on a terminal of its own, and checks what it draws.
+// Confirms one of the sample's pairs in the built program, and looks for it again after a restart.
 //
-// Keep this to starting, a key or two and quitting. Test whole screens with a ui.Session.
-import exec
+// Keep this to a few keys. Test whole screens with a ui.Session.
 import io
-import net
-import settings
-import tasks
-import extra/tui
+import ./clerk { Clerk }
 
 const sample = embed "../sample/"
 
-// Plays the program's output on `screen`, which is a terminal emulator, until that shows `text`.
-fn wait_for(terminal: net.Conn, edit screen: tui.Pane, text: Str) {
-  while not screen.frame(0).text().contains(text) {
-    output = tasks.limit_waits(10s, () => terminal.next()) catch _ { none }
-    _ = screen.push(output else panic("it didn't show {text}, but {screen.frame(0).text()}"))
-  }
-}
-
 fn main() {
-  program = settings.program("PROGRAM") else panic("PROGRAM isn't set")
-  options = exec.Start {
-    input: :terminal,
-    output: :terminal,
-    rows: 24,
-    columns: 80,
-    input_permit: exec.any_input(),
-  }
-
   io.make_folders("office")
   for (name, contents) in sample { io.save("office/{name}", contents) }
-  :started(child) = exec.start("{program} office", options) else panic("it didn't start")
-  terminal = Exec.stream(child, :input) else panic("it has no terminal")
-  var screen = tui.Pane.new(80, 24, 0)
-  wait_for(terminal, edit screen, "duck head")
-  terminal.add("q".bytes)
+  var first = Clerk.start()
+  first.press("", "duck head")
+  first.press("cy", "See outbox/0001-slip.txt.")
+  first.quit()
+  slip = io.read_text("office/outbox/0001-slip.txt")
+  if not slip.contains("To:    Elver") { panic("the slip is {slip}") }
 
-  // Read to the end, since it can't end while the terminal's buffer is full.
-  while tasks.limit_waits(10s, () => terminal.next()) is not none {}
-  if not exec.wait_for_end(child) is :exited(0) { panic("it didn't end cleanly") }
+  var second = Clerk.start()
+  second.press("", "Promised (1)")
+  second.quit()
 }
