@@ -2,7 +2,7 @@
 
 ## Open questions
 - **When does a journey with a rough time begin?** Here it's the earliest time that the passenger gave, or the departure of the first train that fits, if that's later. So a passenger who says 08:15 and really caught the 07:55 isn't offered an item that was found at 08:10. Giving a range, such as 07:45-08:30, avoids that.
-- **Whose marked details are kept out of a message?** Here it's those of every item and every claim on the lists, and not only the pair's own. So if "red" is marked on one item, no message to anybody can say "red".
+- **Whose marked details are kept out of a message?** Here it's those of every item and every claim on the lists, and not only the pair's own. So if "red" is marked on one item, no message to anybody can say "red". That includes the line with the claimant's address or station, which the clerk is warned of before sending.
 - **Can a promise be taken back?** SPEC.md doesn't say. Here a clerk can withdraw one, since a slip of the finger would otherwise be for ever. The claimant and the station are told, and only then can the item be promised again.
 
 ## Rules that must always hold
@@ -12,3 +12,22 @@
 4. A decision that the screen reports is never lost, and no slip or message goes out for a decision that wasn't saved.
 5. My item is forwarded to the station that I chose.
 6. An item of the kind I lost, found later on the cars I rode in, is offered, whichever service they had gone on to run.
+
+## Other rules
+- A train fits a journey if it left within 20 minutes of the time given, and a change may take up to an hour. A leg that isn't in the workings is allowed three hours.
+- Both sets of a coupled train are followed, since a passenger won't know which they sat in.
+- Only items of the same kind are paired. Plurals, common synonyms and families of kinds, such as a rucksack and a bag, count as the same.
+- A route scores 100 on the passenger's own train, 85 on its cars' next service and 5 less for each after that, down to 60. It scores 50 at a station where the passenger got on, changed or got off, and 25 at one where the cars called later, for a day in either case.
+- Each shared word adds about 10 for each time that it halves the items of that kind. Marked details count too.
+- An item from a later station needs a shared word. One with no route is offered only if at most three items fit the description as well or better.
+- An item that came off a service which ended before the journey began isn't offered, however late it was logged.
+- A hold doesn't reserve the item. A held or rejected pair stays so until it's put back, and a held one is hidden while its item or claim is promised.
+- A marked detail is matched by whole words, whatever their case, accents, spaces and punctuation. So "red" isn't in "hundred", and punctuation alone, such as "-", marks nothing.
+- A question is also refused if it has a word from the marked details of the claim, or of any item offered to it, unless that word is in the pair's open details too.
+- The program's own wording never describes the item to a claimant. A slip has its open details, but not its marked ones.
+- Marking a detail doesn't change messages that are already in the outbox.
+- Papers are written once, so staff can remove those that they've dealt with. After a crash, the last decision's may be written again, under the same number.
+- A withdrawal takes its promise's papers out of the outbox, if they're still there.
+- If the lists have been edited since they were last read, a decision is refused and the queue is refreshed. A list with a bad row is refused whole, with the line's number.
+- Ids ignore case. Decisions are kept by id, even after a row is removed, so an id shouldn't be used again.
+- Times are the station clock's, with no zone and no allowance for the clocks changing.
