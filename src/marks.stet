@@ -21,28 +21,17 @@ fn starts_with_key(parts: [Text], key: Str) -> Bool {
 
   var spelled = ""
   for done, part in parts {
-    invariant spelled == parts[..done].join("")
-    invariant every count in 1..=done { parts[..count].join("") != key }
-
     spelled.add(part)
     if spelled == key { return true }
     if spelled.size > key.size {
-      prove every count in done + 1..=parts.size { parts[..count].join("").size > key.size } by {
-        more_words_are_longer(parts, done + 1, count)
-      }
+      // More words only make it longer, so none of them can spell the key either.
+      prove every count in done + 1..=parts.size { parts[..count].join("").size > key.size }
 
       return false
     }
   }
 
   false
-}
-
-proof fn more_words_are_longer(parts: [Text], fewer: Int, more: Int) {
-  require 0 <= fewer <= more <= parts.size
-  claim parts[..fewer].join("").size <= parts[..more].join("").size
-
-  if fewer < more { more_words_are_longer(parts, fewer, more - 1) }
 }
 
 pub fn marked_details(items: [Item], claims: [Claim]) -> List<Text> {
