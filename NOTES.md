@@ -22,7 +22,7 @@
 - An item from a later station needs a shared word. One with no route is offered only if at most three items fit the description as well or better.
 - An item that came off a service which ended before the journey began isn't offered, however late it was logged.
 - A hold doesn't reserve the item. A held or rejected pair stays so until it's put back, and a held one is hidden while its item or claim is promised.
-- A marked detail is matched by whole words, whatever their case, accents, spaces and punctuation. So "red" isn't in "hundred", and punctuation alone, such as "-", marks nothing.
+- A marked detail is matched whatever its case, accents, spaces and punctuation, even inside a longer word. One of up to three plain letters or digits has to be whole words, so "red" isn't in "hundred". Punctuation alone, such as "-", marks nothing.
 - A question is also refused if it has a word from the marked details of the claim, or of any item offered to it, unless that word is in the pair's open details too.
 - The program's own wording never describes the item to a claimant. A slip has its open details, but not its marked ones.
 - Marking a detail doesn't change messages that are already in the outbox.

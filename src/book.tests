@@ -54,7 +54,13 @@ test "a question goes to the claimant, unless it gives away any item's or claim'
   book = after([:hold(pair("I2", "C1"), "Is there any writing on it?")], sample_matcher())
   expect book.unwritten[0].message.has("Is there any writing on it?")
 
-  question = each("Does it say J.M.?", "Is it engraved?", "Was it near a GYM TOWEL?", " ")
+  question = each(
+    "Does it say J.M.?",
+    "Is it engraved?",
+    "Was it near a GYM TOWEL?",
+    "hTwo JARS of marmalade?",
+    " ",
+  )
   expect after([:hold(pair("I2", "C1"), question)], sample_matcher()) fails Refused { .. }
 }
 

@@ -2,10 +2,20 @@
 import ./lists { Claim, Item }
 import ./words
 
-// Some words in a row of the text spell the detail, whatever their case, accents, spaces and
-// punctuation. So "J.M." appears in "is it jm?", but "red" doesn't appear in "hundred".
+// A shorter detail turns up by chance inside other words, as "red" does in "hundred".
+const shortest_inside_a_word = 4
+
+// The text spells the detail, whatever its case, accents, spaces and punctuation, so "J.M." appears
+// in "is it jm?". A short detail has to be whole words. Any other counts even if it has been run
+// into the words around it, as by a slip of the finger or in an e-mail address.
 pub spec fn appears(detail: Str, text: Str) -> Bool {
-  not text.is_empty() and spells(words.split(text), words.key(detail))
+  key = words.key(detail)
+  not text.is_empty()
+    and if key.size < shortest_inside_a_word {
+      spells(words.split(text), key)
+    } else {
+      words.key(text).contains(key)
+    }
 }
 
 spec fn spells(parts: [Text], key: Str) -> Bool {
@@ -51,11 +61,15 @@ pub fn first_in(text: Str, marked: [Text]) -> Text? {
   claim (result is none) == every detail in marked { not appears(detail, text) }
 
   if text.is_empty() { return none }
-  parts = words.split(text)
+  (parts, letters) = (words.split(text), words.key(text))
   for detail in marked {
     key = words.key(detail)
-    for start in 0..parts.size {
-      if starts_with_key(parts[start..], key) { return detail }
+    if key.size >= shortest_inside_a_word {
+      if letters.contains(key) { return detail }
+    } else {
+      for start in 0..parts.size {
+        if starts_with_key(parts[start..], key) { return detail }
+      }
     }
   }
 

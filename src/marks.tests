@@ -11,6 +11,9 @@ test gives_away {
   "山田さんですか", "山田"            => true
   "is there a ♥ on it", "♥"           => true
   "a tin, and humbugs", "tin humbugs" => false
+  "htwo jars?", "two jars"            => true
+  "patokafor@example.org", "Okafor"   => true
+  "SN0044718", "4471"                 => true
   "anything - at all", "-"            => false
 }
 
