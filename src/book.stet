@@ -1,5 +1,6 @@
 // Turns a clerk's decision into a change to the ledger and the papers that go with it.
 import json { Json }
+import ./journeys
 import ./ledger { Ledger, Pair, Promise }
 import ./marks
 import ./matching { Matcher, Offer }
@@ -67,6 +68,7 @@ spec fn is_faithful(promise: Promise, matcher: Matcher) -> Bool {
     any lost in matcher.claims {
       promise.pair == Pair { item_id: item.id, claim_id: lost.id }
         and item.found >= lost.earliest
+        and journeys.has_begun(lost, item.found, matcher.day.runs)
         and promise.send_to == lost.send_to
     }
   }

@@ -86,3 +86,16 @@ test "a question that would finish a marked detail is refused, and not left out"
   decision = Decision.hold(pair("I2", "C1"), "Boys or girls?")
   expect after([decision], with_mark("Lost Boys")) fails Refused { .. }
 }
+
+test "an item found after the time given, but before the train left, can't be confirmed" {
+  var items = sample_items()
+  (found, is_timely) = each(("08:04", false), ("08:05", true))
+  items[1].found = samples.at(found)
+  matcher = Matcher(items, sample_claims(), sample_workings())
+  decision = Decision.confirm(pair("I2", "C1"))
+  if is_timely {
+    expect after([decision], matcher) succeeds
+  } else {
+    expect after([decision], matcher) fails Refused { .. }
+  }
+}

@@ -1,4 +1,5 @@
 // Finds the pairs of an item and a claim that are worth a clerk's time, and ranks them.
+import ./journeys
 import ./ledger { Pair }
 import ./lists { Claim, Description, Item }
 import ./marks
@@ -46,12 +47,17 @@ pub type Matcher {
 }
   claim @searches.size == @claims.size
   claim every at in 0..@claims.size { @searches[at].trail.began >= @claims[at].earliest }
+  claim every at in 0..@claims.size {
+    journeys.begins_at(@searches[at].trail.began, @claims[at], @day.runs)
+  }
 
 pub fn Matcher.new(
   take items: List<Item>,
   take claims: List<Claim>,
   take day: Workings,
 ) -> Matcher {
+  claim result.items == items and result.claims == claims and identical(result.day, day)
+
   finds = items.map(item => Find {
     place: route.place_of(item, day),
     kinds: words.kinds(item.description.kind),
@@ -68,6 +74,7 @@ fn keywords_of(description: Description) -> Map<Text, Text> {
 
 fn search_for(lost: Claim, finds: [Find], day: Workings) -> Search {
   claim result.trail.began >= lost.earliest
+  claim journeys.begins_at(result.trail.began, lost, day.runs)
 
   kinds = words.kinds(lost.description.kind)
   var same_kind = List<Size>()
@@ -93,6 +100,7 @@ pub spec fn Matcher.is_timely(self, offer: Offer) -> Bool {
   offer.item < @items.size
     and offer.lost < @claims.size
     and @items[offer.item].found >= @claims[offer.lost].earliest
+    and journeys.has_begun(@claims[offer.lost], @items[offer.item].found, @day.runs)
 }
 
 // Scores one pair, however poor it is. It's none if the item was found before the journey began.

@@ -1,5 +1,6 @@
 // Works out which trains a passenger may have ridden, and whether an item could have got from
 // there to where it was found.
+import ./journeys
 import ./lists { Claim, Item }
 import ./words
 import ./workings { Name, Workings }
@@ -54,11 +55,18 @@ pub type Trail {
 
 pub fn Trail.new(lost: Claim, day: Workings) -> Trail {
   claim result.began >= lost.earliest
+  claim journeys.begins_at(result.began, lost, day.runs)
 
   stations = lost.stations.map(station => words.key(station))
   var began = lost.earliest, rides = List<Ride>(), visits = Map<Text, Visit>()
   var from = lost.earliest - leeway, until = lost.latest + leeway
   for leg in 1..stations.size {
+    invariant if leg == 1 {
+      began == lost.earliest and from == lost.earliest - leeway and until == lost.latest + leeway
+    }
+
+    invariant if leg > 1 { journeys.begins_at(began, lost, day.runs) }
+
     _ = visits.get_or_insert(stations[leg - 1], Visit { at: from, route: :own_station })
     fitting = rides_between(stations[leg - 1], stations[leg], from, until, day)
     if leg == 1 and fitting.map(ride => ride.leaves(day)).min() is some(first_train) {
@@ -81,11 +89,29 @@ pub fn Ride.leaves(self, day: Workings) -> Moment { day.runs[@run].calls[@on].at
 pub fn Ride.arrives(self, day: Workings) -> Moment { day.runs[@run].calls[@off].at }
 
 fn rides_between(start: Str, end: Str, from: Moment, until: Moment, day: Workings) -> List<Ride> {
+  claim every ride in result { journeys.is_between(ride, start, end, from, until, day.runs) }
+  claim every ride: Ride {
+    if journeys.is_between(ride, start, end, from, until, day.runs) { result.has(ride) }
+  }
+
   var rides = List<Ride>()
   for position, run in day.runs {
+    invariant every ride: Ride {
+      if journeys.is_between(ride, start, end, from, until, day.runs) and ride.run < position {
+        rides.has(ride)
+      }
+    }
+
     if run.departs() > until { break }
     if run.arrives() < from { continue }
     for on, call in run.calls {
+      invariant every ride: Ride {
+        if journeys.is_between(ride, start, end, from, until, day.runs)
+            and (ride.run, ride.on) < (position, on) {
+          rides.has(ride)
+        }
+      }
+
       if call.station.key != start or not (from <= call.at <= until) { continue }
       stops = run.calls[on + 1..].find_where(later => later.station.key == end) else continue
       rides.push(Ride { run: position, on, off: on + 1 + stops })

@@ -4,6 +4,8 @@ import time
 
 // Reads "8:05" or "08:05" as the time since midnight.
 pub fn parse_clock(text: Str) -> Duration? {
+  claim if result is some(reading) { reading >= 0s }
+
   trimmed = text.trim()
   padded = if trimmed.find(':') == 1 { "0{trimmed}" } else { "{trimmed}" }
   Duration.from_ms((try time.TimeOfDay.parse(padded)).ms_since_midnight())
@@ -21,7 +23,9 @@ pub fn parse(text: Str) -> Moment? {
 // Returns when the clock next shows this reading, which may be after midnight. It's none for a
 // reading that's up to twelve hours before `previous`, since that's a slip and not the next day.
 pub fn following(previous: Moment, reading: Duration) -> Moment? {
-  same_day = time.date(previous).start_of_day() + reading
+  claim if reading >= 0s and result is some(moment) { moment >= previous }
+
+  same_day = previous.round_down(24h) + reading
   if same_day >= previous { return same_day }
   if previous - same_day > 12h { same_day + 24h } else { none }
 }

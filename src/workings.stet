@@ -13,7 +13,19 @@ pub data Call { station: Name, at: Moment }
 type Calls = List<Call> where it.size >= 2
 
 // One service on one day. It has several sets of cars if they ran coupled together.
-pub data Run { service: Name, sets: List<Name>, calls: Calls, line: Int }
+pub type Run {
+  pub readonly service: Name,
+  pub readonly sets: List<Name>,
+  pub readonly calls: Calls,
+  line: Int,
+}
+  claim are_in_order(@calls)
+
+spec fn are_in_order(calls: [Call]) -> Bool {
+  every later in 0..calls.size {
+    every earlier in 0..later { calls[earlier].at <= calls[later].at }
+  }
+}
 
 pub fn Run.departs(self) -> Moment { @calls[0].at }
 
@@ -25,6 +37,9 @@ pub type Workings {
   by_set: Map<Text, List<Size>>,
   by_service: Map<Text, List<Size>>,
 }
+  claim every later in 0..@runs.size {
+    every earlier in 0..later { @runs[earlier].departs() <= @runs[later].departs() }
+  }
 
 pub fn parse(text: Str) -> Workings {
   var runs = List<Run>()
@@ -53,6 +68,8 @@ fn run_in(row: Row) -> Run {
     else fail row.problem("\"date\" should look like 2027-01-05")
   var calls = List<Call>()
   for call in row.parts("calls") {
+    invariant are_in_order(calls) and every made in calls { made.at <= previous }
+
     (station, some(clock)) = call.cut_last(' ') else fail bad_call(row, call)
     reading = times.parse_clock(clock) else fail bad_call(row, call)
     previous = times.following(previous, reading)

@@ -28,6 +28,12 @@ test "a service's name means the run that's nearest in time, if any is near" {
   expect workings.run_near(Name("Y"), at("2027-01-05 08:30")) is none
 }
 
+test "calls stay in order even after the last midnight that has a date" {
+  calls =
+    parse(header + "9999-12-31,X,1,A 23:50; B 00:10; C 11:00; D 22:00; E 01:00\n").runs[0].calls
+  expect calls.map(call => call.at - calls[0].at) == [0m, 20m, 670m, 1330m, 1510m]
+}
+
 test "workings that can't be true are refused" {
   row = each(
     "2027-01-05,Y,1,B 08:59; A 10:00",
