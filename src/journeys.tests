@@ -1,0 +1,196 @@
+// Sends passengers round a small generated railway, and checks what they're offered. The model
+// counts plain minutes and knows who really rode where. The program only gets the three CSV files.
+import ./ledger { Ledger }
+import ./matching { Matcher }
+import ./queue { Queue }
+
+type Station = ashby | brook | carne | elver
+type SetNumber = Int where 0 <= it <= 3
+type Tens = Int where 0 <= it <= 7
+type Choice = Int where 0 <= it <= 59
+
+// A set's next service. It takes along the set `coupled`, if that's standing at the same station.
+data Plan { set: SetNumber, coupled: SetNumber, rest: Tens, first: Hop, second: Hop?, third: Hop? }
+data Hop { towards: Choice, time: Tens }
+type Plans = List<Plan> where 4 <= it.size <= 12
+
+// Minutes count from the midnight that begins 30 December, so the year ends on the way.
+data Stop { station: Station, minute: Int }
+data Service { name: Text, sets: List<Int>, stops: List<Stop> }
+
+const minutes_in_a_day = 1440
+
+const dates: List<Text> = [
+  "2026-12-30", "2026-12-31", "2027-01-01", "2027-01-02", "2027-01-03", "2027-01-04", "2027-01-05",
+]
+
+const opening = 2 * minutes_in_a_day - 90
+
+fn date(minute: Int) -> Text { dates[minute / minutes_in_a_day] }
+
+fn clock(minute: Int) -> Text { "{minute / 60 % 24}:{(minute % 60).zero_pad(2)}" }
+
+fn Service.ends(self) -> Int { @stops[@stops.size - 1].minute }
+
+fn timetable(plans: [Plan]) -> List<Service> {
+  var standing = List.filled(4, Stop { station: :ashby, minute: opening })
+  var services = List<Service>()
+  for number, plan in plans {
+    var sets: List<Int> = [plan.set]
+    if standing[plan.coupled].station == standing[plan.set].station {
+      sets.push_unique(plan.coupled)
+    }
+
+    ready = sets.map(set => standing[set].minute).max() else panic("it has a set")
+    var stop = Stop { station: standing[plan.set].station, minute: ready + 10 * plan.rest }
+    var stops: List<Stop> = [stop]
+    for planned in [some(plan.first), plan.second, plan.third] {
+      hop = planned else continue
+      station = Station.all[(Int(stop.station) + 1 + hop.towards % 3) % 4]
+      stop = Stop { station, minute: stop.minute + 5 + 5 * hop.time }
+      stops.push(stop)
+    }
+
+    for set in sets { standing[set] = stop }
+    services.push(Service { name: "S{number}", sets, stops })
+  }
+
+  services
+}
+
+data Leg { service: Service, on: Stop, off: Stop }
+
+fn all_legs(services: [Service]) -> List<Leg> {
+  var legs = List<Leg>()
+  for service in services {
+    for position, on in service.stops {
+      var passed: List<Station> = [on.station]
+      for off in service.stops[position + 1..] {
+        if not passed.has(off.station) { legs.push(Leg { service, on, off }) }
+        passed.push(off.station)
+      }
+    }
+  }
+
+  legs
+}
+
+// The passenger's memory is out by `error` minutes, and the range that they give is `vague` tens.
+data Trip { first: Choice, second: Choice?, third: Choice?, error: Error, vague: Tens }
+type Error = Int where -20 <= it <= 20
+type Trips = List<Trip> where 1 <= it.size <= 4
+data Journey { legs: List<Leg>, earliest: Int, latest: Int }
+
+fn Trip.on(self, legs: [Leg]) -> Journey {
+  var taken: List<Leg> = [legs[@first % legs.size]]
+  for change in [@second, @third] {
+    off = taken[taken.size - 1].off
+    onward =
+      legs.filter(leg => leg.on.station == off.station and 0 <= leg.on.minute - off.minute <= 60)
+    if change is some(choice) and not onward.is_empty() { taken.push(onward[choice % onward.size]) }
+  }
+
+  recalled = taken[0].on.minute + @error
+  Journey { legs: taken, earliest: recalled - 5 * @vague, latest: recalled + 5 * @vague }
+}
+
+fn Journey.began(self, legs: [Leg]) -> Int {
+  fitting = legs.filter(leg => {
+    (leg.on.station, leg.off.station) == (@legs[0].on.station, @legs[0].off.station)
+      and @earliest - 20 <= leg.on.minute <= @latest + 20
+  })
+
+  max(@earliest, fitting.map(leg => leg.on.minute).min() else panic("its own train fits"))
+}
+
+// An item from one of `sets`. If it's logged under a service's name, it came off by that one's end.
+data Find { train: Text, minute: Int, sets: List<Int>, taken_off_by: Int? = none }
+
+// Around every service, something is logged under its name and under each of its sets' numbers.
+fn all_finds(services: [Service]) -> List<Find> {
+  var finds = List<Find>()
+  for service in services {
+    (departs, ends) = (service.stops[0].minute, service.ends())
+    for minute in [departs - 1, departs, ends, ends + 600] {
+      train = service.name.lower_ascii()
+      finds.push(Find { train, minute, sets: service.sets, taken_off_by: ends })
+      for set in service.sets {
+        finds.push(Find { train: "158 70{set}", minute, sets: [set] })
+      }
+    }
+  }
+
+  finds
+}
+
+fn Find.follows(self, leg: Leg) -> Bool {
+  @sets.any(set => leg.service.sets.has(set))
+    and @minute >= leg.on.minute
+    and not (@taken_off_by is some(minute) and minute <= leg.on.minute)
+}
+
+fn queue_for(services: [Service], finds: [Find], journeys: [Journey]) -> Queue {
+  var runs = "date,service,sets,calls\n"
+  for service in services.reversed() {
+    sets = service.sets.map(set => "15870{set}").join("; ")
+    calls = service.stops.map(stop => "{stop.station.name} {clock(stop.minute)}").join("; ")
+    runs.add("{date(service.stops[0].minute)},{service.name},{sets},{calls}\n")
+  }
+
+  // They share no detail with the claims, so only a route can get them offered.
+  var items = "id,found,train,station,kind,details,proof\n"
+  for id, find in finds {
+    items.add("I{id},{date(find.minute)} {clock(find.minute)},{find.train},Depot,umbrella,,\n")
+  }
+
+  var claims = "id,passenger,contact,date,left,journey,kind,details,proof,send_to\n"
+  for id, journey in journeys {
+    left = "{date(journey.earliest)},{clock(journey.earliest)}-{clock(journey.latest)}"
+    onward = journey.legs.map(leg => leg.off.station.name.upper_ascii()).join("; ")
+    claims.add("C{id},Jo,jo,{left},{journey.legs[0].on.station.name}; {onward},brolly,,,Ashby\n")
+  }
+
+  matcher = Matcher(lists.parse_items(items), lists.parse_claims(claims), workings.parse(runs))
+  Queue(matcher, Ledger.new())
+}
+
+test "whatever is found later on a passenger's cars is offered, and nothing from before they left" (
+  plans: Plans,
+  trips: Trips,
+) {
+  services = timetable(plans)
+  (legs, finds) = (all_legs(services), all_finds(services))
+  journeys = trips.map(trip => trip.on(legs))
+  offered =
+    Set.of(queue_for(services, finds, journeys).waiting.map(offer => (offer.item, offer.lost)))
+  for lost, journey in journeys {
+    began = journey.began(legs)
+    for item, find in finds {
+      is_offered = offered.has((item, lost))
+      ridden = journey.legs.find_where(leg => find.follows(leg))
+
+      // Each hard case has its own `expect`, so that a run reports any that it never reached.
+      if find.minute < began {
+        expect not is_offered
+      } else if ridden is not some(leg) {
+        expect not is_offered or legs.any(other => find.follows(other) and journey.is_like(other))
+      } else if leg > 0 {
+        expect is_offered  // It was left after a change of train.
+      } else if find.taken_off_by is none {
+        expect is_offered  // It was logged by its set's number.
+      } else if find.sets.size < journey.legs[leg].service.sets.size {
+        expect is_offered  // The train has divided.
+      } else if date(find.minute) != date(began) {
+        expect is_offered  // Midnight has passed.
+      } else {
+        expect is_offered
+      }
+    }
+  }
+}
+
+// A rough time can't tell the passenger's trains from others between the same stations.
+fn Journey.is_like(self, other: Leg) -> Bool {
+  other.on.minute >= @earliest - 20
+    and @legs.any(leg => (leg.on.station, leg.off.station) == (other.on.station, other.off.station))
+}
