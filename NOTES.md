@@ -4,6 +4,7 @@
 - **When does a journey with a rough time begin?** Here it's the earliest time that the passenger gave, or the departure of the first train that fits, if that's later. So a passenger who says 08:15 and really caught the 07:55 isn't offered an item that was found at 08:10. Giving a range, such as 07:45-08:30, avoids that.
 - **Whose marked details are kept out of a message?** Here it's those of every item and every claim on the lists, and not only the pair's own. So if "red" is marked on one item, no message to anybody can say "red". That includes the line with the claimant's address or station, which the clerk is warned of before sending.
 - **Can a promise be taken back?** SPEC.md doesn't say. Here a clerk can withdraw one, since a slip of the finger would otherwise be for ever. The claimant and the station are told, and only then can the item be promised again.
+- **Which day's run does a service's name mean?** items.csv gives only the name and one time. Here it's a run that leaves within six hours of that time, or arrived in the eighteen before it. So an item from yesterday's 08:05 that's logged with this morning's time is put on today's 08:05. Logging the set's number, or the time that it was really found, avoids that.
 
 ## Rules that must always hold
 1. An item found before my journey began is never offered as mine.
@@ -20,7 +21,8 @@
 - A route scores 100 on the passenger's own train, 85 on its cars' next service and 5 less for each after that, down to 60. It scores 50 at a station where the passenger got on, changed or got off, and 25 at one where the cars called later, for a day in either case.
 - Each shared word adds about 10 for each time that it halves the items of that kind. Marked details count too.
 - An item from a later station needs a shared word. One with no route is offered only if at most three items fit the description as well or better.
-- An item that came off a service which ended before the journey began isn't offered, however late it was logged.
+- A service's name means its nearest run, among those that leave within six hours or arrived in the last eighteen. If there's none, the name is taken as a set's, and failing that the item counts as found at its station.
+- An item that came off a run which ended before the journey began isn't offered, even if it was logged afterwards. The exception is cars that the passenger may have ridden, since a train that fits can be over before the time that they gave.
 - A hold doesn't reserve the item. A held or rejected pair stays so until it's put back, and a held one is hidden while its item or claim is promised.
 - A marked detail is matched whatever its case, accents, spaces and punctuation, even inside a longer word. One of up to three plain letters or digits has to be whole words, so "red" isn't in "hundred". Punctuation alone, such as "-", marks nothing.
 - A question is also refused if it has a word from the marked details of the claim, or of any item offered to it, unless that word is in the pair's open details too.

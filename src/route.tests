@@ -65,5 +65,9 @@ test "an item found before the journey began has no route" {
 }
 
 test "so does one that was logged later, but came off a train that had already finished" {
-  expect link("08:00", "Dunmere; Carne", "11:00", "1A06", "Dunmere") == "never"
+  expect link("08:00", "Dunmere; Carne", each("11:00", "23:30"), "1A06", "Dunmere") == "never"
+}
+
+test "a morning train's item is still followed when it's logged at the end of the day" {
+  expect link("08:00", "Ashby; Carne", "23:30", "1A10", "X") == "on 1A10/158701+0"
 }

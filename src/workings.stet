@@ -3,6 +3,10 @@ import ./sheet { Row }
 import ./times
 import ./words
 
+// How long before a service leaves, and after it arrives, an item may be logged under its name.
+const longest_wait_to_leave = 6h
+const time_to_log = 18h
+
 // A name as it was written, with the key that it's compared by.
 pub data Name { text: Text, key: Text }
 
@@ -102,8 +106,14 @@ pub fn Workings.runs_after(self, set: Name, position: Size) -> [Size] {
 // A service's name comes round again each day, so this finds the run that was nearest to the time.
 // It may not have left yet, since cleaners go through a train while it waits at the platform.
 pub fn Workings.run_near(self, service: Name, moment: Moment) -> Size? {
-  nearest = try (try @by_service.get(service.key)).min_by(run => @runs[run].time_from(moment))
-  if @runs[nearest].time_from(moment) <= 12h { nearest } else { none }
+  (try @by_service.get(service.key))
+    .filter(run => @runs[run].is_near(moment))
+    .min_by(run => @runs[run].time_from(moment))
+}
+
+// This is lopsided, so that an item that's logged in the evening isn't put on tomorrow's train.
+fn Run.is_near(self, moment: Moment) -> Bool {
+  @departs() - longest_wait_to_leave <= moment <= @arrives() + time_to_log
 }
 
 fn Run.time_from(self, moment: Moment) -> Duration {

@@ -28,6 +28,14 @@ test "a service's name means the run that's nearest in time, if any is near" {
   expect workings.run_near(Name("Y"), at("2027-01-05 08:30")) is none
 }
 
+test "a run is near from six hours before it leaves until eighteen after it arrives" {
+  workings = parse(header + "2027-01-05,X,1,A 08:00; B 09:00\n2027-01-06,X,2,A 08:00; B 09:00\n")
+  expect workings.run_near(Name("X"), at("2027-01-05 01:59")) is none
+  expect workings.run_near(Name("X"), at(each("2027-01-05 02:00", "2027-01-06 01:59"))) == 0
+  expect workings.run_near(Name("X"), at(each("2027-01-06 02:00", "2027-01-07 03:00"))) == 1
+  expect workings.run_near(Name("X"), at("2027-01-07 03:01")) is none
+}
+
 test "calls stay in order even after the last midnight that has a date" {
   calls =
     parse(header + "9999-12-31,X,1,A 23:50; B 00:10; C 11:00; D 22:00; E 01:00\n").runs[0].calls
