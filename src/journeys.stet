@@ -2,7 +2,7 @@
 //
 // It's written from the lists and the runs alone. It shares no function or limit with route.stet,
 // so that a slip there can't change the rule too.
-import ./lists { Claim }
+import ./lists { Claim, Item }
 import ./route { Ride }
 import ./words
 import ./workings { Run }
@@ -45,4 +45,71 @@ pub spec fn has_begun(lost: Claim, moment: Moment, runs: [Run]) -> Bool {
 
 pub spec fn begins_at(began: Moment, lost: Claim, runs: [Run]) -> Bool {
   every moment: Moment { has_begun(lost, moment, runs) == (moment >= began) }
+}
+
+// The ride may be the one that reached the journey's station at position `leg`. Each change on the
+// way there took an hour at most.
+pub spec fn may_have_taken(ride: Ride, leg: Int, lost: Claim, runs: [Run]) -> Bool {
+  decreases leg
+
+  if not (1 <= leg < lost.stations.size) { return false }
+  if leg == 1 { return fits(ride, lost, runs) }
+  (start, end) = (words.key(lost.stations[leg - 1]), words.key(lost.stations[leg]))
+  any previous: Ride {
+    may_have_taken(previous, leg - 1, lost, runs)
+      and runs.get(previous.run) is some(run)
+      and run.calls.get(previous.off) is some(arrival)
+      and is_between(ride, start, end, arrival.at, arrival.at + 1h, runs)
+  }
+}
+
+// An item that was found at this time can be logged under the run's name, whose key is `train`.
+pub spec fn answers_to(run: Run, train: Str, found: Moment) -> Bool {
+  run.service.key == train
+    and run.calls[0].at - 6h <= found <= run.calls[run.calls.size - 1].at + 18h
+}
+
+spec fn time_apart(run: Run, found: Moment) -> Duration {
+  max(max(run.calls[0].at - found, found - run.calls[run.calls.size - 1].at), 0s)
+}
+
+pub spec fn is_nearest(run: Run, train: Str, found: Moment, runs: [Run]) -> Bool {
+  answers_to(run, train, found) and every other in runs {
+    if answers_to(other, train, found) { time_apart(run, found) <= time_apart(other, found) }
+  }
+}
+
+// The run at `position` is the ride's own, or a later one that had any of the same cars.
+pub spec fn carries_on(position: Int, ride: Ride, runs: [Run]) -> Bool {
+  runs.get(position) is some(run)
+    and runs.get(ride.run) is some(ridden)
+    and (position == ride.run or run.calls[0].at > ridden.calls[0].at)
+    and any set in ridden.sets { run.sets.any(each => each.key == set.key) }
+}
+
+// The find was after the ride began, and `train` is the key of a service that its cars ran then or
+// later. If it isn't a service's, it's the key of one of the ride's sets.
+pub spec fn is_later_on_cars(train: Str, found: Moment, ride: Ride, runs: [Run]) -> Bool {
+  ridden = runs.get(ride.run) else return false
+  boarding = ridden.calls.get(ride.on) else return false
+  if train.is_empty() or found < boarding.at { return false }
+  if not any run in runs { answers_to(run, train, found) } {
+    return any set in ridden.sets { set.key == train }
+  }
+
+  every position, run in runs {
+    if is_nearest(run, train, found, runs) { carries_on(position, ride, runs) }
+  }
+}
+
+// The item was found, once the journey had begun, on cars that the passenger may have ridden in.
+pub spec fn may_have_left(item: Item, lost: Claim, runs: [Run]) -> Bool {
+  opaque
+
+  has_begun(lost, item.found, runs) and any leg in 1..lost.stations.size {
+    any ride: Ride {
+      may_have_taken(ride, leg, lost, runs)
+        and is_later_on_cars(words.key(item.train), item.found, ride, runs)
+    }
+  }
 }

@@ -33,7 +33,28 @@ pub type Route =
 // Where an item was found, as far as the workings can tell.
 pub type Place = on_run(Size) | on_set(Text) | at_station(Text)
 
+// The place is the ride's own run, a later one of its cars, or one of its sets.
+pub spec fn Place.is_on_cars_of(self, ride: Ride, runs: [workings.Run]) -> Bool {
+  match self {
+    :on_run(run) => journeys.carries_on(run, ride, runs)
+    :on_set(key) => runs.get(ride.run) is some(ridden) and any set in ridden.sets { set.key == key }
+    :at_station(_) => false
+  }
+}
+
+pub spec fn Place.locates(self, item: Item, runs: [workings.Run]) -> Bool {
+  opaque
+
+  every ride: Ride {
+    if journeys.is_later_on_cars(words.key(item.train), item.found, ride, runs) {
+      @is_on_cars_of(ride, runs)
+    }
+  }
+}
+
 pub fn place_of(item: Item, day: Workings) -> Place {
+  claim result.locates(item, day.runs)
+
   train = Name(item.train)
   if not train.key.is_empty() {
     if day.run_near(train, item.found) is some(run) { return :on_run(run) }
@@ -53,9 +74,18 @@ pub type Trail {
   visits: Map<Text, Visit>,
 }
 
+pub spec fn has_every_ride(rides: [Ride], legs: Int, lost: Claim, runs: [workings.Run]) -> Bool {
+  every leg in 1..legs {
+    every ride: Ride {
+      if journeys.may_have_taken(ride, leg, lost, runs) { rides.has(ride) }
+    }
+  }
+}
+
 pub fn Trail.new(lost: Claim, day: Workings) -> Trail {
   claim result.began >= lost.earliest
   claim journeys.begins_at(result.began, lost, day.runs)
+  claim has_every_ride(result.rides, lost.stations.size, lost, day.runs)
 
   stations = lost.stations.map(station => words.key(station))
   var began = lost.earliest, rides = List<Ride>(), visits = Map<Text, Visit>()
@@ -66,9 +96,27 @@ pub fn Trail.new(lost: Claim, day: Workings) -> Trail {
     }
 
     invariant if leg > 1 { journeys.begins_at(began, lost, day.runs) }
+    invariant has_every_ride(rides, leg, lost, day.runs)
+    invariant every ride: Ride {
+      if journeys.may_have_taken(ride, leg - 1, lost, day.runs)
+          and day.runs.get(ride.run) is some(run)
+          and run.calls.get(ride.off) is some(arrival) {
+        from <= arrival.at and arrival.at + longest_change <= until
+      }
+    }
 
     _ = visits.get_or_insert(stations[leg - 1], Visit { at: from, route: :own_station })
     fitting = rides_between(stations[leg - 1], stations[leg], from, until, day)
+    prove every ride: Ride {
+      if journeys.may_have_taken(ride, leg, lost, day.runs) {
+        journeys.is_between(ride, stations[leg - 1], stations[leg], from, until, day.runs)
+      }
+    }
+
+    prove every ride: Ride {
+      if journeys.may_have_taken(ride, leg, lost, day.runs) { fitting.has(ride) }
+    }
+
     if leg == 1 and fitting.map(ride => ride.leaves(day)).min() is some(first_train) {
       began = max(began, first_train)
     }
@@ -140,10 +188,22 @@ fn note_calls(calls: [workings.Call], cars: Cars, edit visits: Map<Text, Visit>)
   }
 }
 
+pub spec fn Trail.reaches(self, place: Place, found: Moment, runs: [workings.Run]) -> Bool {
+  any ride in @rides { ride.reaches(place, found, runs) }
+}
+
+spec fn Ride.reaches(self, place: Place, found: Moment, runs: [workings.Run]) -> Bool {
+  place.is_on_cars_of(self, runs)
+    and runs.get(@run) is some(run)
+    and run.calls.get(@on) is some(boarding)
+    and boarding.at <= found
+}
+
 // Returns how an item that was found at this time and place could be the passenger's, or none if
 // it can't be, because it was found before they set out.
 pub fn Trail.route_to(self, place: Place, found: Moment, day: Workings) -> Route? {
   claim if found < @began { result is none }
+  claim if found >= @began and @reaches(place, found, day.runs) { result is some(:on_cars(_)) }
 
   if found < @began { return none }
   if place is :at_station(station) {
@@ -158,6 +218,8 @@ pub fn Trail.route_to(self, place: Place, found: Moment, day: Workings) -> Route
 }
 
 fn Trail.shortest_link(self, place: Place, found: Moment, day: Workings) -> Cars? {
+  claim if @reaches(place, found, day.runs) { result is not none }
+
   var best: Cars? = none
   for ride in @rides {
     if found < ride.leaves(day) { continue }

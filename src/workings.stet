@@ -1,4 +1,5 @@
 // The train workings: where each service called, and which services each set of cars ran in turn.
+import ./journeys
 import ./sheet { Row }
 import ./times
 import ./words
@@ -44,6 +45,24 @@ pub type Workings {
   claim every later in 0..@runs.size {
     every earlier in 0..later { @runs[earlier].departs() <= @runs[later].departs() }
   }
+  claim has_every_set(@by_set, @runs)
+  claim lists_each_service(@by_service, @runs)
+
+spec fn has_every_set(by_set: Map<Text, List<Size>>, runs: [Run]) -> Bool {
+  every run in runs {
+    every set in run.sets { by_set.has(set.key) }
+  }
+}
+
+// Each run is listed under its own service's name, and under no other.
+spec fn lists_each_service(by_service: Map<Text, List<Size>>, runs: [Run]) -> Bool {
+  (every position, run in runs {
+    by_service.get(run.service.key) is some(listed) and listed.has(position)
+  })
+    and every key, listed in by_service {
+      every position in listed { position < runs.size and runs[position].service.key == key }
+    }
+}
 
 pub fn parse(text: Str) -> Workings {
   var runs = List<Run>()
@@ -52,8 +71,14 @@ pub fn parse(text: Str) -> Workings {
 
   var by_set = Map<Text, List<Size>>(), by_service = Map<Text, List<Size>>()
   for position, run in runs {
+    invariant has_every_set(by_set, runs[..position])
+    invariant lists_each_service(by_service, runs[..position])
+
     by_service.get_or_insert(run.service.key, []).push(position)
-    for set in run.sets {
+    for done, set in run.sets {
+      invariant has_every_set(by_set, runs[..position])
+      invariant every each in run.sets[..done] { by_set.has(each.key) }
+
       edit earlier = by_set.get_or_insert(set.key, [])
       if earlier.last() is some(last) and runs[last].arrives() > run.departs() {
         message = "set {set.text} is still on {runs[last].service.text} (line {runs[last].line})"
@@ -106,6 +131,12 @@ pub fn Workings.runs_after(self, set: Name, position: Size) -> [Size] {
 // A service's name comes round again each day, so this finds the run that was nearest to the time.
 // It may not have left yet, since cleaners go through a train while it waits at the platform.
 pub fn Workings.run_near(self, service: Name, moment: Moment) -> Size? {
+  claim if result is some(run) {
+    run < @runs.size and journeys.is_nearest(@runs[run], service.key, moment, @runs)
+  } else {
+    every run in @runs { not journeys.answers_to(run, service.key, moment) }
+  }
+
   (try @by_service.get(service.key))
     .filter(run => @runs[run].is_near(moment))
     .min_by(run => @runs[run].time_from(moment))
