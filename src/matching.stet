@@ -50,6 +50,27 @@ pub type Matcher {
   claim every at in 0..@claims.size {
     journeys.begins_at(@searches[at].trail.began, @claims[at], @day.runs)
   }
+  claim @finds.size == @items.size
+  claim every at in 0..@items.size { @finds[at].is_for(@items[at], @day) }
+  claim every at in 0..@claims.size { @searches[at].misses_nothing(@claims[at], @finds, @day) }
+
+spec fn Find.is_for(self, item: Item, day: Workings) -> Bool {
+  opaque
+
+  @place.locates(item, day.runs)
+    and @kinds == words.kinds(item.description.kind)
+    and not @kinds.is_empty()
+}
+
+spec fn Search.misses_nothing(self, lost: Claim, finds: [Find], day: Workings) -> Bool {
+  opaque
+
+  kinds = words.kinds(lost.description.kind)
+  route.has_every_ride(@trail.rides, lost.stations.size, lost, day.runs)
+    and every item, find in finds {
+      if find.kinds.any(kind => kinds.has(kind)) { @same_kind.has(item) }
+    }
+}
 
 pub fn Matcher.new(
   take items: List<Item>,
@@ -75,6 +96,7 @@ fn keywords_of(description: Description) -> Map<Text, Text> {
 fn search_for(lost: Claim, finds: [Find], day: Workings) -> Search {
   claim result.trail.began >= lost.earliest
   claim journeys.begins_at(result.trail.began, lost, day.runs)
+  claim result.misses_nothing(lost, finds, day)
 
   kinds = words.kinds(lost.description.kind)
   var same_kind = List<Size>()
@@ -103,11 +125,33 @@ pub spec fn Matcher.is_timely(self, offer: Offer) -> Bool {
     and journeys.has_begun(@claims[offer.lost], @items[offer.item].found, @day.runs)
 }
 
+// The item is of the kind that was lost, and was found later on cars that the passenger rode in.
+pub spec fn Matcher.must_offer(self, item: Size, lost: Size) -> Bool {
+  opaque
+
+  item < @items.size
+    and lost < @claims.size
+    and is_same_kind(@items[item].description.kind, @claims[lost].description.kind)
+    and journeys.may_have_left(@items[item], @claims[lost], @day.runs)
+}
+
+// Kinds that are written alike are the same, whatever `words.kinds` makes of them.
+spec fn is_same_kind(first: Text, second: Text) -> Bool {
+  others = words.kinds(second)
+  first == second or words.kinds(first).any(kind => others.has(kind))
+}
+
+pub spec fn has_pair(offers: [Offer], item: Size, lost: Size) -> Bool {
+  any offer in offers { offer.item == item and offer.lost == lost }
+}
+
 // Scores one pair, however poor it is. It's none if the item was found before the journey began.
 pub fn Matcher.assess(self, item: Size, lost: Size) -> Offer? {
   claim if result is some(offer) {
     offer.item == item and offer.lost == lost and @is_timely(offer)
   }
+
+  claim if @must_offer(item, lost) { result is some(offer) and offer.route is :on_cars(_) }
 
   search = @searches[lost]
   find = @finds[item]
@@ -144,6 +188,11 @@ pub fn Matcher.shared_clues(self, offer: Offer) -> List<Clue> {
 // Every plausible pair, with the best first. Ties keep the order of the claims, then of the items.
 pub fn Matcher.offers(self) -> List<Offer> {
   claim every offer in result { @is_timely(offer) }
+  claim every lost in 0..@claims.size {
+    every item in 0..@items.size {
+      if @must_offer(item, lost) { has_pair(result, item, lost) }
+    }
+  }
 
   var ranked = List<Offer>()
   for lost in 0..@claims.size { ranked.append(@offers_to(lost)) }
@@ -153,11 +202,46 @@ pub fn Matcher.offers(self) -> List<Offer> {
 
 pub fn Matcher.offers_to(self, lost: Size) -> List<Offer> {
   claim every offer in result { @is_timely(offer) }
+  claim every item in 0..@items.size {
+    if @must_offer(item, lost) { has_pair(result, item, lost) }
+  }
 
   possible = @searches[lost].same_kind.filter_map(item => @assess(item, lost))
+  prove every item in 0..@items.size {
+    if @must_offer(item, lost) { @searches[lost].same_kind.has(item) }
+  } by {
+    is_among_its_kind(self, item, lost)
+  }
+
+  prove every item in 0..@items.size {
+    if @must_offer(item, lost) { @assess(item, lost) is some(offer) and possible.has(offer) }
+  }
+
+  prove every item in 0..@items.size {
+    if @must_offer(item, lost) {
+      any offer in possible {
+        offer.item == item and offer.lost == lost and offer.route is :on_cars(_)
+      }
+    }
+  }
+
   fits = possible.map(offer => offer.detail_points).sorted().reversed()
   best_of_the_rest = fits.get(unlinked_per_claim) else 0
   possible.filter(offer => is_plausible(offer, best_of_the_rest))
+}
+
+proof fn is_among_its_kind(matcher: Matcher, item: Size, lost: Size) {
+  require matcher.must_offer(item, lost), item < matcher.items.size, lost < matcher.claims.size
+  claim matcher.searches[lost].same_kind.has(item)
+
+  find = matcher.finds[item]
+  kinds = words.kinds(matcher.claims[lost].description.kind)
+  prove find.is_for(matcher.items[item], matcher.day)
+  prove find.kinds == words.kinds(matcher.items[item].description.kind)
+  prove find.kinds.size > 0
+  prove if find.kinds == kinds { kinds.has(find.kinds[0]) }
+  prove find.kinds.any(kind => kinds.has(kind))
+  prove matcher.searches[lost].misses_nothing(matcher.claims[lost], matcher.finds, matcher.day)
 }
 
 // The weaker the route, the more the details have to say.

@@ -1,5 +1,5 @@
 // Sorts the offers by what has been decided about them.
-import ./ledger { Ledger, Promise, Verdict }
+import ./ledger { Ledger, Pair, Promise, Verdict }
 import ./matching { Matcher, Offer }
 
 pub type Queue {
@@ -19,13 +19,33 @@ pub type Queue {
   claim every offer in @waiting { @matcher.is_timely(offer) }
   claim every offer in @held { @matcher.is_timely(offer) }
   claim every offer in @rejected { @matcher.is_timely(offer) }
+  // An item from the passenger's cars waits in the queue until a decision takes it out.
+  claim misses_nothing(@waiting, @matcher, @decided)
+  claim every lost in 0..@matcher.claims.size {
+    every item in 0..@matcher.items.size {
+      if @matcher.must_offer(item, lost) { matching.has_pair(@plausible, item, lost) }
+    }
+  }
+
+pub spec fn misses_nothing(offers: [Offer], matcher: Matcher, decided: Ledger) -> Bool {
+  every lost in 0..matcher.claims.size {
+    every item in 0..matcher.items.size {
+      pair = Pair { item_id: matcher.items[item].id, claim_id: matcher.claims[lost].id }
+      if matcher.must_offer(item, lost)
+          and decided.is_open(pair)
+          and not decided.set_aside.has(pair) {
+        matching.has_pair(offers, item, lost)
+      }
+    }
+  }
+}
 
 pub fn Queue.new(take matcher: Matcher, take decided: Ledger) -> Queue {
   plausible = matcher.offers()
   var queue = Queue {
     matcher,
     decided: Ledger.new(),
-    waiting: [],
+    waiting: plausible,
     held: [],
     rejected: [],
     promised: [],
@@ -37,6 +57,8 @@ pub fn Queue.new(take matcher: Matcher, take decided: Ledger) -> Queue {
 }
 
 pub fn Queue.update(edit self, take decided: Ledger) {
+  claim identical(@decided, decided) and identical(@matcher, old @matcher)
+
   @waiting = @plausible.filter(offer => {
     pair = @matcher.pair_of(offer)
     decided.refusal(pair) is none and not decided.set_aside.has(pair)

@@ -19,6 +19,8 @@ pub fn Rows.new(queue: Queue, query: Str) -> Rows {
     queue.matcher.is_timely(offer)
   }
 
+  claim if lists.as_id(query).is_empty() { result.waiting == queue.waiting }
+
   wanted = Wanted(query, queue.matcher.claims)
   Rows {
     waiting: wanted.among(queue.waiting, queue.matcher),

@@ -117,6 +117,8 @@ table family_of(word: Str) -> Str? {
 // Returns what a kind of item can be matched by: each of its words, and their families. So a
 // "violin case" may be a "violin", and a "rucksack" a "carrier bag".
 pub fn kinds(kind: Text) -> List<Text> {
+  claim not result.is_empty()
+
   forms = keywords([kind]).keys()
   if forms.is_empty() { return [key(kind)] }
   Set.of(forms.map(form => "{family_of(form) else form}")).keys()
