@@ -24,7 +24,7 @@
 - A service's name means its nearest run, among those that leave within six hours or arrived in the last eighteen. If there's none, the name is taken as a set's, and failing that the item counts as found at its station.
 - An item that came off a run which ended before the journey began isn't offered, even if it was logged afterwards. The exception is cars that the passenger may have ridden, since a train that fits can be over before the time that they gave.
 - A hold doesn't reserve the item. A held or rejected pair stays so until it's put back, and a held one is hidden while its item or claim is promised.
-- A marked detail is matched whatever its case, accents, spaces and punctuation, even inside a longer word. One of up to three plain letters or digits has to be whole words, so "red" isn't in "hundred". Punctuation alone, such as "-", marks nothing.
+- A marked detail is matched whatever its case, accents, spaces and punctuation, even inside a longer word. One of up to three plain letters or digits has to be whole words, so "red" isn't in "hundred". Punctuation alone, such as "-", marks nothing, but a symbol such as "∞" or "+" is a detail.
 - A question is also refused if it has a word from the marked details of the claim, or of any item offered to it, unless that word is in the pair's open details too.
 - The program's own wording never describes the item to a claimant. A slip has its open details, but not its marked ones.
 - Marking a detail doesn't change messages that are already in the outbox.

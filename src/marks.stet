@@ -1,21 +1,47 @@
 // Keeps the details that are marked for proving ownership out of messages to claimants.
+import unicode
 import ./lists { Claim, Item }
 import ./words
 
 // A shorter detail turns up by chance inside other words, as "red" does in "hundred".
 const shortest_inside_a_word = 4
 
+pub spec fn appears(detail: Str, text: Str) -> Bool {
+  is_spelled(detail, text) or is_copied(detail, text)
+}
+
+// The text has the detail as it was written, in either case, and no word runs into it. This is the
+// harm itself, so it mustn't use words.stet. A slip there then can't let such a copy through.
+spec fn is_copied(detail: Str, text: Str) -> Bool {
+  not text.is_empty()
+    and stands_alone(unicode.lower_simple(trimmed(detail)), unicode.lower_simple(text))
+}
+
+spec fn stands_alone(wanted: Str, text: Str) -> Bool {
+  opaque
+
+  if wanted.is_empty() or not text.contains(wanted) { return false }
+  (part, chars) = (wanted.char_list(), text.char_list())
+  any start in 0..chars.size - part.size + 1 {
+    chars[start..start + part.size] == part
+      and not is_inside_a_word(chars, start)
+      and not is_inside_a_word(chars, start + part.size)
+  }
+}
+
+spec fn is_inside_a_word(chars: [Char], at: Int) -> Bool {
+  0 < at < chars.size
+    and (unicode.is_letter(chars[at - 1]) or unicode.is_digit(chars[at - 1]))
+    and (unicode.is_letter(chars[at]) or unicode.is_digit(chars[at]))
+}
+
 // The text spells the detail, whatever its case, accents, spaces and punctuation, so "J.M." appears
 // in "is it jm?". A short detail has to be whole words. Any other counts even if it has been run
 // into the words around it, as by a slip of the finger or in an e-mail address.
-pub spec fn appears(detail: Str, text: Str) -> Bool {
+spec fn is_spelled(detail: Str, text: Str) -> Bool {
   key = words.key(detail)
   not text.is_empty()
-    and if key.size < shortest_inside_a_word {
-      spells(words.split(text), key)
-    } else {
-      words.key(text).contains(key)
-    }
+    and if key.size < 4 { spells(words.split(text), key) } else { words.key(text).contains(key) }
 }
 
 spec fn spells(parts: [Text], key: Str) -> Bool {
@@ -44,6 +70,36 @@ fn starts_with_key(parts: [Text], key: Str) -> Bool {
   false
 }
 
+// Words miss a symbol such as ∞, and read "BMW™" as "bmwtm", so this compares the characters.
+fn has_copy(text: Str, wanted: Str) -> Bool {
+  claim result == stands_alone(wanted, text)
+
+  if wanted.is_empty() or not text.contains(wanted) { return false }
+  (part, chars) = (wanted.char_list(), text.char_list())
+  for start in 0..chars.size - part.size + 1 {
+    end = start + part.size
+    if chars[start..end] == part and is_a_break(chars, start) and is_a_break(chars, end) {
+      return true
+    }
+  }
+
+  false
+}
+
+fn is_a_break(chars: [Char], at: Size) -> Bool {
+  at == 0
+    or at >= chars.size
+    or not is_alphanumeric(chars[at - 1])
+    or not is_alphanumeric(chars[at])
+}
+
+fn is_alphanumeric(char: Char) -> Bool { unicode.is_letter(char) or unicode.is_digit(char) }
+
+// The detail from its first letter, number or symbol to its last.
+fn trimmed(detail: Str) -> Str {
+  unicode.trim_where(detail, char => unicode.category(char).label[0] is not 'L' | 'N' | 'S')
+}
+
 pub fn marked_details(items: [Item], claims: [Claim]) -> List<Text> {
   claim every item in items {
     every detail in item.description.proof { result.has(detail) }
@@ -61,8 +117,9 @@ pub fn first_in(text: Str, marked: [Text]) -> Text? {
   claim (result is none) == every detail in marked { not appears(detail, text) }
 
   if text.is_empty() { return none }
-  (parts, letters) = (words.split(text), words.key(text))
+  (parts, letters, lowered) = (words.split(text), words.key(text), unicode.lower_simple(text))
   for detail in marked {
+    if has_copy(lowered, unicode.lower_simple(trimmed(detail))) { return detail }
     key = words.key(detail)
     if key.size >= shortest_inside_a_word {
       if letters.contains(key) { return detail }

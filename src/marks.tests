@@ -15,6 +15,12 @@ test gives_away {
   "patokafor@example.org", "Okafor"   => true
   "SN0044718", "4471"                 => true
   "anything - at all", "-"            => false
+  "is there an ∞ on it?", "(∞)"       => true
+  "5€", "€"                           => true
+  "a ❶ sticker", "❶"                  => true
+  "a bmw™ badge", "BMW"               => true
+  "size 7½", "7"                      => true
+  "Köln", "K"                         => false
 }
 
 test "only the lines that would give a detail away are left out" {
@@ -24,7 +30,9 @@ test "only the lines that would give a detail away are left out" {
 }
 
 test "a detail that's copied into a line never survives" (before: Text, detail: Text, after: Text) {
-  if words.key(detail).is_empty() { return }  // Punctuation alone isn't a detail.
+  // Punctuation alone isn't a detail.
+  has_substance = detail.char_list().any(char => "LNS".has(unicode.category(char).label[0]))
+  if words.key(detail).is_empty() and not has_substance { return }
   expect screen(["{before} {detail} {after}"], [detail]) == ""
 }
 
