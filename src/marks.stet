@@ -30,9 +30,14 @@ spec fn stands_alone(wanted: Str, text: Str) -> Bool {
 }
 
 spec fn is_inside_a_word(chars: [Char], at: Int) -> Bool {
-  0 < at < chars.size
-    and (unicode.is_letter(chars[at - 1]) or unicode.is_digit(chars[at - 1]))
-    and (unicode.is_letter(chars[at]) or unicode.is_digit(chars[at]))
+  0 < at < chars.size and belongs_in_a_word(chars[at - 1]) and belongs_in_a_word(chars[at])
+}
+
+spec fn belongs_in_a_word(char: Char) -> Bool {
+  unicode.is_letter(char)
+    or unicode.is_digit(char)
+    or unicode.category(char) is :nonspacing_mark
+    or unicode.is_default_ignorable(char)
 }
 
 // The text spells the detail, whatever its case, accents, spaces and punctuation, so "J.M." appears
@@ -87,16 +92,23 @@ fn has_copy(text: Str, wanted: Str) -> Bool {
 }
 
 fn is_a_break(chars: [Char], at: Size) -> Bool {
-  at == 0
-    or at >= chars.size
-    or not is_alphanumeric(chars[at - 1])
-    or not is_alphanumeric(chars[at])
+  at == 0 or at >= chars.size or not is_word_part(chars[at - 1]) or not is_word_part(chars[at])
 }
 
-fn is_alphanumeric(char: Char) -> Bool { unicode.is_letter(char) or unicode.is_digit(char) }
+fn is_word_part(char: Char) -> Bool {
+  unicode.is_letter(char)
+    or unicode.is_digit(char)
+    or unicode.category(char) is :nonspacing_mark
+    or unicode.is_default_ignorable(char)
+}
 
 // The detail from its first letter, number or symbol to its last.
 fn trimmed(detail: Str) -> Str {
+  claim if detail.bytes.first() is some('a'..='z' | 'A'..='Z' | '0'..='9')
+      and detail.bytes.last() is some('a'..='z' | 'A'..='Z' | '0'..='9') {
+    result == detail
+  }
+
   unicode.trim_where(detail, char => unicode.category(char).label[0] is not 'L' | 'N' | 'S')
 }
 
@@ -133,15 +145,44 @@ pub fn first_in(text: Str, marked: [Text]) -> Text? {
   none
 }
 
+// The message has each of the lines in turn, unless a marked detail would appear once it's added.
+pub spec fn is_screened(message: Text, lines: [Text], marked: [Text]) -> Bool {
+  line = lines.last() else return message.is_empty()
+  any start: Text {
+    is_screened(start, lines[..lines.size - 1], marked)
+      and adds_if_safe(start, line, message, marked)
+  }
+}
+
+spec fn adds_if_safe(start: Text, line: Text, message: Text, marked: [Text]) -> Bool {
+  any longer: Text {
+    longer == "{start}{line}\n" and message == if is_safe(longer, marked) { longer } else { start }
+  }
+}
+
+spec fn is_safe(text: Text, marked: [Text]) -> Bool {
+  every detail in marked { not appears(detail, text) }
+}
+
 // Joins the lines, leaving out each one that would give a marked detail away, alone or together
 // with the lines before it.
 pub fn screen(lines: [Text], marked: [Text]) -> Text {
   claim every detail in marked { not appears(detail, result) }
+  claim is_screened(result, lines, marked)
 
   var message = ""
-  for line in lines {
+  for done, line in lines {
+    invariant is_screened(message, lines[..done], marked)
+
     longer = "{message}{line}\n"
+    spec start = message
+    spec tried = longer
     if first_in(longer, marked) is none { message = longer }
+    prove message == if is_safe(tried, marked) { tried } else { start }
+    prove adds_if_safe(start, line, message, marked)
+    prove lines[..done + 1][..done] == lines[..done]
+    prove is_screened(start, lines[..done + 1][..done], marked)
+    prove is_screened(message, lines[..done + 1], marked)
   }
 
   message

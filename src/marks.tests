@@ -1,3 +1,5 @@
+import sim
+
 fn gives_away(text: Str, detail: Text) -> Bool { first_in(text, [detail]) is not none }
 
 test gives_away {
@@ -20,6 +22,8 @@ test gives_away {
   "a ❶ sticker", "❶"                  => true
   "a bmw™ badge", "BMW"               => true
   "size 7½", "7"                      => true
+  "Ko\u{308}ln", "Ko"                 => false
+  "hund\u{ad}red", "red"              => false
   "Köln", "K"                         => false
 }
 
@@ -42,4 +46,69 @@ test "a question can't borrow a word from a marked detail, unless it's open too"
   expect hint_in("Does it say JM?", marked, open) == "jm"
   expect hint_in("Which sticker?", marked, open) == "sticker"
   expect hint_in("What is inside the handle?", marked, open) is none
+}
+
+// A small alphabet, with each character's reading written out by hand. The model below has no other
+// source, so it can't share a slip with words.stet.
+table Glyph    | typed: Str   | reads: Str {
+  a            | "a"          | "a"
+  s            | "s"          | "s"
+  space        | " "          | " "
+  seven        | "7"          | "7"
+  capital      | "A"          | "a"
+  accented     | "Å"          | "a"
+  combining    | "s\u{30c}"   | "s"
+  wide         | "Ａ"         | "a"
+  wide_seven   | "７"         | "7"
+  sharp_s      | "ß"          | "ss"
+  full_stop    | "."          | " "
+  dash         | "–"          | " "
+  apostrophe   | "’"          | " "
+  line_break   | "\n"         | " "
+  ideograph    | "山"         | " 山 "
+  heart        | "♥"          | " ♥ "
+  hidden_space | "a\u{200b}a" | "aa"
+}
+
+type Phrase = List<Glyph> where it.size <= 6
+
+fn as_typed(glyphs: [Glyph]) -> Text { glyphs.map(glyph => glyph.typed).join("") }
+
+fn as_words(glyphs: [Glyph]) -> List<Text> {
+  var reading = glyphs.map(glyph => glyph.reads).join("")
+  for letter in ["a", "s"] {
+    reading = reading.replace("{letter}7", "{letter} 7").replace("7{letter}", "7 {letter}")
+  }
+
+  reading.words().map(word => "{word}")
+}
+
+test "a disguised detail is caught just when a reader of the small alphabet would see it" (
+  before: Phrase,
+  detail: Phrase,
+  after: Phrase,
+  is_planted: Bool,
+) {
+  key = as_words(detail).join("")
+  disguised = detail.map(glyph => sim.one_of(Glyph.all.filter(other => other.reads == glyph.reads)))
+  glyphs = if is_planted { before + disguised + after } else { before + after }
+  parts = as_words(glyphs)
+  expect words.split(as_typed(glyphs)) == parts
+
+  var is_seen = key.size >= 4 and parts.join("").contains(key)
+  for end in 1..=parts.size {
+    for start in 0..end {
+      if parts[start..end].join("") == key { is_seen = true }
+    }
+  }
+
+  expect gives_away(as_typed(glyphs), as_typed(detail)) == is_seen
+}
+
+test "every plain letter and digit is a detail in either case, and only where it stands alone" {
+  byte = u8(each(0..128))
+  if not (byte.is_letter() or byte.is_digit()) { return }
+  detail = "{Char(byte)}"
+  expect words.split("{detail}{detail}") == [detail.repeat(2).lower_ascii()]
+  expect gives_away("({detail.upper_ascii()})", detail) and not gives_away(detail.repeat(2), detail)
 }
