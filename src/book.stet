@@ -20,6 +20,26 @@ pub fn Decision.pair(self) -> Pair {
   }
 }
 
+pub spec fn Decision.stands_in(self, decided: Ledger) -> Bool {
+  match self {
+    :confirm(pair) => decided.promises.get(pair.item_id) is some(made) and made.pair == pair
+    :reject(pair) => decided.set_aside.get(pair) is some(:rejected)
+    :hold(pair, question) => decided.set_aside.get(pair) is some(:held(asked)) and asked == question
+    :put_back(pair) => not decided.set_aside.has(pair)
+    :withdraw(pair) => not decided.promises.has(pair.item_id)
+  }
+}
+
+// Whatever had been decided about any other pair still stands.
+pub spec fn Decision.spares(self, was: Ledger, now: Ledger) -> Bool {
+  (every item_id, made in was.promises {
+    made.pair == @pair() or now.promises.get(item_id) == made
+  })
+    and every pair, verdict in was.set_aside {
+      pair == @pair() or now.set_aside.get(pair) == verdict
+    }
+}
+
 // Why a decision can't be made, in words for the clerk.
 pub data Refused { reason: Text }
 
@@ -49,8 +69,30 @@ pub fn Book.decide(edit self, decision: Decision, matcher: Matcher) {
       or (decision == :confirm(made.pair) and is_faithful(made, matcher))
   }
 
+  claim if succeeds {
+    decision.stands_in(@ledger) and decision.spares((old self).ledger, @ledger)
+  }
+
+  // A pair that's on offer can be confirmed.
+  claim if decision is :confirm(pair) and (old self).ledger.is_open(pair) {
+    succeeds == (matcher.offer_for(pair) is not none)
+  }
+
+  // Papers take the next number, and join any that are still waiting.
+  claim if succeeds and decision is :confirm(_) | :hold(_, _) | :withdraw(_) {
+    @last_number == old @last_number + 1
+      and @unwritten.last() is some(issued)
+      and issued.number == @last_number
+      and @unwritten == old @unwritten + [issued]
+  } else {
+    @last_number == old @last_number and @unwritten == old @unwritten
+  }
+
   claim if succeeds and decision is :confirm(pair) {
-    @ledger.promises.get(pair.item_id) is some(made) and made.pair == pair
+    @ledger.promises.get(pair.item_id) is some(made)
+      and made.pair == pair
+      and @unwritten.last() is some(issued)
+      and issued.carry_out(made, matcher)
   }
 
   match decision {
@@ -60,6 +102,16 @@ pub fn Book.decide(edit self, decision: Decision, matcher: Matcher) {
     :put_back(pair) => @ledger.forget_verdict(pair)
     :withdraw(pair) => @withdraw(pair, matcher)
   }
+}
+
+// The papers have a slip that sends the promise's item to the station that its claim chose.
+pub spec fn Papers.carry_out(self, promise: Promise, matcher: Matcher) -> Bool {
+  opaque
+
+  is_faithful(promise, matcher)
+    and @number == promise.number
+    and @slip is some(slip)
+    and papers.forwards(slip, promise)
 }
 
 // The item wasn't found before the claim's journey, and it's bound for the passenger's station.

@@ -9,7 +9,22 @@ import ./words
 
 pub fn stays_put(kept_at: Str, send_to: Str) -> Bool { words.key(kept_at) == words.key(send_to) }
 
+// The slip begins with the promise's number and stations, and then names the promise's item.
+pub spec fn forwards(slip: Str, promise: Promise) -> Bool {
+  opaque
+
+  heading = "FORWARDING SLIP {promise.number}\nFrom:  {promise.kept_at}\nTo:    {promise.send_to}"
+  item_line = "\nItem:  {promise.pair.item_id}, "
+  if words.key(promise.kept_at) == words.key(promise.send_to) {
+    slip.starts_with("{heading} (already there, so keep it for collection){item_line}")
+  } else {
+    slip.starts_with("{heading}{item_line}")
+  }
+}
+
 pub fn forwarding_slip(promise: Promise, item: Item, lost: Claim) -> Text {
+  claim if item.id == promise.pair.item_id { forwards(result, promise) }
+
   is_there = stays_put(promise.kept_at, promise.send_to)
   remark = if is_there { " (already there, so keep it for collection)" } else { "" }
   """
