@@ -130,6 +130,9 @@ pub fn App.reload(edit self) {
 
 // Returns whether it was done.
 fn App.decide(edit self, decision: Decision, report: Text) -> Bool {
+  claim result == (@notice is :done(_))
+  claim result == Office.decide(_, decision) returned _
+
   (@notice, @dialog, @last_rejected) = (:done(report), :closed, none)
   @office.decide(decision) catch e {
     @notice = match e {

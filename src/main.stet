@@ -11,6 +11,11 @@ import ./app { App }
 import ./office { Office }
 import ./view
 
+// The claims in office.stet cover all that the program writes, since there's no way round them.
+claim never uses files except [files.read, io.lock, office.save, office.write_papers]
+claim never uses office.save except [Office.decide, Office.refresh]
+claim never uses office.write_papers except [Office.decide, Office.refresh]
+
 // Matches passengers' claims to found items. FOLDER holds items.csv, claims.csv and workings.csv.
 data Options { folder: cli.File }
 

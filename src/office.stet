@@ -32,7 +32,22 @@ pub fn Office.open(folder: Path) -> Office {
 
 // Reads whatever has changed, and writes any papers that a crash or a failure left unwritten.
 pub fn Office.refresh(edit self) {
-  claim before write_papers(_, _, _) { save returned _ }
+  claim before load(_) { lock returned _ }
+  claim before save(_, now) {
+    last load returned was
+      and identical(now.ledger, was.ledger)
+      and now.last_number == was.last_number
+      and drops_no_papers(was, now)
+  }
+
+  claim before write_papers(_, papers, _) {
+    last save(_, now) returned _ and now.unwritten.has(papers)
+  }
+
+  claim if succeeds {
+    last load returned was
+      and every papers in was.unwritten { write_papers(_, papers, _) returned _ }
+  }
 
   _lock = lock(@folder)
   _ = @reread_lists()
@@ -47,8 +62,28 @@ pub fn Office.refresh(edit self) {
 
 // When this returns, the decision is saved and its papers are in the outbox.
 pub fn Office.decide(edit self, decision: Decision) {
-  claim before write_papers(_, _, _) { save returned _ }
+  claim before load(_) { lock returned _ }
+
+  // Every save has this decision, and loses nothing that any clerk had saved before.
+  claim before save(_, now) {
+    decision.stands_in(now.ledger)
+      and last load returned was
+      and decision.spares(was.ledger, now.ledger)
+      and now.last_number >= was.last_number
+      and drops_no_papers(was, now)
+  }
+
   claim if succeeds { save returned _ }
+  claim before write_papers(_, papers, _) {
+    last save(_, now) returned _ and now.unwritten.has(papers)
+  }
+
+  // The slip that goes out is the saved promise's.
+  claim if succeeds and decision is :confirm(pair) {
+    last save(_, now) returned _
+      and now.ledger.promises.get(pair.item_id) is some(made)
+      and any write_papers(_, papers, _) returned _ { papers.carry_out(made, @queue.matcher) }
+  }
 
   _lock = lock(@folder)
   were_edited = @reread_lists()
@@ -62,6 +97,12 @@ pub fn Office.decide(edit self, decision: Decision) {
   save(@folder, saved)
   @queue.update(saved.ledger)
   if not saved.unwritten.is_empty() { @send_papers(edit saved) }
+}
+
+spec fn drops_no_papers(was: Book, now: Book) -> Bool {
+  every papers in was.unwritten {
+    now.unwritten.has(papers) or write_papers(_, papers, _) returned _
+  }
 }
 
 fn lock(folder: Path) -> io.Lock {
@@ -103,6 +144,13 @@ fn trouble_in(name: Str, problem: sheet.Problem) -> Trouble {
 }
 
 fn load(folder: Path) -> Book {
+  // Only a missing file counts as an empty book. Any other failure would have it saved over.
+  claim if succeeds {
+    io.read failed io.Error { reason: :missing, .. } or any io.read(_, _) returned contents {
+      json.means_as_saved(json.unmarked(contents), result)
+    }
+  }
+
   contents = io.read("{folder}/decisions.json") catch e {
     if e.reason is :missing { return Book.new() }
     fail Trouble { message: "{e.unquoted()}" }
@@ -114,7 +162,11 @@ fn load(folder: Path) -> Book {
 }
 
 fn save(folder: Path, saved: Book) {
-  claim if succeeds { io.save returned _ }
+  claim if succeeds {
+    any io.save(_, contents, is_durable) returned _ {
+      is_durable and json.means_as_saved(contents, saved)
+    }
+  }
 
   io.save("{folder}/decisions.json", json.pretty(json.encode(saved))) catch e {
     fail Trouble { message: "Can't save, so reload to see what stands: {e.unquoted()}" }
@@ -123,6 +175,13 @@ fn save(folder: Path, saved: Book) {
 
 // Each paper is written just once, so that staff can take it out of the outbox when it's gone.
 fn Office.send_papers(self, edit saved: Book) {
+  claim if succeeds {
+    (last save(_, now) returned _ and identical(now.ledger, (old saved).ledger))
+      and every papers in (old saved).unwritten {
+        any write_papers(_, written, _) returned _ { identical(written, papers) }
+      }
+  }
+
   for papers in saved.unwritten {
     write_papers(@folder, papers, @queue.matcher) catch e {
       fail Trouble { message: "Saved, but reload to write its papers: {e.unquoted()}" }
@@ -134,6 +193,21 @@ fn Office.send_papers(self, edit saved: Book) {
 }
 
 fn write_papers(folder: Path, papers: Papers, matcher: Matcher) {
+  // All that's written is the slip, which is for staff, and text that has been screened.
+  claim before io.save(_, contents, _) {
+    contents.utf8() is some(text) and (papers.slip == text or keeps_every_secret(text, matcher))
+  }
+
+  claim if succeeds and papers.slip is some(slip) {
+    any io.save(_, contents, is_durable) returned _ { is_durable and contents == slip }
+  }
+
+  claim if succeeds {
+    any write_message(_, lines, _) returned _ { lines == papers.message }
+  }
+
+  claim never uses files except [io.make_folders, io.remove, io.save]
+
   io.make_folders("{folder}/outbox")
   if papers.cancels is some(number) {
     io.remove(slip_path(folder, number))
@@ -148,6 +222,12 @@ fn write_papers(folder: Path, papers: Papers, matcher: Matcher) {
 fn write_message(path: Path, lines: [Text], matcher: Matcher) {
   claim before io.save(_, contents, _) {
     contents.utf8() is some(text) and keeps_every_secret(text, matcher)
+  }
+
+  claim if succeeds {
+    any io.save(_, contents, is_durable) returned _ {
+      is_durable and contents == marks.screen(lines, matcher.marked_details())
+    }
   }
 
   io.save(path, marks.screen(lines, matcher.marked_details()))
