@@ -106,3 +106,79 @@ test "so they do if the power fails at any point" {
   Disk.restart(each(0..4))
   expect_papers_to_match_the_promise(was_reported)
 }
+
+// One decision of each kind, for an office in which I2 is promised to C1, and I3 rejected for C2.
+fn later_decisions() -> List<Decision> {
+  [
+    :confirm(pair("I6", "C3")),
+    :hold(pair("I8", "C4"), "Which coach?"),
+    :reject(pair("I9", "C5")),
+    :put_back(pair("I3", "C2")),
+    :withdraw(pair("I2", "C1")),
+  ]
+}
+
+fn office_at_work() -> Office {
+  var office = Office.open("office")
+  office.decide(:confirm(pair("I2", "C1")))
+  office.decide(:reject(pair("I3", "C2")))
+  office
+}
+
+fn is_saved(decision: Decision) -> Bool {
+  decided = load("office").ledger
+  match decision {
+    :confirm(chosen) => decided.settled.get(chosen.claim_id) == chosen.item_id
+    :hold(chosen, question) => decided.set_aside.get(chosen) == :held(question)
+    :reject(chosen) => decided.set_aside.get(chosen) == :rejected
+    :put_back(chosen) => not decided.set_aside.has(chosen)
+    :withdraw(chosen) => not decided.settled.has(chosen.claim_id)
+  }
+}
+
+fn outbox_after(decision: Decision?) -> Str {
+  match decision {
+    some(:confirm(_)) => "0001-message.txt 0001-slip.txt 0002-message.txt 0002-slip.txt"
+    some(:hold(_, _)) => "0001-message.txt 0001-slip.txt 0002-message.txt"
+    some(:withdraw(_)) => "0002-message.txt 0002-slip.txt"
+    else => "0001-message.txt 0001-slip.txt"
+  }
+}
+
+const last_power_cut = 30
+
+test "every kind of decision survives a power cut once it's reported, and no paper outruns it" {
+  var office = office_at_work(), was_reported = true
+  decision = later_decisions()[each(0..5)]
+  cut = each(0..=last_power_cut)
+  Disk.power_loss_after = cut
+  office.decide(decision) catch _ { was_reported = false }
+
+  // The cuts run from before the first write to after the last.
+  if cut == 0 or cut == last_power_cut { expect was_reported == (cut > 0) }
+
+  // Staff can look in the outbox before the program is started again.
+  Disk.restart(each(0..3))
+  stands = is_saved(decision)
+  if not stands {
+    expect not was_reported and outbox().join(" ") == outbox_after(none)
+  }
+
+  _ = Office.open("office")
+  expect is_saved(decision) == stands
+  expect outbox().join(" ") == outbox_after(if stands { decision } else { none })
+}
+
+test "five clerks who decide different things at once lose none of them, nor any papers" {
+  _ = office_at_work()
+  decisions = later_decisions()
+  _ = simulate(only: [], () => tasks.map_index(decisions.size, clerk => {
+    var office = Office.open("office")
+    office.decide(decisions[clerk])
+  }))
+
+  expect decisions.all(decision => is_saved(decision))
+  expect outbox().filter(name => name.ends_with("message.txt"))
+    == ["0002-message.txt", "0003-message.txt", "0004-message.txt"]
+  expect outbox().count(name => name.ends_with("slip.txt")) == 2
+}
