@@ -71,3 +71,41 @@ test "so does one that was logged later, but came off a train that had already f
 test "a morning train's item is still followed when it's logged at the end of the day" {
   expect link("08:00", "Ashby; Carne", "23:30", "1A10", "X") == "on 1A10/158701+0"
 }
+
+// Whether a train that leaves B at this time counts for a passenger who left at 08:00.
+fn connects(journey: Str, leaves: Str) -> Bool {
+  day = workings.parse("""
+    date,service,sets,calls
+    2027-01-05,X,1,A 08:00; B 09:00
+    2027-01-05,Y,2,B {leaves}; C 14:00
+    """)
+  Trail(a_claim("08:00", journey), day).rides.any(ride => day.runs[ride.run].service.text == "Y")
+}
+
+test connects {
+  "A; B; C", "08:59"      => false
+  "A; B; C", "09:00"      => true
+  "A; B; C", "10:00"      => true
+  "A; B; C", "10:01"      => false
+  "Abroad; B; C", "07:39" => false
+  "Abroad; B; C", "07:40" => true
+  "Abroad; B; C", "12:20" => true
+  "Abroad; B; C", "12:21" => false
+}
+
+test "a station's item is linked for a day, and only if the passenger or the cars went there" {
+  expect link("08:00", "Ashby; Carne", "2027-01-06 08:45", "", "Carne") == "own station"
+  expect link("08:00", "Ashby; Carne", "2027-01-06 08:46", "", "Carne") == "unlinked"
+  expect link("08:00", "Ashby; Carne", "09:30", "", "Elsewhere") == "unlinked"
+}
+
+test "when both halves of a train reach a station, it's linked from the first to get there" {
+  day = workings.parse("""
+    date,service,sets,calls
+    2027-01-05,X,1; 2,A 08:00; B 09:00
+    2027-01-05,Y,1,B 09:10; C 12:00
+    2027-01-05,Z,2,B 09:20; C 10:00
+    """)
+  found = Trail(a_claim("08:00", "A; B"), day).route_to(:at_station("c"), at("10:05"), day)
+  expect found is some(:down_the_line(cars)) and cars.describe(day) == "X/2+1"
+}
