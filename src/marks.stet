@@ -130,7 +130,9 @@ pub fn first_in(text: Str, marked: [Text]) -> Text? {
 
   if text.is_empty() { return none }
   (parts, letters, lowered) = (words.split(text), words.key(text), unicode.lower_simple(text))
-  for detail in marked {
+  for done, detail in marked {
+    invariant every earlier in marked[..done] { not appears(earlier, text) }
+
     if has_copy(lowered, unicode.lower_simple(trimmed(detail))) { return detail }
     key = words.key(detail)
     if key.size >= shortest_inside_a_word {
@@ -140,6 +142,10 @@ pub fn first_in(text: Str, marked: [Text]) -> Text? {
         if starts_with_key(parts[start..], key) { return detail }
       }
     }
+
+    // Each way of appearing is ruled out by itself, which keeps the search short.
+    prove not is_copied(detail, text)
+    prove not is_spelled(detail, text)
   }
 
   none
