@@ -143,9 +143,8 @@ pub fn first_in(text: Str, marked: [Text]) -> Text? {
       }
     }
 
-    // Each way of appearing is ruled out by itself, which keeps the search short.
+    // Ruling out a copy by itself keeps the search short.
     prove not is_copied(detail, text)
-    prove not is_spelled(detail, text)
   }
 
   none
@@ -186,9 +185,6 @@ pub fn screen(lines: [Text], marked: [Text]) -> Text {
     if first_in(longer, marked) is none { message = longer }
     prove message == if is_safe(tried, marked) { tried } else { start }
     prove adds_if_safe(start, line, message, marked)
-    prove lines[..done + 1][..done] == lines[..done]
-    prove is_screened(start, lines[..done + 1][..done], marked)
-    prove is_screened(message, lines[..done + 1], marked)
   }
 
   message

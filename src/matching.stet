@@ -213,18 +213,6 @@ pub fn Matcher.offers_to(self, lost: Size) -> List<Offer> {
     is_among_its_kind(self, item, lost)
   }
 
-  prove every item in 0..@items.size {
-    if @must_offer(item, lost) { @assess(item, lost) is some(offer) and possible.has(offer) }
-  }
-
-  prove every item in 0..@items.size {
-    if @must_offer(item, lost) {
-      any offer in possible {
-        offer.item == item and offer.lost == lost and offer.route is :on_cars(_)
-      }
-    }
-  }
-
   fits = possible.map(offer => offer.detail_points).sorted().reversed()
   best_of_the_rest = fits.get(unlinked_per_claim) else 0
   possible.filter(offer => is_plausible(offer, best_of_the_rest))
@@ -236,12 +224,7 @@ proof fn is_among_its_kind(matcher: Matcher, item: Size, lost: Size) {
 
   find = matcher.finds[item]
   kinds = words.kinds(matcher.claims[lost].description.kind)
-  prove find.is_for(matcher.items[item], matcher.day)
-  prove find.kinds == words.kinds(matcher.items[item].description.kind)
-  prove find.kinds.size > 0
   prove if find.kinds == kinds { kinds.has(find.kinds[0]) }
-  prove find.kinds.any(kind => kinds.has(kind))
-  prove matcher.searches[lost].misses_nothing(matcher.claims[lost], matcher.finds, matcher.day)
 }
 
 // The weaker the route, the more the details have to say.

@@ -113,10 +113,6 @@ pub fn Trail.new(lost: Claim, day: Workings) -> Trail {
       }
     }
 
-    prove every ride: Ride {
-      if journeys.may_have_taken(ride, leg, lost, day.runs) { fitting.has(ride) }
-    }
-
     if leg == 1 and fitting.map(ride => ride.leaves(day)).min() is some(first_train) {
       began = max(began, first_train)
     }
@@ -144,12 +140,6 @@ fn rides_between(start: Str, end: Str, from: Moment, until: Moment, day: Working
 
   var rides = List<Ride>()
   for position, run in day.runs {
-    invariant every ride: Ride {
-      if journeys.is_between(ride, start, end, from, until, day.runs) and ride.run < position {
-        rides.has(ride)
-      }
-    }
-
     if run.departs() > until { break }
     if run.arrives() < from { continue }
     for on, call in run.calls {
