@@ -175,6 +175,7 @@ fn save(folder: Path, saved: Book) {
 
 // Each paper is written just once, so that staff can take it out of the outbox when it's gone.
 fn Office.send_papers(self, edit saved: Book) {
+  claim before save(_, now) { drops_no_papers(old saved, now) }
   claim if succeeds {
     (last save(_, now) returned _ and identical(now.ledger, (old saved).ledger))
       and every papers in (old saved).unwritten {
