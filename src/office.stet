@@ -65,13 +65,16 @@ pub fn Office.decide(edit self, decision: Decision) {
   claim before load(_) { lock returned _ }
 
   // Every save has this decision, and loses nothing that any clerk had saved before.
+  claim before save(_, now) { decision.stands_in(now.ledger) }
   claim before save(_, now) {
-    decision.stands_in(now.ledger)
-      and last load returned was
-      and decision.spares(was.ledger, now.ledger)
-      and now.last_number >= was.last_number
-      and drops_no_papers(was, now)
+    last load returned was and decision.spares(was.ledger, now.ledger)
   }
+
+  claim before save(_, now) {
+    last load returned was and now.last_number >= was.last_number
+  }
+
+  claim before save(_, now) { last load returned was and drops_no_papers(was, now) }
 
   claim if succeeds { save returned _ }
   claim before write_papers(_, papers, _) {
@@ -93,7 +96,12 @@ pub fn Office.decide(edit self, decision: Decision) {
     fail Trouble { message: "The lists have changed, so nothing was done. Look again first." }
   }
 
+  spec waiting = saved.unwritten
   saved.decide(decision, @queue.matcher)
+
+  // A decision only adds to the papers. Saying so spares the prover a long search.
+  prove every papers in waiting { saved.unwritten.has(papers) }
+
   save(@folder, saved)
   @queue.update(saved.ledger)
   if not saved.unwritten.is_empty() { @send_papers(edit saved) }
