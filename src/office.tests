@@ -170,6 +170,8 @@ test "every kind of decision survives a power cut once it's reported, and no pap
 }
 
 test "five clerks who decide different things at once lose none of them, nor any papers" {
+  // With longer delays at every disk call, four turns can outlast the fifth clerk's wait.
+  sim.set_max_delay(2ms)
   _ = office_at_work()
   decisions = later_decisions()
   _ = simulate(only: [], () => tasks.map_index(decisions.size, clerk => {
@@ -181,4 +183,14 @@ test "five clerks who decide different things at once lose none of them, nor any
   expect outbox().filter(name => name.ends_with("message.txt"))
     == ["0002-message.txt", "0003-message.txt", "0004-message.txt"]
   expect outbox().count(name => name.ends_with("slip.txt")) == 2
+}
+
+test "a clerk who can't get a turn in five seconds is told so, and nothing is decided" {
+  var office = office_at_work()
+  decision = later_decisions()[each(0..5)]
+  _other_clerks_turn = lock("office")
+  asked = Clock.now()
+  expect office.decide(decision) fails Trouble { .. }
+  expect 5s <= Clock.now() - asked < 6s
+  expect not is_saved(decision) and outbox().join(" ") == outbox_after(none)
 }
