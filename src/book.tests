@@ -99,3 +99,14 @@ test "an item found after the time given, but before the train left, can't be co
     expect after([decision], matcher) fails Refused { .. }
   }
 }
+
+test "a marked word is refused beside \"a\", in quotes, with a capital 'S, and in two halves" {
+  (item_id, claim_id, question) = each(
+    ("I2", "C1", "Is there a J.M. on it?"),
+    ("I2", "C1", "Is J.M. a friend?"),
+    ("I2", "C1", "Is it J.M.'S?"),
+    ("I8", "C4", "Was there a 'sock' in it?"),
+    ("I10", "C7", "Is there a grey hound on it?"),
+  )
+  expect after([:hold(pair(item_id, claim_id), question)], sample_matcher()) fails Refused { .. }
+}
