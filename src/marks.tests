@@ -112,3 +112,63 @@ test "every plain letter and digit is a detail in either case, and only where it
   expect words.split("{detail}{detail}") == [detail.repeat(2).lower_ascii()]
   expect gives_away("({detail.upper_ascii()})", detail) and not gives_away(detail.repeat(2), detail)
 }
+
+// These can spell "a", "I", "as", "at", "is" and "it", and the endings of "Ann's" and "don't".
+type Initial = a | i | s | t | k
+type Initials = List<Initial> where 1 <= it.size <= 3
+
+table Compound | first: Str | second: Str {
+  greyhound    | "grey"     | "hound"
+  sunflower    | "sun"      | "flower"
+  serial       | "4471"     | "9928"
+}
+
+type Secret = initials(Initials) | word(Compound) | symbol
+
+table Joint | typed: Str {
+  closed    | ""
+  dot       | "."
+  space     | " "
+  both      | ". "
+  hyphen    | "-"
+}
+
+table Frame  | before: Str | after: Str {
+  bare       | ""          | ""
+  article    | "a "        | ""
+  capital    | "A "        | ""
+  followed   | ""          | " a"
+  pronoun    | ""          | " I"
+  quoted     | "'"         | "'"
+  curly      | "’"         | "’"
+  possessive | ""          | "'s"
+  shouted    | ""          | "’S"
+}
+
+data Spelling { joint: Joint, frame: Frame }
+
+fn Secret.written(self, spelling: Spelling) -> Text {
+  parts: List<Text> = match self {
+    :initials(letters) => letters.map(letter => letter.name.upper_ascii())
+    :word(word) => [word.first, word.second]
+    :symbol => ["∞"]
+  }
+
+  "{spelling.frame.before}{parts.join(spelling.joint.typed)}{spelling.frame.after}"
+}
+
+test "a marked word is a hint however it's written on either side, unless it's open too" (
+  secret: Secret,
+  listed: Spelling,
+  asked: Spelling,
+  is_among_others: Bool,
+) {
+  // By themselves, these can't be told from the words "a" and "I".
+  if secret is :initials([:a] | [:i]) { return }
+  marked: List<Text> = ["stitched with {secret.written(listed)} on it"]
+  others = if is_among_others { "X.Y., " } else { "" }
+  question = "Does it say {others}{secret.written(asked)} anywhere?"
+  expect hint_in(question, marked, []) is not none
+  expect hint_in(question, marked, marked) is none
+  expect hint_in("I'm sorry, I don't know: is it as big as a child's, at all?", marked, []) is none
+}
