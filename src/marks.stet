@@ -190,13 +190,22 @@ pub fn screen(lines: [Text], marked: [Text]) -> Text {
   message
 }
 
-// Part of a detail can give it away too. This returns a word of the question that's in one of the
-// marked details and in none of the open ones.
+// Part of a detail can give it away too. This returns a word, a phrase or a symbol of the question
+// that's in one of the marked details and in none of the open ones.
 pub fn hint_in(question: Text, marked: [Text], open: [Text]) -> Text? {
-  (secret_words, open_words) = (words.keywords(marked), words.keywords(open))
-  for form, word in words.keywords([question]) {
-    if secret_words.has(form) and not open_words.has(form) { return word }
+  (secret_parts, open_parts) = (parts_of(marked), parts_of(open))
+  for form, part in parts_of([question]) {
+    if secret_parts.has(form) and not open_parts.has(form) { return part }
   }
 
   none
+}
+
+fn parts_of(details: [Text]) -> Map<Text, Text> {
+  var parts = words.readings(details)
+  for char in details.join("").chars {
+    if unicode.category(char).label[0] is 'S' { parts["{char}"] = "{char}" }
+  }
+
+  parts
 }

@@ -44,6 +44,7 @@ test "a question can't borrow a word from a marked detail, unless it's open too"
   marked: List<Text> = ["initials J.M. inside the handle", "two stickers"]
   open: List<Text> = ["umbrella, duck handle", "umbrella, green"]
   expect hint_in("Does it say JM?", marked, open) == "jm"
+  expect hint_in("Does it say AB?", ["initials a b"], open) == "ab"
   expect hint_in("Which sticker?", marked, open) == "sticker"
   expect hint_in("What is inside the handle?", marked, open) is none
 }

@@ -39,17 +39,76 @@ pub fn split(text: Str) -> List<Text> {
 pub fn key(name: Str) -> Text { split(name).join("") }
 
 const fillers = Set.of(split("""
-  a an and are as at by for from had has have i in inside into is it its my of on one or outside
+  an and are as at by for from had has have in inside into is it its my of on one or outside
   some that the there this to very was with
   """))
+
+// What follows the apostrophe in "Ann's" or "don't".
+const endings = Set.of(split("s t m d ll re ve"))
+
+// Returns the phrase's words, in the stretches that fillers separate. "A" and "I" are kept, since
+// they may be initials, and so is a filler that stands out in capitals, as in "marked AS".
+fn stretches(phrase: Str) -> List<List<Text>> {
+  var found: List<List<Text>> = [[]]
+  for piece in phrase.words().list().flat_map(typed => cut_at_apostrophes(typed)) {
+    stands_out = is_in_capitals(piece) and not is_in_capitals(phrase)
+    for word in split(piece) {
+      if fillers.has(word) and not stands_out {
+        found.push([])
+      } else {
+        found[found.size - 1].push(word)
+      }
+    }
+  }
+
+  found
+}
+
+// Drops the "s" of "Ann's", but not that of "'sock'" or "O'Shea".
+fn cut_at_apostrophes(typed: Str) -> List<Str> {
+  pieces = unicode.split_where(typed, char => char is '\'' | '’')
+  List.filled_by(pieces.size, at => {
+    letters = unicode.split_where(pieces[at], char => not unicode.is_letter(char)).first() else ""
+    is_ending = at > 0 and not key(pieces[at - 1]).is_empty() and endings.has(key(letters))
+    if is_ending { pieces[at].trim_prefix(letters) } else { pieces[at] }
+  })
+}
+
+fn is_in_capitals(text: Str) -> Bool { text == unicode.upper(text) }
+
+fn is_a_or_i(word: Str) -> Bool { word is "a" | "i" }
 
 // Returns the words that say something about an item. Each is stored under the form that it shares
 // with its plural and its synonyms.
 pub fn keywords(phrases: [Text]) -> Map<Text, Text> {
   var found = Map<Text, Text>()
-  for phrase in phrases {
-    for word in join_initials(split(phrase.replace("'s", "").replace("’s", ""))) {
-      if not fillers.has(word) { _ = found.get_or_insert(standard_form(word), word) }
+  for stretch in phrases.flat_map(phrase => stretches(without_articles(phrase))) {
+    for word in join_initials(stretch) {
+      if not is_a_or_i(word) { _ = found.get_or_insert(standard_form(word), word) }
+    }
+  }
+
+  found
+}
+
+// Keeps "a J.M." from being read as three initials.
+fn without_articles(phrase: Str) -> Text { phrase.words().filter(word => word != "a").join(" ") }
+
+// Enough for a long set of initials, or a serial number in groups.
+const most_words_run_together = 8
+
+// Like `keywords`, but it doesn't guess where a word ends. It has each word by itself, and also run
+// together with its neighbours, so "grey hound" has "grey", "greyhound" and "hound".
+pub fn readings(phrases: [Text]) -> Map<Text, Text> {
+  var found = Map<Text, Text>()
+  for stretch in phrases.flat_map(phrase => stretches(phrase)) {
+    for start in 0..stretch.size {
+      for end in start + 1..=min(start + most_words_run_together, stretch.size) {
+        (parts, joined) = (stretch[start..end], stretch[start..end].join(""))
+        if not is_a_or_i(joined) {
+          _ = found.get_or_insert(standard_form(joined), parts.join(" "))
+        }
+      }
     }
   }
 

@@ -15,6 +15,13 @@ test "keywords leave out fillers, and treat plurals, synonyms and initials as on
   expect keywords(["yellow zips"]).values() == ["yellow", "zips"]
 }
 
+test "an article isn't an initial, and only an ending is dropped after an apostrophe" {
+  expect keywords(["a J.M. badge", "a 'sock'", "O'Shea’S"]).values()
+    == ["jm", "badge", "sock", "o", "shea"]
+  expect keywords(["marked AS, as it's Ann's/Bo's"]).values() == ["marked", "as", "ann", "bo"]
+  expect keywords(["A BUNCH OF KEYS"]).values() == ["bunch", "keys"]
+}
+
 fn are_alike(first: Str, second: Str) -> Bool { kinds(first).any(kind => kinds(second).has(kind)) }
 
 test are_alike {
