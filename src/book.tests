@@ -1,4 +1,7 @@
-import ./samples { pair, sample_claims, sample_items, sample_matcher, sample_workings }
+import ./lists { Claim, Item }
+import ./samples {
+  a_claim, an_item, pair, sample_claims, sample_items, sample_matcher, sample_workings, umbrella,
+}
 
 fn after(decisions: [Decision], matcher: Matcher) -> Book {
   var book = Book.new()
@@ -109,4 +112,18 @@ test "a marked word is refused beside \"a\", in quotes, with a capital 'S, and i
     ("I10", "C7", "Is there a grey hound on it?"),
   )
   expect after([:hold(pair(item_id, claim_id), question)], sample_matcher()) fails Refused { .. }
+}
+
+test "a held item's marks stay secret after new finds have made its pair implausible" {
+  lost = Claim { ..a_claim("08:05", "Ashby; Carne"), description: umbrella("tweed") }
+  elsewhere = Item { ..an_item("11:00", ""), description: umbrella("tweed") }
+  var items: List<Item> = [
+    Item { ..elsewhere, description: umbrella("tweed", proof: "pheasant feather") },
+    Item { ..an_item("08:50", "1A10"), id: "I2" },
+  ]
+  var book =
+    after([:hold(pair("I1", "C1"), "Which coach?")], Matcher(items, [lost], sample_workings()))
+  for id in 3..=5 { items.push(Item { ..elsewhere, id: "I{id}" }) }
+  matcher = Matcher(items, [lost], sample_workings())
+  expect book.decide(:hold(pair("I2", "C1"), "Any feather?"), matcher) fails Refused { .. }
 }
