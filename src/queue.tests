@@ -1,6 +1,9 @@
 import ./book { Book, Decision }
-import ./lists { Item }
-import ./samples { at, pair, sample_claims, sample_items, sample_matcher, sample_workings }
+import ./lists { Claim, Item }
+import ./samples {
+  a_claim, an_item, at, pair, sample_claims, sample_items, sample_matcher, sample_workings,
+  umbrella,
+}
 
 fn names(offers: [Offer], matcher: Matcher) -> List<Text> {
   offers.map(offer => "{matcher.items[offer.item].id}/{matcher.claims[offer.lost].id}")
@@ -86,4 +89,39 @@ fn expect_shown(queue: Queue, cell: (Umbrella, Owner), grid: Map<(Umbrella, Owne
   expect names(queue.held, queue.matcher).has(name) == (is_free(cell, grid) and last is :hold)
   expect names(queue.rejected, queue.matcher).has(name) == (last is :reject)
   expect (queue.decided.settled.get(cell.1.id) == cell.0.id) == (last is :confirm)
+}
+
+table Spot  | train: Str | station: Str {
+  own_train | "1A10"     | "Carne"
+  passed_by | ""         | "Dunmere"
+  far_away  | ""         | "Depot"
+}
+
+data Stray { spot: Spot, is_tweed: Bool, earlier: Earlier }
+type Earlier = undecided | held | rejected
+type Strays = List<Stray> where it.size <= 8
+
+test "no question hints at the marks of an item that any tab shows for that claim" (
+  strays: Strays,
+) {
+  var items: List<Item> = [an_item("08:50", "1A10")], saved = Book.new()
+  for id, stray in strays {
+    description = umbrella(if stray.is_tweed { "tweed" } else { "" }, proof: "serial {700 + id}")
+    found = an_item("11:00", stray.spot.train, stray.spot.station)
+    items.push(Item { ..found, id: "S{id}", description })
+    if stray.earlier is :held { saved.ledger.put_aside(pair("S{id}", "C1"), :held("When?")) }
+    if stray.earlier is :rejected { saved.ledger.put_aside(pair("S{id}", "C1"), :rejected) }
+  }
+
+  lost = Claim { ..a_claim("08:05", "Ashby; Carne"), description: umbrella("tweed") }
+  queue = Queue(Matcher(items, [lost], sample_workings()), saved.ledger)
+  shown = names(queue.waiting + queue.held + queue.rejected, queue.matcher)
+  for id in 0..strays.size {
+    var is_refused = false
+    saved.decide(:hold(pair("I1", "C1"), "Is it {700 + id}?"), queue.matcher) catch _ {
+      is_refused = true
+    }
+
+    expect is_refused == shown.has("S{id}/C1")
+  }
 }
