@@ -150,7 +150,7 @@ fn Book.confirm(edit self, offer: Offer, matcher: Matcher) {
 }
 
 fn Book.hold(edit self, offer: Offer, question: Text, matcher: Matcher) {
-  message = inquiry(offer, question, matcher)
+  message = inquiry(offer, question, matcher, @ledger)
   @ledger.put_aside(matcher.pair_of(offer), :held(question)) catch refusal {
     fail explained(refusal)
   }
@@ -159,10 +159,10 @@ fn Book.hold(edit self, offer: Offer, question: Text, matcher: Matcher) {
 }
 
 // The clerk can reword a question, so one that gives something away is refused and not left out.
-fn inquiry(offer: Offer, question: Text, matcher: Matcher) -> List<Text> {
+fn inquiry(offer: Offer, question: Text, matcher: Matcher, decided: Ledger) -> List<Text> {
   if question.is_blank() { fail Refused { reason: "Type a question first." } }
-  giveaway =
-    hint_in(question, offer, matcher) else marks.first_in(question, matcher.marked_details())
+  giveaway = hint_in(question, offer, matcher, decided)
+    else marks.first_in(question, matcher.marked_details())
   if giveaway is some(words) {
     fail Refused { reason: "\"{words}\" is marked as proof of ownership. Ask without it." }
   }
@@ -175,13 +175,18 @@ fn inquiry(offer: Offer, question: Text, matcher: Matcher) -> List<Text> {
   message
 }
 
-// The claimant may be asked about their other offers next, so those items' marks count too.
-fn hint_in(question: Text, offer: Offer, matcher: Matcher) -> Text? {
-  item = matcher.items[offer.item].description
-  lost = matcher.claims[offer.lost].description
-  others =
-    matcher.offers_to(offer.lost).flat_map(other => matcher.items[other.item].description.proof)
-  marks.hint_in(question, item.proof + lost.proof + others, [item.summary(), lost.summary()])
+// The claimant may be asked about their other offers next, so those items' marks count too. A pair
+// that's been set aside is still an offer, even if it's no longer plausible.
+fn hint_in(question: Text, offer: Offer, matcher: Matcher, decided: Ledger) -> Text? {
+  (item, lost) = (matcher.items[offer.item], matcher.claims[offer.lost])
+  plausible = matcher.offers_to(offer.lost).map(other => matcher.items[other.item])
+  set_aside = matcher.items.filter(other => decided.set_aside.has(Pair {
+    item_id: other.id,
+    claim_id: lost.id,
+  }))
+
+  marked = marks.marked_details(plausible + set_aside + [item], [lost])
+  marks.hint_in(question, marked, [item.description.summary(), lost.description.summary()])
 }
 
 fn Book.withdraw(edit self, pair: Pair, matcher: Matcher) {
