@@ -230,3 +230,19 @@ fn expect_no_marked_detail(message: Str) {
     expect not message.lower_ascii().contains(detail.lower_ascii())
   }
 }
+
+test "a clerk with an old screen can't undo what another has since decided about the pair" {
+  (first_keys, others_keys, last_keys) = each(
+    ("", "hWhich coach?\r", "r"),
+    ("c", "hWhich coach?\r", "y"),
+    ("hWhich coach?\r2", "2r", "u"),
+    ("cy4w", "4wy1cy", "y"),
+    ("r", "3u1hWhich coach?\r", "lu"),
+  )
+  var state = sample_app()
+  _ = screen_after(edit state, first_keys)
+  var other_clerk = sample_app()
+  _ = screen_after(edit other_clerk, others_keys)
+  _ = screen_after(edit state, last_keys)
+  expect Office.open("office").queue.decided == other_clerk.office.queue.decided
+}
