@@ -61,6 +61,13 @@ pub spec fn Ledger.is_open(self, pair: Pair) -> Bool {
   }
 }
 
+// The two have the same verdict on this pair, and the same promise of it, or none.
+pub spec fn Ledger.agrees_with(self, other: Ledger, pair: Pair) -> Bool {
+  (ours, theirs) = (@promises.get(pair.item_id), other.promises.get(pair.item_id))
+  @set_aside.get(pair) == other.set_aside.get(pair)
+    and if ours?.pair == pair or theirs?.pair == pair { ours == theirs }
+}
+
 pub fn Ledger.refusal(self, pair: Pair) -> Refusal? {
   claim (result is none) == @is_open(pair)
 

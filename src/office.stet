@@ -70,6 +70,11 @@ pub fn Office.decide(edit self, decision: Decision) {
     last load returned was and decision.spares(was.ledger, now.ledger)
   }
 
+  // What it replaces is what the clerk had been shown.
+  claim before save(_, _) {
+    last load returned was and was.ledger.agrees_with((old self).queue.decided, decision.pair())
+  }
+
   claim before save(_, now) {
     last load returned was and now.last_number >= was.last_number
   }

@@ -246,3 +246,19 @@ test "a clerk with an old screen can't undo what another has since decided about
   _ = screen_after(edit state, last_keys)
   expect Office.open("office").queue.decided == other_clerk.office.queue.decided
 }
+
+type Deeds = List<Stroke> where it.size <= 4
+
+test "whatever another clerk does next, undo is offered just while the pair is rejected" (
+  is_put_back: Bool,
+  deeds: Deeds,
+) {
+  var state = sample_app()
+  _ = screen_after(edit state, "r")
+  var other_clerk = sample_app()
+  _ = screen_after(edit other_clerk, if is_put_back { "3u1" } else { "3" })
+  for stroke in deeds { _ = screen_after(edit other_clerk, stroke.keys) }
+  is_rejected =
+    other_clerk.office.queue.decided.set_aside.get(samples.pair("I6", "C3")) == :rejected
+  expect screen_after(edit state, "l").contains("u undo") == is_rejected
+}
