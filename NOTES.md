@@ -31,6 +31,7 @@
 - Papers are written once, so staff can remove those that they've dealt with. After a crash, the last decision's may be written again, under the same number.
 - A withdrawal takes its promise's papers out of the outbox, if they're still there.
 - If the lists have been edited since they were last read, a decision is refused and the queue is refreshed. A list with a bad row is refused whole, with the line's number.
+- If another clerk has changed what's decided about a pair since it was last read, a decision on that pair is refused too, and the queue is refreshed.
 - A clerk waits up to five seconds for a turn at the folder. After that the decision is refused, and can be made again.
 - Ids ignore case. Decisions are kept by id, even after a row is removed, so an id shouldn't be used again.
 - Times are the station clock's, with no zone and no allowance for the clocks changing.

@@ -109,6 +109,12 @@ pub fn App.reject(edit self, pair: Pair) {
   if @decide(:reject(pair), "Rejected {name_of(pair)}.") { @last_rejected = pair }
 }
 
+// Another clerk may have put the pair back since, and then there's nothing to undo.
+pub fn App.rejection_to_undo(self) -> Pair? {
+  pair = try @last_rejected
+  if @office.queue.decided.set_aside.get(pair) is some(:rejected) { pair } else { none }
+}
+
 pub fn App.put_back(edit self, pair: Pair) {
   _ = @decide(:put_back(pair), "Put {name_of(pair)} back.")
 }

@@ -68,6 +68,14 @@ pub spec fn Ledger.agrees_with(self, other: Ledger, pair: Pair) -> Bool {
     and if ours?.pair == pair or theirs?.pair == pair { ours == theirs }
 }
 
+// All that has been decided about one pair.
+pub data Standing { verdict: Verdict?, promise: Promise? }
+
+pub fn Ledger.standing(self, pair: Pair) -> Standing {
+  made = @promises.get(pair.item_id)
+  Standing { verdict: @set_aside.get(pair), promise: if made?.pair == pair { made } else { none } }
+}
+
 pub fn Ledger.refusal(self, pair: Pair) -> Refusal? {
   claim (result is none) == @is_open(pair)
 

@@ -93,6 +93,7 @@ pub fn Office.decide(edit self, decision: Decision) {
       and any write_papers(_, papers, _) returned _ { papers.carry_out(made, @queue.matcher) }
   }
 
+  shown = @queue.decided.standing(decision.pair())
   _lock = lock(@folder)
   were_edited = @reread_lists()
   var saved = load(@folder)
@@ -103,6 +104,11 @@ pub fn Office.decide(edit self, decision: Decision) {
 
   spec waiting = saved.unwritten
   saved.decide(decision, @queue.matcher)
+
+  // This comes second, since the book's own refusal says more, such as who has the item now.
+  if @queue.decided.standing(decision.pair()) != shown {
+    fail Trouble { message: "That pair has just changed, so nothing was done. Look again first." }
+  }
 
   // A decision only adds to the papers. Saying so spares the prover a long search.
   prove every papers in waiting { saved.unwritten.has(papers) }

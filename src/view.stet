@@ -45,7 +45,7 @@ pub fn show(edit state: App) {
     if ui.is_pressed(:char('w'), help: "withdraw") { state.begin_withdrawing(promise) }
   }
 
-  if state.tab is :waiting and state.last_rejected is some(pair) {
+  if state.tab is :waiting and state.rejection_to_undo() is some(pair) {
     if ui.is_pressed(:char('u'), help: "undo") { state.put_back(pair) }
   }
 
