@@ -41,6 +41,13 @@ test "each train of a journey with a change counts, once the passenger is on it"
   expect link("07:00", "Abroad; Carne; Elver", "09:42", "2F11", "Carne") == "on 2F11/158702+0"
 }
 
+test "a passenger who stays in their seat is followed when the cars go on under another name" {
+  expect link("08:00", "Ashby; Farley Sands", "08:50", "1A10", "X") == "on 1A10/158701+0"
+  expect link("08:00", "Ashby; Farley Sands", "09:42", "2F11", "X") == "on 2F11/158702+0"
+  expect link("08:00", "Ashby; Farley Sands", "10:45", "2F14", "X") == "on 2F11/158702+1"
+  expect link("08:00", "Ashby; Farley Sands", "08:04", "", "Ashby") == "never"
+}
+
 test "a train fits if it left within twenty minutes of the time, and in the right direction" {
   expect link(each("07:45", "08:25"), "Ashby; Carne", "08:50", "1A10", "X") == "on 1A10/158701+0"
   expect link(each("07:44", "08:26"), "Ashby; Carne", "08:50", "1A10", "X") == "unlinked"
