@@ -58,21 +58,39 @@ fn timetable(plans: [Plan]) -> List<Service> {
   services
 }
 
-data Leg { service: Service, on: Stop, off: Stop }
+// If the passenger stays in their seat past the end of `service`, its cars go on as `onward`.
+data Leg { service: Service, onward: Service? = none, on: Stop, off: Stop }
 
 fn all_legs(services: [Service]) -> List<Leg> {
   var legs = List<Leg>()
-  for service in services {
+  for number, service in services {
     for position, on in service.stops {
       var passed: List<Station> = [on.station]
       for off in service.stops[position + 1..] {
         if not passed.has(off.station) { legs.push(Leg { service, on, off }) }
         passed.push(off.station)
       }
+
+      // Nobody rides out and back through the station where they got on.
+      if passed.size == 1 or passed[1..].has(on.station) { continue }
+      for onward in services[number + 1..].filter(later => service.leads_to(later)) {
+        var seen = copy passed
+        for off in onward.stops {
+          if off.station == on.station { break }
+          if not seen.has(off.station) { legs.push(Leg { service, onward, on, off }) }
+          seen.push(off.station)
+        }
+      }
     }
   }
 
   legs
+}
+
+fn Service.leads_to(self, later: Service) -> Bool {
+  @sets.any(set => later.sets.has(set))
+    and later.stops[0].station == @stops[@stops.size - 1].station
+    and later.stops[0].minute <= @ends() + 60
 }
 
 // The passenger's memory is out by `error` minutes, and the range that they give is `vague` tens.
@@ -124,9 +142,14 @@ fn all_finds(services: [Service]) -> List<Find> {
 }
 
 fn Find.follows(self, leg: Leg) -> Bool {
-  @sets.any(set => leg.service.sets.has(set))
-    and @minute >= leg.on.minute
-    and not (@taken_off_by is some(minute) and minute <= leg.on.minute)
+  @follows_boarding(leg.service, leg.on)
+    or (leg.onward is some(onward) and @follows_boarding(onward, onward.stops[0]))
+}
+
+fn Find.follows_boarding(self, service: Service, on: Stop) -> Bool {
+  @sets.any(set => service.sets.has(set))
+    and @minute >= on.minute
+    and not (@taken_off_by is some(minute) and minute <= on.minute)
 }
 
 fn queue_for(services: [Service], finds: [Find], journeys: [Journey]) -> Queue {
@@ -174,6 +197,8 @@ test "whatever is found later on a passenger's cars is offered, and nothing from
         expect not is_offered
       } else if ridden is not some(leg) {
         expect not is_offered or legs.any(other => find.follows(other) and journey.is_like(other))
+      } else if journey.legs[leg].onward is not none {
+        expect is_offered  // The passenger rode through, from one service to the next.
       } else if leg > 0 {
         expect is_offered  // It was left after a change of train.
       } else if find.taken_off_by is none {
