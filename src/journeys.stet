@@ -3,32 +3,72 @@
 // It's written from the lists and the runs alone. It shares no function or limit with route.stet,
 // so that a slip there can't change the rule too.
 import ./lists { Claim, Item }
-import ./route { Ride }
+import ./route { Passage, Ride }
 import ./words
 import ./workings { Run }
 
-// The ride is from a call at the station whose key is `start` to the run's next call at `end`, and
-// it leaves at some time from `from` to `until`.
+// The ride is from one of its run's calls to the next at the station whose key is `end`.
+pub spec fn is_ride_to(ride: Ride, end: Str, runs: [Run]) -> Bool {
+  runs.get(ride.run) is some(run)
+    and ride.on < ride.off < run.calls.size
+    and run.calls[ride.off].station.key == end
+    and every stop in ride.on + 1..ride.off { run.calls[stop].station.key != end }
+}
+
+// Some of the first run's cars leave again within an hour, from where it ended, as the second.
+pub spec fn goes_on_as(run: Run, next: Run) -> Bool {
+  (arrival, departure) = (run.calls[run.calls.size - 1], next.calls[0])
+  departure.station.key == arrival.station.key
+    and arrival.at <= departure.at <= arrival.at + 1h
+    and any set in run.sets { next.sets.any(each => each.key == set.key) }
+}
+
+// The first ride's run ends short of `end`, and its cars go on there as the last ride's. They don't
+// come back through the station where the passenger got on.
+pub spec fn runs_through(first: Ride, last: Ride, end: Str, runs: [Run]) -> Bool {
+  run = runs.get(first.run) else return false
+  next = runs.get(last.run) else return false
+  if not (first.on < first.off and first.off == run.calls.size - 1) { return false }
+  start = run.calls[first.on].station.key
+  first.run < last.run
+    and goes_on_as(run, next)
+    and last.on == 0
+    and is_ride_to(last, end, runs)
+    and (every call in run.calls[first.on + 1..] {
+      call.station.key != start and call.station.key != end
+    })
+    and every call in next.calls[..last.off] { call.station.key != start }
+}
+
+pub spec fn leads_to(passage: Passage, end: Str, runs: [Run]) -> Bool {
+  if passage.first == passage.last {
+    is_ride_to(passage.first, end, runs)
+  } else {
+    runs_through(passage.first, passage.last, end, runs)
+  }
+}
+
+// The passage is from the station whose key is `start` to `end`, and it leaves at some time from
+// `from` to `until`.
 pub spec fn is_between(
-  ride: Ride,
+  passage: Passage,
   start: Str,
   end: Str,
   from: Moment,
   until: Moment,
   runs: [Run],
 ) -> Bool {
-  runs.get(ride.run) is some(run)
-    and ride.on < ride.off < run.calls.size
-    and run.calls[ride.on].station.key == start
-    and run.calls[ride.off].station.key == end
-    and from <= run.calls[ride.on].at <= until
-    and every stop in ride.on + 1..ride.off { run.calls[stop].station.key != end }
+  runs.get(passage.first.run) is some(run)
+    and run.calls.get(passage.first.on) is some(boarding)
+    and boarding.station.key == start
+    and from <= boarding.at <= until
+    and leads_to(passage, end, runs)
 }
 
-// The ride is the journey's first leg, and leaves within 20 minutes of the time given.
-pub spec fn fits(ride: Ride, lost: Claim, runs: [Run]) -> Bool {
+// The passage is the journey's first leg, and leaves within 20 minutes of the time given.
+pub spec fn fits(passage: Passage, lost: Claim, runs: [Run]) -> Bool {
   (start, end) = (words.key(lost.stations[0]), words.key(lost.stations[1]))
-  is_between(ride, start, end, lost.earliest - 20m, lost.latest + 20m, runs)
+  is_between(passage, start, end, lost.earliest - 20m, lost.latest + 20m, runs)
 }
 
 // A journey begins at the earliest time given, or when the first train that fits leaves, if there
@@ -37,9 +77,9 @@ pub spec fn has_begun(lost: Claim, moment: Moment, runs: [Run]) -> Bool {
   opaque
 
   if moment < lost.earliest { return false }
-  if not any ride: Ride { fits(ride, lost, runs) } { return true }
-  any ride: Ride {
-    fits(ride, lost, runs) and runs[ride.run].calls[ride.on].at <= moment
+  if not any passage: Passage { fits(passage, lost, runs) } { return true }
+  any passage: Passage {
+    fits(passage, lost, runs) and runs[passage.first.run].calls[passage.first.on].at <= moment
   }
 }
 
@@ -47,19 +87,19 @@ pub spec fn begins_at(began: Moment, lost: Claim, runs: [Run]) -> Bool {
   every moment: Moment { has_begun(lost, moment, runs) == (moment >= began) }
 }
 
-// The ride may be the one that reached the journey's station at position `leg`. Each change on the
-// way there took an hour at most.
-pub spec fn may_have_taken(ride: Ride, leg: Int, lost: Claim, runs: [Run]) -> Bool {
+// The passage may be the one that reached the journey's station at position `leg`. Each change on
+// the way there took an hour at most.
+pub spec fn may_have_taken(passage: Passage, leg: Int, lost: Claim, runs: [Run]) -> Bool {
   decreases leg
 
   if not (1 <= leg < lost.stations.size) { return false }
-  if leg == 1 { return fits(ride, lost, runs) }
+  if leg == 1 { return fits(passage, lost, runs) }
   (start, end) = (words.key(lost.stations[leg - 1]), words.key(lost.stations[leg]))
-  any previous: Ride {
+  any previous: Passage {
     may_have_taken(previous, leg - 1, lost, runs)
-      and runs.get(previous.run) is some(run)
-      and run.calls.get(previous.off) is some(arrival)
-      and is_between(ride, start, end, arrival.at, arrival.at + 1h, runs)
+      and runs.get(previous.last.run) is some(run)
+      and run.calls.get(previous.last.off) is some(arrival)
+      and is_between(passage, start, end, arrival.at, arrival.at + 1h, runs)
   }
 }
 
@@ -107,9 +147,10 @@ pub spec fn may_have_left(item: Item, lost: Claim, runs: [Run]) -> Bool {
   opaque
 
   has_begun(lost, item.found, runs) and any leg in 1..lost.stations.size {
-    any ride: Ride {
-      may_have_taken(ride, leg, lost, runs)
-        and is_later_on_cars(words.key(item.train), item.found, ride, runs)
+    any passage: Passage {
+      may_have_taken(passage, leg, lost, runs)
+        and (is_later_on_cars(words.key(item.train), item.found, passage.first, runs)
+          or is_later_on_cars(words.key(item.train), item.found, passage.last, runs))
     }
   }
 }

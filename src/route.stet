@@ -3,7 +3,7 @@
 import ./journeys
 import ./lists { Claim, Item }
 import ./words
-import ./workings { Name, Workings }
+import ./workings { Name, Run, Workings }
 
 // How far outside the time that a passenger gave their train may have left.
 const leeway = 20m
@@ -17,6 +17,10 @@ const time_to_hand_in = 24h
 
 // Part of a run, from one of its calls to a later one.
 pub data Ride { run: Size, on: Size, off: Size }
+
+// One leg of a journey, with no change of train. The rides are one and the same, unless the cars
+// take another service's name on the way, as where a train divides.
+pub data Passage { first: Ride, last: Ride }
 
 // The set of cars at position `set` in the ride's run, once it has gone on to `later` more runs.
 pub data Cars { ride: Ride, set: Size, later: Size }
@@ -34,7 +38,7 @@ pub type Route =
 pub type Place = on_run(Size) | on_set(Text) | at_station(Text)
 
 // The place is the ride's own run, a later one of its cars, or one of its sets.
-pub spec fn Place.is_on_cars_of(self, ride: Ride, runs: [workings.Run]) -> Bool {
+pub spec fn Place.is_on_cars_of(self, ride: Ride, runs: [Run]) -> Bool {
   match self {
     :on_run(run) => journeys.carries_on(run, ride, runs)
     :on_set(key) => runs.get(ride.run) is some(ridden) and any set in ridden.sets { set.key == key }
@@ -42,7 +46,7 @@ pub spec fn Place.is_on_cars_of(self, ride: Ride, runs: [workings.Run]) -> Bool 
   }
 }
 
-pub spec fn Place.locates(self, item: Item, runs: [workings.Run]) -> Bool {
+pub spec fn Place.locates(self, item: Item, runs: [Run]) -> Bool {
   opaque
 
   every ride: Ride {
@@ -74,10 +78,12 @@ pub type Trail {
   visits: Map<Text, Visit>,
 }
 
-pub spec fn has_every_ride(rides: [Ride], legs: Int, lost: Claim, runs: [workings.Run]) -> Bool {
+pub spec fn has_every_ride(rides: [Ride], legs: Int, lost: Claim, runs: [Run]) -> Bool {
   every leg in 1..legs {
-    every ride: Ride {
-      if journeys.may_have_taken(ride, leg, lost, runs) { rides.has(ride) }
+    every passage: Passage {
+      if journeys.may_have_taken(passage, leg, lost, runs) {
+        rides.has(passage.first) and rides.has(passage.last)
+      }
     }
   }
 }
@@ -97,30 +103,30 @@ pub fn Trail.new(lost: Claim, day: Workings) -> Trail {
 
     invariant if leg > 1 { journeys.begins_at(began, lost, day.runs) }
     invariant has_every_ride(rides, leg, lost, day.runs)
-    invariant every ride: Ride {
-      if journeys.may_have_taken(ride, leg - 1, lost, day.runs)
-          and day.runs.get(ride.run) is some(run)
-          and run.calls.get(ride.off) is some(arrival) {
+    invariant every passage: Passage {
+      if journeys.may_have_taken(passage, leg - 1, lost, day.runs)
+          and day.runs.get(passage.last.run) is some(run)
+          and run.calls.get(passage.last.off) is some(arrival) {
         from <= arrival.at and arrival.at + longest_change <= until
       }
     }
 
     _ = visits.get_or_insert(stations[leg - 1], Visit { at: from, route: :own_station })
-    fitting = rides_between(stations[leg - 1], stations[leg], from, until, day)
-    prove every ride: Ride {
-      if journeys.may_have_taken(ride, leg, lost, day.runs) {
-        journeys.is_between(ride, stations[leg - 1], stations[leg], from, until, day.runs)
+    fitting = passages_between(stations[leg - 1], stations[leg], from, until, day)
+    prove every passage: Passage {
+      if journeys.may_have_taken(passage, leg, lost, day.runs) {
+        journeys.is_between(passage, stations[leg - 1], stations[leg], from, until, day.runs)
       }
     }
 
-    if leg == 1 and fitting.map(ride => ride.leaves(day)).min() is some(first_train) {
+    if leg == 1 and fitting.map(passage => passage.first.leaves(day)).min() is some(first_train) {
       began = max(began, first_train)
     }
 
-    arrivals = fitting.map(ride => ride.arrives(day))
+    arrivals = fitting.map(passage => passage.last.arrives(day))
     from = arrivals.min() else from
     until = (arrivals.max() else (until + longest_unknown_leg)) + longest_change
-    rides.append(fitting)
+    rides.append(rides_in(fitting))
   }
 
   _ = visits.get_or_insert(stations[stations.size - 1], Visit { at: from, route: :own_station })
@@ -128,35 +134,106 @@ pub fn Trail.new(lost: Claim, day: Workings) -> Trail {
   Trail { began, rides, visits }
 }
 
+fn rides_in(passages: [Passage]) -> List<Ride> {
+  claim every passage in passages { result.has(passage.first) and result.has(passage.last) }
+
+  var rides = List<Ride>()
+  for passage in passages {
+    rides.push(passage.first)
+    if passage.last != passage.first { rides.push(passage.last) }
+  }
+
+  rides
+}
+
 pub fn Ride.leaves(self, day: Workings) -> Moment { day.runs[@run].calls[@on].at }
 
 pub fn Ride.arrives(self, day: Workings) -> Moment { day.runs[@run].calls[@off].at }
 
-fn rides_between(start: Str, end: Str, from: Moment, until: Moment, day: Workings) -> List<Ride> {
-  claim every ride in result { journeys.is_between(ride, start, end, from, until, day.runs) }
-  claim every ride: Ride {
-    if journeys.is_between(ride, start, end, from, until, day.runs) { result.has(ride) }
+fn passages_between(
+  start: Str,
+  end: Str,
+  from: Moment,
+  until: Moment,
+  day: Workings,
+) -> List<Passage> {
+  claim every passage in result {
+    journeys.is_between(passage, start, end, from, until, day.runs)
   }
 
-  var rides = List<Ride>()
+  claim every passage: Passage {
+    if journeys.is_between(passage, start, end, from, until, day.runs) { result.has(passage) }
+  }
+
+  var passages = List<Passage>()
   for position, run in day.runs {
     if run.departs() > until { break }
     if run.arrives() < from { continue }
     for on, call in run.calls {
-      invariant every ride: Ride {
-        if journeys.is_between(ride, start, end, from, until, day.runs)
-            and (ride.run, ride.on) < (position, on) {
-          rides.has(ride)
+      invariant every passage: Passage {
+        if journeys.is_between(passage, start, end, from, until, day.runs)
+            and (passage.first.run, passage.first.on) < (position, on) {
+          passages.has(passage)
         }
       }
 
       if call.station.key != start or not (from <= call.at <= until) { continue }
-      stops = run.calls[on + 1..].find_where(later => later.station.key == end) else continue
-      rides.push(Ride { run: position, on, off: on + 1 + stops })
+      passages.append(passages_from(position, on, end, day))
     }
   }
 
-  rides
+  passages
+}
+
+// The ways to reach `end` without a change, for someone who got on at this run's call `on`.
+fn passages_from(position: Size, on: Size, end: Str, day: Workings) -> List<Passage> {
+  claim every passage in result {
+    passage.first.run == position
+      and passage.first.on == on
+      and journeys.leads_to(passage, end, day.runs)
+  }
+
+  claim every passage: Passage {
+    if passage.first.run == position
+        and passage.first.on == on
+        and journeys.leads_to(passage, end, day.runs) {
+      result.has(passage)
+    }
+  }
+
+  run = day.runs[position]
+  if ride_to(position, on, end, day) is some(ride) { return [Passage { first: ride, last: ride }] }
+
+  // Nobody rides out and back through the station where they got on.
+  (start, ahead) = (run.calls[on].station.key, run.calls[on + 1..])
+  if ahead.is_empty() or calls_at(ahead, start) { return [] }
+  first = Ride { run: position, on, off: run.calls.size - 1 }
+  var passages = List<Passage>()
+  for next in position + 1..day.runs.size {
+    onward = day.runs[next]
+    if onward.departs() > run.arrives() + longest_change { break }
+    if not takes_over(onward, run) { continue }
+    last = ride_to(next, 0, end, day) else continue
+    if not calls_at(onward.calls[..last.off], start) { passages.push(Passage { first, last }) }
+  }
+
+  passages
+}
+
+fn ride_to(position: Size, on: Size, end: Str, day: Workings) -> Ride? {
+  stops = try day.runs[position].calls[on + 1..].find_where(call => call.station.key == end)
+  Ride { run: position, on, off: on + 1 + stops }
+}
+
+fn calls_at(calls: [workings.Call], station: Str) -> Bool {
+  calls.any(call => call.station.key == station)
+}
+
+// Whether `onward` starts where `run` has ended, with any of the same cars.
+fn takes_over(onward: Run, run: Run) -> Bool {
+  onward.departs() >= run.arrives()
+    and onward.calls[0].station.key == run.calls[run.calls.size - 1].station.key
+    and run.sets.any(set => onward.sets.any(each => each.key == set.key))
 }
 
 // Notes the first call at each station that the ride's cars made once the passenger had got off.
@@ -178,11 +255,11 @@ fn note_calls(calls: [workings.Call], cars: Cars, edit visits: Map<Text, Visit>)
   }
 }
 
-pub spec fn Trail.reaches(self, place: Place, found: Moment, runs: [workings.Run]) -> Bool {
+pub spec fn Trail.reaches(self, place: Place, found: Moment, runs: [Run]) -> Bool {
   any ride in @rides { ride.reaches(place, found, runs) }
 }
 
-spec fn Ride.reaches(self, place: Place, found: Moment, runs: [workings.Run]) -> Bool {
+spec fn Ride.reaches(self, place: Place, found: Moment, runs: [Run]) -> Bool {
   place.is_on_cars_of(self, runs)
     and runs.get(@run) is some(run)
     and run.calls.get(@on) is some(boarding)

@@ -48,6 +48,25 @@ test "a passenger who stays in their seat is followed when the cars go on under 
   expect link("08:00", "Ashby; Farley Sands", "08:04", "", "Ashby") == "never"
 }
 
+// Whether Y counts for a passenger from B to D who got on X at 08:00.
+fn is_ridden_through(set: Str, calls: Str) -> Bool {
+  day = workings.parse("""
+    date,service,sets,calls
+    2027-01-05,X,1,B 08:00; C 09:00
+    2027-01-05,Y,{set},{calls}
+    """)
+  Trail(a_claim("08:00", "B; D"), day).rides.any(ride => day.runs[ride.run].service.text == "Y")
+}
+
+test is_ridden_through {
+  "1", "C 09:00; D 11:00"          => true
+  "1", "C 10:00; D 11:00"          => true
+  "1", "C 10:01; D 11:00"          => false
+  "2", "C 09:00; D 11:00"          => false
+  "1", "E 09:30; D 11:00"          => false
+  "1", "C 09:00; B 10:00; D 11:00" => false
+}
+
 test "a train fits if it left within twenty minutes of the time, and in the right direction" {
   expect link(each("07:45", "08:25"), "Ashby; Carne", "08:50", "1A10", "X") == "on 1A10/158701+0"
   expect link(each("07:44", "08:26"), "Ashby; Carne", "08:50", "1A10", "X") == "unlinked"
