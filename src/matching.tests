@@ -56,6 +56,18 @@ test "another kind of item isn't offered, and nor is a perfect match that was fo
   expect ranking([hat, early], "duck").is_empty()
 }
 
+test "an item from the passenger's train is offered, though its kind is a plural or in two words" {
+  (lost_kind, found_kind) = each(
+    ("diary", "diaries"),
+    ("umbrella", "brollies"),
+    ("knife", "knives"),
+    ("backpack", "back pack"),
+  )
+  lost = Claim { ..a_claim("08:00", "Ashby; Carne"), description: Description { kind: lost_kind } }
+  item = Item { ..an_item("08:50", "1A10"), description: Description { kind: found_kind } }
+  expect Matcher([item], [lost], sample_workings()).offers().size == 1
+}
+
 // A set of cars shuttles from A to B or back, leaving on the hour and taking 40 minutes.
 type Hour = Int where 6 <= it <= 12
 type SetNumber = Int where 1 <= it <= 2
