@@ -38,3 +38,40 @@ test "any text can be split, and into no empty word" (text: Text) {
   expect split(text).all(word => not word.is_empty())
   expect not kinds(text).is_empty()
 }
+
+table Noun | one: Str    | many: Str {
+  plain    | "glove"     | "gloves"
+  in_ch    | "watch"     | "watches"
+  in_che   | "moustache" | "moustaches"
+  in_sh    | "brush"     | "brushes"
+  in_ss    | "dress"     | "dresses"
+  in_x     | "box"       | "boxes"
+  in_xe    | "axe"       | "axes"
+  in_s     | "lens"      | "lenses"
+  in_as    | "atlas"     | "atlases"
+  in_os    | "thermos"   | "thermoses"
+  in_us    | "bus"       | "buses"
+  in_se    | "case"      | "cases"
+  in_y     | "diary"     | "diaries"
+  in_ey    | "key"       | "keys"
+  in_ie    | "hoodie"    | "hoodies"
+  short_ie | "tie"       | "ties"
+  in_fe    | "knife"     | "knives"
+  in_rf    | "scarf"     | "scarves"
+  in_lf    | "wolf"      | "wolves"
+  in_af    | "leaf"      | "leaves"
+  in_ve    | "valve"     | "valves"
+  in_o     | "domino"    | "dominoes"
+  in_oe    | "shoe"      | "shoes"
+  mouse    | "mouse"     | "mice"
+  tooth    | "tooth"     | "teeth"
+}
+
+test "a noun is one kind with its plural, however a compound is joined, and with no other noun" {
+  (noun, other) = (each(Noun.all), each(Noun.all))
+  expect are_alike(noun.one, other.many) == (noun == other)
+  expect keywords([noun.one]).keys() == keywords([noun.many]).keys()
+  if noun != other { return }
+  (first, second) = (each("head", "head ", "Head-"), each("head", "head ", "Head-"))
+  expect are_alike("{first}{noun.one}", "{second}{noun.many}")
+}
