@@ -133,16 +133,42 @@ fn join_initials(parts: [Text]) -> List<Text> {
 }
 
 fn standard_form(word: Str) -> Text {
-  single = singular(word)
-  synonym(single) else single
+  common = stem(word)
+  synonym(common) else common
 }
 
-fn singular(word: Str) -> Str {
-  if ["ches", "shes", "sses", "xes"].any(ending => word.ends_with(ending)) {
-    return word.trim_suffix("es")
+// Spelling can't tell "diaries" from "hoodies", or "watches" from "moustaches", so the singulars of
+// both lose their "e" too.
+const plural_endings: [(Str, Str)] = [
+  ("ies", "y"),
+  ("ie", "y"),
+  ("ches", "ch"),
+  ("che", "ch"),
+  ("xes", "x"),
+  ("xe", "x"),
+  ("shes", "sh"),
+  ("sses", "ss"),
+  ("lenses", "lens"),
+  ("atlases", "atlas"),
+  ("buses", "bus"),
+  ("thermoses", "thermos"),
+  ("dominoes", "domino"),
+  ("knives", "knife"),
+  ("scarves", "scarf"),
+  ("wolves", "wolf"),
+  ("leaves", "leaf"),
+  ("mice", "mouse"),
+  ("teeth", "tooth"),
+]
+
+// Returns what a noun has in common with its plural, which isn't always a word.
+fn stem(word: Str) -> Text {
+  var single = "{word}"
+  if plural_endings.first_where(((ending, _)) => word.ends_with(ending)) is some((ending, kept)) {
+    single = "{word.trim_suffix(ending)}{kept}"
   }
 
-  if word.size > 3 and not word.ends_with("ss") { word.trim_suffix("s") } else { word }
+  if single.size > 3 and not single.ends_with("ss") { single.trim_suffix("s") } else { single }
 }
 
 table synonym(word: Str) -> Str? {
@@ -153,16 +179,15 @@ table synonym(word: Str) -> Str? {
   "gray"                                  => "grey"
   "wooden"                                => "wood"
   "woollen" or "woolen" or "woolly"       => "wool"
-  "scarve"                                => "scarf"
   else                                    => none
 }
 
-// Kinds that a passenger and a cleaner might each call by the other's name.
+// Kinds that a passenger and a cleaner might each call by the other's name, as `stem` spells them.
 table family_of(word: Str) -> Str? {
   "bag" or "rucksack" or "handbag" or "holdall" or "satchel" or "tote" => "bag"
   "suitcase" or "briefcase" or "luggage" => "bag"
   "coat" or "jacket" or "anorak" or "raincoat" or "parka" => "coat"
-  "hat" or "cap" or "beanie" or "beret"  => "hat"
+  "hat" or "cap" or "beany" or "beret"   => "hat"
   "glove" or "mitten"                    => "glove"
   "wallet" or "purse"                    => "wallet"
   "phone" or "iphone"                    => "phone"
@@ -174,11 +199,11 @@ table family_of(word: Str) -> Str? {
 }
 
 // Returns what a kind of item can be matched by: each of its words, and their families. So a
-// "violin case" may be a "violin", and a "rucksack" a "carrier bag".
+// "violin case" may be a "violin", and a "back pack" a "carrier bag".
 pub fn kinds(kind: Text) -> List<Text> {
   claim not result.is_empty()
 
-  forms = keywords([kind]).keys()
+  forms = readings([kind]).keys()
   if forms.is_empty() { return [key(kind)] }
   Set.of(forms.map(form => "{family_of(form) else form}")).keys()
 }

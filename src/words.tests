@@ -29,6 +29,8 @@ test are_alike {
   "backpack", "carrier bag" => true
   "violin case", "violin"   => true
   "specs", "glasses"        => true
+  "beanie", "hats"          => true
+  "T-shirt", "tshirt"       => true
   "bunch of keys", "key"    => true
   "bag of keys", "tin of x" => false
   "umbrella", "bag"         => false
