@@ -5,6 +5,9 @@
 - **Whose marked details are kept out of a message?** Here it's those of every item and every claim on the lists, and not only the pair's own. So if "red" is marked on one item, no message to anybody can say "red". That includes the line with the claimant's address or station, which the clerk is warned of before sending.
 - **Can a promise be taken back?** SPEC.md doesn't say. Here a clerk can withdraw one, since a slip of the finger would otherwise be for ever. The claimant and the station are told, and only then can the item be promised again.
 - **Which day's run does a service's name mean?** items.csv gives only the name and one time. Here it's a run that leaves within six hours of that time, or arrived in the eighteen before it. So an item from yesterday's 08:05 that's logged with this morning's time is put on today's 08:05. Logging the set's number, or the time that it was really found, avoids that.
+- **Can both halves of a divided train keep one name?** Here the name still means just one run, the nearest or else the first to leave. So an item from the other half isn't linked to that half's passengers, unless it's logged by its set's number. It could be linked to both halves instead.
+- **Should the clerk be told of a journey that fits no train?** Here a claim with a misspelled station, a change of over an hour or a day that's missing from the workings can have no pairs, and then it isn't shown at all. A list of such claims would bring them to light.
+- **What should a missing decisions.json mean?** Here it's a new office, even while the program is running. If the file is removed, or an older copy is put back, promised items are offered again and new papers replace those with the same numbers in the outbox. The program could refuse to go on while the outbox has later papers.
 
 ## Rules that must always hold
 1. An item found before my journey began is never offered as mine.
@@ -30,7 +33,7 @@
 - The program's own wording never describes the item to a claimant. A slip has its open details, but not its marked ones.
 - Marking a detail doesn't change messages that are already in the outbox.
 - Papers are written once, so staff can remove those that they've dealt with. After a crash, the last decision's may be written again, under the same number.
-- A withdrawal takes its promise's papers out of the outbox, if they're still there.
+- A withdrawal takes its promise's papers out of the outbox, if they're still there. Its message goes to the address that the promise went to, even if the claim's has changed.
 - If the lists have been edited since they were last read, a decision is refused and the queue is refreshed. A list with a bad row is refused whole, with the line's number.
 - If another clerk has changed what's decided about a pair since it was last read, a decision on that pair is refused too, and the queue is refreshed.
 - A clerk waits up to five seconds for a turn at the folder. After that the decision is refused, and can be made again.
