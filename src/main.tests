@@ -1,7 +1,7 @@
 // These tests run the real main on a simulated machine, whose folder "office" holds the sample.
 import extra/tui
 import server/scenarios {
-  HostProcess, becomes_true, read_file, run_command, start_command, write_file,
+  HostProcess, becomes_true, read_file, remove_file, run_command, start_command, write_file,
 }
 import ./samples { claims_csv, items_csv, workings_csv }
 
@@ -79,5 +79,25 @@ test "a missing folder is refused" with scenarios {
   in_office(() => {
     ended = run_command("elsewhere")
     expect ended.exit_code == 1 and ended.stderr.contains("no such file or folder")
+  })
+}
+
+test "it won't start without decisions.json until the outbox is empty too" with scenarios {
+  in_office(() => {
+    clerk = start_clerk()
+    press(clerk, "cy", "Promised item I6 for claim C3.")
+    clerk.type_text("q")
+    expect clerk.wait_for_exit(1s) == 0
+    paths: List<Text> = ["office/outbox/0001-slip.txt", "office/outbox/0001-message.txt"]
+    papers = paths.map(path => read_file(path) else panic("it was written"))
+
+    remove_file("office/decisions.json")
+    ended = run_command("office")
+    expect ended.exit_code == 1 and ended.stderr.contains("latest decisions.json must be put back")
+    expect paths.filter_map(path => read_file(path)) == papers
+    expect read_file("office/decisions.json") is none
+
+    for path in paths { remove_file(path) }
+    press(start_clerk(), "", "Queue (19)")
   })
 }

@@ -262,3 +262,24 @@ test "whatever another clerk does next, undo is offered just while the pair is r
     other_clerk.office.queue.decided.set_aside.get(samples.pair("I6", "C3")) == :rejected
   expect screen_after(edit state, "l").contains("u undo") == is_rejected
 }
+
+test "an older decisions.json stops all work until the latest is put back" {
+  var state = sample_app()
+  expect screen_after(edit state, "cy").contains("Promised item I6 for claim C3.")
+  older = io.read("office/decisions.json")
+  expect screen_after(edit state, "cy").contains("Promised item I4 for claim C2.")
+  latest = io.read("office/decisions.json")
+  io.remove_tree("office/outbox")
+  io.save("office/decisions.json", older)
+
+  changes = Fs.changes_tried
+  for keys in ["l", "r", "cy"] {
+    screen = screen_after(edit state, keys)
+    expect screen.contains("latest decisions.json must be put back")
+    expect screen.contains("Promised (2)") and Fs.changes_tried == changes
+  }
+
+  io.save("office/decisions.json", latest)
+  expect screen_after(edit state, "lcy").contains("I2 for claim C1. See outbox/0003-slip.txt.")
+  expect io.exists("office/outbox/0003-slip.txt")
+}
