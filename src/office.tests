@@ -194,3 +194,100 @@ test "a clerk who can't get a turn in five seconds is told so, and nothing is de
   expect 5s <= Clock.now() - asked < 6s
   expect not is_saved(decision) and outbox().join(" ") == outbox_after(none)
 }
+
+// What clerks may do, and what may be done to the folder behind their backs.
+type Event =
+  | ask
+  | promise_or_withdraw
+  | reload
+  | back_up
+  | restore
+  | remove_record
+  | empty_outbox
+  | edit_lists
+  | restart
+  | other_clerk_asks
+
+type Events = List<Event> where it.size <= 16
+
+const inquiry = Decision.hold(pair("I8", "C4"), "Which coach?")
+
+fn Event.happen(self, edit office: Office) {
+  match self {
+    :ask => office.decide(inquiry)
+    :promise_or_withdraw if office.queue.decided.promises.has("I2") =>
+      office.decide(:withdraw(pair("I2", "C1")))
+    :promise_or_withdraw => office.decide(:confirm(pair("I2", "C1")))
+    :reload => office.refresh()
+    :restart => office = Office.open("office")
+    :other_clerk_asks => {
+      var other = Office.open("office")
+      other.decide(inquiry)
+    }
+    :back_up if io.exists("office/decisions.json") => io.copy_file("office/decisions.json", "copy")
+    :restore if io.exists("copy") => io.copy_file("copy", "office/decisions.json")
+    :back_up | :restore => {}
+    :remove_record => io.remove("office/decisions.json")
+    :empty_outbox => io.remove_tree("office/outbox")
+    :edit_lists => edit_items("gym towel", "gym towel, damp")
+  }
+}
+
+const put_it_back = "latest decisions.json must be put back"
+
+test "whatever befalls the record, work stops just while it's behind, and no paper is replaced" (
+  events: Events,
+) {
+  var office = Office.open("office"), known = 0
+  for event in [Event.promise_or_withdraw] + events {
+    (files, queue, recorded) = (copy Fs.files, office.queue, load("office").last_number)
+    sent = outbox().filter_map(name => name[..4].to_int()).max() else 0
+    is_behind = match event {
+      :ask | :promise_or_withdraw | :reload => recorded < max(sent, known)
+      :restart | :other_clerk_asks => recorded < sent
+      else => false
+    }
+
+    var is_stopped = false
+    event.happen(edit office) catch e {
+      is_stopped = e is Trouble(trouble) and trouble.message.contains(put_it_back)
+    }
+
+    expect is_stopped == is_behind
+    if is_behind {
+      expect Fs.files == files and office.queue == queue
+    } else if event is :ask | :promise_or_withdraw | :reload | :restart {
+      known = load("office").last_number
+    }
+
+    for path, contents in files {
+      if path.contains("/outbox/") { expect (Fs.files.get(path) else contents) == contents }
+    }
+  }
+}
+
+test "papers that were left waiting in an older record don't replace those with their number" {
+  _ = office_at_work()
+  older = io.read("office/decisions.json")
+  issuing = later_decisions().filter(decision => decision is not :reject(_) | :put_back(_))
+  (first, second) = (issuing[each(0..3)], issuing[each(0..3)])
+  if first == second { return }
+  var office = Office.open("office")
+  office.decide(first)
+  latest = io.read("office/decisions.json")
+
+  // While the outbox is out of reach, nothing shows that the record has been set back.
+  io.rename("office/outbox", "away")
+  io.save("office/outbox", "")
+  io.save("office/decisions.json", older)
+  office = Office.open("office")
+  expect office.decide(second) fails _
+  io.remove("office/outbox")
+  io.rename("away", "office/outbox")
+
+  files = copy Fs.files
+  expect office.refresh() fails Trouble { .. }
+  expect Fs.files == files
+  io.save("office/decisions.json", latest)
+  expect office.refresh() succeeds
+}
