@@ -7,7 +7,6 @@
 - **Which day's run does a service's name mean?** items.csv gives only the name and one time. Here it's a run that leaves within six hours of that time, or arrived in the eighteen before it. So an item from yesterday's 08:05 that's logged with this morning's time is put on today's 08:05. Logging the set's number, or the time that it was really found, avoids that.
 - **Can both halves of a divided train keep one name?** Here the name still means just one run, the nearest or else the first to leave. So an item from the other half isn't linked to that half's passengers, unless it's logged by its set's number. It could be linked to both halves instead.
 - **Should the clerk be told of a journey that fits no train?** Here a claim with a misspelled station, a change of over an hour or a day that's missing from the workings can have no pairs, and then it isn't shown at all. A list of such claims would bring them to light.
-- **What should a missing decisions.json mean?** Here it's a new office, even while the program is running. If the file is removed, or an older copy is put back, promised items are offered again and new papers replace those with the same numbers in the outbox. The program could refuse to go on while the outbox has later papers.
 
 ## Rules that must always hold
 1. An item found before my journey began is never offered as mine.
@@ -16,6 +15,7 @@
 4. A decision that the screen reports is never lost, and no slip or message goes out for a decision that wasn't saved.
 5. My item is forwarded to the station that I chose.
 6. An item of the kind I lost, found later on the cars I rode in, is offered, whichever service they had gone on to run.
+7. A paper in the outbox is never replaced by another decision's.
 
 ## Other rules
 - A train fits a journey if it left within 20 minutes of the time given, and a change may take up to an hour. A leg that isn't in the workings is allowed three hours.
@@ -33,6 +33,8 @@
 - The program's own wording never describes the item to a claimant. A slip has its open details, but not its marked ones.
 - Marking a detail doesn't change messages that are already in the outbox.
 - Papers are written once, so staff can remove those that they've dealt with. After a crash, the last decision's may be written again, under the same number.
+- A decisions.json whose papers are still to be written is also behind if the outbox has another decision's paper under one of their numbers.
+- An outbox that can't be read stops work too. One that's missing, or isn't a folder, has no papers. Only a file that's named like a paper counts as one.
 - A withdrawal takes its promise's papers out of the outbox, if they're still there. Its message goes to the address that the promise went to, even if the claim's has changed.
 - If the lists have been edited since they were last read, a decision is refused and the queue is refreshed. A list with a bad row is refused whole, with the line's number.
 - If another clerk has changed what's decided about a pair since it was last read, a decision on that pair is refused too, and the queue is refreshed.

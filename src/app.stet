@@ -3,6 +3,7 @@ import ./book { Decision, Preview, Refused }
 import ./ledger { Pair, Promise }
 import ./matching { Offer }
 import ./office { Office, Trouble }
+import ./outbox { Paper }
 import ./papers
 import ./rows { Rows }
 import ./sheet
@@ -85,7 +86,8 @@ pub fn App.begin_confirming(edit self, offer: Offer) {
 pub fn App.confirm(edit self, pair: Pair) {
   if not @decide(:confirm(pair), "Promised {name_of(pair)}.") { return }
   promise = @office.queue.decided.promises.get(pair.item_id) else panic("it was just made")
-  @notice = :done("Promised {name_of(pair)}. See outbox/{office.slip_name(promise.number)}.")
+  slip = Paper { number: promise.number, kind: :slip }
+  @notice = :done("Promised {name_of(pair)}. See outbox/{slip.name()}.")
 }
 
 pub fn App.begin_asking(edit self, offer: Offer) {

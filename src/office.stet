@@ -9,6 +9,7 @@ import ./ledger { Ledger }
 import ./lists
 import ./marks
 import ./matching { Matcher }
+import ./outbox { Paper }
 import ./queue { Queue }
 import ./sheet
 import ./workings
@@ -21,7 +22,13 @@ pub data Trouble { message: Text }
 // The lists' text, which is kept to tell whether somebody has edited them.
 data Sources { items: Text, claims: Text, workings: Text }
 
-pub type Office { folder: Path, sources: Sources, pub readonly queue: Queue }
+pub type Office {
+  folder: Path,
+  sources: Sources,
+  pub readonly queue: Queue,
+  // The highest paper number that this run of the program has read or saved.
+  last_number: Size = 0,
+}
 
 pub fn Office.open(folder: Path) -> Office {
   sources = read_sources(folder)
@@ -33,6 +40,9 @@ pub fn Office.open(folder: Path) -> Office {
 // Reads whatever has changed, and writes any papers that a crash or a failure left unwritten.
 pub fn Office.refresh(edit self) {
   claim before load(_) { lock returned _ }
+  claim before save(_, _) { last load returned was and is_latest(was, old self) }
+  claim @last_number >= old @last_number
+  claim if succeeds { last load returned was and @last_number == was.last_number }
   claim before save(_, now) {
     last load returned was
       and identical(now.ledger, was.ledger)
@@ -50,8 +60,8 @@ pub fn Office.refresh(edit self) {
   }
 
   _lock = lock(@folder)
+  var saved = @load_latest()
   _ = @reread_lists()
-  var saved = load(@folder)
   @queue.update(saved.ledger)
   if saved.unwritten.is_empty() { return }
 
@@ -63,6 +73,11 @@ pub fn Office.refresh(edit self) {
 // When this returns, the decision is saved and its papers are in the outbox.
 pub fn Office.decide(edit self, decision: Decision) {
   claim before load(_) { lock returned _ }
+
+  // Nothing is built on a book that's behind, and no number that has been saved is forgotten.
+  claim before save(_, _) { last load returned was and is_latest(was, old self) }
+  claim @last_number >= old @last_number
+  claim every save(_, now) returned _ { @last_number >= now.last_number }
 
   // Every save has this decision, and loses nothing that any clerk had saved before.
   claim before save(_, now) { decision.stands_in(now.ledger) }
@@ -95,8 +110,8 @@ pub fn Office.decide(edit self, decision: Decision) {
 
   shown = @queue.decided.standing(decision.pair())
   _lock = lock(@folder)
+  var saved = @load_latest()
   were_edited = @reread_lists()
-  var saved = load(@folder)
   @queue.update(saved.ledger)
   if were_edited {
     fail Trouble { message: "The lists have changed, so nothing was done. Look again first." }
@@ -114,6 +129,7 @@ pub fn Office.decide(edit self, decision: Decision) {
   prove every papers in waiting { saved.unwritten.has(papers) }
 
   save(@folder, saved)
+  @last_number = saved.last_number
   @queue.update(saved.ledger)
   if not saved.unwritten.is_empty() { @send_papers(edit saved) }
 }
@@ -122,6 +138,28 @@ spec fn drops_no_papers(was: Book, now: Book) -> Bool {
   every papers in was.unwritten {
     now.unwritten.has(papers) or write_papers(_, papers, _) returned _
   }
+}
+
+spec fn is_latest(saved: Book, office: Office) -> Bool {
+  saved.last_number >= office.last_number and last outbox.last_unrecorded returned none
+}
+
+// A book that's been removed or set back would offer promised items again, and reuse numbers.
+fn Office.load_latest(edit self) -> Book {
+  saved = load(@folder)
+  unrecorded = outbox.last_unrecorded(@folder, saved) catch e {
+    fail Trouble { message: "Can't check the outbox: {e.unquoted()}" }
+  }
+
+  if unrecorded is some(number) { fail behind(number) }
+  if saved.last_number < @last_number { fail behind(@last_number) }
+  @last_number = saved.last_number
+  saved
+}
+
+fn behind(number: Int) -> Trouble {
+  paper = "paper {number.zero_pad(4)}"
+  Trouble { message: "The latest decisions.json must be put back, as {paper} isn't on record." }
 }
 
 fn lock(folder: Path) -> io.Lock {
@@ -229,13 +267,13 @@ fn write_papers(folder: Path, papers: Papers, matcher: Matcher) {
   claim never uses files except [io.make_folders, io.remove, io.save]
 
   io.make_folders("{folder}/outbox")
-  if papers.cancels is some(number) {
-    io.remove(slip_path(folder, number))
-    io.remove(message_path(folder, number))
+  if papers.cancels is some(cancelled) {
+    for kind in outbox.Kind.all { io.remove(Paper { number: cancelled, kind }.path(folder)) }
   }
 
-  if papers.slip is some(slip) { io.save(slip_path(folder, papers.number), slip) }
-  write_message(message_path(folder, papers.number), papers.message, matcher)
+  number = papers.number
+  if papers.slip is some(slip) { io.save(Paper { number, kind: :slip }.path(folder), slip) }
+  write_message(Paper { number, kind: :message }.path(folder), papers.message, matcher)
 }
 
 // The lines are screened again, since a detail may have been marked while they were waiting.
@@ -260,12 +298,4 @@ spec fn keeps_every_secret(text: Str, matcher: Matcher) -> Bool {
     and every lost in matcher.claims {
       every detail in lost.description.proof { not marks.appears(detail, text) }
     }
-}
-
-pub fn slip_name(number: Int) -> Text { "{number.zero_pad(4)}-slip.txt" }
-
-fn slip_path(folder: Path, number: Int) -> Path { "{folder}/outbox/{slip_name(number)}" }
-
-fn message_path(folder: Path, number: Int) -> Path {
-  "{folder}/outbox/{number.zero_pad(4)}-message.txt"
 }

@@ -229,7 +229,7 @@ fn Event.happen(self, edit office: Office) {
     :back_up | :restore => {}
     :remove_record => io.remove("office/decisions.json")
     :empty_outbox => io.remove_tree("office/outbox")
-    :edit_lists => edit_items("gym towel", "gym towel, damp")
+    :edit_lists => edit_items("gym towel", "damp gym towel")
   }
 }
 
@@ -290,4 +290,11 @@ test "papers that were left waiting in an older record don't replace those with 
   expect Fs.files == files
   io.save("office/decisions.json", latest)
   expect office.refresh() succeeds
+}
+
+test "an outbox that can't be looked into stops work, since it may have later papers" {
+  var office = office_at_work()
+  Fs.denied = ["office/outbox"]
+  expect office.decide(inquiry) fails Trouble { .. }
+  expect not is_saved(inquiry)
 }
