@@ -283,3 +283,25 @@ test "an older decisions.json stops all work until the latest is put back" {
   expect screen_after(edit state, "lcy").contains("I2 for claim C1. See outbox/0003-slip.txt.")
   expect io.exists("office/outbox/0003-slip.txt")
 }
+
+fn add_row(name: Str, row: Str) {
+  io.save("office/{name}", "{io.read_text("office/{name}")}{row}\n")
+}
+
+test "an item from a train whose halves keep one name is offered to the passengers of both" {
+  add_row("workings.csv", "2027-01-06,2B21,158701,Carne 12:50; Dunmere 13:20")
+  add_row("workings.csv", "2027-01-06,2B21,158702,Carne 12:55; Elver 13:10; Farley Sands 13:35")
+  add_row("items.csv", "I13,2027-01-06 13:40,2B21,Dunmere,camera,silver,")
+  add_row("claims.csv", "C10,Al Dunn,al@example.org,2027-01-06,12:50,Carne; Dunmere,camera,,,Carne")
+  add_row("claims.csv", "C11,Bo Ray,bo@example.org,2027-01-06,12:55,Carne; Elver,camera,,,Carne")
+  var state = sample_app()
+  screen = screen_after(edit state, "/i13\r")
+  expect screen.contains("Queue (2)")
+  expect has_row(screen, "100 C10 Al Dunn I13 camera, silver same train")
+  expect has_row(screen, "100 C11 Bo Ray I13 camera, silver same train")
+}
+
+// It ignores how wide the columns are.
+fn has_row(screen: Str, row: Str) -> Bool {
+  screen.lines().any(line => line.words().list().join(" ") == row)
+}
