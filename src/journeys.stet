@@ -119,6 +119,13 @@ pub spec fn is_nearest(run: Run, train: Str, found: Moment, runs: [Run]) -> Bool
   }
 }
 
+// The two have one name and are both under way at some moment, as a divided train's halves may be.
+pub spec fn shares_name_with(run: Run, other: Run) -> Bool {
+  (ends, other_ends) = (run.calls[run.calls.size - 1].at, other.calls[other.calls.size - 1].at)
+  run.service.key == other.service.key
+    and max(run.calls[0].at, other.calls[0].at) <= min(ends, other_ends)
+}
+
 // The run at `position` is the ride's own, or a later one that had any of the same cars.
 pub spec fn carries_on(position: Int, ride: Ride, runs: [Run]) -> Bool {
   runs.get(position) is some(run)
@@ -137,8 +144,12 @@ pub spec fn is_later_on_cars(train: Str, found: Moment, ride: Ride, runs: [Run])
     return any set in ridden.sets { set.key == train }
   }
 
-  every position, run in runs {
-    if is_nearest(run, train, found, runs) { carries_on(position, ride, runs) }
+  every nearest in runs {
+    if is_nearest(nearest, train, found, runs) {
+      any position, run in runs {
+        shares_name_with(run, nearest) and carries_on(position, ride, runs)
+      }
+    }
   }
 }
 

@@ -10,7 +10,17 @@ type Tens = Int where 0 <= it <= 7
 type Choice = Int where 0 <= it <= 59
 
 // A set's next service. It takes along the set `coupled`, if that's standing at the same station.
-data Plan { set: SetNumber, coupled: SetNumber, rest: Tens, first: Hop, second: Hop?, third: Hop? }
+data Plan {
+  set: SetNumber,
+  coupled: SetNumber,
+  rest: Tens,
+  first: Hop,
+  second: Hop?,
+  third: Hop?,
+  // It takes a name that's in use, if it's under way together with every service of that name.
+  shares_name: Bool,
+}
+
 data Hop { towards: Choice, time: Tens }
 type Plans = List<Plan> where 4 <= it.size <= 12
 
@@ -32,6 +42,10 @@ fn clock(minute: Int) -> Text { "{minute / 60 % 24}:{(minute % 60).zero_pad(2)}"
 
 fn Service.ends(self) -> Int { @stops[@stops.size - 1].minute }
 
+fn Service.overlaps(self, other: Service) -> Bool {
+  @stops[0].minute <= other.ends() and other.stops[0].minute <= @ends()
+}
+
 fn timetable(plans: [Plan]) -> List<Service> {
   var standing = List.filled(4, Stop { station: :ashby, minute: opening })
   var services = List<Service>()
@@ -52,7 +66,13 @@ fn timetable(plans: [Plan]) -> List<Service> {
     }
 
     for set in sets { standing[set] = stop }
-    services.push(Service { name: "S{number}", sets, stops })
+    var service = Service { name: "S{number}", sets, stops }
+    in_use = services.map(other => other.name).first_where(name => {
+      services.all(other => other.name != name or other.overlaps(service))
+    })
+
+    if plan.shares_name and in_use is some(name) { service.name = name }
+    services.push(service)
   }
 
   services
@@ -122,16 +142,24 @@ fn Journey.began(self, legs: [Leg]) -> Int {
 }
 
 // An item from one of `sets`. If it's logged under a service's name, it came off by that one's end.
-data Find { train: Text, minute: Int, sets: List<Int>, taken_off_by: Int? = none }
+// Nobody can tell that it didn't come off one of `namesakes` instead.
+data Find {
+  train: Text,
+  minute: Int,
+  sets: List<Int>,
+  taken_off_by: Int? = none,
+  namesakes: List<Service> = [],
+}
 
 // Around every service, something is logged under its name and under each of its sets' numbers.
 fn all_finds(services: [Service]) -> List<Find> {
   var finds = List<Find>()
   for service in services {
     (departs, ends) = (service.stops[0].minute, service.ends())
+    namesakes = services.filter(other => other.name == service.name and other != service)
     for minute in [departs - 1, departs, ends, ends + 600] {
       train = service.name.lower_ascii()
-      finds.push(Find { train, minute, sets: service.sets, taken_off_by: ends })
+      finds.push(Find { train, minute, sets: service.sets, taken_off_by: ends, namesakes })
       for set in service.sets {
         finds.push(Find { train: "158 70{set}", minute, sets: [set] })
       }
@@ -147,9 +175,13 @@ fn Find.follows(self, leg: Leg) -> Bool {
 }
 
 fn Find.follows_boarding(self, service: Service, on: Stop) -> Bool {
-  @sets.any(set => service.sets.has(set))
-    and @minute >= on.minute
+  is_own = @sets.any(set => service.sets.has(set))
     and not (@taken_off_by is some(minute) and minute <= on.minute)
+  is_namesakes = @namesakes.any(other => {
+    other.sets.any(set => service.sets.has(set)) and other.ends() > on.minute
+  })
+
+  @minute >= on.minute and (is_own or is_namesakes)
 }
 
 fn queue_for(services: [Service], finds: [Find], journeys: [Journey]) -> Queue {
@@ -197,6 +229,8 @@ test "whatever is found later on a passenger's cars is offered, and nothing from
         expect not is_offered
       } else if ridden is not some(leg) {
         expect not is_offered or legs.any(other => find.follows(other) and journey.is_like(other))
+      } else if not find.namesakes.is_empty() {
+        expect is_offered  // Several trains ran under its name at once.
       } else if journey.legs[leg].onward is not none {
         expect is_offered  // The passenger rode through, from one service to the next.
       } else if leg > 0 {

@@ -135,3 +135,38 @@ test "when both halves of a train reach a station, it's linked from the first to
   found = Trail(a_claim("08:00", "A; B"), day).route_to(:at_station("c"), at("10:05"), day)
   expect found is some(:down_the_line(cars)) and cars.describe(day) == "X/2+1"
 }
+
+// Three sets each run once as X, on lines of their own.
+type Hour = Int where 8 <= it <= 13
+type Logged = Int where 8 <= it <= 16
+data Spell { leaves: Hour, takes: Hours }
+type Hours = Int where 1 <= it <= 2
+
+fn Spell.ends(self) -> Int { @leaves + @takes }
+
+test "a name means its nearest run and those that overlap or touch it, and no other" (
+  spells: [Spell; 3],
+  logged: Logged,
+  set_out: Hour,
+) {
+  var text = "date,service,sets,calls\n"
+  for set, spell in spells {
+    text.add("2027-01-05,X,{set},From {set} {spell.leaves}:00; To {set} {spell.ends()}:00\n")
+  }
+
+  day = workings.parse(text)
+  item = an_item("{logged}:00", "X")
+  nearest = spells.min_by(spell => {
+    (max(max(spell.leaves - logged, logged - spell.ends()), 0), spell.leaves, spell.ends())
+  }) else panic("there are three")
+  meant = spells.filter(spell => spell.leaves <= nearest.ends() and nearest.leaves <= spell.ends())
+  for set, spell in spells {
+    trail = Trail(a_claim("{spell.leaves}:00", "From {set}; To {set}"), day)
+    is_linked = trail.route_to(place_of(item, day), item.found, day) is some(:on_cars(_))
+    expect is_linked == (meant.has(spell) and spell.leaves <= logged)
+  }
+
+  stranger = Trail(a_claim("{set_out}:00", "Here; There"), day)
+  is_left_out = stranger.route_to(place_of(item, day), item.found, day) is none
+  expect is_left_out == (logged < set_out or meant.all(spell => spell.ends() < set_out))
+}
