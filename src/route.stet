@@ -34,13 +34,13 @@ pub type Route =
   | down_the_line(Cars)
   | unlinked
 
-// Where an item was found, as far as the workings can tell.
-pub type Place = on_run(Size) | on_set(Text) | at_station(Text)
+// Where an item was found, as far as the workings can tell. It counts as found on each of the runs.
+pub type Place = on_runs(List<Size>) | on_set(Text) | at_station(Text)
 
 // The place is the ride's own run, a later one of its cars, or one of its sets.
 pub spec fn Place.is_on_cars_of(self, ride: Ride, runs: [Run]) -> Bool {
   match self {
-    :on_run(run) => journeys.carries_on(run, ride, runs)
+    :on_runs(named) => any run in named { journeys.carries_on(run, ride, runs) }
     :on_set(key) => runs.get(ride.run) is some(ridden) and any set in ridden.sets { set.key == key }
     :at_station(_) => false
   }
@@ -61,7 +61,8 @@ pub fn place_of(item: Item, day: Workings) -> Place {
 
   train = Name(item.train)
   if not train.key.is_empty() {
-    if day.run_near(train, item.found) is some(run) { return :on_run(run) }
+    named = day.runs_named(train, item.found)
+    if not named.is_empty() { return :on_runs(named) }
     if day.has_set(train) { return :on_set(train.key) }
   }
 
@@ -281,7 +282,8 @@ pub fn Trail.route_to(self, place: Place, found: Moment, day: Workings) -> Route
   if @shortest_link(place, found, day) is some(cars) { return :on_cars(cars) }
 
   // An item may be logged long after it was taken off a train.
-  if place is :on_run(run) and day.runs[run].arrives() < @began { none } else { :unlinked }
+  is_earlier = place is :on_runs(named) and named.all(run => day.runs[run].arrives() < @began)
+  if is_earlier { none } else { :unlinked }
 }
 
 fn Trail.shortest_link(self, place: Place, found: Moment, day: Workings) -> Cars? {
@@ -290,7 +292,13 @@ fn Trail.shortest_link(self, place: Place, found: Moment, day: Workings) -> Cars
   var best: Cars? = none
   for ride in @rides {
     if found < ride.leaves(day) { continue }
+    spec had_one = best is not none
     for set, name in day.runs[ride.run].sets {
+      invariant if had_one { best is not none }
+      invariant every each in day.runs[ride.run].sets[..set] {
+        if place.is_on(each, ride, day.runs) { best is not none }
+      }
+
       later = runs_until(place, found, ride, name, day) else continue
       if best is some(known) and known.later <= later { continue }
       best = Cars { ride, set, later }
@@ -300,12 +308,31 @@ fn Trail.shortest_link(self, place: Place, found: Moment, day: Workings) -> Cars
   best
 }
 
+// The place is this set, or a run that it was part of, from the ride's on.
+spec fn Place.is_on(self, set: Name, ride: Ride, runs: [Run]) -> Bool {
+  opaque
+
+  match self {
+    :on_runs(named) => any position in named {
+      position >= ride.run
+        and runs.get(position) is some(run)
+        and run.sets.any(each => each.key == set.key)
+    }
+    :on_set(key) => key == set.key
+    :at_station(_) => false
+  }
+}
+
 // Counts the runs that the set began between the ride and the find. It's none if the item wasn't
 // found on that set, or was found on one of its earlier runs.
 fn runs_until(place: Place, found: Moment, ride: Ride, set: Name, day: Workings) -> Size? {
+  claim if place.is_on(set, ride, day.runs) { result is not none }
+
   match place {
-    :on_run(run) if run >= ride.run and day.runs[run].sets.any(each => each.key == set.key) =>
-      day.runs_after(set, ride.run).partition_point(next => next <= run)
+    :on_runs(named) => {
+      first = try named.first_where(run => run >= ride.run and day.runs[run].has_set(set))
+      day.runs_after(set, ride.run).partition_point(next => next <= first)
+    }
     :on_set(key) if key == set.key =>
       day.runs_after(set, ride.run).partition_point(next => day.runs[next].departs() <= found)
     else => none

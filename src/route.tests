@@ -136,6 +136,19 @@ test "when both halves of a train reach a station, it's linked from the first to
   expect found is some(:down_the_line(cars)) and cars.describe(day) == "X/2+1"
 }
 
+test "of two runs that a name means, the route is by the one that's fewer services on" {
+  day = workings.parse("""
+    date,service,sets,calls
+    2027-01-05,W,1; 2,A 08:00; B 09:00
+    2027-01-05,Y,1,B 09:05; C 09:10
+    2027-01-05,X,1,C 09:20; D 10:30
+    2027-01-05,X,2,B 09:30; E 10:00
+    """)
+  item = an_item("10:35", "X")
+  found = Trail(a_claim("08:00", "A; B"), day).route_to(place_of(item, day), item.found, day)
+  expect found is some(:on_cars(cars)) and cars.describe(day) == "W/2+1"
+}
+
 // Three sets each run once as X, on lines of their own.
 type Hour = Int where 8 <= it <= 13
 type Logged = Int where 8 <= it <= 16
@@ -159,6 +172,7 @@ test "a name means its nearest run and those that overlap or touch it, and no ot
   nearest = spells.min_by(spell => {
     (max(max(spell.leaves - logged, logged - spell.ends()), 0), spell.leaves, spell.ends())
   }) else panic("there are three")
+
   meant = spells.filter(spell => spell.leaves <= nearest.ends() and nearest.leaves <= spell.ends())
   for set, spell in spells {
     trail = Trail(a_claim("{spell.leaves}:00", "From {set}; To {set}"), day)

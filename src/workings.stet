@@ -36,6 +36,8 @@ pub fn Run.departs(self) -> Moment { @calls[0].at }
 
 pub fn Run.arrives(self) -> Moment { @calls[@calls.size - 1].at }
 
+pub fn Run.has_set(self, set: Name) -> Bool { @sets.any(each => each.key == set.key) }
+
 pub type Workings {
   // In order of departure. Elsewhere a run is known by its position here.
   pub readonly runs: List<Run>,
@@ -128,9 +130,32 @@ pub fn Workings.runs_after(self, set: Name, position: Size) -> [Size] {
   diagram[diagram.partition_point(run => run <= position)..]
 }
 
+// The runs that a service's name means at this time, in order. There can be several, since both
+// halves of a divided train may keep the name.
+pub fn Workings.runs_named(self, service: Name, moment: Moment) -> List<Size> {
+  claim if result.is_empty() {
+    every run in @runs { not journeys.answers_to(run, service.key, moment) }
+  } else {
+    any nearest in @runs {
+      journeys.is_nearest(nearest, service.key, moment, @runs) and every position, run in @runs {
+        if journeys.shares_name_with(run, nearest) { result.has(position) }
+      }
+    }
+  }
+
+  nearest = @run_near(service, moment) else return []
+  namesakes = @by_service.get(service.key) else panic("one of its runs was just found")
+  namesakes.filter(run => @runs[run].overlaps(@runs[nearest]))
+}
+
+// They also count if one arrives just as the other leaves.
+fn Run.overlaps(self, other: Run) -> Bool {
+  @departs() <= other.arrives() and other.departs() <= @arrives()
+}
+
 // A service's name comes round again each day, so this finds the run that was nearest to the time.
 // It may not have left yet, since cleaners go through a train while it waits at the platform.
-pub fn Workings.run_near(self, service: Name, moment: Moment) -> Size? {
+fn Workings.run_near(self, service: Name, moment: Moment) -> Size? {
   claim if result is some(run) {
     run < @runs.size and journeys.is_nearest(@runs[run], service.key, moment, @runs)
   } else {
