@@ -298,3 +298,36 @@ test "an outbox that can't be looked into stops work, since it may have later pa
   expect office.decide(inquiry) fails Trouble { .. }
   expect not is_saved(inquiry)
 }
+
+test "a message that loses its address has an envelope, and no other does" {
+  edit_items("fuse wire", "fuse wire; 07700 900123")
+  var office = Office.open("office")
+  office.decide(:hold(pair("I4", "C2"), "What make is it?"))
+  expect paper("0001-message.txt").contains("What make is it?")
+  expect not paper("0001-message.txt").contains("900123")
+  expect outbox() == ["0001-envelope.txt", "0001-message.txt"]
+  expect paper("0001-envelope.txt")
+    == "FOR STAFF: DO NOT SEND\nSend message 0001 to: 07700 900123\nClaim: C2\n"
+
+  office.decide(:confirm(pair("I6", "C3")))
+  expect outbox()[2..] == ["0002-message.txt", "0002-slip.txt"]
+}
+
+fn edit_claims(from: Str, to: Str) {
+  io.save("office/claims.csv", io.read_text("office/claims.csv").replace(from, to))
+}
+
+test "a withdrawal removes the envelope too, and its own has the address that the promise went to" {
+  edit_items("left thumb\n", "left thumb\nI13,2027-01-05 12:00,,Ashby,bracelet,silver,Ruth\n")
+  var office = Office.open("office")
+  office.decide(:confirm(pair("I6", "C3")))
+  expect outbox() == ["0001-envelope.txt", "0001-message.txt", "0001-slip.txt"]
+  expect paper("0001-envelope.txt").contains("ruth@example.org")
+  expect not paper("0001-message.txt").contains("ruth@example.org")
+
+  edit_claims("ruth@example.org", "rl@example.org")
+  office.refresh()
+  office.decide(:withdraw(pair("I6", "C3")))
+  expect outbox() == ["0002-envelope.txt", "0002-message.txt", "0002-slip.txt"]
+  expect paper("0002-envelope.txt").contains("to: ruth@example.org")
+}
