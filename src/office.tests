@@ -331,3 +331,92 @@ test "a withdrawal removes the envelope too, and its own has the address that th
   expect outbox() == ["0002-envelope.txt", "0002-message.txt", "0002-slip.txt"]
   expect paper("0002-envelope.txt").contains("to: ruth@example.org")
 }
+
+// What may be marked on some other item.
+table Mark  | detail: Str {
+  nothing   | "gym towel"
+  name      | "Ruth"
+  domain    | "example"
+  claim_id  | "C3"
+  label     | "to"
+  both      | "Ruth; claim"
+  two_lines | "org claim"
+  body      | "lost"
+}
+
+fn Mark.apply(self) {
+  io.save("office/items.csv", samples.items_csv)
+  edit_items("gym towel", @detail)
+}
+
+type Letter = good_news | inquiry | apology
+
+// Returns an office that's ready to send it to C3, and the decision that does.
+fn Letter.prepare(self) -> (Office, Decision) {
+  var office = Office.open("office")
+  chosen = pair("I6", "C3")
+  if self is :apology { office.decide(:confirm(chosen)) }
+  decision: Decision = match self {
+    :good_news => :confirm(chosen)
+    :inquiry => :hold(chosen, "Which coach?")
+    :apology => :withdraw(chosen)
+  }
+
+  (office, decision)
+}
+
+// This goes by the outbox alone, as staff do.
+fn expect_every_message_to_be_addressed() {
+  for name in outbox() {
+    number = name.strip_suffix("-message.txt") else continue
+    if not paper(name).starts_with("To: ruth@example.org\nClaim: C3\n") {
+      expect outbox().has("{number}-envelope.txt")
+      expect paper("{number}-envelope.txt")
+        == "FOR STAFF: DO NOT SEND\nSend message {number} to: ruth@example.org\nClaim: C3\n"
+    }
+  }
+}
+
+test "whatever is marked, before a decision or while its papers wait, a message can be sent" (
+  letter: Letter,
+  at_first: Mark,
+  meanwhile: Mark,
+) {
+  at_first.apply()
+  var (office, decision) = letter.prepare()
+  io.remove_tree("office/outbox")
+  io.save("office/outbox", "")
+  expect office.decide(decision) fails _
+
+  io.remove("office/outbox")
+  meanwhile.apply()
+  edit_claims("ruth@example.org", "rl@example.org")
+  _ = Office.open("office")
+  expect_every_message_to_be_addressed()
+  messages = outbox().filter(name => name.ends_with("message.txt")).map(name => paper(name))
+  [message] = messages else panic("there's just one")
+  expect outbox().any(name => name.ends_with("envelope.txt"))
+    == not message.starts_with("To: ruth@example.org\nClaim: C3\n")
+  for detail in "{at_first.detail}; {meanwhile.detail}".split_text("; ") {
+    expect marks.first_in(message, ["{detail}"]) is none
+  }
+}
+
+const last_cut_with_envelope = 36
+
+test "wherever the power fails, no message is without its envelope, and they come back together" {
+  Mark.name.apply()
+  var (office, decision) = each(Letter.all).prepare(), was_reported = true
+  cut = each(0..=last_cut_with_envelope)
+  Disk.power_loss_after = cut
+  office.decide(decision) catch _ { was_reported = false }
+  if cut == 0 or cut == last_cut_with_envelope { expect was_reported == (cut > 0) }
+
+  Disk.restart(each(0..3))
+  expect_every_message_to_be_addressed()
+  _ = Office.open("office")
+  expect_every_message_to_be_addressed()
+  expect outbox().count(name => name.ends_with("envelope.txt"))
+    == outbox().count(name => name.ends_with("message.txt"))
+  expect outbox().any(name => name.ends_with("message.txt")) == (load("office").last_number > 0)
+}
