@@ -15,6 +15,7 @@
 5. My item is forwarded to the station that I chose.
 6. An item of the kind I lost, found later on the cars I rode in, is offered, whichever service they had gone on to run, and whichever half of the train they were.
 7. A paper in the outbox is never replaced by another decision's.
+8. Staff can always tell where to send a message.
 
 ## Other rules
 - A train fits a journey if it left within 20 minutes of the time given, and a change may take up to an hour. A leg that isn't in the workings is allowed three hours.
@@ -34,7 +35,8 @@
 - Papers are written once, so staff can remove those that they've dealt with. After a crash, the last decision's may be written again, under the same number.
 - A decisions.json whose papers are still to be written is also behind if the outbox has another decision's paper under one of their numbers.
 - An outbox that can't be read stops work too. One that's missing, or isn't a folder, has no papers. Only a file that's named like a paper counts as one.
-- A withdrawal takes its promise's papers out of the outbox, if they're still there. Its message goes to the address that the promise went to, even if the claim's has changed.
+- An envelope is written before its message and removed after it. Papers that were saved, but not written, before there were envelopes take their address from the message, or else from the claim that it names. If it names none, they get no envelope.
+- A withdrawal takes its promise's papers out of the outbox, if they're still there. Its message and any envelope have the address that the promise went to, even if the claim's has changed.
 - If the lists have been edited since they were last read, a decision is refused and the queue is refreshed. A list with a bad row is refused whole, with the line's number.
 - If another clerk has changed what's decided about a pair since it was last read, a decision on that pair is refused too, and the queue is refreshed.
 - A clerk waits up to five seconds for a turn at the folder. After that the decision is refused, and can be made again.

@@ -4,7 +4,7 @@ import ./journeys
 import ./ledger { Ledger, Pair, Promise }
 import ./marks
 import ./matching { Matcher, Offer }
-import ./papers
+import ./papers { Address }
 
 pub type Decision =
   | confirm(Pair)
@@ -40,6 +40,20 @@ pub spec fn Decision.spares(self, was: Ledger, now: Ledger) -> Bool {
     }
 }
 
+// The address is that of the pair's claim, or for a withdrawal, the one that the promise went to.
+spec fn Decision.concerns(self, address: Address, was: Ledger, matcher: Matcher) -> Bool {
+  opaque
+
+  address.claim_id == @pair().claim_id
+    and if self is :withdraw(pair) {
+      was.promises.get(pair.item_id) is some(made) and made.contact == address.contact
+    } else {
+      any lost in matcher.claims {
+        lost.id == address.claim_id and lost.contact == address.contact
+      }
+    }
+}
+
 // Why a decision can't be made, in words for the clerk.
 pub data Refused { reason: Text }
 
@@ -48,8 +62,17 @@ pub data Papers {
   number: Int,
   slip: Text? = none,
   message: List<Text>,
+  // It's none only in papers that were saved before there were envelopes.
+  address: Address? = none,
   // The number of the papers that these call off.
   cancels: Int? = none,
+}
+
+// Returns the envelope that the message needs, if any, when this is what's left of it.
+pub fn Papers.envelope_for(self, screened_message: Str, matcher: Matcher) -> Text? {
+  address = try (@address else papers.address_in(@message, matcher.claims))
+  if papers.has_heading(screened_message, address) { return none }
+  papers.envelope(@number, address)
 }
 
 // All that's saved. Papers are saved with their decision, so that a crash can't part them.
@@ -69,9 +92,8 @@ pub fn Book.decide(edit self, decision: Decision, matcher: Matcher) {
       or (decision == :confirm(made.pair) and is_faithful(made, matcher))
   }
 
-  claim if succeeds {
-    decision.stands_in(@ledger) and decision.spares((old self).ledger, @ledger)
-  }
+  claim if succeeds { decision.stands_in(@ledger) }
+  claim if succeeds { decision.spares((old self).ledger, @ledger) }
 
   // A pair that's on offer can be confirmed.
   claim if decision is :confirm(pair) and (old self).ledger.is_open(pair) {
@@ -93,6 +115,12 @@ pub fn Book.decide(edit self, decision: Decision, matcher: Matcher) {
       and made.pair == pair
       and @unwritten.last() is some(issued)
       and issued.carry_out(made, matcher)
+  }
+
+  claim if succeeds and decision is :confirm(_) | :hold(_, _) | :withdraw(_) {
+    @unwritten.last() is some(issued)
+      and issued.address is some(address)
+      and decision.concerns(address, (old self).ledger, matcher)
   }
 
   match decision {
@@ -146,6 +174,7 @@ fn Book.confirm(edit self, offer: Offer, matcher: Matcher) {
     number: promise.number,
     slip: papers.forwarding_slip(promise, item, lost),
     message: screened(papers.good_news(item, lost), matcher),
+    address: papers.promisee(promise),
   })
 }
 
@@ -155,7 +184,8 @@ fn Book.hold(edit self, offer: Offer, question: Text, matcher: Matcher) {
     fail explained(refusal)
   }
 
-  @issue(Papers { number: @last_number + 1, message })
+  address = papers.claimant(matcher.claims[offer.lost])
+  @issue(Papers { number: @last_number + 1, message, address })
 }
 
 // The clerk can reword a question, so one that gives something away is refused and not left out.
@@ -195,6 +225,7 @@ fn Book.withdraw(edit self, pair: Pair, matcher: Matcher) {
     number: @last_number + 1,
     slip: papers.cancellation_slip(promise),
     message: screened(papers.apology(promise), matcher),
+    address: papers.promisee(promise),
     cancels: promise.number,
   })
 }

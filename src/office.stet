@@ -10,6 +10,7 @@ import ./lists
 import ./marks
 import ./matching { Matcher }
 import ./outbox { Paper }
+import ./papers as wording
 import ./queue { Queue }
 import ./sheet
 import ./workings
@@ -251,9 +252,24 @@ fn Office.send_papers(self, edit saved: Book) {
 }
 
 fn write_papers(folder: Path, papers: Papers, matcher: Matcher) {
-  // All that's written is the slip, which is for staff, and text that has been screened.
+  // All that's written is the slip and the envelope, which are for staff, and screened text.
   claim before io.save(_, contents, _) {
-    contents.utf8() is some(text) and (papers.slip == text or keeps_every_secret(text, matcher))
+    contents.utf8() is some(text)
+      and (papers.slip == text
+        or last Papers.envelope_for returned some(envelope) and envelope == text
+        or keeps_every_secret(text, matcher))
+  }
+
+  claim before write_message(_, text) { keeps_every_secret(text, matcher) }
+
+  // No message is written until staff can tell where to send it.
+  claim before write_message(_, text) {
+    if papers.address is some(address) {
+      text.starts_with("To: {address.contact}\nClaim: {address.claim_id}\n")
+        or any io.save(_, contents, is_durable) returned _ {
+          is_durable and contents == wording.envelope(papers.number, address)
+        }
+    }
   }
 
   claim if succeeds and papers.slip is some(slip) {
@@ -261,7 +277,9 @@ fn write_papers(folder: Path, papers: Papers, matcher: Matcher) {
   }
 
   claim if succeeds {
-    any write_message(_, lines, _) returned _ { lines == papers.message }
+    any write_message(_, text) returned _ {
+      text == marks.screen(papers.message, matcher.marked_details())
+    }
   }
 
   claim never uses files except [io.make_folders, io.remove, io.save]
@@ -273,22 +291,24 @@ fn write_papers(folder: Path, papers: Papers, matcher: Matcher) {
 
   number = papers.number
   if papers.slip is some(slip) { io.save(Paper { number, kind: :slip }.path(folder), slip) }
-  write_message(Paper { number, kind: :message }.path(folder), papers.message, matcher)
+
+  // The lines are screened again, since a detail may have been marked while they were waiting.
+  message = marks.screen(papers.message, matcher.marked_details())
+  if papers.envelope_for(message, matcher) is some(envelope) {
+    io.save(Paper { number, kind: :envelope }.path(folder), envelope)
+  }
+
+  write_message(Paper { number, kind: :message }.path(folder), message)
 }
 
-// The lines are screened again, since a detail may have been marked while they were waiting.
-fn write_message(path: Path, lines: [Text], matcher: Matcher) {
-  claim before io.save(_, contents, _) {
-    contents.utf8() is some(text) and keeps_every_secret(text, matcher)
-  }
-
+// This has a name of its own so that claims can tell a claimant's paper from those for staff.
+fn write_message(path: Path, message: Text) {
+  claim before io.save(_, contents, _) { contents == message }
   claim if succeeds {
-    any io.save(_, contents, is_durable) returned _ {
-      is_durable and contents == marks.screen(lines, matcher.marked_details())
-    }
+    any io.save(_, _, is_durable) returned _ { is_durable }
   }
 
-  io.save(path, marks.screen(lines, matcher.marked_details()))
+  io.save(path, message)
 }
 
 spec fn keeps_every_secret(text: Str, matcher: Matcher) -> Bool {

@@ -420,3 +420,17 @@ test "wherever the power fails, no message is without its envelope, and they com
     == outbox().count(name => name.ends_with("message.txt"))
   expect outbox().any(name => name.ends_with("message.txt")) == (load("office").last_number > 0)
 }
+
+test "papers that were saved before there were envelopes get one too" {
+  Mark.name.apply()
+  heading = each(`"To: ruth@example.org", "Claim: C3"`, `"Claim: C3"`)
+  io.save("office/decisions.json", concat([
+    `{"ledger": {}, "last_number": 1, "unwritten": [{"number": 1, "message": [`,
+    heading,
+    `, "", "Which coach?"]}]}`,
+  ]))
+
+  _ = Office.open("office")
+  expect paper("0001-message.txt") == "Claim: C3\n\nWhich coach?\n"
+  expect_every_message_to_be_addressed()
+}

@@ -1,8 +1,10 @@
 // Names the papers in the outbox, and finds any that the saved decisions don't account for.
 import io
 import ./book { Book, Papers }
+import ./papers
 
-pub type Kind = slip | message
+// A withdrawal removes them in this order, so that a message never outlasts its envelope.
+pub type Kind = slip | message | envelope
 
 pub data Paper { number: Int, kind: Kind }
 
@@ -34,21 +36,24 @@ fn is_recorded(paper: Paper, folder: Path, saved: Book) -> Bool {
   if paper.number > saved.last_number { return false }
 
   // Papers that are still to be written may replace only what a crash left of themselves.
-  waiting = saved.unwritten.first_where(papers => papers.number == paper.number) else return true
+  waiting = saved.unwritten.first_where(each => each.number == paper.number) else return true
   is_one_of(waiting, paper.kind, io.read(paper.path(folder)).utf8_lossy())
 }
 
-fn is_one_of(papers: Papers, kind: Kind, text: Str) -> Bool {
+fn is_one_of(waiting: Papers, kind: Kind, text: Str) -> Bool {
   match kind {
-    :slip => papers.slip == text
+    :slip => waiting.slip == text
     // It may have lost more lines when it was screened again.
-    :message => text.lines().all(line => papers.message.has(line))
+    :message => text.lines().all(line => waiting.message.has(line))
+    :envelope =>
+      waiting.address is not some(address) or text == papers.envelope(waiting.number, address)
   }
 }
 
 test paper_named {
   "0001-slip.txt"     => Paper { number: 1, kind: :slip }
   "10000-message.txt" => Paper { number: 10_000, kind: :message }
+  "0002-envelope.txt" => Paper { number: 2, kind: :envelope }
   "2027-rota.txt"     => none
   "0009-slip.txt.bak" => none
   ".0009-slip.txt"    => none

@@ -1,4 +1,5 @@
-// The wording of slips, which are for staff, and of messages, which are for claimants.
+// The wording of slips and envelopes, which are for staff, and of messages, which are for
+// claimants.
 //
 // A message says nothing about the item. Each fact has a line of its own, so that the rest still
 // makes sense if marks.screen leaves that line out.
@@ -47,14 +48,46 @@ pub fn cancellation_slip(promise: Promise) -> Text {
     """
 }
 
-fn message(contact: Str, claim_id: Str, body: [Text]) -> List<Text> {
-  heading: List<Text> = ["To: {contact}", "Claim: {claim_id}", ""]
+// Where a message goes, and the claim that it's about.
+pub data Address { contact: Text, claim_id: Text }
+
+pub fn claimant(lost: Claim) -> Address { Address { contact: lost.contact, claim_id: lost.id } }
+
+pub fn promisee(promise: Promise) -> Address {
+  Address { contact: promise.contact, claim_id: promise.pair.claim_id }
+}
+
+fn message(address: Address, body: [Text]) -> List<Text> {
+  heading: List<Text> = ["To: {address.contact}", "Claim: {address.claim_id}", ""]
   heading + body
+}
+
+pub fn has_heading(screened: Str, address: Address) -> Bool {
+  screened.starts_with("To: {address.contact}\nClaim: {address.claim_id}\n")
+}
+
+// Stands in for the heading of a message that has lost some of it.
+pub fn envelope(number: Int, address: Address) -> Text {
+  """
+    FOR STAFF: DO NOT SEND
+    Send message {number.zero_pad(4)} to: {address.contact}
+    Claim: {address.claim_id}
+
+    """
+}
+
+// For a message that was saved without its address. If its "To:" line has gone, the claim's is
+// used.
+pub fn address_in(lines: [Text], claims: [Claim]) -> Address? {
+  heading = lines[..try lines.find("")]
+  claim_id = try (try heading.last()).strip_prefix("Claim: ")
+  if heading[0].strip_prefix("To: ") is some(contact) { return Address { contact, claim_id } }
+  claimant(try claims.first_where(lost => lost.id == claim_id))
 }
 
 pub fn good_news(item: Item, lost: Claim) -> List<Text> {
   progress = if stays_put(item.station, lost.send_to) { "waiting at" } else { "being forwarded to" }
-  message(lost.contact, lost.id, [
+  message(claimant(lost), [
     "We believe that we have found what you lost.",
     "It is {progress} the station that you chose.",
     "Collect it from: {lost.send_to}",
@@ -63,14 +96,14 @@ pub fn good_news(item: Item, lost: Claim) -> List<Text> {
 }
 
 pub fn apology(promise: Promise) -> List<Text> {
-  message(promise.contact, promise.pair.claim_id, [
+  message(promisee(promise), [
     "We are sorry: we matched something to your claim by mistake.",
     "Please do not travel to collect it. We are still looking.",
   ])
 }
 
 pub fn inquiry(lost: Claim, question: Text) -> List<Text> {
-  message(lost.contact, lost.id, [
+  message(claimant(lost), [
     "We have a question about what you lost.",
     question,
     "Please quote your claim when you reply.",
