@@ -305,3 +305,39 @@ test "an item from a train whose halves keep one name is offered to the passenge
 fn has_row(screen: Str, row: Str) -> Bool {
   screen.lines().any(line => line.words().list().join(" ") == row)
 }
+
+// The ids in the list's rows, from the top.
+fn listed_claims(screen: Str) -> List<Text> {
+  screen.lines()
+    .filter_map(line => line.words().first().map(word => "{word}"))
+    .filter(word => word.starts_with("C") and word[1..].to_int() is not none)
+}
+
+test "Unmatched lists a claim while it has no pair that's waiting or held" {
+  var state = sample_app()
+  screen = screen_after(edit state, "5")
+  expect screen.contains("5 Unmatched (1)") and has_row(screen, "C9 Ada Brandt hat Nothing found")
+  expect screen.contains("Claim C9") and screen.contains("hat, orange bobble")
+
+  expect screen_after(edit state, "1/c5\rr").contains("Rejected item I9 for claim C5.")
+  _ = screen_after(edit state, "\x1b")
+  expect listed_claims(screen_after(edit state, "5")) == ["C5", "C9"]
+  expect listed_claims(screen_after(edit state, "1u5")) == ["C9"]
+  expect screen_after(edit state, "1/c5\rhWhich coach?\r").contains("Asked about item I9")
+  _ = screen_after(edit state, "\x1b")
+  expect listed_claims(screen_after(edit state, "5")) == ["C9"]
+}
+
+test "Unmatched lists a claim with a leg that no train fits, until it has a promise" {
+  edit_list("claims.csv", "08:30,Ashby; Carne", "08:30,Ashbee; Carne")
+  var state = sample_app()
+  screen = screen_after(edit state, "5")
+  expect listed_claims(screen) == ["C1", "C9"]
+  expect has_row(screen, "C1 Jo Marsh umbrella No train: Ashbee → Carne")
+
+  queue = screen_after(edit state, "1/c1\r")
+  expect queue.contains("I2 umbrella") and queue.contains("I5 umbrella")
+  expect screen_after(edit state, "cy").contains("Promised item I2 for claim C1.")
+  _ = screen_after(edit state, "\x1b")
+  expect listed_claims(screen_after(edit state, "5")) == ["C9"]
+}
