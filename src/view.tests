@@ -341,3 +341,29 @@ test "Unmatched lists a claim with a leg that no train fits, until it has a prom
   _ = screen_after(edit state, "\x1b")
   expect listed_claims(screen_after(edit state, "5")) == ["C9"]
 }
+
+table Slip   | from: Str      | to: Str {
+  first_stop | ",Ashby; "     | ",Ashbee; "
+  last_stop  | "; Elver,"     | "; Elva,"
+  day        | "2027-01-05,0" | "2027-01-09,0"
+  hour       | ",08:15,"      | ",18:15,"
+  kind       | ",violin,"     | ",viola,"
+}
+
+type Slips = List<Slip> where it.size <= 2
+type Work = List<Stroke> where it.size <= 10
+
+test "whatever is mistyped or decided, every claim is on some tab besides Rejected" (
+  slips: Slips,
+  work: Work,
+) {
+  for slip in slips { edit_list("claims.csv", slip.from, slip.to) }
+  var clerk = sample_app()
+  for stroke in work { _ = screen_after(edit clerk, stroke.keys) }
+
+  var state = sample_app()
+  for lost in samples.sample_claims() {
+    state.find(lost.id)
+    expect Tab.all.any(tab => tab is not :rejected and state.row_count(tab) > 0)
+  }
+}
