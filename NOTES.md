@@ -5,7 +5,6 @@
 - **Whose marked details are kept out of a message?** Here it's those of every item and every claim on the lists, and not only the pair's own. So if "red" is marked on one item, no message to anybody can say "red". That includes the line with the claimant's address or station, which the clerk is warned of before sending.
 - **Can a promise be taken back?** SPEC.md doesn't say. Here a clerk can withdraw one, since a slip of the finger would otherwise be for ever. The claimant and the station are told, and only then can the item be promised again.
 - **Which day's run does a service's name mean?** items.csv gives only the name and one time. Here it's a run that leaves within six hours of that time, or arrived in the eighteen before it. So an item from yesterday's 08:05 that's logged with this morning's time is put on today's 08:05. Logging the set's number, or the time that it was really found, avoids that.
-- **Should the clerk be told of a journey that fits no train?** Here a claim with a misspelled station, a change of over an hour or a day that's missing from the workings can have no pairs, and then it isn't shown at all. A list of such claims would bring them to light.
 
 ## Rules that must always hold
 1. An item found before my journey began is never offered as mine.
@@ -27,6 +26,8 @@
 - An item from a later station needs a shared word. One with no route is offered only if at most three items fit the description as well or better.
 - A service's name means its nearest run, among those that leave within six hours or arrived in the last eighteen, or the first to leave if several are as near. It also means every run of that name whose times, from first call to last, overlap or touch that run's. The item counts as found on each, and a pair appears once, with its best route. If no run is near, the name is taken as a set's, and failing that the item counts as found at its station.
 - An item isn't offered if all the runs that its service's name means had ended before the journey began, even if it was logged afterwards. The exception is cars that the passenger may have ridden, since a train that fits can be over before the time that they gave.
+- Whether a claim is unmatched goes by all its pairs, and not only those that `/` shows. On that tab `/` finds a claim's id or a passenger's name.
+- If the tabs' titles don't fit on the screen, their keys' numbers are left out before their counts are.
 - A hold doesn't reserve the item. A held or rejected pair stays so until it's put back, and a held one is hidden while its item or claim is promised.
 - A marked detail is matched whatever its case, accents, spaces and punctuation, even inside a longer word. One of up to three plain letters or digits has to be whole words, so "red" isn't in "hundred". Punctuation alone, such as "-", marks nothing, but a symbol such as "∞" or "+" is a detail.
 - A question is also refused if it has a word, a phrase, an initial or a symbol from the marked details of the claim, or of any item that's offered to it, held or rejected, unless that's in the pair's open details too. "Grey hound" counts as "greyhound". Small words such as "as" don't count, unless they stand out in capitals, and nor do "a" and "I" by themselves.

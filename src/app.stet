@@ -1,6 +1,7 @@
 // The state of the interface, and what the clerk can do to it.
 import ./book { Decision, Preview, Refused }
 import ./ledger { Pair, Promise }
+import ./lists { Claim }
 import ./matching { Offer }
 import ./office { Office, Trouble }
 import ./outbox { Paper }
@@ -8,11 +9,12 @@ import ./papers
 import ./rows { Rows }
 import ./sheet
 
-pub table Tab | title: Str | when_empty: Str {
-  waiting     | "Queue"    | "No pairs are waiting."
-  held        | "Held"     | "No pairs are held for a question."
-  rejected    | "Rejected" | "No pairs have been rejected."
-  promised    | "Promised" | "Nothing has been promised."
+pub table Tab | title: Str  | when_empty: Str {
+  waiting     | "Queue"     | "No pairs are waiting."
+  held        | "Held"      | "No pairs are held for a question."
+  rejected    | "Rejected"  | "No pairs have been rejected."
+  promised    | "Promised"  | "Nothing has been promised."
+  unmatched   | "Unmatched" | "No claims are unmatched."
 }
 
 // All but `finding` are about the selected row. They hold their message, which is slow to screen.
@@ -50,11 +52,16 @@ pub fn App.offers_in(self, tab: Tab) -> [Offer] {
     :rejected => @rows.rejected
     // A promise isn't an offer, since it stands even if its item or claim leaves the lists.
     :promised => []
+    :unmatched => []
   }
 }
 
 pub fn App.row_count(self, tab: Tab) -> Size {
-  if tab is :promised { @rows.promised.size } else { @offers_in(tab).size }
+  match tab {
+    :waiting | :held | :rejected => @offers_in(tab).size
+    :promised => @rows.promised.size
+    :unmatched => @rows.unmatched.size
+  }
 }
 
 pub fn App.current(self) -> Offer? { @offers_in(@tab).get(@selected) }
@@ -63,9 +70,21 @@ pub fn App.current_promise(self) -> Promise? {
   if @tab is :promised { @rows.promised.get(@selected) } else { none }
 }
 
-fn App.pair_at(self, row: Size) -> Pair? {
-  if @tab is :promised { return @rows.promised.get(row)?.pair }
-  @office.queue.matcher.pair_of(try @offers_in(@tab).get(row))
+pub fn App.current_unmatched(self) -> Claim? {
+  if @tab is not :unmatched { return none }
+  @office.queue.matcher.claims[try @rows.unmatched.get(@selected)]
+}
+
+// What a row is about, by ids, which stay the same when the rows move.
+type Subject = pair(Pair) | lone_claim(Text)
+
+fn App.subject_at(self, row: Size) -> Subject? {
+  matcher = @office.queue.matcher
+  match @tab {
+    :waiting | :held | :rejected => :pair(matcher.pair_of(try @offers_in(@tab).get(row)))
+    :promised => :pair((try @rows.promised.get(row)).pair)
+    :unmatched => :lone_claim(matcher.claims[try @rows.unmatched.get(row)].id)
+  }
 }
 
 pub fn App.switch_to(edit self, tab: Tab) { (@tab, @selected, @notice) = (tab, 0, :nothing) }
@@ -130,10 +149,10 @@ pub fn App.withdraw(edit self, pair: Pair) {
 }
 
 pub fn App.reload(edit self) {
-  selected_pair = @pair_at(@selected)
+  followed = @subject_at(@selected)
   @notice = :done("Reloaded.")
   @office.refresh() catch trouble { @notice = :failed(trouble.message) }
-  @update_rows(selected_pair)
+  @update_rows(followed)
 }
 
 // Returns whether it was done.
@@ -149,17 +168,17 @@ fn App.decide(edit self, decision: Decision, report: Text) -> Bool {
     }
   }
 
-  @update_rows(decision.pair())
+  @update_rows(:pair(decision.pair()))
   @notice is :done(_)
 }
 
-// Other clerks and edits to the lists move rows about. The selection follows its pair, so that the
-// next key isn't applied to another.
-fn App.update_rows(edit self, followed: Pair?) {
+// Other clerks and edits to the lists move rows about. The selection follows its subject, so that
+// the next key isn't applied to another.
+fn App.update_rows(edit self, followed: Subject?) {
   @rows = Rows(@office.queue, @query)
   @selected = min(@selected, max(@row_count(@tab) - 1, 0))
   for row in 0..@row_count(@tab) {
-    if @pair_at(row) == followed { @selected = row }
+    if @subject_at(row) == followed { @selected = row }
   }
 }
 

@@ -23,6 +23,12 @@ pub fn journey(lost: Claim) -> Text {
   "{times.day_and_clock(lost.earliest)}{until} {lost.stations.join(" → ")}"
 }
 
+pub fn why_unmatched(matcher: Matcher, lost: Size) -> Text {
+  leg = matcher.searches[lost].trail.unknown_leg else return "Nothing found"
+  stations = matcher.claims[lost].stations
+  "No train: {stations[leg - 1]} → {stations[leg]}"
+}
+
 pub fn finding(item: Item) -> Text {
   place = if item.train.is_empty() { "at the station" } else { "on {item.train}" }
   "Found {times.day_and_clock(item.found)} {place}"

@@ -27,3 +27,16 @@ test "a long chain of services is shortened" {
   expect steps(a_claim("06:35", "Ashby; Carne"), item, sample_workings())[1]
     == "Set 170301 then ran 4 other services, then 1A01 to Ashby."
 }
+
+fn reason(journey: Str) -> Text {
+  why_unmatched(Matcher([], [a_claim("08:00", journey)], sample_workings()), 0)
+}
+
+test reason {
+  "Ashby; Carne; Elver"     => "Nothing found"
+  "Ashby; Farley Sands"     => "Nothing found"
+  "Ashbee; Carne; Elver"    => "No train: Ashbee → Carne"
+  "Ashby; Carne; Elva"      => "No train: Carne → Elva"
+  "Ashby; Karne; Elver"     => "No train: Ashby → Karne"
+  "Ashby; Carne; Brook End" => "No train: Carne → Brook End"
+}

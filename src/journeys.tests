@@ -216,8 +216,9 @@ test "whatever is found later on a passenger's cars is offered, and nothing from
   services = timetable(plans)
   (legs, finds) = (all_legs(services), all_finds(services))
   journeys = trips.map(trip => trip.on(legs))
-  offered =
-    Set.of(queue_for(services, finds, journeys).waiting.map(offer => (offer.item, offer.lost)))
+  queue = queue_for(services, finds, journeys)
+  expect queue.matcher.searches.all(search => search.trail.unknown_leg is none)
+  offered = Set.of(queue.waiting.map(offer => (offer.item, offer.lost)))
   for lost, journey in journeys {
     began = journey.began(legs)
     for item, find in finds {

@@ -88,6 +88,27 @@ fn offers_set_aside(
   offers
 }
 
+// The positions of the claims with no promise that have a leg which no train fits, or no open pair.
+pub fn Queue.unmatched(self) -> List<Size> {
+  // No claim is out of sight.
+  claim every lost in 0..@matcher.claims.size {
+    result.has(lost)
+      or @decided.settled.has(@matcher.claims[lost].id)
+      or any offer in @waiting + @held { offer.lost == lost }
+  }
+
+  offered = Set.of(@waiting.map(offer => offer.lost) + @held.map(offer => offer.lost))
+  var unmatched = List<Size>()
+  for position, lost in @matcher.claims {
+    if @decided.settled.has(lost.id) { continue }
+    if @matcher.searches[position].trail.unknown_leg is not none or not offered.has(position) {
+      unmatched.push(position)
+    }
+  }
+
+  unmatched
+}
+
 // The question that the pair is held for, if it's held.
 pub fn Queue.question_about(self, offer: Offer) -> Text? {
   match try @decided.set_aside.get(@matcher.pair_of(offer)) {

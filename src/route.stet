@@ -76,6 +76,8 @@ data Visit { at: Moment, route: Route }
 pub type Trail {
   pub readonly began: Moment,
   pub readonly rides: List<Ride>,
+  // The first leg that no train fits, as the position of the station that it leads to.
+  pub readonly unknown_leg: Size?,
   visits: Map<Text, Visit>,
 }
 
@@ -97,6 +99,7 @@ pub fn Trail.new(lost: Claim, day: Workings) -> Trail {
   stations = lost.stations.map(station => words.key(station))
   var began = lost.earliest, rides = List<Ride>(), visits = Map<Text, Visit>()
   var from = lost.earliest - leeway, until = lost.latest + leeway
+  var unknown_leg: Size? = none
   for leg in 1..stations.size {
     invariant if leg == 1 {
       began == lost.earliest and from == lost.earliest - leeway and until == lost.latest + leeway
@@ -124,6 +127,7 @@ pub fn Trail.new(lost: Claim, day: Workings) -> Trail {
       began = max(began, first_train)
     }
 
+    if fitting.is_empty() and unknown_leg is none { unknown_leg = leg }
     arrivals = fitting.map(passage => passage.last.arrives(day))
     from = arrivals.min() else from
     until = (arrivals.max() else (until + longest_unknown_leg)) + longest_change
@@ -132,7 +136,7 @@ pub fn Trail.new(lost: Claim, day: Workings) -> Trail {
 
   _ = visits.get_or_insert(stations[stations.size - 1], Visit { at: from, route: :own_station })
   for ride in rides { follow_cars(ride, day, edit visits) }
-  Trail { began, rides, visits }
+  Trail { began, rides, unknown_leg, visits }
 }
 
 fn rides_in(passages: [Passage]) -> List<Ride> {

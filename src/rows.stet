@@ -10,6 +10,8 @@ pub data Rows {
   held: List<Offer>,
   rejected: List<Offer>,
   promised: List<Promise>,
+  // Positions in the list of claims.
+  unmatched: List<Size>,
 }
 
 // `query` is an item's id, a claim's id, or words from a passenger's name. If it's blank, every row
@@ -27,6 +29,7 @@ pub fn Rows.new(queue: Queue, query: Str) -> Rows {
     held: wanted.among(queue.held, queue.matcher),
     rejected: wanted.among(queue.rejected, queue.matcher),
     promised: queue.promised.filter(made => wanted.has(made.pair.item_id, made.pair.claim_id)),
+    unmatched: queue.unmatched().filter(lost => wanted.has_claim(queue.matcher.claims[lost].id)),
   }
 }
 
@@ -41,8 +44,10 @@ fn Wanted.new(query: Str, claims: [Claim]) -> Wanted {
   Wanted { id: lists.as_id(query), claims_by_name: Set.of(named.map(lost => lost.id)) }
 }
 
-fn Wanted.has(self, item_id: Str, claim_id: Str) -> Bool {
-  @id.is_empty() or item_id == @id or claim_id == @id or @claims_by_name.has(claim_id)
+fn Wanted.has(self, item_id: Str, claim_id: Str) -> Bool { item_id == @id or @has_claim(claim_id) }
+
+fn Wanted.has_claim(self, claim_id: Str) -> Bool {
+  @id.is_empty() or claim_id == @id or @claims_by_name.has(claim_id)
 }
 
 fn Wanted.among(self, offers: [Offer], matcher: Matcher) -> List<Offer> {

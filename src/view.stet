@@ -30,6 +30,12 @@ const promise_columns = [
   ui.TableColumn { title: "Forwarding", width: :weighted(2) },
 ]
 
+const unmatched_columns = [
+  ui.TableColumn { title: "Claim", width: :weighted(2) },
+  ui.TableColumn { title: "Kind", width: :weighted(1) },
+  ui.TableColumn { title: "Reason", width: :weighted(3) },
+]
+
 // This runs again after every key, so it changes the state only inside a handler.
 pub fn show(edit state: App) {
   tab_bar(edit state)
@@ -57,14 +63,24 @@ pub fn show(edit state: App) {
 }
 
 fn tab_bar(edit state: App) {
-  titles = Tab.all.map(tab => "{Int(tab) + 1} {tab.title} ({state.row_count(tab)})")
   var chosen: Size = Int(state.tab)
-  ui.tabs("tabs", titles.map(title => title[..]), edit chosen, takes_focus: false)
-  for position, digit in "1234".char_list() {
+  ui.with_size(height: :fixed(1), (columns, _) => {
+    titles = tab_titles(state, columns)
+    ui.tabs("tabs", titles.map(title => title[..]), edit chosen, takes_focus: false)
+  })
+
+  for position, digit in "12345".char_list() {
     if ui.is_pressed(:char(digit)) { chosen = position }
   }
 
   if chosen != Int(state.tab) { state.switch_to(Tab.all[chosen]) }
+}
+
+// In a busy office the keys' numbers give way, so that the counts aren't cut off.
+fn tab_titles(state: App, columns: Size) -> List<Text> {
+  plain = Tab.all.map(tab => "{tab.title} ({state.row_count(tab)})")
+  numbered = Tab.all.map(tab => "{Int(tab) + 1} {plain[Int(tab)]}")
+  if " {numbered.join("   ")} ".size <= columns { numbered } else { plain }
 }
 
 fn list_and_panels(edit state: App, rows: Size) {
@@ -72,6 +88,8 @@ fn list_and_panels(edit state: App, rows: Size) {
     ui.column(height: :fill, padding: (2, 1), () => ui.text(state.tab.when_empty))
   } else if state.tab is :promised {
     promise_list(edit state)
+  } else if state.tab is :unmatched {
+    unmatched_list(edit state)
   } else {
     pair_list(edit state)
   }
@@ -82,6 +100,10 @@ fn list_and_panels(edit state: App, rows: Size) {
     ui.panel("Slip", height: :fixed(slip_rows), () => {
       cards.promise_card(state.office.queue.matcher, promise)
     })
+  }
+
+  if state.current_unmatched() is some(lost) and room >= card_rows {
+    ui.panel("Claim {lost.id}", height: :fixed(card_rows), () => cards.claim_card(lost))
   }
 }
 
@@ -168,5 +190,26 @@ fn promise_cell_text(promise: Promise, column: Size) -> Text {
     1 => "{promise.pair.claim_id} {promise.contact}"
     2 => promise.pair.item_id
     else => "{promise.kept_at} → {promise.send_to}"
+  }
+}
+
+fn unmatched_list(edit state: App) {
+  state.selected = ui.table_list(
+    "unmatched",
+    unmatched_columns,
+    state.rows.unmatched.size,
+    state.selected,
+    (row, column) => ui.label(
+      unmatched_cell_text(state.office.queue.matcher, state.rows.unmatched[row], column)
+    ),
+  )
+}
+
+fn unmatched_cell_text(matcher: Matcher, position: Size, column: Size) -> Text {
+  lost = matcher.claims[position]
+  match column {
+    0 => "{lost.id} {lost.passenger}"
+    1 => lost.description.kind
+    else => explain.why_unmatched(matcher, position)
   }
 }

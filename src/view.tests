@@ -176,6 +176,7 @@ table Stroke    | keys: Str {
   next_tab      | "\x1b[C"
   queue         | "1"
   promised      | "4"
+  unmatched     | "5"
   open_confirm  | "c"
   confirm       | "cy"
   withdraw      | "4wy"
@@ -366,4 +367,35 @@ test "whatever is mistyped or decided, every claim is on some tab besides Reject
     state.find(lost.id)
     expect Tab.all.any(tab => tab is not :rejected and state.row_count(tab) > 0)
   }
+}
+
+test "Unmatched is reached by the arrows and narrowed by /, and nothing is decided there" {
+  edit_list("claims.csv", "; Elver,", "; Elva,")
+  var state = sample_app()
+  expect listed_claims(screen_after(edit state, "r4\x1b[C")) == ["C3", "C9"]
+  changes = Fs.changes_tried
+  _ = screen_after(edit state, "cyrhuwy\r")
+  expect Fs.changes_tried == changes and state.dialog is :closed
+
+  expect listed_claims(screen_after(edit state, each("/brandt\r", "/c9\r"))) == ["C9"]
+  expect screen_after(edit state, "/i6\r").contains("No claims are unmatched.")
+  expect screen_after(edit state, "\x1b[D").contains("Nothing has been promised.")
+}
+
+test "the selection follows an unmatched claim when the rows move" {
+  edit_list("claims.csv", ",violin,", ",viola,")
+  var state = sample_app()
+  expect screen_after(edit state, "5l").contains("Claim C4")
+  edit_list("claims.csv", "brolly", "kite")
+  screen = screen_after(edit state, "l")
+  expect listed_claims(screen) == ["C2", "C4", "C9"] and screen.contains("Claim C4")
+}
+
+test "every tab's count is shown in full, even when the keys' numbers don't fit" {
+  var state = sample_app()
+  width = each(69..=80)
+  bar = screen_after(edit state, "", (width, 24)).lines()[0]
+  for tab in Tab.all { expect bar.contains("{tab.title} ({state.row_count(tab)})") }
+
+  expect bar.contains("5 Unmatched") == (width >= 79)
 }
