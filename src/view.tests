@@ -399,3 +399,19 @@ test "every tab's count is shown in full, even when the keys' numbers don't fit"
 
   expect bar.contains("5 Unmatched") == (width >= 79)
 }
+
+test "the box closes on a question that's saved, though its message can't be written yet" {
+  var state = sample_app()
+  expect screen_after(edit state, "hWhat make is it?\r").contains("Asked about item I6")
+  io.rename("office/outbox", "away")
+  io.save("office/outbox", "")
+  screen = screen_after(edit state, "2hWhich coach were you in?\r")
+  expect state.dialog is :closed and screen.contains("Saved, but reload to write its papers")
+
+  _ = screen_after(edit state, "\r\x1b")
+  io.remove("office/outbox")
+  io.rename("away", "office/outbox")
+  expect screen_after(edit state, "l").contains("Reloaded.")
+  expect io.read_text("office/outbox/0002-message.txt").contains("Which coach were you in?")
+  expect io.list_names("office/outbox") == ["0001-message.txt", "0002-message.txt"]
+}
