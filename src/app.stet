@@ -120,6 +120,9 @@ fn App.asking(self, offer: Offer) -> Dialog {
 
 // A question that's refused stays on the screen to be reworded, as long as its pair does.
 pub fn App.hold(edit self, pair: Pair) {
+  // Enter can't send a second copy of a question that has been saved.
+  claim if office.save returned _ { @dialog is :closed }
+
   if @decide(:hold(pair, sheet.one_line(@typed)), "Asked about {name_of(pair)}.") { return }
   if @current() is some(offer) and @office.queue.matcher.pair_of(offer) == pair {
     @dialog = @asking(offer)

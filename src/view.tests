@@ -415,3 +415,24 @@ test "the box closes on a question that's saved, though its message can't be wri
   expect io.read_text("office/outbox/0002-message.txt").contains("Which coach were you in?")
   expect io.list_names("office/outbox") == ["0001-message.txt", "0002-message.txt"]
 }
+
+const last_disk_fault = 20
+
+test "whichever write fails, the box stays open just if the question wasn't saved" {
+  var state = sample_app()
+  _ = screen_after(edit state, "hWhich coach?\r" + each("1", "2"))
+  fault = each(0..=last_disk_fault)
+  Fs.failing_changes = [fault]
+  _ = screen_after(edit state, "hWhich coach?\r")
+  Fs.failing_changes = []
+
+  // The faults run from the first write to after the last.
+  if fault == 0 or fault == last_disk_fault { expect (state.notice is :done(_)) == (fault > 0) }
+  is_saved = io.read_text("office/decisions.json").contains(`"last_number": 2`)
+  expect (state.dialog is :closed) == is_saved
+
+  _ = screen_after(edit state, "\r")
+  _ = sample_app()
+  expect io.list_names("office/outbox").filter(name => not name.starts_with("."))
+    == ["0001-message.txt", "0002-message.txt"]
+}
