@@ -33,6 +33,7 @@
 - A question is also refused if it has a word, a phrase, an initial or a symbol from the marked details of the claim, or of any item that's offered to it, held or rejected, unless that's in the pair's open details too. "Grey hound" counts as "greyhound". Small words such as "as" don't count, unless they stand out in capitals, and nor do "a" and "I" by themselves.
 - The program's own wording never describes the item to a claimant. A slip has its open details, but not its marked ones.
 - Marking a detail doesn't change messages that are already in the outbox.
+- A question's box closes once the question is saved, even if its papers can't be written, and the notice is on the main screen. It also closes if a save fails and the program can't tell whether it took effect. Otherwise a refused question stays in the box.
 - Papers are written once, so staff can remove those that they've dealt with. After a crash, the last decision's may be written again, under the same number.
 - A decisions.json whose papers are still to be written is also behind if the outbox has another decision's paper under one of their numbers.
 - An outbox that can't be read stops work too. One that's missing, or isn't a folder, has no papers. Only a file that's named like a paper counts as one.

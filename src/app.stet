@@ -3,7 +3,7 @@ import ./book { Decision, Preview, Refused }
 import ./ledger { Pair, Promise }
 import ./lists { Claim }
 import ./matching { Offer }
-import ./office { Office, Trouble }
+import ./office { Office, Trouble, Unfinished }
 import ./outbox { Paper }
 import ./papers
 import ./rows { Rows }
@@ -103,7 +103,8 @@ pub fn App.begin_confirming(edit self, offer: Offer) {
 }
 
 pub fn App.confirm(edit self, pair: Pair) {
-  if not @decide(:confirm(pair), "Promised {name_of(pair)}.") { return }
+  _ = @decide(:confirm(pair), "Promised {name_of(pair)}.")
+  if @notice is not :done(_) { return }
   promise = @office.queue.decided.promises.get(pair.item_id) else panic("it was just made")
   slip = Paper { number: promise.number, kind: :slip }
   @notice = :done("Promised {name_of(pair)}. See outbox/{slip.name()}.")
@@ -158,21 +159,24 @@ pub fn App.reload(edit self) {
   @update_rows(followed)
 }
 
-// Returns whether it was done.
+// Returns whether it was saved, or may have been. It can be, even if the notice reports a failure.
 fn App.decide(edit self, decision: Decision, report: Text) -> Bool {
-  claim result == (@notice is :done(_))
-  claim result == Office.decide(_, decision) returned _
+  claim (@notice is :done(_)) == Office.decide(_, decision) returned _
+  claim if office.save returned _ { result }
+  claim @dialog is :closed
 
   (@notice, @dialog, @last_rejected) = (:done(report), :closed, none)
+  var is_saved = true
   @office.decide(decision) catch e {
-    @notice = match e {
-      Refused(refused) => :failed(refused.reason)
-      Trouble(trouble) => :failed(trouble.message)
+    (@notice, is_saved) = match e {
+      Refused(refused) => (:failed(refused.reason), false)
+      Trouble(trouble) => (:failed(trouble.message), false)
+      Unfinished(unfinished) => (:failed(unfinished.message), true)
     }
   }
 
   @update_rows(:pair(decision.pair()))
-  @notice is :done(_)
+  is_saved
 }
 
 // Other clerks and edits to the lists move rows about. The selection follows its subject, so that

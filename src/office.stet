@@ -20,6 +20,9 @@ const time_to_wait_for_others = 5s
 // What went wrong, in words for the clerk.
 pub data Trouble { message: Text }
 
+// Something went wrong, but the decision is saved or may be, so it mustn't be made again.
+pub data Unfinished { message: Text }
+
 // The lists' text, which is kept to tell whether somebody has edited them.
 data Sources { items: Text, claims: Text, workings: Text }
 
@@ -98,6 +101,7 @@ pub fn Office.decide(edit self, decision: Decision) {
   claim before save(_, now) { last load returned was and drops_no_papers(was, now) }
 
   claim if succeeds { save returned _ }
+  claim if save returned _ { succeeds or fails Unfinished }
   claim before write_papers(_, papers, _) {
     last save(_, now) returned _ and now.unwritten.has(papers)
   }
@@ -129,10 +133,21 @@ pub fn Office.decide(edit self, decision: Decision) {
   // A decision only adds to the papers. Saying so spares the prover a long search.
   prove every papers in waiting { saved.unwritten.has(papers) }
 
-  save(@folder, saved)
+  save(@folder, saved) catch trouble {
+    if @may_have_saved(saved) { fail Unfinished { message: trouble.message } }
+    fail trouble
+  }
+
   @last_number = saved.last_number
   @queue.update(saved.ledger)
-  if not saved.unwritten.is_empty() { @send_papers(edit saved) }
+  if saved.unwritten.is_empty() { return }
+  @send_papers(edit saved) catch trouble { fail Unfinished { message: trouble.message } }
+}
+
+// A save can fail after its file is in place.
+fn Office.may_have_saved(edit self, wanted: Book) -> Bool {
+  found = @load_latest() catch _ { return true }
+  found == wanted
 }
 
 spec fn drops_no_papers(was: Book, now: Book) -> Bool {

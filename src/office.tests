@@ -47,7 +47,7 @@ test "nothing is decided on lists that have changed since the clerk looked" {
 test "papers that couldn't be written follow later, screened for newly marked details" {
   var office = Office.open("office")
   Fs.files["office/outbox"] = []
-  expect office.decide(:confirm(pair("I2", "C1"))) fails Trouble { .. }
+  expect office.decide(:confirm(pair("I2", "C1"))) fails Unfinished { .. }
   expect office.queue.decided.promises.has("I2")
 
   io.remove("office/outbox")
