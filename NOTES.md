@@ -1,10 +1,7 @@
 # Notes
 
 ## Open questions
-- **When does a journey with a rough time begin?** Here it's the earliest time that the passenger gave, or the departure of the first train that fits, if that's later. So a passenger who says 08:15 and really caught the 07:55 isn't offered an item that was found at 08:10. Giving a range, such as 07:45-08:30, avoids that.
-- **Whose marked details are kept out of a message?** Here it's those of every item and every claim on the lists, and not only the pair's own. So if "red" is marked on one item, no message to anybody can say "red". That includes the line with the claimant's address or station, which the clerk is warned of before sending.
-- **Can a promise be taken back?** SPEC.md doesn't say. Here a clerk can withdraw one, since a slip of the finger would otherwise be for ever. The claimant and the station are told, and only then can the item be promised again.
-- **Which day's run does a service's name mean?** items.csv gives only the name and one time. Here it's a run that leaves within six hours of that time, or arrived in the eighteen before it. So an item from yesterday's 08:05 that's logged with this morning's time is put on today's 08:05. Logging the set's number, or the time that it was really found, avoids that.
+- **Should an outbox that can't be read stop work?** Here it does, since it may have papers that decisions.json lacks. One that's missing, or isn't a folder, has no papers, and work goes on.
 
 ## Rules that must always hold
 1. An item found before my journey began is never offered as mine.
@@ -17,6 +14,7 @@
 8. Staff can always tell where to send a message.
 
 ## Other rules
+- A journey begins at the earliest time that the passenger gave, or when the first train that fits leaves, if that's later.
 - A train fits a journey if it left within 20 minutes of the time given, and a change may take up to an hour. A leg that isn't in the workings is allowed three hours.
 - A passenger who stays in their seat needn't name the station where their cars took another service's name. One such renaming in a leg is followed, if the cars leave within an hour and don't come back through where the passenger got on.
 - Both sets of a coupled train are followed, since a passenger won't know which they sat in.
@@ -29,6 +27,7 @@
 - Whether a claim is unmatched goes by all its pairs, and not only those that `/` shows. On that tab `/` finds a claim's id or a passenger's name.
 - If the tabs' titles don't fit on the screen, their keys' numbers are left out before their counts are.
 - A hold doesn't reserve the item. A held or rejected pair stays so until it's put back, and a held one is hidden while its item or claim is promised.
+- The marked details of every item and claim on the lists are kept out of every message, even from the line with the claimant's address or station. The clerk is warned of that before sending.
 - A marked detail is matched whatever its case, accents, spaces and punctuation, even inside a longer word. One of up to three plain letters or digits has to be whole words, so "red" isn't in "hundred". Punctuation alone, such as "-", marks nothing, but a symbol such as "∞" or "+" is a detail.
 - A question is also refused if it has a word, a phrase, an initial or a symbol from the marked details of the claim, or of any item that's offered to it, held or rejected, unless that's in the pair's open details too. "Grey hound" counts as "greyhound". Small words such as "as" don't count, unless they stand out in capitals, and nor do "a" and "I" by themselves.
 - The program's own wording never describes the item to a claimant. A slip has its open details, but not its marked ones.
@@ -36,8 +35,9 @@
 - A question's box closes once the question is saved, even if its papers can't be written, and the notice is on the main screen. It also closes if a save fails and the program can't tell whether it took effect. Otherwise a refused question stays in the box.
 - Papers are written once, so staff can remove those that they've dealt with. After a crash, the last decision's may be written again, under the same number.
 - A decisions.json whose papers are still to be written is also behind if the outbox has another decision's paper under one of their numbers.
-- An outbox that can't be read stops work too. One that's missing, or isn't a folder, has no papers. Only a file that's named like a paper counts as one.
+- Only a file that's named like a paper counts as one, so staff can keep others in the outbox.
 - An envelope is written before its message and removed after it. Papers that were saved, but not written, before there were envelopes take their address from the message, or else from the claim that it names. If it names none, they get no envelope.
+- A withdrawal tells the claimant and the station, and only then can the item be promised again.
 - A withdrawal takes its promise's papers out of the outbox, if they're still there. Its message and any envelope have the address that the promise went to, even if the claim's has changed.
 - If the lists have been edited since they were last read, a decision is refused and the queue is refreshed. A list with a bad row is refused whole, with the line's number.
 - If another clerk has changed what's decided about a pair since it was last read, a decision on that pair is refused too, and the queue is refreshed.
