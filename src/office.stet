@@ -46,7 +46,7 @@ pub fn Office.refresh(edit self) {
   claim before load(_) { lock returned _ }
   claim before save(_, _) { last load returned was and is_latest(was, old self) }
   claim @last_number >= old @last_number
-  claim if succeeds { last load returned was and @last_number == was.last_number }
+  claim every Office.load_latest(_) returned was { @last_number >= was.last_number }
   claim before save(_, now) {
     last load returned was
       and identical(now.ledger, was.ledger)
@@ -78,9 +78,10 @@ pub fn Office.refresh(edit self) {
 pub fn Office.decide(edit self, decision: Decision) {
   claim before load(_) { lock returned _ }
 
-  // Nothing is built on a book that's behind, and no number that has been saved is forgotten.
+  // Nothing is built on a book that's behind, and no number that's read or saved is forgotten.
   claim before save(_, _) { last load returned was and is_latest(was, old self) }
   claim @last_number >= old @last_number
+  claim every Office.load_latest(_) returned was { @last_number >= was.last_number }
   claim every save(_, now) returned _ { @last_number >= now.last_number }
 
   // Every save has this decision, and loses nothing that any clerk had saved before.

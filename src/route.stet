@@ -107,6 +107,8 @@ pub fn Trail.new(lost: Claim, day: Workings) -> Trail {
 
     invariant if leg > 1 { journeys.begins_at(began, lost, day.runs) }
     invariant has_every_ride(rides, leg, lost, day.runs)
+
+    // The times from `from` to `until` leave room for a change from any train of the last leg.
     invariant every passage: Passage {
       if journeys.may_have_taken(passage, leg - 1, lost, day.runs)
           and day.runs.get(passage.last.run) is some(run)
