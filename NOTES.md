@@ -1,7 +1,8 @@
 # Notes
 
 ## Open questions
-- **Should an outbox that can't be read stop work?** Here it does, since it may have papers that decisions.json lacks. One that's missing, or isn't a folder, has no papers, and work goes on.
+- **May a pair that was rejected at the counter be put back?** `u` doesn't undo an `x`. Here `u` on the Rejected tab still returns that pair to the queue, like any other, so that a slip of the finger doesn't part an owner from their item for good. The promise stays withdrawn, and its papers stand.
+- **Which station is "the one I chose" once `send_to` is edited?** Here it's the one in the promise, for every arrival and handover. The clerk is warned of the change, and has to withdraw and confirm again to follow it.
 
 ## Rules that must always hold
 1. An item found before my journey began is never offered as mine.
@@ -12,6 +13,8 @@
 6. An item of the kind I lost, found later on the cars I rode in, is offered, whichever service they had gone on to run, and whichever half of the train they were.
 7. A paper in the outbox is never replaced by another decision's.
 8. Staff can always tell where to send a message.
+9. An item that's been handed over is never offered, promised or handed over again.
+10. I'm told that my item has arrived only when it's recorded at the station that I chose.
 
 ## Other rules
 - A journey begins at the earliest time that the passenger gave, or when the first train that fits leaves, if that's later.
@@ -37,8 +40,18 @@
 - A decisions.json whose papers are still to be written is also behind if the outbox has another decision's paper under one of their numbers.
 - Only a file that's named like a paper counts as one, so staff can keep others in the outbox.
 - An envelope is written before its message and removed after it. Papers that were saved, but not written, before there were envelopes take their address from the message, or else from the claim that it names. If it names none, they get no envelope.
-- A withdrawal tells the claimant and the station, and only then can the item be promised again.
-- A withdrawal takes its promise's papers out of the outbox, if they're still there. Its message and any envelope have the address that the promise went to, even if the claim's has changed.
+- An outbox that can't be read stops work, since it may have papers that decisions.json lacks. One that's missing, or isn't a folder, has no papers, and work goes on.
+- A promise begins Ready if its item is kept at the chosen station. Otherwise it begins In transit, and its message asks the claimant to wait. Promises that were saved before there were stages go by their slips in the same way.
+- The Promised tab has the latest promise first, and a new slip doesn't move its row. Collected rows come last, in the same order, and aren't counted.
+- An arrival at the chosen station, even one that isn't in the workings, makes the promise Ready, with a message and no slip. One at any other station in the workings makes a new slip and no message. That spells the name as the earliest service to call there does, and the older slip stays in the outbox.
+- A refused station stays in its box, unless the promise has changed or one of its rows has left the lists. The box closes once the arrival is saved, or may have been, as a question's does.
+- An arrival needs a promise In transit, and a handover or an `x` a Ready one. All three need the item's and the claim's rows, and take the next paper number.
+- Collected is final. The promise can't be withdrawn, and its claim stays settled.
+- A withdrawal tells the claimant and the station, and only then can the item be promised again. It cancels the promise's latest slip. A Ready item stays where it is, and one In transit goes back to where that slip began. `x` at the counter is a withdrawal that also rejects the pair.
+- A withdrawal takes all its promise's papers out of the outbox, with those from arrivals, if they're still there.
+- Every later message about a promise, and any envelope, has the address that the promise went to, even if the claim's has changed.
+- An item is kept where it last arrived, even after its promise ends, while its station in items.csv is what it was at that arrival. Another spelling of the same name isn't a change. Its card and a new promise go by that, as it stands when the promise is saved. Offers, scores and explanations go by items.csv alone.
+- A program from before there were stages refuses a decisions.json that this one has saved, since it would forget what's been collected.
 - If the lists have been edited since they were last read, a decision is refused and the queue is refreshed. A list with a bad row is refused whole, with the line's number.
 - If another clerk has changed what's decided about a pair since it was last read, a decision on that pair is refused too, and the queue is refreshed.
 - A clerk waits up to five seconds for a turn at the folder. After that the decision is refused, and can be made again.
