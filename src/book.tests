@@ -27,6 +27,7 @@ test "confirming makes a slip for the chosen station, and a message that describ
     "We believe that we have found what you lost.",
     "It is being forwarded to the station that you chose.",
     "Collect it from: Brook End",
+    "Please wait until we tell you that it has arrived.",
     "Please quote your claim, and be ready to describe what you lost.",
   ]
 }
@@ -35,6 +36,13 @@ test "an item that's already at the chosen station is kept there" {
   issued = after([:confirm(pair("I7", "C2"))], sample_matcher()).unwritten[0]
   expect (issued.slip else "").contains("To:    Carne (already there")
   expect issued.message.has("It is waiting at the station that you chose.")
+  expect not issued.message.any(line => line.contains("Please wait"))
+}
+
+test "an item that's ready stays where it is when its promise is withdrawn" {
+  book = after([:confirm(pair("I7", "C2")), :withdraw(pair("I7", "C2"))], sample_matcher())
+  expect book.unwritten[1].slip
+    == "SLIP 1 IS CANCELLED\nDon't hand item I7 over for claim C2.\nKeep it at Carne.\n"
 }
 
 test "an item that was found too early, or isn't listed, can't be confirmed or held" {
@@ -82,7 +90,7 @@ fn with_mark(detail: Text) -> Matcher {
 test "a station that's also a marked detail is on the slip, but not in the message" {
   issued = after([:confirm(pair("I2", "C1"))], with_mark("brook end")).unwritten[0]
   expect (issued.slip else "").contains("To:    Brook End")
-  expect issued.message.size == 6 and not issued.message.join("\n").contains("Brook")
+  expect issued.message.size == 7 and not issued.message.join("\n").contains("Brook")
 }
 
 test "a question that would finish a marked detail is refused, and not left out" {

@@ -3,8 +3,8 @@ import extra/term_ui as ui
 import ./app { App }
 import ./book { Preview }
 import ./cards { warning_style }
+import ./ledger
 import ./matching { Offer }
-import ./papers
 
 const width = ui.Length.percent(90)
 
@@ -46,7 +46,7 @@ fn confirming(edit state: App, offer: Offer, preview: Preview) {
     kept_at = state.office.queue.matcher.items[offer.item].station
     send_to = state.office.queue.matcher.claims[offer.lost].send_to
     cards.heading(
-      if papers.stays_put(kept_at, send_to) {
+      if ledger.stays_put(kept_at, send_to) {
         "Keep it at {send_to} for collection."
       } else {
         "Forward it from {kept_at} to {send_to}."

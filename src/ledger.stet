@@ -1,5 +1,6 @@
 // The clerks' decisions. Pairs are named by their ids, so decisions outlast edits to the lists.
 import json { Json }
+import ./words
 
 pub data Pair { item_id: Text, claim_id: Text }
 
@@ -11,6 +12,18 @@ pub data Promise {
   contact: Text,
   kept_at: Text,
   send_to: Text,
+}
+
+pub table Stage | title: Str {
+  in_transit    | "In transit"
+  ready         | "Ready"
+}
+
+pub fn stays_put(kept_at: Str, send_to: Str) -> Bool { words.key(kept_at) == words.key(send_to) }
+
+// It's worked out and not saved, so promises from before there were stages have one too.
+pub fn Promise.stage(self) -> Stage {
+  if stays_put(@kept_at, @send_to) { :ready } else { :in_transit }
 }
 
 // A hold doesn't reserve the item, since it's only waiting for the claimant's answer.

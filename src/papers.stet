@@ -4,11 +4,9 @@
 // A message says nothing about the item. Each fact has a line of its own, so that the rest still
 // makes sense if marks.screen leaves that line out.
 import ./explain
-import ./ledger { Promise }
+import ./ledger { Promise, stays_put }
 import ./lists { Claim, Item }
 import ./words
-
-pub fn stays_put(kept_at: Str, send_to: Str) -> Bool { words.key(kept_at) == words.key(send_to) }
 
 // The slip begins with the promise's number and stations, and then names the promise's item.
 pub spec fn forwards(slip: Str, promise: Promise) -> Bool {
@@ -40,10 +38,16 @@ pub fn forwarding_slip(promise: Promise, item: Item, lost: Claim) -> Text {
 }
 
 pub fn cancellation_slip(promise: Promise) -> Text {
+  instruction = if promise.stage() is :in_transit {
+    "If it has gone to {promise.send_to}, return it to {promise.kept_at}."
+  } else {
+    "Keep it at {promise.send_to}."
+  }
+
   """
     SLIP {promise.number} IS CANCELLED
     Don't hand item {promise.pair.item_id} over for claim {promise.pair.claim_id}.
-    If it has gone to {promise.send_to}, return it to {promise.kept_at}.
+    {instruction}
 
     """
 }
@@ -86,13 +90,20 @@ pub fn address_in(lines: [Text], claims: [Claim]) -> Address? {
 }
 
 pub fn good_news(item: Item, lost: Claim) -> List<Text> {
-  progress = if stays_put(item.station, lost.send_to) { "waiting at" } else { "being forwarded to" }
-  message(claimant(lost), [
+  is_there = stays_put(item.station, lost.send_to)
+  progress = if is_there { "waiting at" } else { "being forwarded to" }
+  var body: List<Text> = [
     "We believe that we have found what you lost.",
     "It is {progress} the station that you chose.",
     "Collect it from: {lost.send_to}",
-    "Please quote your claim, and be ready to describe what you lost.",
-  ])
+  ]
+
+  if not is_there {
+    body.push("Please wait until we tell you that it has arrived.")
+  }
+
+  body.push("Please quote your claim, and be ready to describe what you lost.")
+  message(claimant(lost), body)
 }
 
 pub fn apology(promise: Promise) -> List<Text> {

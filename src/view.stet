@@ -25,9 +25,10 @@ const pair_columns = [
 
 const promise_columns = [
   ui.TableColumn { title: "Slip", width: :fixed(5), align: :right },
-  ui.TableColumn { title: "Claim", width: :weighted(2) },
+  ui.TableColumn { title: "Claim", width: :weighted(3) },
   ui.TableColumn { title: "Item", width: :weighted(1) },
-  ui.TableColumn { title: "Forwarding", width: :weighted(2) },
+  ui.TableColumn { title: "Forwarding", width: :weighted(3) },
+  ui.TableColumn { title: "Stage", width: :fixed(10) },
 ]
 
 const unmatched_columns = [
@@ -189,7 +190,8 @@ fn promise_cell_text(promise: Promise, column: Size) -> Text {
     0 => "{promise.number}"
     1 => "{promise.pair.claim_id} {promise.contact}"
     2 => promise.pair.item_id
-    else => "{promise.kept_at} → {promise.send_to}"
+    3 => "{promise.kept_at} → {promise.send_to}"
+    else => promise.stage().title
   }
 }
 

@@ -436,3 +436,13 @@ test "whichever write fails, the box stays open just if the question wasn't save
   expect io.list_names("office/outbox").filter(name => not name.starts_with("."))
     == ["0001-message.txt", "0002-message.txt"]
 }
+
+test "a promise begins Ready if its item is at the chosen station, however that's spelled" {
+  edit_list("claims.csv", "wire,Carne", "wire,CARNE")
+  var state = sample_app()
+  state.confirm(samples.pair("I2", "C1"))
+  state.confirm(samples.pair("I3", "C2"))
+  screen = screen_after(edit state, "4")
+  expect has_row(screen, "1 C1 jo@example.org I2 Farley Sands → Brook End In transit")
+  expect has_row(screen, "2 C2 07700 900123 I3 Carne → CARNE Ready")
+}
