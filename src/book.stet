@@ -1,7 +1,8 @@
 // Turns a clerk's decision into a change to the ledger and the papers that go with it.
 import json { Json }
 import ./journeys
-import ./ledger { Ledger, Pair, Promise }
+import ./ledger { Ledger, Pair, Promise, Stage }
+import ./lists { Claim, Item }
 import ./marks
 import ./matching { Matcher, Offer }
 import ./papers { Address }
@@ -13,10 +14,13 @@ pub type Decision =
   // Returns a held or a rejected pair to the queue.
   | put_back(Pair)
   | withdraw(Pair)
+  // The promised item is at this station, which may not be the chosen one.
+  | arrive(Pair, station: Text)
 
 pub fn Decision.pair(self) -> Pair {
   match self {
     :confirm(pair) | :reject(pair) | :hold(pair, _) | :put_back(pair) | :withdraw(pair) => pair
+    :arrive(pair, _) => pair
   }
 }
 
@@ -27,6 +31,12 @@ pub spec fn Decision.stands_in(self, decided: Ledger) -> Bool {
     :hold(pair, question) => decided.set_aside.get(pair) is some(:held(asked)) and asked == question
     :put_back(pair) => not decided.set_aside.has(pair)
     :withdraw(pair) => not decided.promises.has(pair.item_id)
+    :arrive(pair, station) => decided.promises.get(pair.item_id) is some(made)
+      and made.pair == pair
+      and ledger.stays_put(
+        station,
+        if made.stage() is :ready { made.send_to } else { made.kept_at },
+      )
   }
 }
 
@@ -61,16 +71,17 @@ pub data Refused { reason: Text }
 pub data Papers {
   number: Int,
   slip: Text? = none,
-  message: List<Text>,
-  // It's none only in papers that were saved before there were envelopes.
+  message: List<Text>? = none,
+  // It's none if there's no message, and in papers that were saved before there were envelopes.
   address: Address? = none,
-  // The number of the papers that these call off.
+  // The number of the slip that these call off, and those of its promise's other papers.
   cancels: Int? = none,
+  also_cancels: List<Int> = [],
 }
 
 // Returns the envelope that the message needs, if any, when this is what's left of it.
 pub fn Papers.envelope_for(self, screened_message: Str, matcher: Matcher) -> Text? {
-  address = try (@address else papers.address_in(@message, matcher.claims))
+  address = try (@address else papers.address_in(try @message, matcher.claims))
   if papers.has_heading(screened_message, address) { return none }
   papers.envelope(@number, address)
 }
@@ -129,6 +140,8 @@ pub fn Book.decide(edit self, decision: Decision, matcher: Matcher) {
     :hold(pair, question) => @hold(offer_for(pair, matcher), question, matcher)
     :put_back(pair) => @ledger.forget_verdict(pair)
     :withdraw(pair) => @withdraw(pair, matcher)
+    :arrive(pair, station) =>
+      @arrive(listed_at(:in_transit, pair, @ledger, matcher), station, matcher)
   }
 }
 
@@ -227,7 +240,45 @@ fn Book.withdraw(edit self, pair: Pair, matcher: Matcher) {
     message: screened(papers.apology(promise), matcher),
     address: papers.promisee(promise),
     cancels: promise.number,
+    also_cancels: promise.other_numbers,
   })
+}
+
+// A promise, with its rows in the lists.
+pub data Listed { promise: Promise, item: Item, lost: Claim }
+
+// A promise goes on from a stage only if it's at that stage, and both its rows are still there.
+pub fn listed_at(stage: Stage, pair: Pair, decided: Ledger, matcher: Matcher) -> Listed {
+  promise = decided.standing(pair).promise else fail Refused { reason: "That's been withdrawn." }
+  if promise.stage() != stage { fail Refused { reason: promise.stage().in_words } }
+  item = matcher.items.first_where(each => each.id == pair.item_id) else fail Refused {
+    reason: "Item {pair.item_id} is missing from items.csv. Put it back first.",
+  }
+
+  lost = matcher.claims.first_where(each => each.id == pair.claim_id) else fail Refused {
+    reason: "Claim {pair.claim_id} is missing from claims.csv. Put it back first.",
+  }
+
+  Listed { promise, item, lost }
+}
+
+fn Book.arrive(edit self, listed: Listed, name: Text, matcher: Matcher) {
+  station = station_named(name, listed.promise, matcher)
+  number = @last_number + 1
+  promise = @ledger.record_arrival(listed.promise, station, number)
+  if promise.stage() is :ready {
+    message = screened(papers.news_of_arrival(promise), matcher)
+    @issue(Papers { number, message, address: papers.promisee(promise) })
+  } else {
+    @issue(Papers { number, slip: papers.forwarding_slip(promise, listed.item, listed.lost) })
+  }
+}
+
+// The chosen station needn't be in the workings.
+fn station_named(name: Text, promise: Promise, matcher: Matcher) -> Text {
+  if ledger.stays_put(name, promise.send_to) { return promise.send_to }
+  matcher.day.spelling_of(name)
+    else fail Refused { reason: "There's no station named \"{name}\" in the workings." }
 }
 
 fn Book.issue(edit self, take issued: Papers) {

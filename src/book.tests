@@ -3,6 +3,8 @@ import ./samples {
   a_claim, an_item, pair, sample_claims, sample_items, sample_matcher, sample_workings, umbrella,
 }
 
+fn Papers.lines(self) -> List<Text> { @message else panic("they have a message") }
+
 fn after(decisions: [Decision], matcher: Matcher) -> Book {
   var book = Book.new()
   for decision in decisions { book.decide(decision, matcher) }
@@ -35,8 +37,8 @@ test "confirming makes a slip for the chosen station, and a message that describ
 test "an item that's already at the chosen station is kept there" {
   issued = after([:confirm(pair("I7", "C2"))], sample_matcher()).unwritten[0]
   expect (issued.slip else "").contains("To:    Carne (already there")
-  expect issued.message.has("It is waiting at the station that you chose.")
-  expect not issued.message.any(line => line.contains("Please wait"))
+  expect issued.lines().has("It is waiting at the station that you chose.")
+  expect not issued.lines().any(line => line.contains("Please wait"))
 }
 
 test "an item that's ready stays where it is when its promise is withdrawn" {
@@ -57,13 +59,13 @@ test "a withdrawal cancels the slip and tells the claimant, even after the lists
   issued = book.unwritten[1]
   expect issued.number == 2 and issued.cancels == 1
   expect (issued.slip else "").contains("If it has gone to Brook End, return it to Farley Sands.")
-  expect issued.message[0] == "To: jo@example.org"
+  expect issued.lines()[0] == "To: jo@example.org"
   expect book.decide(:withdraw(pair("I2", "C1")), sample_matcher()) fails Refused { .. }
 }
 
 test "a question goes to the claimant, unless it gives away any item's or claim's marked detail" {
   book = after([:hold(pair("I2", "C1"), "Is there any writing on it?")], sample_matcher())
-  expect book.unwritten[0].message.has("Is there any writing on it?")
+  expect book.unwritten[0].lines().has("Is there any writing on it?")
 
   question = each(
     "Does it say J.M.?",
@@ -90,7 +92,7 @@ fn with_mark(detail: Text) -> Matcher {
 test "a station that's also a marked detail is on the slip, but not in the message" {
   issued = after([:confirm(pair("I2", "C1"))], with_mark("brook end")).unwritten[0]
   expect (issued.slip else "").contains("To:    Brook End")
-  expect issued.message.size == 7 and not issued.message.join("\n").contains("Brook")
+  expect issued.lines().size == 7 and not issued.lines().join("\n").contains("Brook")
 }
 
 test "a question that would finish a marked detail is refused, and not left out" {
@@ -134,4 +136,53 @@ test "a held item's marks stay secret after new finds have made its pair implaus
   for id in 3..=5 { items.push(Item { ..elsewhere, id: "I{id}" }) }
   matcher = Matcher(items, [lost], sample_workings())
   expect book.decide(:hold(pair("I2", "C1"), "Any feather?"), matcher) fails Refused { .. }
+}
+
+const rucksack = pair("I6", "C3")
+
+test "an arrival at the chosen station makes a message and no slip, and can't be repeated" {
+  var book =
+    after([:confirm(rucksack), :arrive(rucksack, each("Elver", "ÉL-VER"))], sample_matcher())
+  expect book.ledger.promises["I6"].stage() is :ready
+  expect book.unwritten[1].number == 2 and book.unwritten[1].slip is none
+  expect book.unwritten[1].message == [
+    "To: ruth@example.org",
+    "Claim: C3",
+    "",
+    "What we found for you has arrived.",
+    "Collect it from: Elver",
+    "Please quote your claim, and be ready to describe what you lost.",
+  ]
+  expect book.decide(:arrive(rucksack, each("Elver", "Carne")), sample_matcher()) fails Refused {
+    ..,
+  }
+}
+
+test "an item that has gone astray gets a new slip, spelled as in the workings, and no message" {
+  book = after([:confirm(rucksack), :arrive(rucksack, "farleysands")], sample_matcher())
+  expect book.ledger.promises["I6"].stage() is :in_transit
+  expect book.unwritten[1].message is none
+  expect (book.unwritten[1].slip else "").starts_with(
+    "FORWARDING SLIP 2\nFrom:  Farley Sands\nTo:    Elver\nItem:  I6, "
+  )
+}
+
+test "the chosen station needn't be in the workings, but any other must" {
+  claims = sample_claims().map(lost => Claim { ..lost, send_to: "Head Office" })
+  matcher = Matcher(sample_items(), claims, sample_workings())
+  var book = after([:confirm(rucksack)], matcher)
+  promised = book
+  expect book.decide(:arrive(rucksack, each("Elvar", "Head", "?")), matcher) fails Refused { .. }
+  expect book == promised
+  expect book.decide(:arrive(rucksack, "head office"), matcher) succeeds
+}
+
+test "an arrival needs the pair's own promise, and both of its rows" {
+  var book = after([:confirm(rucksack)], sample_matcher())
+  expect book.decide(:arrive(pair("I6", "C1"), "Elver"), sample_matcher()) fails Refused { .. }
+  matcher = each(
+    Matcher([], sample_claims(), sample_workings()),
+    Matcher(sample_items(), [], sample_workings()),
+  )
+  expect book.decide(:arrive(rucksack, "Elver"), matcher) fails Refused { .. }
 }

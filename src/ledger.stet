@@ -7,24 +7,35 @@ pub data Pair { item_id: Text, claim_id: Text }
 // It holds what's needed to call the promise off, even after the pair has left the lists.
 pub data Promise {
   pair: Pair,
-  // The number of its slip and its message.
+  // The number of its latest slip, which sends the item from `kept_at` to `send_to`.
   number: Int,
   contact: Text,
   kept_at: Text,
   send_to: Text,
+  // The numbers of its earlier slips, and of the message that says that it has arrived.
+  other_numbers: List<Int> = [],
+  progress: Progress = :promised,
 }
 
-pub table Stage | title: Str {
-  in_transit    | "In transit"
-  ready         | "Ready"
+// The last thing that's been recorded of a promise, apart from its item going astray.
+pub type Progress = promised | arrived
+
+pub table Stage | title: Str   | in_words: Str {
+  in_transit    | "In transit" | "That item is still in transit."
+  ready         | "Ready"      | "That item is already at the chosen station."
 }
 
 pub fn stays_put(kept_at: Str, send_to: Str) -> Bool { words.key(kept_at) == words.key(send_to) }
 
 // It's worked out and not saved, so promises from before there were stages have one too.
 pub fn Promise.stage(self) -> Stage {
-  if stays_put(@kept_at, @send_to) { :ready } else { :in_transit }
+  match @progress {
+    :promised => if stays_put(@kept_at, @send_to) { :ready } else { :in_transit }
+    :arrived => :ready
+  }
 }
+
+pub fn Promise.first_number(self) -> Int { min(@number, @other_numbers.min() else @number) }
 
 // A hold doesn't reserve the item, since it's only waiting for the claimant's answer.
 pub type Verdict = held(question: Text) | rejected
@@ -85,7 +96,7 @@ pub spec fn Ledger.agrees_with(self, other: Ledger, pair: Pair) -> Bool {
 pub data Standing { verdict: Verdict?, promise: Promise? }
 
 pub fn Ledger.standing(self, pair: Pair) -> Standing {
-  made = @promises.get(pair.item_id)
+  made: read Promise? = @promises.get(pair.item_id)
   Standing { verdict: @set_aside.get(pair), promise: if made?.pair == pair { made } else { none } }
 }
 
@@ -106,6 +117,21 @@ pub fn Ledger.promise(edit self, promise: Promise) {
   @forget_verdict(promise.pair)
   @promises[promise.pair.item_id] = promise
   @settled[promise.pair.claim_id] = promise.pair.item_id
+}
+
+// Returns the promise as it now is. `number` is that of the arrival's papers, which are a new slip
+// if the item has gone astray.
+pub fn Ledger.record_arrival(edit self, was: Promise, station: Text, number: Int) -> Promise {
+  require @promises.get(was.pair.item_id) == was, was.stage() is :in_transit
+
+  now = if stays_put(station, was.send_to) {
+    Promise { ..was, progress: :arrived, other_numbers: was.other_numbers + [number] }
+  } else {
+    Promise { ..was, number, kept_at: station, other_numbers: was.other_numbers + [was.number] }
+  }
+
+  @promises[was.pair.item_id] = now
+  now
 }
 
 // Holds the pair or rejects it. A held pair can be held again, for another question.

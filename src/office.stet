@@ -292,24 +292,25 @@ fn write_papers(folder: Path, papers: Papers, matcher: Matcher) {
     any io.save(_, contents, is_durable) returned _ { is_durable and contents == slip }
   }
 
-  claim if succeeds {
-    any write_message(_, text) returned _ {
-      text == marks.screen(papers.message, matcher.marked_details())
-    }
+  claim if succeeds and papers.message is some(lines) {
+    any write_message(_, text) returned _ { text == marks.screen(lines, matcher.marked_details()) }
   }
 
   claim never uses files except [io.make_folders, io.remove, io.save]
 
   io.make_folders("{folder}/outbox")
-  if papers.cancels is some(cancelled) {
-    for kind in outbox.Kind.all { io.remove(Paper { number: cancelled, kind }.path(folder)) }
+  if papers.cancels is some(slip_number) {
+    for cancelled in [slip_number] + papers.also_cancels {
+      for kind in outbox.Kind.all { io.remove(Paper { number: cancelled, kind }.path(folder)) }
+    }
   }
 
   number = papers.number
   if papers.slip is some(slip) { io.save(Paper { number, kind: :slip }.path(folder), slip) }
 
   // The lines are screened again, since a detail may have been marked while they were waiting.
-  message = marks.screen(papers.message, matcher.marked_details())
+  lines = papers.message else return
+  message = marks.screen(lines, matcher.marked_details())
   if papers.envelope_for(message, matcher) is some(envelope) {
     io.save(Paper { number, kind: :envelope }.path(folder), envelope)
   }

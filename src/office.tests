@@ -118,6 +118,11 @@ fn later_decisions() -> List<Decision> {
   ]
 }
 
+// I2 reaches the chosen station, or goes astray.
+fn arrivals() -> List<Decision> {
+  [:arrive(pair("I2", "C1"), "Brook End"), :arrive(pair("I2", "C1"), "Carne")]
+}
+
 fn office_at_work() -> Office {
   var office = Office.open("office")
   office.decide(:confirm(pair("I2", "C1")))
@@ -133,11 +138,14 @@ fn is_saved(decision: Decision) -> Bool {
     :reject(chosen) => decided.set_aside.get(chosen) == :rejected
     :put_back(chosen) => not decided.set_aside.has(chosen)
     :withdraw(chosen) => not decided.settled.has(chosen.claim_id)
+    :arrive(chosen, _) => not decided.promises[chosen.item_id].other_numbers.is_empty()
   }
 }
 
 fn outbox_after(decision: Decision?) -> Str {
   match decision {
+    some(:arrive(_, "Brook End")) => "0001-message.txt 0001-slip.txt 0002-message.txt"
+    some(:arrive(_, _)) => "0001-message.txt 0001-slip.txt 0002-slip.txt"
     some(:confirm(_)) => "0001-message.txt 0001-slip.txt 0002-message.txt 0002-slip.txt"
     some(:hold(_, _)) => "0001-message.txt 0001-slip.txt 0002-message.txt"
     some(:withdraw(_)) => "0002-message.txt 0002-slip.txt"
@@ -149,7 +157,7 @@ const last_power_cut = 30
 
 test "every kind of decision survives a power cut once it's reported, and no paper outruns it" {
   var office = office_at_work(), was_reported = true
-  decision = later_decisions()[each(0..5)]
+  decision = (later_decisions() + arrivals())[each(0..7)]
   cut = each(0..=last_power_cut)
   Disk.power_loss_after = cut
   office.decide(decision) catch _ { was_reported = false }
@@ -269,8 +277,9 @@ test "whatever befalls the record, work stops just while it's behind, and no pap
 test "papers that were left waiting in an older record don't replace those with their number" {
   _ = office_at_work()
   older = io.read("office/decisions.json")
-  issuing = later_decisions().filter(decision => decision is not :reject(_) | :put_back(_))
-  (first, second) = (issuing[each(0..3)], issuing[each(0..3)])
+  issuing =
+    later_decisions().filter(decision => decision is not :reject(_) | :put_back(_)) + arrivals()
+  (first, second) = (issuing[each(0..5)], issuing[each(0..5)])
   if first == second { return }
   var office = Office.open("office")
   office.decide(first)
@@ -433,4 +442,25 @@ test "papers that were saved before there were envelopes get one too" {
   _ = Office.open("office")
   expect paper("0001-message.txt") == "Claim: C3\n\nWhich coach?\n"
   expect_every_message_to_be_addressed()
+}
+
+const rucksack = pair("I6", "C3")
+
+test "a withdrawal cancels the latest slip, and takes out every arrival's papers but no others" {
+  Mark.name.apply()
+  var office = Office.open("office")
+  office.decide(:confirm(rucksack))
+  office.decide(:arrive(rucksack, "Dunmere"))
+  office.decide(inquiry)
+  office.decide(:arrive(rucksack, "Ashby"))
+  office.decide(:arrive(rucksack, "Elver"))
+  expect outbox()[3..] == [
+    "0002-slip.txt", "0003-message.txt", "0004-slip.txt", "0005-envelope.txt", "0005-message.txt",
+  ]
+
+  office = Office.open("office")
+  office.decide(:withdraw(rucksack))
+  expect outbox() == ["0003-message.txt", "0006-envelope.txt", "0006-message.txt", "0006-slip.txt"]
+  expect paper("0006-slip.txt")
+    == "SLIP 4 IS CANCELLED\nDon't hand item I6 over for claim C3.\nKeep it at Elver.\n"
 }

@@ -44,9 +44,9 @@ fn is_one_of(waiting: Papers, kind: Kind, text: Str) -> Bool {
   match kind {
     :slip => waiting.slip == text
     // It may have lost more lines when it was screened again.
-    :message => text.lines().all(line => waiting.message.has(line))
-    :envelope =>
-      waiting.address is not some(address) or text == papers.envelope(waiting.number, address)
+    :message => waiting.message is some(lines) and text.lines().all(line => lines.has(line))
+    :envelope => waiting.message is not none
+      and (waiting.address is not some(address) or text == papers.envelope(waiting.number, address))
   }
 }
 

@@ -89,6 +89,8 @@ pub fn address_in(lines: [Text], claims: [Claim]) -> Address? {
   claimant(try claims.first_where(lost => lost.id == claim_id))
 }
 
+const how_to_collect = "Please quote your claim, and be ready to describe what you lost."
+
 pub fn good_news(item: Item, lost: Claim) -> List<Text> {
   is_there = stays_put(item.station, lost.send_to)
   progress = if is_there { "waiting at" } else { "being forwarded to" }
@@ -102,8 +104,16 @@ pub fn good_news(item: Item, lost: Claim) -> List<Text> {
     body.push("Please wait until we tell you that it has arrived.")
   }
 
-  body.push("Please quote your claim, and be ready to describe what you lost.")
+  body.push(how_to_collect)
   message(claimant(lost), body)
+}
+
+pub fn news_of_arrival(promise: Promise) -> List<Text> {
+  message(promisee(promise), [
+    "What we found for you has arrived.",
+    "Collect it from: {promise.send_to}",
+    how_to_collect,
+  ])
 }
 
 pub fn apology(promise: Promise) -> List<Text> {

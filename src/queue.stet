@@ -67,7 +67,7 @@ pub fn Queue.update(edit self, take decided: Ledger) {
   @held = offers_set_aside(@matcher, decided, verdict => verdict is :held(_))
     .filter(offer => decided.refusal(@matcher.pair_of(offer)) is none)
   @rejected = offers_set_aside(@matcher, decided, verdict => verdict is :rejected)
-  @promised = decided.promises.values().sorted_by(made => made.number).reversed()
+  @promised = decided.promises.values().sorted_by(made => made.first_number()).reversed()
   @decided = decided
 }
 

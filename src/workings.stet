@@ -124,6 +124,18 @@ fn bad_call(row: Row, call: Str) -> sheet.Problem {
 
 pub fn Workings.has_set(self, set: Name) -> Bool { @by_set.has(set.key) }
 
+// A station's name as it's written for the earliest service to call there, if any does.
+pub fn Workings.spelling_of(self, station: Str) -> Text? {
+  key = words.key(station)
+  for run in @runs {
+    for call in run.calls {
+      if call.station.key == key { return call.station.text }
+    }
+  }
+
+  none
+}
+
 // The runs that this set of cars went on to after the run at `position`, in order.
 pub fn Workings.runs_after(self, set: Name, position: Size) -> [Size] {
   diagram = @by_set.get(set.key) else panic("the set came from these workings")
