@@ -1,6 +1,6 @@
 // The state of the interface, and what the clerk can do to it.
-import ./book { Decision, Preview, Refused }
-import ./ledger { Pair, Promise }
+import ./book { Decision, Listed, Preview, Refused }
+import ./ledger { Pair, Promise, Stage }
 import ./lists { Claim }
 import ./matching { Offer }
 import ./office { Office, Trouble, Unfinished }
@@ -25,6 +25,7 @@ pub type Dialog =
   | confirming(Preview)
   | asking(Preview)
   | withdrawing(Preview)
+  | arriving(Preview)
 
 pub type Notice = nothing | done(Text) | failed(Text)
 
@@ -37,7 +38,7 @@ pub data App {
   selected: Size = 0,
   dialog: Dialog = :closed,
   notice: Notice = :nothing,
-  // What has been typed in a dialog: a question, or something to find.
+  // What has been typed in a dialog: a question, a station, or something to find.
   typed: Text = "",
   // Rejecting takes just one key, so it can be undone without leaving the queue.
   last_rejected: Pair? = none,
@@ -150,6 +151,47 @@ pub fn App.begin_withdrawing(edit self, promise: Promise) {
 
 pub fn App.withdraw(edit self, pair: Pair) {
   _ = @decide(:withdraw(pair), "Withdrew {name_of(pair)}. The cancellation is in the outbox.")
+}
+
+fn App.listed_at(self, stage: Stage, pair: Pair) -> Listed {
+  book.listed_at(stage, pair, @office.queue.decided, @office.queue.matcher)
+}
+
+pub fn App.can_go_on_from(self, stage: Stage, pair: Pair) -> Bool {
+  _ = @listed_at(stage, pair) catch _ { return false }
+  true
+}
+
+pub fn App.begin_arriving(edit self, pair: Pair) {
+  listed = @listed_at(:in_transit, pair) catch refused {
+    @notice = :failed(refused.reason)
+    return
+  }
+
+  (@dialog, @typed, @notice) = (@arriving(listed.promise), "", :nothing)
+}
+
+fn App.arriving(self, promise: Promise) -> Dialog {
+  :arriving(book.preview(papers.news_of_arrival(promise), @office.queue.matcher))
+}
+
+// A name that's refused stays on the screen to be put right, as long as its promise is as it was.
+pub fn App.arrive(edit self, promise: Promise) {
+  // Enter can't record a second arrival once one has been saved.
+  claim if office.save returned _ { @dialog is :closed }
+
+  (pair, typed) = (promise.pair, sheet.one_line(@typed))
+  station = if typed.is_empty() { promise.send_to } else { typed }
+  report = if ledger.stays_put(station, promise.send_to) {
+    "Item {pair.item_id} is ready at {promise.send_to}. The message is in the outbox."
+  } else {
+    "Item {pair.item_id} has gone astray. Its new slip is in the outbox."
+  }
+
+  if @decide(:arrive(pair, station), report) { return }
+  if @current_promise() == promise and @can_go_on_from(:in_transit, pair) {
+    @dialog = @arriving(promise)
+  }
 }
 
 pub fn App.reload(edit self) {

@@ -3,7 +3,7 @@ import extra/term_ui as ui
 import ./app { App }
 import ./book { Preview }
 import ./cards { warning_style }
-import ./ledger
+import ./ledger { Promise }
 import ./matching { Offer }
 
 const width = ui.Length.percent(90)
@@ -15,12 +15,17 @@ pub fn show(edit state: App) {
     :details => details(edit state, selected_offer(state))
     :confirming(preview) => confirming(edit state, selected_offer(state), preview)
     :asking(preview) => asking(edit state, selected_offer(state), preview)
-    :withdrawing(preview) => withdrawing(edit state, preview)
+    :withdrawing(preview) => withdrawing(edit state, selected_promise(state), preview)
+    :arriving(preview) => arriving(edit state, selected_promise(state), preview)
   }
 }
 
 fn selected_offer(state: App) -> Offer {
   state.current() else panic("the selection can't change while a dialog is open")
+}
+
+fn selected_promise(state: App) -> Promise {
+  state.current_promise() else panic("the selection can't change while a dialog is open")
 }
 
 fn finding(edit state: App) {
@@ -67,16 +72,28 @@ fn asking(edit state: App, offer: Offer, preview: Preview) {
       state.hold(pair)
     }
 
-    if state.notice is :failed(reason) { ui.text(reason, style: warning_style) }
-    left_out_warning(preview)
-    if ui.is_pressed(:escape, help: "go back") {
-      (state.dialog, state.notice) = (:closed, :nothing)
-    }
+    below_the_box(edit state, preview)
   })
 }
 
-fn withdrawing(edit state: App, preview: Preview) {
-  promise = state.current_promise() else panic("the selection can't change while a dialog is open")
+fn arriving(edit state: App, promise: Promise, preview: Preview) {
+  ui.dialog("arrive", "Arrival of {app.name_of(promise.pair)}", width, () => {
+    cards.heading("Which station has it? Press Enter if it's {promise.send_to}.")
+    if ui.text_input("station", edit state.typed, placeholder: promise.send_to) {
+      state.arrive(promise)
+    }
+
+    below_the_box(edit state, preview)
+  })
+}
+
+fn below_the_box(edit state: App, preview: Preview) {
+  if state.notice is :failed(reason) { ui.text(reason, style: warning_style) }
+  left_out_warning(preview)
+  if ui.is_pressed(:escape, help: "go back") { (state.dialog, state.notice) = (:closed, :nothing) }
+}
+
+fn withdrawing(edit state: App, promise: Promise, preview: Preview) {
   ui.dialog("withdraw", "Withdraw {app.name_of(promise.pair)}?", width, () => {
     cards.heading("Cancel slip {promise.number}, and let the item be offered again.")
     message_preview(preview)

@@ -48,10 +48,7 @@ pub fn show(edit state: App) {
   ui.with_size((_, rows) => list_and_panels(edit state, rows))
   notice_line(if state.dialog is :closed { state.notice } else { :nothing })
   pair_keys(edit state)
-  if state.current_promise() is some(promise) {
-    if ui.is_pressed(:char('w'), help: "withdraw") { state.begin_withdrawing(promise) }
-  }
-
+  promise_keys(edit state)
   if state.tab is :waiting and state.rejection_to_undo() is some(pair) {
     if ui.is_pressed(:char('u'), help: "undo") { state.put_back(pair) }
   }
@@ -122,6 +119,14 @@ fn pair_keys(edit state: App) {
   }
 
   if ui.is_pressed(:enter, help: "more") { state.dialog = :details }
+}
+
+// A key that doesn't suit the promise has no help, so it isn't offered. It still says why not.
+fn promise_keys(edit state: App) {
+  promise = state.current_promise() else return
+  arrival = if state.can_go_on_from(:in_transit, promise.pair) { "arrival" } else { "" }
+  if ui.is_pressed(:char('a'), help: arrival) { state.begin_arriving(promise.pair) }
+  if ui.is_pressed(:char('w'), help: "withdraw") { state.begin_withdrawing(promise) }
 }
 
 fn notice_line(notice: Notice) {

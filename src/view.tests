@@ -446,3 +446,109 @@ test "a promise begins Ready if its item is at the chosen station, however that'
   expect has_row(screen, "1 C1 jo@example.org I2 Farley Sands → Brook End In transit")
   expect has_row(screen, "2 C2 07700 900123 I3 Carne → CARNE Ready")
 }
+
+fn outbox() -> List<Text> {
+  io.list_names("office/outbox").filter(name => not name.starts_with("."))
+}
+
+fn paper(name: Str) -> Text { io.read_text("office/outbox/{name}") }
+
+fn keys_offered(screen: Str) -> Str { (screen.lines().last() else "").cut_text("/ find").0.trim() }
+
+// The screen gives the reason, no dialog opens, and nothing is written.
+fn expect_refusal(edit state: App, keys: Str, reason: Str) {
+  changes = Fs.changes_tried
+  expect screen_after(edit state, keys).contains(reason)
+  expect state.dialog is :closed and Fs.changes_tried == changes
+}
+
+test "a and Enter record an arrival at the chosen station, and the claimant is told just once" {
+  var state = sample_app()
+  screen = screen_after(edit state, "cy4")
+  expect has_row(screen, "1 C3 ruth@example.org I6 Carne → Elver In transit")
+  expect keys_offered(screen) == "a arrival  w withdraw"
+  expect paper("0001-message.txt")
+    .contains("from: Elver\nPlease wait until we tell you that it has arrived.\n")
+
+  arrived = screen_after(edit state, each("a\r", "a \r", "aelver\r"))
+  expect has_row(arrived, "1 C3 ruth@example.org I6 Carne → Elver Ready")
+  expect keys_offered(arrived) == "w withdraw"
+  expect paper("0002-message.txt").starts_with("To: ruth@example.org\n")
+  expect paper("0002-message.txt").contains("\nCollect it from: Elver\n")
+  expect outbox() == ["0001-message.txt", "0001-slip.txt", "0002-message.txt"]
+  expect_refusal(edit state, "a", "already at the chosen station")
+}
+
+test "an unknown station stays in the box, and one that's known gets the promise a new slip" {
+  var state = sample_app()
+  _ = screen_after(edit state, "cy4")
+  changes = Fs.changes_tried
+  expect screen_after(edit state, "aElvar\r").contains("no station named \"Elvar\"")
+  expect state.dialog is :arriving(_) and state.typed == "Elvar" and Fs.changes_tried == changes
+
+  screen = screen_after(edit state, "\x15dunmere\r")
+  expect has_row(screen, "2 C3 ruth@example.org I6 Dunmere → Elver In transit")
+  expect screen.contains("FORWARDING SLIP 2") and screen.contains("From:  Dunmere")
+  expect paper("0002-slip.txt").starts_with("FORWARDING SLIP 2\nFrom:  Dunmere\nTo:    Elver\n")
+  expect outbox() == ["0001-message.txt", "0001-slip.txt", "0002-slip.txt"]
+
+  _ = screen_after(edit state, "wy")
+  expect outbox() == ["0003-message.txt", "0003-slip.txt"]
+  expect paper("0003-slip.txt").starts_with("SLIP 2 IS CANCELLED\n")
+  expect paper("0003-slip.txt").ends_with("If it has gone to Elver, return it to Dunmere.\n")
+}
+
+test "a new slip doesn't move its promise's row" {
+  var state = sample_app()
+  _ = screen_after(edit state, "cycy4{down}aAshby\r")
+  expect state.rows.promised.map(made => "{made.pair.item_id} {made.number}") == ["I4 2", "I6 3"]
+}
+
+test "news of an arrival follows the promise, whatever has become of the claim's row" {
+  var state = sample_app()
+  _ = screen_after(edit state, "cy4")
+  edit_list("claims.csv", "ruth@example.org", "rl@example.org")
+  edit_list("claims.csv", "moths,Elver", "moths,Ashby")
+  edit_list("items.csv", "fuse wire", "fuse wire; Ruth")
+  expect screen_after(edit state, "la").contains("marked detail: To: ruth@example.org")
+  _ = screen_after(edit state, "\r")
+  expect paper("0002-message.txt").contains("Collect it from: Elver")
+  expect not paper("0002-message.txt").contains("To:")
+  expect paper("0002-envelope.txt").contains("ruth@example.org")
+}
+
+test "a is neither offered nor taken while the item's or the claim's row is missing" {
+  var state = sample_app()
+  _ = screen_after(edit state, "cy4")
+  (name, id) = each(("items.csv", "I6"), ("claims.csv", "C3"))
+  edit_list(name, id, "X1")
+  expect keys_offered(screen_after(edit state, "l")) == "w withdraw"
+  expect_refusal(edit state, "a", "{id} is missing from {name}")
+}
+
+test "the box closes on an arrival that another clerk has got to first" {
+  var state = sample_app()
+  _ = screen_after(edit state, "cy4a" + each("", "Dunmere"))
+  var other_clerk = sample_app()
+  _ = screen_after(edit other_clerk, "4" + each("a\r", "aDunmere\r", "wy"))
+  changes = Fs.changes_tried
+  _ = screen_after(edit state, "\r")
+  expect state.notice is :failed(_) and state.dialog is :closed and Fs.changes_tried == changes
+}
+
+test "whichever write fails, the box stays open just if the arrival wasn't saved" {
+  var state = sample_app()
+  _ = screen_after(edit state, "cy4aDunmere")
+  fault = each(0..=last_disk_fault)
+  Fs.failing_changes = [fault]
+  _ = screen_after(edit state, "\r")
+  Fs.failing_changes = []
+
+  if fault == 0 or fault == last_disk_fault { expect (state.notice is :done(_)) == (fault > 0) }
+  is_saved = io.read_text("office/decisions.json").contains(`"last_number": 2`)
+  expect (state.dialog is :closed) == is_saved
+
+  _ = screen_after(edit state, "\r")
+  _ = sample_app()
+  expect outbox() == ["0001-message.txt", "0001-slip.txt", "0002-slip.txt"]
+}
