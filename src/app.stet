@@ -99,7 +99,8 @@ pub fn App.find(edit self, query: Str) {
 
 pub fn App.begin_confirming(edit self, offer: Offer) {
   matcher = @office.queue.matcher
-  lines = papers.good_news(matcher.items[offer.item], matcher.claims[offer.lost])
+  kept_at = @office.queue.decided.kept_at(matcher.items[offer.item])
+  lines = papers.good_news(kept_at, matcher.claims[offer.lost])
   @dialog = :confirming(book.preview(lines, matcher))
 }
 

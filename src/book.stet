@@ -1,7 +1,7 @@
 // Turns a clerk's decision into a change to the ledger and the papers that go with it.
 import json { Json }
 import ./journeys
-import ./ledger { Ledger, Pair, Promise, Stage }
+import ./ledger { Arrival, Ledger, Pair, Promise, Stage }
 import ./lists { Claim, Item }
 import ./marks
 import ./matching { Matcher, Offer }
@@ -178,7 +178,7 @@ fn Book.confirm(edit self, offer: Offer, matcher: Matcher) {
     pair: matcher.pair_of(offer),
     number: @last_number + 1,
     contact: lost.contact,
-    kept_at: item.station,
+    kept_at: @ledger.kept_at(item),
     send_to: lost.send_to,
   }
 
@@ -186,7 +186,7 @@ fn Book.confirm(edit self, offer: Offer, matcher: Matcher) {
   @issue(Papers {
     number: promise.number,
     slip: papers.forwarding_slip(promise, item, lost),
-    message: screened(papers.good_news(item, lost), matcher),
+    message: screened(papers.good_news(promise.kept_at, lost), matcher),
     address: papers.promisee(promise),
   })
 }
@@ -265,7 +265,8 @@ pub fn listed_at(stage: Stage, pair: Pair, decided: Ledger, matcher: Matcher) ->
 fn Book.arrive(edit self, listed: Listed, name: Text, matcher: Matcher) {
   station = station_named(name, listed.promise, matcher)
   number = @last_number + 1
-  promise = @ledger.record_arrival(listed.promise, station, number)
+  arrival = Arrival { station, listed_at: listed.item.station }
+  promise = @ledger.record_arrival(listed.promise, arrival, number)
   if promise.stage() is :ready {
     message = screened(papers.news_of_arrival(promise), matcher)
     @issue(Papers { number, message, address: papers.promisee(promise) })

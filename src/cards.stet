@@ -2,7 +2,7 @@
 import extra/term_ui as ui
 import extra/tui { Run, Style }
 import ./explain
-import ./ledger { Promise }
+import ./ledger { Ledger, Promise }
 import ./lists { Claim, Description, Item }
 import ./matching { Matcher, Offer }
 import ./papers
@@ -19,10 +19,10 @@ pub fn claim_card(lost: Claim) {
   ui.text("{lost.passenger}, to collect at {lost.send_to}")
 }
 
-pub fn item_card(item: Item) {
+pub fn item_card(item: Item, decided: Ledger) {
   description_lines(item.description)
   ui.text(explain.finding(item))
-  ui.text("Kept at {item.station}")
+  ui.text("Kept at {decided.kept_at(item)}")
 }
 
 fn description_lines(description: Description) {
@@ -64,7 +64,7 @@ pub fn all_cards(queue: Queue, offer: Offer) {
   claim_card(lost)
   ui.separator()
   heading("Item {matcher.items[offer.item].id}")
-  item_card(matcher.items[offer.item])
+  item_card(matcher.items[offer.item], queue.decided)
   ui.separator()
   reasons_card(queue, offer)
 }

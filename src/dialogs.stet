@@ -48,7 +48,7 @@ fn details(edit state: App, offer: Offer) {
 fn confirming(edit state: App, offer: Offer, preview: Preview) {
   pair = state.office.queue.matcher.pair_of(offer)
   ui.dialog("confirm", "Promise {app.name_of(pair)}?", width, () => {
-    kept_at = state.office.queue.matcher.items[offer.item].station
+    kept_at = state.office.queue.decided.kept_at(state.office.queue.matcher.items[offer.item])
     send_to = state.office.queue.matcher.claims[offer.lost].send_to
     cards.heading(
       if ledger.stays_put(kept_at, send_to) {

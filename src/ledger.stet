@@ -1,5 +1,6 @@
 // The clerks' decisions. Pairs are named by their ids, so decisions outlast edits to the lists.
 import json { Json }
+import ./lists { Item }
 import ./words
 
 pub data Pair { item_id: Text, claim_id: Text }
@@ -37,6 +38,9 @@ pub fn Promise.stage(self) -> Stage {
 
 pub fn Promise.first_number(self) -> Int { min(@number, @other_numbers.min() else @number) }
 
+// Where an item arrived, and the station that items.csv gave for it at the time.
+pub data Arrival { station: Text, listed_at: Text }
+
 // A hold doesn't reserve the item, since it's only waiting for the claimant's answer.
 pub type Verdict = held(question: Text) | rejected
 
@@ -51,6 +55,8 @@ pub type Ledger {
   // The other way round: the id of the item that each claim has been promised.
   pub readonly settled: Map<Text, Text> = Map(),
   pub readonly set_aside: Map<Pair, Verdict> = Map(),
+  // Each item's last arrival, under its id. It outlasts the promise.
+  pub readonly arrivals: Map<Text, Arrival> = Map(),
 }
   claim every item_id, made in @promises {
     made.pair.item_id == item_id and @settled.get(made.pair.claim_id) == item_id
@@ -100,6 +106,12 @@ pub fn Ledger.standing(self, pair: Pair) -> Standing {
   Standing { verdict: @set_aside.get(pair), promise: if made?.pair == pair { made } else { none } }
 }
 
+// If staff have changed the item's station since it last arrived, they know better.
+pub fn Ledger.kept_at(self, item: Item) -> Text {
+  last = @arrivals.get(item.id) else return item.station
+  if stays_put(last.listed_at, item.station) { last.station } else { item.station }
+}
+
 pub fn Ledger.refusal(self, pair: Pair) -> Refusal? {
   claim (result is none) == @is_open(pair)
 
@@ -121,9 +133,10 @@ pub fn Ledger.promise(edit self, promise: Promise) {
 
 // Returns the promise as it now is. `number` is that of the arrival's papers, which are a new slip
 // if the item has gone astray.
-pub fn Ledger.record_arrival(edit self, was: Promise, station: Text, number: Int) -> Promise {
+pub fn Ledger.record_arrival(edit self, was: Promise, arrival: Arrival, number: Int) -> Promise {
   require @promises.get(was.pair.item_id) == was, was.stage() is :in_transit
 
+  station = arrival.station
   now = if stays_put(station, was.send_to) {
     Promise { ..was, progress: :arrived, other_numbers: was.other_numbers + [number] }
   } else {
@@ -131,6 +144,7 @@ pub fn Ledger.record_arrival(edit self, was: Promise, station: Text, number: Int
   }
 
   @promises[was.pair.item_id] = now
+  @arrivals[was.pair.item_id] = arrival
   now
 }
 

@@ -91,8 +91,8 @@ pub fn address_in(lines: [Text], claims: [Claim]) -> Address? {
 
 const how_to_collect = "Please quote your claim, and be ready to describe what you lost."
 
-pub fn good_news(item: Item, lost: Claim) -> List<Text> {
-  is_there = stays_put(item.station, lost.send_to)
+pub fn good_news(kept_at: Str, lost: Claim) -> List<Text> {
+  is_there = stays_put(kept_at, lost.send_to)
   progress = if is_there { "waiting at" } else { "being forwarded to" }
   var body: List<Text> = [
     "We believe that we have found what you lost.",

@@ -168,7 +168,7 @@ fn pair_panels(queue: Queue, offer: Offer, room: Int) {
   if room >= card_rows + why_rows {
     ui.row(height: :fixed(card_rows), () => {
       ui.panel("Claim {lost.id}", width: :fill, () => cards.claim_card(lost))
-      ui.panel("Item {item.id}", width: :fill, () => cards.item_card(item))
+      ui.panel("Item {item.id}", width: :fill, () => cards.item_card(item, queue.decided))
     })
   }
 

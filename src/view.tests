@@ -492,7 +492,8 @@ test "an unknown station stays in the box, and one that's known gets the promise
   expect paper("0002-slip.txt").starts_with("FORWARDING SLIP 2\nFrom:  Dunmere\nTo:    Elver\n")
   expect outbox() == ["0001-message.txt", "0001-slip.txt", "0002-slip.txt"]
 
-  _ = screen_after(edit state, "wy")
+  queue = screen_after(edit state, "wy1")
+  expect queue.contains("185 C3") and queue.contains("Kept at Dunmere")
   expect outbox() == ["0003-message.txt", "0003-slip.txt"]
   expect paper("0003-slip.txt").starts_with("SLIP 2 IS CANCELLED\n")
   expect paper("0003-slip.txt").ends_with("If it has gone to Elver, return it to Dunmere.\n")
@@ -551,4 +552,42 @@ test "whichever write fails, the box stays open just if the arrival wasn't saved
   _ = screen_after(edit state, "\r")
   _ = sample_app()
   expect outbox() == ["0001-message.txt", "0001-slip.txt", "0002-slip.txt"]
+}
+
+test "an item is kept where it last arrived, but its pairs still go by items.csv" {
+  var state = sample_app()
+  offers = state.office.queue.waiting
+  _ = screen_after(edit state, "/i9\rcy4aAshby\rwy")
+
+  state = sample_app()
+  expect state.office.queue.waiting == offers
+  screen = screen_after(edit state, "/i9\r")
+  expect has_row(screen, "45 C5 Pat Okafor I9 scarf, red tartan, wool down the line")
+  expect screen.contains("Handed in at Dunmere") and screen.contains("Kept at Ashby")
+  expect screen_after(edit state, "\r").contains("Kept at Ashby")
+
+  dialog = screen_after(edit state, "\x1bc")
+  expect dialog.contains("Keep it at Ashby for collection.") and not dialog.contains("Please wait")
+  expect has_row(screen_after(edit state, "y4"), "4 C5 pat@example.org I9 Ashby → Ashby Ready")
+  expect paper("0004-message.txt").contains("It is waiting at the station")
+  expect not paper("0004-message.txt").contains("Please wait")
+}
+
+test "a change of station in items.csv outranks an earlier arrival, but not a later one" {
+  var state = sample_app()
+  _ = screen_after(edit state, "cy4aDunmere\rwy1")
+  (station, kept_at) = each(("Ashby", "Ashby"), ("CARNE", "Dunmere"))
+  edit_list("items.csv", "2F14,Carne", "2F14,{station}")
+  expect screen_after(edit state, "l").contains("Kept at {kept_at}")
+  _ = screen_after(edit state, "cy")
+  expect paper("0004-slip.txt").contains("From:  {kept_at}\n")
+  expect screen_after(edit state, "4aBrook End\rwy1").contains("Kept at Brook End")
+}
+
+test "a clerk with an old screen forwards an item from where it is now" {
+  var state = sample_app(), other_clerk = sample_app()
+  _ = screen_after(edit state, "c")
+  _ = screen_after(edit other_clerk, "cy4aDunmere\rwy")
+  _ = screen_after(edit state, "y")
+  expect paper("0004-slip.txt").contains("From:  Dunmere\n")
 }
