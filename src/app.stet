@@ -26,6 +26,7 @@ pub type Dialog =
   | asking(Preview)
   | withdrawing(Preview)
   | arriving(Preview)
+  | at_counter(Listed, Preview)
 
 pub type Notice = nothing | done(Text) | failed(Text)
 
@@ -62,6 +63,15 @@ pub fn App.row_count(self, tab: Tab) -> Size {
     :waiting | :held | :rejected => @offers_in(tab).size
     :promised => @rows.promised.size
     :unmatched => @rows.unmatched.size
+  }
+}
+
+// The number in the tab's title. What's been collected is listed, but needs no more work.
+pub fn App.open_count(self, tab: Tab) -> Size {
+  if tab is :promised {
+    @rows.promised.count(made => not made.is_collected())
+  } else {
+    @row_count(tab)
   }
 }
 
@@ -147,6 +157,11 @@ pub fn App.put_back(edit self, pair: Pair) {
 }
 
 pub fn App.begin_withdrawing(edit self, promise: Promise) {
+  if promise.is_collected() {
+    @notice = :failed(Stage.collected.in_words)
+    return
+  }
+
   @dialog = :withdrawing(book.preview(papers.apology(promise), @office.queue.matcher))
 }
 
@@ -193,6 +208,19 @@ pub fn App.arrive(edit self, promise: Promise) {
   if @current_promise() == promise and @can_go_on_from(:in_transit, pair) {
     @dialog = @arriving(promise)
   }
+}
+
+pub fn App.open_counter(edit self, pair: Pair) {
+  listed = @listed_at(:ready, pair) catch refused {
+    @notice = :failed(refused.reason)
+    return
+  }
+
+  @dialog = :at_counter(listed, book.preview(papers.receipt(listed.promise), @office.queue.matcher))
+}
+
+pub fn App.hand_over(edit self, pair: Pair) {
+  _ = @decide(:hand_over(pair), "Handed over {name_of(pair)}. The slip to sign is in the outbox.")
 }
 
 pub fn App.reload(edit self) {

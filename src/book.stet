@@ -16,11 +16,12 @@ pub type Decision =
   | withdraw(Pair)
   // The promised item is at this station, which may not be the chosen one.
   | arrive(Pair, station: Text)
+  | hand_over(Pair)
 
 pub fn Decision.pair(self) -> Pair {
   match self {
     :confirm(pair) | :reject(pair) | :hold(pair, _) | :put_back(pair) | :withdraw(pair) => pair
-    :arrive(pair, _) => pair
+    :arrive(pair, _) | :hand_over(pair) => pair
   }
 }
 
@@ -37,6 +38,8 @@ pub spec fn Decision.stands_in(self, decided: Ledger) -> Bool {
         station,
         if made.stage() is :ready { made.send_to } else { made.kept_at },
       )
+    :hand_over(pair) =>
+      decided.promises.get(pair.item_id) is some(made) and made.pair == pair and made.is_collected()
   }
 }
 
@@ -142,6 +145,7 @@ pub fn Book.decide(edit self, decision: Decision, matcher: Matcher) {
     :withdraw(pair) => @withdraw(pair, matcher)
     :arrive(pair, station) =>
       @arrive(listed_at(:in_transit, pair, @ledger, matcher), station, matcher)
+    :hand_over(pair) => @hand_over(listed_at(:ready, pair, @ledger, matcher).promise, matcher)
   }
 }
 
@@ -233,7 +237,11 @@ fn hint_in(question: Text, offer: Offer, matcher: Matcher, decided: Ledger) -> T
 }
 
 fn Book.withdraw(edit self, pair: Pair, matcher: Matcher) {
-  promise = @ledger.withdraw(pair) else fail Refused { reason: "That's already been withdrawn." }
+  promise = @ledger.withdraw(pair) else {
+    standing = @ledger.standing(pair).promise
+    fail Refused { reason: standing?.stage().in_words else "That's already been withdrawn." }
+  }
+
   @issue(Papers {
     number: @last_number + 1,
     slip: papers.cancellation_slip(promise),
@@ -280,6 +288,16 @@ fn station_named(name: Text, promise: Promise, matcher: Matcher) -> Text {
   if ledger.stays_put(name, promise.send_to) { return promise.send_to }
   matcher.day.spelling_of(name)
     else fail Refused { reason: "There's no station named \"{name}\" in the workings." }
+}
+
+fn Book.hand_over(edit self, promise: Promise, matcher: Matcher) {
+  @ledger.hand_over(promise)
+  @issue(Papers {
+    number: @last_number + 1,
+    slip: papers.handover_slip(promise),
+    message: screened(papers.receipt(promise), matcher),
+    address: papers.promisee(promise),
+  })
 }
 
 fn Book.issue(edit self, take issued: Papers) {

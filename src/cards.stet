@@ -58,15 +58,17 @@ pub fn rivals_line(queue: Queue, offer: Offer) {
 
 // Shows everything in one column, for when the panels are too small for it.
 pub fn all_cards(queue: Queue, offer: Offer) {
-  matcher = queue.matcher
-  lost = matcher.claims[offer.lost]
+  both_cards(queue.matcher.claims[offer.lost], queue.matcher.items[offer.item], queue.decided)
+  ui.separator()
+  reasons_card(queue, offer)
+}
+
+pub fn both_cards(lost: Claim, item: Item, decided: Ledger) {
   heading("Claim {lost.id}, from {lost.contact}")
   claim_card(lost)
   ui.separator()
-  heading("Item {matcher.items[offer.item].id}")
-  item_card(matcher.items[offer.item], queue.decided)
-  ui.separator()
-  reasons_card(queue, offer)
+  heading("Item {item.id}")
+  item_card(item, decided)
 }
 
 // A promise's slip, and any reason to doubt it that has turned up in the lists since.
@@ -78,15 +80,18 @@ pub fn promise_card(matcher: Matcher, promise: Promise) {
     return
   }
 
+  doubts(matcher, promise, listed_claim)
+  ui.text(papers.forwarding_slip(promise, listed_item, listed_claim).trim_end())
+}
+
+pub fn doubts(matcher: Matcher, promise: Promise, lost: Claim) {
   if matcher.offer_for(promise.pair) is none {
     ui.text("The lists now say that it was found before the journey began.", style: warning_style)
   }
 
-  if words.key(listed_claim.send_to) != words.key(promise.send_to) {
-    ui.text("The passenger has since chosen {listed_claim.send_to}.", style: warning_style)
+  if words.key(lost.send_to) != words.key(promise.send_to) {
+    ui.text("The passenger has since chosen {lost.send_to}.", style: warning_style)
   }
-
-  ui.text(papers.forwarding_slip(promise, listed_item, listed_claim).trim_end())
 }
 
 pub fn heading(text: Str) { ui.text(text, style: Style { color: :cyan, bold: true }) }

@@ -1,7 +1,7 @@
 // The dialogs. A decision that sends a message is shown in one first.
 import extra/term_ui as ui
 import ./app { App }
-import ./book { Preview }
+import ./book { Listed, Preview }
 import ./cards { warning_style }
 import ./ledger { Promise }
 import ./matching { Offer }
@@ -17,6 +17,7 @@ pub fn show(edit state: App) {
     :asking(preview) => asking(edit state, selected_offer(state), preview)
     :withdrawing(preview) => withdrawing(edit state, selected_promise(state), preview)
     :arriving(preview) => arriving(edit state, selected_promise(state), preview)
+    :at_counter(listed, preview) => at_counter(edit state, listed, preview)
   }
 }
 
@@ -98,6 +99,17 @@ fn withdrawing(edit state: App, promise: Promise, preview: Preview) {
     cards.heading("Cancel slip {promise.number}, and let the item be offered again.")
     message_preview(preview)
     if is_agreed(edit state, "withdraw it") { state.withdraw(promise.pair) }
+  })
+}
+
+// The cards take the message's place, so that every marked detail fits on a small screen.
+fn at_counter(edit state: App, listed: Listed, preview: Preview) {
+  pair = listed.promise.pair
+  ui.dialog("counter", "Hand over {app.name_of(pair)}?", width, () => {
+    cards.doubts(state.office.queue.matcher, listed.promise, listed.lost)
+    cards.both_cards(listed.lost, listed.item, state.office.queue.decided)
+    left_out_warning(preview)
+    if is_agreed(edit state, "hand it over") { state.hand_over(pair) }
   })
 }
 

@@ -19,11 +19,12 @@ pub data Promise {
 }
 
 // The last thing that's been recorded of a promise, apart from its item going astray.
-pub type Progress = promised | arrived
+pub type Progress = promised | arrived | handed_over
 
 pub table Stage | title: Str   | in_words: Str {
   in_transit    | "In transit" | "That item is still in transit."
   ready         | "Ready"      | "That item is already at the chosen station."
+  collected     | "Collected"  | "That item has been collected, which is final."
 }
 
 pub fn stays_put(kept_at: Str, send_to: Str) -> Bool { words.key(kept_at) == words.key(send_to) }
@@ -33,8 +34,11 @@ pub fn Promise.stage(self) -> Stage {
   match @progress {
     :promised => if stays_put(@kept_at, @send_to) { :ready } else { :in_transit }
     :arrived => :ready
+    :handed_over => :collected
   }
 }
+
+pub fn Promise.is_collected(self) -> Bool { @progress is :handed_over }
 
 pub fn Promise.first_number(self) -> Int { min(@number, @other_numbers.min() else @number) }
 
@@ -148,6 +152,13 @@ pub fn Ledger.record_arrival(edit self, was: Promise, arrival: Arrival, number: 
   now
 }
 
+// The promise is kept for good, so that its item and its claim can't be promised again.
+pub fn Ledger.hand_over(edit self, was: Promise) {
+  require @promises.get(was.pair.item_id) == was, was.stage() is :ready
+
+  @promises[was.pair.item_id] = Promise { ..was, progress: :handed_over }
+}
+
 // Holds the pair or rejects it. A held pair can be held again, for another question.
 pub fn Ledger.put_aside(edit self, pair: Pair, verdict: Verdict) {
   claim succeeds == (old self).is_open(pair)
@@ -160,14 +171,14 @@ pub fn Ledger.put_aside(edit self, pair: Pair, verdict: Verdict) {
 // Puts a pair that was held or rejected back in the queue.
 pub fn Ledger.forget_verdict(edit self, pair: Pair) { @set_aside.retain((each, _) => each != pair) }
 
-// Takes back the pair's promise and returns it, or none if it has none.
+// Takes back the pair's promise and returns it, or none if it has none or it's been collected.
 pub fn Ledger.withdraw(edit self, pair: Pair) -> Promise? {
   claim every item_id, made in old @promises {
     if made.pair == pair { not @promises.has(item_id) } else { @promises.get(item_id) == made }
   }
 
   withdrawn = try @promises.get(pair.item_id)
-  if withdrawn.pair != pair { return none }
+  if withdrawn.pair != pair or withdrawn.is_collected() { return none }
   @promises.retain((item_id, _) => item_id != pair.item_id)
   @settled.retain((claim_id, _) => claim_id != pair.claim_id)
   withdrawn

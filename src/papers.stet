@@ -52,6 +52,15 @@ pub fn cancellation_slip(promise: Promise) -> Text {
     """
 }
 
+pub fn handover_slip(promise: Promise) -> Text {
+  """
+    HANDED OVER
+    Item {promise.pair.item_id} for claim {promise.pair.claim_id}, at {promise.send_to}.
+    Signed:
+
+    """
+}
+
 // Where a message goes, and the claim that it's about.
 pub data Address { contact: Text, claim_id: Text }
 
@@ -113,6 +122,13 @@ pub fn news_of_arrival(promise: Promise) -> List<Text> {
     "What we found for you has arrived.",
     "Collect it from: {promise.send_to}",
     how_to_collect,
+  ])
+}
+
+pub fn receipt(promise: Promise) -> List<Text> {
+  message(promisee(promise), [
+    "What we found for you has been collected.",
+    "If you did not collect it, please tell us at once.",
   ])
 }
 

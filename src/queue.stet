@@ -10,7 +10,7 @@ pub type Queue {
   // These two are in the order that they were set aside.
   pub readonly held: List<Offer>,
   pub readonly rejected: List<Offer>,
-  // The latest first.
+  // The latest first, but with those that have been collected after the rest.
   pub readonly promised: List<Promise>,
   plausible: List<Offer>,
 }
@@ -67,7 +67,9 @@ pub fn Queue.update(edit self, take decided: Ledger) {
   @held = offers_set_aside(@matcher, decided, verdict => verdict is :held(_))
     .filter(offer => decided.refusal(@matcher.pair_of(offer)) is none)
   @rejected = offers_set_aside(@matcher, decided, verdict => verdict is :rejected)
-  @promised = decided.promises.values().sorted_by(made => made.first_number()).reversed()
+  @promised = decided.promises.values()
+    .sorted_by(made => (not made.is_collected(), made.first_number()))
+    .reversed()
   @decided = decided
 }
 

@@ -76,7 +76,7 @@ fn tab_bar(edit state: App) {
 
 // In a busy office the keys' numbers give way, so that the counts aren't cut off.
 fn tab_titles(state: App, columns: Size) -> List<Text> {
-  plain = Tab.all.map(tab => "{tab.title} ({state.row_count(tab)})")
+  plain = Tab.all.map(tab => "{tab.title} ({state.open_count(tab)})")
   numbered = Tab.all.map(tab => "{Int(tab) + 1} {plain[Int(tab)]}")
   if " {numbered.join("   ")} ".size <= columns { numbered } else { plain }
 }
@@ -125,8 +125,11 @@ fn pair_keys(edit state: App) {
 fn promise_keys(edit state: App) {
   promise = state.current_promise() else return
   arrival = if state.can_go_on_from(:in_transit, promise.pair) { "arrival" } else { "" }
+  counter = if state.can_go_on_from(:ready, promise.pair) { "give" } else { "" }
+  withdrawal = if promise.is_collected() { "" } else { "withdraw" }
   if ui.is_pressed(:char('a'), help: arrival) { state.begin_arriving(promise.pair) }
-  if ui.is_pressed(:char('w'), help: "withdraw") { state.begin_withdrawing(promise) }
+  if ui.is_pressed(:char('g'), help: counter) { state.open_counter(promise.pair) }
+  if ui.is_pressed(:char('w'), help: withdrawal) { state.begin_withdrawing(promise) }
 }
 
 fn notice_line(notice: Notice) {

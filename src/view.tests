@@ -469,10 +469,11 @@ test "a and Enter record an arrival at the chosen station, and the claimant is t
   expect keys_offered(screen) == "a arrival  w withdraw"
   expect paper("0001-message.txt")
     .contains("from: Elver\nPlease wait until we tell you that it has arrived.\n")
+  expect_refusal(edit state, "g", "still in transit")
 
   arrived = screen_after(edit state, each("a\r", "a \r", "aelver\r"))
   expect has_row(arrived, "1 C3 ruth@example.org I6 Carne → Elver Ready")
-  expect keys_offered(arrived) == "w withdraw"
+  expect keys_offered(arrived) == "g give  w withdraw"
   expect paper("0002-message.txt").starts_with("To: ruth@example.org\n")
   expect paper("0002-message.txt").contains("\nCollect it from: Elver\n")
   expect outbox() == ["0001-message.txt", "0001-slip.txt", "0002-message.txt"]
@@ -516,6 +517,16 @@ test "news of an arrival follows the promise, whatever has become of the claim's
   expect paper("0002-message.txt").contains("Collect it from: Elver")
   expect not paper("0002-message.txt").contains("To:")
   expect paper("0002-envelope.txt").contains("ruth@example.org")
+
+  counter = screen_after(edit state, "g")
+  expect counter.contains("has since chosen Ashby.") and counter.contains("detail: To: ruth@")
+  io.save(
+    "office/items.csv",
+    io.read_text("office/items.csv").lines().filter(row => not row.starts_with("I6,")).join("\n"),
+  )
+  expect keys_offered(screen_after(edit state, "nl")) == "w withdraw"
+  expect_refusal(edit state, "g", "I6 is missing from items.csv")
+  expect has_row(screen_after(edit state, ""), "1 C3 ruth@example.org I6 Carne → Elver Ready")
 }
 
 test "a is neither offered nor taken while the item's or the claim's row is missing" {
@@ -590,4 +601,53 @@ test "a clerk with an old screen forwards an item from where it is now" {
   _ = screen_after(edit other_clerk, "cy4aDunmere\rwy")
   _ = screen_after(edit state, "y")
   expect paper("0004-slip.txt").contains("From:  Dunmere\n")
+}
+
+test "g shows every marked detail, and y hands the item over for good" {
+  var state = sample_app()
+  counter = screen_after(edit state, "cy4a\r1cy4{down}g")
+  expect counter.contains("tin of humbugs; library book on moths")
+  expect counter.contains("book about moths") and counter.contains("y hand it over")
+  expect_refusal(edit state, "gg\r" + each("n", "\x1b"), "Ready")
+
+  expect screen_after(edit state, "gy").contains("Handed over item I6 for claim C3.")
+  expect paper("0004-slip.txt") == "HANDED OVER\nItem I6 for claim C3, at Elver.\nSigned:\n"
+  expect paper("0004-message.txt") == """
+    To: ruth@example.org
+    Claim: C3
+
+    What we found for you has been collected.
+    If you did not collect it, please tell us at once.
+
+    """
+
+  state = sample_app()
+  screen = screen_after(edit state, "4{down}")
+  expect screen.contains("Promised (1)") and screen.contains("Queue (10)")
+  expect state.rows.promised.map(made => made.pair.item_id) == ["I4", "I6"]
+  expect has_row(screen, "1 C3 ruth@example.org I6 Carne → Elver Collected")
+  expect keys_offered(screen) == ""
+  for key in ["w", "a", "g"] {
+    expect_refusal(edit state, "14{down}{key}", "has been collected")
+  }
+
+  expect listed_claims(screen_after(edit state, "5")) == ["C9"]
+}
+
+test "a clerk with an old screen can't withdraw or hand over what another has handed over" {
+  var state = sample_app()
+  state.confirm(samples.pair("I3", "C2"))
+  var other_clerk = sample_app()
+  _ = screen_after(edit state, "4gy")
+  screen = screen_after(edit other_clerk, each("4wy", "4gy"))
+  expect screen.contains("has been collected") and screen.contains("Promised (0)")
+  expect has_row(screen, "1 C2 07700 900123 I3 Carne → Carne Collected")
+  expect outbox() == ["0001-message.txt", "0001-slip.txt", "0002-message.txt", "0002-slip.txt"]
+}
+
+test "marked details that don't fit at the counter can be scrolled to" {
+  edit_list("items.csv", "tin of humbugs", "{"a long list of things; ".repeat(80)}tin of humbugs")
+  var state = sample_app()
+  expect screen_after(edit state, "cy4a\rg").contains("book about moths")
+  expect screen_after(edit state, "g\x1b[6~\x1b[6~").contains("Kept at Elver")
 }
