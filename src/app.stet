@@ -26,7 +26,7 @@ pub type Dialog =
   | asking(Preview)
   | withdrawing(Preview)
   | arriving(Preview)
-  | at_counter(Listed, Preview)
+  | at_counter(Listed, left_out: List<Text>)
 
 pub type Notice = nothing | done(Text) | failed(Text)
 
@@ -216,11 +216,22 @@ pub fn App.open_counter(edit self, pair: Pair) {
     return
   }
 
-  @dialog = :at_counter(listed, book.preview(papers.receipt(listed.promise), @office.queue.matcher))
+  // Either message may be sent from here.
+  var left_out = List<Text>()
+  for lines in [papers.receipt(listed.promise), papers.apology(listed.promise)] {
+    for line in book.preview(lines, @office.queue.matcher).left_out { left_out.push_unique(line) }
+  }
+
+  @dialog = :at_counter(listed, left_out)
 }
 
 pub fn App.hand_over(edit self, pair: Pair) {
   _ = @decide(:hand_over(pair), "Handed over {name_of(pair)}. The slip to sign is in the outbox.")
+}
+
+pub fn App.turn_away(edit self, pair: Pair) {
+  report = "Withdrew and rejected {name_of(pair)}. The cancellation is in the outbox."
+  _ = @decide(:turn_away(pair), report)
 }
 
 pub fn App.reload(edit self) {

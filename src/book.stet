@@ -17,11 +17,13 @@ pub type Decision =
   // The promised item is at this station, which may not be the chosen one.
   | arrive(Pair, station: Text)
   | hand_over(Pair)
+  // At the counter it proved not to be theirs, so the promise is withdrawn and the pair rejected.
+  | turn_away(Pair)
 
 pub fn Decision.pair(self) -> Pair {
   match self {
     :confirm(pair) | :reject(pair) | :hold(pair, _) | :put_back(pair) | :withdraw(pair) => pair
-    :arrive(pair, _) | :hand_over(pair) => pair
+    :arrive(pair, _) | :hand_over(pair) | :turn_away(pair) => pair
   }
 }
 
@@ -40,6 +42,8 @@ pub spec fn Decision.stands_in(self, decided: Ledger) -> Bool {
       )
     :hand_over(pair) =>
       decided.promises.get(pair.item_id) is some(made) and made.pair == pair and made.is_collected()
+    :turn_away(pair) =>
+      not decided.promises.has(pair.item_id) and decided.set_aside.get(pair) is some(:rejected)
   }
 }
 
@@ -146,6 +150,7 @@ pub fn Book.decide(edit self, decision: Decision, matcher: Matcher) {
     :arrive(pair, station) =>
       @arrive(listed_at(:in_transit, pair, @ledger, matcher), station, matcher)
     :hand_over(pair) => @hand_over(listed_at(:ready, pair, @ledger, matcher).promise, matcher)
+    :turn_away(pair) => @turn_away(listed_at(:ready, pair, @ledger, matcher).promise, matcher)
   }
 }
 
@@ -242,6 +247,16 @@ fn Book.withdraw(edit self, pair: Pair, matcher: Matcher) {
     fail Refused { reason: standing?.stage().in_words else "That's already been withdrawn." }
   }
 
+  @call_off(promise, matcher)
+}
+
+fn Book.turn_away(edit self, promise: Promise, matcher: Matcher) {
+  _ = @ledger.withdraw(promise.pair) else panic("it's ready to be collected")
+  @ledger.put_aside(promise.pair, :rejected) catch refusal { fail explained(refusal) }
+  @call_off(promise, matcher)
+}
+
+fn Book.call_off(edit self, promise: Promise, matcher: Matcher) {
   @issue(Papers {
     number: @last_number + 1,
     slip: papers.cancellation_slip(promise),

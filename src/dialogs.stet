@@ -17,7 +17,7 @@ pub fn show(edit state: App) {
     :asking(preview) => asking(edit state, selected_offer(state), preview)
     :withdrawing(preview) => withdrawing(edit state, selected_promise(state), preview)
     :arriving(preview) => arriving(edit state, selected_promise(state), preview)
-    :at_counter(listed, preview) => at_counter(edit state, listed, preview)
+    :at_counter(listed, left_out) => at_counter(edit state, listed, left_out)
   }
 }
 
@@ -90,7 +90,7 @@ fn arriving(edit state: App, promise: Promise, preview: Preview) {
 
 fn below_the_box(edit state: App, preview: Preview) {
   if state.notice is :failed(reason) { ui.text(reason, style: warning_style) }
-  left_out_warning(preview)
+  left_out_warning(preview.left_out)
   if ui.is_pressed(:escape, help: "go back") { (state.dialog, state.notice) = (:closed, :nothing) }
 }
 
@@ -103,24 +103,25 @@ fn withdrawing(edit state: App, promise: Promise, preview: Preview) {
 }
 
 // The cards take the message's place, so that every marked detail fits on a small screen.
-fn at_counter(edit state: App, listed: Listed, preview: Preview) {
+fn at_counter(edit state: App, listed: Listed, left_out: [Text]) {
   pair = listed.promise.pair
   ui.dialog("counter", "Hand over {app.name_of(pair)}?", width, () => {
     cards.doubts(state.office.queue.matcher, listed.promise, listed.lost)
     cards.both_cards(listed.lost, listed.item, state.office.queue.decided)
-    left_out_warning(preview)
+    left_out_warning(left_out)
     if is_agreed(edit state, "hand it over") { state.hand_over(pair) }
+    if ui.is_pressed(:char('x'), help: "not theirs") { state.turn_away(pair) }
   })
 }
 
 fn message_preview(preview: Preview) {
-  left_out_warning(preview)
+  left_out_warning(preview.left_out)
   ui.separator()
   for line in preview.message { ui.text(line) }
 }
 
-fn left_out_warning(preview: Preview) {
-  for line in preview.left_out {
+fn left_out_warning(left_out: [Text]) {
+  for line in left_out {
     ui.text("Left out, as it has a marked detail: {line}", style: warning_style)
   }
 }

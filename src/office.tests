@@ -140,6 +140,8 @@ fn is_saved(decision: Decision) -> Bool {
     :withdraw(chosen) => not decided.settled.has(chosen.claim_id)
     :arrive(chosen, _) => not decided.promises[chosen.item_id].other_numbers.is_empty()
     :hand_over(chosen) => decided.promises[chosen.item_id].is_collected()
+    :turn_away(chosen) =>
+      not decided.settled.has(chosen.claim_id) and decided.set_aside.get(chosen) == :rejected
   }
 }
 

@@ -639,7 +639,7 @@ test "a clerk with an old screen can't withdraw or hand over what another has ha
   state.confirm(samples.pair("I3", "C2"))
   var other_clerk = sample_app()
   _ = screen_after(edit state, "4gy")
-  screen = screen_after(edit other_clerk, each("4wy", "4gy"))
+  screen = screen_after(edit other_clerk, each("4wy", "4gy", "4gx"))
   expect screen.contains("has been collected") and screen.contains("Promised (0)")
   expect has_row(screen, "1 C2 07700 900123 I3 Carne → Carne Collected")
   expect outbox() == ["0001-message.txt", "0001-slip.txt", "0002-message.txt", "0002-slip.txt"]
@@ -650,4 +650,39 @@ test "marked details that don't fit at the counter can be scrolled to" {
   var state = sample_app()
   expect screen_after(edit state, "cy4a\rg").contains("book about moths")
   expect screen_after(edit state, "g\x1b[6~\x1b[6~").contains("Kept at Elver")
+}
+
+test "x withdraws the promise and rejects the pair, and the item is forwarded from where it is" {
+  var state = sample_app()
+  state.confirm(samples.pair("I4", "C2"))
+  expect screen_after(edit state, "4aCarne\rgx").contains("Nothing has been promised.")
+  expect outbox() == ["0003-message.txt", "0003-slip.txt"]
+  expect paper("0003-slip.txt").starts_with("SLIP 1 IS CANCELLED\n")
+  expect paper("0003-slip.txt").ends_with("\nKeep it at Carne.\n")
+  expect_refusal(edit state, "1u", "Rejected (1)")
+  expect screen_after(edit state, "3").contains("C2 Sam Patel")
+  expect screen_after(edit state, "1/i4\r").lines().any(line => line.trim().starts_with("106 C8"))
+
+  station = each("Ashby", "Dunmere")
+  edit_list("items.csv", "10:58,1A15,Ashby", "10:58,1A15,{station}")
+  from = if station == "Ashby" { "Carne" } else { "Dunmere" }
+  expect has_row(
+    screen_after(edit state, "lcy4"),
+    "4 C8 lee@example.org I4 {from} → Ashby In transit",
+  )
+  expect paper("0004-slip.txt").starts_with("FORWARDING SLIP 4\nFrom:  {from}\nTo:    Ashby\n")
+}
+
+test "putting back a pair that was turned away doesn't bring its promise back" {
+  var state = sample_app()
+  screen = screen_after(edit state, "cy4a\rgx3u1")
+  expect screen.contains("Promised (0)") and screen.contains("185 C3")
+  expect outbox() == ["0003-message.txt", "0003-slip.txt"]
+}
+
+test "the counter warns of a line that either message would go without" {
+  edit_list("items.csv", "gym towel", "at once; still looking")
+  var state = sample_app()
+  screen = screen_after(edit state, "cy4a\rg")
+  expect screen.contains("detail: If you did not") and screen.contains("detail: Please do not")
 }
