@@ -467,3 +467,15 @@ test "a withdrawal cancels the latest slip, and takes out every arrival's papers
   expect paper("0006-slip.txt")
     == "SLIP 4 IS CANCELLED\nDon't hand item I6 over for claim C3.\nKeep it at Elver.\n"
 }
+
+test "a withdrawal that was saved before there were arrivals still removes its promise's papers" {
+  io.make_folders("office/outbox")
+  io.save("office/outbox/0001-slip.txt", "FORWARDING SLIP 1")
+  io.save("office/decisions.json", concat([
+    `{"ledger": {}, "last_number": 2, "unwritten": [{"number": 2, "slip": "CANCELLED", `,
+    `"message": ["To: ruth@example.org", "Claim: C3", "", "Sorry."], "cancels": 1}]}`,
+  ]))
+
+  _ = Office.open("office")
+  expect outbox() == ["0002-message.txt", "0002-slip.txt"]
+}

@@ -686,3 +686,34 @@ test "the counter warns of a line that either message would go without" {
   screen = screen_after(edit state, "cy4a\rg")
   expect screen.contains("detail: If you did not") and screen.contains("detail: Please do not")
 }
+
+// As the program saved it before there were stages.
+const older_decisions = """
+  \{"ledger": \{"promises": \{
+    "I6": \{"pair": \{"item_id": "I6", "claim_id": "C3"}, "number": 1,
+      "contact": "ruth@example.org", "kept_at": "Carne", "send_to": "Elver"},
+    "I3": \{"pair": \{"item_id": "I3", "claim_id": "C2"}, "number": 2,
+      "contact": "07700 900123", "kept_at": "Carne", "send_to": "Carne"}},
+    "settled": \{"C3": "I6", "C2": "I3"}, "set_aside": []},
+    "last_number": 2, "unwritten": []}
+  """
+
+test "promises from before there were stages get one, and opening them changes nothing" {
+  io.save("office/decisions.json", older_decisions)
+  io.make_folders("office/outbox")
+  for name in ["0001-message.txt", "0001-slip.txt", "0002-message.txt", "0002-slip.txt"] {
+    io.save("office/outbox/{name}", "as it was")
+  }
+
+  changes = Fs.changes_tried
+  var state = sample_app()
+  screen = screen_after(edit state, "4")
+  expect has_row(screen, "1 C3 ruth@example.org I6 Carne → Elver In transit")
+  expect has_row(screen, "2 C2 07700 900123 I3 Carne → Carne Ready")
+  expect Fs.changes_tried == changes
+
+  _ = screen_after(edit state, "gy")
+  expect outbox()[4..] == ["0003-message.txt", "0003-slip.txt"]
+  expect state.rows.promised.map(made => made.pair.item_id) == ["I6", "I3"]
+  expect io.read_text("office/decisions.json").contains(`"stet_version": 2`)
+}
