@@ -479,3 +479,75 @@ test "a withdrawal that was saved before there were arrivals still removes its p
   _ = Office.open("office")
   expect outbox() == ["0002-message.txt", "0002-slip.txt"]
 }
+
+// I6 has gone astray and then arrived, and its messages need envelopes.
+fn office_with_a_ready_item() -> Office {
+  Mark.name.apply()
+  var office = Office.open("office")
+  office.decide(:confirm(rucksack))
+  office.decide(:arrive(rucksack, "Dunmere"))
+  office.decide(:arrive(rucksack, "Elver"))
+  office
+}
+
+const ends_of_a_promise: List<Decision> = [
+  :hand_over(rucksack),
+  :turn_away(rucksack),
+  :withdraw(rucksack),
+]
+
+fn papers_after(ending: Decision, earlier: List<Text>) -> List<Text> {
+  own: List<Text> = ["0004-envelope.txt", "0004-message.txt", "0004-slip.txt"]
+  if ending is :hand_over(_) { earlier + own } else { own }
+}
+
+const last_cut_at_the_counter = 45
+
+test "wherever the power fails at the counter, the decision and all its papers go together" {
+  var office = office_with_a_ready_item(), was_reported = true
+  (earlier, decision) = (outbox(), ends_of_a_promise[each(0..3)])
+  cut = each(0..=last_cut_at_the_counter)
+  Disk.power_loss_after = cut
+  office.decide(decision) catch _ { was_reported = false }
+  if cut == 0 or cut == last_cut_at_the_counter { expect was_reported == (cut > 0) }
+
+  Disk.restart(each(0..3))
+  stands = is_saved(decision)
+  if not stands { expect not was_reported and outbox() == earlier }
+  expect_every_message_to_be_addressed()
+
+  _ = Office.open("office")
+  expect is_saved(decision) == stands
+  expect outbox() == if stands { papers_after(decision, earlier) } else { earlier }
+}
+
+test "of four clerks who hand over, turn away and withdraw one item at once, just one succeeds" {
+  sim.set_max_delay(2ms)
+  _ = office_with_a_ready_item()
+  (earlier, decisions) = (outbox(), ends_of_a_promise + [:hand_over(rucksack)])
+  successes = simulate(only: [], () => tasks.map_index(decisions.size, clerk => {
+    var office = Office.open("office")
+    office.decide(decisions[clerk]) catch book.Refused(_) { return false }
+    true
+  }))
+
+  expect successes.count(succeeded => succeeded) == 1
+  winner = decisions[successes.find(true) else panic("one succeeded")]
+  expect is_saved(winner) and outbox() == papers_after(winner, earlier)
+}
+
+test "an arrival's papers that were still waiting don't outlast their promise's withdrawal" {
+  var office = Office.open("office")
+  Fs.files["office/outbox"] = []
+  decisions: List<Decision> = [
+    :confirm(rucksack),
+    :arrive(rucksack, "Dunmere"),
+    :arrive(rucksack, "Elver"),
+    :turn_away(rucksack),
+  ]
+  for decision in decisions { expect office.decide(decision) fails Unfinished { .. } }
+
+  io.remove("office/outbox")
+  office.refresh()
+  expect outbox() == ["0004-message.txt", "0004-slip.txt"]
+}

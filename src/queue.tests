@@ -25,35 +25,46 @@ test "an item's rivals are the other claims that it's offered to" {
 }
 
 // Each of these umbrellas is offered to each of these claims.
-table Umbrella | id: Str {
-  duck         | "I2"
-  plain        | "I3"
-  mended       | "I4"
+table Umbrella | id: Str | station: Str {
+  duck         | "I2"    | "Farley Sands"
+  plain        | "I3"    | "Carne"
+  mended       | "I4"    | "Ashby"
 }
 
-table Owner | id: Str {
-  jo        | "C1"
-  sam       | "C2"
-  lee       | "C8"
+table Owner | id: Str | station: Str {
+  jo        | "C1"    | "Brook End"
+  sam       | "C2"    | "Carne"
+  lee       | "C8"    | "Ashby"
 }
 
-type Verb = confirm | reject | hold | put_back | withdraw
+type Verb = confirm | reject | hold | put_back | withdraw | arrive | stray | hand_over | turn_away
 data Step { verb: Verb, item: Umbrella, owner: Owner }
-type Steps = List<Step> where it.size <= 30
+type Steps = List<Step> where it.size <= 50
 
 test "the queue agrees with a plain grid of decisions" (steps: Steps) {
   var queue = Queue(sample_matcher(), Ledger.new()), saved = Book.new()
   var grid = Map<(Umbrella, Owner), Verb>()
-  for step in steps {
+  var places = Map.of(Umbrella.all, item => (item, "{item.station}"))
+  for drawn in steps {
+    step = drawn.aimed(grid)
     cell = (step.item, step.owner)
+    (is_promised, is_there) = (grid.get(cell) == :confirm, places[step.item] == step.owner.station)
     allowed = match step.verb {
       :confirm | :reject | :hold => is_free(cell, grid) and grid.get(cell) != :reject
       :put_back => true
-      :withdraw => grid.get(cell) == :confirm
+      :withdraw => is_promised
+      :arrive | :stray => is_promised and not is_there
+      :hand_over | :turn_away => is_promised and is_there
     }
 
-    if allowed and not (step.verb is :put_back and grid.get(cell) == :confirm) {
-      grid[cell] = step.verb
+    if allowed {
+      match step.verb {
+        :arrive => places[step.item] = step.owner.station
+        :stray => places[step.item] = "Dunmere"
+        :turn_away => grid[cell] = :reject
+        :put_back if grid.get(cell) is some(:confirm | :hand_over) => {}
+        else => grid[cell] = step.verb
+      }
     }
 
     var succeeded = true
@@ -62,8 +73,19 @@ test "the queue agrees with a plain grid of decisions" (steps: Steps) {
     queue.update(saved.ledger)
     for item in Umbrella.all {
       for owner in Owner.all { expect_shown(queue, (item, owner), grid) }
+      expect_whereabouts(queue, item, places[item], grid)
     }
   }
+}
+
+// A promise would seldom get far if each of its steps had to draw the same owner.
+fn Step.aimed(self, grid: Map<(Umbrella, Owner), Verb>) -> Step {
+  if @verb is not :arrive | :stray | :hand_over | :turn_away { return self }
+  Step { ..self, owner: promisee(@item, grid) else @owner }
+}
+
+fn promisee(item: Umbrella, grid: Map<(Umbrella, Owner), Verb>) -> Owner? {
+  Owner.all.first_where(owner => grid.get((item, owner)) is some(:confirm | :hand_over))
 }
 
 fn Step.decision(self) -> Decision {
@@ -74,11 +96,17 @@ fn Step.decision(self) -> Decision {
     :hold => :hold(chosen, "Which coach?")
     :put_back => :put_back(chosen)
     :withdraw => :withdraw(chosen)
+    :arrive => :arrive(chosen, @owner.station)
+    :stray => :arrive(chosen, "Dunmere")
+    :hand_over => :hand_over(chosen)
+    :turn_away => :turn_away(chosen)
   }
 }
 
 fn is_free(cell: (Umbrella, Owner), grid: Map<(Umbrella, Owner), Verb>) -> Bool {
-  not grid.any((other, verb) => verb is :confirm and (other.0 == cell.0 or other.1 == cell.1))
+  not grid.any((other, verb) => {
+    verb is :confirm | :hand_over and (other.0 == cell.0 or other.1 == cell.1)
+  })
 }
 
 fn expect_shown(queue: Queue, cell: (Umbrella, Owner), grid: Map<(Umbrella, Owner), Verb>) {
@@ -88,7 +116,21 @@ fn expect_shown(queue: Queue, cell: (Umbrella, Owner), grid: Map<(Umbrella, Owne
     == (is_free(cell, grid) and last is :put_back | :withdraw)
   expect names(queue.held, queue.matcher).has(name) == (is_free(cell, grid) and last is :hold)
   expect names(queue.rejected, queue.matcher).has(name) == (last is :reject)
-  expect (queue.decided.settled.get(cell.1.id) == cell.0.id) == (last is :confirm)
+  expect (queue.decided.settled.get(cell.1.id) == cell.0.id) == (last is :confirm | :hand_over)
+}
+
+fn expect_whereabouts(
+  queue: Queue,
+  item: Umbrella,
+  place: Str,
+  grid: Map<(Umbrella, Owner), Verb>,
+) {
+  row = queue.matcher.items.first_where(each => each.id == item.id) else panic("it's in the sample")
+  expect queue.decided.kept_at(row) == place
+  owner = promisee(item, grid) else return
+  stage = if place == owner.station { "Ready" } else { "In transit" }
+  expect queue.decided.promises[item.id].stage().title
+    == if grid[(item, owner)] is :hand_over { "Collected" } else { stage }
 }
 
 table Spot  | train: Str | station: Str {

@@ -180,6 +180,10 @@ table Stroke    | keys: Str {
   open_confirm  | "c"
   confirm       | "cy"
   withdraw      | "4wy"
+  arrive        | "4a\r"
+  open_counter  | "4g"
+  hand_over     | "4gy"
+  turn_away     | "4gx"
   reject        | "r"
   put_back      | "u"
   open_question | "h"
@@ -716,4 +720,59 @@ test "promises from before there were stages get one, and opening them changes n
   expect outbox()[4..] == ["0003-message.txt", "0003-slip.txt"]
   expect state.rows.promised.map(made => made.pair.item_id) == ["I6", "I3"]
   expect io.read_text("office/decisions.json").contains(`"stet_version": 2`)
+}
+
+// Each of these acts on I6, which C3 wants sent to Elver.
+table Errand | keys: Str {
+  promise    | "1cy"
+  arrive     | "4a\r"
+  stray      | "4aDunmere\r"
+  misspell   | "4aElvar\r"
+  hand_over  | "4gy"
+  turn_away  | "4gx"
+  withdraw   | "4wy"
+  put_back   | "3u"
+  reload     | "l"
+}
+
+type Errands = List<(Bool, Errand)> where it.size <= 20
+
+// This reads each paper as it appears, as the stations and the passenger would.
+test "whatever two clerks do, only what has come is announced, and nothing follows a handover" (
+  errands: Errands,
+) {
+  var first = sample_app()
+  _ = screen_after(edit first, "cy")
+  var second = sample_app(), seen = outbox(), place = "Carne", is_gone = false
+  for (is_first, errand) in errands {
+    edit clerk = if is_first { first } else { second }
+    clerk.find("I6")
+    _ = screen_after(edit clerk, errand.keys)
+    clerk.dialog = :closed
+    for name in outbox().filter(name => not seen.has(name)) {
+      expect not is_gone
+      text = paper(name)
+      if name.ends_with("message.txt") { expect_no_marked_detail(text) }
+      if text.contains("found for you has arrived") {
+        expect errand is :arrive
+        place = "Elver"
+      }
+
+      if text.starts_with("FORWARDING") {
+        if errand is :stray { place = "Dunmere" }
+        expect text.contains("From:  {place}\n")
+      }
+
+      if text.contains("It is waiting") or text.contains("Keep it") or text.starts_with("HANDED") {
+        expect place == "Elver"
+      }
+
+      if text.contains("IS CANCELLED") { expect outbox().size == 2 }
+    }
+
+    seen = outbox()
+    is_gone = seen.any(name => paper(name).starts_with("HANDED OVER"))
+  }
+
+  if is_gone { expect screen_after(edit first, "l").contains("Queue (0)") }
 }

@@ -43,6 +43,13 @@ fn main() {
   desk.press("/c57-13\r", "Item I105713")
   desk.press("cy", "Promised item I105713 for claim C57-13.")
   desk.press("4wy", "Withdrew item I105713 for claim C57-13.")
+  desk.press("1cy", "Promised item I105713 for claim C57-13.")
+  desk.press("4aNowhere\r", "no station named")
+  desk.press("\x15halt 9-9\r", "Halt 9-9 → Ashby")
+  desk.press("a\r", "Item I105713 is ready at Ashby.")
+  desk.press("gx", "Withdrew and rejected item I105713")
+  desk.press("3u1cy4g", "Proof: serial 105713")
+  desk.press("y", "Handed over item I105713 for claim C57-13.")
   desk.press("5", "No claims are unmatched.")
   desk.quit()
 }
