@@ -96,19 +96,7 @@ pub fn Papers.envelope_for(self, screened_message: Str, matcher: Matcher) -> Tex
 // All that's saved. Papers are saved with their decision, so that a crash can't part them.
 pub data Book { ledger: Ledger, last_number: Size = 0, unwritten: List<Papers> = [] }
 
-// The version makes older programs refuse the file. One that still shared the folder would save it
-// without the stages, and an item that had been handed over could then be withdrawn.
-pub Book is Json {
-  is_saved = true
-  version = 2
-  fn upgrade(take old: BookV1) -> Book {
-    Book { ledger: old.ledger, last_number: old.last_number, unwritten: old.unwritten }
-  }
-}
-
-data BookV1 { ledger: Ledger, last_number: Size = 0, unwritten: List<Papers> = [] }
-
-pub BookV1 is Json
+pub Book is Json { is_saved = true }
 
 pub fn Book.new() -> Book { Book { ledger: Ledger.new() } }
 

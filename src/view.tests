@@ -719,7 +719,6 @@ test "promises from before there were stages get one, and opening them changes n
   _ = screen_after(edit state, "gy")
   expect outbox()[4..] == ["0003-message.txt", "0003-slip.txt"]
   expect state.rows.promised.map(made => made.pair.item_id) == ["I6", "I3"]
-  expect io.read_text("office/decisions.json").contains(`"stet_version": 2`)
 }
 
 // Each of these acts on I6, which C3 wants sent to Elver.
