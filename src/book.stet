@@ -6,6 +6,7 @@ import ./lists { Claim, Item }
 import ./marks
 import ./matching { Matcher, Offer }
 import ./papers { Address }
+import ./words
 
 pub type Decision =
   | confirm(Pair)
@@ -34,12 +35,8 @@ pub spec fn Decision.stands_in(self, decided: Ledger) -> Bool {
     :hold(pair, question) => decided.set_aside.get(pair) is some(:held(asked)) and asked == question
     :put_back(pair) => not decided.set_aside.has(pair)
     :withdraw(pair) => not decided.promises.has(pair.item_id)
-    :arrive(pair, station) => decided.promises.get(pair.item_id) is some(made)
-      and made.pair == pair
-      and ledger.stays_put(
-        station,
-        if made.stage() is :ready { made.send_to } else { made.kept_at },
-      )
+    :arrive(pair, station) => decided.arrivals.get(pair.item_id) is some(last)
+      and words.key(last.station) == words.key(station)
     :hand_over(pair) =>
       decided.promises.get(pair.item_id) is some(made) and made.pair == pair and made.is_collected()
     :turn_away(pair) =>
@@ -49,21 +46,24 @@ pub spec fn Decision.stands_in(self, decided: Ledger) -> Bool {
 
 // Whatever had been decided about any other pair still stands.
 pub spec fn Decision.spares(self, was: Ledger, now: Ledger) -> Bool {
+  opaque
+
   (every item_id, made in was.promises {
     made.pair == @pair() or now.promises.get(item_id) == made
   })
-    and every pair, verdict in was.set_aside {
+    and (every pair, verdict in was.set_aside {
       pair == @pair() or now.set_aside.get(pair) == verdict
+    })
+    and every item_id, last in was.arrivals {
+      (self is :arrive(pair, _) and pair.item_id == item_id) or now.arrivals.get(item_id) == last
     }
 }
 
-// The address is that of the pair's claim, or for a withdrawal, the one that the promise went to.
+// The address is that of the pair's claim, or once it's promised, the one that the promise went to.
 spec fn Decision.concerns(self, address: Address, was: Ledger, matcher: Matcher) -> Bool {
-  opaque
-
   address.claim_id == @pair().claim_id
-    and if self is :withdraw(pair) {
-      was.promises.get(pair.item_id) is some(made) and made.contact == address.contact
+    and if self is not :confirm(_) | :hold(_, _) {
+      was.promises.get(@pair().item_id) is some(made) and made.contact == address.contact
     } else {
       any lost in matcher.claims {
         lost.id == address.claim_id and lost.contact == address.contact
@@ -102,12 +102,41 @@ pub fn Book.new() -> Book { Book { ledger: Ledger.new() } }
 
 pub fn Book.decide(edit self, decision: Decision, matcher: Matcher) {
   claim every item_id, made in (old self).ledger.promises {
-    decision == :withdraw(made.pair) or @ledger.promises.get(item_id) == made
+    decision == :withdraw(made.pair)
+      or decision == :turn_away(made.pair)
+      or @ledger.promises.get(item_id) is some(now) and decision.carries_on(made, now)
   }
 
   claim every item_id, made in @ledger.promises {
-    (old self).ledger.promises.get(item_id) == made
+    ((old self).ledger.promises.get(item_id) is some(was) and decision.carries_on(was, made))
       or (decision == :confirm(made.pair) and is_faithful(made, matcher))
+  }
+
+  // An item that's been handed over is never promised, withdrawn or handed over again.
+  claim @ledger.keeps_collected((old self).ledger)
+  claim if (old self).ledger.promises.get(decision.pair().item_id) is some(made)
+      and made.progress is :handed_over {
+    fails or decision is :put_back(_)
+  }
+
+  // Only what's at the chosen station is handed over or turned away.
+  claim if succeeds and decision is :hand_over(pair) | :turn_away(pair) {
+    (old self).ledger.promises.get(pair.item_id) is some(made)
+      and made.pair == pair
+      and (made.progress is :arrived or words.key(made.kept_at) == words.key(made.send_to))
+  }
+
+  claim before papers.news_of_arrival(promise) {
+    decision is :arrive(pair, station)
+      and pair == promise.pair
+      and words.key(station) == words.key(promise.send_to)
+  }
+
+  claim if succeeds and decision is :arrive(pair, station) {
+    @ledger.promises.get(pair.item_id) is some(made)
+      and made.pair == pair
+      and @unwritten.last() is some(issued)
+      and issued.report_arrival(station, made)
   }
 
   claim if succeeds { decision.stands_in(@ledger) }
@@ -119,7 +148,7 @@ pub fn Book.decide(edit self, decision: Decision, matcher: Matcher) {
   }
 
   // Papers take the next number, and join any that are still waiting.
-  claim if succeeds and decision is :confirm(_) | :hold(_, _) | :withdraw(_) {
+  claim if succeeds and decision is not :reject(_) | :put_back(_) {
     @last_number == old @last_number + 1
       and @unwritten.last() is some(issued)
       and issued.number == @last_number
@@ -135,10 +164,8 @@ pub fn Book.decide(edit self, decision: Decision, matcher: Matcher) {
       and issued.carry_out(made, matcher)
   }
 
-  claim if succeeds and decision is :confirm(_) | :hold(_, _) | :withdraw(_) {
-    @unwritten.last() is some(issued)
-      and issued.address is some(address)
-      and decision.concerns(address, (old self).ledger, matcher)
+  claim if succeeds and decision is not :reject(_) | :put_back(_) {
+    decision.is_announced((old self).ledger, self, matcher)
   }
 
   match decision {
@@ -151,6 +178,47 @@ pub fn Book.decide(edit self, decision: Decision, matcher: Matcher) {
       @arrive(listed_at(:in_transit, pair, @ledger, matcher), station, matcher)
     :hand_over(pair) => @hand_over(listed_at(:ready, pair, @ledger, matcher).promise, matcher)
     :turn_away(pair) => @turn_away(listed_at(:ready, pair, @ledger, matcher).promise, matcher)
+  }
+}
+
+// Each kind of decision with papers claims this of itself, which keeps the proof of `decide` short.
+spec fn Decision.is_done(self, was: Book, now: Book, matcher: Matcher) -> Bool {
+  @stands_in(now.ledger)
+    and @spares(was.ledger, now.ledger)
+    and @is_announced(was.ledger, now, matcher)
+}
+
+// The latest papers have a message with its address, unless they're for an arrival and have none.
+spec fn Decision.is_announced(self, was: Ledger, now: Book, matcher: Matcher) -> Bool {
+  opaque
+
+  now.unwritten.last() is some(issued)
+    and if issued.message is none {
+      self is :arrive(_, _)
+    } else {
+      issued.address is some(address) and @concerns(address, was, matcher)
+    }
+}
+
+// The promise is as it was, or this decision has taken it further on the same terms.
+spec fn Decision.carries_on(self, was: Promise, now: Promise) -> Bool {
+  now == was
+    or (self is :arrive(pair, _) | :hand_over(pair) and pair == was.pair and now.has_terms_of(was))
+}
+
+// The claimant hears of an arrival just if it's at their station. Otherwise a slip sends it there.
+spec fn Papers.report_arrival(self, station: Text, promise: Promise) -> Bool {
+  opaque
+
+  if words.key(station) == words.key(promise.send_to) {
+    promise.progress is :arrived and @message is not none and @slip is none
+  } else {
+    promise.progress is :promised
+      and @message is none
+      and @number == promise.number
+      and words.key(promise.kept_at) == words.key(station)
+      and @slip is some(slip)
+      and papers.forwards(slip, promise)
   }
 }
 
@@ -181,6 +249,16 @@ fn offer_for(pair: Pair, matcher: Matcher) -> Offer {
 }
 
 fn Book.confirm(edit self, offer: Offer, matcher: Matcher) {
+  claim if succeeds {
+    Decision.confirm(matcher.pair_of(offer)).is_done(old self, self, matcher)
+  }
+
+  claim if succeeds and matcher.is_timely(offer) {
+    @ledger.promises.get(matcher.items[offer.item].id) is some(made)
+      and @unwritten.last() is some(issued)
+      and issued.carry_out(made, matcher)
+  }
+
   item = matcher.items[offer.item]
   lost = matcher.claims[offer.lost]
   promise = Promise {
@@ -201,6 +279,10 @@ fn Book.confirm(edit self, offer: Offer, matcher: Matcher) {
 }
 
 fn Book.hold(edit self, offer: Offer, question: Text, matcher: Matcher) {
+  claim if succeeds {
+    Decision.hold(matcher.pair_of(offer), question).is_done(old self, self, matcher)
+  }
+
   message = inquiry(offer, question, matcher, @ledger)
   @ledger.put_aside(matcher.pair_of(offer), :held(question)) catch refusal {
     fail explained(refusal)
@@ -242,6 +324,8 @@ fn hint_in(question: Text, offer: Offer, matcher: Matcher, decided: Ledger) -> T
 }
 
 fn Book.withdraw(edit self, pair: Pair, matcher: Matcher) {
+  claim if succeeds { Decision.withdraw(pair).is_done(old self, self, matcher) }
+
   promise = @ledger.withdraw(pair) else {
     standing = @ledger.standing(pair).promise
     fail Refused { reason: standing?.stage().in_words else "That's already been withdrawn." }
@@ -251,6 +335,18 @@ fn Book.withdraw(edit self, pair: Pair, matcher: Matcher) {
 }
 
 fn Book.turn_away(edit self, promise: Promise, matcher: Matcher) {
+  proved require @ledger.promises.get(promise.pair.item_id) == promise
+
+  claim if succeeds {
+    Decision.turn_away(promise.pair).is_done(old self, self, matcher)
+  }
+
+  claim every item_id, made in (old self).ledger.promises {
+    made.pair == promise.pair or @ledger.promises.get(item_id) == made
+  }
+
+  claim every item_id, made in @ledger.promises { (old self).ledger.promises.get(item_id) == made }
+
   _ = @ledger.withdraw(promise.pair) else panic("it's ready to be collected")
   @ledger.put_aside(promise.pair, :rejected) catch refusal { fail explained(refusal) }
   @call_off(promise, matcher)
@@ -272,6 +368,13 @@ pub data Listed { promise: Promise, item: Item, lost: Claim }
 
 // A promise goes on from a stage only if it's at that stage, and both its rows are still there.
 pub fn listed_at(stage: Stage, pair: Pair, decided: Ledger, matcher: Matcher) -> Listed {
+  claim if succeeds {
+    decided.promises.get(pair.item_id) == result.promise
+      and result.promise.pair == pair
+      and result.promise.stage() == stage
+      and result.item.id == pair.item_id
+  }
+
   promise = decided.standing(pair).promise else fail Refused { reason: "That's been withdrawn." }
   if promise.stage() != stage { fail Refused { reason: promise.stage().in_words } }
   item = matcher.items.first_where(each => each.id == pair.item_id) else fail Refused {
@@ -286,6 +389,25 @@ pub fn listed_at(stage: Stage, pair: Pair, decided: Ledger, matcher: Matcher) ->
 }
 
 fn Book.arrive(edit self, listed: Listed, name: Text, matcher: Matcher) {
+  proved require @ledger.promises.get(listed.promise.pair.item_id) == listed.promise
+  proved require listed.promise.stage() is :in_transit,
+    listed.item.id == listed.promise.pair.item_id
+
+  claim if succeeds {
+    Decision.arrive(listed.promise.pair, name).is_done(old self, self, matcher)
+  }
+
+  claim every item_id, made in (old self).ledger.promises {
+    @ledger.promises.get(item_id) is some(now)
+      and Decision.arrive(listed.promise.pair, name).carries_on(made, now)
+  }
+
+  claim if succeeds {
+    @ledger.promises.get(listed.item.id) is some(made)
+      and @unwritten.last() is some(issued)
+      and issued.report_arrival(name, made)
+  }
+
   station = station_named(name, listed.promise, matcher)
   number = @last_number + 1
   arrival = Arrival { station, listed_at: listed.item.station }
@@ -300,12 +422,17 @@ fn Book.arrive(edit self, listed: Listed, name: Text, matcher: Matcher) {
 
 // The chosen station needn't be in the workings.
 fn station_named(name: Text, promise: Promise, matcher: Matcher) -> Text {
+  claim if succeeds { words.key(result) == words.key(name) }
+
   if ledger.stays_put(name, promise.send_to) { return promise.send_to }
   matcher.day.spelling_of(name)
     else fail Refused { reason: "There's no station named \"{name}\" in the workings." }
 }
 
 fn Book.hand_over(edit self, promise: Promise, matcher: Matcher) {
+  proved require @ledger.promises.get(promise.pair.item_id) == promise, promise.stage() is :ready
+  claim Decision.hand_over(promise.pair).is_done(old self, self, matcher)
+
   @ledger.hand_over(promise)
   @issue(Papers {
     number: @last_number + 1,

@@ -40,6 +40,11 @@ pub fn Promise.stage(self) -> Stage {
 
 pub fn Promise.is_collected(self) -> Bool { @progress is :handed_over }
 
+// It's of the same item, to the same passenger, at the same station.
+pub spec fn Promise.has_terms_of(self, other: Promise) -> Bool {
+  @pair == other.pair and @contact == other.contact and @send_to == other.send_to
+}
+
 pub fn Promise.first_number(self) -> Int { min(@number, @other_numbers.min() else @number) }
 
 // Where an item arrived, and the station that items.csv gave for it at the time.
@@ -70,8 +75,14 @@ pub type Ledger {
   }
   // Only a withdrawal can end a promise, or make way for another.
   claim every method except [withdraw] {
+    every item_id, made in (old self).promises {
+      @promises.get(item_id) is some(now) and now.has_terms_of(made)
+    }
+  }
+  claim every method except [withdraw, record_arrival, hand_over] {
     every item_id, made in (old self).promises { @promises.get(item_id) == made }
   }
+  claim every method { @keeps_collected(old self) }
 
 pub Ledger is Json
 
@@ -92,6 +103,13 @@ pub fn Ledger.new() -> Ledger { Ledger {} }
 pub spec fn Ledger.is_open(self, pair: Pair) -> Bool {
   @set_aside.get(pair) is not some(:rejected) and every _, made in @promises {
     made.pair.item_id != pair.item_id and made.pair.claim_id != pair.claim_id
+  }
+}
+
+// Every promise whose item had been handed over is still just as it was.
+pub spec fn Ledger.keeps_collected(self, was: Ledger) -> Bool {
+  every item_id, made in was.promises {
+    if made.progress is :handed_over { @promises.get(item_id) == made }
   }
 }
 
@@ -128,6 +146,9 @@ pub fn Ledger.promise(edit self, promise: Promise) {
   claim succeeds == (old self).is_open(promise.pair)
   claim if succeeds { @promises.get(promise.pair.item_id) == promise }
   claim if fails { identical(self, old self) }
+  claim every pair, verdict in old @set_aside {
+    pair == promise.pair or @set_aside.get(pair) == verdict
+  }
 
   if @refusal(promise.pair) is some(reason) { fail reason }
   @forget_verdict(promise.pair)
@@ -138,7 +159,7 @@ pub fn Ledger.promise(edit self, promise: Promise) {
 // Returns the promise as it now is. `number` is that of the arrival's papers, which are a new slip
 // if the item has gone astray.
 pub fn Ledger.record_arrival(edit self, was: Promise, arrival: Arrival, number: Int) -> Promise {
-  require @promises.get(was.pair.item_id) == was, was.stage() is :in_transit
+  proved require @promises.get(was.pair.item_id) == was, was.stage() is :in_transit
 
   station = arrival.station
   now = if stays_put(station, was.send_to) {
@@ -154,7 +175,7 @@ pub fn Ledger.record_arrival(edit self, was: Promise, arrival: Arrival, number: 
 
 // The promise is kept for good, so that its item and its claim can't be promised again.
 pub fn Ledger.hand_over(edit self, was: Promise) {
-  require @promises.get(was.pair.item_id) == was, was.stage() is :ready
+  proved require @promises.get(was.pair.item_id) == was, was.stage() is :ready
 
   @promises[was.pair.item_id] = Promise { ..was, progress: :handed_over }
 }
@@ -174,7 +195,11 @@ pub fn Ledger.forget_verdict(edit self, pair: Pair) { @set_aside.retain((each, _
 // Takes back the pair's promise and returns it, or none if it has none or it's been collected.
 pub fn Ledger.withdraw(edit self, pair: Pair) -> Promise? {
   claim every item_id, made in old @promises {
-    if made.pair == pair { not @promises.has(item_id) } else { @promises.get(item_id) == made }
+    if made.pair == pair and made.progress is not :handed_over {
+      not @promises.has(item_id)
+    } else {
+      @promises.get(item_id) == made
+    }
   }
 
   withdrawn = try @promises.get(pair.item_id)

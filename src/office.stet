@@ -90,6 +90,11 @@ pub fn Office.decide(edit self, decision: Decision) {
     last load returned was and decision.spares(was.ledger, now.ledger)
   }
 
+  // Nothing that any clerk has handed over comes back.
+  claim before save(_, now) {
+    last load returned was and now.ledger.keeps_collected(was.ledger)
+  }
+
   // What it replaces is what the clerk had been shown.
   claim before save(_, _) {
     last load returned was and was.ledger.agrees_with((old self).queue.decided, decision.pair())

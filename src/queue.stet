@@ -19,6 +19,9 @@ pub type Queue {
   claim every offer in @waiting { @matcher.is_timely(offer) }
   claim every offer in @held { @matcher.is_timely(offer) }
   claim every offer in @rejected { @matcher.is_timely(offer) }
+  // Nor is one that's promised, or has been handed over.
+  claim every offer in @waiting { not @decided.promises.has(@matcher.items[offer.item].id) }
+  claim every offer in @held { not @decided.promises.has(@matcher.items[offer.item].id) }
   // An item from the passenger's cars waits in the queue until a decision takes it out.
   claim misses_nothing(@waiting, @matcher, @decided)
   claim every lost in 0..@matcher.claims.size {

@@ -9,7 +9,8 @@ const longest_wait_to_leave = 6h
 const time_to_log = 18h
 
 // A name as it was written, with the key that it's compared by.
-pub data Name { text: Text, key: Text }
+pub type Name { pub readonly text: Text, pub readonly key: Text }
+  claim @key == words.key(@text)
 
 pub fn Name.new(text: Str) -> Name { Name { text, key: words.key(text) } }
 
@@ -126,6 +127,8 @@ pub fn Workings.has_set(self, set: Name) -> Bool { @by_set.has(set.key) }
 
 // A station's name as it's written for the earliest service to call there, if any does.
 pub fn Workings.spelling_of(self, station: Str) -> Text? {
+  claim if result is some(name) { words.key(name) == words.key(station) }
+
   key = words.key(station)
   for run in @runs {
     for call in run.calls {
