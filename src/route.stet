@@ -119,6 +119,8 @@ pub fn Trail.new(lost: Claim, day: Workings) -> Trail {
 
     _ = visits.get_or_insert(stations[leg - 1], Visit { at: from, route: :own_station })
     fitting = passages_between(stations[leg - 1], stations[leg], from, until, day)
+
+    // The times that were searched take in every train that the passenger may have caught.
     prove every passage: Passage {
       if journeys.may_have_taken(passage, leg, lost, day.runs) {
         journeys.is_between(passage, stations[leg - 1], stations[leg], from, until, day.runs)
