@@ -742,7 +742,7 @@ test "whatever two clerks do, only what has come is announced, and nothing follo
 ) {
   var first = sample_app()
   _ = screen_after(edit first, "cy")
-  var second = sample_app(), seen = outbox(), place = "Carne", is_gone = false
+  var second = sample_app(), seen = outbox(), place = "Carne", is_gone = false, withdrawals = 0
   for (is_first, errand) in errands {
     edit clerk = if is_first { first } else { second }
     clerk.find("I6")
@@ -766,7 +766,13 @@ test "whatever two clerks do, only what has come is announced, and nothing follo
         expect place == "Elver"
       }
 
-      if text.contains("IS CANCELLED") { expect outbox().size == 2 }
+      // All that's left is the slip and the message of each withdrawal.
+      if text.contains("IS CANCELLED") {
+        withdrawals += 1
+        expect outbox().size == 2 * withdrawals
+        expect outbox().count(left => paper(left).contains("IS CANCELLED")) == withdrawals
+        expect outbox().count(left => paper(left).contains("We are sorry")) == withdrawals
+      }
     }
 
     seen = outbox()
