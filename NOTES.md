@@ -1,8 +1,7 @@
 # Notes
 
 ## Open questions
-- **May a pair that was rejected at the counter be put back?** `u` doesn't undo an `x`. Here `u` on the Rejected tab still returns that pair to the queue, like any other, so that a slip of the finger doesn't part an owner from their item for good. The promise stays withdrawn, and its papers stand.
-- **Which station is "the one I chose" once `send_to` is edited?** Here it's the one in the promise, for every arrival and handover. The clerk is warned of the change, and has to withdraw and confirm again to follow it.
+- **What if the item is already kept at the new station?** The ticket's message always ends "Please wait until we tell you that it has arrived", but no such news could follow, since an item that's at the chosen station is Ready. Here it's Ready at once, as a new promise would be, and the message goes without that line. The program can't tell whether the item has left under the old slip, so the clerk is asked to check before `y`.
 
 ## Rules that must always hold
 1. An item found before my journey began is never offered as mine.
@@ -15,6 +14,8 @@
 8. Staff can always tell where to send a message.
 9. An item that's been handed over is never offered, promised or handed over again.
 10. I'm told that my item has arrived only when it's recorded at the station that I chose.
+11. My item stays promised to me when I change my station, and I get no apology for it.
+12. Whenever my promise's station is changed, I'm sent a message about it.
 
 ## Other rules
 - A journey begins at the earliest time that the passenger gave, or when the first train that fits leaves, if that's later.
@@ -46,11 +47,14 @@
 - An arrival at the chosen station, even one that isn't in the workings, makes the promise Ready, with a message and no slip. One at any other station in the workings makes a new slip and no message. That spells the name as the earliest service to call there does, and the older slip stays in the outbox.
 - A refused station stays in its box, unless the promise has changed or one of its rows has left the lists. The box closes once the arrival is saved, or may have been, as a question's does.
 - An arrival needs a promise In transit, and a handover or an `x` a Ready one. All three need the item's and the claim's rows, and take the next paper number.
-- Collected is final. The promise can't be withdrawn, and its claim stays settled.
-- A withdrawal tells the claimant and the station, and only then can the item be promised again. It cancels the promise's latest slip. A Ready item stays where it is, and one In transit goes back to where that slip began. `x` at the counter is a withdrawal that also rejects the pair.
-- A withdrawal takes all its promise's papers out of the outbox, with those from arrivals, if they're still there.
+- Editing a claim doesn't change its promise's station. Only `s` does, and from then on arrivals, the counter and withdrawals go by the new one.
+- A change of station needs both rows, and a claim that gives another station, not just another spelling. It takes the next paper number, and may be made In transit or Ready, any number of times.
+- Its slip runs from where the item is kept to the new station, and ends "Replaces slip N." Slip N leaves the outbox, and the promise's other papers stay. The slip and the message spell the station as the claim does. The promise is then In transit, even if it was Ready, unless the item is kept at the new station.
+- Collected is final. The promise can't be withdrawn, its station can't be changed, and its claim stays settled.
+- A withdrawal tells the claimant and the station, and only then can the item be promised again. It cancels the promise's latest slip. A Ready item stays where it is, and one In transit goes back to where that slip began. `x` at the counter is a withdrawal that also rejects the pair. That pair may be put back like any other, and its promise stays withdrawn.
+- A withdrawal takes all its promise's papers out of the outbox, with those from arrivals and changes of station, if they're still there.
 - Every later message about a promise, and any envelope, has the address that the promise went to, even if the claim's has changed.
-- An item is kept where it last arrived, even after its promise ends, while its station in items.csv is what it was at that arrival. Another spelling of the same name isn't a change. Its card and a new promise go by that, as it stands when the promise is saved. Offers, scores and explanations go by items.csv alone.
+- An item is kept where it last arrived, even after its promise ends, while its station in items.csv is what it was at that arrival. Another spelling of the same name isn't a change. Its card, a new promise and a change of station go by that, as it stands when the decision is saved. Offers, scores and explanations go by items.csv alone.
 - A program from before there were stages refuses a decisions.json that this one has saved, since it would forget what's been collected.
 - If the lists have been edited since they were last read, a decision is refused and the queue is refreshed. A list with a bad row is refused whole, with the line's number.
 - If another clerk has changed what's decided about a pair since it was last read, a decision on that pair is refused too, and the queue is refreshed.
