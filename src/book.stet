@@ -17,6 +17,8 @@ pub type Decision =
   | withdraw(Pair)
   // The promised item is at this station, which may not be the chosen one.
   | arrive(Pair, station: Text)
+  // The promise is to go to the station that its claim now gives.
+  | change_station(Pair)
   | hand_over(Pair)
   // At the counter it proved not to be theirs, so the promise is withdrawn and the pair rejected.
   | turn_away(Pair)
@@ -24,7 +26,7 @@ pub type Decision =
 pub fn Decision.pair(self) -> Pair {
   match self {
     :confirm(pair) | :reject(pair) | :hold(pair, _) | :put_back(pair) | :withdraw(pair) => pair
-    :arrive(pair, _) | :hand_over(pair) | :turn_away(pair) => pair
+    :arrive(pair, _) | :change_station(pair) | :hand_over(pair) | :turn_away(pair) => pair
   }
 }
 
@@ -37,6 +39,9 @@ pub spec fn Decision.stands_in(self, decided: Ledger) -> Bool {
     :withdraw(pair) => not decided.promises.has(pair.item_id)
     :arrive(pair, station) => decided.arrivals.get(pair.item_id) is some(last)
       and words.key(last.station) == words.key(station)
+    :change_station(pair) => decided.promises.get(pair.item_id) is some(made)
+      and made.pair == pair
+      and made.replaces is not none
     :hand_over(pair) =>
       decided.promises.get(pair.item_id) is some(made) and made.pair == pair and made.is_collected()
     :turn_away(pair) =>
@@ -176,6 +181,7 @@ pub fn Book.decide(edit self, decision: Decision, matcher: Matcher) {
     :withdraw(pair) => @withdraw(pair, matcher)
     :arrive(pair, station) =>
       @arrive(listed_at(:in_transit, pair, @ledger, matcher), station, matcher)
+    :change_station(pair) => @change_station(listed_for_change(pair, @ledger, matcher), matcher)
     :hand_over(pair) => @hand_over(listed_at(:ready, pair, @ledger, matcher).promise, matcher)
     :turn_away(pair) => @turn_away(listed_at(:ready, pair, @ledger, matcher).promise, matcher)
   }
@@ -375,8 +381,31 @@ pub fn listed_at(stage: Stage, pair: Pair, decided: Ledger, matcher: Matcher) ->
       and result.item.id == pair.item_id
   }
 
-  promise = decided.standing(pair).promise else fail Refused { reason: "That's been withdrawn." }
+  promise = promise_of(pair, decided)
   if promise.stage() != stage { fail Refused { reason: promise.stage().in_words } }
+  with_rows(promise, matcher)
+}
+
+// A promise's station can be changed until it's collected, if its claim now gives another.
+pub fn listed_for_change(pair: Pair, decided: Ledger, matcher: Matcher) -> Listed {
+  promise = promise_of(pair, decided)
+  if promise.is_collected() { fail Refused { reason: Stage.collected.in_words } }
+  listed = with_rows(promise, matcher)
+  if ledger.stays_put(promise.send_to, listed.lost.send_to) {
+    fail Refused {
+      reason: "Claim {pair.claim_id} gives the promise's own station, {promise.send_to}.",
+    }
+  }
+
+  listed
+}
+
+fn promise_of(pair: Pair, decided: Ledger) -> Promise {
+  decided.standing(pair).promise else fail Refused { reason: "That's been withdrawn." }
+}
+
+fn with_rows(promise: Promise, matcher: Matcher) -> Listed {
+  pair = promise.pair
   item = matcher.items.first_where(each => each.id == pair.item_id) else fail Refused {
     reason: "Item {pair.item_id} is missing from items.csv. Put it back first.",
   }
@@ -427,6 +456,20 @@ fn station_named(name: Text, promise: Promise, matcher: Matcher) -> Text {
   if ledger.stays_put(name, promise.send_to) { return promise.send_to }
   matcher.day.spelling_of(name)
     else fail Refused { reason: "There's no station named \"{name}\" in the workings." }
+}
+
+fn Book.change_station(edit self, listed: Listed, matcher: Matcher) {
+  proved require @ledger.promises.get(listed.promise.pair.item_id) == listed.promise
+  proved require not listed.promise.is_collected()
+
+  (was, number) = (listed.promise, @last_number + 1)
+  promise = @ledger.change_station(was, listed.item, listed.lost.send_to, number)
+  @issue(Papers {
+    number,
+    slip: papers.forwarding_slip(promise, listed.item, listed.lost),
+    message: screened(papers.news_of_change(was, promise.send_to), matcher),
+    address: papers.promisee(was),
+  })
 }
 
 fn Book.hand_over(edit self, promise: Promise, matcher: Matcher) {

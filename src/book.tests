@@ -168,8 +168,7 @@ test "an item that has gone astray gets a new slip, spelled as in the workings, 
 }
 
 test "the chosen station needn't be in the workings, but any other must" {
-  claims = sample_claims().map(lost => Claim { ..lost, send_to: "Head Office" })
-  matcher = Matcher(sample_items(), claims, sample_workings())
+  matcher = choosing("Head Office")
   var book = after([:confirm(rucksack)], matcher)
   promised = book
   expect book.decide(:arrive(rucksack, each("Elvar", "Head", "?")), matcher) fails Refused { .. }
@@ -185,4 +184,65 @@ test "an arrival needs the pair's own promise, and both of its rows" {
     Matcher(sample_items(), [], sample_workings()),
   )
   expect book.decide(:arrive(rucksack, "Elver"), matcher) fails Refused { .. }
+}
+
+// The sample, with every claim giving this station.
+fn choosing(send_to: Text, items: List<Item> = sample_items()) -> Matcher {
+  Matcher(items, sample_claims().map(lost => Claim { ..lost, send_to }), sample_workings())
+}
+
+test "a change of station makes a slip and a message, which spell it as the claim does" {
+  var book = after([:confirm(rucksack)], sample_matcher())
+  station = each("ASHBY", "Head Office")
+  book.decide(:change_station(rucksack), choosing(station))
+  expect book.unwritten[1].slip == """
+    FORWARDING SLIP 2
+    From:  Carne
+    To:    {station}
+    Item:  I6, rucksack, blue, yellow zips
+           Found 5 Jan 10:45 on 2F14
+    Claim: C3, Ruth Lindqvist, ruth@example.org
+    Replaces slip 1.
+
+    """
+  expect book.unwritten[1].message == [
+    "To: ruth@example.org",
+    "Claim: C3",
+    "",
+    "We have changed the station, as you asked.",
+    "Collect it from: {station}",
+    "Please wait until we tell you that it has arrived.",
+  ]
+}
+
+test "a Ready item is in transit again after a change, from where it's kept" {
+  var book = after([:confirm(rucksack), :arrive(rucksack, "Elver")], sample_matcher())
+  (listed_at, kept_at) = each(("Carne", "Elver"), ("Depot", "Depot"))
+  matcher = choosing("Ashby", sample_items().map(item => Item { ..item, station: listed_at }))
+  book.decide(:change_station(rucksack), matcher)
+  slip = book.unwritten[2].slip else ""
+  expect slip.starts_with("FORWARDING SLIP 3\nFrom:  {kept_at}\nTo:    Ashby\n")
+  expect slip.ends_with("\nReplaces slip 1.\n")
+  expect book.ledger.promises["I6"].stage() is :in_transit
+  expect book.decide(:hand_over(rucksack), matcher) fails Refused { .. }
+}
+
+test "a change needs the pair's own promise, both of its rows, and another station" {
+  var book = after([:confirm(rucksack)], sample_matcher())
+  promised = book
+  (chosen, matcher) = each(
+    (pair("I6", "C1"), choosing("Ashby")),
+    (rucksack, choosing("Ashby", [])),
+    (rucksack, Matcher(sample_items(), [], sample_workings())),
+    (rucksack, choosing("Elver")),
+    (rucksack, choosing("ÉL-VER")),
+  )
+  expect book.decide(:change_station(chosen), matcher) fails Refused { .. }
+  expect book == promised
+}
+
+test "an item that's been collected can't be sent to another station" {
+  var book =
+    after([:confirm(rucksack), :arrive(rucksack, "Elver"), :hand_over(rucksack)], sample_matcher())
+  expect book.decide(:change_station(rucksack), choosing("Ashby")) fails Refused { .. }
 }

@@ -13,12 +13,15 @@ pub data Promise {
   contact: Text,
   kept_at: Text,
   send_to: Text,
-  // The numbers of its earlier slips, and of the message that says that it has arrived.
+  // The numbers of its earlier slips, and of the messages that say that it has arrived.
   other_numbers: List<Int> = [],
+  // The slip that its latest one replaces, if that was made for a change of station.
+  replaces: Int? = none,
   progress: Progress = :promised,
 }
 
-// The last thing that's been recorded of a promise, apart from its item going astray.
+// The last thing that's been recorded of a promise, apart from its item going astray. A change of
+// station starts it again.
 pub type Progress = promised | arrived | handed_over
 
 pub table Stage | title: Str   | in_words: Str {
@@ -46,6 +49,10 @@ pub spec fn Promise.has_terms_of(self, other: Promise) -> Bool {
 }
 
 pub fn Promise.first_number(self) -> Int { min(@number, @other_numbers.min() else @number) }
+
+fn Promise.with_new_slip(self, number: Int, kept_at: Text) -> Promise {
+  Promise { ..self, number, kept_at, other_numbers: @other_numbers + [@number], replaces: none }
+}
 
 // Where an item arrived, and the station that items.csv gave for it at the time.
 pub data Arrival { station: Text, listed_at: Text }
@@ -165,11 +172,32 @@ pub fn Ledger.record_arrival(edit self, was: Promise, arrival: Arrival, number: 
   now = if stays_put(station, was.send_to) {
     Promise { ..was, progress: :arrived, other_numbers: was.other_numbers + [number] }
   } else {
-    Promise { ..was, number, kept_at: station, other_numbers: was.other_numbers + [was.number] }
+    was.with_new_slip(number, station)
   }
 
   @promises[was.pair.item_id] = now
   @arrivals[was.pair.item_id] = arrival
+  now
+}
+
+// Returns the promise as it now is. `number` is that of its new slip.
+pub fn Ledger.change_station(
+  edit self,
+  was: Promise,
+  item: Item,
+  send_to: Text,
+  number: Int,
+) -> Promise {
+  proved require @promises.get(was.pair.item_id) == was, not was.is_collected()
+
+  now = Promise {
+    ..was.with_new_slip(number, @kept_at(item)),
+    send_to,
+    replaces: was.number,
+    progress: :promised,
+  }
+
+  @promises[was.pair.item_id] = now
   now
 }
 

@@ -139,6 +139,7 @@ fn is_saved(decision: Decision) -> Bool {
     :put_back(chosen) => not decided.set_aside.has(chosen)
     :withdraw(chosen) => not decided.settled.has(chosen.claim_id)
     :arrive(chosen, _) => not decided.promises[chosen.item_id].other_numbers.is_empty()
+    :change_station(chosen) => decided.promises[chosen.item_id].replaces is not none
     :hand_over(chosen) => decided.promises[chosen.item_id].is_collected()
     :turn_away(chosen) =>
       not decided.settled.has(chosen.claim_id) and decided.set_aside.get(chosen) == :rejected

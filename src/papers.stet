@@ -26,6 +26,7 @@ pub fn forwarding_slip(promise: Promise, item: Item, lost: Claim) -> Text {
 
   is_there = stays_put(promise.kept_at, promise.send_to)
   remark = if is_there { " (already there, so keep it for collection)" } else { "" }
+  ending = if promise.replaces is some(replaced) { "Replaces slip {replaced}.\n" } else { "" }
   """
     FORWARDING SLIP {promise.number}
     From:  {promise.kept_at}
@@ -33,7 +34,7 @@ pub fn forwarding_slip(promise: Promise, item: Item, lost: Claim) -> Text {
     Item:  {item.id}, {item.description.summary()}
            {explain.finding(item)}
     Claim: {lost.id}, {lost.passenger}, {lost.contact}
-
+    {ending}
     """
 }
 
@@ -98,6 +99,7 @@ pub fn address_in(lines: [Text], claims: [Claim]) -> Address? {
   claimant(try claims.first_where(lost => lost.id == claim_id))
 }
 
+const please_wait = "Please wait until we tell you that it has arrived."
 const how_to_collect = "Please quote your claim, and be ready to describe what you lost."
 
 pub fn good_news(kept_at: Str, lost: Claim) -> List<Text> {
@@ -109,12 +111,17 @@ pub fn good_news(kept_at: Str, lost: Claim) -> List<Text> {
     "Collect it from: {lost.send_to}",
   ]
 
-  if not is_there {
-    body.push("Please wait until we tell you that it has arrived.")
-  }
-
+  if not is_there { body.push(please_wait) }
   body.push(how_to_collect)
   message(claimant(lost), body)
+}
+
+pub fn news_of_change(promise: Promise, send_to: Str) -> List<Text> {
+  message(promisee(promise), [
+    "We have changed the station, as you asked.",
+    "Collect it from: {send_to}",
+    please_wait,
+  ])
 }
 
 pub fn news_of_arrival(promise: Promise) -> List<Text> {
