@@ -89,6 +89,8 @@ pub data Papers {
   // The number of the slip that these call off, and those of its promise's other papers.
   cancels: Int? = none,
   also_cancels: List<Int> = [],
+  // The number of the slip that this one replaces. Any message with that number still has to go.
+  replaces: Int? = none,
 }
 
 // Returns the envelope that the message needs, if any, when this is what's left of it.
@@ -469,6 +471,7 @@ fn Book.change_station(edit self, listed: Listed, matcher: Matcher) {
     slip: papers.forwarding_slip(promise, listed.item, listed.lost),
     message: screened(papers.news_of_change(was, promise.send_to), matcher),
     address: papers.promisee(was),
+    replaces: was.number,
   })
 }
 

@@ -310,6 +310,10 @@ fn write_papers(folder: Path, papers: Papers, matcher: Matcher) {
     }
   }
 
+  if papers.replaces is some(replaced) {
+    io.remove(Paper { number: replaced, kind: :slip }.path(folder))
+  }
+
   number = papers.number
   if papers.slip is some(slip) { io.save(Paper { number, kind: :slip }.path(folder), slip) }
 

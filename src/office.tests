@@ -552,3 +552,67 @@ test "an arrival's papers that were still waiting don't outlast their promise's 
   office.refresh()
   expect outbox() == ["0004-message.txt", "0004-slip.txt"]
 }
+
+// I6 is on its way to Elver, C3 now wants it at Ashby, and its messages need envelopes.
+fn office_with_a_new_choice() -> Office {
+  Mark.name.apply()
+  var office = Office.open("office")
+  office.decide(:confirm(rucksack))
+  edit_claims("moths,Elver", "moths,Ashby")
+  office.refresh()
+  office
+}
+
+const before_the_change = "0001-envelope.txt 0001-message.txt 0001-slip.txt"
+
+const after_the_change =
+  "0001-envelope.txt 0001-message.txt 0002-envelope.txt 0002-message.txt 0002-slip.txt"
+
+const last_cut_in_a_change = 36
+
+test "wherever the power fails, a change of station, its papers and its old slip go together" {
+  var office = office_with_a_new_choice(), was_reported = true
+  cut = each(0..=last_cut_in_a_change)
+  Disk.power_loss_after = cut
+  office.decide(:change_station(rucksack)) catch _ { was_reported = false }
+  if cut == 0 or cut == last_cut_in_a_change { expect was_reported == (cut > 0) }
+
+  Disk.restart(each(0..3))
+  stands = is_saved(:change_station(rucksack))
+  if not stands {
+    expect not was_reported and outbox().join(" ") == before_the_change
+  }
+
+  expect outbox().count(name => name.ends_with("slip.txt")) <= 1
+  expect_every_message_to_be_addressed()
+
+  promise = Office.open("office").queue.decided.promises["I6"]
+  expect promise.send_to == if stands { "Ashby" } else { "Elver" }
+  expect outbox().join(" ") == if stands { after_the_change } else { before_the_change }
+}
+
+test "of three clerks who change one promise's station at once, just one succeeds" {
+  sim.set_max_delay(2ms)
+  _ = office_with_a_new_choice()
+  successes = simulate(only: [], () => tasks.map_index(3, _ => {
+    var office = Office.open("office")
+    office.decide(:change_station(rucksack)) catch book.Refused(_) { return false }
+    true
+  }))
+
+  expect successes.count(succeeded => succeeded) == 1
+  expect outbox().join(" ") == after_the_change
+}
+
+test "a slip that was still waiting doesn't outlast a change of station, but its message does" {
+  var office = Office.open("office")
+  Fs.files["office/outbox"] = []
+  expect office.decide(:confirm(rucksack)) fails Unfinished { .. }
+  edit_claims("moths,Elver", "moths,Ashby")
+  expect office.refresh() fails Trouble { .. }
+  expect office.decide(:change_station(rucksack)) fails Unfinished { .. }
+
+  io.remove("office/outbox")
+  _ = Office.open("office")
+  expect outbox() == ["0001-message.txt", "0002-message.txt", "0002-slip.txt"]
+}
