@@ -26,6 +26,7 @@ pub type Dialog =
   | asking(Preview)
   | withdrawing(Preview)
   | arriving(Preview)
+  | changing_station(Listed, Preview)
   | at_counter(Listed, left_out: List<Text>)
 
 pub type Notice = nothing | done(Text) | failed(Text)
@@ -208,6 +209,30 @@ pub fn App.arrive(edit self, promise: Promise) {
   if @current_promise() == promise and @can_go_on_from(:in_transit, pair) {
     @dialog = @arriving(promise)
   }
+}
+
+fn App.listed_for_change(self, pair: Pair) -> Listed {
+  book.listed_for_change(pair, @office.queue.decided, @office.queue.matcher)
+}
+
+pub fn App.can_change_station(self, pair: Pair) -> Bool {
+  _ = @listed_for_change(pair) catch _ { return false }
+  true
+}
+
+pub fn App.begin_changing_station(edit self, pair: Pair) {
+  listed = @listed_for_change(pair) catch refused {
+    @notice = :failed(refused.reason)
+    return
+  }
+
+  lines = papers.news_of_change(listed.promise, listed.lost.send_to)
+  @dialog = :changing_station(listed, book.preview(lines, @office.queue.matcher))
+}
+
+pub fn App.change_station(edit self, pair: Pair) {
+  report = "Changed the station of {name_of(pair)}. The new slip is in the outbox."
+  _ = @decide(:change_station(pair), report)
 }
 
 pub fn App.open_counter(edit self, pair: Pair) {

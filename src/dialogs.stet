@@ -17,6 +17,7 @@ pub fn show(edit state: App) {
     :asking(preview) => asking(edit state, selected_offer(state), preview)
     :withdrawing(preview) => withdrawing(edit state, selected_promise(state), preview)
     :arriving(preview) => arriving(edit state, selected_promise(state), preview)
+    :changing_station(listed, preview) => changing_station(edit state, listed, preview)
     :at_counter(listed, left_out) => at_counter(edit state, listed, left_out)
   }
 }
@@ -50,19 +51,21 @@ fn confirming(edit state: App, offer: Offer, preview: Preview) {
   pair = state.office.queue.matcher.pair_of(offer)
   ui.dialog("confirm", "Promise {app.name_of(pair)}?", width, () => {
     kept_at = state.office.queue.decided.kept_at(state.office.queue.matcher.items[offer.item])
-    send_to = state.office.queue.matcher.claims[offer.lost].send_to
-    cards.heading(
-      if ledger.stays_put(kept_at, send_to) {
-        "Keep it at {send_to} for collection."
-      } else {
-        "Forward it from {kept_at} to {send_to}."
-      }
-    )
-
+    forwarding_line(kept_at, state.office.queue.matcher.claims[offer.lost].send_to)
     cards.rivals_line(state.office.queue, offer)
     message_preview(preview)
     if is_agreed(edit state, "promise it") { state.confirm(pair) }
   })
+}
+
+fn forwarding_line(kept_at: Str, send_to: Str) {
+  cards.heading(
+    if ledger.stays_put(kept_at, send_to) {
+      "Keep it at {send_to} for collection."
+    } else {
+      "Forward it from {kept_at} to {send_to}."
+    }
+  )
 }
 
 fn asking(edit state: App, offer: Offer, preview: Preview) {
@@ -99,6 +102,15 @@ fn withdrawing(edit state: App, promise: Promise, preview: Preview) {
     cards.heading("Cancel slip {promise.number}, and let the item be offered again.")
     message_preview(preview)
     if is_agreed(edit state, "withdraw it") { state.withdraw(promise.pair) }
+  })
+}
+
+fn changing_station(edit state: App, listed: Listed, preview: Preview) {
+  pair = listed.promise.pair
+  ui.dialog("station", "Change the station of {app.name_of(pair)}?", width, () => {
+    forwarding_line(state.office.queue.decided.kept_at(listed.item), listed.lost.send_to)
+    message_preview(preview)
+    if is_agreed(edit state, "change it") { state.change_station(pair) }
   })
 }
 

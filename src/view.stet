@@ -126,9 +126,11 @@ fn promise_keys(edit state: App) {
   promise = state.current_promise() else return
   arrival = if state.can_go_on_from(:in_transit, promise.pair) { "arrival" } else { "" }
   counter = if state.can_go_on_from(:ready, promise.pair) { "give" } else { "" }
+  change = if state.can_change_station(promise.pair) { "station" } else { "" }
   withdrawal = if promise.is_collected() { "" } else { "withdraw" }
   if ui.is_pressed(:char('a'), help: arrival) { state.begin_arriving(promise.pair) }
   if ui.is_pressed(:char('g'), help: counter) { state.open_counter(promise.pair) }
+  if ui.is_pressed(:char('s'), help: change) { state.begin_changing_station(promise.pair) }
   if ui.is_pressed(:char('w'), help: withdrawal) { state.begin_withdrawing(promise) }
 }
 
