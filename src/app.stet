@@ -226,7 +226,8 @@ pub fn App.begin_changing_station(edit self, pair: Pair) {
     return
   }
 
-  lines = papers.news_of_change(listed.promise, listed.lost.send_to)
+  kept_at = @office.queue.decided.kept_at(listed.item)
+  lines = papers.news_of_change(listed.promise, kept_at, listed.lost.send_to)
   @dialog = :changing_station(listed, book.preview(lines, @office.queue.matcher))
 }
 

@@ -469,7 +469,7 @@ fn Book.change_station(edit self, listed: Listed, matcher: Matcher) {
   @issue(Papers {
     number,
     slip: papers.forwarding_slip(promise, listed.item, listed.lost),
-    message: screened(papers.news_of_change(was, promise.send_to), matcher),
+    message: screened(papers.news_of_change(was, promise.kept_at, promise.send_to), matcher),
     address: papers.promisee(was),
     replaces: was.number,
   })

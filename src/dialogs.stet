@@ -108,7 +108,12 @@ fn withdrawing(edit state: App, promise: Promise, preview: Preview) {
 fn changing_station(edit state: App, listed: Listed, preview: Preview) {
   pair = listed.promise.pair
   ui.dialog("station", "Change the station of {app.name_of(pair)}?", width, () => {
-    forwarding_line(state.office.queue.decided.kept_at(listed.item), listed.lost.send_to)
+    kept_at = state.office.queue.decided.kept_at(listed.item)
+    forwarding_line(kept_at, listed.lost.send_to)
+    if ledger.stays_put(kept_at, listed.lost.send_to) {
+      ui.text("It will be Ready at once, so check that it's still there.", style: warning_style)
+    }
+
     message_preview(preview)
     if is_agreed(edit state, "change it") { state.change_station(pair) }
   })

@@ -116,12 +116,15 @@ pub fn good_news(kept_at: Str, lost: Claim) -> List<Text> {
   message(claimant(lost), body)
 }
 
-pub fn news_of_change(promise: Promise, send_to: Str) -> List<Text> {
-  message(promisee(promise), [
+pub fn news_of_change(promise: Promise, kept_at: Str, send_to: Str) -> List<Text> {
+  var body: List<Text> = [
     "We have changed the station, as you asked.",
     "Collect it from: {send_to}",
-    please_wait,
-  ])
+  ]
+
+  // An item that's already there won't arrive, so the claimant would wait for ever.
+  if not stays_put(kept_at, send_to) { body.push(please_wait) }
+  message(promisee(promise), body)
 }
 
 pub fn news_of_arrival(promise: Promise) -> List<Text> {

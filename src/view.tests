@@ -801,7 +801,7 @@ test "s shows the message that would go, and only y changes the station" {
   var state = after_ruth_chooses("Ashby")
   expect keys_offered(screen_after(edit state, "")) == "a arrival  s station  w withdraw"
   dialog = screen_after(edit state, "s")
-  expect dialog.contains("Forward it from Carne to Ashby.")
+  expect dialog.contains("Forward it from Carne to Ashby.") and not dialog.contains("Ready at once")
   expect dialog.contains("We have changed the station") and dialog.contains("it from: Ashby")
 
   screen = screen_after(edit state, "ss\r" + each("n", "\x1b"))
@@ -915,4 +915,18 @@ test "s needs both rows, and its message gets an envelope like any other" {
   _ = screen_after(edit state, "y")
   expect not paper("0002-message.txt").contains("To:")
   expect paper("0002-envelope.txt").contains("ruth@example.org")
+}
+
+test "a change to where the item is kept makes it Ready, and nobody is left waiting for news" {
+  var state = after_ruth_chooses("CARNE")
+  dialog = screen_after(edit state, "s")
+  expect dialog.contains("Keep it at CARNE for collection.") and not dialog.contains("Please wait")
+  expect dialog.contains("check that it's still there")
+
+  screen = screen_after(edit state, "y")
+  expect has_row(screen, "2 C3 ruth@example.org I6 Carne → CARNE Ready")
+  expect keys_offered(screen) == "g give  w withdraw"
+  expect paper("0002-slip.txt").contains("\nTo:    CARNE (already there")
+  expect paper("0002-slip.txt").ends_with("\nReplaces slip 1.\n")
+  expect paper("0002-message.txt").ends_with("as you asked.\nCollect it from: CARNE\n")
 }
