@@ -37,29 +37,52 @@ table Owner | id: Str | station: Str {
   lee       | "C8"    | "Ashby"
 }
 
-type Verb = confirm | reject | hold | put_back | withdraw | arrive | stray | hand_over | turn_away
-data Step { verb: Verb, item: Umbrella, owner: Owner }
+type Verb =
+  | confirm
+  | reject
+  | hold
+  | put_back
+  | withdraw
+  | arrive
+  | stray
+  | change_station
+  | hand_over
+  | turn_away
+
+// Before a step, its claim may be edited to give the station that some owner chose at first.
+data Step { verb: Verb, item: Umbrella, owner: Owner, new_choice: Owner? }
 type Steps = List<Step> where it.size <= 50
 
 test "the queue agrees with a plain grid of decisions" (steps: Steps) {
   var queue = Queue(sample_matcher(), Ledger.new()), saved = Book.new()
   var grid = Map<(Umbrella, Owner), Verb>()
   var places = Map.of(Umbrella.all, item => (item, "{item.station}"))
+  var choices = Map.of(Owner.all, owner => (owner, "{owner.station}"))
+  var destinations = copy choices
   for drawn in steps {
     step = drawn.aimed(grid)
+    if step.new_choice is some(choice) {
+      choices[step.owner] = choice.station
+      queue = Queue(with_choices(choices), saved.ledger)
+    }
+
     cell = (step.item, step.owner)
-    (is_promised, is_there) = (grid.get(cell) == :confirm, places[step.item] == step.owner.station)
+    destination = destinations[step.owner]
+    (is_promised, is_there) = (grid.get(cell) == :confirm, places[step.item] == destination)
     allowed = match step.verb {
       :confirm | :reject | :hold => is_free(cell, grid) and grid.get(cell) != :reject
       :put_back => true
       :withdraw => is_promised
       :arrive | :stray => is_promised and not is_there
+      :change_station => is_promised and choices[step.owner] != destination
       :hand_over | :turn_away => is_promised and is_there
     }
 
     if allowed {
+      if step.verb is :confirm | :change_station { destinations[step.owner] = choices[step.owner] }
       match step.verb {
-        :arrive => places[step.item] = step.owner.station
+        :change_station => {}
+        :arrive => places[step.item] = destination
         :stray => places[step.item] = "Dunmere"
         :turn_away => grid[cell] = :reject
         :put_back if grid.get(cell) is some(:confirm | :hand_over) => {}
@@ -68,19 +91,30 @@ test "the queue agrees with a plain grid of decisions" (steps: Steps) {
     }
 
     var succeeded = true
-    saved.decide(step.decision(), queue.matcher) catch _ { succeeded = false }
+    saved.decide(step.decision(destination), queue.matcher) catch _ { succeeded = false }
     expect succeeded == allowed
     queue.update(saved.ledger)
     for item in Umbrella.all {
       for owner in Owner.all { expect_shown(queue, (item, owner), grid) }
-      expect_whereabouts(queue, item, places[item], grid)
+      expect_whereabouts(queue, item, places[item], destinations, grid)
     }
   }
 }
 
+fn with_choices(choices: Map<Owner, Text>) -> Matcher {
+  var claims = sample_claims()
+  for owner, station in choices {
+    for edit lost in claims {
+      if lost.id == owner.id { lost.send_to = station }
+    }
+  }
+
+  Matcher(sample_items(), claims, sample_workings())
+}
+
 // A promise would seldom get far if each of its steps had to draw the same owner.
 fn Step.aimed(self, grid: Map<(Umbrella, Owner), Verb>) -> Step {
-  if @verb is not :arrive | :stray | :hand_over | :turn_away { return self }
+  if @verb is not :arrive | :stray | :change_station | :hand_over | :turn_away { return self }
   Step { ..self, owner: promisee(@item, grid) else @owner }
 }
 
@@ -88,7 +122,7 @@ fn promisee(item: Umbrella, grid: Map<(Umbrella, Owner), Verb>) -> Owner? {
   Owner.all.first_where(owner => grid.get((item, owner)) is some(:confirm | :hand_over))
 }
 
-fn Step.decision(self) -> Decision {
+fn Step.decision(self, destination: Text) -> Decision {
   chosen = pair(@item.id, @owner.id)
   match @verb {
     :confirm => :confirm(chosen)
@@ -96,8 +130,9 @@ fn Step.decision(self) -> Decision {
     :hold => :hold(chosen, "Which coach?")
     :put_back => :put_back(chosen)
     :withdraw => :withdraw(chosen)
-    :arrive => :arrive(chosen, @owner.station)
+    :arrive => :arrive(chosen, destination)
     :stray => :arrive(chosen, "Dunmere")
+    :change_station => :change_station(chosen)
     :hand_over => :hand_over(chosen)
     :turn_away => :turn_away(chosen)
   }
@@ -123,12 +158,14 @@ fn expect_whereabouts(
   queue: Queue,
   item: Umbrella,
   place: Str,
+  destinations: Map<Owner, Text>,
   grid: Map<(Umbrella, Owner), Verb>,
 ) {
   row = queue.matcher.items.first_where(each => each.id == item.id) else panic("it's in the sample")
   expect queue.decided.kept_at(row) == place
   owner = promisee(item, grid) else return
-  stage = if place == owner.station { "Ready" } else { "In transit" }
+  expect queue.decided.promises[item.id].send_to == destinations[owner]
+  stage = if place == destinations[owner] { "Ready" } else { "In transit" }
   expect queue.decided.promises[item.id].stage().title
     == if grid[(item, owner)] is :hand_over { "Collected" } else { stage }
 }

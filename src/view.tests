@@ -930,3 +930,52 @@ test "a change to where the item is kept makes it Ready, and nobody is left wait
   expect paper("0002-slip.txt").ends_with("\nReplaces slip 1.\n")
   expect paper("0002-message.txt").ends_with("as you asked.\nCollect it from: CARNE\n")
 }
+
+table Choice | station: Str {
+  first      | "Elver"
+  another    | "Ashby"
+  found_at   | "Carne"
+}
+
+// A clerk runs an errand, or Ruth's claim is edited, and they reload and press s and y.
+type Turn = errand(Errand) | change(Choice)
+type Turns = List<(Bool, Turn)> where it.size <= 16
+
+// This reads each paper as it appears, as the passenger would.
+test "whatever two clerks do, a change keeps the promise, is announced, and is never apologised for" (
+  turns: Turns,
+) {
+  var first = sample_app()
+  _ = screen_after(edit first, "cy")
+  var second = sample_app(), last_message = paper("0001-message.txt")
+  for (is_first, turn) in turns {
+    edit clerk = if is_first { first } else { second }
+    (seen, was) = (outbox(), Office.open("office").queue.decided.promises.get("I6"))
+    clerk.find("I6")
+    match turn {
+      :errand(errand) => _ = screen_after(edit clerk, errand.keys)
+      :change(choice) => {
+        io.save("office/claims.csv", samples.claims_csv)
+        edit_list("claims.csv", "moths,Elver", "moths,{choice.station}")
+        _ = screen_after(edit clerk, "l4sy")
+      }
+    }
+
+    clerk.dialog = :closed
+    messages = outbox().filter(name => name.ends_with("message.txt") and not seen.has(name))
+    if messages.last() is some(name) { last_message = paper(name) }
+    now = Office.open("office").queue.decided.promises.get("I6")
+    if turn is :change(_) {
+      expect now?.pair == was?.pair
+      expect seen.all(name => name.ends_with("slip.txt") or outbox().has(name))
+      expect messages.size == if now?.send_to == was?.send_to { 0 } else { 1 }
+      expect not messages.any(name => paper(name).contains("sorry"))
+    }
+
+    // Her last message has the right station, and asks her to wait just if there's news to come.
+    if now is some(promise) and not promise.is_collected() {
+      expect last_message.contains("\nCollect it from: {promise.send_to}\n")
+      expect last_message.contains("Please wait") == (promise.stage() is :in_transit)
+    }
+  }
+}

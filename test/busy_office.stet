@@ -47,6 +47,11 @@ fn main() {
   desk.press("4aNowhere\r", "no station named")
   desk.press("\x15halt 9-9\r", "Halt 9-9 → Ashby")
   desk.press("a\r", "Item I105713 is ready at Ashby.")
+  claims = io.read_text("office/claims.csv")
+  io.save("office/claims.csv", claims.replace("105713,Ashby", "105713,Central"))
+  desk.press("l", "s station")
+  desk.press("sy", "Ashby → Central")
+  desk.press("a\r", "Item I105713 is ready at Central.")
   desk.press("gx", "Withdrew and rejected item I105713")
   desk.press("3u1cy4g", "Proof: serial 105713")
   desk.press("y", "Handed over item I105713 for claim C57-13.")
