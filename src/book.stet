@@ -146,6 +146,23 @@ pub fn Book.decide(edit self, decision: Decision, matcher: Matcher) {
       and issued.report_arrival(station, made)
   }
 
+  // Nobody is apologised to for changing their station.
+  claim if decision is :change_station(_) { papers.apology never called }
+
+  // Whichever decision gives a promise another station, its claimant is told, and it's sent there.
+  claim every item_id, was in (old self).ledger.promises {
+    if @ledger.promises.get(item_id) is some(now) and now.send_to != was.send_to {
+      succeeds and @unwritten.last() is some(issued) and issued.report_change(was, now, matcher)
+    }
+  }
+
+  claim if succeeds and decision is :change_station(pair) {
+    (old self).ledger.promises.get(pair.item_id) is some(was)
+      and @ledger.promises.get(pair.item_id) is some(now)
+      and @unwritten.last() is some(issued)
+      and issued.report_change(was, now, matcher)
+  }
+
   claim if succeeds { decision.stands_in(@ledger) }
   claim if succeeds { decision.spares((old self).ledger, @ledger) }
 
@@ -156,10 +173,7 @@ pub fn Book.decide(edit self, decision: Decision, matcher: Matcher) {
 
   // Papers take the next number, and join any that are still waiting.
   claim if succeeds and decision is not :reject(_) | :put_back(_) {
-    @last_number == old @last_number + 1
-      and @unwritten.last() is some(issued)
-      and issued.number == @last_number
-      and @unwritten == old @unwritten + [issued]
+    @has_one_more_than(old self)
   } else {
     @last_number == old @last_number and @unwritten == old @unwritten
   }
@@ -194,6 +208,14 @@ spec fn Decision.is_done(self, was: Book, now: Book, matcher: Matcher) -> Bool {
   @stands_in(now.ledger)
     and @spares(was.ledger, now.ledger)
     and @is_announced(was.ledger, now, matcher)
+    and now.has_one_more_than(was)
+}
+
+spec fn Book.has_one_more_than(self, was: Book) -> Bool {
+  @last_number == was.last_number + 1
+    and @unwritten.last() is some(issued)
+    and issued.number == @last_number
+    and @unwritten == was.unwritten + [issued]
 }
 
 // The latest papers have a message with its address, unless they're for an arrival and have none.
@@ -208,10 +230,28 @@ spec fn Decision.is_announced(self, was: Ledger, now: Book, matcher: Matcher) ->
     }
 }
 
-// The promise is as it was, or this decision has taken it further on the same terms.
+// The promise is as it was, or this decision has taken it further on the same terms, or changed its
+// station.
 spec fn Decision.carries_on(self, was: Promise, now: Promise) -> Bool {
   now == was
     or (self is :arrive(pair, _) | :hand_over(pair) and pair == was.pair and now.has_terms_of(was))
+    or (self is :change_station(pair) and pair == was.pair and now.has_parties_of(was))
+}
+
+// A slip sends the item to the station that its claim gives, and a message says so to the address
+// that the promise went to. Nothing is called off, and an arrival at the old station doesn't count.
+pub spec fn Papers.report_change(self, was: Promise, now: Promise, matcher: Matcher) -> Bool {
+  opaque
+
+  (any lost in matcher.claims { lost.id == was.pair.claim_id and lost.send_to == now.send_to })
+    and now.progress is :promised
+    and @number == now.number
+    and @slip is some(slip)
+    and papers.forwards(slip, now)
+    and @message == screened(papers.news_of_change(was, now.kept_at, now.send_to), matcher)
+    and @address == Address { contact: was.contact, claim_id: was.pair.claim_id }
+    and @replaces == was.number
+    and @cancels is none
 }
 
 // The claimant hears of an arrival just if it's at their station. Otherwise a slip sends it there.
@@ -374,6 +414,12 @@ fn Book.call_off(edit self, promise: Promise, matcher: Matcher) {
 // A promise, with its rows in the lists.
 pub data Listed { promise: Promise, item: Item, lost: Claim }
 
+spec fn Listed.has_rows_in(self, matcher: Matcher) -> Bool {
+  @item.id == @promise.pair.item_id and any lost in matcher.claims {
+    lost.id == @promise.pair.claim_id and lost.send_to == @lost.send_to
+  }
+}
+
 // A promise goes on from a stage only if it's at that stage, and both its rows are still there.
 pub fn listed_at(stage: Stage, pair: Pair, decided: Ledger, matcher: Matcher) -> Listed {
   claim if succeeds {
@@ -390,6 +436,14 @@ pub fn listed_at(stage: Stage, pair: Pair, decided: Ledger, matcher: Matcher) ->
 
 // A promise's station can be changed until it's collected, if its claim now gives another.
 pub fn listed_for_change(pair: Pair, decided: Ledger, matcher: Matcher) -> Listed {
+  claim if succeeds {
+    decided.promises.get(pair.item_id) == result.promise
+      and result.promise.pair == pair
+      and not result.promise.is_collected()
+      and result.has_rows_in(matcher)
+      and words.key(result.lost.send_to) != words.key(result.promise.send_to)
+  }
+
   promise = promise_of(pair, decided)
   if promise.is_collected() { fail Refused { reason: Stage.collected.in_words } }
   listed = with_rows(promise, matcher)
@@ -462,7 +516,16 @@ fn station_named(name: Text, promise: Promise, matcher: Matcher) -> Text {
 
 fn Book.change_station(edit self, listed: Listed, matcher: Matcher) {
   proved require @ledger.promises.get(listed.promise.pair.item_id) == listed.promise
-  proved require not listed.promise.is_collected()
+  proved require not listed.promise.is_collected(), listed.has_rows_in(matcher)
+  claim Decision.change_station(listed.promise.pair).is_done(old self, self, matcher)
+  claim every item_id, made in (old self).ledger.promises {
+    @ledger.promises.get(item_id) is some(now)
+      and Decision.change_station(listed.promise.pair).carries_on(made, now)
+  }
+
+  claim @ledger.promises.get(listed.item.id) is some(now)
+    and @unwritten.last() is some(issued)
+    and issued.report_change(listed.promise, now, matcher)
 
   (was, number) = (listed.promise, @last_number + 1)
   promise = @ledger.change_station(was, listed.item, listed.lost.send_to, number)
@@ -478,6 +541,10 @@ fn Book.change_station(edit self, listed: Listed, matcher: Matcher) {
 fn Book.hand_over(edit self, promise: Promise, matcher: Matcher) {
   proved require @ledger.promises.get(promise.pair.item_id) == promise, promise.stage() is :ready
   claim Decision.hand_over(promise.pair).is_done(old self, self, matcher)
+  claim every item_id, made in (old self).ledger.promises {
+    @ledger.promises.get(item_id) is some(now)
+      and Decision.hand_over(promise.pair).carries_on(made, now)
+  }
 
   @ledger.hand_over(promise)
   @issue(Papers {

@@ -43,9 +43,14 @@ pub fn Promise.stage(self) -> Stage {
 
 pub fn Promise.is_collected(self) -> Bool { @progress is :handed_over }
 
-// It's of the same item, to the same passenger, at the same station.
+// It's of the same item, to the same passenger.
+pub spec fn Promise.has_parties_of(self, other: Promise) -> Bool {
+  @pair == other.pair and @contact == other.contact
+}
+
+// It's at the same station too.
 pub spec fn Promise.has_terms_of(self, other: Promise) -> Bool {
-  @pair == other.pair and @contact == other.contact and @send_to == other.send_to
+  @has_parties_of(other) and @send_to == other.send_to
 }
 
 pub fn Promise.first_number(self) -> Int { min(@number, @other_numbers.min() else @number) }
@@ -83,10 +88,15 @@ pub type Ledger {
   // Only a withdrawal can end a promise, or make way for another.
   claim every method except [withdraw] {
     every item_id, made in (old self).promises {
+      @promises.get(item_id) is some(now) and now.has_parties_of(made)
+    }
+  }
+  claim every method except [withdraw, change_station] {
+    every item_id, made in (old self).promises {
       @promises.get(item_id) is some(now) and now.has_terms_of(made)
     }
   }
-  claim every method except [withdraw, record_arrival, hand_over] {
+  claim every method except [withdraw, record_arrival, change_station, hand_over] {
     every item_id, made in (old self).promises { @promises.get(item_id) == made }
   }
   claim every method { @keeps_collected(old self) }

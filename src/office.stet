@@ -119,6 +119,17 @@ pub fn Office.decide(edit self, decision: Decision) {
       and any write_papers(_, papers, _) returned _ { papers.carry_out(made, @queue.matcher) }
   }
 
+  // A change of station that's reported has had its slip and its message written.
+  claim if succeeds and decision is :change_station(pair) {
+    last load returned was
+      and was.ledger.promises.get(pair.item_id) is some(earlier)
+      and last save(_, now) returned _
+      and now.ledger.promises.get(pair.item_id) is some(made)
+      and any write_papers(_, papers, _) returned _ {
+        papers.report_change(earlier, made, @queue.matcher)
+      }
+  }
+
   shown = @queue.decided.standing(decision.pair())
   _lock = lock(@folder)
   var saved = @load_latest()
