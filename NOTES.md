@@ -55,7 +55,7 @@
 - A withdrawal takes all its promise's papers out of the outbox, with those from arrivals and changes of station, if they're still there.
 - Every later message about a promise, and any envelope, has the address that the promise went to, even if the claim's has changed.
 - An item is kept where it last arrived, even after its promise ends, while its station in items.csv is what it was at that arrival. Another spelling of the same name isn't a change. Its card, a new promise and a change of station go by that, as it stands when the decision is saved. Offers, scores and explanations go by items.csv alone.
-- A program from before there were stages refuses a decisions.json that this one has saved, since it would forget what's been collected.
+- A program from before there were stages refuses a decisions.json that this one has saved, since it would forget what's been collected. One from before there was `s` refuses it while a promise's latest slip replaces another.
 - If the lists have been edited since they were last read, a decision is refused and the queue is refreshed. A list with a bad row is refused whole, with the line's number.
 - If another clerk has changed what's decided about a pair since it was last read, a decision on that pair is refused too, and the queue is refreshed.
 - A clerk waits up to five seconds for a turn at the folder. After that the decision is refused, and can be made again.
