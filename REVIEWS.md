@@ -38,3 +38,40 @@ Each follows the notes or a ticket, and could still hurt someone. I saw all of t
 8. **Marking a detail doesn't recall a message.** Ask C3 "Is there a zebra on it?", mark `zebra` on I6, and reload. The question stays in the outbox, with no warning.
 9. **A retyped id is a new item.** Confirm I6 for C3, and change its id to I06. The same rucksack can then be promised to another claim.
 10. **Removing decisions.json and the outbox starts a new office,** with no warning, and promised items are on offer again.
+
+## 2027-01-07, at bd617f3
+A second look at the same code, where the review above didn't go. I worked the built program in a terminal, and each case starts from a fresh copy of sample/.
+
+These went right: 288 runs in which the program was killed, or given a disk error, at each sync, rename, removal and making of a folder. They covered a confirmation, a question, both kinds of arrival, `s`, a withdrawal and a handover. After a restart each had the whole decision and its papers, or none of it, and none that had been reported was lost. So did a folder that was swapped for its copy under a running clerk, a lock that was held too long, Ctrl-C in a question, no terminal, dialogs on small screens, and odd files in the outbox. Lists in Windows-1252 or UTF-16, and times such as "9:42 PM", were refused with a reason. With a year's 14,600 items, 7,300 claims and 36,000 rejections, it opened in 15 s, and a decision took about 3 s. With four months', a decision took under half a second. I found no panic. I didn't try real power cuts, or clerks on different machines.
+
+### Bugs, worst first
+1. **A short marked word reaches the claimant in the plural or the singular.** Make I6's proof `CD`, find C3, press `h`, and ask "Were there any CDs in it?"
+   - Right: it's refused, by rule 3, since it tells Ruth the one detail that would prove that the rucksack is hers. With the proof `DVD`, "Were there any DVDs in it?" is refused.
+   - Seen: the question goes to ruth@example.org, with no warning. So does "Was there a CD in it?" with the proof `Abba CDs`, and "Were there any IDs in it?" with `student ID`. Bug 2 above has the same words, but is about kinds.
+2. **A rough journey time hides an item at the station where the passenger got off.** Add this claim and this item:
+
+       C20,X,x,2027-01-05,08:00-23:40,Ashby; Carne,flute,,,Carne
+       I20,2027-01-06 09:00,,Carne,flute,,
+
+   - Right: it's offered at 50, as "own station". 1A40 fits the journey, and reached Carne at 00:15, less than nine hours before the find. NOTES.md allows a day. Being less sure of the time shouldn't lose a passenger an offer.
+   - Seen: there's no pair, and C20 is under Unmatched, as "Nothing found". With `23:00-23:40`, which is inside the first range, it's offered at 50. Unlike bug 1 above, this is about the passenger's own arrival, and not a later call of their cars.
+3. **On the Held tab, `u` straight after `r` leaves the rejection, and ends another pair's hold.** Hold I6 for C3, and then I2 for C1. Press `2`, `r` and `u`.
+   - Right: I6's rejection is undone, and I2 stays held. README.md says "Reject it. Undo that", and the same two keys do so in the queue.
+   - Seen: "Put item I2 for claim C1 back." I6 stays rejected, and the queue no longer offers to undo it. I2's question is gone from the record, and it can't be held again without sending Jo another message. The bottom line does say "put back" there, and not "undo".
+4. **`u` can undo another clerk's `x`.** The first clerk rejects I6 for C3. A second opens the folder, puts it back, confirms it, records its arrival, and presses `g` and `x`. The first presses `l` and `u`, in the queue.
+   - Right: there's nothing to undo, since the first clerk's rejection has already been put back. README.md says that `u` doesn't undo an `x`.
+   - Seen: "Put item I6 for claim C3 back." The pair that failed at the counter is at the top of the queue again.
+
+### Gaps for the owner to decide
+Each follows the notes, or could fairly be wanted, and could still hurt someone. I saw all of them.
+
+1. **Everyday synonyms aren't one kind.** In the two rows of bug 2 in the first review, `bike` isn't paired with `bicycle`, `jumper` with `sweater`, `pram` with `pushchair`, `case` with `suitcase` or `eyeglasses` with `glasses`, though the item is from the passenger's own train. Nor is `canvases` with `canvas`. NOTES.md promises "common" ones, and doesn't list them.
+2. **A time that's five minutes late hides the item.** A passenger says 08:25 for Ashby to Brook End. The only train that fits is 1A10, from 08:05 to 08:20. A flute that's found on it at 08:22, or at Brook End at 08:23, isn't offered for theirs, and the claim says "Nothing found".
+3. **A pair that's put back can vanish.** Add a claim for a silver flute, Ashby to Carne at 08:05, and one that was found at Goole at 12:00, which is offered with no route. Hold it. Add three more like it, reload, and press `u` on the Held tab. The screen says that it's been put back, but it's in no tab, and can't be confirmed.
+4. **Items that have gone home still crowd out the rest.** Add four such claims, that flute, and three silver flutes from 1A10. Hand those three over. The last claim says "Nothing found", though the only flute left fits it.
+5. **"Down the line" counts a day from the cars' first call only.** Add an umbrella, `black; wooden handle`, found at Ashby at 09:20 on 6 January. For C6 it's "no route", though C6's cars called there at 07:10 that morning. With three more like it at another station, it isn't offered to C6 at all.
+6. **A withdrawn pair looks new.** Confirm I6 for C3, and withdraw it. It's at the top of the queue again, with no sign that Ruth has had an apology for it. A second clerk, whose confirmation was open all along, can press `y`, and she's promised it again.
+7. **Initials that spell a small word can be given away if the proof is all in capitals.** With I6's proof `INITIALS AS`, C3 can be asked "Is it marked AS?" With `initials AS`, that's refused.
+8. **A station that doesn't exist gets no warning.** Make C3's send_to `Elv`, or cut claims.csv short there. The slip goes to Elv, and Ruth is told "Collect it from: Elv".
+9. **Two stray quotes swallow the rows between them.** Make I7's proof `"gym towel` and I11's `ruler 12"`, in a text editor. That's valid CSV, so I8 to I11 leave the list without a word, and C4, C5 and C7 say "Nothing found".
+10. **While a paper can't be written, the program won't start.** Put a plain file named outbox in the folder, confirm a pair, and quit. The next start exits with "Saved, but reload to write its papers", so nobody can look anything up until that's mended.
