@@ -979,3 +979,31 @@ test "whatever two clerks do, a change keeps the promise, is announced, and is n
     }
   }
 }
+
+test "a two-letter marked word is refused in the plural or the singular, and nothing is written" {
+  (proof, question) = each(
+    ("CD", "Were there any CDs in it?"),
+    ("Abba CDs", "Was there a CD in it?"),
+    ("student ID", "Were there any ids in it?"),
+  )
+  edit_list("items.csv", "tin of humbugs; library book on moths", proof)
+  var state = sample_app()
+  changes = Fs.changes_tried
+  expect screen_after(edit state, "/i6\rh{question}\r").contains("is marked as proof")
+  expect Fs.changes_tried == changes
+}
+
+test "a small word isn't taken for the plural of marked initials" {
+  edit_list("items.csv", "tin of humbugs; library book on moths", "initials HA")
+  var state = sample_app()
+  _ = screen_after(edit state, "/i6\rhHas it a strap?\r")
+  expect paper("0001-message.txt").contains("\nHas it a strap?\n")
+}
+
+test "a claim for CDs is offered the CD from its own train, and the other way round" {
+  (lost_kind, found_kind) = each(("CDs", "CD"), ("CD", "CDs"))
+  add_row("claims.csv", "C20,X,x,2027-01-05,08:05,Ashby; Carne,{lost_kind},,,Carne")
+  add_row("items.csv", "I20,2027-01-05 08:50,1A10,Carne,{found_kind},,")
+  var state = sample_app()
+  expect has_row(screen_after(edit state, "/c20\r"), "100 C20 X I20 {found_kind} same train")
+}
