@@ -173,3 +173,22 @@ test "a marked word is a hint however it's written on either side, unless it's o
   expect hint_in(question, marked, marked) is none
   expect hint_in("I'm sorry, I don't know: is it as big as a child's, at all?", marked, []) is none
 }
+
+// Every short word that ends in "s" and is to be read as itself.
+const not_plurals = ["bus", "gas", "has", "his", "its", "was", "yes"]
+
+test "any word of two letters or more is one with its plural, as a mark, a detail and a kind" {
+  (first, second) = (Char(u8(each(65..=90))), Char(u8(each(65..=90))))
+  for start in ["", "Q", "QQ"] {
+    one = "{start}{first}{second}"
+    if one.ends_with("S") { continue }
+
+    // A word in capitals stands out, so not even a small one is passed over.
+    (single, many) = ("some {one}", "some {one}S")
+    is_plural = not not_plurals.has("{one}s".lower_ascii())
+    expect (hint_in(many, [single], []) is not none) == is_plural
+    expect (hint_in(single, [many], []) is not none) == is_plural
+    expect (words.keywords([single]).keys() == words.keywords([many]).keys()) == is_plural
+    expect (words.kinds(single) == words.kinds(many)) == is_plural
+  }
+}
