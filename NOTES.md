@@ -23,6 +23,7 @@
 - A passenger who stays in their seat needn't name the station where their cars took another service's name. One such renaming in a leg is followed, if the cars leave within an hour and don't come back through where the passenger got on.
 - Both sets of a coupled train are followed, since a passenger won't know which they sat in.
 - Only items of the same kind are paired. Common plurals and synonyms, "back pack" and "backpack", and families of kinds, such as a rucksack and a bag, count as the same.
+- A word of two letters or more is one with its plural, as a kind, as a shared word and in a question, so "CD" is "CDs". "Has", "was", "his", "its", "yes", "bus" and "gas" aren't plurals.
 - A route scores 100 on the passenger's own train, 85 on its cars' next service and 5 less for each after that, down to 60. It scores 50 at a station where the passenger got on, changed or got off, and 25 at one where the cars called later, for a day in either case.
 - Each shared word adds about 10 for each time that it halves the items of that kind. Marked details count too.
 - An item from a later station needs a shared word. One with no route is offered only if at most three items fit the description as well or better.

@@ -161,6 +161,9 @@ const plural_endings: [(Str, Str)] = [
   ("teeth", "tooth"),
 ]
 
+// These aren't the plurals of initials such as "HA".
+const small_words_in_s = Set.of(split("bus gas has his its was yes"))
+
 // Returns what a noun has in common with its plural, which isn't always a word.
 fn stem(word: Str) -> Text {
   var single = "{word}"
@@ -168,7 +171,8 @@ fn stem(word: Str) -> Text {
     single = "{word.trim_suffix(ending)}{kept}"
   }
 
-  if single.size > 3 and not single.ends_with("ss") { single.trim_suffix("s") } else { single }
+  if single.size <= 2 or single.ends_with("ss") or small_words_in_s.has(single) { return single }
+  single.trim_suffix("s")
 }
 
 table synonym(word: Str) -> Str? {
