@@ -1007,3 +1007,76 @@ test "a claim for CDs is offered the CD from its own train, and the other way ro
   var state = sample_app()
   expect has_row(screen_after(edit state, "/c20\r"), "100 C20 X I20 {found_kind} same train")
 }
+
+test "a change to where the item was last recorded leaves it In transit, and Ruth is asked to wait" {
+  var state = after_ruth_chooses("Carne")
+  dialog = screen_after(edit state, "s")
+  expect dialog.contains("Please wait") and not dialog.contains("Ready")
+  expect dialog.contains("If it's still at Carne, record its arrival afterwards.")
+
+  _ = screen_after(edit state, "y")
+  expect paper("0002-slip.txt").contains("\nTo:    Carne (if it's here, record its arrival)\n")
+  expect paper("0002-slip.txt").ends_with("\nReplaces slip 1.\n")
+  expect paper("0002-message.txt")
+    .ends_with("from: Carne\nPlease wait until we tell you that it has arrived.\n")
+
+  state = sample_app()
+  screen = screen_after(edit state, "4")
+  expect has_row(screen, "2 C3 ruth@example.org I6 Carne → Carne In transit")
+  expect keys_offered(screen) == "a arrival  w withdraw"
+  expect_refusal(edit state, "g", "still in transit")
+}
+
+// I6 has been sent from Carne to Elver, its station changed to Carne, and the program restarted.
+fn after_a_change_to_carne() -> App {
+  var state = after_ruth_chooses("Carne")
+  _ = screen_after(edit state, "sy")
+  sample_app()
+}
+
+test "if it had already left, it's sent back from where it turns up" {
+  var state = after_a_change_to_carne()
+  _ = screen_after(edit state, "4aElver\r")
+  expect paper("0003-slip.txt").starts_with("FORWARDING SLIP 3\nFrom:  Elver\nTo:    Carne\n")
+  expect not outbox().has("0003-message.txt")
+
+  expect has_row(screen_after(edit state, "a\r"), "3 C3 ruth@example.org I6 Elver → Carne Ready")
+  expect paper("0004-message.txt").contains("\nCollect it from: Carne\n")
+}
+
+test "if it hadn't, recording its arrival makes it Ready, and its slip is shown as it was written" {
+  var state = after_a_change_to_carne()
+  screen = screen_after(edit state, "4a\r")
+  expect has_row(screen, "2 C3 ruth@example.org I6 Carne → Carne Ready")
+  expect screen.contains("Carne (if it's here, record its arrival)")
+  expect paper("0003-message.txt").contains("has arrived.\nCollect it from: Carne\n")
+
+  _ = screen_after(edit state, "wy")
+  expect paper("0004-slip.txt").ends_with("\nKeep it at Carne.\n")
+}
+
+test "if it's withdrawn before anyone knows, it's to be returned there" {
+  var state = after_a_change_to_carne()
+  _ = screen_after(edit state, "4wy")
+  expect paper("0003-slip.txt").starts_with("SLIP 2 IS CANCELLED\n")
+  expect paper("0003-slip.txt").ends_with("\nIf it has left Carne, return it there.\n")
+}
+
+// As the program saved it when a change to where the item was kept made it Ready at once.
+const older_change = """
+  \{"ledger": \{"promises": \{
+    "I6": \{"pair": \{"item_id": "I6", "claim_id": "C3"}, "number": 2,
+      "contact": "ruth@example.org", "kept_at": "Carne", "send_to": "Carne",
+      "other_numbers": [1], "replaces": 1, "progress": "promised"}},
+    "settled": \{"C3": "I6"}, "set_aside": [], "arrivals": \{}},
+    "last_number": 2, "unwritten": []}
+  """
+
+test "a promise that an earlier change made Ready stays so" {
+  io.save("office/decisions.json", older_change)
+  var state = sample_app()
+  screen = screen_after(edit state, "4")
+  expect has_row(screen, "2 C3 ruth@example.org I6 Carne → Carne Ready")
+  expect screen.contains("Carne (already there")
+  expect screen_after(edit state, "gy").contains("Handed over item I6 for claim C3.")
+}
