@@ -146,6 +146,11 @@ pub fn Book.decide(edit self, decision: Decision, matcher: Matcher) {
       and issued.report_arrival(station, made)
   }
 
+  // An item that's on its way, or has been given another station, is waited for until it arrives.
+  claim every item_id, was in (old self).ledger.promises {
+    if @ledger.promises.get(item_id) is some(now) { decision.waits_for_arrival(was, now) }
+  }
+
   // Nobody is apologised to for changing their station.
   claim if decision is :change_station(_) { papers.apology never called }
 
@@ -236,6 +241,15 @@ spec fn Decision.carries_on(self, was: Promise, now: Promise) -> Bool {
   now == was
     or (self is :arrive(pair, _) | :hand_over(pair) and pair == was.pair and now.has_terms_of(was))
     or (self is :change_station(pair) and pair == was.pair and now.has_parties_of(was))
+}
+
+spec fn Decision.waits_for_arrival(self, was: Promise, now: Promise) -> Bool {
+  if was.stage() is :in_transit or now.send_to != was.send_to {
+    now.stage() is :in_transit
+      or self is :arrive(pair, station)
+        and pair == was.pair
+        and words.key(station) == words.key(now.send_to)
+  }
 }
 
 // A slip sends the item to the station that its claim gives, and a message says so to the address

@@ -970,6 +970,7 @@ test "whatever two clerks do, a change keeps the promise, is announced, and is n
       expect seen.all(name => name.ends_with("slip.txt") or outbox().has(name))
       expect messages.size == if now?.send_to == was?.send_to { 0 } else { 1 }
       expect not messages.any(name => paper(name).contains("sorry"))
+      expect messages.all(name => paper(name).contains("Please wait"))
     }
 
     // Her last message has the right station, and asks her to wait just if there's news to come.
