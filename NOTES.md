@@ -1,7 +1,7 @@
 # Notes
 
 ## Open questions
-- **What if the item is already kept at the new station?** The ticket's message always ends "Please wait until we tell you that it has arrived", but no such news could follow, since an item that's at the chosen station is Ready. Here it's Ready at once, as a new promise would be, and the message goes without that line. The program can't tell whether the item has left under the old slip, so the clerk is asked to check before `y`.
+- **Should a message that has lost "Please wait" still name the station?** A change of station's message always has its three lines, but rule 3 comes first. If some listed item's marked detail is a word such as "wait", that line is left out and "Collect it from:" stays, which strains rule 13. The clerk is warned before `y`.
 
 ## Rules that must always hold
 1. An item found before my journey began is never offered as mine.
@@ -16,6 +16,7 @@
 10. I'm told that my item has arrived only when it's recorded at the station that I chose.
 11. My item stays promised to me when I change my station, and I get no apology for it.
 12. Whenever my promise's station is changed, I'm sent a message about it.
+13. After I change my station, nothing in the outbox tells me to come before my item's arrival there is recorded.
 
 ## Other rules
 - A journey begins at the earliest time that the passenger gave, or when the first train that fits leaves, if that's later.
@@ -50,13 +51,14 @@
 - An arrival needs a promise In transit, and a handover or an `x` a Ready one. All three need the item's and the claim's rows, and take the next paper number.
 - Editing a claim doesn't change its promise's station. Only `s` does, and from then on arrivals, the counter and withdrawals go by the new one.
 - A change of station needs both rows, and a claim that gives another station, not just another spelling. It takes the next paper number, and may be made In transit or Ready, any number of times.
-- Its slip runs from where the item is kept to the new station, and ends "Replaces slip N." Slip N leaves the outbox, and the promise's other papers stay. The slip and the message spell the station as the claim does. The promise is then In transit, even if it was Ready, unless the item is kept at the new station.
+- Its slip runs from where the item is kept to the new station, and ends "Replaces slip N." Slip N leaves the outbox, and the promise's other papers stay. The slip and the message spell the station as the claim does. The message asks the claimant to wait.
+- After a change of station, a promise is In transit until an arrival at the new one is recorded. If the item was last recorded there, the slip's "To:" line ends "(if it's here, record its arrival)", and cancelling that slip while In transit ends "If it has left STATION, return it there." A promise that an older program's change made Ready stays so.
 - Collected is final. The promise can't be withdrawn, its station can't be changed, and its claim stays settled.
 - A withdrawal tells the claimant and the station, and only then can the item be promised again. It cancels the promise's latest slip. A Ready item stays where it is, and one In transit goes back to where that slip began. `x` at the counter is a withdrawal that also rejects the pair. That pair may be put back like any other, and its promise stays withdrawn.
 - A withdrawal takes all its promise's papers out of the outbox, with those from arrivals and changes of station, if they're still there.
 - Every later message about a promise, and any envelope, has the address that the promise went to, even if the claim's has changed.
 - An item is kept where it last arrived, even after its promise ends, while its station in items.csv is what it was at that arrival. Another spelling of the same name isn't a change. Its card, a new promise and a change of station go by that, as it stands when the decision is saved. Offers, scores and explanations go by items.csv alone.
-- A program from before there were stages refuses a decisions.json that this one has saved, since it would forget what's been collected. One from before there was `s` refuses it while a promise's latest slip replaces another.
+- A program from before there were stages refuses a decisions.json that this one has saved, since it would forget what's been collected. One from before a change of station always waited for an arrival refuses it while it has any promise.
 - If the lists have been edited since they were last read, a decision is refused and the queue is refreshed. A list with a bad row is refused whole, with the line's number.
 - If another clerk has changed what's decided about a pair since it was last read, a decision on that pair is refused too, and the queue is refreshed.
 - A clerk waits up to five seconds for a turn at the folder. After that the decision is refused, and can be made again.

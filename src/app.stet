@@ -226,8 +226,7 @@ pub fn App.begin_changing_station(edit self, pair: Pair) {
     return
   }
 
-  kept_at = @office.queue.decided.kept_at(listed.item)
-  lines = papers.news_of_change(listed.promise, kept_at, listed.lost.send_to)
+  lines = papers.news_of_change(listed.promise, listed.lost.send_to)
   @dialog = :changing_station(listed, book.preview(lines, @office.queue.matcher))
 }
 

@@ -130,7 +130,8 @@ pub fn Book.decide(edit self, decision: Decision, matcher: Matcher) {
   claim if succeeds and decision is :hand_over(pair) | :turn_away(pair) {
     (old self).ledger.promises.get(pair.item_id) is some(made)
       and made.pair == pair
-      and (made.progress is :arrived or words.key(made.kept_at) == words.key(made.send_to))
+      and (made.progress is :arrived
+        or not made.is_redirected and words.key(made.kept_at) == words.key(made.send_to))
   }
 
   claim before papers.news_of_arrival(promise) {
@@ -258,11 +259,11 @@ pub spec fn Papers.report_change(self, was: Promise, now: Promise, matcher: Matc
   opaque
 
   (any lost in matcher.claims { lost.id == was.pair.claim_id and lost.send_to == now.send_to })
-    and now.progress is :promised
+    and now.stage() is :in_transit
     and @number == now.number
     and @slip is some(slip)
     and papers.forwards(slip, now)
-    and @message == screened(papers.news_of_change(was, now.kept_at, now.send_to), matcher)
+    and @message == screened(papers.news_of_change(was, now.send_to), matcher)
     and @address == Address { contact: was.contact, claim_id: was.pair.claim_id }
     and @replaces == was.number
     and @cancels is none
@@ -546,7 +547,7 @@ fn Book.change_station(edit self, listed: Listed, matcher: Matcher) {
   @issue(Papers {
     number,
     slip: papers.forwarding_slip(promise, listed.item, listed.lost),
-    message: screened(papers.news_of_change(was, promise.kept_at, promise.send_to), matcher),
+    message: screened(papers.news_of_change(was, promise.send_to), matcher),
     address: papers.promisee(was),
     replaces: was.number,
   })

@@ -109,9 +109,10 @@ fn changing_station(edit state: App, listed: Listed, preview: Preview) {
   pair = listed.promise.pair
   ui.dialog("station", "Change the station of {app.name_of(pair)}?", width, () => {
     kept_at = state.office.queue.decided.kept_at(listed.item)
-    forwarding_line(kept_at, listed.lost.send_to)
     if ledger.stays_put(kept_at, listed.lost.send_to) {
-      ui.text("It will be Ready at once, so check that it's still there.", style: warning_style)
+      cards.heading("If it's still at {listed.lost.send_to}, record its arrival afterwards.")
+    } else {
+      forwarding_line(kept_at, listed.lost.send_to)
     }
 
     message_preview(preview)

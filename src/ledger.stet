@@ -17,6 +17,9 @@ pub data Promise {
   other_numbers: List<Int> = [],
   // The slip that its latest one replaces, if that was made for a change of station.
   replaces: Int? = none,
+  // Its station has been changed, so the item may have left `kept_at` under an earlier slip. It's
+  // false if the change was saved before such promises had to wait for an arrival.
+  is_redirected: Bool = false,
   progress: Progress = :promised,
 }
 
@@ -32,10 +35,15 @@ pub table Stage | title: Str   | in_words: Str {
 
 pub fn stays_put(kept_at: Str, send_to: Str) -> Bool { words.key(kept_at) == words.key(send_to) }
 
+// The item needs no forwarding, and no slip can have taken it away.
+pub fn Promise.is_already_there(self) -> Bool {
+  not @is_redirected and stays_put(@kept_at, @send_to)
+}
+
 // It's worked out and not saved, so promises from before there were stages have one too.
 pub fn Promise.stage(self) -> Stage {
   match @progress {
-    :promised => if stays_put(@kept_at, @send_to) { :ready } else { :in_transit }
+    :promised => if @is_already_there() { :ready } else { :in_transit }
     :arrived => :ready
     :handed_over => :collected
   }
@@ -204,6 +212,7 @@ pub fn Ledger.change_station(
     ..was.with_new_slip(number, @kept_at(item)),
     send_to,
     replaces: was.number,
+    is_redirected: true,
     progress: :promised,
   }
 

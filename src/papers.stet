@@ -14,18 +14,26 @@ pub spec fn forwards(slip: Str, promise: Promise) -> Bool {
 
   heading = "FORWARDING SLIP {promise.number}\nFrom:  {promise.kept_at}\nTo:    {promise.send_to}"
   item_line = "\nItem:  {promise.pair.item_id}, "
-  if words.key(promise.kept_at) == words.key(promise.send_to) {
-    slip.starts_with("{heading} (already there, so keep it for collection){item_line}")
-  } else {
+  if words.key(promise.kept_at) != words.key(promise.send_to) {
     slip.starts_with("{heading}{item_line}")
+  } else if promise.is_redirected {
+    slip.starts_with("{heading} (if it's here, record its arrival){item_line}")
+  } else {
+    slip.starts_with("{heading} (already there, so keep it for collection){item_line}")
   }
 }
 
 pub fn forwarding_slip(promise: Promise, item: Item, lost: Claim) -> Text {
   claim if item.id == promise.pair.item_id { forwards(result, promise) }
 
-  is_there = stays_put(promise.kept_at, promise.send_to)
-  remark = if is_there { " (already there, so keep it for collection)" } else { "" }
+  remark = if promise.is_already_there() {
+    " (already there, so keep it for collection)"
+  } else if stays_put(promise.kept_at, promise.send_to) {
+    " (if it's here, record its arrival)"
+  } else {
+    ""
+  }
+
   ending = if promise.replaces is some(replaced) { "Replaces slip {replaced}.\n" } else { "" }
   """
     FORWARDING SLIP {promise.number}
@@ -39,10 +47,12 @@ pub fn forwarding_slip(promise: Promise, item: Item, lost: Claim) -> Text {
 }
 
 pub fn cancellation_slip(promise: Promise) -> Text {
-  instruction = if promise.stage() is :in_transit {
-    "If it has gone to {promise.send_to}, return it to {promise.kept_at}."
-  } else {
+  instruction = if promise.stage() is not :in_transit {
     "Keep it at {promise.send_to}."
+  } else if stays_put(promise.kept_at, promise.send_to) {
+    "If it has left {promise.send_to}, return it there."
+  } else {
+    "If it has gone to {promise.send_to}, return it to {promise.kept_at}."
   }
 
   """
@@ -116,15 +126,12 @@ pub fn good_news(kept_at: Str, lost: Claim) -> List<Text> {
   message(claimant(lost), body)
 }
 
-pub fn news_of_change(promise: Promise, kept_at: Str, send_to: Str) -> List<Text> {
-  var body: List<Text> = [
+pub fn news_of_change(promise: Promise, send_to: Str) -> List<Text> {
+  message(promisee(promise), [
     "We have changed the station, as you asked.",
     "Collect it from: {send_to}",
-  ]
-
-  // An item that's already there won't arrive, so the claimant would wait for ever.
-  if not stays_put(kept_at, send_to) { body.push(please_wait) }
-  message(promisee(promise), body)
+    please_wait,
+  ])
 }
 
 pub fn news_of_arrival(promise: Promise) -> List<Text> {

@@ -59,6 +59,9 @@ test "the queue agrees with a plain grid of decisions" (steps: Steps) {
   var places = Map.of(Umbrella.all, item => (item, "{item.station}"))
   var choices = Map.of(Owner.all, owner => (owner, "{owner.station}"))
   var destinations = copy choices
+
+  // The promised items that are at their stations, as far as anyone knows.
+  var ready = Set<Umbrella>()
   for drawn in steps {
     step = drawn.aimed(grid)
     if step.new_choice is some(choice) {
@@ -68,7 +71,7 @@ test "the queue agrees with a plain grid of decisions" (steps: Steps) {
 
     cell = (step.item, step.owner)
     destination = destinations[step.owner]
-    (is_promised, is_there) = (grid.get(cell) == :confirm, places[step.item] == destination)
+    (is_promised, is_there) = (grid.get(cell) == :confirm, ready.has(step.item))
     allowed = match step.verb {
       :confirm | :reject | :hold => is_free(cell, grid) and grid.get(cell) != :reject
       :put_back => true
@@ -88,6 +91,11 @@ test "the queue agrees with a plain grid of decisions" (steps: Steps) {
         :put_back if grid.get(cell) is some(:confirm | :hand_over) => {}
         else => grid[cell] = step.verb
       }
+
+      if step.verb is :confirm | :change_station { _ = ready.swap_remove(step.item) }
+      if step.verb is :confirm | :arrive and places[step.item] == destinations[step.owner] {
+        ready.add(step.item)
+      }
     }
 
     var succeeded = true
@@ -96,7 +104,7 @@ test "the queue agrees with a plain grid of decisions" (steps: Steps) {
     queue.update(saved.ledger)
     for item in Umbrella.all {
       for owner in Owner.all { expect_shown(queue, (item, owner), grid) }
-      expect_whereabouts(queue, item, places[item], destinations, grid)
+      expect_whereabouts(queue, item, places[item], ready.has(item), destinations, grid)
     }
   }
 }
@@ -158,6 +166,7 @@ fn expect_whereabouts(
   queue: Queue,
   item: Umbrella,
   place: Str,
+  is_ready: Bool,
   destinations: Map<Owner, Text>,
   grid: Map<(Umbrella, Owner), Verb>,
 ) {
@@ -165,7 +174,7 @@ fn expect_whereabouts(
   expect queue.decided.kept_at(row) == place
   owner = promisee(item, grid) else return
   expect queue.decided.promises[item.id].send_to == destinations[owner]
-  stage = if place == destinations[owner] { "Ready" } else { "In transit" }
+  stage = if is_ready { "Ready" } else { "In transit" }
   expect queue.decided.promises[item.id].stage().title
     == if grid[(item, owner)] is :hand_over { "Collected" } else { stage }
 }

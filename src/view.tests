@@ -801,7 +801,7 @@ test "s shows the message that would go, and only y changes the station" {
   var state = after_ruth_chooses("Ashby")
   expect keys_offered(screen_after(edit state, "")) == "a arrival  s station  w withdraw"
   dialog = screen_after(edit state, "s")
-  expect dialog.contains("Forward it from Carne to Ashby.") and not dialog.contains("Ready at once")
+  expect dialog.contains("Forward it from Carne to Ashby.") and not dialog.contains("still at")
   expect dialog.contains("We have changed the station") and dialog.contains("it from: Ashby")
 
   screen = screen_after(edit state, "ss\r" + each("n", "\x1b"))
@@ -917,20 +917,6 @@ test "s needs both rows, and its message gets an envelope like any other" {
   expect paper("0002-envelope.txt").contains("ruth@example.org")
 }
 
-test "a change to where the item is kept makes it Ready, and nobody is left waiting for news" {
-  var state = after_ruth_chooses("CARNE")
-  dialog = screen_after(edit state, "s")
-  expect dialog.contains("Keep it at CARNE for collection.") and not dialog.contains("Please wait")
-  expect dialog.contains("check that it's still there")
-
-  screen = screen_after(edit state, "y")
-  expect has_row(screen, "2 C3 ruth@example.org I6 Carne → CARNE Ready")
-  expect keys_offered(screen) == "g give  w withdraw"
-  expect paper("0002-slip.txt").contains("\nTo:    CARNE (already there")
-  expect paper("0002-slip.txt").ends_with("\nReplaces slip 1.\n")
-  expect paper("0002-message.txt").ends_with("as you asked.\nCollect it from: CARNE\n")
-}
-
 table Choice | station: Str {
   first      | "Elver"
   another    | "Ashby"
@@ -1010,20 +996,21 @@ test "a claim for CDs is offered the CD from its own train, and the other way ro
 }
 
 test "a change to where the item was last recorded leaves it In transit, and Ruth is asked to wait" {
-  var state = after_ruth_chooses("Carne")
+  station = each("Carne", "CARNE")
+  var state = after_ruth_chooses(station)
   dialog = screen_after(edit state, "s")
   expect dialog.contains("Please wait") and not dialog.contains("Ready")
-  expect dialog.contains("If it's still at Carne, record its arrival afterwards.")
+  expect dialog.contains("If it's still at {station}, record its arrival afterwards.")
 
   _ = screen_after(edit state, "y")
-  expect paper("0002-slip.txt").contains("\nTo:    Carne (if it's here, record its arrival)\n")
+  expect paper("0002-slip.txt").contains("\nTo:    {station} (if it's here, record its arrival)\n")
   expect paper("0002-slip.txt").ends_with("\nReplaces slip 1.\n")
   expect paper("0002-message.txt")
-    .ends_with("from: Carne\nPlease wait until we tell you that it has arrived.\n")
+    .ends_with("from: {station}\nPlease wait until we tell you that it has arrived.\n")
 
   state = sample_app()
   screen = screen_after(edit state, "4")
-  expect has_row(screen, "2 C3 ruth@example.org I6 Carne → Carne In transit")
+  expect has_row(screen, "2 C3 ruth@example.org I6 Carne → {station} In transit")
   expect keys_offered(screen) == "a arrival  w withdraw"
   expect_refusal(edit state, "g", "still in transit")
 }
