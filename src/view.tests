@@ -1068,3 +1068,17 @@ test "a promise that an earlier change made Ready stays so" {
   expect screen.contains("Carne (already there")
   expect screen_after(edit state, "gy").contains("Handed over item I6 for claim C3.")
 }
+
+test "a change of station takes out all its promise's earlier papers, and no other promise's" {
+  edit_list("items.csv", "fuse wire", "fuse wire; Ruth")
+  var state = sample_app()
+  _ = screen_after(edit state, "cy4aDunmere\ra\r")
+  state.confirm(samples.pair("I4", "C2"))
+  edit_list("claims.csv", "moths,Elver", "moths,Ashby")
+  _ = screen_after(edit state, "l/i6\rsy")
+  expect outbox() == [
+    "0004-message.txt", "0004-slip.txt", "0005-envelope.txt", "0005-message.txt", "0005-slip.txt",
+  ]
+  expect paper("0005-slip.txt").starts_with("FORWARDING SLIP 5\nFrom:  Elver\nTo:    Ashby\n")
+  expect paper("0005-slip.txt").ends_with("\nReplaces slip 2.\n")
+}
