@@ -927,6 +927,40 @@ table Choice | station: Str {
 type Turn = errand(Errand) | change(Choice)
 type Turns = List<(Bool, Turn)> where it.size <= 16
 
+fn Turn.be_taken_by(self, edit clerk: App) {
+  clerk.find("I6")
+  match self {
+    :errand(errand) => _ = screen_after(edit clerk, errand.keys)
+    :change(choice) => {
+      io.save("office/claims.csv", samples.claims_csv)
+      edit_list("claims.csv", "moths,Elver", "moths,{choice.station}")
+      _ = screen_after(edit clerk, "l4sy")
+    }
+  }
+
+  clerk.dialog = :closed
+}
+
+// Staff may send any paper that's in the outbox, at any time and in any order.
+test "whatever two clerks do, no paper sends Ruth or her item to the wrong station, or too soon" (
+  turns: Turns,
+) {
+  var first = sample_app()
+  _ = screen_after(edit first, "cy")
+  var second = sample_app()
+  for (is_first, turn) in turns {
+    edit clerk = if is_first { first } else { second }
+    turn.be_taken_by(edit clerk)
+    promise = Office.open("office").queue.decided.promises.get("I6") else continue
+    for text in outbox().map(name => paper(name)) {
+      if text.starts_with("FORWARDING") { expect text.contains("\nTo:    {promise.send_to}") }
+      if not text.contains("Collect it from") { continue }
+      expect text.contains("\nCollect it from: {promise.send_to}\n")
+      if promise.stage() is :in_transit { expect text.contains("Please wait") }
+    }
+  }
+}
+
 // This reads each paper as it appears, as the passenger would.
 test "whatever two clerks do, a change keeps the promise, is announced, and is never apologised for" (
   turns: Turns,
@@ -937,17 +971,7 @@ test "whatever two clerks do, a change keeps the promise, is announced, and is n
   for (is_first, turn) in turns {
     edit clerk = if is_first { first } else { second }
     (seen, was) = (outbox(), Office.open("office").queue.decided.promises.get("I6"))
-    clerk.find("I6")
-    match turn {
-      :errand(errand) => _ = screen_after(edit clerk, errand.keys)
-      :change(choice) => {
-        io.save("office/claims.csv", samples.claims_csv)
-        edit_list("claims.csv", "moths,Elver", "moths,{choice.station}")
-        _ = screen_after(edit clerk, "l4sy")
-      }
-    }
-
-    clerk.dialog = :closed
+    turn.be_taken_by(edit clerk)
     messages = outbox().filter(name => name.ends_with("message.txt") and not seen.has(name))
     if messages.last() is some(name) { last_message = paper(name) }
     now = Office.open("office").queue.decided.promises.get("I6")
