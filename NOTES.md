@@ -51,7 +51,7 @@
 - An arrival needs a promise In transit, and a handover or an `x` a Ready one. All three need the item's and the claim's rows, and take the next paper number.
 - Editing a claim doesn't change its promise's station. Only `s` does, and from then on arrivals, the counter and withdrawals go by the new one.
 - A change of station needs both rows, and a claim that gives another station, not just another spelling. It takes the next paper number, and may be made In transit or Ready, any number of times.
-- Its slip runs from where the item is kept to the new station, and ends "Replaces slip N." Slip N leaves the outbox, and the promise's other papers stay. The slip and the message spell the station as the claim does. The message asks the claimant to wait.
+- Its slip runs from where the item is kept to the new station, and ends "Replaces slip N." All the promise's earlier slips, messages and envelopes leave the outbox. The slip and the message spell the station as the claim does. The message asks the claimant to wait.
 - After a change of station, a promise is In transit until an arrival at the new one is recorded. If the item was last recorded there, the slip's "To:" line ends "(if it's here, record its arrival)", and cancelling that slip while In transit ends "If it has left STATION, return it there." A promise that an older program's change made Ready stays so.
 - Collected is final. The promise can't be withdrawn, its station can't be changed, and its claim stays settled.
 - A withdrawal tells the claimant and the station, and only then can the item be promised again. It cancels the promise's latest slip. A Ready item stays where it is, and one In transit goes back to where that slip began. `x` at the counter is a withdrawal that also rejects the pair. That pair may be put back like any other, and its promise stays withdrawn.

@@ -86,11 +86,18 @@ pub data Papers {
   message: List<Text>? = none,
   // It's none if there's no message, and in papers that were saved before there were envelopes.
   address: Address? = none,
-  // The number of the slip that these call off, and those of its promise's other papers.
+  // The number of the slip that these call off, for a withdrawal.
   cancels: Int? = none,
+  // The numbers of the promise's other papers, if its slip is called off or replaced.
   also_cancels: List<Int> = [],
-  // The number of the slip that this one replaces. Any message with that number still has to go.
+  // The number of the slip that this one replaces, for a change of station.
   replaces: Int? = none,
+}
+
+// The numbers of the papers that leave the outbox when these are written.
+pub fn Papers.superseded(self) -> List<Int> {
+  slip_number = (@cancels else @replaces) else return []
+  [slip_number] + @also_cancels
 }
 
 // Returns the envelope that the message needs, if any, when this is what's left of it.
@@ -254,7 +261,8 @@ spec fn Decision.waits_for_arrival(self, was: Promise, now: Promise) -> Bool {
 }
 
 // A slip sends the item to the station that its claim gives, and a message says so to the address
-// that the promise went to. Nothing is called off, and an arrival at the old station doesn't count.
+// that the promise went to. They supersede all its earlier papers, but don't call the promise off,
+// and an arrival at the old station doesn't count.
 pub spec fn Papers.report_change(self, was: Promise, now: Promise, matcher: Matcher) -> Bool {
   opaque
 
@@ -266,6 +274,7 @@ pub spec fn Papers.report_change(self, was: Promise, now: Promise, matcher: Matc
     and @message == screened(papers.news_of_change(was, now.send_to), matcher)
     and @address == Address { contact: was.contact, claim_id: was.pair.claim_id }
     and @replaces == was.number
+    and @also_cancels == was.other_numbers
     and @cancels is none
 }
 
@@ -550,6 +559,7 @@ fn Book.change_station(edit self, listed: Listed, matcher: Matcher) {
     message: screened(papers.news_of_change(was, promise.send_to), matcher),
     address: papers.promisee(was),
     replaces: was.number,
+    also_cancels: was.other_numbers,
   })
 }
 

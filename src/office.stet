@@ -315,14 +315,8 @@ fn write_papers(folder: Path, papers: Papers, matcher: Matcher) {
   claim never uses files except [io.make_folders, io.remove, io.save]
 
   io.make_folders("{folder}/outbox")
-  if papers.cancels is some(slip_number) {
-    for cancelled in [slip_number] + papers.also_cancels {
-      for kind in outbox.Kind.all { io.remove(Paper { number: cancelled, kind }.path(folder)) }
-    }
-  }
-
-  if papers.replaces is some(replaced) {
-    io.remove(Paper { number: replaced, kind: :slip }.path(folder))
+  for earlier in papers.superseded() {
+    for kind in outbox.Kind.all { io.remove(Paper { number: earlier, kind }.path(folder)) }
   }
 
   number = papers.number

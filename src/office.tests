@@ -565,12 +565,11 @@ fn office_with_a_new_choice() -> Office {
 
 const before_the_change = "0001-envelope.txt 0001-message.txt 0001-slip.txt"
 
-const after_the_change =
-  "0001-envelope.txt 0001-message.txt 0002-envelope.txt 0002-message.txt 0002-slip.txt"
+const after_the_change = "0002-envelope.txt 0002-message.txt 0002-slip.txt"
 
 const last_cut_in_a_change = 36
 
-test "wherever the power fails, a change of station, its papers and its old slip go together" {
+test "wherever the power fails, a change of station, its papers and its old ones go together" {
   var office = office_with_a_new_choice(), was_reported = true
   cut = each(0..=last_cut_in_a_change)
   Disk.power_loss_after = cut
@@ -604,7 +603,7 @@ test "of three clerks who change one promise's station at once, just one succeed
   expect outbox().join(" ") == after_the_change
 }
 
-test "a slip that was still waiting doesn't outlast a change of station, but its message does" {
+test "papers that were still waiting don't outlast a change of station" {
   var office = Office.open("office")
   Fs.files["office/outbox"] = []
   expect office.decide(:confirm(rucksack)) fails Unfinished { .. }
@@ -614,5 +613,5 @@ test "a slip that was still waiting doesn't outlast a change of station, but its
 
   io.remove("office/outbox")
   _ = Office.open("office")
-  expect outbox() == ["0001-message.txt", "0002-message.txt", "0002-slip.txt"]
+  expect outbox() == ["0002-message.txt", "0002-slip.txt"]
 }

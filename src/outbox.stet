@@ -3,7 +3,7 @@ import io
 import ./book { Book, Papers }
 import ./papers
 
-// A withdrawal removes them in this order, so that a message never outlasts its envelope.
+// They're removed in this order, so that a message never outlasts its envelope.
 pub type Kind = slip | message | envelope
 
 pub data Paper { number: Int, kind: Kind }

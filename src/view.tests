@@ -812,7 +812,7 @@ test "s shows the message that would go, and only y changes the station" {
 test "a change of station replaces the slip, tells the claimant and keeps the item promised" {
   var state = after_ruth_chooses("Ashby")
   expect screen_after(edit state, "sy").contains("Changed the station of item I6 for claim C3.")
-  expect outbox() == ["0001-message.txt", "0002-message.txt", "0002-slip.txt"]
+  expect outbox() == ["0002-message.txt", "0002-slip.txt"]
   expect paper("0002-slip.txt").starts_with("FORWARDING SLIP 2\nFrom:  Carne\nTo:    Ashby\n")
   expect paper("0002-slip.txt").ends_with("\nReplaces slip 1.\n")
   expect paper("0002-message.txt") == """
@@ -875,8 +875,7 @@ test "a station can be changed again, and its row doesn't move" {
   _ = screen_after(edit state, "lsy")
   expect paper("0004-slip.txt").starts_with("FORWARDING SLIP 4\nFrom:  Carne\nTo:    Brook End\n")
   expect paper("0004-slip.txt").ends_with("\nReplaces slip 3.\n")
-  expect outbox().filter(name => name.ends_with("slip.txt")) == ["0002-slip.txt", "0004-slip.txt"]
-  expect outbox().has("0003-message.txt") and outbox().has("0004-message.txt")
+  expect outbox() == ["0002-message.txt", "0002-slip.txt", "0004-message.txt", "0004-slip.txt"]
   expect state.rows.promised.map(made => made.pair.item_id) == ["I4", "I6"]
 }
 
@@ -971,13 +970,18 @@ test "whatever two clerks do, a change keeps the promise, is announced, and is n
   for (is_first, turn) in turns {
     edit clerk = if is_first { first } else { second }
     (seen, was) = (outbox(), Office.open("office").queue.decided.promises.get("I6"))
+    of_withdrawals =
+      seen.filter(name => ["IS CANCELLED", "We are sorry"].any(text => paper(name).contains(text)))
     turn.be_taken_by(edit clerk)
     messages = outbox().filter(name => name.ends_with("message.txt") and not seen.has(name))
     if messages.last() is some(name) { last_message = paper(name) }
     now = Office.open("office").queue.decided.promises.get("I6")
     if turn is :change(_) {
       expect now?.pair == was?.pair
-      expect seen.all(name => name.ends_with("slip.txt") or outbox().has(name))
+
+      // All that stays is what earlier withdrawals sent.
+      staying = if messages.is_empty() { seen } else { of_withdrawals }
+      expect outbox().filter(name => seen.has(name)) == staying
       expect messages.size == if now?.send_to == was?.send_to { 0 } else { 1 }
       expect not messages.any(name => paper(name).contains("sorry"))
       expect messages.all(name => paper(name).contains("Please wait"))
