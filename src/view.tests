@@ -1110,3 +1110,27 @@ test "a change of station takes out all its promise's earlier papers, and no oth
   expect paper("0005-slip.txt").starts_with("FORWARDING SLIP 5\nFrom:  Elver\nTo:    Ashby\n")
   expect paper("0005-slip.txt").ends_with("\nReplaces slip 2.\n")
 }
+
+test "an item that's handed in next morning is offered where the passenger got on, as elsewhere" {
+  (found, offer) = each(
+    ("09:00", "42 C8 Lee Wong I13 umbrella, black, folding down the line"),
+    ("07:50", "67 C8 Lee Wong I13 umbrella, black, folding own station"),
+  )
+  add_row("items.csv", "I13,2027-01-06 {found},,Ashby,umbrella,black; folding,")
+  add_row("items.csv", "I14,2027-01-06 09:00,,Dunmere,umbrella,black; folding,")
+  var state = sample_app()
+  screen = screen_after(edit state, "/c8\r", (80, 40))
+  expect has_row(screen, offer)
+  expect has_row(screen, "42 C8 Lee Wong I14 umbrella, black, folding down the line")
+}
+
+test "a rough time keeps a station's day open until a day after the last train that fits" {
+  left = each("08:00-23:40", "23:00-23:40")
+  (found, is_offered) = each(("06 09:00", true), ("07 00:15", true), ("07 00:16", false))
+  add_row("claims.csv", "C20,X,x,2027-01-05,{left},Ashby; Carne,flute,,,Carne")
+  add_row("items.csv", "I20,2027-01-{found},,Carne,flute,,")
+  var state = sample_app()
+  screen = screen_after(edit state, "/c20\r")
+  expect has_row(screen, "50 C20 X I20 flute own station") == is_offered
+  expect screen.contains("No pairs are waiting") == not is_offered
+}
