@@ -165,3 +165,35 @@ pub spec fn may_have_left(item: Item, lost: Claim, runs: [Run]) -> Bool {
     }
   }
 }
+
+// The passenger may have been at the station whose key is `station` at this moment, since it's the
+// time that they gave, or a train that they may have taken left or arrived then.
+pub spec fn may_have_been_at(station: Str, moment: Moment, lost: Claim, runs: [Run]) -> Bool {
+  (station == words.key(lost.stations[0]) and lost.earliest <= moment <= lost.latest)
+    or any leg in 1..lost.stations.size { is_an_end_of(leg, station, moment, lost, runs) }
+}
+
+pub spec fn is_an_end_of(leg: Int, station: Str, moment: Moment, lost: Claim, runs: [Run]) -> Bool {
+  1 <= leg < lost.stations.size and any passage: Passage {
+    may_have_taken(passage, leg, lost, runs)
+      and ((station == words.key(lost.stations[leg - 1])
+          and is_call_at(moment, passage.first.run, passage.first.on, runs))
+        or (station == words.key(lost.stations[leg])
+          and is_call_at(moment, passage.last.run, passage.last.off, runs)))
+  }
+}
+
+spec fn is_call_at(moment: Moment, position: Int, stop: Int, runs: [Run]) -> Bool {
+  runs.get(position) is some(run) and run.calls.get(stop) is some(call) and call.at == moment
+}
+
+// The item was found at a station, once the journey had begun, and within a day after the passenger
+// may have been there.
+pub spec fn may_have_dropped(item: Item, lost: Claim, runs: [Run]) -> Bool {
+  opaque
+
+  words.key(item.train).is_empty() and has_begun(lost, item.found, runs) and any moment: Moment {
+    may_have_been_at(words.key(item.station), moment, lost, runs)
+      and moment <= item.found <= moment + 24h
+  }
+}

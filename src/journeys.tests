@@ -149,6 +149,7 @@ data Find {
   sets: List<Int>,
   taken_off_by: Int? = none,
   namesakes: List<Service> = [],
+  station: Text = "Depot",
 }
 
 // Around every service, something is logged under its name and under each of its sets' numbers.
@@ -195,7 +196,8 @@ fn queue_for(services: [Service], finds: [Find], journeys: [Journey]) -> Queue {
   // They share no detail with the claims, so only a route can get them offered.
   var items = "id,found,train,station,kind,details,proof\n"
   for id, find in finds {
-    items.add("I{id},{date(find.minute)} {clock(find.minute)},{find.train},Depot,umbrella,,\n")
+    found = "{date(find.minute)} {clock(find.minute)}"
+    items.add("I{id},{found},{find.train},{find.station},umbrella,,\n")
   }
 
   var claims = "id,passenger,contact,date,left,journey,kind,details,proof,send_to\n"
@@ -253,4 +255,57 @@ test "whatever is found later on a passenger's cars is offered, and nothing from
 fn Journey.is_like(self, other: Leg) -> Bool {
   other.on.minute >= @earliest - 20
     and @legs.any(leg => (leg.on.station, leg.off.station) == (other.on.station, other.off.station))
+}
+
+// The calls that the leg's cars made once the passenger had got off, on services that left within
+// a day.
+fn Leg.later_calls(self, services: [Service]) -> List<Stop> {
+  ridden = @onward else @service
+  services
+    .filter(other => other.sets.any(set => ridden.sets.has(set)))
+    .filter(other => other == ridden or ridden.ends() <= other.stops[0].minute)
+    .filter(other => other.stops[0].minute <= @off.minute + minutes_in_a_day)
+    .flat_map(other => other.stops.filter(stop => stop.minute >= @off.minute))
+}
+
+fn Find.is_within_a_day_of(self, stop: Stop) -> Bool {
+  @station == stop.station.name and 0 <= @minute - stop.minute <= minutes_in_a_day
+}
+
+test "a station's day runs from every time that a passenger or their cars were there" (
+  plans: Plans,
+  trips: Trips,
+) {
+  services = timetable(plans)
+  (legs, calls) = (all_legs(services), services.flat_map(service => service.stops))
+  journeys = trips.map(trip => trip.on(legs))
+  finds = calls.flat_map(stop => [0, minutes_in_a_day, minutes_in_a_day + 1].map(wait => {
+    Find { train: "", minute: stop.minute + wait, sets: [], station: stop.station.name }
+  }))
+
+  queue = queue_for(services, finds, journeys)
+  offered = Set.of(queue.waiting.map(offer => (offer.item, offer.lost)))
+  for lost, journey in journeys {
+    began = journey.began(legs)
+    stated = Stop { station: journey.legs[0].on.station, minute: journey.latest }
+    own = journey.legs.map(leg => leg.on) + journey.legs.map(leg => leg.off) + [stated]
+    passed = journey.legs.flat_map(leg => leg.later_calls(services))
+    for item, find in finds {
+      link = queue.matcher.assess(item, lost)?.route
+      is_too_late = (calls + [stated]).all(stop => {
+        find.station != stop.station.name or find.minute > stop.minute + minutes_in_a_day
+      })
+
+      if find.minute < began {
+        expect link is none
+      } else if own.any(stop => find.is_within_a_day_of(stop)) {
+        expect link is some(:own_station) and offered.has((item, lost))
+      } else if passed.any(stop => find.is_within_a_day_of(stop)) {
+        // A rough time may fit a later train, so it can still be their own station.
+        expect link is some(:down_the_line(_) | :own_station)
+      } else if is_too_late {
+        expect link is some(:unlinked)
+      }
+    }
+  }
 }

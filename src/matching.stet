@@ -125,14 +125,16 @@ pub spec fn Matcher.is_timely(self, offer: Offer) -> Bool {
     and journeys.has_begun(@claims[offer.lost], @items[offer.item].found, @day.runs)
 }
 
-// The item is of the kind that was lost, and was found later on cars that the passenger rode in.
+// The item is of the kind that was lost, and was found later on cars that the passenger rode in, or
+// within a day at a station where they got on, changed or got off.
 pub spec fn Matcher.must_offer(self, item: Size, lost: Size) -> Bool {
   opaque
 
   item < @items.size
     and lost < @claims.size
     and is_same_kind(@items[item].description.kind, @claims[lost].description.kind)
-    and journeys.may_have_left(@items[item], @claims[lost], @day.runs)
+    and (journeys.may_have_left(@items[item], @claims[lost], @day.runs)
+      or journeys.may_have_dropped(@items[item], @claims[lost], @day.runs))
 }
 
 // Kinds that are written alike are the same, whatever `words.kinds` makes of them.
@@ -151,7 +153,14 @@ pub fn Matcher.assess(self, item: Size, lost: Size) -> Offer? {
     offer.item == item and offer.lost == lost and @is_timely(offer)
   }
 
-  claim if @must_offer(item, lost) { result is some(offer) and offer.route is :on_cars(_) }
+  claim if @must_offer(item, lost) {
+    result is some(offer)
+      and if journeys.may_have_left(@items[item], @claims[lost], @day.runs) {
+        offer.route is :on_cars(_)
+      } else {
+        offer.route is :own_station
+      }
+  }
 
   search = @searches[lost]
   find = @finds[item]

@@ -22,7 +22,7 @@ pub type Queue {
   // Nor is one that's promised, or has been handed over.
   claim every offer in @waiting { not @decided.promises.has(@matcher.items[offer.item].id) }
   claim every offer in @held { not @decided.promises.has(@matcher.items[offer.item].id) }
-  // An item from the passenger's cars waits in the queue until a decision takes it out.
+  // An item from the passenger's cars or stations waits in the queue until a decision takes it out.
   claim misses_nothing(@waiting, @matcher, @decided)
   claim every lost in 0..@matcher.claims.size {
     every item in 0..@matcher.items.size {
