@@ -17,6 +17,7 @@
 11. My item stays promised to me when I change my station, and I get no apology for it.
 12. Whenever my promise's station is changed, I'm sent a message about it.
 13. After I change my station, nothing in the outbox tells me to come before my item's arrival there is recorded.
+14. An item of my kind that's found where I got on, changed or got off, within a day after I may have been there, is offered, unless it was found before my journey began.
 
 ## Other rules
 - A journey begins at the earliest time that the passenger gave, or when the first train that fits leaves, if that's later.
@@ -25,7 +26,9 @@
 - Both sets of a coupled train are followed, since a passenger won't know which they sat in.
 - Only items of the same kind are paired. Common plurals and synonyms, "back pack" and "backpack", and families of kinds, such as a rucksack and a bag, count as the same.
 - A word of two letters or more is one with its plural, as a kind, as a shared word and in a question, so "CD" is "CDs". "Has", "was", "his", "its", "yes", "bus" and "gas" aren't plurals.
-- A route scores 100 on the passenger's own train, 85 on its cars' next service and 5 less for each after that, down to 60. It scores 50 at a station where the passenger got on, changed or got off, and 25 at one where the cars called later, for a day in either case.
+- A route scores 100 on the passenger's own train, 85 on its cars' next service and 5 less for each after that, down to 60. It scores 50 at a station where the passenger got on, changed or got off, and 25 at one where the cars called later. Where both apply, the better counts.
+- A station counts from the first time that the passenger may have been there, or their cars called, until 24 hours after the last. Cars are followed on services that leave within a day after the passenger got off.
+- A passenger may have been at a station until the last train that fits arrived or left, and at the first one until the latest time that they gave, if that's later. If no train fits a leg, they may have set out on it as late as a train could have fitted, and arrived three hours after that.
 - Each shared word adds about 10 for each time that it halves the items of that kind. Marked details count too.
 - An item from a later station needs a shared word. One with no route is offered only if at most three items fit the description as well or better.
 - A service's name means its nearest run, among those that leave within six hours or arrived in the last eighteen, or the first to leave if several are as near. It also means every run of that name whose times, from first call to last, overlap or touch that run's. The item counts as found on each, and a pair appears once, with its best route. If no run is near, the name is taken as a set's, and failing that the item counts as found at its station.

@@ -67,6 +67,7 @@ spec fn Search.misses_nothing(self, lost: Claim, finds: [Find], day: Workings) -
 
   kinds = words.kinds(lost.description.kind)
   route.has_every_ride(@trail.rides, lost.stations.size, lost, day.runs)
+    and @trail.has_every_stay(lost, day.runs)
     and every item, find in finds {
       if find.kinds.any(kind => kinds.has(kind)) { @same_kind.has(item) }
     }

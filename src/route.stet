@@ -49,11 +49,14 @@ pub spec fn Place.is_on_cars_of(self, ride: Ride, runs: [Run]) -> Bool {
 pub spec fn Place.locates(self, item: Item, runs: [Run]) -> Bool {
   opaque
 
-  every ride: Ride {
-    if journeys.is_later_on_cars(words.key(item.train), item.found, ride, runs) {
-      @is_on_cars_of(ride, runs)
+  (if words.key(item.train).is_empty() {
+    self is :at_station(key) and key == words.key(item.station)
+  })
+    and every ride: Ride {
+      if journeys.is_later_on_cars(words.key(item.train), item.found, ride, runs) {
+        @is_on_cars_of(ride, runs)
+      }
     }
-  }
 }
 
 pub fn place_of(item: Item, day: Workings) -> Place {
@@ -69,8 +72,21 @@ pub fn place_of(item: Item, day: Workings) -> Place {
   :at_station(words.key(item.station))
 }
 
-// The first time that the passenger, or cars that they had left, could have been at a station.
-data Visit { at: Moment, route: Route }
+// The first and last times that the passenger, or cars that they had left, may have been somewhere.
+data Span { first: Moment, last: Moment }
+
+// Whether something that was left there in that time could have been handed in at `found`.
+fn Span.accounts_for(self, found: Moment) -> Bool { @first <= found <= @last + time_to_hand_in }
+
+// The passenger's time at a station, which is known by its key.
+data Stay { station: Text, span: Span }
+
+fn Stay.new(station: Str, first: Moment, last: Moment) -> Stay {
+  Stay { station, span: Span { first, last } }
+}
+
+// The calls that the passenger's cars made at a station. `cars` made the first.
+data Visit { span: Span, cars: Cars }
 
 // Everywhere that one claim's item may have gone.
 pub type Trail {
@@ -78,6 +94,7 @@ pub type Trail {
   pub readonly rides: List<Ride>,
   // The first leg that no train fits, as the position of the station that it leads to.
   pub readonly unknown_leg: Size?,
+  stays: List<Stay>,
   visits: Map<Text, Visit>,
 }
 
@@ -91,13 +108,33 @@ pub spec fn has_every_ride(rides: [Ride], legs: Int, lost: Claim, runs: [Run]) -
   }
 }
 
+spec fn has_stay(stays: [Stay], station: Str, moment: Moment) -> Bool {
+  any stay in stays {
+    stay.station == station and stay.span.first <= moment <= stay.span.last
+  }
+}
+
+pub spec fn Trail.was_at(self, station: Str, moment: Moment) -> Bool {
+  has_stay(@stays, station, moment)
+}
+
+pub spec fn Trail.has_every_stay(self, lost: Claim, runs: [Run]) -> Bool {
+  every station: Text {
+    every moment: Moment {
+      if journeys.may_have_been_at(station, moment, lost, runs) { @was_at(station, moment) }
+    }
+  }
+}
+
 pub fn Trail.new(lost: Claim, day: Workings) -> Trail {
   claim result.began >= lost.earliest
   claim journeys.begins_at(result.began, lost, day.runs)
   claim has_every_ride(result.rides, lost.stations.size, lost, day.runs)
+  claim result.has_every_stay(lost, day.runs)
 
   stations = lost.stations.map(station => words.key(station))
-  var began = lost.earliest, rides = List<Ride>(), visits = Map<Text, Visit>()
+  var began = lost.earliest, rides = List<Ride>()
+  var stays: List<Stay> = [Stay(stations[0], lost.earliest, lost.latest)]
   var from = lost.earliest - leeway, until = lost.latest + leeway
   var unknown_leg: Size? = none
   for leg in 1..stations.size {
@@ -107,6 +144,16 @@ pub fn Trail.new(lost: Claim, day: Workings) -> Trail {
 
     invariant if leg > 1 { journeys.begins_at(began, lost, day.runs) }
     invariant has_every_ride(rides, leg, lost, day.runs)
+    invariant stays.first() == Stay(stations[0], lost.earliest, lost.latest)
+    invariant every earlier in 1..leg {
+      every station: Text {
+        every moment: Moment {
+          if journeys.is_an_end_of(earlier, station, moment, lost, day.runs) {
+            has_stay(stays, station, moment)
+          }
+        }
+      }
+    }
 
     // The times from `from` to `until` leave room for a change from any train of the last leg.
     invariant every passage: Passage {
@@ -117,7 +164,6 @@ pub fn Trail.new(lost: Claim, day: Workings) -> Trail {
       }
     }
 
-    _ = visits.get_or_insert(stations[leg - 1], Visit { at: from, route: :own_station })
     fitting = passages_between(stations[leg - 1], stations[leg], from, until, day)
 
     // The times that were searched take in every train that the passenger may have caught.
@@ -127,20 +173,22 @@ pub fn Trail.new(lost: Claim, day: Workings) -> Trail {
       }
     }
 
-    if leg == 1 and fitting.map(passage => passage.first.leaves(day)).min() is some(first_train) {
-      began = max(began, first_train)
-    }
+    departures = fitting.map(passage => passage.first.leaves(day))
+    if leg == 1 and departures.min() is some(first_train) { began = max(began, first_train) }
+    stays.push(Stay(stations[leg - 1], from, departures.max() else until))
 
     if fitting.is_empty() and unknown_leg is none { unknown_leg = leg }
     arrivals = fitting.map(passage => passage.last.arrives(day))
+    last_arrival = arrivals.max() else (until + longest_unknown_leg)
     from = arrivals.min() else from
-    until = (arrivals.max() else (until + longest_unknown_leg)) + longest_change
+    until = last_arrival + longest_change
+    stays.push(Stay(stations[leg], from, last_arrival))
     rides.append(rides_in(fitting))
   }
 
-  _ = visits.get_or_insert(stations[stations.size - 1], Visit { at: from, route: :own_station })
+  var visits = Map<Text, Visit>()
   for ride in rides { follow_cars(ride, day, edit visits) }
-  Trail { began, rides, unknown_leg, visits }
+  Trail { began, rides, unknown_leg, stays, visits }
 }
 
 fn rides_in(passages: [Passage]) -> List<Ride> {
@@ -245,7 +293,7 @@ fn takes_over(onward: Run, run: Run) -> Bool {
     and run.sets.any(set => onward.sets.any(each => each.key == set.key))
 }
 
-// Notes the first call at each station that the ride's cars made once the passenger had got off.
+// Notes the calls that the ride's cars made once the passenger had got off.
 fn follow_cars(ride: Ride, day: Workings, edit visits: Map<Text, Visit>) {
   for set, name in day.runs[ride.run].sets {
     note_calls(day.runs[ride.run].calls[ride.off..], Cars { ride, set, later: 0 }, edit visits)
@@ -258,9 +306,10 @@ fn follow_cars(ride: Ride, day: Workings, edit visits: Map<Text, Visit>) {
 
 fn note_calls(calls: [workings.Call], cars: Cars, edit visits: Map<Text, Visit>) {
   for call in calls {
-    visit = Visit { at: call.at, route: :down_the_line(cars) }
+    visit = Visit { span: Span { first: call.at, last: call.at }, cars }
     edit known = visits.get_or_insert(call.station.key, visit)
-    if known.route is :down_the_line(_) and call.at < known.at { known = visit }
+    if call.at < known.span.first { (known.span.first, known.cars) = (call.at, cars) }
+    known.span.last = max(known.span.last, call.at)
   }
 }
 
@@ -280,11 +329,22 @@ spec fn Ride.reaches(self, place: Place, found: Moment, runs: [Run]) -> Bool {
 pub fn Trail.route_to(self, place: Place, found: Moment, day: Workings) -> Route? {
   claim if found < @began { result is none }
   claim if found >= @began and @reaches(place, found, day.runs) { result is some(:on_cars(_)) }
+  claim if found >= @began and place is :at_station(station) {
+    every moment: Moment {
+      if @was_at(station, moment) and moment <= found <= moment + 24h {
+        result is some(:own_station)
+      }
+    }
+  }
 
   if found < @began { return none }
   if place is :at_station(station) {
+    if @stays.any(stay => stay.station == station and stay.span.accounts_for(found)) {
+      return :own_station
+    }
+
     visit = @visits.get(station) else return :unlinked
-    return if visit.at <= found <= visit.at + time_to_hand_in { visit.route } else { :unlinked }
+    return if visit.span.accounts_for(found) { :down_the_line(visit.cars) } else { :unlinked }
   }
 
   if @shortest_link(place, found, day) is some(cars) { return :on_cars(cars) }

@@ -121,8 +121,30 @@ test connects {
 
 test "a station's item is linked for a day, and only if the passenger or the cars went there" {
   expect link("08:00", "Ashby; Carne", "2027-01-06 08:45", "", "Carne") == "own station"
-  expect link("08:00", "Ashby; Carne", "2027-01-06 08:46", "", "Carne") == "unlinked"
   expect link("08:00", "Ashby; Carne", "09:30", "", "Elsewhere") == "unlinked"
+
+  // The cars last called there at 10:40.
+  found = each("2027-01-06 08:46", "2027-01-06 10:40")
+  expect link("08:00", "Ashby; Carne", found, "", "Carne") == "passed by 1A10/158701+0"
+  expect link("08:00", "Ashby; Carne", "2027-01-06 10:41", "", "Carne") == "unlinked"
+}
+
+test "a passenger's own station counts until a day after the last time that they may have been there" {
+  (left, journey, station, last) = each(
+    ("08:00", "Ashby; Carne", "Ashby", "08:05"),  // The train left after the time given.
+    ("08:15", "Ashby; Carne", "Ashby", "08:15"),  // It left before.
+    ("08:00", "Ashby; Carne; Elver", "Carne", "09:00"),
+    ("06:35", "Ashby; Dunmere; Ashby", "Ashby", "09:10"),
+    // No train fits these legs.
+    ("08:00", "Abroad; Carne", "Abroad", "08:20"),
+    ("08:00", "Abroad; Carne", "Carne", "11:20"),
+    ("08:00", "Ashby; Carne; Abroad", "Carne", "09:45"),
+  )
+  day = sample_workings()
+  trail = Trail(a_claim(left, journey), day)
+  (place, day_later) = (place_of(an_item(last, "", station), day), at(last) + 24h)
+  expect trail.route_to(place, day_later, day) is some(:own_station)
+  expect trail.route_to(place, day_later + 1m, day) is not some(:own_station)
 }
 
 test "when both halves of a train reach a station, it's linked from the first to get there" {
