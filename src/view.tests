@@ -1134,3 +1134,71 @@ test "a rough time keeps a station's day open until a day after the last train t
   expect has_row(screen, "50 C20 X I20 flute own station") == is_offered
   expect screen.contains("No pairs are waiting") == not is_offered
 }
+
+// I6 is held for C3, and then I2 for C1.
+fn with_two_holds() -> App {
+  var state = sample_app()
+  _ = screen_after(edit state, "hWhat colour?\r/c1\rhWhich make?\r")
+  _ = screen_after(edit state, "\x1b")
+  state
+}
+
+// What's saved about the two pairs.
+fn two_verdicts() -> (ledger.Verdict?, ledger.Verdict?) {
+  saved = Office.open("office").queue.decided.set_aside
+  (saved.get(samples.pair("I6", "C3")), saved.get(samples.pair("I2", "C1")))
+}
+
+test "on the Held tab, u straight after r holds that pair again, and sends nothing" {
+  var state = with_two_holds()
+  screen = screen_after(edit state, "2r")
+  expect screen.contains("u undo") and not screen.contains("u put back")
+
+  undone = screen_after(edit state, "u")
+  expect undone.contains("Asked: What colour?") and undone.contains("u put back")
+  expect undone.contains("Held (2)") and undone.contains("Rejected (0)")
+  expect two_verdicts() == (:held("What colour?"), :held("Which make?"))
+  expect outbox() == ["0001-message.txt", "0002-message.txt"]
+}
+
+test "after any other key, even one that does nothing, u puts the chosen pair back" {
+  var state = with_two_holds()
+  key = each(down, "\x1b[A", "z", "\t", "2", "l", "\r\r", "12", "\x15")
+  screen = screen_after(edit state, "2r{key}")
+  expect screen.contains("u put back") and not screen.contains("u undo")
+
+  _ = screen_after(edit state, "u")
+  expect two_verdicts() == (:rejected, none)
+}
+
+test "a held pair's rejection can be undone from the queue, or when it was the last one held" {
+  var state = with_two_holds()
+  expect screen_after(edit state, each("2rr", "2rr1")).contains("u undo")
+  _ = screen_after(edit state, "u")
+  expect two_verdicts() == (:rejected, :held("Which make?"))
+}
+
+test "an undo that's refused can be tried again, and still changes no other pair" {
+  var state = with_two_holds()
+  _ = screen_after(edit state, "2r")
+  edit_list("items.csv", "gym towel", "damp gym towel")
+  screen = screen_after(edit state, "u")
+  expect screen.contains("nothing was done") and screen.contains("u undo")
+  _ = screen_after(edit state, "u")
+  expect two_verdicts() == (:held("What colour?"), :held("Which make?"))
+}
+
+test "an undo doesn't overrule another clerk, but still works if they've promised the item" {
+  var state = with_two_holds()
+  _ = screen_after(edit state, "2{down}r")
+  var other_clerk = sample_app()
+  if each(true, false) {
+    _ = screen_after(edit other_clerk, "3u")
+    expect_refusal(edit state, "u", "no longer rejected")
+    expect two_verdicts() == (:held("What colour?"), none)
+  } else {
+    other_clerk.confirm(samples.pair("I2", "C8"))
+    _ = screen_after(edit state, "u")
+    expect two_verdicts() == (:held("What colour?"), :held("Which make?"))
+  }
+}
