@@ -1202,3 +1202,22 @@ test "an undo doesn't overrule another clerk, but still works if they've promise
     expect two_verdicts() == (:held("What colour?"), :held("Which make?"))
   }
 }
+
+type Row = Int where 0 <= it <= 3
+
+test "whatever came before, r and then u leave every decision and paper as it was" (
+  work: Work,
+  is_held: Bool,
+  row: Row,
+) {
+  var state = with_two_holds()
+  for stroke in work { _ = screen_after(edit state, stroke.keys) }
+
+  state.dialog = :closed
+  _ = screen_after(edit state, (if is_held { "12" } else { "21" }) + down.repeat(row))
+  if state.current() is none { return }
+  (saved, papers) = (Office.open("office").queue.decided, outbox())
+  expect screen_after(edit state, "r").contains("Rejected item")
+  _ = screen_after(edit state, "u")
+  expect Office.open("office").queue.decided == saved and outbox() == papers
+}
