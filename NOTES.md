@@ -18,6 +18,7 @@
 12. Whenever my promise's station is changed, I'm sent a message about it.
 13. After I change my station, nothing in the outbox tells me to come before my item's arrival there is recorded.
 14. An item of my kind that's found where I got on, changed or got off, within a day after I may have been there, is offered, unless it was found before my journey began.
+15. Undoing a rejection changes that pair alone.
 
 ## Other rules
 - A journey begins at the earliest time that the passenger gave, or when the first train that fits leaves, if that's later.
@@ -36,6 +37,8 @@
 - Whether a claim is unmatched goes by all its pairs, and not only those that `/` shows. On that tab `/` finds a claim's id or a passenger's name.
 - If the tabs' titles don't fit on the screen, their keys' numbers are left out before their counts are.
 - A hold doesn't reserve the item. A held or rejected pair stays so until it's put back, and a held one is hidden while its item or claim is promised.
+- `u` undoes the clerk's last rejection in the queue until their next decision, and on the Held tab only as the very next key, even if the other key did nothing. A held pair is then held again, with its question, and nothing is sent. That's so even if its item or claim has since been promised. A pair that's put back from the Rejected tab goes to the queue.
+- An undo that's refused can be tried again, while the pair is still rejected.
 - The marked details of every item and claim on the lists are kept out of every message, even from the line with the claimant's address or station. The clerk is warned of that before sending.
 - A marked detail is matched whatever its case, accents, spaces and punctuation, even inside a longer word. One of up to three plain letters or digits has to be whole words, so "red" isn't in "hundred". Punctuation alone, such as "-", marks nothing, but a symbol such as "∞" or "+" is a detail.
 - A question is also refused if it has a word, a phrase, an initial or a symbol from the marked details of the claim, or of any item that's offered to it, held or rejected, unless that's in the pair's open details too. "Grey hound" counts as "greyhound". Small words such as "as" don't count, unless they stand out in capitals, and nor do "a" and "I" by themselves.

@@ -31,6 +31,9 @@ pub type Dialog =
 
 pub type Notice = nothing | done(Text) | failed(Text)
 
+// `question` is the one that the pair was held for. `is_last_key` lasts until another is pressed.
+pub data Rejection { pair: Pair, question: Text?, is_last_key: Bool = true }
+
 pub data App {
   office: Office,
   // What the clerk is looking for, and the rows that it finds.
@@ -42,8 +45,8 @@ pub data App {
   notice: Notice = :nothing,
   // What has been typed in a dialog: a question, a station, or something to find.
   typed: Text = "",
-  // Rejecting takes just one key, so it can be undone without leaving the queue.
-  last_rejected: Pair? = none,
+  // Rejecting takes just one key, so it can be undone without leaving the tab.
+  last_rejected: Rejection? = none,
 }
 
 pub fn App.new(take opened: Office) -> App { App { rows: Rows(opened.queue, ""), office: opened } }
@@ -143,14 +146,46 @@ pub fn App.hold(edit self, pair: Pair) {
   }
 }
 
-pub fn App.reject(edit self, pair: Pair) {
-  if @decide(:reject(pair), "Rejected {name_of(pair)}.") { @last_rejected = pair }
+pub fn App.reject(edit self, offer: Offer) {
+  pair = @office.queue.matcher.pair_of(offer)
+  rejection = Rejection { pair, question: @office.queue.question_about(offer) }
+  if @decide(:reject(pair), "Rejected {name_of(pair)}.") { @last_rejected = rejection }
 }
 
-// Another clerk may have put the pair back since, and then there's nothing to undo.
-pub fn App.rejection_to_undo(self) -> Pair? {
-  pair = try @last_rejected
-  if @office.queue.decided.set_aside.get(pair) is some(:rejected) { pair } else { none }
+pub fn App.note_other_key(edit self) {
+  if edit @last_rejected is some(rejection) { rejection.is_last_key = false }
+}
+
+// On the Held tab `u` also puts the chosen pair back, so there it undoes only the key before it.
+pub fn App.rejection_to_undo(self) -> Rejection? {
+  rejection = try @last_rejected
+  is_in_reach = @tab is :waiting or (@tab is :held and rejection.is_last_key)
+  if is_in_reach and @is_rejected(rejection.pair) { rejection } else { none }
+}
+
+// Another clerk may have put the pair back, and then there's nothing to undo.
+fn App.is_rejected(self, pair: Pair) -> Bool {
+  @office.queue.decided.set_aside.get(pair) is some(:rejected)
+}
+
+pub fn App.undo(edit self, rejection: Rejection) {
+  claim before Office.decide(_, decision) {
+    if rejection.question is some(question) {
+      decision == :hold_again(rejection.pair, question)
+    } else {
+      decision == :put_back(rejection.pair)
+    }
+  }
+
+  pair = rejection.pair
+  if rejection.question is some(question) {
+    _ = @decide(:hold_again(pair, question), "Held {name_of(pair)} again. Nothing was sent.")
+  } else {
+    @put_back(pair)
+  }
+
+  // If it was refused, pressing the key again mustn't put some other pair back.
+  if @is_rejected(pair) { @last_rejected = rejection }
 }
 
 pub fn App.put_back(edit self, pair: Pair) {

@@ -14,6 +14,8 @@ pub type Decision =
   | hold(Pair, question: Text)
   // Returns a held or a rejected pair to the queue.
   | put_back(Pair)
+  // Undoes a held pair's rejection. Its question has already been sent.
+  | hold_again(Pair, question: Text)
   | withdraw(Pair)
   // The promised item is at this station, which may not be the chosen one.
   | arrive(Pair, station: Text)
@@ -25,7 +27,8 @@ pub type Decision =
 
 pub fn Decision.pair(self) -> Pair {
   match self {
-    :confirm(pair) | :reject(pair) | :hold(pair, _) | :put_back(pair) | :withdraw(pair) => pair
+    :confirm(pair) | :reject(pair) | :hold(pair, _) | :put_back(pair) => pair
+    :hold_again(pair, _) | :withdraw(pair) => pair
     :arrive(pair, _) | :change_station(pair) | :hand_over(pair) | :turn_away(pair) => pair
   }
 }
@@ -34,7 +37,8 @@ pub spec fn Decision.stands_in(self, decided: Ledger) -> Bool {
   match self {
     :confirm(pair) => decided.promises.get(pair.item_id) is some(made) and made.pair == pair
     :reject(pair) => decided.set_aside.get(pair) is some(:rejected)
-    :hold(pair, question) => decided.set_aside.get(pair) is some(:held(asked)) and asked == question
+    :hold(pair, question) | :hold_again(pair, question) =>
+      decided.set_aside.get(pair) is some(:held(asked)) and asked == question
     :put_back(pair) => not decided.set_aside.has(pair)
     :withdraw(pair) => not decided.promises.has(pair.item_id)
     :arrive(pair, station) => decided.arrivals.get(pair.item_id) is some(last)
@@ -130,7 +134,7 @@ pub fn Book.decide(edit self, decision: Decision, matcher: Matcher) {
   claim @ledger.keeps_collected((old self).ledger)
   claim if (old self).ledger.promises.get(decision.pair().item_id) is some(made)
       and made.progress is :handed_over {
-    fails or decision is :put_back(_)
+    fails or decision is :put_back(_) | :hold_again(_, _)
   }
 
   // Only what's at the chosen station is handed over or turned away.
@@ -185,7 +189,7 @@ pub fn Book.decide(edit self, decision: Decision, matcher: Matcher) {
   }
 
   // Papers take the next number, and join any that are still waiting.
-  claim if succeeds and decision is not :reject(_) | :put_back(_) {
+  claim if succeeds and decision is not :reject(_) | :put_back(_) | :hold_again(_, _) {
     @has_one_more_than(old self)
   } else {
     @last_number == old @last_number and @unwritten == old @unwritten
@@ -198,7 +202,7 @@ pub fn Book.decide(edit self, decision: Decision, matcher: Matcher) {
       and issued.carry_out(made, matcher)
   }
 
-  claim if succeeds and decision is not :reject(_) | :put_back(_) {
+  claim if succeeds and decision is not :reject(_) | :put_back(_) | :hold_again(_, _) {
     decision.is_announced((old self).ledger, self, matcher)
   }
 
@@ -207,6 +211,7 @@ pub fn Book.decide(edit self, decision: Decision, matcher: Matcher) {
     :reject(pair) => @ledger.put_aside(pair, :rejected) catch refusal { fail explained(refusal) }
     :hold(pair, question) => @hold(offer_for(pair, matcher), question, matcher)
     :put_back(pair) => @ledger.forget_verdict(pair)
+    :hold_again(pair, question) => @hold_again(pair, question)
     :withdraw(pair) => @withdraw(pair, matcher)
     :arrive(pair, station) =>
       @arrive(listed_at(:in_transit, pair, @ledger, matcher), station, matcher)
@@ -393,6 +398,14 @@ fn hint_in(question: Text, offer: Offer, matcher: Matcher, decided: Ledger) -> T
 
   marked = marks.marked_details(plausible + set_aside + [item], [lost])
   marks.hint_in(question, marked, [item.description.summary(), lost.description.summary()])
+}
+
+fn Book.hold_again(edit self, pair: Pair, question: Text) {
+  if @ledger.set_aside.get(pair) is not some(:rejected) {
+    fail Refused { reason: "That pair is no longer rejected." }
+  }
+
+  @ledger.hold_again(pair, question)
 }
 
 fn Book.withdraw(edit self, pair: Pair, matcher: Matcher) {

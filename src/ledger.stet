@@ -236,6 +236,14 @@ pub fn Ledger.put_aside(edit self, pair: Pair, verdict: Verdict) {
   @set_aside[pair] = verdict
 }
 
+// Undoes a held pair's rejection. It may be held though its item or claim has since been promised,
+// as it would have been if it had never been rejected.
+pub fn Ledger.hold_again(edit self, pair: Pair, question: Text) {
+  proved require @set_aside.get(pair) is some(:rejected)
+
+  @set_aside[pair] = :held(question)
+}
+
 // Puts a pair that was held or rejected back in the queue.
 pub fn Ledger.forget_verdict(edit self, pair: Pair) { @set_aside.retain((each, _) => each != pair) }
 

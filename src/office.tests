@@ -134,7 +134,8 @@ fn is_saved(decision: Decision) -> Bool {
   decided = load("office").ledger
   match decision {
     :confirm(chosen) => decided.settled.get(chosen.claim_id) == chosen.item_id
-    :hold(chosen, question) => decided.set_aside.get(chosen) == :held(question)
+    :hold(chosen, question) | :hold_again(chosen, question) =>
+      decided.set_aside.get(chosen) == :held(question)
     :reject(chosen) => decided.set_aside.get(chosen) == :rejected
     :put_back(chosen) => not decided.set_aside.has(chosen)
     :withdraw(chosen) => not decided.settled.has(chosen.claim_id)

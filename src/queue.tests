@@ -42,6 +42,7 @@ type Verb =
   | reject
   | hold
   | put_back
+  | hold_again
   | withdraw
   | arrive
   | stray
@@ -75,6 +76,7 @@ test "the queue agrees with a plain grid of decisions" (steps: Steps) {
     allowed = match step.verb {
       :confirm | :reject | :hold => is_free(cell, grid) and grid.get(cell) != :reject
       :put_back => true
+      :hold_again => grid.get(cell) == :reject
       :withdraw => is_promised
       :arrive | :stray => is_promised and not is_there
       :change_station => is_promised and choices[step.owner] != destination
@@ -88,6 +90,7 @@ test "the queue agrees with a plain grid of decisions" (steps: Steps) {
         :arrive => places[step.item] = destination
         :stray => places[step.item] = "Dunmere"
         :turn_away => grid[cell] = :reject
+        :hold_again => grid[cell] = :hold
         :put_back if grid.get(cell) is some(:confirm | :hand_over) => {}
         else => grid[cell] = step.verb
       }
@@ -137,6 +140,7 @@ fn Step.decision(self, destination: Text) -> Decision {
     :reject => :reject(chosen)
     :hold => :hold(chosen, "Which coach?")
     :put_back => :put_back(chosen)
+    :hold_again => :hold_again(chosen, "Which coach?")
     :withdraw => :withdraw(chosen)
     :arrive => :arrive(chosen, destination)
     :stray => :arrive(chosen, "Dunmere")

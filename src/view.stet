@@ -39,6 +39,11 @@ const unmatched_columns = [
 
 // This runs again after every key, so it changes the state only inside a handler.
 pub fn show(edit state: App) {
+  ui.intercept_keys(event => {
+    if event is not :key(:char('u'), :plain) { state.note_other_key() }
+    false
+  })
+
   tab_bar(edit state)
   if not state.query.is_empty() {
     ui.label(" Only for \"{state.query}\". Esc shows everything.", style: Style { color: :yellow })
@@ -49,8 +54,8 @@ pub fn show(edit state: App) {
   notice_line(if state.dialog is :closed { state.notice } else { :nothing })
   pair_keys(edit state)
   promise_keys(edit state)
-  if state.tab is :waiting and state.rejection_to_undo() is some(pair) {
-    if ui.is_pressed(:char('u'), help: "undo") { state.put_back(pair) }
+  if state.rejection_to_undo() is some(rejection) {
+    if ui.is_pressed(:char('u'), help: "undo") { state.undo(rejection) }
   }
 
   if ui.is_pressed(:char('/'), help: "find") { state.begin_finding() }
@@ -111,10 +116,10 @@ fn pair_keys(edit state: App) {
   if state.tab is :waiting | :held {
     if ui.is_pressed(:char('c'), help: "confirm") { state.begin_confirming(offer) }
     if ui.is_pressed(:char('h'), help: "hold") { state.begin_asking(offer) }
-    if ui.is_pressed(:char('r'), help: "reject") { state.reject(pair) }
+    if ui.is_pressed(:char('r'), help: "reject") { state.reject(offer) }
   }
 
-  if state.tab is :held | :rejected {
+  if state.tab is :held | :rejected and state.rejection_to_undo() is none {
     if ui.is_pressed(:char('u'), help: "put back") { state.put_back(pair) }
   }
 

@@ -40,7 +40,9 @@ fn main() {
   desk.press("", "Unmatched (0)")
   desk.press("r", "Rejected item I100006 for claim C0-6.")
   desk.press("hWhich coach?\r", "Asked about item I100007 for claim C0-7.")
-  desk.press("/c57-13\r", "Item I105713")
+  desk.press("2r", "No pairs are held")
+  desk.press("u", "Held item I100007 for claim C0-7 again.")
+  desk.press("1/c57-13\r", "Item I105713")
   desk.press("cy", "Promised item I105713 for claim C57-13.")
   desk.press("4wy", "Withdrew item I105713 for claim C57-13.")
   desk.press("1cy", "Promised item I105713 for claim C57-13.")
