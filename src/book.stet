@@ -522,6 +522,7 @@ fn Book.arrive(edit self, listed: Listed, name: Text, matcher: Matcher) {
   claim every item_id, made in (old self).ledger.promises {
     @ledger.promises.get(item_id) is some(now)
       and Decision.arrive(listed.promise.pair, name).carries_on(made, now)
+      and Decision.arrive(listed.promise.pair, name).waits_for_arrival(made, now)
   }
 
   claim if succeeds {
@@ -558,6 +559,7 @@ fn Book.change_station(edit self, listed: Listed, matcher: Matcher) {
   claim every item_id, made in (old self).ledger.promises {
     @ledger.promises.get(item_id) is some(now)
       and Decision.change_station(listed.promise.pair).carries_on(made, now)
+      and Decision.change_station(listed.promise.pair).waits_for_arrival(made, now)
   }
 
   claim @ledger.promises.get(listed.item.id) is some(now)
