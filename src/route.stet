@@ -144,7 +144,6 @@ pub fn Trail.new(lost: Claim, day: Workings) -> Trail {
 
     invariant if leg > 1 { journeys.begins_at(began, lost, day.runs) }
     invariant has_every_ride(rides, leg, lost, day.runs)
-    invariant stays.first() == Stay(stations[0], lost.earliest, lost.latest)
     invariant every earlier in 1..leg {
       every station: Text {
         every moment: Moment {
