@@ -39,6 +39,7 @@ const unmatched_columns = [
 
 // This runs again after every key, so it changes the state only inside a handler.
 pub fn show(edit state: App) {
+  // This sees the keys that a widget takes, and those that do nothing.
   ui.intercept_keys(event => {
     if event is not :key(:char('u'), :plain) { state.note_other_key() }
     false
