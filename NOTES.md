@@ -1,8 +1,5 @@
 # Notes
 
-## Open questions
-- **Should a message that has lost "Please wait" still name the station?** A change of station's message always has its three lines, but rule 3 comes first. If some listed item's marked detail is a word such as "wait", that line is left out and "Collect it from:" stays, which strains rule 13. The clerk is warned before `y`.
-
 ## Rules that must always hold
 1. An item found before my journey began is never offered as mine.
 2. An item is promised to at most one claim, and a claim is promised at most one item.
@@ -16,7 +13,7 @@
 10. I'm told that my item has arrived only when it's recorded at the station that I chose.
 11. My item stays promised to me when I change my station, and I get no apology for it.
 12. Whenever my promise's station is changed, I'm sent a message about it.
-13. After I change my station, nothing in the outbox tells me to come before my item's arrival there is recorded.
+13. After I change my station, nothing in the outbox tells me to come before my item's arrival there is recorded. Keeping a marked detail out (rule 3) comes first, so a message may lose "Please wait" and still name the station. The clerk is warned of that before sending it.
 14. An item of my kind that's found where I got on, changed or got off, within a day after I may have been there, is offered, unless it was found before my journey began.
 15. Undoing a rejection changes that pair alone.
 
