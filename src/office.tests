@@ -1,21 +1,9 @@
 import sim
 import tasks
+import ./folder { edit_list, outbox, paper }
 import ./samples { pair, sample_disk }
 
 with Fs, Disk, FileInfo, FileControl = sample_disk()
-
-fn outbox() -> List<Text> {
-  Fs.files.keys()
-    .filter_map(name => name.strip_prefix("office/outbox/").map(rest => "{rest}"))
-    .filter(name => not name.starts_with("."))
-    .sorted()
-}
-
-fn paper(name: Str) -> Text { io.read_text("office/outbox/{name}") }
-
-fn edit_items(from: Str, to: Str) {
-  io.save("office/items.csv", io.read_text("office/items.csv").replace(from, to))
-}
 
 test "a decision is there next time, and its papers are written just once" {
   var office = Office.open("office")
@@ -38,7 +26,7 @@ test "a withdrawal takes its promise's papers out of the outbox" {
 
 test "nothing is decided on lists that have changed since the clerk looked" {
   var office = Office.open("office")
-  edit_items("2027-01-05 09:42", "2027-01-05 07:42")
+  edit_list("items.csv", "2027-01-05 09:42", "2027-01-05 07:42")
   expect office.decide(:confirm(pair("I2", "C1"))) fails Trouble { .. }
   expect office.decide(:confirm(pair("I2", "C1"))) fails book.Refused { .. }
   expect outbox().is_empty()
@@ -51,7 +39,7 @@ test "papers that couldn't be written follow later, screened for newly marked de
   expect office.queue.decided.promises.has("I2")
 
   io.remove("office/outbox")
-  edit_items("gym towel", "Brook End")
+  edit_list("items.csv", "gym towel", "Brook End")
   office.refresh()
   expect paper("0001-message.txt").contains("C1")
     and not paper("0001-message.txt").contains("Brook")
@@ -242,7 +230,7 @@ fn Event.happen(self, edit office: Office) {
     :back_up | :restore => {}
     :remove_record => io.remove("office/decisions.json")
     :empty_outbox => io.remove_tree("office/outbox")
-    :edit_lists => edit_items("gym towel", "damp gym towel")
+    :edit_lists => edit_list("items.csv", "gym towel", "damp gym towel")
   }
 }
 
@@ -314,7 +302,7 @@ test "an outbox that can't be looked into stops work, since it may have later pa
 }
 
 test "a message that loses its address has an envelope, and no other does" {
-  edit_items("fuse wire", "fuse wire; 07700 900123")
+  edit_list("items.csv", "fuse wire", "fuse wire; 07700 900123")
   var office = Office.open("office")
   office.decide(:hold(pair("I4", "C2"), "What make is it?"))
   expect paper("0001-message.txt").contains("What make is it?")
@@ -327,19 +315,19 @@ test "a message that loses its address has an envelope, and no other does" {
   expect outbox()[2..] == ["0002-message.txt", "0002-slip.txt"]
 }
 
-fn edit_claims(from: Str, to: Str) {
-  io.save("office/claims.csv", io.read_text("office/claims.csv").replace(from, to))
-}
-
 test "a withdrawal removes the envelope too, and its own has the address that the promise went to" {
-  edit_items("left thumb\n", "left thumb\nI13,2027-01-05 12:00,,Ashby,bracelet,silver,Ruth\n")
+  edit_list(
+    "items.csv",
+    "left thumb\n",
+    "left thumb\nI13,2027-01-05 12:00,,Ashby,bracelet,silver,Ruth\n",
+  )
   var office = Office.open("office")
   office.decide(:confirm(pair("I6", "C3")))
   expect outbox() == ["0001-envelope.txt", "0001-message.txt", "0001-slip.txt"]
   expect paper("0001-envelope.txt").contains("ruth@example.org")
   expect not paper("0001-message.txt").contains("ruth@example.org")
 
-  edit_claims("ruth@example.org", "rl@example.org")
+  edit_list("claims.csv", "ruth@example.org", "rl@example.org")
   office.refresh()
   office.decide(:withdraw(pair("I6", "C3")))
   expect outbox() == ["0002-envelope.txt", "0002-message.txt", "0002-slip.txt"]
@@ -360,7 +348,7 @@ table Mark  | detail: Str {
 
 fn Mark.apply(self) {
   io.save("office/items.csv", samples.items_csv)
-  edit_items("gym towel", @detail)
+  edit_list("items.csv", "gym towel", @detail)
 }
 
 type Letter = good_news | inquiry | apology
@@ -404,7 +392,7 @@ test "whatever is marked, before a decision or while its papers wait, a message 
 
   io.remove("office/outbox")
   meanwhile.apply()
-  edit_claims("ruth@example.org", "rl@example.org")
+  edit_list("claims.csv", "ruth@example.org", "rl@example.org")
   _ = Office.open("office")
   expect_every_message_to_be_addressed()
   messages = outbox().filter(name => name.ends_with("message.txt")).map(name => paper(name))
@@ -559,7 +547,7 @@ fn office_with_a_new_choice() -> Office {
   Mark.name.apply()
   var office = Office.open("office")
   office.decide(:confirm(rucksack))
-  edit_claims("moths,Elver", "moths,Ashby")
+  edit_list("claims.csv", "moths,Elver", "moths,Ashby")
   office.refresh()
   office
 }
@@ -608,7 +596,7 @@ test "papers that were still waiting don't outlast a change of station" {
   var office = Office.open("office")
   Fs.files["office/outbox"] = []
   expect office.decide(:confirm(rucksack)) fails Unfinished { .. }
-  edit_claims("moths,Elver", "moths,Ashby")
+  edit_list("claims.csv", "moths,Elver", "moths,Ashby")
   expect office.refresh() fails Trouble { .. }
   expect office.decide(:change_station(rucksack)) fails Unfinished { .. }
 

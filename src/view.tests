@@ -1,5 +1,6 @@
 // A Session runs the view with no terminal.
 import io
+import ./folder { add_row, edit_list, outbox, paper, remove_row }
 import ./ledger
 import ./office { Office }
 import ./samples { sample_disk }
@@ -9,10 +10,6 @@ with Fs, Disk, FileInfo, FileControl = sample_disk()
 const down = "\x1b[B"
 
 fn sample_app() -> App { App(Office.open("office")) }
-
-fn edit_list(name: Str, from: Str, to: Str) {
-  io.save("office/{name}", io.read_text("office/{name}").replace(from, to))
-}
 
 // Returns the text on the screen after these keys are typed.
 fn screen_after(edit state: App, keys: Str, size: (Int, Int) = (80, 24)) -> Text {
@@ -93,7 +90,7 @@ test "h holds a pair for a question, and it can be confirmed once that's answere
   var state = sample_app()
   screen = screen_after(edit state, "hWhich  coach, exactly? \r")
   expect screen.contains("Asked about item I6 for claim C3.") and screen.contains("Held (1)")
-  expect io.read_text("office/outbox/0001-message.txt").contains("\nWhich coach, exactly?\n")
+  expect paper("0001-message.txt").contains("\nWhich coach, exactly?\n")
   expect screen_after(edit state, "2").contains("Asked: Which coach, exactly?")
   expect screen_after(edit state, "cy").contains("No pairs are held")
   expect state.office.queue.decided.settled.get("C3") == "I6"
@@ -124,7 +121,7 @@ test "a promise is listed with its slip, and w withdraws it" {
   expect screen_after(edit state, "w").contains("Withdraw item I4 for claim C2?")
   expect screen_after(edit state, "y").contains("FORWARDING SLIP 1")
   expect screen_after(edit state, "1").contains("Item I4")
-  expect io.read_text("office/outbox/0003-slip.txt").starts_with("SLIP 2 IS CANCELLED")
+  expect paper("0003-slip.txt").starts_with("SLIP 2 IS CANCELLED")
 }
 
 test "a promise stands when the lists change under it, and the clerk is told how" {
@@ -289,10 +286,6 @@ test "an older decisions.json stops all work until the latest is put back" {
   expect io.exists("office/outbox/0003-slip.txt")
 }
 
-fn add_row(name: Str, row: Str) {
-  io.save("office/{name}", "{io.read_text("office/{name}")}{row}\n")
-}
-
 test "an item from a train whose halves keep one name is offered to the passengers of both" {
   add_row("workings.csv", "2027-01-06,2B21,158701,Carne 12:50; Dunmere 13:20")
   add_row("workings.csv", "2027-01-06,2B21,158702,Carne 12:55; Elver 13:10; Farley Sands 13:35")
@@ -416,7 +409,7 @@ test "the box closes on a question that's saved, though its message can't be wri
   io.remove("office/outbox")
   io.rename("away", "office/outbox")
   expect screen_after(edit state, "l").contains("Reloaded.")
-  expect io.read_text("office/outbox/0002-message.txt").contains("Which coach were you in?")
+  expect paper("0002-message.txt").contains("Which coach were you in?")
   expect io.list_names("office/outbox") == ["0001-message.txt", "0002-message.txt"]
 }
 
@@ -437,8 +430,7 @@ test "whichever write fails, the box stays open just if the question wasn't save
 
   _ = screen_after(edit state, "\r")
   _ = sample_app()
-  expect io.list_names("office/outbox").filter(name => not name.starts_with("."))
-    == ["0001-message.txt", "0002-message.txt"]
+  expect outbox() == ["0001-message.txt", "0002-message.txt"]
 }
 
 test "a promise begins Ready if its item is at the chosen station, however that's spelled" {
@@ -450,12 +442,6 @@ test "a promise begins Ready if its item is at the chosen station, however that'
   expect has_row(screen, "1 C1 jo@example.org I2 Farley Sands → Brook End In transit")
   expect has_row(screen, "2 C2 07700 900123 I3 Carne → CARNE Ready")
 }
-
-fn outbox() -> List<Text> {
-  io.list_names("office/outbox").filter(name => not name.starts_with("."))
-}
-
-fn paper(name: Str) -> Text { io.read_text("office/outbox/{name}") }
 
 fn keys_offered(screen: Str) -> Str { (screen.lines().last() else "").cut_text("/ find").0.trim() }
 
@@ -524,10 +510,7 @@ test "news of an arrival follows the promise, whatever has become of the claim's
 
   counter = screen_after(edit state, "g")
   expect counter.contains("has since chosen Ashby.") and counter.contains("detail: To: ruth@")
-  io.save(
-    "office/items.csv",
-    io.read_text("office/items.csv").lines().filter(row => not row.starts_with("I6,")).join("\n"),
-  )
+  remove_row("items.csv", "I6")
   expect keys_offered(screen_after(edit state, "nl")) == "w withdraw"
   expect_refusal(edit state, "g", "I6 is missing from items.csv")
   expect has_row(screen_after(edit state, ""), "1 C3 ruth@example.org I6 Carne → Elver Ready")
@@ -904,7 +887,7 @@ test "s needs both rows, and its message gets an envelope like any other" {
   var state = after_ruth_chooses("Ashby")
   (name, id) = each(("items.csv", "I6"), ("claims.csv", "C3"))
   list = io.read_text("office/{name}")
-  io.save("office/{name}", list.lines().filter(row => not row.starts_with("{id},")).join("\n"))
+  remove_row(name, id)
   expect keys_offered(screen_after(edit state, "l")) == "w withdraw"
   expect_refusal(edit state, "sy", "{id} is missing from {name}")
 
