@@ -1,22 +1,14 @@
-// A Session runs the view with no terminal.
 import io
 import ./folder { add_row, edit_list, outbox, paper, remove_row }
 import ./ledger
 import ./office { Office }
 import ./samples { sample_disk }
+import ./screens/desk {
+  after_ruth_chooses, down, expect_refusal, has_row, keys_offered, listed_claims, sample_app,
+  screen_after,
+}
 
 with Fs, Disk, FileInfo, FileControl = sample_disk()
-
-const down = "\x1b[B"
-
-fn sample_app() -> App { App(Office.open("office")) }
-
-// Returns the text on the screen after these keys are typed.
-fn screen_after(edit state: App, keys: Str, size: (Int, Int) = (80, 24)) -> Text {
-  var session = ui.Session.new(size)
-  session.send_keys(keys, uses_alt: false)
-  session.render((edit provider) => with ui.View = edit provider { show(edit state) }).text()
-}
 
 test "the selected pair is shown with its route and its shared details" {
   var state = sample_app()
@@ -299,18 +291,6 @@ test "an item from a train whose halves keep one name is offered to the passenge
   expect has_row(screen, "100 C11 Bo Ray I13 camera, silver same train")
 }
 
-// It ignores how wide the columns are.
-fn has_row(screen: Str, row: Str) -> Bool {
-  screen.lines().any(line => line.words().list().join(" ") == row)
-}
-
-// The ids in the list's rows, from the top.
-fn listed_claims(screen: Str) -> List<Text> {
-  screen.lines()
-    .filter_map(line => line.words().first().map(word => "{word}"))
-    .filter(word => word.starts_with("C") and word[1..].to_int() is not none)
-}
-
 test "Unmatched lists a claim while it has no pair that's waiting or held" {
   var state = sample_app()
   screen = screen_after(edit state, "5")
@@ -441,15 +421,6 @@ test "a promise begins Ready if its item is at the chosen station, however that'
   screen = screen_after(edit state, "4")
   expect has_row(screen, "1 C1 jo@example.org I2 Farley Sands → Brook End In transit")
   expect has_row(screen, "2 C2 07700 900123 I3 Carne → CARNE Ready")
-}
-
-fn keys_offered(screen: Str) -> Str { (screen.lines().last() else "").cut_text("/ find").0.trim() }
-
-// The screen gives the reason, no dialog opens, and nothing is written.
-fn expect_refusal(edit state: App, keys: Str, reason: Str) {
-  changes = Fs.changes_tried
-  expect screen_after(edit state, keys).contains(reason)
-  expect state.dialog is :closed and Fs.changes_tried == changes
 }
 
 test "a and Enter record an arrival at the chosen station, and the claimant is told just once" {
@@ -763,15 +734,6 @@ test "whatever two clerks do, only what has come is announced, and nothing follo
   }
 
   if is_gone { expect screen_after(edit first, "l").contains("Queue (0)") }
-}
-
-// I6 is promised to C3 at Elver, and the claim has since been changed to give this station.
-fn after_ruth_chooses(station: Str) -> App {
-  var state = sample_app()
-  _ = screen_after(edit state, "cy4")
-  edit_list("claims.csv", "moths,Elver", "moths,{station}")
-  _ = screen_after(edit state, "l")
-  state
 }
 
 test "s is neither offered nor taken while the claim gives the promise's own station" {
