@@ -7,6 +7,7 @@ import ./screens/desk {
   after_ruth_chooses, down, expect_refusal, has_row, keys_offered, listed_claims, sample_app,
   screen_after,
 }
+import ./screens/strokes { Errand, Stroke, Work }
 
 with Fs, Disk, FileInfo, FileControl = sample_disk()
 
@@ -159,32 +160,9 @@ test "the selection follows its pair when the rows move" {
   expect screen_after(edit state, "r{down}{down}u").contains("Claim C1")
 }
 
-table Stroke    | keys: Str {
-  next          | "\x1b[B"
-  last          | "\x1b[F"
-  next_tab      | "\x1b[C"
-  queue         | "1"
-  promised      | "4"
-  unmatched     | "5"
-  open_confirm  | "c"
-  confirm       | "cy"
-  withdraw      | "4wy"
-  arrive        | "4a\r"
-  open_counter  | "4g"
-  hand_over     | "4gy"
-  turn_away     | "4gx"
-  reject        | "r"
-  put_back      | "u"
-  open_question | "h"
-  ask           | "hWhich coach?\r"
-  give_away     | "hTwo JARS of marmalade?\r"
-  find          | "/i2\r"
-  reload        | "l"
-  enter         | "\r"
-  escape        | "\x1b"
-}
-
-type Shift = List<(Bool, Stroke)> where it.size <= 30
+// An item that goes astray rightly gets a second slip, so that's left to the tests of errands.
+type Routine = Stroke where it is not :stray
+type Shift = List<(Bool, Routine)> where it.size <= 30
 
 // This judges by the outbox alone, as the stations and the passengers would.
 test "whatever two clerks type, nothing is sent twice, astray or with a marked detail" (
@@ -329,7 +307,6 @@ table Slip   | from: Str      | to: Str {
 }
 
 type Slips = List<Slip> where it.size <= 2
-type Work = List<Stroke> where it.size <= 10
 
 test "whatever is mistyped or decided, every claim is on some tab besides Rejected" (
   slips: Slips,
@@ -675,22 +652,10 @@ test "promises from before there were stages get one, and opening them changes n
   expect state.rows.promised.map(made => made.pair.item_id) == ["I6", "I3"]
 }
 
-// Each of these acts on I6, which C3 wants sent to Elver.
-table Errand | keys: Str {
-  promise    | "1cy"
-  arrive     | "4a\r"
-  stray      | "4aDunmere\r"
-  misspell   | "4aElvar\r"
-  hand_over  | "4gy"
-  turn_away  | "4gx"
-  withdraw   | "4wy"
-  put_back   | "3u"
-  reload     | "l"
-}
-
 type Errands = List<(Bool, Errand)> where it.size <= 20
 
-// This reads each paper as it appears, as the stations and the passenger would.
+// This reads each paper as it appears, as the stations and the passenger would. Each errand acts on
+// I6, which C3 wants sent to Elver.
 test "whatever two clerks do, only what has come is announced, and nothing follows a handover" (
   errands: Errands,
 ) {
