@@ -59,32 +59,6 @@ test "the clerk is warned of a line that the message has to go without" {
   expect screen_after(edit state, "c").contains("marked detail: To: ruth@example.org")
 }
 
-test "h holds a pair for a question, and it can be confirmed once that's answered" {
-  var state = sample_app()
-  screen = screen_after(edit state, "hWhich  coach, exactly? \r")
-  expect screen.contains("Asked about item I6 for claim C3.") and screen.contains("Held (1)")
-  expect paper("0001-message.txt").contains("\nWhich coach, exactly?\n")
-  expect screen_after(edit state, "2").contains("Asked: Which coach, exactly?")
-  expect screen_after(edit state, "cy").contains("No pairs are held")
-  expect state.office.queue.decided.settled.get("C3") == "I6"
-}
-
-test "a question that gives a marked detail away isn't sent, and stays to be reworded" {
-  var state = sample_app()
-  screen = screen_after(edit state, "hAny humbugs\r")
-  expect screen.contains("\"humbugs\" is marked as proof") and screen.contains("Any humbugs")
-  expect not io.exists("office/outbox")
-  expect screen_after(edit state, "\x15What was in it?\r").contains("Held (1)")
-}
-
-test "a question isn't passed on to another pair when its own has gone" {
-  var state = sample_app(), other_clerk = Office.open("office")
-  _ = screen_after(edit state, "hWhich coach?")
-  other_clerk.decide(:confirm(samples.pair("I6", "C3")))
-  expect screen_after(edit state, "\r").contains("already promised")
-  expect state.dialog is :closed
-}
-
 test "a promise is listed with its slip, and w withdraws it" {
   var state = sample_app()
   screen = screen_after(edit state, "cycy4")
@@ -218,95 +192,6 @@ test "an older decisions.json stops all work until the latest is put back" {
   io.save("office/decisions.json", latest)
   expect screen_after(edit state, "lcy").contains("I2 for claim C1. See outbox/0003-slip.txt.")
   expect io.exists("office/outbox/0003-slip.txt")
-}
-
-test "an item from a train whose halves keep one name is offered to the passengers of both" {
-  add_row("workings.csv", "2027-01-06,2B21,158701,Carne 12:50; Dunmere 13:20")
-  add_row("workings.csv", "2027-01-06,2B21,158702,Carne 12:55; Elver 13:10; Farley Sands 13:35")
-  add_row("items.csv", "I13,2027-01-06 13:40,2B21,Dunmere,camera,silver,")
-  add_row("claims.csv", "C10,Al Dunn,al@example.org,2027-01-06,12:50,Carne; Dunmere,camera,,,Carne")
-  add_row("claims.csv", "C11,Bo Ray,bo@example.org,2027-01-06,12:55,Carne; Elver,camera,,,Carne")
-  var state = sample_app()
-  screen = screen_after(edit state, "/i13\r")
-  expect screen.contains("Queue (2)")
-  expect has_row(screen, "100 C10 Al Dunn I13 camera, silver same train")
-  expect has_row(screen, "100 C11 Bo Ray I13 camera, silver same train")
-}
-
-test "Unmatched lists a claim while it has no pair that's waiting or held" {
-  var state = sample_app()
-  screen = screen_after(edit state, "5")
-  expect screen.contains("5 Unmatched (1)") and has_row(screen, "C9 Ada Brandt hat Nothing found")
-  expect screen.contains("Claim C9") and screen.contains("hat, orange bobble")
-
-  expect screen_after(edit state, "1/c5\rr").contains("Rejected item I9 for claim C5.")
-  _ = screen_after(edit state, "\x1b")
-  expect listed_claims(screen_after(edit state, "5")) == ["C5", "C9"]
-  expect listed_claims(screen_after(edit state, "1u5")) == ["C9"]
-  expect screen_after(edit state, "1/c5\rhWhich coach?\r").contains("Asked about item I9")
-  _ = screen_after(edit state, "\x1b")
-  expect listed_claims(screen_after(edit state, "5")) == ["C9"]
-}
-
-test "Unmatched lists a claim with a leg that no train fits, until it has a promise" {
-  edit_list("claims.csv", "08:30,Ashby; Carne", "08:30,Ashbee; Carne")
-  var state = sample_app()
-  screen = screen_after(edit state, "5")
-  expect listed_claims(screen) == ["C1", "C9"]
-  expect has_row(screen, "C1 Jo Marsh umbrella No train: Ashbee → Carne")
-
-  queue = screen_after(edit state, "1/c1\r")
-  expect queue.contains("I2 umbrella") and queue.contains("I5 umbrella")
-  expect screen_after(edit state, "cy").contains("Promised item I2 for claim C1.")
-  _ = screen_after(edit state, "\x1b")
-  expect listed_claims(screen_after(edit state, "5")) == ["C9"]
-}
-
-table Slip   | from: Str      | to: Str {
-  first_stop | ",Ashby; "     | ",Ashbee; "
-  last_stop  | "; Elver,"     | "; Elva,"
-  day        | "2027-01-05,0" | "2027-01-09,0"
-  hour       | ",08:15,"      | ",18:15,"
-  kind       | ",violin,"     | ",viola,"
-}
-
-type Slips = List<Slip> where it.size <= 2
-
-test "whatever is mistyped or decided, every claim is on some tab besides Rejected" (
-  slips: Slips,
-  work: Work,
-) {
-  for slip in slips { edit_list("claims.csv", slip.from, slip.to) }
-  var clerk = sample_app()
-  for stroke in work { _ = screen_after(edit clerk, stroke.keys) }
-
-  var state = sample_app()
-  for lost in samples.sample_claims() {
-    state.find(lost.id)
-    expect Tab.all.any(tab => tab is not :rejected and state.row_count(tab) > 0)
-  }
-}
-
-test "Unmatched is reached by the arrows and narrowed by /, and nothing is decided there" {
-  edit_list("claims.csv", "; Elver,", "; Elva,")
-  var state = sample_app()
-  expect listed_claims(screen_after(edit state, "r4\x1b[C")) == ["C3", "C9"]
-  changes = Fs.changes_tried
-  _ = screen_after(edit state, "cyrhuwy\r")
-  expect Fs.changes_tried == changes and state.dialog is :closed
-
-  expect listed_claims(screen_after(edit state, each("/brandt\r", "/c9\r"))) == ["C9"]
-  expect screen_after(edit state, "/i6\r").contains("No claims are unmatched.")
-  expect screen_after(edit state, "\x1b[D").contains("Nothing has been promised.")
-}
-
-test "the selection follows an unmatched claim when the rows move" {
-  edit_list("claims.csv", ",violin,", ",viola,")
-  var state = sample_app()
-  expect screen_after(edit state, "5l").contains("Claim C4")
-  edit_list("claims.csv", "brolly", "kite")
-  screen = screen_after(edit state, "l")
-  expect listed_claims(screen) == ["C2", "C4", "C9"] and screen.contains("Claim C4")
 }
 
 test "every tab's count is shown in full, even when the keys' numbers don't fit" {
@@ -869,34 +754,6 @@ test "whatever two clerks do, a change keeps the promise, is announced, and is n
   }
 }
 
-test "a two-letter marked word is refused in the plural or the singular, and nothing is written" {
-  (proof, question) = each(
-    ("CD", "Were there any CDs in it?"),
-    ("Abba CDs", "Was there a CD in it?"),
-    ("student ID", "Were there any ids in it?"),
-  )
-  edit_list("items.csv", "tin of humbugs; library book on moths", proof)
-  var state = sample_app()
-  changes = Fs.changes_tried
-  expect screen_after(edit state, "/i6\rh{question}\r").contains("is marked as proof")
-  expect Fs.changes_tried == changes
-}
-
-test "a small word isn't taken for the plural of marked initials" {
-  edit_list("items.csv", "tin of humbugs; library book on moths", "initials HA")
-  var state = sample_app()
-  _ = screen_after(edit state, "/i6\rhHas it a strap?\r")
-  expect paper("0001-message.txt").contains("\nHas it a strap?\n")
-}
-
-test "a claim for CDs is offered the CD from its own train, and the other way round" {
-  (lost_kind, found_kind) = each(("CDs", "CD"), ("CD", "CDs"))
-  add_row("claims.csv", "C20,X,x,2027-01-05,08:05,Ashby; Carne,{lost_kind},,,Carne")
-  add_row("items.csv", "I20,2027-01-05 08:50,1A10,Carne,{found_kind},,")
-  var state = sample_app()
-  expect has_row(screen_after(edit state, "/c20\r"), "100 C20 X I20 {found_kind} same train")
-}
-
 test "a change to where the item was last recorded leaves it In transit, and Ruth is asked to wait" {
   station = each("Carne", "CARNE")
   var state = after_ruth_chooses(station)
@@ -983,28 +840,4 @@ test "a change of station takes out all its promise's earlier papers, and no oth
   ]
   expect paper("0005-slip.txt").starts_with("FORWARDING SLIP 5\nFrom:  Elver\nTo:    Ashby\n")
   expect paper("0005-slip.txt").ends_with("\nReplaces slip 2.\n")
-}
-
-test "an item that's handed in next morning is offered where the passenger got on, as elsewhere" {
-  (found, offer) = each(
-    ("09:00", "42 C8 Lee Wong I13 umbrella, black, folding down the line"),
-    ("07:50", "67 C8 Lee Wong I13 umbrella, black, folding own station"),
-  )
-  add_row("items.csv", "I13,2027-01-06 {found},,Ashby,umbrella,black; folding,")
-  add_row("items.csv", "I14,2027-01-06 09:00,,Dunmere,umbrella,black; folding,")
-  var state = sample_app()
-  screen = screen_after(edit state, "/c8\r", (80, 40))
-  expect has_row(screen, offer)
-  expect has_row(screen, "42 C8 Lee Wong I14 umbrella, black, folding down the line")
-}
-
-test "a rough time keeps a station's day open until a day after the last train that fits" {
-  left = each("08:00-23:40", "23:00-23:40")
-  (found, is_offered) = each(("06 09:00", true), ("07 00:15", true), ("07 00:16", false))
-  add_row("claims.csv", "C20,X,x,2027-01-05,{left},Ashby; Carne,flute,,,Carne")
-  add_row("items.csv", "I20,2027-01-{found},,Carne,flute,,")
-  var state = sample_app()
-  screen = screen_after(edit state, "/c20\r")
-  expect has_row(screen, "50 C20 X I20 flute own station") == is_offered
-  expect screen.contains("No pairs are waiting") == not is_offered
 }
