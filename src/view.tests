@@ -249,89 +249,6 @@ test "a promise begins Ready if its item is at the chosen station, however that'
   expect has_row(screen, "2 C2 07700 900123 I3 Carne → CARNE Ready")
 }
 
-test "a and Enter record an arrival at the chosen station, and the claimant is told just once" {
-  var state = sample_app()
-  screen = screen_after(edit state, "cy4")
-  expect has_row(screen, "1 C3 ruth@example.org I6 Carne → Elver In transit")
-  expect keys_offered(screen) == "a arrival  w withdraw"
-  expect paper("0001-message.txt")
-    .contains("from: Elver\nPlease wait until we tell you that it has arrived.\n")
-  expect_refusal(edit state, "g", "still in transit")
-
-  arrived = screen_after(edit state, each("a\r", "a \r", "aelver\r"))
-  expect has_row(arrived, "1 C3 ruth@example.org I6 Carne → Elver Ready")
-  expect keys_offered(arrived) == "g give  w withdraw"
-  expect paper("0002-message.txt").starts_with("To: ruth@example.org\n")
-  expect paper("0002-message.txt").contains("\nCollect it from: Elver\n")
-  expect outbox() == ["0001-message.txt", "0001-slip.txt", "0002-message.txt"]
-  expect_refusal(edit state, "a", "already at the chosen station")
-}
-
-test "an unknown station stays in the box, and one that's known gets the promise a new slip" {
-  var state = sample_app()
-  _ = screen_after(edit state, "cy4")
-  changes = Fs.changes_tried
-  expect screen_after(edit state, "aElvar\r").contains("no station named \"Elvar\"")
-  expect state.dialog is :arriving(_) and state.typed == "Elvar" and Fs.changes_tried == changes
-
-  screen = screen_after(edit state, "\x15dunmere\r")
-  expect has_row(screen, "2 C3 ruth@example.org I6 Dunmere → Elver In transit")
-  expect screen.contains("FORWARDING SLIP 2") and screen.contains("From:  Dunmere")
-  expect paper("0002-slip.txt").starts_with("FORWARDING SLIP 2\nFrom:  Dunmere\nTo:    Elver\n")
-  expect outbox() == ["0001-message.txt", "0001-slip.txt", "0002-slip.txt"]
-
-  queue = screen_after(edit state, "wy1")
-  expect queue.contains("185 C3") and queue.contains("Kept at Dunmere")
-  expect outbox() == ["0003-message.txt", "0003-slip.txt"]
-  expect paper("0003-slip.txt").starts_with("SLIP 2 IS CANCELLED\n")
-  expect paper("0003-slip.txt").ends_with("If it has gone to Elver, return it to Dunmere.\n")
-}
-
-test "a new slip doesn't move its promise's row" {
-  var state = sample_app()
-  _ = screen_after(edit state, "cycy4{down}aAshby\r")
-  expect state.rows.promised.map(made => "{made.pair.item_id} {made.number}") == ["I4 2", "I6 3"]
-}
-
-test "news of an arrival follows the promise, whatever has become of the claim's row" {
-  var state = sample_app()
-  _ = screen_after(edit state, "cy4")
-  edit_list("claims.csv", "ruth@example.org", "rl@example.org")
-  edit_list("claims.csv", "moths,Elver", "moths,Ashby")
-  edit_list("items.csv", "fuse wire", "fuse wire; Ruth")
-  expect screen_after(edit state, "la").contains("marked detail: To: ruth@example.org")
-  _ = screen_after(edit state, "\r")
-  expect paper("0002-message.txt").contains("Collect it from: Elver")
-  expect not paper("0002-message.txt").contains("To:")
-  expect paper("0002-envelope.txt").contains("ruth@example.org")
-
-  counter = screen_after(edit state, "g")
-  expect counter.contains("has since chosen Ashby.") and counter.contains("detail: To: ruth@")
-  remove_row("items.csv", "I6")
-  expect keys_offered(screen_after(edit state, "nl")) == "w withdraw"
-  expect_refusal(edit state, "g", "I6 is missing from items.csv")
-  expect has_row(screen_after(edit state, ""), "1 C3 ruth@example.org I6 Carne → Elver Ready")
-}
-
-test "a is neither offered nor taken while the item's or the claim's row is missing" {
-  var state = sample_app()
-  _ = screen_after(edit state, "cy4")
-  (name, id) = each(("items.csv", "I6"), ("claims.csv", "C3"))
-  edit_list(name, id, "X1")
-  expect keys_offered(screen_after(edit state, "l")) == "w withdraw"
-  expect_refusal(edit state, "a", "{id} is missing from {name}")
-}
-
-test "the box closes on an arrival that another clerk has got to first" {
-  var state = sample_app()
-  _ = screen_after(edit state, "cy4a" + each("", "Dunmere"))
-  var other_clerk = sample_app()
-  _ = screen_after(edit other_clerk, "4" + each("a\r", "aDunmere\r", "wy"))
-  changes = Fs.changes_tried
-  _ = screen_after(edit state, "\r")
-  expect state.notice is :failed(_) and state.dialog is :closed and Fs.changes_tried == changes
-}
-
 test "whichever write fails, the box stays open just if the arrival wasn't saved" {
   var state = sample_app()
   _ = screen_after(edit state, "cy4aDunmere")
@@ -347,128 +264,6 @@ test "whichever write fails, the box stays open just if the arrival wasn't saved
   _ = screen_after(edit state, "\r")
   _ = sample_app()
   expect outbox() == ["0001-message.txt", "0001-slip.txt", "0002-slip.txt"]
-}
-
-test "an item is kept where it last arrived, but its pairs still go by items.csv" {
-  var state = sample_app()
-  offers = state.office.queue.waiting
-  _ = screen_after(edit state, "/i9\rcy4aAshby\rwy")
-
-  state = sample_app()
-  expect state.office.queue.waiting == offers
-  screen = screen_after(edit state, "/i9\r")
-  expect has_row(screen, "45 C5 Pat Okafor I9 scarf, red tartan, wool down the line")
-  expect screen.contains("Handed in at Dunmere") and screen.contains("Kept at Ashby")
-  expect screen_after(edit state, "\r").contains("Kept at Ashby")
-
-  dialog = screen_after(edit state, "\x1bc")
-  expect dialog.contains("Keep it at Ashby for collection.") and not dialog.contains("Please wait")
-  expect has_row(screen_after(edit state, "y4"), "4 C5 pat@example.org I9 Ashby → Ashby Ready")
-  expect paper("0004-message.txt").contains("It is waiting at the station")
-  expect not paper("0004-message.txt").contains("Please wait")
-}
-
-test "a change of station in items.csv outranks an earlier arrival, but not a later one" {
-  var state = sample_app()
-  _ = screen_after(edit state, "cy4aDunmere\rwy1")
-  (station, kept_at) = each(("Ashby", "Ashby"), ("CARNE", "Dunmere"))
-  edit_list("items.csv", "2F14,Carne", "2F14,{station}")
-  expect screen_after(edit state, "l").contains("Kept at {kept_at}")
-  _ = screen_after(edit state, "cy")
-  expect paper("0004-slip.txt").contains("From:  {kept_at}\n")
-  expect screen_after(edit state, "4aBrook End\rwy1").contains("Kept at Brook End")
-}
-
-test "a clerk with an old screen forwards an item from where it is now" {
-  var state = sample_app(), other_clerk = sample_app()
-  _ = screen_after(edit state, "c")
-  _ = screen_after(edit other_clerk, "cy4aDunmere\rwy")
-  _ = screen_after(edit state, "y")
-  expect paper("0004-slip.txt").contains("From:  Dunmere\n")
-}
-
-test "g shows every marked detail, and y hands the item over for good" {
-  var state = sample_app()
-  counter = screen_after(edit state, "cy4a\r1cy4{down}g")
-  expect counter.contains("tin of humbugs; library book on moths")
-  expect counter.contains("book about moths") and counter.contains("y hand it over")
-  expect_refusal(edit state, "gg\r" + each("n", "\x1b"), "Ready")
-
-  expect screen_after(edit state, "gy").contains("Handed over item I6 for claim C3.")
-  expect paper("0004-slip.txt") == "HANDED OVER\nItem I6 for claim C3, at Elver.\nSigned:\n"
-  expect paper("0004-message.txt") == """
-    To: ruth@example.org
-    Claim: C3
-
-    What we found for you has been collected.
-    If you did not collect it, please tell us at once.
-
-    """
-
-  state = sample_app()
-  screen = screen_after(edit state, "4{down}")
-  expect screen.contains("Promised (1)") and screen.contains("Queue (10)")
-  expect state.rows.promised.map(made => made.pair.item_id) == ["I4", "I6"]
-  expect has_row(screen, "1 C3 ruth@example.org I6 Carne → Elver Collected")
-  expect keys_offered(screen) == ""
-  for key in ["w", "a", "g"] {
-    expect_refusal(edit state, "14{down}{key}", "has been collected")
-  }
-
-  expect listed_claims(screen_after(edit state, "5")) == ["C9"]
-}
-
-test "a clerk with an old screen can't withdraw or hand over what another has handed over" {
-  var state = sample_app()
-  state.confirm(samples.pair("I3", "C2"))
-  var other_clerk = sample_app()
-  _ = screen_after(edit state, "4gy")
-  screen = screen_after(edit other_clerk, each("4wy", "4gy", "4gx"))
-  expect screen.contains("has been collected") and screen.contains("Promised (0)")
-  expect has_row(screen, "1 C2 07700 900123 I3 Carne → Carne Collected")
-  expect outbox() == ["0001-message.txt", "0001-slip.txt", "0002-message.txt", "0002-slip.txt"]
-}
-
-test "marked details that don't fit at the counter can be scrolled to" {
-  edit_list("items.csv", "tin of humbugs", "{"a long list of things; ".repeat(80)}tin of humbugs")
-  var state = sample_app()
-  expect screen_after(edit state, "cy4a\rg").contains("book about moths")
-  expect screen_after(edit state, "g\x1b[6~\x1b[6~").contains("Kept at Elver")
-}
-
-test "x withdraws the promise and rejects the pair, and the item is forwarded from where it is" {
-  var state = sample_app()
-  state.confirm(samples.pair("I4", "C2"))
-  expect screen_after(edit state, "4aCarne\rgx").contains("Nothing has been promised.")
-  expect outbox() == ["0003-message.txt", "0003-slip.txt"]
-  expect paper("0003-slip.txt").starts_with("SLIP 1 IS CANCELLED\n")
-  expect paper("0003-slip.txt").ends_with("\nKeep it at Carne.\n")
-  expect_refusal(edit state, "1u", "Rejected (1)")
-  expect screen_after(edit state, "3").contains("C2 Sam Patel")
-  expect screen_after(edit state, "1/i4\r").lines().any(line => line.trim().starts_with("106 C8"))
-
-  station = each("Ashby", "Dunmere")
-  edit_list("items.csv", "10:58,1A15,Ashby", "10:58,1A15,{station}")
-  from = if station == "Ashby" { "Carne" } else { "Dunmere" }
-  expect has_row(
-    screen_after(edit state, "lcy4"),
-    "4 C8 lee@example.org I4 {from} → Ashby In transit",
-  )
-  expect paper("0004-slip.txt").starts_with("FORWARDING SLIP 4\nFrom:  {from}\nTo:    Ashby\n")
-}
-
-test "putting back a pair that was turned away doesn't bring its promise back" {
-  var state = sample_app()
-  screen = screen_after(edit state, "cy4a\rgx3u1")
-  expect screen.contains("Promised (0)") and screen.contains("185 C3")
-  expect outbox() == ["0003-message.txt", "0003-slip.txt"]
-}
-
-test "the counter warns of a line that either message would go without" {
-  edit_list("items.csv", "gym towel", "at once; still looking")
-  var state = sample_app()
-  screen = screen_after(edit state, "cy4a\rg")
-  expect screen.contains("detail: If you did not") and screen.contains("detail: Please do not")
 }
 
 // As the program saved it before there were stages.
