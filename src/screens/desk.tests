@@ -2,7 +2,6 @@
 // view with no terminal.
 import extra/term_ui as ui
 import ../app { App }
-import ../folder { edit_list }
 import ../office { Office }
 import ../samples { sample_disk }
 import ../view
@@ -41,13 +40,4 @@ pub fn expect_refusal(edit state: App, keys: Str, reason: Str) {
   changes = Fs.changes_tried
   expect screen_after(edit state, keys).contains(reason)
   expect state.dialog is :closed and Fs.changes_tried == changes
-}
-
-// I6 is promised to C3 at Elver, and the claim has since been changed to give this station.
-pub fn after_ruth_chooses(station: Str) -> App {
-  var state = sample_app()
-  _ = screen_after(edit state, "cy4")
-  edit_list("claims.csv", "moths,Elver", "moths,{station}")
-  _ = screen_after(edit state, "l")
-  state
 }
