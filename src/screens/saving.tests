@@ -45,12 +45,17 @@ test "the box closes on a question that's saved, though its message can't be wri
   expect io.list_names("office/outbox") == ["0001-message.txt", "0002-message.txt"]
 }
 
-test "whichever write fails, the box stays open just if the question wasn't saved" {
+test "whichever write fails, a question's or an arrival's box stays open just if it wasn't saved" {
+  (keys, papers) = each(
+    ("hWhich coach?\r1hWhich coach?", "0001-message.txt 0002-message.txt"),
+    ("hWhich coach?\r2hWhich coach?", "0001-message.txt 0002-message.txt"),
+    ("cy4aDunmere", "0001-message.txt 0001-slip.txt 0002-slip.txt"),
+  )
   var state = sample_app()
-  _ = screen_after(edit state, "hWhich coach?\r" + each("1", "2"))
+  _ = screen_after(edit state, keys)
   fault = each(0..=last_disk_fault)
   Fs.failing_changes = [fault]
-  _ = screen_after(edit state, "hWhich coach?\r")
+  _ = screen_after(edit state, "\r")
   Fs.failing_changes = []
 
   // The faults run from the first write to after the last.
@@ -60,24 +65,7 @@ test "whichever write fails, the box stays open just if the question wasn't save
 
   _ = screen_after(edit state, "\r")
   _ = sample_app()
-  expect outbox() == ["0001-message.txt", "0002-message.txt"]
-}
-
-test "whichever write fails, the box stays open just if the arrival wasn't saved" {
-  var state = sample_app()
-  _ = screen_after(edit state, "cy4aDunmere")
-  fault = each(0..=last_disk_fault)
-  Fs.failing_changes = [fault]
-  _ = screen_after(edit state, "\r")
-  Fs.failing_changes = []
-
-  if fault == 0 or fault == last_disk_fault { expect (state.notice is :done(_)) == (fault > 0) }
-  is_saved = io.read_text("office/decisions.json").contains(`"last_number": 2`)
-  expect (state.dialog is :closed) == is_saved
-
-  _ = screen_after(edit state, "\r")
-  _ = sample_app()
-  expect outbox() == ["0001-message.txt", "0001-slip.txt", "0002-slip.txt"]
+  expect outbox().join(" ") == papers
 }
 
 test "an older decisions.json stops all work until the latest is put back" {
