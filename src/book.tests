@@ -77,7 +77,7 @@ test "a question goes to the claimant, unless it gives away any item's or claim'
   expect after([:hold(pair("I2", "C1"), question)], sample_matcher()) fails Refused { .. }
 }
 
-test "nor can it hint at what's marked on another item that the claimant is offered" {
+test "a question can't hint at what's marked on another item that the claimant is offered" {
   question = "Is there any fuse wire on it?"  // That's on I4.
   expect after([:hold(pair("I3", "C8"), question)], sample_matcher()) fails Refused { .. }
   expect after([:hold(pair("I8", "C4"), question)], sample_matcher()) succeeds
@@ -167,7 +167,7 @@ test "an item that has gone astray gets a new slip, spelled as in the workings, 
   )
 }
 
-test "the chosen station needn't be in the workings, but any other must" {
+test "an arrival's station has to be in the workings, unless it's the chosen one" {
   matcher = choosing("Head Office")
   var book = after([:confirm(rucksack)], matcher)
   promised = book
@@ -215,7 +215,7 @@ test "a change of station makes a slip and a message, which spell it as the clai
   ]
 }
 
-test "a Ready item is in transit again after a change, from where it's kept" {
+test "a Ready item is in transit again after a change of station, from where it's kept" {
   var book = after([:confirm(rucksack), :arrive(rucksack, "Elver")], sample_matcher())
   (listed_at, kept_at) = each(("Carne", "Elver"), ("Depot", "Depot"))
   matcher = choosing("Ashby", sample_items().map(item => Item { ..item, station: listed_at }))
@@ -227,7 +227,7 @@ test "a Ready item is in transit again after a change, from where it's kept" {
   expect book.decide(:hand_over(rucksack), matcher) fails Refused { .. }
 }
 
-test "a change needs the pair's own promise, both of its rows, and another station" {
+test "a change of station needs the pair's own promise, both of its rows, and another station" {
   var book = after([:confirm(rucksack)], sample_matcher())
   promised = book
   (chosen, matcher) = each(

@@ -58,7 +58,7 @@ test "a promise outlives a kill, and a clerk with an old screen can't make it ag
   })
 }
 
-test "it says so if there's no terminal" with scenarios {
+test "the program won't start without a terminal, and says so" with scenarios {
   in_office(() => {
     ended = run_command("office")
     expect ended.exit_code == 1 and ended.stderr.contains("can't use the terminal")
@@ -82,7 +82,8 @@ test "a missing folder is refused" with scenarios {
   })
 }
 
-test "it won't start without decisions.json until the outbox is empty too" with scenarios {
+test "a missing decisions.json stops the program starting, unless the outbox is empty"
+    with scenarios {
   in_office(() => {
     clerk = start_clerk()
     press(clerk, "cy", "Promised item I6 for claim C3.")

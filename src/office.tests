@@ -87,7 +87,7 @@ test "whatever the disk does, a promise and its papers stand or fall together" {
   expect_papers_to_match_the_promise(was_reported)
 }
 
-test "so they do if the power fails at any point" {
+test "wherever the power fails, a promise and its papers stand or fall together" {
   var office = Office.open("office")
   Disk.power_loss_after = each(0..26)
   was_reported = try_to_confirm(edit office)
@@ -315,7 +315,7 @@ test "a message that loses its address has an envelope, and no other does" {
   expect outbox()[2..] == ["0002-message.txt", "0002-slip.txt"]
 }
 
-test "a withdrawal removes the envelope too, and its own has the address that the promise went to" {
+test "a withdrawal removes its promise's envelope, and its own has the promise's address" {
   edit_list(
     "items.csv",
     "left thumb\n",

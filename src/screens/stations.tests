@@ -182,7 +182,7 @@ test "an item that never left its new station is Ready once it's recorded, and k
   expect paper("0004-slip.txt").ends_with("\nKeep it at Carne.\n")
 }
 
-test "a withdrawal returns an item that may have left its new station to that station" {
+test "a withdrawal asks for an item to be returned if it may have left its new station" {
   var state = after_a_change_to_carne()
   _ = screen_after(edit state, "4wy")
   expect paper("0003-slip.txt").starts_with("SLIP 2 IS CANCELLED\n")

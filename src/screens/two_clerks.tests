@@ -162,7 +162,7 @@ test "whatever two clerks do, no paper sends Ruth or her item to the wrong stati
 }
 
 // This reads each paper as it appears, as the passenger would.
-test "whatever two clerks do, a change of station keeps the promise, and is announced with no apology" (
+test "whatever two clerks do, a new station keeps the promise, and is announced with no apology" (
   turns: Turns,
 ) {
   var first = sample_app()

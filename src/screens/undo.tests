@@ -55,7 +55,7 @@ test "on the Held tab, u straight after r holds that pair again, and sends nothi
   expect outbox() == ["0001-message.txt", "0002-message.txt"]
 }
 
-test "after any other key, even one that does nothing, u puts the chosen pair back" {
+test "on the Held tab, u puts the chosen pair back if any key came after r, even an idle one" {
   var state = with_two_holds()
   key = each(down, "\x1b[A", "z", "\t", "2", "l", "\r\r", "12", "\x15")
   screen = screen_after(edit state, "2r{key}")
