@@ -2,7 +2,7 @@
 import ../folder { edit_list, outbox, paper }
 import ../samples { pair, sample_disk }
 import ./desk {
-  down, expect_refusal, has_row, keys_offered, listed_claims, sample_app, screen_after,
+  down, expect_refusal, has_row, keys_offered, listed_claims, rows_with, sample_app, screen_after,
 }
 
 with Fs, Disk, FileInfo, FileControl = sample_disk()
@@ -36,6 +36,28 @@ test "g shows every marked detail, and y hands the item over for good" {
   }
 
   expect listed_claims(screen_after(edit state, "5")) == ["C9"]
+}
+
+test "collected rows come last on the Promised tab, with the latest promise first" {
+  var state = sample_app()
+  screen = screen_after(edit state, "cycycy/i4\r4a\rgy/i6\ra\rgy/\r")
+  expect screen.contains("Promised (1)")
+  expect rows_with(screen, " → ") == [
+    "3 C1 jo@example.org I2 Farley Sands → Brook End In transit",
+    "2 C2 07700 900123 I4 Ashby → Carne Collected",
+    "1 C3 ruth@example.org I6 Carne → Elver Collected",
+  ]
+}
+
+test "a Ready item is handed over at the chosen station, though items.csv has since moved it" {
+  var state = sample_app()
+  _ = screen_after(edit state, "cy4a\r")
+  edit_list("items.csv", "2F14,Carne", "2F14,Ashby")
+  expect has_row(screen_after(edit state, "l"), "1 C3 ruth@example.org I6 Carne → Elver Ready")
+  expect_refusal(edit state, "a", "already at the chosen station")
+  expect screen_after(edit state, "g").contains("Kept at Ashby")
+  _ = screen_after(edit state, "y")
+  expect paper("0003-slip.txt").contains("\nItem I6 for claim C3, at Elver.\n")
 }
 
 test "marked details that don't fit at the counter can be scrolled to" {

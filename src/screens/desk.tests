@@ -19,10 +19,12 @@ pub fn screen_after(edit state: App, keys: Str, size: (Int, Int) = (80, 24)) -> 
   session.render((edit provider) => with ui.View = edit provider { view.show(edit state) }).text()
 }
 
-// It ignores how wide the columns are.
-pub fn has_row(screen: Str, row: Str) -> Bool {
-  screen.lines().any(line => line.words().list().join(" ") == row)
+// The lines that have this text, from the top, whatever the widths of their columns.
+pub fn rows_with(screen: Str, text: Str) -> List<Text> {
+  screen.lines().map(line => line.words().list().join(" ")).filter(row => row.contains(text))
 }
+
+pub fn has_row(screen: Str, row: Str) -> Bool { rows_with(screen, row).has(row) }
 
 // The ids in the list's rows, from the top.
 pub fn listed_claims(screen: Str) -> List<Text> {

@@ -1,5 +1,6 @@
 // Confirming a pair, and withdrawing its promise.
-import ../folder { edit_list, paper }
+import io
+import ../folder { edit_list, outbox, paper }
 import ../ledger { Ledger }
 import ../samples { pair, sample_disk }
 import ./desk { down, has_row, sample_app, screen_after }
@@ -60,4 +61,19 @@ test "a promise stands when the lists change under it, and the clerk is told how
   edit_list(name, from, to)
   expect screen_after(edit state, "l4").contains(warning)
   expect screen_after(edit state, "wy").contains("Nothing has been promised.")
+}
+
+test "a promise outlasts its ids being put in lower case, and its withdrawal spares other files" {
+  var state = sample_app()
+  _ = screen_after(edit state, "cy")
+  edit_list("items.csv", "I6", "i6")
+  edit_list("claims.csv", "C3", "c3")
+  for name in ["0009-slip.txt.bak", "2027-rota.txt"] { io.save("office/outbox/{name}", "ours") }
+
+  state = sample_app()
+  screen = screen_after(edit state, "4")
+  expect screen.contains("Queue (16)")
+  expect has_row(screen, "1 C3 ruth@example.org I6 Carne → Elver In transit")
+  _ = screen_after(edit state, "wy")
+  expect outbox() == ["0002-message.txt", "0002-slip.txt", "0009-slip.txt.bak", "2027-rota.txt"]
 }

@@ -57,6 +57,19 @@ test "s needs both rows, and its message gets an envelope like any other" {
   expect paper("0002-envelope.txt").contains("ruth@example.org")
 }
 
+test "a marked detail is kept out of a change of station, even if that loses \"Please wait\"" {
+  edit_list("items.csv", "gym towel", "wait")
+  var state = after_ruth_chooses("Ashby")
+  expect screen_after(edit state, "s", (120, 24)).contains(
+    "Left out, as it has a marked detail: Please wait until we tell you that it has arrived."
+  )
+
+  screen = screen_after(edit state, "y")
+  expect paper("0002-message.txt").ends_with("\nCollect it from: Ashby\n")
+  expect has_row(screen, "2 C3 ruth@example.org I6 Carne → Ashby In transit")
+  expect_refusal(edit state, "g", "still in transit")
+}
+
 test "a change of station replaces the slip, tells the claimant and keeps the item promised" {
   var state = after_ruth_chooses("Ashby")
   expect screen_after(edit state, "sy").contains("Changed the station of item I6 for claim C3.")

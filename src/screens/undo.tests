@@ -37,6 +37,14 @@ test "a rejected pair can be put back from its own tab" {
   expect screen_after(edit state, "u").contains("No pairs have been rejected")
 }
 
+test "a held pair that's rejected, and put back from the Rejected tab, loses its question" {
+  var state = sample_app()
+  screen = screen_after(edit state, "hWhat colour?\r2r3u1")
+  expect ["Queue (19)", "Held (0)", "Rejected (0)"].all(title => screen.contains(title))
+  expect screen.lines()[2].trim().starts_with("185 C3") and screen.contains("Item I6")
+  expect not screen.contains("Asked:") and outbox() == ["0001-message.txt"]
+}
+
 test "rejecting the last pair selects the one above it, until there are none" {
   var state = sample_app()
   count = state.office.queue.waiting.size
