@@ -67,55 +67,100 @@ test "of three clerks who confirm one item at once, just one succeeds" {
   expect paper("0001-message.txt").contains("Claim: {winner}")
 }
 
-// Returns whether the clerk was told that it's done.
-fn try_to_confirm(edit office: Office) -> Bool {
-  office.decide(:confirm(pair("I2", "C1"))) catch _ { return false }
-  true
-}
-
-fn expect_papers_to_match_the_promise(was_reported: Bool) {
-  is_promised = Office.open("office").queue.decided.promises.has("I2")
-  expect is_promised or not was_reported
-  expected: List<Text> = if is_promised { ["0001-message.txt", "0001-slip.txt"] } else { [] }
-  expect outbox() == expected
-}
-
 test "whatever the disk does, a promise and its papers stand or fall together" {
   var office = Office.open("office")
-  was_reported = simulate(() => try_to_confirm(edit office))
+  was_reported = simulate(() => is_reported(edit office, :confirm(pair("I2", "C1"))))
   Disk.restart(Sim.below(9))
-  expect_papers_to_match_the_promise(was_reported)
+  is_promised = Office.open("office").queue.decided.promises.has("I2")
+  expect is_promised or not was_reported
+  expect outbox_in_brief() == if is_promised { "1-message 1-slip" } else { "" }
 }
 
-test "wherever the power fails, a promise and its papers stand or fall together" {
+const rucksack = pair("I6", "C3")
+
+// How far an office has got, and what's then in its outbox.
+table Scene  | papers: Str {
+  new        | ""
+  // I2 is promised to C1, and I3 is rejected for C2.
+  at_work    | "1-message 1-slip"
+  // From here on Ruth's name is a marked detail, so her messages need envelopes.
+  marked     | ""
+  // I6 is promised to her at Elver.
+  on_its_way | "1-envelope 1-message 1-slip"
+  // She now wants it at Ashby.
+  new_choice | "1-envelope 1-message 1-slip"
+  // Or it has gone astray, and then arrived.
+  ready      | "1-envelope 1-message 1-slip 2-slip 3-envelope 3-message"
+}
+
+fn Scene.needs_envelopes(self) -> Bool { self is not :new | :at_work }
+
+fn Scene.open(self) -> Office {
+  if @needs_envelopes() { Mark.name.apply() }
   var office = Office.open("office")
-  Disk.power_loss_after = each(0..26)
-  was_reported = try_to_confirm(edit office)
-  Disk.restart(each(0..4))
-  expect_papers_to_match_the_promise(was_reported)
-}
+  if self is :on_its_way | :new_choice | :ready { office.decide(:confirm(rucksack)) }
+  match self {
+    :new | :marked | :on_its_way => {}
+    :at_work => {
+      office.decide(:confirm(pair("I2", "C1")))
+      office.decide(:reject(pair("I3", "C2")))
+    }
+    :new_choice => {
+      edit_list("claims.csv", "moths,Elver", "moths,Ashby")
+      office.refresh()
+    }
+    :ready => {
+      office.decide(:arrive(rucksack, "Dunmere"))
+      office.decide(:arrive(rucksack, "Elver"))
+    }
+  }
 
-// One decision of each kind, for an office in which I2 is promised to C1, and I3 rejected for C2.
-fn later_decisions() -> List<Decision> {
-  [
-    :confirm(pair("I6", "C3")),
-    :hold(pair("I8", "C4"), "Which coach?"),
-    :reject(pair("I9", "C5")),
-    :put_back(pair("I3", "C2")),
-    :withdraw(pair("I2", "C1")),
-  ]
-}
-
-// I2 reaches the chosen station, or goes astray.
-fn arrivals() -> List<Decision> {
-  [:arrive(pair("I2", "C1"), "Brook End"), :arrive(pair("I2", "C1"), "Carne")]
-}
-
-fn office_at_work() -> Office {
-  var office = Office.open("office")
-  office.decide(:confirm(pair("I2", "C1")))
-  office.decide(:reject(pair("I3", "C2")))
   office
+}
+
+// The outbox, with 0001-slip.txt shortened to 1-slip.
+fn outbox_in_brief() -> Text {
+  outbox().map(name => name.trim_prefix("000").trim_suffix(".txt")).join(" ")
+}
+
+// Every kind of decision, each in a scene that allows it, and the outbox once it's made.
+const outcomes: List<(Scene, Decision, Text)> = [
+  (:new, :confirm(pair("I2", "C1")), "1-message 1-slip"),
+  (:at_work, :confirm(rucksack), "1-message 1-slip 2-message 2-slip"),
+  (:at_work, :hold(pair("I8", "C4"), "Which coach?"), "1-message 1-slip 2-message"),
+  (:at_work, :reject(pair("I9", "C5")), "1-message 1-slip"),
+  (:at_work, :put_back(pair("I3", "C2")), "1-message 1-slip"),
+  (:at_work, :hold_again(pair("I3", "C2"), "Which coach?"), "1-message 1-slip"),
+  (:at_work, :withdraw(pair("I2", "C1")), "2-message 2-slip"),
+  (:at_work, :arrive(pair("I2", "C1"), "Brook End"), "1-message 1-slip 2-message"),
+  (:at_work, :arrive(pair("I2", "C1"), "Carne"), "1-message 1-slip 2-slip"),
+  (:marked, :confirm(rucksack), "1-envelope 1-message 1-slip"),
+  (:marked, :hold(rucksack, "Which coach?"), "1-envelope 1-message"),
+  (:on_its_way, :withdraw(rucksack), "2-envelope 2-message 2-slip"),
+  (:new_choice, :change_station(rucksack), "2-envelope 2-message 2-slip"),
+  (:ready, :hand_over(rucksack), "{Scene.ready.papers} 4-envelope 4-message 4-slip"),
+  (:ready, :turn_away(rucksack), "4-envelope 4-message 4-slip"),
+  (:ready, :withdraw(rucksack), "4-envelope 4-message 4-slip"),
+]
+
+fn Scene.papers_after(self, decision: Decision) -> Text {
+  outcome = outcomes.first_where(((scene, made, _)) => scene == self and made == decision)
+  (outcome else panic("it's among the outcomes")).2
+}
+
+// Five decisions for an office that's at work. No two are about one pair, so any order will do.
+const independent_decisions: List<Decision> = [
+  :confirm(rucksack),
+  :hold(pair("I8", "C4"), "Which coach?"),
+  :reject(pair("I9", "C5")),
+  :put_back(pair("I3", "C2")),
+  :withdraw(pair("I2", "C1")),
+]
+
+// Returns whether the clerk was told that it's done.
+fn is_reported(edit office: Office, decision: Decision) -> Bool {
+  office.decide(decision) catch _ { return false }
+  true
 }
 
 fn is_saved(decision: Decision) -> Bool {
@@ -135,46 +180,44 @@ fn is_saved(decision: Decision) -> Bool {
   }
 }
 
-fn outbox_after(decision: Decision?) -> Str {
-  match decision {
-    some(:arrive(_, "Brook End")) => "0001-message.txt 0001-slip.txt 0002-message.txt"
-    some(:arrive(_, _)) => "0001-message.txt 0001-slip.txt 0002-slip.txt"
-    some(:confirm(_)) => "0001-message.txt 0001-slip.txt 0002-message.txt 0002-slip.txt"
-    some(:hold(_, _)) => "0001-message.txt 0001-slip.txt 0002-message.txt"
-    some(:withdraw(_)) => "0002-message.txt 0002-slip.txt"
-    else => "0001-message.txt 0001-slip.txt"
-  }
-}
+// No decision changes the disk more often than this. The test below fails if one does, since the
+// last power cut then comes before the decision is reported.
+const most_disk_changes = 45
 
-const last_power_cut = 30
-
-test "every kind of decision survives a power cut once it's reported, and no paper outruns it" {
-  var office = office_at_work(), was_reported = true
-  decision = (later_decisions() + arrivals())[each(0..7)]
-  cut = each(0..=last_power_cut)
+test "every kind of decision survives a power cut once it's reported, and its papers go with it" {
+  (scene, decision, papers) = outcomes[each(0..outcomes.size)]
+  var office = scene.open()
+  cut = each(0..=most_disk_changes)
   Disk.power_loss_after = cut
-  office.decide(decision) catch _ { was_reported = false }
-
-  // The cuts run from before the first write to after the last.
-  if cut == 0 or cut == last_power_cut { expect was_reported == (cut > 0) }
+  was_reported = is_reported(edit office, decision)
+  if cut == 0 or cut == most_disk_changes { expect was_reported == (cut > 0) }
 
   // Staff can look in the outbox before the program is started again.
-  Disk.restart(each(0..3))
+  Disk.restart(each(0..4))
   stands = is_saved(decision)
   if not stands {
-    expect not was_reported and outbox().join(" ") == outbox_after(none)
+    expect not was_reported and outbox_in_brief() == scene.papers
   }
 
-  _ = Office.open("office")
+  if scene.needs_envelopes() { expect_every_message_to_be_addressed() }
+  if decision is :change_station(_) {
+    expect outbox().count(name => name.ends_with("slip.txt")) <= 1
+  }
+
+  promises = Office.open("office").queue.decided.promises
   expect is_saved(decision) == stands
-  expect outbox().join(" ") == outbox_after(if stands { decision } else { none })
+  expect outbox_in_brief() == if stands { papers } else { "{scene.papers}" }
+  if scene.needs_envelopes() { expect_every_message_to_be_addressed() }
+  if decision is :change_station(_) {
+    expect promises["I6"].send_to == if stands { "Ashby" } else { "Elver" }
+  }
 }
 
 test "five clerks who decide different things at once lose none of them, nor any papers" {
   // With longer delays at every disk call, four turns can outlast the fifth clerk's wait.
   sim.set_max_delay(2ms)
-  _ = office_at_work()
-  decisions = later_decisions()
+  _ = Scene.at_work.open()
+  decisions = independent_decisions
   _ = simulate(only: [], () => tasks.map_index(decisions.size, clerk => {
     var office = Office.open("office")
     office.decide(decisions[clerk])
@@ -187,13 +230,13 @@ test "five clerks who decide different things at once lose none of them, nor any
 }
 
 test "a clerk who can't get a turn in five seconds is told so, and nothing is decided" {
-  var office = office_at_work()
-  decision = later_decisions()[each(0..5)]
+  var office = Scene.at_work.open()
+  decision = independent_decisions[each(0..independent_decisions.size)]
   _other_clerks_turn = lock("office")
   asked = Clock.now()
   expect office.decide(decision) fails Trouble { .. }
   expect 5s <= Clock.now() - asked < 6s
-  expect not is_saved(decision) and outbox().join(" ") == outbox_after(none)
+  expect not is_saved(decision) and outbox_in_brief() == Scene.at_work.papers
 }
 
 // What clerks may do, and what may be done to the folder behind their backs.
@@ -268,11 +311,10 @@ test "whatever befalls the record, work stops just while it's behind, and no pap
 }
 
 test "papers that were left waiting in an older record don't replace those with their number" {
-  _ = office_at_work()
+  _ = Scene.at_work.open()
   older = io.read("office/decisions.json")
-  issuing =
-    later_decisions().filter(decision => decision is not :reject(_) | :put_back(_)) + arrivals()
-  (first, second) = (issuing[each(0..5)], issuing[each(0..5)])
+  issuing = outcomes.filter(((scene, _, papers)) => scene is :at_work and papers != scene.papers)
+  (first, second) = (issuing[each(0..issuing.size)].1, issuing[each(0..issuing.size)].1)
   if first == second { return }
   var office = Office.open("office")
   office.decide(first)
@@ -295,7 +337,7 @@ test "papers that were left waiting in an older record don't replace those with 
 }
 
 test "an outbox that can't be looked into stops work, since it may have later papers" {
-  var office = office_at_work()
+  var office = Scene.at_work.open()
   Fs.denied = ["office/outbox"]
   expect office.decide(inquiry) fails Trouble { .. }
   expect not is_saved(inquiry)
@@ -404,25 +446,6 @@ test "whatever is marked, before a decision or while its papers wait, a message 
   }
 }
 
-const last_cut_with_envelope = 36
-
-test "wherever the power fails, no message is without its envelope, and they come back together" {
-  Mark.name.apply()
-  var (office, decision) = each(Letter.all).prepare(), was_reported = true
-  cut = each(0..=last_cut_with_envelope)
-  Disk.power_loss_after = cut
-  office.decide(decision) catch _ { was_reported = false }
-  if cut == 0 or cut == last_cut_with_envelope { expect was_reported == (cut > 0) }
-
-  Disk.restart(each(0..3))
-  expect_every_message_to_be_addressed()
-  _ = Office.open("office")
-  expect_every_message_to_be_addressed()
-  expect outbox().count(name => name.ends_with("envelope.txt"))
-    == outbox().count(name => name.ends_with("message.txt"))
-  expect outbox().any(name => name.ends_with("message.txt")) == (load("office").last_number > 0)
-}
-
 test "papers that were saved before there were envelopes get one too" {
   Mark.name.apply()
   heading = each(`"To: ruth@example.org", "Claim: C3"`, `"Claim: C3"`)
@@ -436,8 +459,6 @@ test "papers that were saved before there were envelopes get one too" {
   expect paper("0001-message.txt") == "Claim: C3\n\nWhich coach?\n"
   expect_every_message_to_be_addressed()
 }
-
-const rucksack = pair("I6", "C3")
 
 test "a withdrawal cancels the latest slip, and takes out every arrival's papers but no others" {
   Mark.name.apply()
@@ -470,51 +491,15 @@ test "a withdrawal that was saved before there were arrivals still removes its p
   expect outbox() == ["0002-message.txt", "0002-slip.txt"]
 }
 
-// I6 has gone astray and then arrived, and its messages need envelopes.
-fn office_with_a_ready_item() -> Office {
-  Mark.name.apply()
-  var office = Office.open("office")
-  office.decide(:confirm(rucksack))
-  office.decide(:arrive(rucksack, "Dunmere"))
-  office.decide(:arrive(rucksack, "Elver"))
-  office
-}
-
-const ends_of_a_promise: List<Decision> = [
-  :hand_over(rucksack),
-  :turn_away(rucksack),
-  :withdraw(rucksack),
-]
-
-fn papers_after(ending: Decision, earlier: List<Text>) -> List<Text> {
-  own: List<Text> = ["0004-envelope.txt", "0004-message.txt", "0004-slip.txt"]
-  if ending is :hand_over(_) { earlier + own } else { own }
-}
-
-const last_cut_at_the_counter = 45
-
-test "wherever the power fails at the counter, the decision and all its papers go together" {
-  var office = office_with_a_ready_item(), was_reported = true
-  (earlier, decision) = (outbox(), ends_of_a_promise[each(0..3)])
-  cut = each(0..=last_cut_at_the_counter)
-  Disk.power_loss_after = cut
-  office.decide(decision) catch _ { was_reported = false }
-  if cut == 0 or cut == last_cut_at_the_counter { expect was_reported == (cut > 0) }
-
-  Disk.restart(each(0..3))
-  stands = is_saved(decision)
-  if not stands { expect not was_reported and outbox() == earlier }
-  expect_every_message_to_be_addressed()
-
-  _ = Office.open("office")
-  expect is_saved(decision) == stands
-  expect outbox() == if stands { papers_after(decision, earlier) } else { earlier }
-}
-
 test "of four clerks who hand over, turn away and withdraw one item at once, just one succeeds" {
   sim.set_max_delay(2ms)
-  _ = office_with_a_ready_item()
-  (earlier, decisions) = (outbox(), ends_of_a_promise + [:hand_over(rucksack)])
+  _ = Scene.ready.open()
+  decisions: List<Decision> = [
+    :hand_over(rucksack),
+    :turn_away(rucksack),
+    :withdraw(rucksack),
+    :hand_over(rucksack),
+  ]
   successes = simulate(only: [], () => tasks.map_index(decisions.size, clerk => {
     var office = Office.open("office")
     office.decide(decisions[clerk]) catch book.Refused(_) { return false }
@@ -523,7 +508,7 @@ test "of four clerks who hand over, turn away and withdraw one item at once, jus
 
   expect successes.count(succeeded => succeeded) == 1
   winner = decisions[successes.find(true) else panic("one succeeded")]
-  expect is_saved(winner) and outbox() == papers_after(winner, earlier)
+  expect is_saved(winner) and outbox_in_brief() == Scene.ready.papers_after(winner)
 }
 
 test "an arrival's papers that were still waiting don't outlast their promise's withdrawal" {
@@ -542,46 +527,9 @@ test "an arrival's papers that were still waiting don't outlast their promise's 
   expect outbox() == ["0004-message.txt", "0004-slip.txt"]
 }
 
-// I6 is on its way to Elver, C3 now wants it at Ashby, and its messages need envelopes.
-fn office_with_a_new_choice() -> Office {
-  Mark.name.apply()
-  var office = Office.open("office")
-  office.decide(:confirm(rucksack))
-  edit_list("claims.csv", "moths,Elver", "moths,Ashby")
-  office.refresh()
-  office
-}
-
-const before_the_change = "0001-envelope.txt 0001-message.txt 0001-slip.txt"
-
-const after_the_change = "0002-envelope.txt 0002-message.txt 0002-slip.txt"
-
-const last_cut_in_a_change = 36
-
-test "wherever the power fails, a change of station, its papers and its old ones go together" {
-  var office = office_with_a_new_choice(), was_reported = true
-  cut = each(0..=last_cut_in_a_change)
-  Disk.power_loss_after = cut
-  office.decide(:change_station(rucksack)) catch _ { was_reported = false }
-  if cut == 0 or cut == last_cut_in_a_change { expect was_reported == (cut > 0) }
-
-  Disk.restart(each(0..3))
-  stands = is_saved(:change_station(rucksack))
-  if not stands {
-    expect not was_reported and outbox().join(" ") == before_the_change
-  }
-
-  expect outbox().count(name => name.ends_with("slip.txt")) <= 1
-  expect_every_message_to_be_addressed()
-
-  promise = Office.open("office").queue.decided.promises["I6"]
-  expect promise.send_to == if stands { "Ashby" } else { "Elver" }
-  expect outbox().join(" ") == if stands { after_the_change } else { before_the_change }
-}
-
 test "of three clerks who change one promise's station at once, just one succeeds" {
   sim.set_max_delay(2ms)
-  _ = office_with_a_new_choice()
+  _ = Scene.new_choice.open()
   successes = simulate(only: [], () => tasks.map_index(3, _ => {
     var office = Office.open("office")
     office.decide(:change_station(rucksack)) catch book.Refused(_) { return false }
@@ -589,7 +537,7 @@ test "of three clerks who change one promise's station at once, just one succeed
   }))
 
   expect successes.count(succeeded => succeeded) == 1
-  expect outbox().join(" ") == after_the_change
+  expect outbox_in_brief() == "2-envelope 2-message 2-slip"
 }
 
 test "papers that were still waiting don't outlast a change of station" {
