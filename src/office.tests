@@ -52,17 +52,9 @@ test "damaged decisions are refused and left alone" {
 }
 
 test "of three clerks who confirm one item at once, just one succeeds" {
-  claim_ids = ["C1", "C2", "C8"]
-  successes = simulate(only: [], () => tasks.map_index(3, clerk => {
-    var office = Office.open("office")
-    office.decide(:confirm(pair("I2", claim_ids[clerk]))) catch book.Refused(_) { return false }
-    true
-  }))
-
-  expect successes.count(succeeded => succeeded) == 1
-
-  winner = claim_ids[successes.find(true) else panic("one succeeded")]
-  expect Office.open("office").queue.decided.settled.keys() == ["{winner}"]
+  decisions = ["C1", "C2", "C8"].map(claim_id => Decision.confirm(pair("I2", claim_id)))
+  winner = sole_winner(decisions).pair().claim_id
+  expect Office.open("office").queue.decided.settled.keys() == [winner]
   expect outbox() == ["0001-message.txt", "0001-slip.txt"]
   expect paper("0001-message.txt").contains("Claim: {winner}")
 }
@@ -161,6 +153,18 @@ const independent_decisions: List<Decision> = [
 fn is_reported(edit office: Office, decision: Decision) -> Bool {
   office.decide(decision) catch _ { return false }
   true
+}
+
+// A clerk makes each of the decisions, all at once. Returns the one that isn't refused.
+fn sole_winner(decisions: [Decision]) -> Decision {
+  successes = simulate(only: [], () => tasks.map_index(decisions.size, clerk => {
+    var office = Office.open("office")
+    office.decide(decisions[clerk]) catch book.Refused(_) { return false }
+    true
+  }))
+
+  expect successes.count(succeeded => succeeded) == 1
+  decisions[successes.find(true) else panic("one succeeded")]
 }
 
 fn is_saved(decision: Decision) -> Bool {
@@ -494,20 +498,12 @@ test "a withdrawal that was saved before there were arrivals still removes its p
 test "of four clerks who hand over, turn away and withdraw one item at once, just one succeeds" {
   sim.set_max_delay(2ms)
   _ = Scene.ready.open()
-  decisions: List<Decision> = [
+  winner = sole_winner([
     :hand_over(rucksack),
     :turn_away(rucksack),
     :withdraw(rucksack),
     :hand_over(rucksack),
-  ]
-  successes = simulate(only: [], () => tasks.map_index(decisions.size, clerk => {
-    var office = Office.open("office")
-    office.decide(decisions[clerk]) catch book.Refused(_) { return false }
-    true
-  }))
-
-  expect successes.count(succeeded => succeeded) == 1
-  winner = decisions[successes.find(true) else panic("one succeeded")]
+  ])
   expect is_saved(winner) and outbox_in_brief() == Scene.ready.papers_after(winner)
 }
 
@@ -530,14 +526,8 @@ test "an arrival's papers that were still waiting don't outlast their promise's 
 test "of three clerks who change one promise's station at once, just one succeeds" {
   sim.set_max_delay(2ms)
   _ = Scene.new_choice.open()
-  successes = simulate(only: [], () => tasks.map_index(3, _ => {
-    var office = Office.open("office")
-    office.decide(:change_station(rucksack)) catch book.Refused(_) { return false }
-    true
-  }))
-
-  expect successes.count(succeeded => succeeded) == 1
-  expect outbox_in_brief() == "2-envelope 2-message 2-slip"
+  winner = sole_winner(List.filled(3, Decision.change_station(rucksack)))
+  expect outbox_in_brief() == Scene.new_choice.papers_after(winner)
 }
 
 test "papers that were still waiting don't outlast a change of station" {
