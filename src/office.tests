@@ -5,70 +5,25 @@ import ./samples { pair, sample_disk }
 
 with Fs, Disk, FileInfo, FileControl = sample_disk()
 
-test "a decision is there next time, and its papers are written just once" {
-  var office = Office.open("office")
-  office.decide(:confirm(pair("I2", "C1")))
-  expect outbox() == ["0001-message.txt", "0001-slip.txt"]
-  expect paper("0001-slip.txt").contains("To:    Brook End")
-
-  io.remove_tree("office/outbox")
-  expect Office.open("office").queue.decided.settled.get("C1") == "I2"
-  expect outbox().is_empty()
-}
-
-test "a withdrawal takes its promise's papers out of the outbox" {
-  var office = Office.open("office")
-  office.decide(:confirm(pair("I2", "C1")))
-  office.decide(:withdraw(pair("I2", "C1")))
-  expect outbox() == ["0002-message.txt", "0002-slip.txt"]
-  expect paper("0002-slip.txt").starts_with("SLIP 1 IS CANCELLED")
-}
-
-test "nothing is decided on lists that have changed since the clerk looked" {
-  var office = Office.open("office")
-  edit_list("items.csv", "2027-01-05 09:42", "2027-01-05 07:42")
-  expect office.decide(:confirm(pair("I2", "C1"))) fails Trouble { .. }
-  expect office.decide(:confirm(pair("I2", "C1"))) fails book.Refused { .. }
-  expect outbox().is_empty()
-}
-
-test "papers that couldn't be written follow later, screened for newly marked details" {
-  var office = Office.open("office")
-  Fs.files["office/outbox"] = []
-  expect office.decide(:confirm(pair("I2", "C1"))) fails Unfinished { .. }
-  expect office.queue.decided.promises.has("I2")
-
-  io.remove("office/outbox")
-  edit_list("items.csv", "gym towel", "Brook End")
-  office.refresh()
-  expect paper("0001-message.txt").contains("C1")
-    and not paper("0001-message.txt").contains("Brook")
-}
-
-test "damaged decisions are refused and left alone" {
-  Fs.files["office/decisions.json"] = copy "shopping".bytes
-  expect Office.open("office") fails Trouble { .. }
-  expect Fs.files["office/decisions.json"] == "shopping"
-}
-
-test "of three clerks who confirm one item at once, just one succeeds" {
-  decisions = ["C1", "C2", "C8"].map(claim_id => Decision.confirm(pair("I2", claim_id)))
-  winner = sole_winner(decisions).pair().claim_id
-  expect Office.open("office").queue.decided.settled.keys() == [winner]
-  expect outbox() == ["0001-message.txt", "0001-slip.txt"]
-  expect paper("0001-message.txt").contains("Claim: {winner}")
-}
-
-test "whatever the disk does, a promise and its papers stand or fall together" {
-  var office = Office.open("office")
-  was_reported = simulate(() => is_reported(edit office, :confirm(pair("I2", "C1"))))
-  Disk.restart(Sim.below(9))
-  is_promised = Office.open("office").queue.decided.promises.has("I2")
-  expect is_promised or not was_reported
-  expect outbox_in_brief() == if is_promised { "1-message 1-slip" } else { "" }
-}
-
 const rucksack = pair("I6", "C3")
+const asking = Decision.hold(pair("I8", "C4"), "Which coach?")
+
+// What may be marked on some other item.
+table Mark  | detail: Str {
+  nothing   | "gym towel"
+  name      | "Ruth"
+  domain    | "example"
+  claim_id  | "C3"
+  label     | "to"
+  both      | "Ruth; claim"
+  two_lines | "org claim"
+  body      | "lost"
+}
+
+fn Mark.apply(self) {
+  io.save("office/items.csv", samples.items_csv)
+  edit_list("items.csv", "gym towel", @detail)
+}
 
 // How far an office has got, and what's then in its outbox.
 table Scene  | papers: Str {
@@ -110,16 +65,11 @@ fn Scene.open(self) -> Office {
   office
 }
 
-// The outbox, with 0001-slip.txt shortened to 1-slip.
-fn outbox_in_brief() -> Text {
-  outbox().map(name => name.trim_prefix("000").trim_suffix(".txt")).join(" ")
-}
-
 // Every kind of decision, each in a scene that allows it, and the outbox once it's made.
 const outcomes: List<(Scene, Decision, Text)> = [
   (:new, :confirm(pair("I2", "C1")), "1-message 1-slip"),
   (:at_work, :confirm(rucksack), "1-message 1-slip 2-message 2-slip"),
-  (:at_work, :hold(pair("I8", "C4"), "Which coach?"), "1-message 1-slip 2-message"),
+  (:at_work, asking, "1-message 1-slip 2-message"),
   (:at_work, :reject(pair("I9", "C5")), "1-message 1-slip"),
   (:at_work, :put_back(pair("I3", "C2")), "1-message 1-slip"),
   (:at_work, :hold_again(pair("I3", "C2"), "Which coach?"), "1-message 1-slip"),
@@ -143,28 +93,21 @@ fn Scene.papers_after(self, decision: Decision) -> Text {
 // Five decisions for an office that's at work. No two are about one pair, so any order will do.
 const independent_decisions: List<Decision> = [
   :confirm(rucksack),
-  :hold(pair("I8", "C4"), "Which coach?"),
+  asking,
   :reject(pair("I9", "C5")),
   :put_back(pair("I3", "C2")),
   :withdraw(pair("I2", "C1")),
 ]
 
+// The outbox, with 0001-slip.txt shortened to 1-slip.
+fn outbox_in_brief() -> Text {
+  outbox().map(name => name.trim_prefix("000").trim_suffix(".txt")).join(" ")
+}
+
 // Returns whether the clerk was told that it's done.
 fn is_reported(edit office: Office, decision: Decision) -> Bool {
   office.decide(decision) catch _ { return false }
   true
-}
-
-// A clerk makes each of the decisions, all at once. Returns the one that isn't refused.
-fn sole_winner(decisions: [Decision]) -> Decision {
-  successes = simulate(only: [], () => tasks.map_index(decisions.size, clerk => {
-    var office = Office.open("office")
-    office.decide(decisions[clerk]) catch book.Refused(_) { return false }
-    true
-  }))
-
-  expect successes.count(succeeded => succeeded) == 1
-  decisions[successes.find(true) else panic("one succeeded")]
 }
 
 fn is_saved(decision: Decision) -> Bool {
@@ -184,9 +127,244 @@ fn is_saved(decision: Decision) -> Bool {
   }
 }
 
+// A clerk makes each of the decisions, all at once. Returns the one that isn't refused.
+fn sole_winner(decisions: [Decision]) -> Decision {
+  successes = simulate(only: [], () => tasks.map_index(decisions.size, clerk => {
+    var office = Office.open("office")
+    office.decide(decisions[clerk]) catch book.Refused(_) { return false }
+    true
+  }))
+
+  expect successes.count(succeeded => succeeded) == 1
+  decisions[successes.find(true) else panic("one succeeded")]
+}
+
+// This goes by the outbox alone, as staff do.
+fn expect_every_message_to_be_addressed() {
+  for name in outbox() {
+    number = name.strip_suffix("-message.txt") else continue
+    if not paper(name).starts_with("To: ruth@example.org\nClaim: C3\n") {
+      expect outbox().has("{number}-envelope.txt")
+      expect paper("{number}-envelope.txt")
+        == "FOR STAFF: DO NOT SEND\nSend message {number} to: ruth@example.org\nClaim: C3\n"
+    }
+  }
+}
+
+// ## Saving decisions and writing their papers
+
+test "a decision is there next time, and its papers are written just once" {
+  var office = Office.open("office")
+  office.decide(:confirm(pair("I2", "C1")))
+  expect outbox() == ["0001-message.txt", "0001-slip.txt"]
+  expect paper("0001-slip.txt").contains("To:    Brook End")
+
+  io.remove_tree("office/outbox")
+  expect Office.open("office").queue.decided.settled.get("C1") == "I2"
+  expect outbox().is_empty()
+}
+
+test "nothing is decided on lists that have changed since the clerk looked" {
+  var office = Office.open("office")
+  edit_list("items.csv", "2027-01-05 09:42", "2027-01-05 07:42")
+  expect office.decide(:confirm(pair("I2", "C1"))) fails Trouble { .. }
+  expect office.decide(:confirm(pair("I2", "C1"))) fails book.Refused { .. }
+  expect outbox().is_empty()
+}
+
+test "papers that couldn't be written follow later, screened for newly marked details" {
+  var office = Office.open("office")
+  Fs.files["office/outbox"] = []
+  expect office.decide(:confirm(pair("I2", "C1"))) fails Unfinished { .. }
+  expect office.queue.decided.promises.has("I2")
+
+  io.remove("office/outbox")
+  edit_list("items.csv", "gym towel", "Brook End")
+  office.refresh()
+  expect paper("0001-message.txt").contains("C1")
+    and not paper("0001-message.txt").contains("Brook")
+}
+
+test "damaged decisions are refused and left alone" {
+  Fs.files["office/decisions.json"] = copy "shopping".bytes
+  expect Office.open("office") fails Trouble { .. }
+  expect Fs.files["office/decisions.json"] == "shopping"
+}
+
+// ## Taking papers out of the outbox
+
+test "a withdrawal takes its promise's papers out of the outbox" {
+  var office = Office.open("office")
+  office.decide(:confirm(pair("I2", "C1")))
+  office.decide(:withdraw(pair("I2", "C1")))
+  expect outbox() == ["0002-message.txt", "0002-slip.txt"]
+  expect paper("0002-slip.txt").starts_with("SLIP 1 IS CANCELLED")
+}
+
+test "a withdrawal cancels the latest slip, and takes out every arrival's papers but no others" {
+  Mark.name.apply()
+  var office = Office.open("office")
+  office.decide(:confirm(rucksack))
+  office.decide(:arrive(rucksack, "Dunmere"))
+  office.decide(asking)
+  office.decide(:arrive(rucksack, "Ashby"))
+  office.decide(:arrive(rucksack, "Elver"))
+  expect outbox()[3..] == [
+    "0002-slip.txt", "0003-message.txt", "0004-slip.txt", "0005-envelope.txt", "0005-message.txt",
+  ]
+
+  office = Office.open("office")
+  office.decide(:withdraw(rucksack))
+  expect outbox() == ["0003-message.txt", "0006-envelope.txt", "0006-message.txt", "0006-slip.txt"]
+  expect paper("0006-slip.txt")
+    == "SLIP 4 IS CANCELLED\nDon't hand item I6 over for claim C3.\nKeep it at Elver.\n"
+}
+
+test "a withdrawal that was saved before there were arrivals still removes its promise's papers" {
+  io.make_folders("office/outbox")
+  io.save("office/outbox/0001-slip.txt", "FORWARDING SLIP 1")
+  io.save("office/decisions.json", concat([
+    `{"ledger": {}, "last_number": 2, "unwritten": [{"number": 2, "slip": "CANCELLED", `,
+    `"message": ["To: ruth@example.org", "Claim: C3", "", "Sorry."], "cancels": 1}]}`,
+  ]))
+
+  _ = Office.open("office")
+  expect outbox() == ["0002-message.txt", "0002-slip.txt"]
+}
+
+test "an arrival's papers that were still waiting don't outlast their promise's withdrawal" {
+  var office = Office.open("office")
+  Fs.files["office/outbox"] = []
+  decisions: List<Decision> = [
+    :confirm(rucksack),
+    :arrive(rucksack, "Dunmere"),
+    :arrive(rucksack, "Elver"),
+    :turn_away(rucksack),
+  ]
+  for decision in decisions { expect office.decide(decision) fails Unfinished { .. } }
+
+  io.remove("office/outbox")
+  office.refresh()
+  expect outbox() == ["0004-message.txt", "0004-slip.txt"]
+}
+
+test "papers that were still waiting don't outlast a change of station" {
+  var office = Office.open("office")
+  Fs.files["office/outbox"] = []
+  expect office.decide(:confirm(rucksack)) fails Unfinished { .. }
+  edit_list("claims.csv", "moths,Elver", "moths,Ashby")
+  expect office.refresh() fails Trouble { .. }
+  expect office.decide(:change_station(rucksack)) fails Unfinished { .. }
+
+  io.remove("office/outbox")
+  _ = Office.open("office")
+  expect outbox() == ["0002-message.txt", "0002-slip.txt"]
+}
+
+// ## Envelopes
+
+type Letter = good_news | inquiry | apology
+
+// Returns an office that's ready to send it to C3, and the decision that does.
+fn Letter.prepare(self) -> (Office, Decision) {
+  var office = Office.open("office")
+  chosen = pair("I6", "C3")
+  if self is :apology { office.decide(:confirm(chosen)) }
+  decision: Decision = match self {
+    :good_news => :confirm(chosen)
+    :inquiry => :hold(chosen, "Which coach?")
+    :apology => :withdraw(chosen)
+  }
+
+  (office, decision)
+}
+
+test "a message that loses its address has an envelope, and no other does" {
+  edit_list("items.csv", "fuse wire", "fuse wire; 07700 900123")
+  var office = Office.open("office")
+  office.decide(:hold(pair("I4", "C2"), "What make is it?"))
+  expect paper("0001-message.txt").contains("What make is it?")
+  expect not paper("0001-message.txt").contains("900123")
+  expect outbox() == ["0001-envelope.txt", "0001-message.txt"]
+  expect paper("0001-envelope.txt")
+    == "FOR STAFF: DO NOT SEND\nSend message 0001 to: 07700 900123\nClaim: C2\n"
+
+  office.decide(:confirm(pair("I6", "C3")))
+  expect outbox()[2..] == ["0002-message.txt", "0002-slip.txt"]
+}
+
+test "a withdrawal removes its promise's envelope, and its own has the promise's address" {
+  edit_list(
+    "items.csv",
+    "left thumb\n",
+    "left thumb\nI13,2027-01-05 12:00,,Ashby,bracelet,silver,Ruth\n",
+  )
+  var office = Office.open("office")
+  office.decide(:confirm(pair("I6", "C3")))
+  expect outbox() == ["0001-envelope.txt", "0001-message.txt", "0001-slip.txt"]
+  expect paper("0001-envelope.txt").contains("ruth@example.org")
+  expect not paper("0001-message.txt").contains("ruth@example.org")
+
+  edit_list("claims.csv", "ruth@example.org", "rl@example.org")
+  office.refresh()
+  office.decide(:withdraw(pair("I6", "C3")))
+  expect outbox() == ["0002-envelope.txt", "0002-message.txt", "0002-slip.txt"]
+  expect paper("0002-envelope.txt").contains("to: ruth@example.org")
+}
+
+test "whatever is marked, before a decision or while its papers wait, a message can be sent" (
+  letter: Letter,
+  at_first: Mark,
+  meanwhile: Mark,
+) {
+  at_first.apply()
+  var (office, decision) = letter.prepare()
+  io.remove_tree("office/outbox")
+  io.save("office/outbox", "")
+  expect office.decide(decision) fails _
+
+  io.remove("office/outbox")
+  meanwhile.apply()
+  edit_list("claims.csv", "ruth@example.org", "rl@example.org")
+  _ = Office.open("office")
+  expect_every_message_to_be_addressed()
+  messages = outbox().filter(name => name.ends_with("message.txt")).map(name => paper(name))
+  [message] = messages else panic("there's just one")
+  expect outbox().any(name => name.ends_with("envelope.txt"))
+    == not message.starts_with("To: ruth@example.org\nClaim: C3\n")
+  for detail in "{at_first.detail}; {meanwhile.detail}".split_text("; ") {
+    expect marks.first_in(message, ["{detail}"]) is none
+  }
+}
+
+test "papers that were saved before there were envelopes get one too" {
+  Mark.name.apply()
+  heading = each(`"To: ruth@example.org", "Claim: C3"`, `"Claim: C3"`)
+  io.save("office/decisions.json", concat([
+    `{"ledger": {}, "last_number": 1, "unwritten": [{"number": 1, "message": [`,
+    heading,
+    `, "", "Which coach?"]}]}`,
+  ]))
+
+  _ = Office.open("office")
+  expect paper("0001-message.txt") == "Claim: C3\n\nWhich coach?\n"
+  expect_every_message_to_be_addressed()
+}
+
+// ## Disk faults and power cuts
+
 // No decision changes the disk more often than this. The test below fails if one does, since the
 // last power cut then comes before the decision is reported.
 const most_disk_changes = 45
+
+test "whatever the disk does, a promise and its papers stand or fall together" {
+  var office = Office.open("office")
+  was_reported = simulate(() => is_reported(edit office, :confirm(pair("I2", "C1"))))
+  Disk.restart(Sim.below(9))
+  is_promised = Office.open("office").queue.decided.promises.has("I2")
+  expect is_promised or not was_reported
+  expect outbox_in_brief() == if is_promised { "1-message 1-slip" } else { "" }
+}
 
 test "every kind of decision survives a power cut once it's reported, and its papers go with it" {
   (scene, decision, papers) = outcomes[each(0..outcomes.size)]
@@ -217,6 +395,35 @@ test "every kind of decision survives a power cut once it's reported, and its pa
   }
 }
 
+// ## Clerks who act at the same time
+
+test "of three clerks who confirm one item at once, just one succeeds" {
+  decisions = ["C1", "C2", "C8"].map(claim_id => Decision.confirm(pair("I2", claim_id)))
+  winner = sole_winner(decisions).pair().claim_id
+  expect Office.open("office").queue.decided.settled.keys() == [winner]
+  expect outbox() == ["0001-message.txt", "0001-slip.txt"]
+  expect paper("0001-message.txt").contains("Claim: {winner}")
+}
+
+test "of three clerks who change one promise's station at once, just one succeeds" {
+  sim.set_max_delay(2ms)
+  _ = Scene.new_choice.open()
+  winner = sole_winner(List.filled(3, Decision.change_station(rucksack)))
+  expect outbox_in_brief() == Scene.new_choice.papers_after(winner)
+}
+
+test "of four clerks who hand over, turn away and withdraw one item at once, just one succeeds" {
+  sim.set_max_delay(2ms)
+  _ = Scene.ready.open()
+  winner = sole_winner([
+    :hand_over(rucksack),
+    :turn_away(rucksack),
+    :withdraw(rucksack),
+    :hand_over(rucksack),
+  ])
+  expect is_saved(winner) and outbox_in_brief() == Scene.ready.papers_after(winner)
+}
+
 test "five clerks who decide different things at once lose none of them, nor any papers" {
   // With longer delays at every disk call, four turns can outlast the fifth clerk's wait.
   sim.set_max_delay(2ms)
@@ -243,6 +450,8 @@ test "a clerk who can't get a turn in five seconds is told so, and nothing is de
   expect not is_saved(decision) and outbox_in_brief() == Scene.at_work.papers
 }
 
+// ## A record that has been set back
+
 // What clerks may do, and what may be done to the folder behind their backs.
 type Event =
   | ask
@@ -258,11 +467,9 @@ type Event =
 
 type Events = List<Event> where it.size <= 16
 
-const inquiry = Decision.hold(pair("I8", "C4"), "Which coach?")
-
 fn Event.happen(self, edit office: Office) {
   match self {
-    :ask => office.decide(inquiry)
+    :ask => office.decide(asking)
     :promise_or_withdraw if office.queue.decided.promises.has("I2") =>
       office.decide(:withdraw(pair("I2", "C1")))
     :promise_or_withdraw => office.decide(:confirm(pair("I2", "C1")))
@@ -270,7 +477,7 @@ fn Event.happen(self, edit office: Office) {
     :restart => office = Office.open("office")
     :other_clerk_asks => {
       var other = Office.open("office")
-      other.decide(inquiry)
+      other.decide(asking)
     }
     :back_up if io.exists("office/decisions.json") => io.copy_file("office/decisions.json", "copy")
     :restore if io.exists("copy") => io.copy_file("copy", "office/decisions.json")
@@ -343,202 +550,6 @@ test "papers that were left waiting in an older record don't replace those with 
 test "an outbox that can't be looked into stops work, since it may have later papers" {
   var office = Scene.at_work.open()
   Fs.denied = ["office/outbox"]
-  expect office.decide(inquiry) fails Trouble { .. }
-  expect not is_saved(inquiry)
-}
-
-test "a message that loses its address has an envelope, and no other does" {
-  edit_list("items.csv", "fuse wire", "fuse wire; 07700 900123")
-  var office = Office.open("office")
-  office.decide(:hold(pair("I4", "C2"), "What make is it?"))
-  expect paper("0001-message.txt").contains("What make is it?")
-  expect not paper("0001-message.txt").contains("900123")
-  expect outbox() == ["0001-envelope.txt", "0001-message.txt"]
-  expect paper("0001-envelope.txt")
-    == "FOR STAFF: DO NOT SEND\nSend message 0001 to: 07700 900123\nClaim: C2\n"
-
-  office.decide(:confirm(pair("I6", "C3")))
-  expect outbox()[2..] == ["0002-message.txt", "0002-slip.txt"]
-}
-
-test "a withdrawal removes its promise's envelope, and its own has the promise's address" {
-  edit_list(
-    "items.csv",
-    "left thumb\n",
-    "left thumb\nI13,2027-01-05 12:00,,Ashby,bracelet,silver,Ruth\n",
-  )
-  var office = Office.open("office")
-  office.decide(:confirm(pair("I6", "C3")))
-  expect outbox() == ["0001-envelope.txt", "0001-message.txt", "0001-slip.txt"]
-  expect paper("0001-envelope.txt").contains("ruth@example.org")
-  expect not paper("0001-message.txt").contains("ruth@example.org")
-
-  edit_list("claims.csv", "ruth@example.org", "rl@example.org")
-  office.refresh()
-  office.decide(:withdraw(pair("I6", "C3")))
-  expect outbox() == ["0002-envelope.txt", "0002-message.txt", "0002-slip.txt"]
-  expect paper("0002-envelope.txt").contains("to: ruth@example.org")
-}
-
-// What may be marked on some other item.
-table Mark  | detail: Str {
-  nothing   | "gym towel"
-  name      | "Ruth"
-  domain    | "example"
-  claim_id  | "C3"
-  label     | "to"
-  both      | "Ruth; claim"
-  two_lines | "org claim"
-  body      | "lost"
-}
-
-fn Mark.apply(self) {
-  io.save("office/items.csv", samples.items_csv)
-  edit_list("items.csv", "gym towel", @detail)
-}
-
-type Letter = good_news | inquiry | apology
-
-// Returns an office that's ready to send it to C3, and the decision that does.
-fn Letter.prepare(self) -> (Office, Decision) {
-  var office = Office.open("office")
-  chosen = pair("I6", "C3")
-  if self is :apology { office.decide(:confirm(chosen)) }
-  decision: Decision = match self {
-    :good_news => :confirm(chosen)
-    :inquiry => :hold(chosen, "Which coach?")
-    :apology => :withdraw(chosen)
-  }
-
-  (office, decision)
-}
-
-// This goes by the outbox alone, as staff do.
-fn expect_every_message_to_be_addressed() {
-  for name in outbox() {
-    number = name.strip_suffix("-message.txt") else continue
-    if not paper(name).starts_with("To: ruth@example.org\nClaim: C3\n") {
-      expect outbox().has("{number}-envelope.txt")
-      expect paper("{number}-envelope.txt")
-        == "FOR STAFF: DO NOT SEND\nSend message {number} to: ruth@example.org\nClaim: C3\n"
-    }
-  }
-}
-
-test "whatever is marked, before a decision or while its papers wait, a message can be sent" (
-  letter: Letter,
-  at_first: Mark,
-  meanwhile: Mark,
-) {
-  at_first.apply()
-  var (office, decision) = letter.prepare()
-  io.remove_tree("office/outbox")
-  io.save("office/outbox", "")
-  expect office.decide(decision) fails _
-
-  io.remove("office/outbox")
-  meanwhile.apply()
-  edit_list("claims.csv", "ruth@example.org", "rl@example.org")
-  _ = Office.open("office")
-  expect_every_message_to_be_addressed()
-  messages = outbox().filter(name => name.ends_with("message.txt")).map(name => paper(name))
-  [message] = messages else panic("there's just one")
-  expect outbox().any(name => name.ends_with("envelope.txt"))
-    == not message.starts_with("To: ruth@example.org\nClaim: C3\n")
-  for detail in "{at_first.detail}; {meanwhile.detail}".split_text("; ") {
-    expect marks.first_in(message, ["{detail}"]) is none
-  }
-}
-
-test "papers that were saved before there were envelopes get one too" {
-  Mark.name.apply()
-  heading = each(`"To: ruth@example.org", "Claim: C3"`, `"Claim: C3"`)
-  io.save("office/decisions.json", concat([
-    `{"ledger": {}, "last_number": 1, "unwritten": [{"number": 1, "message": [`,
-    heading,
-    `, "", "Which coach?"]}]}`,
-  ]))
-
-  _ = Office.open("office")
-  expect paper("0001-message.txt") == "Claim: C3\n\nWhich coach?\n"
-  expect_every_message_to_be_addressed()
-}
-
-test "a withdrawal cancels the latest slip, and takes out every arrival's papers but no others" {
-  Mark.name.apply()
-  var office = Office.open("office")
-  office.decide(:confirm(rucksack))
-  office.decide(:arrive(rucksack, "Dunmere"))
-  office.decide(inquiry)
-  office.decide(:arrive(rucksack, "Ashby"))
-  office.decide(:arrive(rucksack, "Elver"))
-  expect outbox()[3..] == [
-    "0002-slip.txt", "0003-message.txt", "0004-slip.txt", "0005-envelope.txt", "0005-message.txt",
-  ]
-
-  office = Office.open("office")
-  office.decide(:withdraw(rucksack))
-  expect outbox() == ["0003-message.txt", "0006-envelope.txt", "0006-message.txt", "0006-slip.txt"]
-  expect paper("0006-slip.txt")
-    == "SLIP 4 IS CANCELLED\nDon't hand item I6 over for claim C3.\nKeep it at Elver.\n"
-}
-
-test "a withdrawal that was saved before there were arrivals still removes its promise's papers" {
-  io.make_folders("office/outbox")
-  io.save("office/outbox/0001-slip.txt", "FORWARDING SLIP 1")
-  io.save("office/decisions.json", concat([
-    `{"ledger": {}, "last_number": 2, "unwritten": [{"number": 2, "slip": "CANCELLED", `,
-    `"message": ["To: ruth@example.org", "Claim: C3", "", "Sorry."], "cancels": 1}]}`,
-  ]))
-
-  _ = Office.open("office")
-  expect outbox() == ["0002-message.txt", "0002-slip.txt"]
-}
-
-test "of four clerks who hand over, turn away and withdraw one item at once, just one succeeds" {
-  sim.set_max_delay(2ms)
-  _ = Scene.ready.open()
-  winner = sole_winner([
-    :hand_over(rucksack),
-    :turn_away(rucksack),
-    :withdraw(rucksack),
-    :hand_over(rucksack),
-  ])
-  expect is_saved(winner) and outbox_in_brief() == Scene.ready.papers_after(winner)
-}
-
-test "an arrival's papers that were still waiting don't outlast their promise's withdrawal" {
-  var office = Office.open("office")
-  Fs.files["office/outbox"] = []
-  decisions: List<Decision> = [
-    :confirm(rucksack),
-    :arrive(rucksack, "Dunmere"),
-    :arrive(rucksack, "Elver"),
-    :turn_away(rucksack),
-  ]
-  for decision in decisions { expect office.decide(decision) fails Unfinished { .. } }
-
-  io.remove("office/outbox")
-  office.refresh()
-  expect outbox() == ["0004-message.txt", "0004-slip.txt"]
-}
-
-test "of three clerks who change one promise's station at once, just one succeeds" {
-  sim.set_max_delay(2ms)
-  _ = Scene.new_choice.open()
-  winner = sole_winner(List.filled(3, Decision.change_station(rucksack)))
-  expect outbox_in_brief() == Scene.new_choice.papers_after(winner)
-}
-
-test "papers that were still waiting don't outlast a change of station" {
-  var office = Office.open("office")
-  Fs.files["office/outbox"] = []
-  expect office.decide(:confirm(rucksack)) fails Unfinished { .. }
-  edit_list("claims.csv", "moths,Elver", "moths,Ashby")
-  expect office.refresh() fails Trouble { .. }
-  expect office.decide(:change_station(rucksack)) fails Unfinished { .. }
-
-  io.remove("office/outbox")
-  _ = Office.open("office")
-  expect outbox() == ["0002-message.txt", "0002-slip.txt"]
+  expect office.decide(asking) fails Trouble { .. }
+  expect not is_saved(asking)
 }
