@@ -5,9 +5,9 @@ import ./lists { Claim }
 import ./matching { Offer }
 import ./office { Office, Trouble, Unfinished }
 import ./outbox { Paper }
-import ./papers
 import ./rows { Rows }
 import ./sheet
+import ./wording
 
 pub table Tab | title: Str  | when_empty: Str {
   waiting     | "Queue"     | "No pairs are waiting."
@@ -114,7 +114,7 @@ pub fn App.find(edit self, query: Str) {
 pub fn App.begin_confirming(edit self, offer: Offer) {
   matcher = @office.queue.matcher
   kept_at = @office.queue.decided.kept_at(matcher.items[offer.item])
-  lines = papers.good_news(kept_at, matcher.claims[offer.lost])
+  lines = wording.good_news(kept_at, matcher.claims[offer.lost])
   @dialog = :confirming(book.preview(lines, matcher))
 }
 
@@ -132,7 +132,7 @@ pub fn App.begin_asking(edit self, offer: Offer) {
 
 fn App.asking(self, offer: Offer) -> Dialog {
   matcher = @office.queue.matcher
-  :asking(book.preview(papers.inquiry(matcher.claims[offer.lost], ""), matcher))
+  :asking(book.preview(wording.inquiry(matcher.claims[offer.lost], ""), matcher))
 }
 
 // A question that's refused stays on the screen to be reworded, as long as its pair does.
@@ -198,7 +198,7 @@ pub fn App.begin_withdrawing(edit self, promise: Promise) {
     return
   }
 
-  @dialog = :withdrawing(book.preview(papers.apology(promise), @office.queue.matcher))
+  @dialog = :withdrawing(book.preview(wording.apology(promise), @office.queue.matcher))
 }
 
 pub fn App.withdraw(edit self, pair: Pair) {
@@ -224,7 +224,7 @@ pub fn App.begin_arriving(edit self, pair: Pair) {
 }
 
 fn App.arriving(self, promise: Promise) -> Dialog {
-  :arriving(book.preview(papers.news_of_arrival(promise), @office.queue.matcher))
+  :arriving(book.preview(wording.news_of_arrival(promise), @office.queue.matcher))
 }
 
 // A name that's refused stays on the screen to be put right, as long as its promise is as it was.
@@ -261,7 +261,7 @@ pub fn App.begin_changing_station(edit self, pair: Pair) {
     return
   }
 
-  lines = papers.news_of_change(listed.promise, listed.lost.send_to)
+  lines = wording.news_of_change(listed.promise, listed.lost.send_to)
   @dialog = :changing_station(listed, book.preview(lines, @office.queue.matcher))
 }
 
@@ -278,7 +278,7 @@ pub fn App.open_counter(edit self, pair: Pair) {
 
   // Either message may be sent from here.
   var left_out = List<Text>()
-  for lines in [papers.receipt(listed.promise), papers.apology(listed.promise)] {
+  for lines in [wording.receipt(listed.promise), wording.apology(listed.promise)] {
     for line in book.preview(lines, @office.queue.matcher).left_out { left_out.push_unique(line) }
   }
 

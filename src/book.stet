@@ -5,7 +5,7 @@ import ./ledger { Arrival, Ledger, Pair, Promise, Stage }
 import ./lists { Claim, Item }
 import ./marks
 import ./matching { Matcher, Offer }
-import ./papers { Address }
+import ./wording { Address }
 import ./words
 
 pub type Decision =
@@ -84,7 +84,7 @@ spec fn Decision.concerns(self, address: Address, was: Ledger, matcher: Matcher)
 pub data Refused { reason: Text }
 
 // What one decision adds to the outbox.
-pub data Papers {
+pub data Bundle {
   number: Int,
   slip: Text? = none,
   message: List<Text>? = none,
@@ -93,26 +93,28 @@ pub data Papers {
   // The number of the slip that these call off, for a withdrawal.
   cancels: Int? = none,
   // The numbers of the promise's other papers, if its slip is called off or replaced.
-  also_cancels: List<Int> = [],
+  also_supersedes: List<Int> = [],
   // The number of the slip that this one replaces, for a change of station.
   replaces: Int? = none,
 }
 
+pub Bundle is Json { also_supersedes as "also_cancels" }
+
 // The numbers of the papers that leave the outbox when these are written.
-pub fn Papers.superseded(self) -> List<Int> {
+pub fn Bundle.superseded(self) -> List<Int> {
   slip_number = (@cancels else @replaces) else return []
-  [slip_number] + @also_cancels
+  [slip_number] + @also_supersedes
 }
 
 // Returns the envelope that the message needs, if any, when this is what's left of it.
-pub fn Papers.envelope_for(self, screened_message: Str, matcher: Matcher) -> Text? {
-  address = try (@address else papers.address_in(try @message, matcher.claims))
-  if papers.has_heading(screened_message, address) { return none }
-  papers.envelope(@number, address)
+pub fn Bundle.envelope_for(self, screened_message: Str, matcher: Matcher) -> Text? {
+  address = try (@address else wording.address_in(try @message, matcher.claims))
+  if wording.has_heading(screened_message, address) { return none }
+  wording.envelope(@number, address)
 }
 
 // All that's saved. Papers are saved with their decision, so that a crash can't part them.
-pub data Book { ledger: Ledger, last_number: Size = 0, unwritten: List<Papers> = [] }
+pub data Book { ledger: Ledger, last_number: Size = 0, unwritten: List<Bundle> = [] }
 
 pub Book is Json { is_saved = true }
 
@@ -145,7 +147,7 @@ pub fn Book.decide(edit self, decision: Decision, matcher: Matcher) {
         or not made.is_redirected and words.key(made.kept_at) == words.key(made.send_to))
   }
 
-  claim before papers.news_of_arrival(promise) {
+  claim before wording.news_of_arrival(promise) {
     decision is :arrive(pair, station)
       and pair == promise.pair
       and words.key(station) == words.key(promise.send_to)
@@ -164,7 +166,7 @@ pub fn Book.decide(edit self, decision: Decision, matcher: Matcher) {
   }
 
   // Nobody is apologised to for changing their station.
-  claim if decision is :change_station(_) { papers.apology never called }
+  claim if decision is :change_station(_) { wording.apology never called }
 
   // Whichever decision gives a promise another station, its claimant is told, and it's sent there.
   claim every item_id, was in (old self).ledger.promises {
@@ -268,23 +270,23 @@ spec fn Decision.waits_for_arrival(self, was: Promise, now: Promise) -> Bool {
 // A slip sends the item to the station that its claim gives, and a message says so to the address
 // that the promise went to. They supersede all its earlier papers, but don't call the promise off,
 // and an arrival at the old station doesn't count.
-pub spec fn Papers.report_change(self, was: Promise, now: Promise, matcher: Matcher) -> Bool {
+pub spec fn Bundle.report_change(self, was: Promise, now: Promise, matcher: Matcher) -> Bool {
   opaque
 
   (any lost in matcher.claims { lost.id == was.pair.claim_id and lost.send_to == now.send_to })
     and now.stage() is :in_transit
     and @number == now.number
     and @slip is some(slip)
-    and papers.forwards(slip, now)
-    and @message == screened(papers.news_of_change(was, now.send_to), matcher)
+    and wording.forwards(slip, now)
+    and @message == screened(wording.news_of_change(was, now.send_to), matcher)
     and @address == Address { contact: was.contact, claim_id: was.pair.claim_id }
     and @replaces == was.number
-    and @also_cancels == was.other_numbers
+    and @also_supersedes == was.other_numbers
     and @cancels is none
 }
 
 // The claimant hears of an arrival just if it's at their station. Otherwise a slip sends it there.
-spec fn Papers.report_arrival(self, station: Text, promise: Promise) -> Bool {
+spec fn Bundle.report_arrival(self, station: Text, promise: Promise) -> Bool {
   opaque
 
   if words.key(station) == words.key(promise.send_to) {
@@ -295,18 +297,18 @@ spec fn Papers.report_arrival(self, station: Text, promise: Promise) -> Bool {
       and @number == promise.number
       and words.key(promise.kept_at) == words.key(station)
       and @slip is some(slip)
-      and papers.forwards(slip, promise)
+      and wording.forwards(slip, promise)
   }
 }
 
 // The papers have a slip that sends the promise's item to the station that its claim chose.
-pub spec fn Papers.carry_out(self, promise: Promise, matcher: Matcher) -> Bool {
+pub spec fn Bundle.carry_out(self, promise: Promise, matcher: Matcher) -> Bool {
   opaque
 
   is_faithful(promise, matcher)
     and @number == promise.number
     and @slip is some(slip)
-    and papers.forwards(slip, promise)
+    and wording.forwards(slip, promise)
 }
 
 // The item wasn't found before the claim's journey, and it's bound for the passenger's station.
@@ -347,11 +349,11 @@ fn Book.confirm(edit self, offer: Offer, matcher: Matcher) {
   }
 
   @ledger.promise(promise) catch refusal { fail explained(refusal) }
-  @issue(Papers {
+  @issue(Bundle {
     number: promise.number,
-    slip: papers.forwarding_slip(promise, item, lost),
-    message: screened(papers.good_news(promise.kept_at, lost), matcher),
-    address: papers.promisee(promise),
+    slip: wording.forwarding_slip(promise, item, lost),
+    message: screened(wording.good_news(promise.kept_at, lost), matcher),
+    address: wording.promisee(promise),
   })
 }
 
@@ -365,8 +367,8 @@ fn Book.hold(edit self, offer: Offer, question: Text, matcher: Matcher) {
     fail explained(refusal)
   }
 
-  address = papers.claimant(matcher.claims[offer.lost])
-  @issue(Papers { number: @last_number + 1, message, address })
+  address = wording.claimant(matcher.claims[offer.lost])
+  @issue(Bundle { number: @last_number + 1, message, address })
 }
 
 // The clerk can reword a question, so one that gives something away is refused and not left out.
@@ -378,7 +380,7 @@ fn inquiry(offer: Offer, question: Text, matcher: Matcher, decided: Ledger) -> L
     fail Refused { reason: "\"{words}\" is marked as proof of ownership. Ask without it." }
   }
 
-  message = screened(papers.inquiry(matcher.claims[offer.lost], question), matcher)
+  message = screened(wording.inquiry(matcher.claims[offer.lost], question), matcher)
   if not message.has(question) {
     fail Refused { reason: "The message would give a marked detail away. Ask another way." }
   }
@@ -438,13 +440,13 @@ fn Book.turn_away(edit self, promise: Promise, matcher: Matcher) {
 }
 
 fn Book.call_off(edit self, promise: Promise, matcher: Matcher) {
-  @issue(Papers {
+  @issue(Bundle {
     number: @last_number + 1,
-    slip: papers.cancellation_slip(promise),
-    message: screened(papers.apology(promise), matcher),
-    address: papers.promisee(promise),
+    slip: wording.cancellation_slip(promise),
+    message: screened(wording.apology(promise), matcher),
+    address: wording.promisee(promise),
     cancels: promise.number,
-    also_cancels: promise.other_numbers,
+    also_supersedes: promise.other_numbers,
   })
 }
 
@@ -536,10 +538,10 @@ fn Book.arrive(edit self, listed: Listed, name: Text, matcher: Matcher) {
   arrival = Arrival { station, listed_at: listed.item.station }
   promise = @ledger.record_arrival(listed.promise, arrival, number)
   if promise.stage() is :ready {
-    message = screened(papers.news_of_arrival(promise), matcher)
-    @issue(Papers { number, message, address: papers.promisee(promise) })
+    message = screened(wording.news_of_arrival(promise), matcher)
+    @issue(Bundle { number, message, address: wording.promisee(promise) })
   } else {
-    @issue(Papers { number, slip: papers.forwarding_slip(promise, listed.item, listed.lost) })
+    @issue(Bundle { number, slip: wording.forwarding_slip(promise, listed.item, listed.lost) })
   }
 }
 
@@ -568,13 +570,13 @@ fn Book.change_station(edit self, listed: Listed, matcher: Matcher) {
 
   (was, number) = (listed.promise, @last_number + 1)
   promise = @ledger.change_station(was, listed.item, listed.lost.send_to, number)
-  @issue(Papers {
+  @issue(Bundle {
     number,
-    slip: papers.forwarding_slip(promise, listed.item, listed.lost),
-    message: screened(papers.news_of_change(was, promise.send_to), matcher),
-    address: papers.promisee(was),
+    slip: wording.forwarding_slip(promise, listed.item, listed.lost),
+    message: screened(wording.news_of_change(was, promise.send_to), matcher),
+    address: wording.promisee(was),
     replaces: was.number,
-    also_cancels: was.other_numbers,
+    also_supersedes: was.other_numbers,
   })
 }
 
@@ -587,15 +589,15 @@ fn Book.hand_over(edit self, promise: Promise, matcher: Matcher) {
   }
 
   @ledger.hand_over(promise)
-  @issue(Papers {
+  @issue(Bundle {
     number: @last_number + 1,
-    slip: papers.handover_slip(promise),
-    message: screened(papers.receipt(promise), matcher),
-    address: papers.promisee(promise),
+    slip: wording.handover_slip(promise),
+    message: screened(wording.receipt(promise), matcher),
+    address: wording.promisee(promise),
   })
 }
 
-fn Book.issue(edit self, take issued: Papers) {
+fn Book.issue(edit self, take issued: Bundle) {
   @last_number += 1
   @unwritten.push(issued)
 }

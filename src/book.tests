@@ -3,7 +3,7 @@ import ./samples {
   a_claim, an_item, pair, sample_claims, sample_items, sample_matcher, sample_workings, umbrella,
 }
 
-fn Papers.lines(self) -> List<Text> { @message else panic("they have a message") }
+fn Bundle.lines(self) -> List<Text> { @message else panic("they have a message") }
 
 fn after(decisions: [Decision], matcher: Matcher) -> Book {
   var book = Book.new()

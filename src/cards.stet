@@ -5,8 +5,8 @@ import ./explain
 import ./ledger { Ledger, Promise }
 import ./lists { Claim, Description, Item }
 import ./matching { Matcher, Offer }
-import ./papers
 import ./queue { Queue }
+import ./wording
 import ./words
 
 const rivals_to_name = 3
@@ -81,7 +81,7 @@ pub fn promise_card(matcher: Matcher, promise: Promise) {
   }
 
   doubts(matcher, promise, listed_claim)
-  ui.text(papers.forwarding_slip(promise, listed_item, listed_claim).trim_end())
+  ui.text(wording.forwarding_slip(promise, listed_item, listed_claim).trim_end())
 }
 
 pub fn doubts(matcher: Matcher, promise: Promise, lost: Claim) {

@@ -4,15 +4,15 @@
 // others have saved, so none is made on the strength of an old screen.
 import io
 import json
-import ./book { Book, Decision, Papers }
+import ./book { Book, Bundle, Decision }
 import ./ledger { Ledger }
 import ./lists
 import ./marks
 import ./matching { Matcher }
 import ./outbox { Paper }
-import ./papers as wording
 import ./queue { Queue }
 import ./sheet
+import ./wording
 import ./workings
 
 const time_to_wait_for_others = 5s
@@ -54,13 +54,13 @@ pub fn Office.refresh(edit self) {
       and drops_no_papers(was, now)
   }
 
-  claim before write_papers(_, papers, _) {
-    last save(_, now) returned _ and now.unwritten.has(papers)
+  claim before write_papers(_, bundle, _) {
+    last save(_, now) returned _ and now.unwritten.has(bundle)
   }
 
   claim if succeeds {
     last load returned was
-      and every papers in was.unwritten { write_papers(_, papers, _) returned _ }
+      and every bundle in was.unwritten { write_papers(_, bundle, _) returned _ }
   }
 
   _lock = lock(@folder)
@@ -108,15 +108,15 @@ pub fn Office.decide(edit self, decision: Decision) {
 
   claim if succeeds { save returned _ }
   claim if save returned _ { succeeds or fails Unfinished }
-  claim before write_papers(_, papers, _) {
-    last save(_, now) returned _ and now.unwritten.has(papers)
+  claim before write_papers(_, bundle, _) {
+    last save(_, now) returned _ and now.unwritten.has(bundle)
   }
 
   // The slip that goes out is the saved promise's.
   claim if succeeds and decision is :confirm(pair) {
     last save(_, now) returned _
       and now.ledger.promises.get(pair.item_id) is some(made)
-      and any write_papers(_, papers, _) returned _ { papers.carry_out(made, @queue.matcher) }
+      and any write_papers(_, bundle, _) returned _ { bundle.carry_out(made, @queue.matcher) }
   }
 
   // A change of station that's reported has had its slip and its message written.
@@ -125,8 +125,8 @@ pub fn Office.decide(edit self, decision: Decision) {
       and was.ledger.promises.get(pair.item_id) is some(earlier)
       and last save(_, now) returned _
       and now.ledger.promises.get(pair.item_id) is some(made)
-      and any write_papers(_, papers, _) returned _ {
-        papers.report_change(earlier, made, @queue.matcher)
+      and any write_papers(_, bundle, _) returned _ {
+        bundle.report_change(earlier, made, @queue.matcher)
       }
   }
 
@@ -148,7 +148,7 @@ pub fn Office.decide(edit self, decision: Decision) {
   }
 
   // A decision only adds to the papers. Saying so spares the prover a long search.
-  prove every papers in waiting { saved.unwritten.has(papers) }
+  prove every bundle in waiting { saved.unwritten.has(bundle) }
 
   save(@folder, saved) catch trouble {
     if @may_have_saved(saved) { fail Unfinished { message: trouble.message } }
@@ -168,8 +168,8 @@ fn Office.may_have_saved(edit self, wanted: Book) -> Bool {
 }
 
 spec fn drops_no_papers(was: Book, now: Book) -> Bool {
-  every papers in was.unwritten {
-    now.unwritten.has(papers) or write_papers(_, papers, _) returned _
+  every bundle in was.unwritten {
+    now.unwritten.has(bundle) or write_papers(_, bundle, _) returned _
   }
 }
 
@@ -268,13 +268,13 @@ fn Office.send_papers(self, edit saved: Book) {
   claim before save(_, now) { drops_no_papers(old saved, now) }
   claim if succeeds {
     (last save(_, now) returned _ and identical(now.ledger, (old saved).ledger))
-      and every papers in (old saved).unwritten {
-        any write_papers(_, written, _) returned _ { identical(written, papers) }
+      and every bundle in (old saved).unwritten {
+        any write_papers(_, written, _) returned _ { identical(written, bundle) }
       }
   }
 
-  for papers in saved.unwritten {
-    write_papers(@folder, papers, @queue.matcher) catch e {
+  for bundle in saved.unwritten {
+    write_papers(@folder, bundle, @queue.matcher) catch e {
       fail Trouble { message: "Saved, but reload to write its papers: {e.unquoted()}" }
     }
   }
@@ -283,12 +283,12 @@ fn Office.send_papers(self, edit saved: Book) {
   save(@folder, saved)
 }
 
-fn write_papers(folder: Path, papers: Papers, matcher: Matcher) {
+fn write_papers(folder: Path, bundle: Bundle, matcher: Matcher) {
   // All that's written is the slip and the envelope, which are for staff, and screened text.
   claim before io.save(_, contents, _) {
     contents.utf8() is some(text)
-      and (papers.slip == text
-        or last Papers.envelope_for returned some(envelope) and envelope == text
+      and (bundle.slip == text
+        or last Bundle.envelope_for returned some(envelope) and envelope == text
         or keeps_every_secret(text, matcher))
   }
 
@@ -296,36 +296,36 @@ fn write_papers(folder: Path, papers: Papers, matcher: Matcher) {
 
   // No message is written until staff can tell where to send it.
   claim before write_message(_, text) {
-    if papers.address is some(address) {
+    if bundle.address is some(address) {
       text.starts_with("To: {address.contact}\nClaim: {address.claim_id}\n")
         or any io.save(_, contents, is_durable) returned _ {
-          is_durable and contents == wording.envelope(papers.number, address)
+          is_durable and contents == wording.envelope(bundle.number, address)
         }
     }
   }
 
-  claim if succeeds and papers.slip is some(slip) {
+  claim if succeeds and bundle.slip is some(slip) {
     any io.save(_, contents, is_durable) returned _ { is_durable and contents == slip }
   }
 
-  claim if succeeds and papers.message is some(lines) {
+  claim if succeeds and bundle.message is some(lines) {
     any write_message(_, text) returned _ { text == marks.screen(lines, matcher.marked_details()) }
   }
 
   claim never uses files except [io.make_folders, io.remove, io.save]
 
   io.make_folders("{folder}/outbox")
-  for earlier in papers.superseded() {
+  for earlier in bundle.superseded() {
     for kind in outbox.Kind.all { io.remove(Paper { number: earlier, kind }.path(folder)) }
   }
 
-  number = papers.number
-  if papers.slip is some(slip) { io.save(Paper { number, kind: :slip }.path(folder), slip) }
+  number = bundle.number
+  if bundle.slip is some(slip) { io.save(Paper { number, kind: :slip }.path(folder), slip) }
 
   // The lines are screened again, since a detail may have been marked while they were waiting.
-  lines = papers.message else return
+  lines = bundle.message else return
   message = marks.screen(lines, matcher.marked_details())
-  if papers.envelope_for(message, matcher) is some(envelope) {
+  if bundle.envelope_for(message, matcher) is some(envelope) {
     io.save(Paper { number, kind: :envelope }.path(folder), envelope)
   }
 

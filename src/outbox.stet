@@ -1,7 +1,7 @@
 // Names the papers in the outbox, and finds any that the saved decisions don't account for.
 import io
-import ./book { Book, Papers }
-import ./papers
+import ./book { Book, Bundle }
+import ./wording
 
 // They're removed in this order, so that a message never outlasts its envelope.
 pub type Kind = slip | message | envelope
@@ -40,13 +40,14 @@ fn is_recorded(paper: Paper, folder: Path, saved: Book) -> Bool {
   is_one_of(waiting, paper.kind, io.read(paper.path(folder)).utf8_lossy())
 }
 
-fn is_one_of(waiting: Papers, kind: Kind, text: Str) -> Bool {
+fn is_one_of(waiting: Bundle, kind: Kind, text: Str) -> Bool {
   match kind {
     :slip => waiting.slip == text
     // It may have lost more lines when it was screened again.
     :message => waiting.message is some(lines) and text.lines().all(line => lines.has(line))
     :envelope => waiting.message is not none
-      and (waiting.address is not some(address) or text == papers.envelope(waiting.number, address))
+      and (waiting.address is not some(address)
+        or text == wording.envelope(waiting.number, address))
   }
 }
 
