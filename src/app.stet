@@ -1,11 +1,12 @@
 // The state of the interface, and what the clerk can do to it.
-import ./book { Decision, Listed, Preview, Refused }
+import ./book { Decision, Listed, Refused }
 import ./ledger { Pair, Promise, Stage }
 import ./lists { Claim }
 import ./matching { Offer }
 import ./office { Office, Trouble, Unfinished }
 import ./outbox { Paper }
 import ./rows { Rows }
+import ./screening { Preview }
 import ./sheet
 import ./wording
 
@@ -115,7 +116,7 @@ pub fn App.begin_confirming(edit self, offer: Offer) {
   matcher = @office.queue.matcher
   kept_at = @office.queue.decided.kept_at(matcher.items[offer.item])
   lines = wording.good_news(kept_at, matcher.claims[offer.lost])
-  @dialog = :confirming(book.preview(lines, matcher))
+  @dialog = :confirming(Preview(lines, matcher))
 }
 
 pub fn App.confirm(edit self, pair: Pair) {
@@ -132,7 +133,7 @@ pub fn App.begin_asking(edit self, offer: Offer) {
 
 fn App.asking(self, offer: Offer) -> Dialog {
   matcher = @office.queue.matcher
-  :asking(book.preview(wording.inquiry(matcher.claims[offer.lost], ""), matcher))
+  :asking(Preview(wording.inquiry(matcher.claims[offer.lost], ""), matcher))
 }
 
 // A question that's refused stays on the screen to be reworded, as long as its pair does.
@@ -198,7 +199,7 @@ pub fn App.begin_withdrawing(edit self, promise: Promise) {
     return
   }
 
-  @dialog = :withdrawing(book.preview(wording.apology(promise), @office.queue.matcher))
+  @dialog = :withdrawing(Preview(wording.apology(promise), @office.queue.matcher))
 }
 
 pub fn App.withdraw(edit self, pair: Pair) {
@@ -224,7 +225,7 @@ pub fn App.begin_arriving(edit self, pair: Pair) {
 }
 
 fn App.arriving(self, promise: Promise) -> Dialog {
-  :arriving(book.preview(wording.news_of_arrival(promise), @office.queue.matcher))
+  :arriving(Preview(wording.news_of_arrival(promise), @office.queue.matcher))
 }
 
 // A name that's refused stays on the screen to be put right, as long as its promise is as it was.
@@ -262,7 +263,7 @@ pub fn App.begin_changing_station(edit self, pair: Pair) {
   }
 
   lines = wording.news_of_change(listed.promise, listed.lost.send_to)
-  @dialog = :changing_station(listed, book.preview(lines, @office.queue.matcher))
+  @dialog = :changing_station(listed, Preview(lines, @office.queue.matcher))
 }
 
 pub fn App.change_station(edit self, pair: Pair) {
@@ -279,7 +280,7 @@ pub fn App.open_counter(edit self, pair: Pair) {
   // Either message may be sent from here.
   var left_out = List<Text>()
   for lines in [wording.receipt(listed.promise), wording.apology(listed.promise)] {
-    for line in book.preview(lines, @office.queue.matcher).left_out { left_out.push_unique(line) }
+    for line in Preview(lines, @office.queue.matcher).left_out { left_out.push_unique(line) }
   }
 
   @dialog = :at_counter(listed, left_out)

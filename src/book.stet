@@ -3,8 +3,9 @@ import json { Json }
 import ./journeys
 import ./ledger { Arrival, Ledger, Pair, Promise, Stage }
 import ./lists { Claim, Item }
-import ./marks
 import ./matching { Matcher, Offer }
+import ./questions
+import ./screening { screened }
 import ./wording { Address }
 import ./words
 
@@ -209,9 +210,9 @@ pub fn Book.decide(edit self, decision: Decision, matcher: Matcher) {
   }
 
   match decision {
-    :confirm(pair) => @confirm(offer_for(pair, matcher), matcher)
+    :confirm(pair) => @confirm(required_offer(pair, matcher), matcher)
     :reject(pair) => @ledger.put_aside(pair, :rejected) catch refusal { fail explained(refusal) }
-    :hold(pair, question) => @hold(offer_for(pair, matcher), question, matcher)
+    :hold(pair, question) => @hold(required_offer(pair, matcher), question, matcher)
     :put_back(pair) => @ledger.forget_verdict(pair)
     :hold_again(pair, question) => @hold_again(pair, question)
     :withdraw(pair) => @withdraw(pair, matcher)
@@ -323,7 +324,7 @@ spec fn is_faithful(promise: Promise, matcher: Matcher) -> Bool {
   }
 }
 
-fn offer_for(pair: Pair, matcher: Matcher) -> Offer {
+fn required_offer(pair: Pair, matcher: Matcher) -> Offer {
   matcher.offer_for(pair) else fail Refused { reason: "That pair is no longer on offer." }
 }
 
@@ -362,44 +363,13 @@ fn Book.hold(edit self, offer: Offer, question: Text, matcher: Matcher) {
     Decision.hold(matcher.pair_of(offer), question).is_done(old self, self, matcher)
   }
 
-  message = inquiry(offer, question, matcher, @ledger)
+  message = questions.message_asking(question, offer, matcher, @ledger)
   @ledger.put_aside(matcher.pair_of(offer), :held(question)) catch refusal {
     fail explained(refusal)
   }
 
   address = wording.claimant(matcher.claims[offer.lost])
   @issue(Bundle { number: @last_number + 1, message, address })
-}
-
-// The clerk can reword a question, so one that gives something away is refused and not left out.
-fn inquiry(offer: Offer, question: Text, matcher: Matcher, decided: Ledger) -> List<Text> {
-  if question.is_blank() { fail Refused { reason: "Type a question first." } }
-  giveaway = hint_in(question, offer, matcher, decided)
-    else marks.first_in(question, matcher.marked_details())
-  if giveaway is some(words) {
-    fail Refused { reason: "\"{words}\" is marked as proof of ownership. Ask without it." }
-  }
-
-  message = screened(wording.inquiry(matcher.claims[offer.lost], question), matcher)
-  if not message.has(question) {
-    fail Refused { reason: "The message would give a marked detail away. Ask another way." }
-  }
-
-  message
-}
-
-// The claimant may be asked about their other offers next, so those items' marks count too. A pair
-// that's been set aside is still an offer, even if it's no longer plausible.
-fn hint_in(question: Text, offer: Offer, matcher: Matcher, decided: Ledger) -> Text? {
-  (item, lost) = (matcher.items[offer.item], matcher.claims[offer.lost])
-  plausible = matcher.offers_to(offer.lost).map(other => matcher.items[other.item])
-  set_aside = matcher.items.filter(other => decided.set_aside.has(Pair {
-    item_id: other.id,
-    claim_id: lost.id,
-  }))
-
-  marked = marks.marked_details(plausible + set_aside + [item], [lost])
-  marks.hint_in(question, marked, [item.description.summary(), lost.description.summary()])
 }
 
 fn Book.hold_again(edit self, pair: Pair, question: Text) {
@@ -600,18 +570,6 @@ fn Book.hand_over(edit self, promise: Promise, matcher: Matcher) {
 fn Book.issue(edit self, take issued: Bundle) {
   @last_number += 1
   @unwritten.push(issued)
-}
-
-// A message as it would be sent, and the lines that it would have to go without.
-pub data Preview { message: List<Text>, left_out: List<Text> }
-
-pub fn preview(lines: [Text], matcher: Matcher) -> Preview {
-  message = screened(lines, matcher)
-  Preview { left_out: lines.filter(line => not message.has(line)), message }
-}
-
-fn screened(lines: [Text], matcher: Matcher) -> List<Text> {
-  marks.screen(lines, matcher.marked_details()).lines().map(line => "{line}")
 }
 
 fn explained(refusal: ledger.Refusal) -> Refused {

@@ -1,10 +1,11 @@
 // The dialogs. A decision that sends a message is shown in one first.
 import extra/term_ui as ui
 import ./app { App }
-import ./book { Listed, Preview }
+import ./book { Listed }
 import ./cards { warning_style }
 import ./ledger { Promise }
 import ./matching { Offer }
+import ./screening { Preview }
 
 const width = ui.Length.percent(90)
 
