@@ -1,6 +1,6 @@
 // Turns a clerk's decision into a change to the ledger and the papers that go with it.
 import json { Json }
-import ./journeys
+import ./bundles { Bundle, is_faithful }
 import ./ledger { Arrival, Ledger, Pair, Promise, Stage }
 import ./lists { Claim, Item }
 import ./matching { Matcher, Offer }
@@ -83,36 +83,6 @@ spec fn Decision.concerns(self, address: Address, was: Ledger, matcher: Matcher)
 
 // Why a decision can't be made, in words for the clerk.
 pub data Refused { reason: Text }
-
-// What one decision adds to the outbox.
-pub data Bundle {
-  number: Int,
-  slip: Text? = none,
-  message: List<Text>? = none,
-  // It's none if there's no message, and in papers that were saved before there were envelopes.
-  address: Address? = none,
-  // The number of the slip that these call off, for a withdrawal.
-  cancels: Int? = none,
-  // The numbers of the promise's other papers, if its slip is called off or replaced.
-  also_supersedes: List<Int> = [],
-  // The number of the slip that this one replaces, for a change of station.
-  replaces: Int? = none,
-}
-
-pub Bundle is Json { also_supersedes as "also_cancels" }
-
-// The numbers of the papers that leave the outbox when these are written.
-pub fn Bundle.superseded(self) -> List<Int> {
-  slip_number = (@cancels else @replaces) else return []
-  [slip_number] + @also_supersedes
-}
-
-// Returns the envelope that the message needs, if any, when this is what's left of it.
-pub fn Bundle.envelope_for(self, screened_message: Str, matcher: Matcher) -> Text? {
-  address = try (@address else wording.address_in(try @message, matcher.claims))
-  if wording.has_heading(screened_message, address) { return none }
-  wording.envelope(@number, address)
-}
 
 // All that's saved. Papers are saved with their decision, so that a crash can't part them.
 pub data Book { ledger: Ledger, last_number: Size = 0, unwritten: List<Bundle> = [] }
@@ -265,62 +235,6 @@ spec fn Decision.waits_for_arrival(self, was: Promise, now: Promise) -> Bool {
       or self is :arrive(pair, station)
         and pair == was.pair
         and words.key(station) == words.key(now.send_to)
-  }
-}
-
-// A slip sends the item to the station that its claim gives, and a message says so to the address
-// that the promise went to. They supersede all its earlier papers, but don't call the promise off,
-// and an arrival at the old station doesn't count.
-pub spec fn Bundle.report_change(self, was: Promise, now: Promise, matcher: Matcher) -> Bool {
-  opaque
-
-  (any lost in matcher.claims { lost.id == was.pair.claim_id and lost.send_to == now.send_to })
-    and now.stage() is :in_transit
-    and @number == now.number
-    and @slip is some(slip)
-    and wording.forwards(slip, now)
-    and @message == screened(wording.news_of_change(was, now.send_to), matcher)
-    and @address == Address { contact: was.contact, claim_id: was.pair.claim_id }
-    and @replaces == was.number
-    and @also_supersedes == was.other_numbers
-    and @cancels is none
-}
-
-// The claimant hears of an arrival just if it's at their station. Otherwise a slip sends it there.
-spec fn Bundle.report_arrival(self, station: Text, promise: Promise) -> Bool {
-  opaque
-
-  if words.key(station) == words.key(promise.send_to) {
-    promise.progress is :arrived and @message is not none and @slip is none
-  } else {
-    promise.progress is :promised
-      and @message is none
-      and @number == promise.number
-      and words.key(promise.kept_at) == words.key(station)
-      and @slip is some(slip)
-      and wording.forwards(slip, promise)
-  }
-}
-
-// The papers have a slip that sends the promise's item to the station that its claim chose.
-pub spec fn Bundle.carry_out(self, promise: Promise, matcher: Matcher) -> Bool {
-  opaque
-
-  is_faithful(promise, matcher)
-    and @number == promise.number
-    and @slip is some(slip)
-    and wording.forwards(slip, promise)
-}
-
-// The item wasn't found before the claim's journey, and it's bound for the passenger's station.
-spec fn is_faithful(promise: Promise, matcher: Matcher) -> Bool {
-  any item in matcher.items {
-    any lost in matcher.claims {
-      promise.pair == Pair { item_id: item.id, claim_id: lost.id }
-        and item.found >= lost.earliest
-        and journeys.has_begun(lost, item.found, matcher.day.runs)
-        and promise.send_to == lost.send_to
-    }
   }
 }
 

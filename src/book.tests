@@ -3,7 +3,7 @@ import ./samples {
   a_claim, an_item, pair, sample_claims, sample_items, sample_matcher, sample_workings, umbrella,
 }
 
-fn Bundle.lines(self) -> List<Text> { @message else panic("they have a message") }
+fn message_in(issued: Bundle) -> List<Text> { issued.message else panic("it has a message") }
 
 fn after(decisions: [Decision], matcher: Matcher) -> Book {
   var book = Book.new()
@@ -37,8 +37,8 @@ test "confirming makes a slip for the chosen station, and a message that describ
 test "an item that's already at the chosen station is kept there" {
   issued = after([:confirm(pair("I7", "C2"))], sample_matcher()).unwritten[0]
   expect (issued.slip else "").contains("To:    Carne (already there")
-  expect issued.lines().has("It is waiting at the station that you chose.")
-  expect not issued.lines().any(line => line.contains("Please wait"))
+  expect message_in(issued).has("It is waiting at the station that you chose.")
+  expect not message_in(issued).any(line => line.contains("Please wait"))
 }
 
 test "an item that's ready stays where it is when its promise is withdrawn" {
@@ -59,13 +59,13 @@ test "a withdrawal cancels the slip and tells the claimant, even after the lists
   issued = book.unwritten[1]
   expect issued.number == 2 and issued.cancels == 1
   expect (issued.slip else "").contains("If it has gone to Brook End, return it to Farley Sands.")
-  expect issued.lines()[0] == "To: jo@example.org"
+  expect message_in(issued)[0] == "To: jo@example.org"
   expect book.decide(:withdraw(pair("I2", "C1")), sample_matcher()) fails Refused { .. }
 }
 
 test "a question goes to the claimant, unless it gives away any item's or claim's marked detail" {
   book = after([:hold(pair("I2", "C1"), "Is there any writing on it?")], sample_matcher())
-  expect book.unwritten[0].lines().has("Is there any writing on it?")
+  expect message_in(book.unwritten[0]).has("Is there any writing on it?")
 
   question = each(
     "Does it say J.M.?",
@@ -92,7 +92,7 @@ fn with_mark(detail: Text) -> Matcher {
 test "a station that's also a marked detail is on the slip, but not in the message" {
   issued = after([:confirm(pair("I2", "C1"))], with_mark("brook end")).unwritten[0]
   expect (issued.slip else "").contains("To:    Brook End")
-  expect issued.lines().size == 7 and not issued.lines().join("\n").contains("Brook")
+  expect message_in(issued).size == 7 and not message_in(issued).join("\n").contains("Brook")
 }
 
 test "a question that would finish a marked detail is refused, and not left out" {

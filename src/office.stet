@@ -4,7 +4,8 @@
 // others have saved, so none is made on the strength of an old screen.
 import io
 import json
-import ./book { Book, Bundle, Decision }
+import ./book { Book, Decision }
+import ./bundles { Bundle }
 import ./ledger { Ledger }
 import ./lists
 import ./marks

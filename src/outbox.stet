@@ -1,6 +1,7 @@
 // Names the papers in the outbox, and finds any that the saved decisions don't account for.
 import io
-import ./book { Book, Bundle }
+import ./book { Book }
+import ./bundles { Bundle }
 import ./wording
 
 // They're removed in this order, so that a message never outlasts its envelope.
