@@ -1,5 +1,6 @@
 // The state of the interface, and what the clerk can do to it.
-import ./book { Decision, Listed, Refused }
+import ./book { Listed }
+import ./decisions { Decision, Refused }
 import ./ledger { Pair, Promise, Stage }
 import ./lists { Claim }
 import ./matching { Offer }

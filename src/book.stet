@@ -1,6 +1,7 @@
 // Turns a clerk's decision into a change to the ledger and the papers that go with it.
 import json { Json }
 import ./bundles { Bundle, is_faithful }
+import ./decisions { Decision, Refused }
 import ./ledger { Arrival, Ledger, Pair, Promise, Stage }
 import ./lists { Claim, Item }
 import ./matching { Matcher, Offer }
@@ -8,81 +9,6 @@ import ./questions
 import ./screening { screened }
 import ./wording { Address }
 import ./words
-
-pub type Decision =
-  | confirm(Pair)
-  | reject(Pair)
-  | hold(Pair, question: Text)
-  // Returns a held or a rejected pair to the queue.
-  | put_back(Pair)
-  // Undoes a held pair's rejection. Its question has already been sent.
-  | hold_again(Pair, question: Text)
-  | withdraw(Pair)
-  // The promised item is at this station, which may not be the chosen one.
-  | arrive(Pair, station: Text)
-  // The promise is to go to the station that its claim now gives.
-  | change_station(Pair)
-  | hand_over(Pair)
-  // At the counter it proved not to be theirs, so the promise is withdrawn and the pair rejected.
-  | turn_away(Pair)
-
-pub fn Decision.pair(self) -> Pair {
-  match self {
-    :confirm(pair) | :reject(pair) | :hold(pair, _) | :put_back(pair) => pair
-    :hold_again(pair, _) | :withdraw(pair) => pair
-    :arrive(pair, _) | :change_station(pair) | :hand_over(pair) | :turn_away(pair) => pair
-  }
-}
-
-pub spec fn Decision.stands_in(self, decided: Ledger) -> Bool {
-  match self {
-    :confirm(pair) => decided.promises.get(pair.item_id) is some(made) and made.pair == pair
-    :reject(pair) => decided.set_aside.get(pair) is some(:rejected)
-    :hold(pair, question) | :hold_again(pair, question) =>
-      decided.set_aside.get(pair) is some(:held(asked)) and asked == question
-    :put_back(pair) => not decided.set_aside.has(pair)
-    :withdraw(pair) => not decided.promises.has(pair.item_id)
-    :arrive(pair, station) => decided.arrivals.get(pair.item_id) is some(last)
-      and words.key(last.station) == words.key(station)
-    :change_station(pair) => decided.promises.get(pair.item_id) is some(made)
-      and made.pair == pair
-      and made.replaces is not none
-    :hand_over(pair) =>
-      decided.promises.get(pair.item_id) is some(made) and made.pair == pair and made.is_collected()
-    :turn_away(pair) =>
-      not decided.promises.has(pair.item_id) and decided.set_aside.get(pair) is some(:rejected)
-  }
-}
-
-// Whatever had been decided about any other pair still stands.
-pub spec fn Decision.spares(self, was: Ledger, now: Ledger) -> Bool {
-  opaque
-
-  (every item_id, made in was.promises {
-    made.pair == @pair() or now.promises.get(item_id) == made
-  })
-    and (every pair, verdict in was.set_aside {
-      pair == @pair() or now.set_aside.get(pair) == verdict
-    })
-    and every item_id, last in was.arrivals {
-      (self is :arrive(pair, _) and pair.item_id == item_id) or now.arrivals.get(item_id) == last
-    }
-}
-
-// The address is that of the pair's claim, or once it's promised, the one that the promise went to.
-spec fn Decision.concerns(self, address: Address, was: Ledger, matcher: Matcher) -> Bool {
-  address.claim_id == @pair().claim_id
-    and if self is not :confirm(_) | :hold(_, _) {
-      was.promises.get(@pair().item_id) is some(made) and made.contact == address.contact
-    } else {
-      any lost in matcher.claims {
-        lost.id == address.claim_id and lost.contact == address.contact
-      }
-    }
-}
-
-// Why a decision can't be made, in words for the clerk.
-pub data Refused { reason: Text }
 
 // All that's saved. Papers are saved with their decision, so that a crash can't part them.
 pub data Book { ledger: Ledger, last_number: Size = 0, unwritten: List<Bundle> = [] }
@@ -176,7 +102,7 @@ pub fn Book.decide(edit self, decision: Decision, matcher: Matcher) {
   }
 
   claim if succeeds and decision is not :reject(_) | :put_back(_) | :hold_again(_, _) {
-    decision.is_announced((old self).ledger, self, matcher)
+    @announces(decision, (old self).ledger, matcher)
   }
 
   match decision {
@@ -195,11 +121,11 @@ pub fn Book.decide(edit self, decision: Decision, matcher: Matcher) {
 }
 
 // Each kind of decision with papers claims this of itself, which keeps the proof of `decide` short.
-spec fn Decision.is_done(self, was: Book, now: Book, matcher: Matcher) -> Bool {
-  @stands_in(now.ledger)
-    and @spares(was.ledger, now.ledger)
-    and @is_announced(was.ledger, now, matcher)
-    and now.has_one_more_than(was)
+spec fn Book.has_done(self, decision: Decision, was: Book, matcher: Matcher) -> Bool {
+  decision.stands_in(@ledger)
+    and decision.spares(was.ledger, @ledger)
+    and @announces(decision, was.ledger, matcher)
+    and @has_one_more_than(was)
 }
 
 spec fn Book.has_one_more_than(self, was: Book) -> Bool {
@@ -210,32 +136,15 @@ spec fn Book.has_one_more_than(self, was: Book) -> Bool {
 }
 
 // The latest papers have a message with its address, unless they're for an arrival and have none.
-spec fn Decision.is_announced(self, was: Ledger, now: Book, matcher: Matcher) -> Bool {
+spec fn Book.announces(self, decision: Decision, was: Ledger, matcher: Matcher) -> Bool {
   opaque
 
-  now.unwritten.last() is some(issued)
+  @unwritten.last() is some(issued)
     and if issued.message is none {
-      self is :arrive(_, _)
+      decision is :arrive(_, _)
     } else {
-      issued.address is some(address) and @concerns(address, was, matcher)
+      issued.address is some(address) and decision.concerns(address, was, matcher)
     }
-}
-
-// The promise is as it was, or this decision has taken it further on the same terms, or changed its
-// station.
-spec fn Decision.carries_on(self, was: Promise, now: Promise) -> Bool {
-  now == was
-    or (self is :arrive(pair, _) | :hand_over(pair) and pair == was.pair and now.has_terms_of(was))
-    or (self is :change_station(pair) and pair == was.pair and now.has_parties_of(was))
-}
-
-spec fn Decision.waits_for_arrival(self, was: Promise, now: Promise) -> Bool {
-  if was.stage() is :in_transit or now.send_to != was.send_to {
-    now.stage() is :in_transit
-      or self is :arrive(pair, station)
-        and pair == was.pair
-        and words.key(station) == words.key(now.send_to)
-  }
 }
 
 fn required_offer(pair: Pair, matcher: Matcher) -> Offer {
@@ -244,7 +153,7 @@ fn required_offer(pair: Pair, matcher: Matcher) -> Offer {
 
 fn Book.confirm(edit self, offer: Offer, matcher: Matcher) {
   claim if succeeds {
-    Decision.confirm(matcher.pair_of(offer)).is_done(old self, self, matcher)
+    @has_done(:confirm(matcher.pair_of(offer)), old self, matcher)
   }
 
   claim if succeeds and matcher.is_timely(offer) {
@@ -274,7 +183,7 @@ fn Book.confirm(edit self, offer: Offer, matcher: Matcher) {
 
 fn Book.hold(edit self, offer: Offer, question: Text, matcher: Matcher) {
   claim if succeeds {
-    Decision.hold(matcher.pair_of(offer), question).is_done(old self, self, matcher)
+    @has_done(:hold(matcher.pair_of(offer), question), old self, matcher)
   }
 
   message = questions.message_asking(question, offer, matcher, @ledger)
@@ -295,7 +204,7 @@ fn Book.hold_again(edit self, pair: Pair, question: Text) {
 }
 
 fn Book.withdraw(edit self, pair: Pair, matcher: Matcher) {
-  claim if succeeds { Decision.withdraw(pair).is_done(old self, self, matcher) }
+  claim if succeeds { @has_done(:withdraw(pair), old self, matcher) }
 
   promise = @ledger.withdraw(pair) else {
     standing = @ledger.standing(pair).promise
@@ -308,9 +217,7 @@ fn Book.withdraw(edit self, pair: Pair, matcher: Matcher) {
 fn Book.turn_away(edit self, promise: Promise, matcher: Matcher) {
   proved require @ledger.promises.get(promise.pair.item_id) == promise
 
-  claim if succeeds {
-    Decision.turn_away(promise.pair).is_done(old self, self, matcher)
-  }
+  claim if succeeds { @has_done(:turn_away(promise.pair), old self, matcher) }
 
   claim every item_id, made in (old self).ledger.promises {
     made.pair == promise.pair or @ledger.promises.get(item_id) == made
@@ -402,7 +309,7 @@ fn Book.arrive(edit self, listed: Listed, name: Text, matcher: Matcher) {
     listed.item.id == listed.promise.pair.item_id
 
   claim if succeeds {
-    Decision.arrive(listed.promise.pair, name).is_done(old self, self, matcher)
+    @has_done(:arrive(listed.promise.pair, name), old self, matcher)
   }
 
   claim every item_id, made in (old self).ledger.promises {
@@ -441,7 +348,7 @@ fn station_named(name: Text, promise: Promise, matcher: Matcher) -> Text {
 fn Book.change_station(edit self, listed: Listed, matcher: Matcher) {
   proved require @ledger.promises.get(listed.promise.pair.item_id) == listed.promise
   proved require not listed.promise.is_collected(), listed.has_rows_in(matcher)
-  claim Decision.change_station(listed.promise.pair).is_done(old self, self, matcher)
+  claim @has_done(:change_station(listed.promise.pair), old self, matcher)
   claim every item_id, made in (old self).ledger.promises {
     @ledger.promises.get(item_id) is some(now)
       and Decision.change_station(listed.promise.pair).carries_on(made, now)
@@ -466,7 +373,7 @@ fn Book.change_station(edit self, listed: Listed, matcher: Matcher) {
 
 fn Book.hand_over(edit self, promise: Promise, matcher: Matcher) {
   proved require @ledger.promises.get(promise.pair.item_id) == promise, promise.stage() is :ready
-  claim Decision.hand_over(promise.pair).is_done(old self, self, matcher)
+  claim @has_done(:hand_over(promise.pair), old self, matcher)
   claim every item_id, made in (old self).ledger.promises {
     @ledger.promises.get(item_id) is some(now)
       and Decision.hand_over(promise.pair).carries_on(made, now)

@@ -4,8 +4,9 @@
 // others have saved, so none is made on the strength of an old screen.
 import io
 import json
-import ./book { Book, Decision }
+import ./book { Book }
 import ./bundles { Bundle }
+import ./decisions { Decision }
 import ./ledger { Ledger }
 import ./lists
 import ./marks

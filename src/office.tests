@@ -1,5 +1,6 @@
 import sim
 import tasks
+import ./decisions { Refused }
 import ./folder { edit_list, outbox, paper }
 import ./samples { pair, sample_disk }
 
@@ -131,7 +132,7 @@ fn is_saved(decision: Decision) -> Bool {
 fn sole_winner(decisions: [Decision]) -> Decision {
   successes = simulate(only: [], () => tasks.map_index(decisions.size, clerk => {
     var office = Office.open("office")
-    office.decide(decisions[clerk]) catch book.Refused(_) { return false }
+    office.decide(decisions[clerk]) catch Refused(_) { return false }
     true
   }))
 
@@ -168,7 +169,7 @@ test "nothing is decided on lists that have changed since the clerk looked" {
   var office = Office.open("office")
   edit_list("items.csv", "2027-01-05 09:42", "2027-01-05 07:42")
   expect office.decide(:confirm(pair("I2", "C1"))) fails Trouble { .. }
-  expect office.decide(:confirm(pair("I2", "C1"))) fails book.Refused { .. }
+  expect office.decide(:confirm(pair("I2", "C1"))) fails Refused { .. }
   expect outbox().is_empty()
 }
 

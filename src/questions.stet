@@ -1,5 +1,5 @@
 // Checks a clerk's question before it goes to a claimant.
-import ./book { Refused }
+import ./decisions { Refused }
 import ./ledger { Ledger, Pair }
 import ./marks
 import ./matching { Matcher, Offer }

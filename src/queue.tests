@@ -1,4 +1,5 @@
-import ./book { Book, Decision }
+import ./book { Book }
+import ./decisions { Decision }
 import ./lists { Claim, Item }
 import ./samples {
   a_claim, an_item, at, pair, sample_claims, sample_items, sample_matcher, sample_workings,
