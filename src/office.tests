@@ -66,8 +66,11 @@ fn Scene.open(self) -> Office {
   office
 }
 
-// Every kind of decision, each in a scene that allows it, and the outbox once it's made.
-const outcomes: List<(Scene, Decision, Text)> = [
+// A decision, in a scene that allows it, and the outbox once it's made.
+type Outcome = (Scene, Decision, Text)
+
+// These have every kind of decision.
+const outcomes: List<Outcome> = [
   (:new, :confirm(pair("I2", "C1")), "1-message 1-slip"),
   (:at_work, :confirm(rucksack), "1-message 1-slip 2-message 2-slip"),
   (:at_work, asking, "1-message 1-slip 2-message"),
@@ -354,29 +357,18 @@ test "papers that were saved before there were envelopes get one too" {
 
 // ## Disk faults and power cuts
 
-// No decision changes the disk more often than this. The test below fails if one does, since the
-// last power cut then comes before the decision is reported.
-const most_disk_changes = 45
-
-test "whatever the disk does, a promise and its papers stand or fall together" {
-  var office = Office.open("office")
-  was_reported = simulate(() => is_reported(edit office, :confirm(pair("I2", "C1"))))
-  Disk.restart(Sim.below(9))
-  is_promised = Office.open("office").queue.decided.promises.has("I2")
-  expect is_promised or not was_reported
-  expect outbox_in_brief() == if is_promised { "1-message 1-slip" } else { "" }
-}
-
-test "every kind of decision survives a power cut once it's reported, and its papers go with it" {
-  (scene, decision, papers) = outcomes[each(0..outcomes.size)]
+// Makes the decision on a disk that loses power after `cut` changes, and looks at what's left once
+// it's restarted. Returns whether the power lasted, with a change to spare.
+fn try_power_cut(outcome: Outcome, cut: Int, seed: Int) -> Bool {
+  (scene, decision, papers) = outcome
   var office = scene.open()
-  cut = each(0..=most_disk_changes)
   Disk.power_loss_after = cut
   was_reported = is_reported(edit office, decision)
-  if cut == 0 or cut == most_disk_changes { expect was_reported == (cut > 0) }
+  has_lasted = Disk.power_loss_after > 0
+  if cut == 0 or has_lasted { expect was_reported == has_lasted }
 
   // Staff can look in the outbox before the program is started again.
-  Disk.restart(each(0..4))
+  Disk.restart(seed)
   stands = is_saved(decision)
   if not stands {
     expect not was_reported and outbox_in_brief() == scene.papers
@@ -393,6 +385,35 @@ test "every kind of decision survives a power cut once it's reported, and its pa
   if scene.needs_envelopes() { expect_every_message_to_be_addressed() }
   if decision is :change_station(_) {
     expect promises["I6"].send_to == if stands { "Ashby" } else { "Elver" }
+  }
+
+  has_lasted
+}
+
+test "whatever the disk does, a promise and its papers stand or fall together" {
+  var office = Office.open("office")
+  was_reported = simulate(() => is_reported(edit office, :confirm(pair("I2", "C1"))))
+  Disk.restart(Sim.below(9))
+  is_promised = Office.open("office").queue.decided.promises.has("I2")
+  expect is_promised or not was_reported
+  expect outbox_in_brief() == if is_promised { "1-message 1-slip" } else { "" }
+}
+
+test "every kind of decision survives a power cut once it's reported, and its papers go with it" {
+  outcome = outcomes[each(0..outcomes.size)]
+
+  // This chooses which of the changes that weren't synced are lost. With 0, they all are.
+  seed = each(0..4)
+
+  // The cuts run from before the first change to after the last.
+  var cut = 0
+  loop {
+    has_lasted = with Fs, Disk, FileInfo, FileControl = sample_disk() {
+      try_power_cut(outcome, cut, seed)
+    }
+
+    if has_lasted { break }
+    cut += 1
   }
 }
 
