@@ -1,11 +1,12 @@
 // The state of the interface, and what the clerk can do to it.
 import ./book { Listed }
 import ./decisions { Decision, Refused }
-import ./ledger { Pair, Promise, Stage }
+import ./ledger { Pair }
 import ./lists { Claim }
 import ./matching { Offer }
 import ./office { Office, Trouble, Unfinished }
 import ./outbox { Paper }
+import ./promises { Promise, Stage }
 import ./rows { Rows }
 import ./screening { Preview }
 import ./sheet
@@ -115,8 +116,8 @@ pub fn App.find(edit self, query: Str) {
 
 pub fn App.begin_confirming(edit self, offer: Offer) {
   matcher = @office.queue.matcher
-  kept_at = @office.queue.decided.kept_at(matcher.items[offer.item])
-  lines = wording.good_news(kept_at, matcher.claims[offer.lost])
+  (item, lost) = (matcher.items[offer.item], matcher.claims[offer.lost])
+  lines = wording.good_news(@office.queue.decided.travel_to(lost, item), lost)
   @dialog = :confirming(Preview(lines, matcher))
 }
 
@@ -236,7 +237,7 @@ pub fn App.arrive(edit self, promise: Promise) {
 
   (pair, typed) = (promise.pair, sheet.one_line(@typed))
   station = if typed.is_empty() { promise.send_to } else { typed }
-  report = if ledger.stays_put(station, promise.send_to) {
+  report = if promise.is_bound_for(station) {
     "Item {pair.item_id} is ready at {promise.send_to}. The message is in the outbox."
   } else {
     "Item {pair.item_id} has gone astray. Its new slip is in the outbox."

@@ -2,9 +2,10 @@
 import json { Json }
 import ./bundles { Bundle, is_faithful }
 import ./decisions { Decision, Refused }
-import ./ledger { Arrival, Ledger, Pair, Promise, Stage }
+import ./ledger { Arrival, Ledger, Pair }
 import ./lists { Claim, Item }
 import ./matching { Matcher, Offer }
+import ./promises { Promise, Stage }
 import ./questions
 import ./screening { screened }
 import ./wording { Address }
@@ -41,7 +42,7 @@ pub fn Book.decide(edit self, decision: Decision, matcher: Matcher) {
     (old self).ledger.promises.get(pair.item_id) is some(made)
       and made.pair == pair
       and (made.progress is :arrived
-        or not made.is_redirected and words.key(made.kept_at) == words.key(made.send_to))
+        or not made.is_redirected and words.key(made.send_from) == words.key(made.send_to))
   }
 
   claim before wording.news_of_arrival(promise) {
@@ -168,7 +169,7 @@ fn Book.confirm(edit self, offer: Offer, matcher: Matcher) {
     pair: matcher.pair_of(offer),
     number: @last_number + 1,
     contact: lost.contact,
-    kept_at: @ledger.kept_at(item),
+    send_from: @ledger.kept_at(item),
     send_to: lost.send_to,
   }
 
@@ -176,7 +177,7 @@ fn Book.confirm(edit self, offer: Offer, matcher: Matcher) {
   @issue(Bundle {
     number: promise.number,
     slip: wording.forwarding_slip(promise, item, lost),
-    message: screened(wording.good_news(promise.kept_at, lost), matcher),
+    message: screened(wording.good_news(promise.travel(), lost), matcher),
     address: wording.promisee(promise),
   })
 }
@@ -277,7 +278,7 @@ pub fn listed_for_change(pair: Pair, decided: Ledger, matcher: Matcher) -> Liste
   promise = promise_of(pair, decided)
   if promise.is_collected() { fail Refused { reason: Stage.collected.in_words } }
   listed = with_rows(promise, matcher)
-  if ledger.stays_put(promise.send_to, listed.lost.send_to) {
+  if promise.is_bound_for(listed.lost.send_to) {
     fail Refused {
       reason: "Claim {pair.claim_id} gives the promise's own station, {promise.send_to}.",
     }
@@ -326,7 +327,7 @@ fn Book.arrive(edit self, listed: Listed, name: Text, matcher: Matcher) {
 
   station = station_named(name, listed.promise, matcher)
   number = @last_number + 1
-  arrival = Arrival { station, listed_at: listed.item.station }
+  arrival = Arrival { station, listed_station: listed.item.station }
   promise = @ledger.record_arrival(listed.promise, arrival, number)
   if promise.stage() is :ready {
     message = screened(wording.news_of_arrival(promise), matcher)
@@ -340,7 +341,7 @@ fn Book.arrive(edit self, listed: Listed, name: Text, matcher: Matcher) {
 fn station_named(name: Text, promise: Promise, matcher: Matcher) -> Text {
   claim if succeeds { words.key(result) == words.key(name) }
 
-  if ledger.stays_put(name, promise.send_to) { return promise.send_to }
+  if promise.is_bound_for(name) { return promise.send_to }
   matcher.day.spelling_of(name)
     else fail Refused { reason: "There's no station named \"{name}\" in the workings." }
 }

@@ -1,8 +1,9 @@
 // A bundle is the papers that one decision adds to the outbox, all under one number.
 import json { Json }
 import ./journeys
-import ./ledger { Pair, Promise }
+import ./ledger { Pair }
 import ./matching { Matcher }
+import ./promises { Promise }
 import ./screening { screened }
 import ./wording { Address }
 import ./words
@@ -68,7 +69,7 @@ pub spec fn Bundle.report_arrival(self, station: Text, promise: Promise) -> Bool
     promise.progress is :promised
       and @message is none
       and @number == promise.number
-      and words.key(promise.kept_at) == words.key(station)
+      and words.key(promise.send_from) == words.key(station)
       and @slip is some(slip)
       and wording.forwards(slip, promise)
   }

@@ -2,12 +2,12 @@
 import extra/term_ui as ui
 import extra/tui { Run, Style }
 import ./explain
-import ./ledger { Ledger, Promise }
+import ./ledger { Ledger }
 import ./lists { Claim, Description, Item }
 import ./matching { Matcher, Offer }
+import ./promises { Promise }
 import ./queue { Queue }
 import ./wording
-import ./words
 
 const rivals_to_name = 3
 pub const warning_style = Style { color: :red }
@@ -89,7 +89,7 @@ pub fn doubts(matcher: Matcher, promise: Promise, lost: Claim) {
     ui.text("The lists now say that it was found before the journey began.", style: warning_style)
   }
 
-  if words.key(lost.send_to) != words.key(promise.send_to) {
+  if not promise.is_bound_for(lost.send_to) {
     ui.text("The passenger has since chosen {lost.send_to}.", style: warning_style)
   }
 }

@@ -1,6 +1,7 @@
 // What a clerk can decide, and what each decision may do to the ledger.
-import ./ledger { Ledger, Pair, Promise }
+import ./ledger { Ledger, Pair }
 import ./matching { Matcher }
+import ./promises { Promise }
 import ./wording { Address }
 import ./words
 

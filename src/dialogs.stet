@@ -3,8 +3,10 @@ import extra/term_ui as ui
 import ./app { App }
 import ./book { Listed }
 import ./cards { warning_style }
-import ./ledger { Promise }
+import ./ledger { Ledger }
+import ./lists { Claim, Item }
 import ./matching { Offer }
+import ./promises { Promise }
 import ./screening { Preview }
 
 const width = ui.Length.percent(90)
@@ -51,22 +53,21 @@ fn details(edit state: App, offer: Offer) {
 fn confirming(edit state: App, offer: Offer, preview: Preview) {
   pair = state.office.queue.matcher.pair_of(offer)
   ui.dialog("confirm", "Promise {app.name_of(pair)}?", width, () => {
-    kept_at = state.office.queue.decided.kept_at(state.office.queue.matcher.items[offer.item])
-    forwarding_line(kept_at, state.office.queue.matcher.claims[offer.lost].send_to)
+    matcher = state.office.queue.matcher
+    travel_line(matcher.items[offer.item], matcher.claims[offer.lost], state.office.queue.decided)
     cards.rivals_line(state.office.queue, offer)
     message_preview(preview)
     if is_agreed(edit state, "promise it") { state.confirm(pair) }
   })
 }
 
-fn forwarding_line(kept_at: Str, send_to: Str) {
-  cards.heading(
-    if ledger.stays_put(kept_at, send_to) {
-      "Keep it at {send_to} for collection."
-    } else {
-      "Forward it from {kept_at} to {send_to}."
-    }
-  )
+// Says what the slip that's about to be made will ask for.
+fn travel_line(item: Item, lost: Claim, decided: Ledger) {
+  cards.heading(match decided.travel_to(lost, item) {
+    :needed => "Forward it from {decided.kept_at(item)} to {lost.send_to}."
+    :not_needed => "Keep it at {lost.send_to} for collection."
+    :uncertain => "If it's still at {lost.send_to}, record its arrival afterwards."
+  })
 }
 
 fn asking(edit state: App, offer: Offer, preview: Preview) {
@@ -109,13 +110,7 @@ fn withdrawing(edit state: App, promise: Promise, preview: Preview) {
 fn changing_station(edit state: App, listed: Listed, preview: Preview) {
   pair = listed.promise.pair
   ui.dialog("station", "Change the station of {app.name_of(pair)}?", width, () => {
-    kept_at = state.office.queue.decided.kept_at(listed.item)
-    if ledger.stays_put(kept_at, listed.lost.send_to) {
-      cards.heading("If it's still at {listed.lost.send_to}, record its arrival afterwards.")
-    } else {
-      forwarding_line(kept_at, listed.lost.send_to)
-    }
-
+    travel_line(listed.item, listed.lost, state.office.queue.decided)
     message_preview(preview)
     if is_agreed(edit state, "change it") { state.change_station(pair) }
   })

@@ -1,74 +1,14 @@
 // The clerks' decisions. Pairs are named by their ids, so decisions outlast edits to the lists.
 import json { Json }
-import ./lists { Item }
-import ./words
+import ./lists { Claim, Item, is_same_station }
+import ./promises { Promise, Travel }
 
 pub data Pair { item_id: Text, claim_id: Text }
 
-// It holds what's needed to call the promise off, even after the pair has left the lists.
-pub data Promise {
-  pair: Pair,
-  // The number of its latest slip, which sends the item from `kept_at` to `send_to`.
-  number: Int,
-  contact: Text,
-  kept_at: Text,
-  send_to: Text,
-  // The numbers of its earlier slips, and of the messages that say that it has arrived.
-  other_numbers: List<Int> = [],
-  // The slip that its latest one replaces, if that was made for a change of station.
-  replaces: Int? = none,
-  // Its station has been changed, so the item may have left `kept_at` under an earlier slip. It's
-  // false if the change was saved before such promises had to wait for an arrival.
-  is_redirected: Bool = false,
-  progress: Progress = :promised,
-}
-
-// The last thing that's been recorded of a promise, apart from its item going astray. A change of
-// station starts it again.
-pub type Progress = promised | arrived | handed_over
-
-pub table Stage | title: Str   | in_words: Str {
-  in_transit    | "In transit" | "That item is still in transit."
-  ready         | "Ready"      | "That item is already at the chosen station."
-  collected     | "Collected"  | "That item has been collected, which is final."
-}
-
-pub fn stays_put(kept_at: Str, send_to: Str) -> Bool { words.key(kept_at) == words.key(send_to) }
-
-// The item needs no forwarding, and no slip can have taken it away.
-pub fn Promise.is_already_there(self) -> Bool {
-  not @is_redirected and stays_put(@kept_at, @send_to)
-}
-
-// It's worked out and not saved, so promises from before there were stages have one too.
-pub fn Promise.stage(self) -> Stage {
-  match @progress {
-    :promised => if @is_already_there() { :ready } else { :in_transit }
-    :arrived => :ready
-    :handed_over => :collected
-  }
-}
-
-pub fn Promise.is_collected(self) -> Bool { @progress is :handed_over }
-
-// It's of the same item, to the same passenger.
-pub spec fn Promise.has_parties_of(self, other: Promise) -> Bool {
-  @pair == other.pair and @contact == other.contact
-}
-
-// It's at the same station too.
-pub spec fn Promise.has_terms_of(self, other: Promise) -> Bool {
-  @has_parties_of(other) and @send_to == other.send_to
-}
-
-pub fn Promise.first_number(self) -> Int { min(@number, @other_numbers.min() else @number) }
-
-fn Promise.with_new_slip(self, number: Int, kept_at: Text) -> Promise {
-  Promise { ..self, number, kept_at, other_numbers: @other_numbers + [@number], replaces: none }
-}
-
 // Where an item arrived, and the station that items.csv gave for it at the time.
-pub data Arrival { station: Text, listed_at: Text }
+pub data Arrival { station: Text, listed_station: Text }
+
+pub Arrival is Json { listed_station as "listed_at" }
 
 // A hold doesn't reserve the item, since it's only waiting for the claimant's answer.
 pub type Verdict = held(question: Text) | rejected
@@ -153,10 +93,17 @@ pub fn Ledger.standing(self, pair: Pair) -> Standing {
   Standing { verdict: @set_aside.get(pair), promise: if made?.pair == pair { made } else { none } }
 }
 
-// If staff have changed the item's station since it last arrived, they know better.
+// Where the item is now, as far as anyone has recorded. If staff have changed its station in
+// items.csv since it last arrived, they know better.
 pub fn Ledger.kept_at(self, item: Item) -> Text {
   last = @arrivals.get(item.id) else return item.station
-  if stays_put(last.listed_at, item.station) { last.station } else { item.station }
+  if is_same_station(last.listed_station, item.station) { last.station } else { item.station }
+}
+
+// What a slip would ask for if it were made now, to send the item to the claim's station. If the
+// item is already promised, that slip would be a change of station.
+pub fn Ledger.travel_to(self, lost: Claim, item: Item) -> Travel {
+  Travel.between(@kept_at(item), lost.send_to, is_redirected: @promises.has(item.id))
 }
 
 pub fn Ledger.refusal(self, pair: Pair) -> Refusal? {
@@ -181,18 +128,11 @@ pub fn Ledger.promise(edit self, promise: Promise) {
   @settled[promise.pair.claim_id] = promise.pair.item_id
 }
 
-// Returns the promise as it now is. `number` is that of the arrival's papers, which are a new slip
-// if the item has gone astray.
+// Returns the promise as it now is. `number` is that of the arrival's papers.
 pub fn Ledger.record_arrival(edit self, was: Promise, arrival: Arrival, number: Int) -> Promise {
   proved require @promises.get(was.pair.item_id) == was, was.stage() is :in_transit
 
-  station = arrival.station
-  now = if stays_put(station, was.send_to) {
-    Promise { ..was, progress: :arrived, other_numbers: was.other_numbers + [number] }
-  } else {
-    was.with_new_slip(number, station)
-  }
-
+  now = was.after_arrival(arrival.station, number)
   @promises[was.pair.item_id] = now
   @arrivals[was.pair.item_id] = arrival
   now
@@ -208,14 +148,7 @@ pub fn Ledger.change_station(
 ) -> Promise {
   proved require @promises.get(was.pair.item_id) == was, not was.is_collected()
 
-  now = Promise {
-    ..was.with_new_slip(number, @kept_at(item)),
-    send_to,
-    replaces: was.number,
-    is_redirected: true,
-    progress: :promised,
-  }
-
+  now = was.redirected(@kept_at(item), send_to, number)
   @promises[was.pair.item_id] = now
   now
 }

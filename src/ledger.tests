@@ -1,7 +1,7 @@
 import ./samples { pair }
 
 fn promise_of(promised: Pair) -> Promise {
-  Promise { pair: promised, number: 1, contact: "jo", kept_at: "Ashby", send_to: "Carne" }
+  Promise { pair: promised, number: 1, contact: "jo", send_from: "Ashby", send_to: "Carne" }
 }
 
 test "a promised item is refused to others until the promise is withdrawn" {

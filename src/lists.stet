@@ -2,6 +2,7 @@
 import unicode
 import ./sheet { Row }
 import ./times
+import ./words
 
 pub data Description {
   kind: Text,
@@ -15,7 +16,7 @@ pub data Item {
   found: Moment,
   // The service or the set of cars that it was found on. It's empty for a find at the station.
   train: Text,
-  // Where it was handed in, and is kept.
+  // Where it was handed in. It may have moved since, so see `Ledger.kept_at` for where it is now.
   station: Text,
   description: Description,
 }
@@ -34,6 +35,9 @@ pub data Claim {
   description: Description,
   send_to: Text,
 }
+
+// Case, accents, spaces and punctuation don't make it another station.
+pub fn is_same_station(first: Str, second: Str) -> Bool { words.key(first) == words.key(second) }
 
 pub fn parse_items(text: Str) -> List<Item> {
   var items = List<Item>(), ids = Set<Text>()

@@ -1,6 +1,7 @@
 // Sorts the offers by what has been decided about them.
-import ./ledger { Ledger, Pair, Promise, Verdict }
+import ./ledger { Ledger, Pair, Verdict }
 import ./matching { Matcher, Offer }
+import ./promises { Promise }
 
 pub type Queue {
   pub readonly matcher: Matcher,

@@ -1,7 +1,7 @@
 // The rows of each tab, narrowed to what the clerk is looking for.
-import ./ledger { Promise }
 import ./lists { Claim }
 import ./matching { Matcher, Offer }
+import ./promises { Promise }
 import ./queue { Queue }
 import ./words
 

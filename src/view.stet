@@ -5,8 +5,8 @@ import ./app { App, Notice, Tab }
 import ./cards
 import ./dialogs
 import ./explain
-import ./ledger { Promise }
 import ./matching { Matcher, Offer }
+import ./promises { Promise }
 import ./queue { Queue }
 
 // The panels have fixed heights, so that the list doesn't jump as the selection moves. On a short
@@ -206,7 +206,7 @@ fn promise_cell_text(promise: Promise, column: Size) -> Text {
     0 => "{promise.number}"
     1 => "{promise.pair.claim_id} {promise.contact}"
     2 => promise.pair.item_id
-    3 => "{promise.kept_at} → {promise.send_to}"
+    3 => "{promise.send_from} → {promise.send_to}"
     else => promise.stage().title
   }
 }

@@ -4,17 +4,17 @@
 // A message says nothing about the item. Each fact has a line of its own, so that the rest still
 // makes sense if marks.screen leaves that line out.
 import ./explain
-import ./ledger { Promise, stays_put }
 import ./lists { Claim, Item }
+import ./promises { Promise, Travel }
 import ./words
 
 // The slip begins with the promise's number and stations, and then names the promise's item.
 pub spec fn forwards(slip: Str, promise: Promise) -> Bool {
   opaque
 
-  heading = "FORWARDING SLIP {promise.number}\nFrom:  {promise.kept_at}\nTo:    {promise.send_to}"
+  heading = "FORWARDING SLIP {promise.number}\nFrom:  {promise.send_from}\nTo:    {promise.send_to}"
   item_line = "\nItem:  {promise.pair.item_id}, "
-  if words.key(promise.kept_at) != words.key(promise.send_to) {
+  if words.key(promise.send_from) != words.key(promise.send_to) {
     slip.starts_with("{heading}{item_line}")
   } else if promise.is_redirected {
     slip.starts_with("{heading} (if it's here, record its arrival){item_line}")
@@ -26,18 +26,16 @@ pub spec fn forwards(slip: Str, promise: Promise) -> Bool {
 pub fn forwarding_slip(promise: Promise, item: Item, lost: Claim) -> Text {
   claim if item.id == promise.pair.item_id { forwards(result, promise) }
 
-  remark = if promise.is_already_there() {
-    " (already there, so keep it for collection)"
-  } else if stays_put(promise.kept_at, promise.send_to) {
-    " (if it's here, record its arrival)"
-  } else {
-    ""
+  remark = match promise.travel() {
+    :needed => ""
+    :not_needed => " (already there, so keep it for collection)"
+    :uncertain => " (if it's here, record its arrival)"
   }
 
   ending = if promise.replaces is some(replaced) { "Replaces slip {replaced}.\n" } else { "" }
   """
     FORWARDING SLIP {promise.number}
-    From:  {promise.kept_at}
+    From:  {promise.send_from}
     To:    {promise.send_to}{remark}
     Item:  {item.id}, {item.description.summary()}
            {explain.finding(item)}
@@ -47,12 +45,11 @@ pub fn forwarding_slip(promise: Promise, item: Item, lost: Claim) -> Text {
 }
 
 pub fn cancellation_slip(promise: Promise) -> Text {
-  instruction = if promise.stage() is not :in_transit {
-    "Keep it at {promise.send_to}."
-  } else if stays_put(promise.kept_at, promise.send_to) {
-    "If it has left {promise.send_to}, return it there."
-  } else {
-    "If it has gone to {promise.send_to}, return it to {promise.kept_at}."
+  instruction = match (promise.stage(), promise.travel()) {
+    (:in_transit, :needed) =>
+      "If it has gone to {promise.send_to}, return it to {promise.send_from}."
+    (:in_transit, :uncertain) => "If it has left {promise.send_to}, return it there."
+    else => "Keep it at {promise.send_to}."
   }
 
   """
@@ -112,8 +109,8 @@ pub fn address_in(lines: [Text], claims: [Claim]) -> Address? {
 const please_wait = "Please wait until we tell you that it has arrived."
 const how_to_collect = "Please quote your claim, and be ready to describe what you lost."
 
-pub fn good_news(kept_at: Str, lost: Claim) -> List<Text> {
-  is_there = stays_put(kept_at, lost.send_to)
+pub fn good_news(travel: Travel, lost: Claim) -> List<Text> {
+  is_there = travel is :not_needed
   progress = if is_there { "waiting at" } else { "being forwarded to" }
   var body: List<Text> = [
     "We believe that we have found what you lost.",
