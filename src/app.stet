@@ -1,5 +1,4 @@
 // The state of the interface, and what the clerk can do to it.
-import ./book { Listed }
 import ./decisions { Decision, Refused }
 import ./ledger { Pair }
 import ./lists { Claim }
@@ -10,6 +9,7 @@ import ./promises { Promise, Stage }
 import ./rows { Rows }
 import ./screening { Preview }
 import ./sheet
+import ./steps { Listed, Step }
 import ./wording
 
 pub table Tab | title: Str  | when_empty: Str {
@@ -208,26 +208,46 @@ pub fn App.withdraw(edit self, pair: Pair) {
   _ = @decide(:withdraw(pair), "Withdrew {name_of(pair)}. The cancellation is in the outbox.")
 }
 
-fn App.listed_at(self, stage: Stage, pair: Pair) -> Listed {
-  book.listed_at(stage, pair, @office.queue.decided, @office.queue.matcher)
+fn App.listed_for(self, step: Step, pair: Pair) -> Listed {
+  steps.listed_for(step, pair, @office.queue.decided, @office.queue.matcher)
 }
 
-pub fn App.can_go_on_from(self, stage: Stage, pair: Pair) -> Bool {
-  _ = @listed_at(stage, pair) catch _ { return false }
+pub fn App.can_take(self, step: Step, pair: Pair) -> Bool {
+  _ = @listed_for(step, pair) catch _ { return false }
   true
 }
 
-pub fn App.begin_arriving(edit self, pair: Pair) {
-  listed = @listed_at(:in_transit, pair) catch refused {
+// Opens the step's dialog, or says why it can't be taken.
+pub fn App.begin_step(edit self, step: Step, pair: Pair) {
+  listed = @listed_for(step, pair) catch refused {
     @notice = :failed(refused.reason)
     return
   }
 
-  (@dialog, @typed, @notice) = (@arriving(listed.promise), "", :nothing)
+  match step {
+    :arrival => (@dialog, @typed, @notice) = (@arriving(listed.promise), "", :nothing)
+    :counter => @dialog = @at_counter(listed)
+    :change_of_station => @dialog = @changing_station(listed)
+  }
 }
 
 fn App.arriving(self, promise: Promise) -> Dialog {
   :arriving(Preview(wording.news_of_arrival(promise), @office.queue.matcher))
+}
+
+// Either message may be sent from here.
+fn App.at_counter(self, listed: Listed) -> Dialog {
+  var left_out = List<Text>()
+  for lines in [wording.receipt(listed.promise), wording.apology(listed.promise)] {
+    for line in Preview(lines, @office.queue.matcher).left_out { left_out.push_unique(line) }
+  }
+
+  :at_counter(listed, left_out)
+}
+
+fn App.changing_station(self, listed: Listed) -> Dialog {
+  lines = wording.news_of_change(listed.promise, listed.lost.send_to)
+  :changing_station(listed, Preview(lines, @office.queue.matcher))
 }
 
 // A name that's refused stays on the screen to be put right, as long as its promise is as it was.
@@ -244,48 +264,12 @@ pub fn App.arrive(edit self, promise: Promise) {
   }
 
   if @decide(:arrive(pair, station), report) { return }
-  if @current_promise() == promise and @can_go_on_from(:in_transit, pair) {
-    @dialog = @arriving(promise)
-  }
-}
-
-fn App.listed_for_change(self, pair: Pair) -> Listed {
-  book.listed_for_change(pair, @office.queue.decided, @office.queue.matcher)
-}
-
-pub fn App.can_change_station(self, pair: Pair) -> Bool {
-  _ = @listed_for_change(pair) catch _ { return false }
-  true
-}
-
-pub fn App.begin_changing_station(edit self, pair: Pair) {
-  listed = @listed_for_change(pair) catch refused {
-    @notice = :failed(refused.reason)
-    return
-  }
-
-  lines = wording.news_of_change(listed.promise, listed.lost.send_to)
-  @dialog = :changing_station(listed, Preview(lines, @office.queue.matcher))
+  if @current_promise() == promise and @can_take(:arrival, pair) { @dialog = @arriving(promise) }
 }
 
 pub fn App.change_station(edit self, pair: Pair) {
   report = "Changed the station of {name_of(pair)}. The new slip is in the outbox."
   _ = @decide(:change_station(pair), report)
-}
-
-pub fn App.open_counter(edit self, pair: Pair) {
-  listed = @listed_at(:ready, pair) catch refused {
-    @notice = :failed(refused.reason)
-    return
-  }
-
-  // Either message may be sent from here.
-  var left_out = List<Text>()
-  for lines in [wording.receipt(listed.promise), wording.apology(listed.promise)] {
-    for line in Preview(lines, @office.queue.matcher).left_out { left_out.push_unique(line) }
-  }
-
-  @dialog = :at_counter(listed, left_out)
 }
 
 pub fn App.hand_over(edit self, pair: Pair) {

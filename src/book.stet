@@ -3,11 +3,11 @@ import json { Json }
 import ./bundles { Bundle, is_faithful }
 import ./decisions { Decision, Refused }
 import ./ledger { Arrival, Ledger, Pair }
-import ./lists { Claim, Item }
 import ./matching { Matcher, Offer }
-import ./promises { Promise, Stage }
+import ./promises { Promise }
 import ./questions
 import ./screening { screened }
+import ./steps { Listed, listed_for }
 import ./wording { Address }
 import ./words
 
@@ -114,10 +114,11 @@ pub fn Book.decide(edit self, decision: Decision, matcher: Matcher) {
     :hold_again(pair, question) => @hold_again(pair, question)
     :withdraw(pair) => @withdraw(pair, matcher)
     :arrive(pair, station) =>
-      @arrive(listed_at(:in_transit, pair, @ledger, matcher), station, matcher)
-    :change_station(pair) => @change_station(listed_for_change(pair, @ledger, matcher), matcher)
-    :hand_over(pair) => @hand_over(listed_at(:ready, pair, @ledger, matcher).promise, matcher)
-    :turn_away(pair) => @turn_away(listed_at(:ready, pair, @ledger, matcher).promise, matcher)
+      @arrive(listed_for(:arrival, pair, @ledger, matcher), station, matcher)
+    :change_station(pair) =>
+      @change_station(listed_for(:change_of_station, pair, @ledger, matcher), matcher)
+    :hand_over(pair) => @hand_over(listed_for(:counter, pair, @ledger, matcher).promise, matcher)
+    :turn_away(pair) => @turn_away(listed_for(:counter, pair, @ledger, matcher).promise, matcher)
   }
 }
 
@@ -240,68 +241,6 @@ fn Book.call_off(edit self, promise: Promise, matcher: Matcher) {
     cancels: promise.number,
     also_supersedes: promise.other_numbers,
   })
-}
-
-// A promise, with its rows in the lists.
-pub data Listed { promise: Promise, item: Item, lost: Claim }
-
-spec fn Listed.has_rows_in(self, matcher: Matcher) -> Bool {
-  @item.id == @promise.pair.item_id and any lost in matcher.claims {
-    lost.id == @promise.pair.claim_id and lost.send_to == @lost.send_to
-  }
-}
-
-// A promise goes on from a stage only if it's at that stage, and both its rows are still there.
-pub fn listed_at(stage: Stage, pair: Pair, decided: Ledger, matcher: Matcher) -> Listed {
-  claim if succeeds {
-    decided.promises.get(pair.item_id) == result.promise
-      and result.promise.pair == pair
-      and result.promise.stage() == stage
-      and result.item.id == pair.item_id
-  }
-
-  promise = promise_of(pair, decided)
-  if promise.stage() != stage { fail Refused { reason: promise.stage().in_words } }
-  with_rows(promise, matcher)
-}
-
-// A promise's station can be changed until it's collected, if its claim now gives another.
-pub fn listed_for_change(pair: Pair, decided: Ledger, matcher: Matcher) -> Listed {
-  claim if succeeds {
-    decided.promises.get(pair.item_id) == result.promise
-      and result.promise.pair == pair
-      and not result.promise.is_collected()
-      and result.has_rows_in(matcher)
-      and words.key(result.lost.send_to) != words.key(result.promise.send_to)
-  }
-
-  promise = promise_of(pair, decided)
-  if promise.is_collected() { fail Refused { reason: Stage.collected.in_words } }
-  listed = with_rows(promise, matcher)
-  if promise.is_bound_for(listed.lost.send_to) {
-    fail Refused {
-      reason: "Claim {pair.claim_id} gives the promise's own station, {promise.send_to}.",
-    }
-  }
-
-  listed
-}
-
-fn promise_of(pair: Pair, decided: Ledger) -> Promise {
-  decided.standing(pair).promise else fail Refused { reason: "That's been withdrawn." }
-}
-
-fn with_rows(promise: Promise, matcher: Matcher) -> Listed {
-  pair = promise.pair
-  item = matcher.items.first_where(each => each.id == pair.item_id) else fail Refused {
-    reason: "Item {pair.item_id} is missing from items.csv. Put it back first.",
-  }
-
-  lost = matcher.claims.first_where(each => each.id == pair.claim_id) else fail Refused {
-    reason: "Claim {pair.claim_id} is missing from claims.csv. Put it back first.",
-  }
-
-  Listed { promise, item, lost }
 }
 
 fn Book.arrive(edit self, listed: Listed, name: Text, matcher: Matcher) {

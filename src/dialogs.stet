@@ -1,13 +1,13 @@
 // The dialogs. A decision that sends a message is shown in one first.
 import extra/term_ui as ui
 import ./app { App }
-import ./book { Listed }
 import ./cards { warning_style }
 import ./ledger { Ledger }
 import ./lists { Claim, Item }
 import ./matching { Offer }
 import ./promises { Promise }
 import ./screening { Preview }
+import ./steps { Listed }
 
 const width = ui.Length.percent(90)
 

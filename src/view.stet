@@ -8,6 +8,7 @@ import ./explain
 import ./matching { Matcher, Offer }
 import ./promises { Promise }
 import ./queue { Queue }
+import ./steps { Step }
 
 // The panels have fixed heights, so that the list doesn't jump as the selection moves. On a short
 // screen they're left out before the list is.
@@ -35,6 +36,12 @@ const unmatched_columns = [
   ui.TableColumn { title: "Claim", width: :weighted(2) },
   ui.TableColumn { title: "Kind", width: :weighted(1) },
   ui.TableColumn { title: "Reason", width: :weighted(3) },
+]
+
+const step_keys: [(Char, Step, Str)] = [
+  ('a', :arrival, "arrival"),
+  ('g', :counter, "give"),
+  ('s', :change_of_station, "station"),
 ]
 
 // This runs again after every key, so it changes the state only inside a handler.
@@ -130,13 +137,12 @@ fn pair_keys(edit state: App) {
 // A key that doesn't suit the promise has no help, so it isn't offered. It still says why not.
 fn promise_keys(edit state: App) {
   promise = state.current_promise() else return
-  arrival = if state.can_go_on_from(:in_transit, promise.pair) { "arrival" } else { "" }
-  counter = if state.can_go_on_from(:ready, promise.pair) { "give" } else { "" }
-  change = if state.can_change_station(promise.pair) { "station" } else { "" }
+  for (key, step, name) in step_keys {
+    help = if state.can_take(step, promise.pair) { name } else { "" }
+    if ui.is_pressed(:char(key), help: help) { state.begin_step(step, promise.pair) }
+  }
+
   withdrawal = if promise.is_collected() { "" } else { "withdraw" }
-  if ui.is_pressed(:char('a'), help: arrival) { state.begin_arriving(promise.pair) }
-  if ui.is_pressed(:char('g'), help: counter) { state.open_counter(promise.pair) }
-  if ui.is_pressed(:char('s'), help: change) { state.begin_changing_station(promise.pair) }
   if ui.is_pressed(:char('w'), help: withdrawal) { state.begin_withdrawing(promise) }
 }
 
