@@ -4,8 +4,8 @@ import ./ledger { Pair }
 import ./lists { Claim }
 import ./matching { Offer }
 import ./office { Office, Trouble, Unfinished }
-import ./outbox { Paper }
 import ./promises { Promise, Stage }
+import ./reports { report_of }
 import ./rows { Rows }
 import ./screening { Preview }
 import ./sheet
@@ -121,14 +121,6 @@ pub fn App.begin_confirming(edit self, offer: Offer) {
   @dialog = :confirming(Preview(lines, matcher))
 }
 
-pub fn App.confirm(edit self, pair: Pair) {
-  _ = @decide(:confirm(pair), "Promised {name_of(pair)}.")
-  if @notice is not :done(_) { return }
-  promise = @office.queue.decided.promises.get(pair.item_id) else panic("it was just made")
-  slip = Paper { number: promise.number, kind: :slip }
-  @notice = :done("Promised {name_of(pair)}. See outbox/{slip.name()}.")
-}
-
 pub fn App.begin_asking(edit self, offer: Offer) {
   (@dialog, @typed, @notice) = (@asking(offer), "", :nothing)
 }
@@ -143,7 +135,7 @@ pub fn App.hold(edit self, pair: Pair) {
   // Enter can't send a second copy of a question that has been saved.
   claim if office.save returned _ { @dialog is :closed }
 
-  if @decide(:hold(pair, sheet.one_line(@typed)), "Asked about {name_of(pair)}.") { return }
+  if @decide(:hold(pair, sheet.one_line(@typed))) { return }
   if @current() is some(offer) and @office.queue.matcher.pair_of(offer) == pair {
     @dialog = @asking(offer)
   }
@@ -152,7 +144,7 @@ pub fn App.hold(edit self, pair: Pair) {
 pub fn App.reject(edit self, offer: Offer) {
   pair = @office.queue.matcher.pair_of(offer)
   rejection = Rejection { pair, question: @office.queue.question_about(offer) }
-  if @decide(:reject(pair), "Rejected {name_of(pair)}.") { @last_rejected = rejection }
+  if @decide(:reject(pair)) { @last_rejected = rejection }
 }
 
 pub fn App.note_other_key(edit self) {
@@ -182,17 +174,13 @@ pub fn App.undo(edit self, rejection: Rejection) {
 
   pair = rejection.pair
   if rejection.question is some(question) {
-    _ = @decide(:hold_again(pair, question), "Held {name_of(pair)} again. Nothing was sent.")
+    _ = @decide(:hold_again(pair, question))
   } else {
-    @put_back(pair)
+    _ = @decide(:put_back(pair))
   }
 
   // If it was refused, pressing the key again mustn't put some other pair back.
   if @is_rejected(pair) { @last_rejected = rejection }
-}
-
-pub fn App.put_back(edit self, pair: Pair) {
-  _ = @decide(:put_back(pair), "Put {name_of(pair)} back.")
 }
 
 pub fn App.begin_withdrawing(edit self, promise: Promise) {
@@ -202,10 +190,6 @@ pub fn App.begin_withdrawing(edit self, promise: Promise) {
   }
 
   @dialog = :withdrawing(Preview(wording.apology(promise), @office.queue.matcher))
-}
-
-pub fn App.withdraw(edit self, pair: Pair) {
-  _ = @decide(:withdraw(pair), "Withdrew {name_of(pair)}. The cancellation is in the outbox.")
 }
 
 fn App.listed_for(self, step: Step, pair: Pair) -> Listed {
@@ -257,28 +241,8 @@ pub fn App.arrive(edit self, promise: Promise) {
 
   (pair, typed) = (promise.pair, sheet.one_line(@typed))
   station = if typed.is_empty() { promise.send_to } else { typed }
-  report = if promise.is_bound_for(station) {
-    "Item {pair.item_id} is ready at {promise.send_to}. The message is in the outbox."
-  } else {
-    "Item {pair.item_id} has gone astray. Its new slip is in the outbox."
-  }
-
-  if @decide(:arrive(pair, station), report) { return }
+  if @decide(:arrive(pair, station)) { return }
   if @current_promise() == promise and @can_take(:arrival, pair) { @dialog = @arriving(promise) }
-}
-
-pub fn App.change_station(edit self, pair: Pair) {
-  report = "Changed the station of {name_of(pair)}. The new slip is in the outbox."
-  _ = @decide(:change_station(pair), report)
-}
-
-pub fn App.hand_over(edit self, pair: Pair) {
-  _ = @decide(:hand_over(pair), "Handed over {name_of(pair)}. The slip to sign is in the outbox.")
-}
-
-pub fn App.turn_away(edit self, pair: Pair) {
-  report = "Withdrew and rejected {name_of(pair)}. The cancellation is in the outbox."
-  _ = @decide(:turn_away(pair), report)
 }
 
 pub fn App.reload(edit self) {
@@ -289,14 +253,17 @@ pub fn App.reload(edit self) {
 }
 
 // Returns whether it was saved, or may have been. It can be, even if the notice reports a failure.
-fn App.decide(edit self, decision: Decision, report: Text) -> Bool {
+pub fn App.decide(edit self, decision: Decision) -> Bool {
   claim (@notice is :done(_)) == Office.decide(_, decision) returned _
   claim if office.save returned _ { result }
   claim @dialog is :closed
 
-  (@notice, @dialog, @last_rejected) = (:done(report), :closed, none)
+  (@dialog, @last_rejected) = (:closed, none)
   var is_saved = true
-  @office.decide(decision) catch e {
+  {
+    @office.decide(decision)
+    @notice = :done(report_of(decision, @office.queue.decided))
+  } catch e {
     (@notice, is_saved) = match e {
       Refused(refused) => (:failed(refused.reason), false)
       Trouble(trouble) => (:failed(trouble.message), false)
@@ -317,5 +284,3 @@ fn App.update_rows(edit self, followed: Subject?) {
     if @subject_at(row) == followed { @selected = row }
   }
 }
-
-pub fn name_of(pair: Pair) -> Text { "item {pair.item_id} for claim {pair.claim_id}" }

@@ -6,6 +6,7 @@ import ./ledger { Ledger }
 import ./lists { Claim, Item }
 import ./matching { Offer }
 import ./promises { Promise }
+import ./reports { name_of }
 import ./screening { Preview }
 import ./steps { Listed }
 
@@ -52,12 +53,12 @@ fn details(edit state: App, offer: Offer) {
 
 fn confirming(edit state: App, offer: Offer, preview: Preview) {
   pair = state.office.queue.matcher.pair_of(offer)
-  ui.dialog("confirm", "Promise {app.name_of(pair)}?", width, () => {
+  ui.dialog("confirm", "Promise {name_of(pair)}?", width, () => {
     matcher = state.office.queue.matcher
     travel_line(matcher.items[offer.item], matcher.claims[offer.lost], state.office.queue.decided)
     cards.rivals_line(state.office.queue, offer)
     message_preview(preview)
-    if is_agreed(edit state, "promise it") { state.confirm(pair) }
+    if is_agreed(edit state, "promise it") { _ = state.decide(:confirm(pair)) }
   })
 }
 
@@ -72,7 +73,7 @@ fn travel_line(item: Item, lost: Claim, decided: Ledger) {
 
 fn asking(edit state: App, offer: Offer, preview: Preview) {
   pair = state.office.queue.matcher.pair_of(offer)
-  ui.dialog("ask", "Hold {app.name_of(pair)}", width, () => {
+  ui.dialog("ask", "Hold {name_of(pair)}", width, () => {
     cards.heading("Ask {state.office.queue.matcher.claims[offer.lost].passenger} a question:")
     if ui.text_input("question", edit state.typed, placeholder: "Type it, then press Enter.") {
       state.hold(pair)
@@ -83,7 +84,7 @@ fn asking(edit state: App, offer: Offer, preview: Preview) {
 }
 
 fn arriving(edit state: App, promise: Promise, preview: Preview) {
-  ui.dialog("arrive", "Arrival of {app.name_of(promise.pair)}", width, () => {
+  ui.dialog("arrive", "Arrival of {name_of(promise.pair)}", width, () => {
     cards.heading("Which station has it? Press Enter if it's {promise.send_to}.")
     if ui.text_input("station", edit state.typed, placeholder: promise.send_to) {
       state.arrive(promise)
@@ -100,31 +101,31 @@ fn below_the_box(edit state: App, preview: Preview) {
 }
 
 fn withdrawing(edit state: App, promise: Promise, preview: Preview) {
-  ui.dialog("withdraw", "Withdraw {app.name_of(promise.pair)}?", width, () => {
+  ui.dialog("withdraw", "Withdraw {name_of(promise.pair)}?", width, () => {
     cards.heading("Cancel slip {promise.number}, and let the item be offered again.")
     message_preview(preview)
-    if is_agreed(edit state, "withdraw it") { state.withdraw(promise.pair) }
+    if is_agreed(edit state, "withdraw it") { _ = state.decide(:withdraw(promise.pair)) }
   })
 }
 
 fn changing_station(edit state: App, listed: Listed, preview: Preview) {
   pair = listed.promise.pair
-  ui.dialog("station", "Change the station of {app.name_of(pair)}?", width, () => {
+  ui.dialog("station", "Change the station of {name_of(pair)}?", width, () => {
     travel_line(listed.item, listed.lost, state.office.queue.decided)
     message_preview(preview)
-    if is_agreed(edit state, "change it") { state.change_station(pair) }
+    if is_agreed(edit state, "change it") { _ = state.decide(:change_station(pair)) }
   })
 }
 
 // The cards take the message's place, so that every marked detail fits on a small screen.
 fn at_counter(edit state: App, listed: Listed, left_out: [Text]) {
   pair = listed.promise.pair
-  ui.dialog("counter", "Hand over {app.name_of(pair)}?", width, () => {
+  ui.dialog("counter", "Hand over {name_of(pair)}?", width, () => {
     cards.doubts(state.office.queue.matcher, listed.promise, listed.lost)
     cards.both_cards(listed.lost, listed.item, state.office.queue.decided)
     left_out_warning(left_out)
-    if is_agreed(edit state, "hand it over") { state.hand_over(pair) }
-    if ui.is_pressed(:char('x'), help: "not theirs") { state.turn_away(pair) }
+    if is_agreed(edit state, "hand it over") { _ = state.decide(:hand_over(pair)) }
+    if ui.is_pressed(:char('x'), help: "not theirs") { _ = state.decide(:turn_away(pair)) }
   })
 }
 

@@ -128,7 +128,7 @@ fn pair_keys(edit state: App) {
   }
 
   if state.tab is :held | :rejected and state.rejection_to_undo() is none {
-    if ui.is_pressed(:char('u'), help: "put back") { state.put_back(pair) }
+    if ui.is_pressed(:char('u'), help: "put back") { _ = state.decide(:put_back(pair)) }
   }
 
   if ui.is_pressed(:enter, help: "more") { state.dialog = :details }

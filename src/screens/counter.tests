@@ -76,7 +76,7 @@ test "the counter warns of a line that either message would go without" {
 
 test "x withdraws the promise and rejects the pair, and the item is forwarded from where it is" {
   var state = sample_app()
-  state.confirm(pair("I4", "C2"))
+  _ = state.decide(:confirm(pair("I4", "C2")))
   expect screen_after(edit state, "4aCarne\rgx").contains("Nothing has been promised.")
   expect outbox() == ["0003-message.txt", "0003-slip.txt"]
   expect paper("0003-slip.txt").starts_with("SLIP 1 IS CANCELLED\n")
@@ -104,7 +104,7 @@ test "putting back a pair that was turned away doesn't bring its promise back" {
 
 test "a clerk with an old screen can't withdraw or hand over what another has handed over" {
   var state = sample_app()
-  state.confirm(pair("I3", "C2"))
+  _ = state.decide(:confirm(pair("I3", "C2")))
   var other_clerk = sample_app()
   _ = screen_after(edit state, "4gy")
   screen = screen_after(edit other_clerk, each("4wy", "4gy", "4gx"))

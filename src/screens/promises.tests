@@ -30,8 +30,8 @@ test "the clerk is warned of a line that the message has to go without" {
 test "a promise begins Ready if its item is at the chosen station, however that's spelled" {
   edit_list("claims.csv", "wire,Carne", "wire,CARNE")
   var state = sample_app()
-  state.confirm(pair("I2", "C1"))
-  state.confirm(pair("I3", "C2"))
+  _ = state.decide(:confirm(pair("I2", "C1")))
+  _ = state.decide(:confirm(pair("I3", "C2")))
   screen = screen_after(edit state, "4")
   expect has_row(screen, "1 C1 jo@example.org I2 Farley Sands → Brook End In transit")
   expect has_row(screen, "2 C2 07700 900123 I3 Carne → CARNE Ready")

@@ -99,7 +99,7 @@ test "a change of station takes out all its promise's earlier papers, and no oth
   edit_list("items.csv", "fuse wire", "fuse wire; Ruth")
   var state = sample_app()
   _ = screen_after(edit state, "cy4aDunmere\ra\r")
-  state.confirm(pair("I4", "C2"))
+  _ = state.decide(:confirm(pair("I4", "C2")))
   edit_list("claims.csv", "moths,Elver", "moths,Ashby")
   _ = screen_after(edit state, "l/i6\rsy")
   expect outbox() == [
@@ -128,7 +128,7 @@ test "after a change of station, arrivals and the counter go by the new station"
 
 test "a change of station goes to the promise's address, and a withdrawal removes its papers" {
   var state = sample_app()
-  state.confirm(pair("I4", "C2"))
+  _ = state.decide(:confirm(pair("I4", "C2")))
   _ = screen_after(edit state, "4aDunmere\r")
   edit_list("claims.csv", "wire,Carne", "wire,Elver")
   edit_list("claims.csv", "07700 900123", "07700 900999")

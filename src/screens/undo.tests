@@ -99,7 +99,7 @@ test "an undo doesn't overrule another clerk, but still works if they've promise
     expect_refusal(edit state, "u", "no longer rejected")
     expect two_verdicts() == (:held("What colour?"), none)
   } else {
-    other_clerk.confirm(pair("I2", "C8"))
+    _ = other_clerk.decide(:confirm(pair("I2", "C8")))
     _ = screen_after(edit state, "u")
     expect two_verdicts() == (:held("What colour?"), :held("Which make?"))
   }
