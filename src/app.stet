@@ -1,4 +1,6 @@
 // The state of the interface, and what the clerk can do to it.
+part undo
+
 import ./decisions { Decision, Refused }
 import ./ledger { Pair }
 import ./lists { Claim }
@@ -33,9 +35,6 @@ pub type Dialog =
   | at_counter(Listed, left_out: List<Text>)
 
 pub type Notice = nothing | done(Text) | failed(Text)
-
-// `question` is the one that the pair was held for. `is_last_key` lasts until another is pressed.
-pub data Rejection { pair: Pair, question: Text?, is_last_key: Bool = true }
 
 pub data App {
   office: Office,
@@ -141,48 +140,6 @@ pub fn App.hold(edit self, pair: Pair) {
   }
 }
 
-pub fn App.reject(edit self, offer: Offer) {
-  pair = @office.queue.matcher.pair_of(offer)
-  rejection = Rejection { pair, question: @office.queue.question_about(offer) }
-  if @decide(:reject(pair)) { @last_rejected = rejection }
-}
-
-pub fn App.note_other_key(edit self) {
-  if edit @last_rejected is some(rejection) { rejection.is_last_key = false }
-}
-
-// On the Held tab `u` also puts the chosen pair back, so there it undoes only the key before it.
-pub fn App.rejection_to_undo(self) -> Rejection? {
-  rejection = try @last_rejected
-  is_in_reach = @tab is :waiting or (@tab is :held and rejection.is_last_key)
-  if is_in_reach and @is_rejected(rejection.pair) { rejection } else { none }
-}
-
-// Another clerk may have put the pair back, and then there's nothing to undo.
-fn App.is_rejected(self, pair: Pair) -> Bool {
-  @office.queue.decided.set_aside.get(pair) is some(:rejected)
-}
-
-pub fn App.undo(edit self, rejection: Rejection) {
-  claim before Office.decide(_, decision) {
-    if rejection.question is some(question) {
-      decision == :hold_again(rejection.pair, question)
-    } else {
-      decision == :put_back(rejection.pair)
-    }
-  }
-
-  pair = rejection.pair
-  if rejection.question is some(question) {
-    _ = @decide(:hold_again(pair, question))
-  } else {
-    _ = @decide(:put_back(pair))
-  }
-
-  // If it was refused, pressing the key again mustn't put some other pair back.
-  if @is_rejected(pair) { @last_rejected = rejection }
-}
-
 pub fn App.begin_withdrawing(edit self, promise: Promise) {
   if promise.is_collected() {
     @notice = :failed(Stage.collected.in_words)
@@ -252,13 +209,19 @@ pub fn App.reload(edit self) {
   @update_rows(followed)
 }
 
-// Returns whether it was saved, or may have been. It can be, even if the notice reports a failure.
+// Like `submit`, for any decision but an undo. The last rejection can't be undone after it.
 pub fn App.decide(edit self, decision: Decision) -> Bool {
+  @last_rejected = none
+  @submit(decision)
+}
+
+// Returns whether it was saved, or may have been. It can be, even if the notice reports a failure.
+fn App.submit(edit self, decision: Decision) -> Bool {
   claim (@notice is :done(_)) == Office.decide(_, decision) returned _
   claim if office.save returned _ { result }
   claim @dialog is :closed
 
-  (@dialog, @last_rejected) = (:closed, none)
+  @dialog = :closed
   var is_saved = true
   {
     @office.decide(decision)

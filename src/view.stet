@@ -62,10 +62,6 @@ pub fn show(edit state: App) {
   notice_line(if state.dialog is :closed { state.notice } else { :nothing })
   pair_keys(edit state)
   promise_keys(edit state)
-  if state.rejection_to_undo() is some(rejection) {
-    if ui.is_pressed(:char('u'), help: "undo") { state.undo(rejection) }
-  }
-
   if ui.is_pressed(:char('/'), help: "find") { state.begin_finding() }
   if ui.is_pressed(:char('l'), help: "reload") { state.reload() }
   if ui.is_pressed(:char('q'), help: "quit") { ui.quit() }
@@ -119,19 +115,26 @@ fn list_and_panels(edit state: App, rows: Size) {
 }
 
 fn pair_keys(edit state: App) {
-  offer = state.current() else return
-  pair = state.office.queue.matcher.pair_of(offer)
-  if state.tab is :waiting | :held {
+  if state.tab is :waiting | :held and state.current() is some(offer) {
     if ui.is_pressed(:char('c'), help: "confirm") { state.begin_confirming(offer) }
     if ui.is_pressed(:char('h'), help: "hold") { state.begin_asking(offer) }
     if ui.is_pressed(:char('r'), help: "reject") { state.reject(offer) }
   }
 
-  if state.tab is :held | :rejected and state.rejection_to_undo() is none {
-    if ui.is_pressed(:char('u'), help: "put back") { _ = state.decide(:put_back(pair)) }
+  // The bottom line lists keys in the order that they're handled. It has "put back" among the
+  // chosen pair's keys, and "undo" after them.
+  reversal = state.reversal()
+  is_undo = reversal is some(:undo(_))
+  if is_undo { details_key(edit state) }
+  if reversal is some(offered) and ui.is_pressed(:char('u'), help: offered.help()) {
+    state.reverse(offered)
   }
 
-  if ui.is_pressed(:enter, help: "more") { state.dialog = :details }
+  if not is_undo { details_key(edit state) }
+}
+
+fn details_key(edit state: App) {
+  if state.current() is not none and ui.is_pressed(:enter, help: "more") { state.dialog = :details }
 }
 
 // A key that doesn't suit the promise has no help, so it isn't offered. It still says why not.

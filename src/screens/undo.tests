@@ -4,7 +4,7 @@ import ../folder { edit_list, outbox }
 import ../ledger { Verdict }
 import ../office { Office }
 import ../samples { pair, sample_disk }
-import ./desk { down, expect_refusal, sample_app, screen_after }
+import ./desk { down, expect_refusal, keys_offered, sample_app, screen_after }
 import ./strokes { Stroke, Work }
 
 with Fs, Disk, FileInfo, FileControl = sample_disk()
@@ -43,6 +43,17 @@ test "a held pair that's rejected, and put back from the Rejected tab, loses its
   expect ["Queue (19)", "Held (0)", "Rejected (0)"].all(title => screen.contains(title))
   expect screen.lines()[2].trim().starts_with("185 C3") and screen.contains("Item I6")
   expect not screen.contains("Asked:") and outbox() == ["0001-message.txt"]
+}
+
+test "the bottom line has \"put back\" before \"more\", and \"undo\" after it" {
+  (keys, offered) = each(
+    ("2", "c confirm  h hold  r reject  u put back  enter more"),
+    ("2r", "c confirm  h hold  r reject  enter more  u undo"),
+    ("2rr", "u undo"),
+    ("2r3", "u put back  enter more"),
+  )
+  var state = with_two_holds()
+  expect keys_offered(screen_after(edit state, keys)) == offered
 }
 
 test "rejecting the last pair selects the one above it, until there are none" {
