@@ -93,12 +93,8 @@ fn tab_titles(state: App, columns: Size) -> List<Text> {
 fn list_and_panels(edit state: App, rows: Size) {
   if state.row_count(state.tab) == 0 {
     ui.column(height: :fill, padding: (2, 1), () => ui.text(state.tab.when_empty))
-  } else if state.tab is :promised {
-    promise_list(edit state)
-  } else if state.tab is :unmatched {
-    unmatched_list(edit state)
   } else {
-    pair_list(edit state)
+    state.selected = list(state)
   }
 
   room = rows - fewest_list_rows
@@ -111,6 +107,74 @@ fn list_and_panels(edit state: App, rows: Size) {
 
   if state.current_unmatched() is some(lost) and room >= card_rows {
     ui.panel("Claim {lost.id}", height: :fixed(card_rows), () => cards.claim_card(lost))
+  }
+}
+
+// Draws the tab's rows, and returns the one that's selected.
+fn list(state: App) -> Size {
+  (name, columns): (Str, [ui.TableColumn]) = match state.tab {
+    :waiting | :held | :rejected => ("pairs", pair_columns)
+    :promised => ("promises", promise_columns)
+    :unmatched => ("unmatched", unmatched_columns)
+  }
+
+  ui.table_list(name, columns, state.row_count(state.tab), state.selected, (row, column) => {
+    ui.label(cell_text(state, row, column), align: columns[column].align)
+  })
+}
+
+fn cell_text(state: App, row: Size, column: Size) -> Text {
+  matcher = state.office.queue.matcher
+  match state.tab {
+    :waiting | :held | :rejected => pair_cell_text(matcher, state.offers_in(state.tab)[row], column)
+    :promised => promise_cell_text(state.rows.promised[row], column)
+    :unmatched => unmatched_cell_text(matcher, state.rows.unmatched[row], column)
+  }
+}
+
+fn pair_cell_text(matcher: Matcher, offer: Offer, column: Size) -> Text {
+  lost = matcher.claims[offer.lost]
+  item = matcher.items[offer.item]
+  match column {
+    0 => "{offer.score()}"
+    1 => "{lost.id} {lost.passenger}"
+    2 => "{item.id} {item.description.summary()}"
+    else => explain.route_in_brief(offer.route)
+  }
+}
+
+fn promise_cell_text(promise: Promise, column: Size) -> Text {
+  match column {
+    0 => "{promise.number}"
+    1 => "{promise.pair.claim_id} {promise.contact}"
+    2 => promise.pair.item_id
+    3 => "{promise.send_from} → {promise.send_to}"
+    else => promise.stage().title
+  }
+}
+
+fn unmatched_cell_text(matcher: Matcher, position: Size, column: Size) -> Text {
+  lost = matcher.claims[position]
+  match column {
+    0 => "{lost.id} {lost.passenger}"
+    1 => lost.description.kind
+    else => explain.why_unmatched(matcher, position)
+  }
+}
+
+fn pair_panels(queue: Queue, offer: Offer, room: Int) {
+  lost = queue.matcher.claims[offer.lost]
+  item = queue.matcher.items[offer.item]
+  why_rows = if queue.question_about(offer) is none { reason_rows } else { reason_rows + 1 }
+  if room >= card_rows + why_rows {
+    ui.row(height: :fixed(card_rows), () => {
+      ui.panel("Claim {lost.id}", width: :fill, () => cards.claim_card(lost))
+      ui.panel("Item {item.id}", width: :fill, () => cards.item_card(item, queue.decided))
+    })
+  }
+
+  if room >= why_rows {
+    ui.panel("Why", height: :fixed(why_rows), () => cards.reasons_card(queue, offer))
   }
 }
 
@@ -154,89 +218,5 @@ fn notice_line(notice: Notice) {
     :nothing => ui.label("")
     :done(text) => ui.text(text, style: Style { color: :green })
     :failed(text) => ui.text(text, style: Style { color: :red, bold: true })
-  }
-}
-
-fn pair_list(edit state: App) {
-  state.selected = ui.table_list(
-    "pairs",
-    pair_columns,
-    state.offers_in(state.tab).size,
-    state.selected,
-    (row, column) => ui.label(
-      cell_text(state.office.queue.matcher, state.offers_in(state.tab)[row], column),
-      align: pair_columns[column].align,
-    ),
-  )
-}
-
-fn cell_text(matcher: Matcher, offer: Offer, column: Size) -> Text {
-  lost = matcher.claims[offer.lost]
-  item = matcher.items[offer.item]
-  match column {
-    0 => "{offer.score()}"
-    1 => "{lost.id} {lost.passenger}"
-    2 => "{item.id} {item.description.summary()}"
-    else => explain.route_in_brief(offer.route)
-  }
-}
-
-fn pair_panels(queue: Queue, offer: Offer, room: Int) {
-  lost = queue.matcher.claims[offer.lost]
-  item = queue.matcher.items[offer.item]
-  why_rows = if queue.question_about(offer) is none { reason_rows } else { reason_rows + 1 }
-  if room >= card_rows + why_rows {
-    ui.row(height: :fixed(card_rows), () => {
-      ui.panel("Claim {lost.id}", width: :fill, () => cards.claim_card(lost))
-      ui.panel("Item {item.id}", width: :fill, () => cards.item_card(item, queue.decided))
-    })
-  }
-
-  if room >= why_rows {
-    ui.panel("Why", height: :fixed(why_rows), () => cards.reasons_card(queue, offer))
-  }
-}
-
-fn promise_list(edit state: App) {
-  state.selected = ui.table_list(
-    "promises",
-    promise_columns,
-    state.rows.promised.size,
-    state.selected,
-    (row, column) => ui.label(
-      promise_cell_text(state.rows.promised[row], column),
-      align: promise_columns[column].align,
-    ),
-  )
-}
-
-fn promise_cell_text(promise: Promise, column: Size) -> Text {
-  match column {
-    0 => "{promise.number}"
-    1 => "{promise.pair.claim_id} {promise.contact}"
-    2 => promise.pair.item_id
-    3 => "{promise.send_from} → {promise.send_to}"
-    else => promise.stage().title
-  }
-}
-
-fn unmatched_list(edit state: App) {
-  state.selected = ui.table_list(
-    "unmatched",
-    unmatched_columns,
-    state.rows.unmatched.size,
-    state.selected,
-    (row, column) => ui.label(
-      unmatched_cell_text(state.office.queue.matcher, state.rows.unmatched[row], column)
-    ),
-  )
-}
-
-fn unmatched_cell_text(matcher: Matcher, position: Size, column: Size) -> Text {
-  lost = matcher.claims[position]
-  match column {
-    0 => "{lost.id} {lost.passenger}"
-    1 => lost.description.kind
-    else => explain.why_unmatched(matcher, position)
   }
 }
