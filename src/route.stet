@@ -12,14 +12,17 @@ const longest_change = 1h
 // What to allow for a part of the journey that isn't in the workings.
 const longest_unknown_leg = 3h
 
-// How long an item may lie at a station, or ride around, before it's handed in there.
+// How long an item may lie at a station before it's handed in there.
 const time_to_hand_in = 24h
+
+// Cars are followed on the services that leave within this long after the passenger got off.
+const time_to_follow_cars = 24h
 
 // Part of a run, from one of its calls to a later one.
 pub data Ride { run: Size, on: Size, off: Size }
 
-// One leg of a journey, with no change of train. The rides are one and the same, unless the cars
-// take another service's name on the way, as where a train divides.
+// One way to make a leg of a journey, with no change of train. The rides are one and the same,
+// unless the cars take another service's name on the way, as where a train divides.
 pub data Passage { first: Ride, last: Ride }
 
 // The set of cars at position `set` in the ride's run, once it has gone on to `later` more runs.
@@ -72,18 +75,17 @@ pub fn place_of(item: Item, day: Workings) -> Place {
   :at_station(words.key(item.station))
 }
 
-// The first and last times that the passenger, or cars that they had left, may have been somewhere.
+// The first and last times that something may have happened, such as the passenger being somewhere.
 data Span { first: Moment, last: Moment }
 
-// Whether something that was left there in that time could have been handed in at `found`.
+// Whether something that was left at a station in that time could have been handed in at `found`.
 fn Span.accounts_for(self, found: Moment) -> Bool { @first <= found <= @last + time_to_hand_in }
 
 // The passenger's time at a station, which is known by its key.
 data Stay { station: Text, span: Span }
 
-fn Stay.new(station: Str, first: Moment, last: Moment) -> Stay {
-  Stay { station, span: Span { first, last } }
-}
+// A journey from one of its stations to the next, and the trains that fit it.
+data Leg { passages: List<Passage>, boarding: Stay, alighting: Stay }
 
 // The calls that the passenger's cars made at a station. `cars` made the first.
 data Visit { span: Span, cars: Cars }
@@ -108,14 +110,12 @@ pub spec fn has_every_ride(rides: [Ride], legs: Int, lost: Claim, runs: [Run]) -
   }
 }
 
-spec fn has_stay(stays: [Stay], station: Str, moment: Moment) -> Bool {
-  any stay in stays {
-    stay.station == station and stay.span.first <= moment <= stay.span.last
-  }
+spec fn Stay.has(self, station: Str, moment: Moment) -> Bool {
+  @station == station and @span.first <= moment <= @span.last
 }
 
 pub spec fn Trail.was_at(self, station: Str, moment: Moment) -> Bool {
-  has_stay(@stays, station, moment)
+  any stay in @stays { stay.has(station, moment) }
 }
 
 pub spec fn Trail.has_every_stay(self, lost: Claim, runs: [Run]) -> Bool {
@@ -132,62 +132,123 @@ pub fn Trail.new(lost: Claim, day: Workings) -> Trail {
   claim has_every_ride(result.rides, lost.stations.size, lost, day.runs)
   claim result.has_every_stay(lost, day.runs)
 
-  stations = lost.stations.map(station => words.key(station))
-  var began = lost.earliest, rides = List<Ride>()
-  var stays: List<Stay> = [Stay(stations[0], lost.earliest, lost.latest)]
-  var from = lost.earliest - leeway, until = lost.latest + leeway
-  var unknown_leg: Size? = none
-  for leg in 1..stations.size {
-    invariant if leg == 1 {
-      began == lost.earliest and from == lost.earliest - leeway and until == lost.latest + leeway
-    }
+  legs = legs_of(lost, day)
+  rides = rides_in(legs.flat_map(leg => leg.passages))
+  var visits = Map<Text, Visit>()
+  for ride in rides { follow_cars(ride, day, edit visits) }
+  Trail {
+    began: start_of(lost, legs[0], day),
+    rides,
+    unknown_leg: legs.find_where(leg => leg.passages.is_empty()).map(position => position + 1),
+    stays: stays_on(lost, legs),
+    visits,
+  }
+}
 
-    invariant if leg > 1 { journeys.begins_at(began, lost, day.runs) }
-    invariant has_every_ride(rides, leg, lost, day.runs)
-    invariant every earlier in 1..leg {
-      every station: Text {
-        every moment: Moment {
-          if journeys.is_an_end_of(earlier, station, moment, lost, day.runs) {
-            has_stay(stays, station, moment)
-          }
+// The leg has every train that the passenger may have taken to the journey's station at position
+// `end`, and its stays take in the times that those left and arrived.
+spec fn Leg.covers(self, end: Int, lost: Claim, runs: [Run]) -> Bool {
+  (every passage: Passage {
+    if journeys.may_have_taken(passage, end, lost, runs) { @passages.has(passage) }
+  })
+    and every station: Text {
+      every moment: Moment {
+        if journeys.is_an_end_of(end, station, moment, lost, runs) {
+          @boarding.has(station, moment) or @alighting.has(station, moment)
         }
       }
     }
+}
 
-    // The times from `from` to `until` leave room for a change from any train of the last leg.
+spec fn Leg.is_first(self, lost: Claim, runs: [Run]) -> Bool {
+  every passage: Passage { @passages.has(passage) == journeys.fits(passage, lost, runs) }
+}
+
+// The first leg is looked for around the time that was given, and each other after the one before.
+fn legs_of(lost: Claim, day: Workings) -> List<Leg> {
+  claim result.size == lost.stations.size - 1 and result[0].is_first(lost, day.runs)
+  claim every position, leg in result { leg.covers(position + 1, lost, day.runs) }
+
+  var legs = List<Leg>()
+  var leaving = Span { first: lost.earliest - leeway, last: lost.latest + leeway }
+  for end in 1..lost.stations.size {
+    invariant legs.size == end - 1
+    invariant if end == 1 {
+      leaving.first == lost.earliest - leeway and leaving.last == lost.latest + leeway
+    } else {
+      legs[0].is_first(lost, day.runs)
+    }
+
+    invariant every position, leg in legs { leg.covers(position + 1, lost, day.runs) }
+
+    // The times to search leave room for a change from any train of the last leg.
     invariant every passage: Passage {
-      if journeys.may_have_taken(passage, leg - 1, lost, day.runs)
+      if journeys.may_have_taken(passage, end - 1, lost, day.runs)
           and day.runs.get(passage.last.run) is some(run)
           and run.calls.get(passage.last.off) is some(arrival) {
-        from <= arrival.at and arrival.at + longest_change <= until
+        leaving.first <= arrival.at and arrival.at + longest_change <= leaving.last
       }
     }
 
-    fitting = passages_between(stations[leg - 1], stations[leg], from, until, day)
+    (from, to) = (words.key(lost.stations[end - 1]), words.key(lost.stations[end]))
 
-    // The times that were searched take in every train that the passenger may have caught.
+    // So they take in every train that the passenger may have caught.
     prove every passage: Passage {
-      if journeys.may_have_taken(passage, leg, lost, day.runs) {
-        journeys.is_between(passage, stations[leg - 1], stations[leg], from, until, day.runs)
+      if journeys.may_have_taken(passage, end, lost, day.runs) {
+        journeys.is_between(passage, from, to, leaving.first, leaving.last, day.runs)
       }
     }
 
-    departures = fitting.map(passage => passage.first.leaves(day))
-    if leg == 1 and departures.min() is some(first_train) { began = max(began, first_train) }
-    stays.push(Stay(stations[leg - 1], from, departures.max() else until))
-
-    if fitting.is_empty() and unknown_leg is none { unknown_leg = leg }
-    arrivals = fitting.map(passage => passage.last.arrives(day))
-    last_arrival = arrivals.max() else (until + longest_unknown_leg)
-    from = arrivals.min() else from
-    until = last_arrival + longest_change
-    stays.push(Stay(stations[leg], from, last_arrival))
-    rides.append(rides_in(fitting))
+    leg = Leg(from, to, leaving, day)
+    arrival = leg.alighting.span
+    leaving = Span { first: arrival.first, last: arrival.last + longest_change }
+    legs.push(leg)
   }
 
-  var visits = Map<Text, Visit>()
-  for ride in rides { follow_cars(ride, day, edit visits) }
-  Trail { began, rides, unknown_leg, stays, visits }
+  legs
+}
+
+// Finds the trains between two stations, known by their keys, that leave at one of these times.
+// If there are none, the passenger may have left at any of them, and taken hours to arrive.
+fn Leg.new(start: Text, end: Text, leaving: Span, day: Workings) -> Leg {
+  passages = passages_between(start, end, leaving.first, leaving.last, day)
+  departures = passages.map(passage => passage.first.leaves(day))
+  arrivals = passages.map(passage => passage.last.arrives(day))
+  waiting = Span { first: leaving.first, last: departures.max() else leaving.last }
+  arriving = Span {
+    first: arrivals.min() else leaving.first,
+    last: arrivals.max() else (leaving.last + longest_unknown_leg),
+  }
+
+  Leg {
+    passages,
+    boarding: Stay { station: start, span: waiting },
+    alighting: Stay { station: end, span: arriving },
+  }
+}
+
+// A journey begins at the earliest time given, or when the first train leaves, if that's later.
+fn start_of(lost: Claim, first_leg: Leg, day: Workings) -> Moment {
+  claim result >= lost.earliest
+  claim if first_leg.is_first(lost, day.runs) { journeys.begins_at(result, lost, day.runs) }
+
+  first_train = first_leg.passages.map(passage => passage.first.leaves(day)).min()
+  max(lost.earliest, first_train else lost.earliest)
+}
+
+// The time that was given is a stay of its own, beside the wait for the first train. It may be
+// later than every train that fits, and the passenger says that they were there then.
+fn stays_on(lost: Claim, legs: [Leg]) -> List<Stay> {
+  claim every leg in legs { result.has(leg.boarding) and result.has(leg.alighting) }
+  claim any stay in result {
+    stay.station == words.key(lost.stations[0])
+      and stay.span == Span { first: lost.earliest, last: lost.latest }
+  }
+
+  given = Span { first: lost.earliest, last: lost.latest }
+  var stays: List<Stay> = [Stay { station: words.key(lost.stations[0]), span: given }]
+  for leg in legs { stays.extend([leg.boarding, leg.alighting]) }
+  stays
 }
 
 fn rides_in(passages: [Passage]) -> List<Ride> {
@@ -297,7 +358,7 @@ fn follow_cars(ride: Ride, day: Workings, edit visits: Map<Text, Visit>) {
   for set, name in day.runs[ride.run].sets {
     note_calls(day.runs[ride.run].calls[ride.off..], Cars { ride, set, later: 0 }, edit visits)
     for earlier, run in day.runs_after(name, ride.run) {
-      if day.runs[run].departs() > ride.arrives(day) + time_to_hand_in { break }
+      if day.runs[run].departs() > ride.arrives(day) + time_to_follow_cars { break }
       note_calls(day.runs[run].calls, Cars { ride, set, later: earlier + 1 }, edit visits)
     }
   }
