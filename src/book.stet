@@ -1,6 +1,6 @@
 // Turns a clerk's decision into a change to the ledger and the papers that go with it.
 import json { Json }
-import ./bundles { Bundle, is_faithful }
+import ./bundles { Bundle }
 import ./decisions { Decision, Refused }
 import ./ledger { Arrival, Ledger, Pair }
 import ./matching { Matcher, Offer }
@@ -19,91 +19,47 @@ pub Book is Json { is_saved = true }
 pub fn Book.new() -> Book { Book { ledger: Ledger.new() } }
 
 pub fn Book.decide(edit self, decision: Decision, matcher: Matcher) {
-  claim every item_id, made in (old self).ledger.promises {
-    decision == :withdraw(made.pair)
-      or decision == :turn_away(made.pair)
-      or @ledger.promises.get(item_id) is some(now) and decision.carries_on(made, now)
-  }
-
-  claim every item_id, made in @ledger.promises {
-    ((old self).ledger.promises.get(item_id) is some(was) and decision.carries_on(was, made))
-      or (decision == :confirm(made.pair) and is_faithful(made, matcher))
-  }
-
-  // An item that's been handed over is never promised, withdrawn or handed over again.
-  claim @ledger.keeps_collected((old self).ledger)
-  claim if (old self).ledger.promises.get(decision.pair().item_id) is some(made)
-      and made.progress is :handed_over {
-    fails or decision is :put_back(_) | :hold_again(_, _)
-  }
-
-  // Only what's at the chosen station is handed over or turned away.
-  claim if succeeds and decision is :hand_over(pair) | :turn_away(pair) {
-    (old self).ledger.promises.get(pair.item_id) is some(made)
-      and made.pair == pair
-      and (made.progress is :arrived
-        or not made.is_redirected and words.key(made.send_from) == words.key(made.send_to))
-  }
-
-  claim before wording.news_of_arrival(promise) {
-    decision is :arrive(pair, station)
-      and pair == promise.pair
-      and words.key(station) == words.key(promise.send_to)
-  }
-
-  claim if succeeds and decision is :arrive(pair, station) {
-    @ledger.promises.get(pair.item_id) is some(made)
-      and made.pair == pair
-      and @unwritten.last() is some(issued)
-      and issued.report_arrival(station, made)
-  }
-
-  // An item that's on its way, or has been given another station, is waited for until it arrives.
-  claim every item_id, was in (old self).ledger.promises {
-    if @ledger.promises.get(item_id) is some(now) { decision.waits_for_arrival(was, now) }
-  }
-
-  // Nobody is apologised to for changing their station.
-  claim if decision is :change_station(_) { wording.apology never called }
-
-  // Whichever decision gives a promise another station, its claimant is told, and it's sent there.
-  claim every item_id, was in (old self).ledger.promises {
-    if @ledger.promises.get(item_id) is some(now) and now.send_to != was.send_to {
-      succeeds and @unwritten.last() is some(issued) and issued.report_change(was, now, matcher)
-    }
-  }
-
-  claim if succeeds and decision is :change_station(pair) {
-    (old self).ledger.promises.get(pair.item_id) is some(was)
-      and @ledger.promises.get(pair.item_id) is some(now)
-      and @unwritten.last() is some(issued)
-      and issued.report_change(was, now, matcher)
-  }
-
+  // A decision does what it says, and to its own pair alone.
   claim if succeeds { decision.stands_in(@ledger) }
   claim if succeeds { decision.spares((old self).ledger, @ledger) }
 
-  // A pair that's on offer can be confirmed.
+  // Promises begin, change and end only as they should, and a pair on offer can be confirmed.
+  claim decision.keeps_promises((old self).ledger, @ledger)
+  claim decision.accounts_for_promises((old self).ledger, @ledger, matcher)
   claim if decision is :confirm(pair) and (old self).ledger.is_open(pair) {
     succeeds == (matcher.offer_for(pair) is not none)
   }
 
-  // Papers take the next number, and join any that are still waiting.
-  claim if succeeds and decision is not :reject(_) | :put_back(_) | :hold_again(_, _) {
+  // Only an arrival at the chosen station ends the wait, or is announced as one.
+  claim decision.waits_for_arrivals((old self).ledger, @ledger)
+  claim before wording.news_of_arrival(promise) { decision.delivers(promise) }
+
+  // Whichever decision gives a promise another station, its claimant is told, with no apology.
+  claim if decision is :change_station(_) { wording.apology never called }
+  claim every item_id, was in (old self).ledger.promises {
+    if @ledger.promises.get(item_id) is some(now) and now.send_to != was.send_to {
+      succeeds and @unwritten.last() is some(issued) and issued.reports_change(was, now, matcher)
+    }
+  }
+
+  // Only what's at the chosen station is handed over or turned away.
+  claim if succeeds and decision is :hand_over(pair) | :turn_away(pair) {
+    (old self).ledger.has_at_chosen_station(pair)
+  }
+
+  // An item that's been handed over is never promised, withdrawn or handed over again.
+  claim @ledger.keeps_collected((old self).ledger)
+  claim if succeeds and (old self).ledger.has_handed_over(decision.pair().item_id) {
+    decision is :put_back(_) | :hold_again(_, _)
+  }
+
+  // Papers take the next number, join any that are still waiting, and say what was decided.
+  claim if succeeds and decision.has_papers() {
     @has_one_more_than(old self)
+      and @announces(decision, (old self).ledger, matcher)
+      and @carries_out(decision, (old self).ledger, matcher)
   } else {
     @last_number == old @last_number and @unwritten == old @unwritten
-  }
-
-  claim if succeeds and decision is :confirm(pair) {
-    @ledger.promises.get(pair.item_id) is some(made)
-      and made.pair == pair
-      and @unwritten.last() is some(issued)
-      and issued.carry_out(made, matcher)
-  }
-
-  claim if succeeds and decision is not :reject(_) | :put_back(_) | :hold_again(_, _) {
-    @announces(decision, (old self).ledger, matcher)
   }
 
   match decision {
@@ -122,33 +78,6 @@ pub fn Book.decide(edit self, decision: Decision, matcher: Matcher) {
   }
 }
 
-// Each kind of decision with papers claims this of itself, which keeps the proof of `decide` short.
-spec fn Book.has_done(self, decision: Decision, was: Book, matcher: Matcher) -> Bool {
-  decision.stands_in(@ledger)
-    and decision.spares(was.ledger, @ledger)
-    and @announces(decision, was.ledger, matcher)
-    and @has_one_more_than(was)
-}
-
-spec fn Book.has_one_more_than(self, was: Book) -> Bool {
-  @last_number == was.last_number + 1
-    and @unwritten.last() is some(issued)
-    and issued.number == @last_number
-    and @unwritten == was.unwritten + [issued]
-}
-
-// The latest papers have a message with its address, unless they're for an arrival and have none.
-spec fn Book.announces(self, decision: Decision, was: Ledger, matcher: Matcher) -> Bool {
-  opaque
-
-  @unwritten.last() is some(issued)
-    and if issued.message is none {
-      decision is :arrive(_, _)
-    } else {
-      issued.address is some(address) and decision.concerns(address, was, matcher)
-    }
-}
-
 fn required_offer(pair: Pair, matcher: Matcher) -> Offer {
   matcher.offer_for(pair) else fail Refused { reason: "That pair is no longer on offer." }
 }
@@ -161,7 +90,7 @@ fn Book.confirm(edit self, offer: Offer, matcher: Matcher) {
   claim if succeeds and matcher.is_timely(offer) {
     @ledger.promises.get(matcher.items[offer.item].id) is some(made)
       and @unwritten.last() is some(issued)
-      and issued.carry_out(made, matcher)
+      and issued.carries_out(made, matcher)
   }
 
   item = matcher.items[offer.item]
@@ -261,7 +190,7 @@ fn Book.arrive(edit self, listed: Listed, name: Text, matcher: Matcher) {
   claim if succeeds {
     @ledger.promises.get(listed.item.id) is some(made)
       and @unwritten.last() is some(issued)
-      and issued.report_arrival(name, made)
+      and issued.reports_arrival(name, made)
   }
 
   station = station_named(name, listed.promise, matcher)
@@ -297,7 +226,7 @@ fn Book.change_station(edit self, listed: Listed, matcher: Matcher) {
 
   claim @ledger.promises.get(listed.item.id) is some(now)
     and @unwritten.last() is some(issued)
-    and issued.report_change(listed.promise, now, matcher)
+    and issued.reports_change(listed.promise, now, matcher)
 
   (was, number) = (listed.promise, @last_number + 1)
   promise = @ledger.change_station(was, listed.item, listed.lost.send_to, number)
@@ -341,4 +270,53 @@ fn explained(refusal: ledger.Refusal) -> Refused {
   }
 
   Refused { reason }
+}
+
+// ## Terms for claims
+
+spec fn Book.has_one_more_than(self, was: Book) -> Bool {
+  @last_number == was.last_number + 1
+    and @unwritten.last() is some(issued)
+    and issued.number == @last_number
+    and @unwritten == was.unwritten + [issued]
+}
+
+// The latest papers have a message with its address, unless they're for an arrival and have none.
+spec fn Book.announces(self, decision: Decision, was: Ledger, matcher: Matcher) -> Bool {
+  opaque
+
+  @unwritten.last() is some(issued)
+    and if issued.message is none {
+      decision is :arrive(_, _)
+    } else {
+      issued.address is some(address) and decision.concerns(address, was, matcher)
+    }
+}
+
+// If the decision sends an item somewhere, or says that it has come, so do the latest papers.
+spec fn Book.carries_out(self, decision: Decision, was: Ledger, matcher: Matcher) -> Bool {
+  (made, latest) = (@ledger.promises.get(decision.pair().item_id), @unwritten.last())
+  match decision {
+    :confirm(pair) => made is some(now)
+      and now.pair == pair
+      and latest is some(issued)
+      and issued.carries_out(now, matcher)
+    :arrive(pair, station) => made is some(now)
+      and now.pair == pair
+      and latest is some(issued)
+      and issued.reports_arrival(station, now)
+    :change_station(pair) => was.promises.get(pair.item_id) is some(earlier)
+      and made is some(now)
+      and latest is some(issued)
+      and issued.reports_change(earlier, now, matcher)
+    else => true
+  }
+}
+
+// Each kind of decision with papers claims this of itself, which keeps the proof of `decide` short.
+spec fn Book.has_done(self, decision: Decision, was: Book, matcher: Matcher) -> Bool {
+  decision.stands_in(@ledger)
+    and decision.spares(was.ledger, @ledger)
+    and @announces(decision, was.ledger, matcher)
+    and @has_one_more_than(was)
 }

@@ -1,7 +1,6 @@
 // A bundle is the papers that one decision adds to the outbox, all under one number.
 import json { Json }
-import ./journeys
-import ./ledger { Pair }
+import ./decisions { is_faithful }
 import ./matching { Matcher }
 import ./promises { Promise }
 import ./screening { screened }
@@ -37,8 +36,10 @@ pub fn Bundle.envelope_for(self, screened_message: Str, matcher: Matcher) -> Tex
   wording.envelope(@number, address)
 }
 
+// ## Terms for claims
+
 // It has a slip that sends the promise's item to the station that its claim chose.
-pub spec fn Bundle.carry_out(self, promise: Promise, matcher: Matcher) -> Bool {
+pub spec fn Bundle.carries_out(self, promise: Promise, matcher: Matcher) -> Bool {
   opaque
 
   is_faithful(promise, matcher)
@@ -47,20 +48,8 @@ pub spec fn Bundle.carry_out(self, promise: Promise, matcher: Matcher) -> Bool {
     and wording.forwards(slip, promise)
 }
 
-// The item wasn't found before the claim's journey, and it's bound for the passenger's station.
-pub spec fn is_faithful(promise: Promise, matcher: Matcher) -> Bool {
-  any item in matcher.items {
-    any lost in matcher.claims {
-      promise.pair == Pair { item_id: item.id, claim_id: lost.id }
-        and item.found >= lost.earliest
-        and journeys.has_begun(lost, item.found, matcher.day.runs)
-        and promise.send_to == lost.send_to
-    }
-  }
-}
-
 // The claimant hears of an arrival just if it's at their station. Otherwise a slip sends it there.
-pub spec fn Bundle.report_arrival(self, station: Text, promise: Promise) -> Bool {
+pub spec fn Bundle.reports_arrival(self, station: Text, promise: Promise) -> Bool {
   opaque
 
   if words.key(station) == words.key(promise.send_to) {
@@ -78,7 +67,7 @@ pub spec fn Bundle.report_arrival(self, station: Text, promise: Promise) -> Bool
 // A slip sends the item to the station that its claim gives, and a message says so to the address
 // that the promise went to. They supersede all its earlier papers, but don't call the promise off,
 // and an arrival at the old station doesn't count.
-pub spec fn Bundle.report_change(self, was: Promise, now: Promise, matcher: Matcher) -> Bool {
+pub spec fn Bundle.reports_change(self, was: Promise, now: Promise, matcher: Matcher) -> Bool {
   opaque
 
   (any lost in matcher.claims { lost.id == was.pair.claim_id and lost.send_to == now.send_to })

@@ -1,4 +1,5 @@
 // What a clerk can decide, and what each decision may do to the ledger.
+import ./journeys
 import ./ledger { Ledger, Pair }
 import ./matching { Matcher }
 import ./promises { Promise }
@@ -70,12 +71,53 @@ pub spec fn Decision.spares(self, was: Ledger, now: Ledger) -> Bool {
     }
 }
 
+// Only a withdrawal, or turning its claimant away, ends a promise.
+pub spec fn Decision.keeps_promises(self, was: Ledger, now: Ledger) -> Bool {
+  every item_id, made in was.promises {
+    self == :withdraw(made.pair)
+      or self == :turn_away(made.pair)
+      or now.promises.get(item_id) is some(kept) and @carries_on(made, kept)
+  }
+}
+
+// Only a confirmation makes a promise.
+pub spec fn Decision.accounts_for_promises(
+  self,
+  was: Ledger,
+  now: Ledger,
+  matcher: Matcher,
+) -> Bool {
+  every item_id, made in now.promises {
+    (was.promises.get(item_id) is some(earlier) and @carries_on(earlier, made))
+      or (self == :confirm(made.pair) and is_faithful(made, matcher))
+  }
+}
+
+// The item wasn't found before the claim's journey, and it's bound for the passenger's station.
+pub spec fn is_faithful(promise: Promise, matcher: Matcher) -> Bool {
+  any item in matcher.items {
+    any lost in matcher.claims {
+      promise.pair == Pair { item_id: item.id, claim_id: lost.id }
+        and item.found >= lost.earliest
+        and journeys.has_begun(lost, item.found, matcher.day.runs)
+        and promise.send_to == lost.send_to
+    }
+  }
+}
+
 // The promise is as it was, or this decision has taken it further on the same terms, or changed its
 // station.
 pub spec fn Decision.carries_on(self, was: Promise, now: Promise) -> Bool {
   now == was
     or (self is :arrive(pair, _) | :hand_over(pair) and pair == was.pair and now.has_terms_of(was))
     or (self is :change_station(pair) and pair == was.pair and now.has_parties_of(was))
+}
+
+// An item that's on its way, or has been given another station, is waited for until it arrives.
+pub spec fn Decision.waits_for_arrivals(self, was: Ledger, now: Ledger) -> Bool {
+  every item_id, earlier in was.promises {
+    if now.promises.get(item_id) is some(made) { @waits_for_arrival(earlier, made) }
+  }
 }
 
 pub spec fn Decision.waits_for_arrival(self, was: Promise, now: Promise) -> Bool {
@@ -85,6 +127,17 @@ pub spec fn Decision.waits_for_arrival(self, was: Promise, now: Promise) -> Bool
         and pair == was.pair
         and words.key(station) == words.key(now.send_to)
   }
+}
+
+// It records that the promise's item has arrived at the promise's own station.
+pub spec fn Decision.delivers(self, promise: Promise) -> Bool {
+  self is :arrive(pair, station)
+    and pair == promise.pair
+    and words.key(station) == words.key(promise.send_to)
+}
+
+pub spec fn Decision.has_papers(self) -> Bool {
+  self is not :reject(_) | :put_back(_) | :hold_again(_, _)
 }
 
 // The address is that of the pair's claim, or once it's promised, the one that the promise went to.

@@ -2,6 +2,7 @@
 import json { Json }
 import ./lists { Claim, Item, is_same_station }
 import ./promises { Promise, Travel }
+import ./words
 
 pub data Pair { item_id: Text, claim_id: Text }
 
@@ -69,6 +70,18 @@ pub spec fn Ledger.is_open(self, pair: Pair) -> Bool {
   @set_aside.get(pair) is not some(:rejected) and every _, made in @promises {
     made.pair.item_id != pair.item_id and made.pair.claim_id != pair.claim_id
   }
+}
+
+// The pair's item has arrived at the chosen station, or was there when it was promised.
+pub spec fn Ledger.has_at_chosen_station(self, pair: Pair) -> Bool {
+  @promises.get(pair.item_id) is some(made)
+    and made.pair == pair
+    and (made.progress is :arrived
+      or not made.is_redirected and words.key(made.send_from) == words.key(made.send_to))
+}
+
+pub spec fn Ledger.has_handed_over(self, item_id: Text) -> Bool {
+  @promises.get(item_id) is some(made) and made.progress is :handed_over
 }
 
 // Every promise whose item had been handed over is still just as it was.

@@ -118,7 +118,7 @@ pub fn Office.decide(edit self, decision: Decision) {
   claim if succeeds and decision is :confirm(pair) {
     last save(_, now) returned _
       and now.ledger.promises.get(pair.item_id) is some(made)
-      and any write_papers(_, bundle, _) returned _ { bundle.carry_out(made, @queue.matcher) }
+      and any write_papers(_, bundle, _) returned _ { bundle.carries_out(made, @queue.matcher) }
   }
 
   // A change of station that's reported has had its slip and its message written.
@@ -128,7 +128,7 @@ pub fn Office.decide(edit self, decision: Decision) {
       and last save(_, now) returned _
       and now.ledger.promises.get(pair.item_id) is some(made)
       and any write_papers(_, bundle, _) returned _ {
-        bundle.report_change(earlier, made, @queue.matcher)
+        bundle.reports_change(earlier, made, @queue.matcher)
       }
   }
 
