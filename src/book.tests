@@ -246,3 +246,10 @@ test "an item that's been collected can't be sent to another station" {
     after([:confirm(rucksack), :arrive(rucksack, "Elver"), :hand_over(rucksack)], sample_matcher())
   expect book.decide(:change_station(rucksack), choosing("Ashby")) fails Refused { .. }
 }
+
+test "decisions.json has its own names for a slip's start, an arrival's row and superseded papers" {
+  var book = after([:confirm(rucksack), :arrive(rucksack, "Dunmere")], sample_matcher())
+  book.decide(:change_station(rucksack), choosing("Ashby"))
+  saved = json.encode(book)
+  expect saved.contains(each(`"kept_at":"Dunmere"`, `"listed_at":"Carne"`, `"also_cancels":[1]`))
+}
