@@ -8,7 +8,7 @@ import ./promises { Promise }
 import ./questions
 import ./screening { screened }
 import ./steps { Listed, listed_for }
-import ./wording { Address }
+import ./wording
 import ./words
 
 // All that's saved. Papers are saved with their decision, so that a crash can't part them.

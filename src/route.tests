@@ -90,7 +90,7 @@ test "an item found before the journey began has no route" {
   expect link("08:15", "Nowhere; Carne", "08:14", "", "Carne") == "never"
 }
 
-test "an item from a train that finished before the journey has no route, however late it's logged" {
+test "an item from a train that ended before the journey has no route, however late it's logged" {
   expect link("08:00", "Dunmere; Carne", each("11:00", "23:30"), "1A06", "Dunmere") == "never"
 }
 
