@@ -161,7 +161,8 @@ spec fn Leg.covers(self, end: Int, lost: Claim, runs: [Run]) -> Bool {
 }
 
 spec fn Leg.is_first(self, lost: Claim, runs: [Run]) -> Bool {
-  every passage: Passage { @passages.has(passage) == journeys.fits(passage, lost, runs) }
+  @boarding.station == words.key(lost.stations[0])
+    and every passage: Passage { @passages.has(passage) == journeys.fits(passage, lost, runs) }
 }
 
 // The first leg is looked for around the time that was given, and each other after the one before.
@@ -169,6 +170,7 @@ fn legs_of(lost: Claim, day: Workings) -> List<Leg> {
   claim result.size == lost.stations.size - 1 and result[0].is_first(lost, day.runs)
   claim every position, leg in result { leg.covers(position + 1, lost, day.runs) }
 
+  stations = lost.stations.map(station => words.key(station))
   var legs = List<Leg>()
   var leaving = Span { first: lost.earliest - leeway, last: lost.latest + leeway }
   for end in 1..lost.stations.size {
@@ -190,7 +192,7 @@ fn legs_of(lost: Claim, day: Workings) -> List<Leg> {
       }
     }
 
-    (from, to) = (words.key(lost.stations[end - 1]), words.key(lost.stations[end]))
+    (from, to) = (stations[end - 1], stations[end])
 
     // So they take in every train that the passenger may have caught.
     prove every passage: Passage {
@@ -239,15 +241,20 @@ fn start_of(lost: Claim, first_leg: Leg, day: Workings) -> Moment {
 // The time that was given is a stay of its own, beside the wait for the first train. It may be
 // later than every train that fits, and the passenger says that they were there then.
 fn stays_on(lost: Claim, legs: [Leg]) -> List<Stay> {
+  proved require not legs.is_empty()
   claim every leg in legs { result.has(leg.boarding) and result.has(leg.alighting) }
   claim any stay in result {
-    stay.station == words.key(lost.stations[0])
+    stay.station == legs[0].boarding.station
       and stay.span == Span { first: lost.earliest, last: lost.latest }
   }
 
   given = Span { first: lost.earliest, last: lost.latest }
-  var stays: List<Stay> = [Stay { station: words.key(lost.stations[0]), span: given }]
-  for leg in legs { stays.extend([leg.boarding, leg.alighting]) }
+  var stays: List<Stay> = [Stay { station: legs[0].boarding.station, span: given }]
+  for leg in legs {
+    stays.push(leg.boarding)
+    stays.push(leg.alighting)
+  }
+
   stays
 }
 
