@@ -21,7 +21,7 @@
 These are the ones that neither SPEC.md nor README.md gives.
 
 ### Journeys and offers
-- A journey begins at the earliest time that the passenger gave, or when the first train that fits leaves, if that's later. A train fits if it left within 20 minutes of the time given, or within an hour of a change. A leg that isn't in the workings is allowed three hours. Times are the station clock's, with no zone and no allowance for the clocks changing.
+- A journey begins at the earliest time that the passenger gave, or when the first train that fits leaves, if that's later. A train fits if it left within 20 minutes of the time given, and a change may take up to an hour. A leg that isn't in the workings is allowed three hours. Times are the station clock's, with no zone and no allowance for the clocks changing.
 - A passenger needn't name the station where their cars took another service's name. One such renaming in a leg is followed, if the cars leave within an hour and don't come back through where the passenger got on.
 - A service's name means its nearest run, among those that leave within six hours or arrived in the last eighteen, or the first to leave if several are as near. It also means every run of that name whose times overlap or touch that run's, and a pair appears once, with its best route. If no run is near, the name is taken as a set's, and failing that the item counts as found at its station. If all the runs had ended before the journey began, the item isn't offered, unless the passenger may have ridden in its cars.
 - A station counts from the first time that the passenger may have been there, or their cars called, until 24 hours after the last. The passenger may have been there until the last train that fits arrived or left, and at the first station until the latest time that they gave, if that's later. If no train fits a leg, they may have set out as late as one could have fitted. Cars are followed on services that leave within a day after the passenger got off.
@@ -29,7 +29,7 @@ These are the ones that neither SPEC.md nor README.md gives.
 - A route scores 100 on the passenger's own train, 85 on its cars' next service and 5 less for each after that, down to 60. It scores 50 at the passenger's own station, or else 25 at one where the cars called later, where the pair also needs a shared word. Each shared word, marked or not, adds about 10 for each time that it halves the items of that kind.
 
 ### Decisions
-- A hold doesn't reserve the item. A held pair is hidden while its item or claim is promised. A pair that's put back from the Rejected tab goes to the queue, even if it was once held.
+- A hold doesn't reserve the item. A held or rejected pair stays so until it's put back or decided again, and a held one is hidden while its item or claim is promised. A pair that's put back from the Rejected tab goes to the queue, even if it was once held.
 - A rejection can be undone until the clerk's next decision, and on the Held tab only by the very next key, even if another key did nothing. A pair that was held is held again with its question, even if its item or claim has since been promised. An undo that's refused can be tried again, while the pair is still rejected.
 - An arrival, a change of station, a handover and an `x` each need the item's and the claim's rows, and take the next paper number.
 - An arrival has to be at the chosen station or at one in the workings. A new slip spells the name as the earliest service to call there does, and the older slip stays in the outbox.
